@@ -1,0 +1,38 @@
+# Notes
+
+An *audit* is of one website, which is split into *sections*. In a *round*, two auditors go through one section, each with a *notebook* of *findings*. A *pair* is two findings, one from each notebook, that describe the same problem.
+
+## Open questions
+The brief is silent on these. Each says what the app does for now.
+
+- **Where does a section with no match rank?** It has no estimate to rank by. If anything was found it goes first, since no overlap is the least overlap. If neither auditor found anything, it goes last.
+- **Is need measured by the number missed, or the share?** By the number. Of two that tie, the one where less was found goes first.
+- **What does another look do to the estimate?** It's a new round, which is estimated by itself and replaces the earlier one in the ranking once its pairing is done. Findings aren't paired across rounds.
+- **May someone audit the same section twice?** Yes, since a team may be small. She has read the earlier findings, which can swell the overlap, so the lead is warned when choosing her.
+
+## Rules that must always hold
+**Who may see and do what**
+- Only a lead sets up audits and sections, assigns auditors and pairs findings. Every lead sees every audit. An admin is a lead who also gives out roles.
+- An auditor sees only the rounds that she's assigned to. Someone who has just joined sees nothing.
+- A lead may be assigned as an auditor, and is then kept as blind as any other.
+
+**Working separately**
+- A round has two different auditors.
+- Until both have finished, nobody but its author sees a finding, or how many there are. That goes for leads and admins too.
+- Only its author writes, edits or deletes a finding, and only while her notebook is open.
+- Only an auditor herself says that she has finished, or takes that back.
+- Once both have finished, their findings and who they are never change.
+
+**Pairing**
+- Findings are paired only after both auditors have finished, and until the lead says that the pairing is done.
+- A pair has one finding from each of the round's two notebooks.
+- Each finding pairs with at most one other.
+
+**The estimate**
+- The estimated total is the two counts multiplied and divided by the matches, rounded up.
+- No estimate is given without a match.
+- The estimated total is never less than what was found.
+
+## Other rules
+- A section is ranked, and its auditors are shown the estimate, only once the pairing is done. A lead can reopen a pairing, which takes that round out of the ranking.
+- A section gets a new round only when the pairing of its latest is done.
