@@ -39,3 +39,7 @@ h1, h2, h3, p, li, dd { overflow-wrap: anywhere }
 .sign-in-again > .row { order: -1 }
 .sign-in-again::backdrop { background: var(--background) }
 fieldset[name=code] { display: contents }
+
+/* The letter of an auditor, or the number of a finding */
+.tag { display: inline-block; flex: none; min-width: 1.6em; padding: .05em .4em; border-radius: .35em; background: var(--side, var(--muted-foreground)); color: var(--background); font: 650 .8rem/1.5 var(--font-sans); text-align: center; print-color-adjust: exact }
+.prose { max-width: 42rem }

@@ -5,6 +5,7 @@ import ./layout { Lobby }
 import ./account_screen
 import ./audits_screen
 import ./home_screen
+import ./method_screen
 import ./people_screen
 import ./reset_screens
 import ./sign_in { SignInForm }

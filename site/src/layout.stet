@@ -43,6 +43,7 @@ pub view Shell(children: view()) in Layout {
           <NavLink href="/audits" segment="audits" icon={icons.globe}>"Audits"</NavLink>
           <NavLink href="/people" segment="people" icon={icons.users}>"People"</NavLink>
         }
+        <NavLink href="/method" segment="method" icon={icons.blend}>"How it works"</NavLink>
       </nav>
       <div class="row">
         <a href="/account" class="account" aria-label="{@name}, your account">

@@ -1,0 +1,49 @@
+// How many barriers a section has, going by the overlap between two auditors' findings. This is the
+// Lincoln-Petersen estimate, which ecologists use to count fish.
+
+// The limit is far more findings than a server can hold. It keeps two counts' product in an Int.
+pub type Count = Int where 0 <= it <= 1_000_000_000
+
+// How many findings each auditor has, and how many of those are in a pair.
+pub data Tally { first: Count, second: Count, matches: Count }
+  where matches <= first and matches <= second
+
+pub fn Tally.only_first(self) -> Int { @first - @matches }
+pub fn Tally.only_second(self) -> Int { @second - @matches }
+
+// The number of different barriers that were found, so a pair counts once.
+pub fn Tally.found(self) -> Int {
+  claim result == @first + @second - @matches
+
+  @only_first() + @matches + @only_second()
+}
+
+pub data Estimate { total: Int, missed: Int }
+
+pub fn Tally.estimate(self) -> Estimate? {
+  // No estimate is given without a match, and one is always given with a match.
+  claim (result is none) == (@matches == 0)
+
+  // The total is the two counts multiplied and divided by the matches, rounded up.
+  claim if result is some(it) {
+    (it.total - 1) * @matches < @first * @second <= it.total * @matches
+  }
+
+  // What was missed is the rest of the total, which is never less than what was found.
+  claim if result is some(it) { it.missed >= 0 and it.total == @found() + it.missed }
+
+  // If each auditor found something that the other didn't, nobody is told that nothing was missed.
+  claim if result is some(it) and @first > @matches and @second > @matches { it.missed > 0 }
+
+  if @matches == 0 { return none }
+  total = (@first * @second).ceil_div(@matches)
+  Estimate { total, missed: total - @found() }
+}
+
+// With so few matches, one more would cut the total by about a third, or by half.
+pub fn Tally.is_rough(self) -> Bool { 1 <= @matches <= 2 }
+
+// The share of the total that was found. It's rounded down, so 100 means that nothing was missed.
+pub fn Estimate.percent_found(self) -> Int {
+  if @total == 0 { 100 } else { (@total - @missed) * 100 / @total }
+}

@@ -1,0 +1,18 @@
+fn estimate_of(first: Count, second: Count, matches: Count) -> Estimate? {
+  Tally { first, second, matches }.estimate()
+}
+
+test "the total is the counts multiplied and divided by the matches, rounded up" {
+  expect estimate_of(10, 8, 4) == Estimate { total: 20, missed: 6 }
+  expect estimate_of(7, 5, 3) == Estimate { total: 12, missed: 3 }
+  expect estimate_of(4, 4, 3) == Estimate { total: 6, missed: 1 }  // 5.33 isn't rounded to 5.
+  expect estimate_of(9, 2, 2) == Estimate { total: 9, missed: 0 }
+}
+
+test "there's no estimate without a match" { expect estimate_of(each(0, 6), each(0, 4), 0) is none }
+
+test "a section isn't called 100% found while anything is missed" {
+  expect estimate_of(300, 300, 299)?.percent_found() == 99
+  expect estimate_of(10, 8, 4)?.percent_found() == 70
+  expect estimate_of(3, 3, 3)?.percent_found() == 100
+}

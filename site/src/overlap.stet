@@ -1,0 +1,88 @@
+// Draws two auditors' overlap, and the estimate that comes from it.
+import ../../share/estimate { Tally }
+
+pub view Overlap(tally: Tally, first_name: Str, second_name: Str) {
+  <div class="card overlap">
+    <Venn tally={tally} first_name={first_name} second_name={second_name}/>
+    <div class="stack">
+      <Verdict tally={tally}/>
+    </div>
+  </div>
+}
+
+view Verdict(tally: Tally) {
+  found = tally.found()
+
+  if tally.estimate() is some(estimate) {
+    <h2 class="verdict">
+      if estimate.missed == 0 {
+        "No sign that any were missed"
+      } else {
+        "About {estimate.missed.with_noun("barrier", "barriers")} missed"
+      }
+    </h2>
+    <p class="summary">
+      "{found} found of an estimated {estimate.total}, which is {estimate.percent_found()}%."
+    </p>
+    <OverlapBar tally={tally}/>
+    <p class="working muted">
+      "{tally.first} × {tally.second} ÷ {tally.matches.with_noun("match", "matches")} = {estimate.total}"
+      if tally.first * tally.second % tally.matches != 0 { ", rounded up" }
+    </p>
+    if tally.is_rough() {
+      <p class="alert warning">"With so few matches, take this as a rough guess."</p>
+    }
+  } else {
+    <h2 class="verdict">"No estimate"</h2>
+    <p class="summary">
+      if found == 0 {
+        "Neither auditor found a barrier, so there's no overlap to go by."
+      } else {
+        "{found} found, and none by both. An estimate needs a match, and having none suggests that much was missed."
+      }
+    </p>
+  }
+}
+
+// The circles have a fixed size, so that every number has room. `OverlapBar` is the one to scale.
+view Venn(tally: Tally, first_name: Str, second_name: Str) {
+  missed: Text = if tally.estimate() is some(estimate) { "{estimate.missed}" } else { "?" }
+
+  <figure>
+    <svg
+      viewBox="0 0 340 200"
+      role="img"
+      aria-label="{tally.only_first()} found only by {first_name}, {tally.matches} by both, and {tally.only_second()} only by {second_name}"
+    >
+      <rect x="1" y="1" width="338" height="198" rx="14"/>
+      <circle class="first" cx="102" cy="100" r="80"/>
+      <circle class="second" cx="190" cy="100" r="80"/>
+      <Region x={68} y={102} count="{tally.only_first()}" label="only A"/>
+      <Region x={146} y={102} count="{tally.matches}" label="both"/>
+      <Region x={225} y={102} count="{tally.only_second()}" label="only B"/>
+      <Region x={297} y={165} count={missed} label="missed"/>
+    </svg>
+    <figcaption class="row">
+      <span class="first"><b class="tag">"A"</b>" {first_name}"</span>
+      <span class="second"><b class="tag">"B"</b>" {second_name}"</span>
+    </figcaption>
+  </figure>
+}
+
+view Region(x: Int, y: Int, count: Str, label: Str) {
+  <g transform="translate({x} {y})">
+    <text class="count">{count}</text>
+    <text y="19">{label}</text>
+  </g>
+}
+
+// Shows the shares that one auditor found, that both did, that the other did, and that neither did.
+// Its figures are always beside it in words, so screen readers skip it.
+pub view OverlapBar(tally: Tally) {
+  <div class="overlap-bar" aria-hidden="true">
+    <span class="first" style.flex-grow="{tally.only_first()}"></span>
+    <span class="both" style.flex-grow="{tally.matches}"></span>
+    <span class="second" style.flex-grow="{tally.only_second()}"></span>
+    <span class="missed" style.flex-grow="{tally.estimate()?.missed else 0}"></span>
+  </div>
+}

@@ -1,0 +1,26 @@
+import test_tabs { css }
+import server/scenarios
+import ./account { joined }
+import ./main { play }
+
+test "the sliders on How it works show the estimate and its working" with scenarios, test_tabs {
+  play(() => {
+    tab = joined("Ann").open_tab("/method")
+    expect tab.texts(css("svg .count")) == ["6", "4", "4", "6"]
+    expect tab.is_visible("10 × 8 ÷ 4 matches = 20")
+
+    tab.type("Found by both", "3")
+    expect tab.is_visible("About 12 barriers missed")
+    expect tab.is_visible("15 found of an estimated 27, which is 55%.")
+    expect tab.is_visible("10 × 8 ÷ 3 matches = 27, rounded up")
+    expect tab.count(css(".alert")) == 0
+
+    // There can't be more matches than the shorter list has findings.
+    tab.type("The second auditor found", "2")
+    expect tab.texts(css("svg .count")) == ["8", "2", "0", "0"]
+    expect tab.is_visible("No sign that any were missed") and tab.count(css(".alert")) == 1
+
+    tab.type("Found by both", "0")
+    expect tab.is_visible("No estimate") and tab.texts(css("svg .count")) == ["10", "0", "2", "?"]
+  })
+}
