@@ -19,8 +19,8 @@ pub view Layout(children: view()) {
   if Server.session_ended { <title>"Sign in again"</title> }
 }
 
-// Goes around the screens that a visitor can see.
-pub view Lobby(children: view()) in Layout {
+// The frame for the screens that a visitor can see.
+pub view Lobby(children: view()) {
   <main class="flow narrow lobby">
     <Brand/>
     children()
