@@ -43,3 +43,10 @@ fieldset[name=code] { display: contents }
 /* The letter of an auditor, or the number of a finding */
 .tag { display: inline-block; flex: none; min-width: 1.6em; padding: .05em .4em; border-radius: .35em; background: var(--side, var(--muted-foreground)); color: var(--background); font: 650 .8rem/1.5 var(--font-sans); text-align: center; print-color-adjust: exact }
 .prose { max-width: 42rem }
+.typed { white-space: pre-line }
+.trail { font-size: .9rem }
+
+/* A link that covers its whole card */
+.card-link { color: inherit; text-decoration: none }
+.card-link::after { content: ""; position: absolute; inset: 0 }
+.card:has(.card-link:hover) { border-color: var(--ring) }

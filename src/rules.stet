@@ -9,14 +9,30 @@ pub State is saved_state.Stored {
 
   fn rules(before: State, after: State, edit tx: saved_state.Tx) {
     // A new table won't compile until it's listed here.
-    State { names, audits } = after
+    State { names, audits, sections } = after
     is_lead = tx.role >= Role.lead.rank()
 
     only_own_name = names.all_changes(before.names, (member_id, _, _) => member_id == tx.user_id)
     tx.guard_rule("only a lead can set someone else's name", only_own_name or is_lead)
 
     same_audits = audits.all_changes(before.audits, (_, _, _) => false)
-    kept_set_up = tx.keeps_rule("only a lead sets up audits", is_lead or same_audits)
+      and sections.all_changes(before.sections, (_, _, _) => false)
+    kept_set_up = tx.keeps_rule("only a lead sets up audits and sections", is_lead or same_audits)
     proved require kept_set_up
   }
+
+  // These hold of all the rows, so a release also tests them on the rows that it starts with.
+  fn invariants(before: State, after: State, edit checks: saved_state.Checks) {
+    checks.guard_rule("no row outlives what it belongs to", has_no_orphans(before, after))
+  }
+}
+
+// A reference can be broken from either end: by saving the row that has it, or by removing the row
+// that it names.
+fn has_no_orphans(before: State, after: State) -> Bool {
+  State { audits, sections, .. } = after
+  sections.all_new_values(before.sections, section => section.audit_id, id => audits.has(id))
+    and audits.all_changes(before.audits, (id, _, audit) => {
+      audit is not none or sections.count_by(it => it.audit, id) == 0
+    })
 }

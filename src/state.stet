@@ -13,13 +13,28 @@ pub type Name = Text
 
 pub type Address = Text where it.char_count() <= 2_000, "Keep the address to 2,000 characters."
 
+pub type Notes = Text where it.char_count() <= 5_000, "Keep this to 5,000 characters."
+
+// What a lead says about an audit or a section. Its auditors read this above their notebooks.
+pub data Scope { name: Name, address: Address = "", instructions: Notes = "" }
+
 // The audit of one website.
-pub data Audit { name: Name, address: Address = "" }
+pub data Audit { scope: Scope }
+
+// A part of that website.
+pub data Section { audit_id: Text, scope: Scope }
+
+pub data SectionIndexes { audit: store.Index<Text> }
+
+pub SectionIndexes is store.Indexes<Text, Section> {
+  fn add_keys(edit self, _id: Text, section: Section) { @audit.add(section.audit_id) }
+}
 
 pub type State {
   // By user id. Show these to others, and not email addresses.
   pub names: store.Table<Text, Name> = store.Table(),
   pub audits: store.Table<Text, Audit> = store.Table(),  // by id
+  pub sections: store.Table<Text, Section, store.InMemory, SectionIndexes> = store.Table(),
 }
 
 pub State is store.Tables

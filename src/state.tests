@@ -15,8 +15,21 @@ test "only a lead can set someone else's name" {
   expect not is_allowed(State {}, "bo", db => db.names.put("ann", "Ann"))
 }
 
-test "only a lead sets up audits" {
-  user = each("lee", "ann")
-  expect is_allowed(State {}, user, db => db.audits.put("shop", Audit { name: "Shop" }))
-    == (user == "lee")
+fn with_section() -> State {
+  var db = State {}
+  db.audits.insert("shop", Audit { scope: Scope { name: "Shop" } })
+  db.sections.insert("cart", Section { audit_id: "shop", scope: Scope { name: "Cart" } })
+  db
+}
+
+test "only a lead sets up audits and sections" {
+  (user, bank) = (each("lee", "ann"), Audit { scope: Scope { name: "Bank" } })
+  expect is_allowed(with_section(), user, db => db.audits.put("bank", bank)) == (user == "lee")
+  expect is_allowed(with_section(), user, db => db.sections.remove("cart")) == (user == "lee")
+}
+
+test "a section doesn't outlive its audit" {
+  stray = Section { audit_id: "bank", scope: Scope { name: "Loans" } }
+  expect not is_allowed(with_section(), "lee", db => db.sections.put("loans", stray))
+  expect not is_allowed(with_section(), "lee", db => db.audits.remove("shop"))
 }

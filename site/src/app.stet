@@ -3,11 +3,13 @@ import calls { CallError }
 import site
 import ./layout { Layout, Lobby }
 import ./account_screen
+import ./audit_screen
 import ./audits_screen
 import ./home_screen
 import ./method_screen
 import ./people_screen
 import ./reset_screens
+import ./section_screen
 import ./sign_in { SignInForm }
 
 const config = site.Config {}

@@ -1,8 +1,9 @@
 // The leads' list of audits.
 import icons { Icon }
-import widgets/dialog
+import router
 import ../../src/audits { ListedAudit }
-import ./layout { Empty, Field, Shell }
+import ./layout { Empty, Shell }
+import ./scope { NewScopeDialog }
 
 view AuditsScreen() at "/audits" in Shell {
   live listed = await Server.audits.list()
@@ -24,31 +25,23 @@ view AuditsScreen() at "/audits" in Shell {
   <ul class="cards">
     for audit in @listed { <AuditCard audit={audit}/> }
   </ul>
-  if @is_adding { <NewAuditDialog on.close={@is_adding = false}/> }
+  if @is_adding {
+    <NewScopeDialog
+      title="New audit"
+      button="Start the audit"
+      on.add={
+        id = await Server.audits.add(value)
+        router.push("/audits/{id}")
+      }
+      on.close={@is_adding = false}
+    />
+  }
 }
 
 view AuditCard(audit: ListedAudit) {
   <li class="card audit-card">
-    <h2>{audit.details.name}</h2>
-    <p class="muted">{audit.details.address}</p>
+    <h2><a class="card-link" href="/audits/{audit.id}">{audit.scope.name}</a></h2>
+    <p class="muted">{audit.scope.address}</p>
+    <p>{audit.section_count.with_noun("section", "sections")}</p>
   </li>
-}
-
-view NewAuditDialog(on.close) {
-  <dialog.Dialog aria-label="New audit" on.close={on.close()}>
-    <h2>"New audit"</h2>
-    <form
-      on.submit={
-        _ = await Server.audits.add(form)
-        on.close()
-      }
-    >
-      <Field label="Name" name="name" required autocomplete="off" autofocus/>
-      <Field label="Website (optional)" name="address" inputmode="url" placeholder="https://"/>
-      <footer>
-        <button type="button" on.click={on.close()}>"Cancel"</button>
-        <button class="primary">"Start the audit"</button>
-      </footer>
-    </form>
-  </dialog.Dialog>
 }
