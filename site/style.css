@@ -50,3 +50,7 @@ fieldset[name=code] { display: contents }
 .card-link { color: inherit; text-decoration: none }
 .card-link::after { content: ""; position: absolute; inset: 0 }
 .card:has(.card-link:hover) { border-color: var(--ring) }
+
+.auditors { display: grid; gap: .35rem; margin: 0; padding: 0; list-style: none }
+.auditors > li { display: flex; flex-wrap: wrap; align-items: center; gap: 0 .5rem; margin: 0 }
+.auditors svg { margin-inline-end: .2rem }

@@ -9,7 +9,7 @@ pub State is saved_state.Stored {
 
   fn rules(before: State, after: State, edit tx: saved_state.Tx) {
     // A new table won't compile until it's listed here.
-    State { names, audits, sections } = after
+    State { names, audits, sections, rounds } = after
     is_lead = tx.role >= Role.lead.rank()
 
     only_own_name = names.all_changes(before.names, (member_id, _, _) => member_id == tx.user_id)
@@ -19,6 +19,15 @@ pub State is saved_state.Stored {
       and sections.all_changes(before.sections, (_, _, _) => false)
     kept_set_up = tx.keeps_rule("only a lead sets up audits and sections", is_lead or same_audits)
     proved require kept_set_up
+
+    same_auditors = rounds.all_changes(before.rounds, (_, was, now) => {
+      was?.first.auditor_id == now?.first.auditor_id
+        and was?.second.auditor_id == now?.second.auditor_id
+        and was?.section_id == now?.section_id
+    })
+
+    kept_assigning = tx.keeps_rule("only a lead assigns auditors", is_lead or same_auditors)
+    proved require kept_assigning
   }
 
   // These hold of all the rows, so a release also tests them on the rows that it starts with.
@@ -30,9 +39,13 @@ pub State is saved_state.Stored {
 // A reference can be broken from either end: by saving the row that has it, or by removing the row
 // that it names.
 fn has_no_orphans(before: State, after: State) -> Bool {
-  State { audits, sections, .. } = after
+  State { audits, sections, rounds, .. } = after
   sections.all_new_values(before.sections, section => section.audit_id, id => audits.has(id))
     and audits.all_changes(before.audits, (id, _, audit) => {
       audit is not none or sections.count_by(it => it.audit, id) == 0
+    })
+    and rounds.all_new_values(before.rounds, round => round.section_id, id => sections.has(id))
+    and sections.all_changes(before.sections, (id, _, section) => {
+      section is not none or rounds.count_by(it => it.section, id) == 0
     })
 }

@@ -3,8 +3,10 @@ import calls { Edit }
 import server/backend { Staff, Tx }
 import ./access
 import ./state { Scope, Section, State }
+import ./summaries { RoundSummary }
 
-pub data SectionPage { audit_id: Text, audit_name: Text, scope: Scope }
+// The newest round is first.
+pub data SectionPage { audit_id: Text, audit_name: Text, scope: Scope, rounds: List<RoundSummary> }
 
 export query one(lead: Staff, db: State, id: Text) -> SectionPage {
   section = access.section(db, lead, id)
@@ -12,6 +14,7 @@ export query one(lead: Staff, db: State, id: Text) -> SectionPage {
     audit_id: section.audit_id,
     audit_name: access.audit(db, lead, section.audit_id).scope.name,
     scope: section.scope,
+    rounds: access.rounds_of(db, lead, id).map(round => RoundSummary(db, round)),
   }
 }
 
@@ -35,4 +38,10 @@ export mutation update(lead: Staff, edit db: State, id: Text, change: Edit<Scope
   scope
 }
 
-export mutation delete(_: Staff, edit db: State, id: Text) { db.sections.remove(id) }
+export mutation delete(lead: Staff, edit db: State, id: Text) {
+  if not access.rounds_of(db, lead, id).is_empty() {
+    fail calls.invalid("This section has been assigned, so it can't be deleted.")
+  }
+
+  db.sections.remove(id)
+}

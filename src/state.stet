@@ -5,6 +5,7 @@ part rules
 import server/members
 import server/saved_state
 import server/store
+import ../share/stage { Side, Stage }
 import ./roles { Role }
 
 // A form shows the message that follows each `where`.
@@ -30,11 +31,53 @@ pub SectionIndexes is store.Indexes<Text, Section> {
   fn add_keys(edit self, _id: Text, section: Section) { @audit.add(section.audit_id) }
 }
 
+// One auditor's place in a round.
+pub data Seat { auditor_id: Text, finished_at: Moment? = none }
+
+// Two auditors' separate passes over a section. `paired_at` is when a lead said that the pairing
+// was done.
+pub data Round {
+  section_id: Text,
+  number: Int,
+  first: Seat,
+  second: Seat,
+  paired_at: Moment? = none,
+} where first.auditor_id != second.auditor_id
+
+pub fn Round.seat(self, side: Side) -> read Seat {
+  if side is :first { @first } else { @second }
+}
+
+pub fn Round.side_of(self, user_id: Str) -> Side? {
+  if user_id == @first.auditor_id { return :first }
+  if user_id == @second.auditor_id { :second } else { none }
+}
+
+// Whether both auditors have finished, which is when their findings stop being secret.
+pub fn Round.is_revealed(self) -> Bool {
+  @first.finished_at is not none and @second.finished_at is not none
+}
+
+pub fn Round.stage(self) -> Stage {
+  if not @is_revealed() { :auditing } else if @paired_at is none { :pairing } else { :done }
+}
+
+pub data RoundIndexes { section: store.Index<Text>, auditor: store.Index<Text> }
+
+pub RoundIndexes is store.Indexes<Text, Round> {
+  fn add_keys(edit self, _id: Text, round: Round) {
+    @section.add(round.section_id)
+    @auditor.add(round.first.auditor_id)
+    @auditor.add(round.second.auditor_id)
+  }
+}
+
 pub type State {
   // By user id. Show these to others, and not email addresses.
   pub names: store.Table<Text, Name> = store.Table(),
   pub audits: store.Table<Text, Audit> = store.Table(),  // by id
   pub sections: store.Table<Text, Section, store.InMemory, SectionIndexes> = store.Table(),
+  pub rounds: store.Table<Text, Round, store.InMemory, RoundIndexes> = store.Table(),
 }
 
 pub State is store.Tables

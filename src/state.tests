@@ -33,3 +33,27 @@ test "a section doesn't outlive its audit" {
   expect not is_allowed(with_section(), "lee", db => db.sections.put("loans", stray))
   expect not is_allowed(with_section(), "lee", db => db.audits.remove("shop"))
 }
+
+// Ann and Bo are assigned to the cart, and neither has finished.
+fn with_round() -> State {
+  var db = with_section()
+  db.rounds.insert("r", round_of("ann", "bo"))
+  db
+}
+
+fn round_of(first_id: Str, second_id: Str) -> Round {
+  (first, second) = (Seat { auditor_id: first_id }, Seat { auditor_id: second_id })
+  Round { section_id: "cart", number: 1, first, second }
+}
+
+test "only a lead assigns auditors" {
+  (user, id) = (each("lee", "ann"), each("r", "new"))
+  expect is_allowed(with_round(), user, db => db.rounds.put(id, round_of("ann", "cy")))
+    == (user == "lee")
+  expect is_allowed(with_round(), user, db => db.rounds.remove("r")) == (user == "lee")
+}
+
+test "a round doesn't outlive its section" {
+  expect not is_allowed(with_round(), "lee", db => db.sections.remove("cart"))
+  expect not is_allowed(State {}, "lee", db => db.rounds.put("r", round_of("ann", "bo")))
+}

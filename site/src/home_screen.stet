@@ -1,11 +1,43 @@
 // The first screen, which has what's waiting for this person.
 import icons
+import ../../src/rounds
+import ../../src/summaries { RoundSummary }
 import ./layout { Empty, Shell }
+import ./round_parts { Auditors }
 
 view HomeScreen() at "/" in Shell {
+  live mine = await Server.rounds.mine()
+
   <title>"Your work"</title>
   <h1>"Your work"</h1>
-  <Empty icon={icons.notebook_pen} title="Nothing is waiting for you">
-    <p>"When a lead assigns you to a section, its notebook will be here."</p>
-  </Empty>
+  if @mine.is_empty() {
+    <Empty icon={icons.notebook_pen} title="Nothing is waiting for you">
+      <p>"When a lead assigns you to a section, its notebook will be here."</p>
+    </Empty>
+  }
+  <RoundGroup title="To audit" rounds={@mine}/>
+}
+
+view RoundGroup(title: Str, rounds: List<RoundSummary>) {
+  if not rounds.is_empty() {
+    <section aria-label={title}>
+      <h2>{title}</h2>
+      <ul class="cards">
+        for round in rounds { <RoundCard round={round}/> }
+      </ul>
+    </section>
+  }
+}
+
+view RoundCard(round: RoundSummary) {
+  <li class="card">
+    <hgroup>
+      <h3>{round.section_name}</h3>
+      <p>
+        {round.audit_name}
+        if round.number > 1 { " · Round {round.number}" }
+      </p>
+    </hgroup>
+    <Auditors round={round}/>
+  </li>
 }

@@ -1,28 +1,63 @@
 // One section, as a lead sees it.
 import editing { Draft }
+import icons
 import router
 import widgets/dialog
 import ../../src/sections
 import ../../src/state { Scope }
-import ./layout { Shell }
+import ../../src/summaries { RoundSummary }
+import ./assign_dialog { AssignDialog }
+import ./layout { Empty, Shell }
+import ./round_parts { Auditors, StageBadge }
 import ./scope { Instructions, ScopeFields, ScopeHeading }
 
 view SectionScreen(id: Text) at "/sections/{id}" in Shell {
   live section = await Server.sections.one(id)
   var is_editing = false
+  var is_assigning = false
 
   <header>
     <ScopeHeading scope={@section.scope}>
       <a href="/audits/{@section.audit_id}">{@section.audit_name}</a>
     </ScopeHeading>
-    <button class="ghost" on.click={await delete(id, @section.audit_id)}>"Delete"</button>
+    if @section.rounds.is_empty() {
+      <button class="ghost" on.click={await delete(id, @section.audit_id)}>"Delete"</button>
+    }
     <button class="ghost" on.click={@is_editing = true}>"Edit"</button>
+    if @section.rounds.all(round => round.stage is :done) {
+      <button class="primary" on.click={@is_assigning = true}>
+        if @section.rounds.is_empty() { "Assign auditors" } else { "Take another look" }
+      </button>
+    }
   </header>
   <Instructions scope={@section.scope}/>
+  if @section.rounds.is_empty() {
+    <Empty icon={icons.users} title="Nobody has audited this yet">
+      <p>"Assign two auditors, and each gets a notebook of her own."</p>
+    </Empty>
+  }
+  for round in @section.rounds { <RoundEntry round={round}/> }
 
+  if @is_assigning {
+    <AssignDialog
+      section_id={id}
+      section_name={@section.scope.name}
+      on.close={@is_assigning = false}
+    />
+  }
   if @is_editing {
     <SectionEditor id={id} scope={@section.scope} on.close={@is_editing = false}/>
   }
+}
+
+view RoundEntry(round: RoundSummary) {
+  <article class="card stack round">
+    <div class="row">
+      <h2>"Round {round.number}"</h2>
+      <StageBadge stage={round.stage}/>
+    </div>
+    <Auditors round={round}/>
+  </article>
 }
 
 fn delete(id: Text, audit_id: Text) {

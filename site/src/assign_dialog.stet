@@ -1,0 +1,52 @@
+// Where a lead chooses a section's auditors.
+import locale
+import widgets/dialog
+import ../../src/rounds { Candidate }
+
+pub view AssignDialog(section_id: Text, section_name: Str, on.close) {
+  live candidates = Server.rounds.candidates(section_id)
+
+  <dialog.Dialog aria-label="Assign two auditors" on.close={on.close()}>
+    <h2>"Who will audit {section_name}?"</h2>
+    <form
+      on.submit={
+        _ = await Server.rounds.assign(section_id, form)
+        on.close()
+      }
+    >
+      <p class="muted">"Neither sees the other's findings until both have finished."</p>
+      <AuditorSelect label="Auditor A" name="first_id" candidates={@candidates else []}/>
+      <AuditorSelect label="Auditor B" name="second_id" candidates={@candidates else []}/>
+      <footer>
+        <button type="button" on.click={on.close()}>"Cancel"</button>
+        <button class="primary">"Assign them"</button>
+      </footer>
+    </form>
+  </dialog.Dialog>
+}
+
+view AuditorSelect(label: Str, name: HtmlName, candidates: List<Candidate>) {
+  var chosen_id = ""
+
+  <div class="stack">
+    <label>
+      {label}
+      <select name={name} required on.change={@chosen_id = value}>
+        <option value="">"Choose someone"</option>
+        for person in by_name(candidates) {
+          <option value={person.id}>"{person.name} ({person.email})"</option>
+        }
+      </select>
+    </label>
+    for person in candidates if person.id == @chosen_id and person.has_seen_section {
+      <p class="alert warning" role="status">
+        "{person.name} has audited this section before, which can make the estimate too low."
+      </p>
+    }
+  </div>
+}
+
+fn by_name(take candidates: List<Candidate>) -> List<Candidate> {
+  locale.sort_by(edit candidates, person => person.name)
+  candidates
+}

@@ -1,0 +1,37 @@
+// The parts that show a round, on several screens.
+import icons { Icon }
+import widgets/relative_time { RelativeTime }
+import ../../share/stage { Stage }
+import ../../src/summaries { Auditor, RoundSummary }
+
+pub view StageBadge(stage: Stage) {
+  <span class="badge" class.primary={stage is :pairing} class.success={stage is :done}>
+    {stage.label}
+  </span>
+}
+
+// The two auditors, and whether each has finished.
+pub view Auditors(round: RoundSummary) {
+  <ul class="auditors">
+    <AuditorLine auditor={round.first}/>
+    <AuditorLine auditor={round.second}/>
+  </ul>
+}
+
+view AuditorLine(auditor: Auditor) {
+  <li class="{auditor.side.name}">
+    <b class="tag">{auditor.side.letter}</b>
+    <span>
+      if auditor.is_you { " You " } else { " {auditor.name} " }
+    </span>
+    <small class="muted">
+      if auditor.finished_at is some(moment) {
+        <Icon name={icons.check} class="success"/>
+        "finished "
+        <RelativeTime at={moment} is_past={true}/>
+      } else {
+        "not finished"
+      }
+    </small>
+  </li>
+}

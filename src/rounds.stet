@@ -1,0 +1,63 @@
+// Assigning two auditors to a section.
+import calls
+import server/backend { Staff, Tx, User }
+import ./access
+import ./account
+import ./state { database, Round, Seat, State }
+import ./summaries { RoundSummary }
+
+// The rounds that are waiting for the user or that she has worked on, newest first.
+export query mine(user: User, db: State) -> List<RoundSummary> {
+  access.own_rounds(db, user).map(round => RoundSummary(db, round))
+}
+
+// Someone whom a lead can assign. Anyone can choose any name, so the lead sees their address too.
+pub data Candidate { key id: Text, name: Text, email: Text, has_seen_section: Bool }
+
+export query candidates(lead: Staff, section_id: Text) -> List<Candidate> {
+  db = database.state()
+  earlier = access.rounds_of(db, lead, section_id).filter(it => it.round.is_revealed())
+  database.members().list().items.filter(member => not member.disabled).map(member => Candidate {
+    id: member.id,
+    name: account.name_of(db, member.id),
+    email: member.name,
+    has_seen_section: earlier.any(it => it.round.side_of(member.id) is not none),
+  })
+}
+
+export mutation assign(
+  lead: Staff,
+  edit db: State,
+  edit tx: Tx,
+  section_id: Text,
+  first_id: Text,
+  second_id: Text,
+) -> Text {
+  _ = access.section(db, lead, section_id)
+  earlier = access.rounds_of(db, lead, section_id)
+  if earlier.any(it => it.round.stage() is not :done) {
+    fail calls.invalid("This section already has a round under way.")
+  }
+
+  check_can_sign_in(tx, first_id, "first_id")
+  check_can_sign_in(tx, second_id, "second_id")
+  if first_id == second_id {
+    fail calls.invalid("Choose two different people.", field: "second_id")
+  }
+
+  id = tx.new_id()
+  db.rounds.insert(id, Round {
+    section_id,
+    number: earlier.size + 1,
+    first: Seat { auditor_id: first_id },
+    second: Seat { auditor_id: second_id },
+  })
+
+  id
+}
+
+fn check_can_sign_in(tx: Tx, member_id: Str, field: Str) {
+  if tx.members.get(member_id)?.disabled != false {
+    fail calls.invalid("Choose someone who can sign in.", field: field)
+  }
+}

@@ -1,0 +1,43 @@
+// What the page is told about a round, wherever one is shown.
+import ../share/stage { Side, Stage }
+import ./access { OpenedRound }
+import ./account
+import ./state { State }
+
+pub data Auditor { id: Text, side: Side, name: Text, finished_at: Moment?, is_you: Bool }
+
+pub data RoundSummary {
+  key id: Text,
+  number: Int,
+  section_id: Text,
+  section_name: Text,
+  audit_name: Text,
+  stage: Stage,
+  first: Auditor,
+  second: Auditor,
+}
+
+pub fn RoundSummary.new(db: State, opened: OpenedRound) -> RoundSummary {
+  (audit, section) = opened.scopes(db)
+  RoundSummary {
+    id: opened.id,
+    number: opened.round.number,
+    section_id: opened.round.section_id,
+    section_name: section.name,
+    audit_name: audit.name,
+    stage: opened.round.stage(),
+    first: auditor(db, opened, :first),
+    second: auditor(db, opened, :second),
+  }
+}
+
+fn auditor(db: State, opened: OpenedRound, side: Side) -> Auditor {
+  seat = opened.round.seat(side)
+  Auditor {
+    id: seat.auditor_id,
+    side,
+    name: account.name_of(db, seat.auditor_id),
+    finished_at: seat.finished_at,
+    is_you: seat.auditor_id == opened.viewer_id,
+  }
+}

@@ -1,0 +1,30 @@
+// A small team with one section to audit, which most scenes start from.
+import server/scenarios { TestClient }
+import ./people { invited }
+import ./roles
+import ./state { Scope }
+import ./audits
+import ./sections
+import ./rounds
+
+pub data Teammate { client: TestClient, id: Text }
+
+// Lee is the lead. Ann and Bo are auditors, and the audit of Shop has a section called Cart.
+pub data Team { lee: Teammate, ann: Teammate, bo: Teammate, audit_id: Text, section_id: Text }
+
+pub fn teammate(name: Str, role: roles.Role = :auditor) -> Teammate {
+  (client, id) = invited(name, role)
+  Teammate { client, id }
+}
+
+pub fn Team.new() -> Team {
+  lee = teammate("Lee", :lead)
+  audit_id = lee.client.send(Server.audits.add(Scope { name: "Shop" }))
+  section_id = lee.client.send(Server.sections.add(audit_id, Scope { name: "Cart" }))
+  Team { lee, ann: teammate("Ann"), bo: teammate("Bo"), audit_id, section_id }
+}
+
+// Assigns Ann and Bo to Cart, and returns the round's id.
+pub fn Team.assign(self) -> Text {
+  @lee.client.send(Server.rounds.assign(@section_id, @ann.id, @bo.id))
+}
