@@ -54,3 +54,14 @@ fieldset[name=code] { display: contents }
 .auditors { display: grid; gap: .35rem; margin: 0; padding: 0; list-style: none }
 .auditors > li { display: flex; flex-wrap: wrap; align-items: center; gap: 0 .5rem; margin: 0 }
 .auditors svg { margin-inline-end: .2rem }
+
+/* Findings */
+.notebook { display: flex; flex-wrap: wrap; align-items: start; gap: 2rem }
+.notebook > form { flex: 2 1 20rem; min-width: 0 }
+.notebook > div { flex: 3 1 22rem; min-width: 0 }
+.groups { display: flex; flex-flow: row wrap; gap: .4rem 1.1rem }
+.findings { display: grid; grid-template-columns: minmax(0, 1fr); align-content: start; gap: .75rem; margin: 0; padding: 0; list-style: none }
+.findings:empty { display: none }
+.finding { display: grid; grid-template-columns: minmax(0, 1fr); align-content: start; gap: .45rem; margin: 0; padding: .9rem 1rem }
+.finding-head { display: flex; align-items: start; gap: .25rem }
+.finding-head > h3 { flex: 1 }

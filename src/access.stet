@@ -2,8 +2,10 @@
 // test the user themselves. A function that takes `Staff` can only be reached by a lead.
 import calls
 import server/backend { Staff, User }
+import server/private_rows
+import ../share/stage { Side }
 import ./roles { Role }
-import ./state { Audit, Round, Scope, Section, State }
+import ./state { Audit, Finding, FindingKey, Round, Scope, Section, State }
 
 pub fn is_lead(user: User) -> Bool { user.role >= Role.lead.rank() }
 
@@ -38,16 +40,25 @@ pub check OpenedRound {
   pub readonly viewer_id: Text,
 }
 
+// A stranger can't tell a round that exists from one that doesn't.
+pub fn round(db: State, user: User, id: Str) -> OpenedRound {
+  if db.rounds.get(id) is some(found) and (is_lead(user) or found.side_of(user.id) is not none) {
+    return OpenedRound { id, round: found, viewer_id: user.id }
+  }
+
+  fail calls.not_found("There's no such round, or you aren't assigned to it.")
+}
+
 // Gives the newest first.
 pub fn own_rounds(db: State, user: User) -> List<OpenedRound> {
   own = db.rounds.all_with_key(it => it.auditor, user.id).reversed().to_list()
-  own.map(((id, round)) => OpenedRound { id, round, viewer_id: user.id })
+  own.map(((id, it)) => OpenedRound { id, round: it, viewer_id: user.id })
 }
 
 // Gives the newest first.
 pub fn rounds_of(db: State, lead: Staff, section_id: Str) -> List<OpenedRound> {
   found = db.rounds.all_with_key(it => it.section, section_id).reversed().to_list()
-  found.map(((id, round)) => OpenedRound { id, round, viewer_id: lead.id })
+  found.map(((id, it)) => OpenedRound { id, round: it, viewer_id: lead.id })
 }
 
 // Whoever sees a round also sees what the lead has said about its audit and its section.
@@ -55,4 +66,36 @@ pub fn OpenedRound.scopes(self, db: State) -> (Scope, Scope) {
   section = db.sections.get(@round.section_id) else panic("a round's section exists")
   audit = db.audits.get(section.audit_id) else panic("a section's audit exists")
   (audit.scope, section.scope)
+}
+
+// ## Findings
+
+// The round whose notebook the user asks for, and which of its auditors she is.
+pub fn notebook(db: State, user: User, round_id: Str) -> (OpenedRound, Side) {
+  opened = round(db, user, round_id)
+  side = opened.round.side_of(user.id)
+    else fail calls.forbidden("Only a round's two auditors have notebooks in it.")
+  (opened, side)
+}
+
+pub fn check_can_write(db: State, user: User, round_id: Str) {
+  (opened, _) = notebook(db, user, round_id)
+  if not opened.round.is_open_to(user.id) {
+    fail calls.invalid("You've finished this notebook, so it can't be changed.")
+  }
+}
+
+// This is the only way to look inside a finding, as main.stet claims. It returns none unless the
+// user may see it.
+pub fn finding(db: State, user: User, key: FindingKey) -> Finding? {
+  claim (result is not none) == (db.findings.row(key)?.owner == user.id)
+
+  stored = try db.findings.get(key)
+  stored.read(private_rows.read_as(user.id))
+}
+
+// The findings in one notebook that the user may see, with their numbers.
+pub fn findings(db: State, user: User, round_id: Str, author_id: Str) -> List<(Int, Finding)> {
+  keys = db.findings.all().under((round_id, author_id)).keys()
+  keys.filter_map(key => (key.2, try finding(db, user, key)))
 }

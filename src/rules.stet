@@ -9,7 +9,7 @@ pub State is saved_state.Stored {
 
   fn rules(before: State, after: State, edit tx: saved_state.Tx) {
     // A new table won't compile until it's listed here.
-    State { names, audits, sections, rounds } = after
+    State { names, audits, sections, rounds, findings } = after
     is_lead = tx.role >= Role.lead.rank()
 
     only_own_name = names.all_changes(before.names, (member_id, _, _) => member_id == tx.user_id)
@@ -28,6 +28,17 @@ pub State is saved_state.Stored {
 
     kept_assigning = tx.keeps_rule("only a lead assigns auditors", is_lead or same_auditors)
     proved require kept_assigning
+
+    by_author = findings.all_changes(before.findings, (key, _, now) => {
+      key.1 == tx.user_id
+        and (now is none or now?.owner == tx.user_id)
+        and before.rounds.get(key.0) is some(round)
+        and round.is_open_to(tx.user_id)
+    })
+
+    kept_by_author =
+      tx.keeps_rule("only its author changes a finding, and only until she has finished", by_author)
+    proved require kept_by_author
   }
 
   // These hold of all the rows, so a release also tests them on the rows that it starts with.
@@ -39,7 +50,7 @@ pub State is saved_state.Stored {
 // A reference can be broken from either end: by saving the row that has it, or by removing the row
 // that it names.
 fn has_no_orphans(before: State, after: State) -> Bool {
-  State { audits, sections, rounds, .. } = after
+  State { audits, sections, rounds, findings, .. } = after
   sections.all_new_values(before.sections, section => section.audit_id, id => audits.has(id))
     and audits.all_changes(before.audits, (id, _, audit) => {
       audit is not none or sections.count_by(it => it.audit, id) == 0
@@ -47,5 +58,9 @@ fn has_no_orphans(before: State, after: State) -> Bool {
     and rounds.all_new_values(before.rounds, round => round.section_id, id => sections.has(id))
     and sections.all_changes(before.sections, (id, _, section) => {
       section is not none or rounds.count_by(it => it.section, id) == 0
+    })
+    and findings.all_changes(before.findings, (key, _, now) => now is none or rounds.has(key.0))
+    and rounds.all_changes(before.rounds, (id, _, round) => {
+      round is not none or findings.count_under(id) == 0
     })
 }

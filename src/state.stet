@@ -3,8 +3,10 @@
 part rules
 
 import server/members
+import server/private_rows { Private }
 import server/saved_state
 import server/store
+import ../share/barrier { Barrier }
 import ../share/stage { Side, Stage }
 import ./roles { Role }
 
@@ -58,6 +60,11 @@ pub fn Round.is_revealed(self) -> Bool {
   @first.finished_at is not none and @second.finished_at is not none
 }
 
+// Whether this person is one of the auditors, and hasn't finished.
+pub fn Round.is_open_to(self, user_id: Str) -> Bool {
+  @side_of(user_id) is some(side) and @seat(side).finished_at is none
+}
+
 pub fn Round.stage(self) -> Stage {
   if not @is_revealed() { :auditing } else if @paired_at is none { :pairing } else { :done }
 }
@@ -72,12 +79,19 @@ pub RoundIndexes is store.Indexes<Text, Round> {
   }
 }
 
+pub data Finding { barrier: Barrier }
+
+// The round's id, the author's id, and the finding's number in her notebook. An id from a counter
+// that everyone shared would let an auditor tell how many findings the other had recorded.
+pub type FindingKey = (Text, Text, Int)
+
 pub type State {
   // By user id. Show these to others, and not email addresses.
   pub names: store.Table<Text, Name> = store.Table(),
   pub audits: store.Table<Text, Audit> = store.Table(),  // by id
   pub sections: store.Table<Text, Section, store.InMemory, SectionIndexes> = store.Table(),
   pub rounds: store.Table<Text, Round, store.InMemory, RoundIndexes> = store.Table(),
+  pub findings: store.Table<FindingKey, Private<Finding>> = store.Table(),  // owned by the author
 }
 
 pub State is store.Tables

@@ -1,6 +1,8 @@
 // These tests break each rule in rules.stet on purpose. The mutations never do, so nothing else
 // would notice if a rule were weakened or removed.
 
+import ../share/barrier { Title }
+
 // Lee is a lead, and everyone else is an auditor.
 fn is_allowed(before: State, user_id: Str, make_edit: fn(edit State)) -> Bool {
   role: Role = if user_id == "lee" { :lead } else { :auditor }
@@ -56,4 +58,39 @@ test "only a lead assigns auditors" {
 test "a round doesn't outlive its section" {
   expect not is_allowed(with_round(), "lee", db => db.sections.remove("cart"))
   expect not is_allowed(State {}, "lee", db => db.rounds.put("r", round_of("ann", "bo")))
+}
+
+fn write(edit db: State, author_id: Str, number: Int, title: Title = "No label") {
+  finding = Finding { barrier: Barrier { title } }
+  db.findings.put(("r", author_id, number), Private(author_id, finding))
+}
+
+// Ann and Bo each have findings 1 and 2, and those who are named have finished.
+fn with_findings(finished: [Str]) -> State {
+  var db = with_round()
+  for id in ["ann", "bo"] {
+    for number in 1..=2 { write(edit db, id, number) }
+  }
+
+  for id in finished { set_finished(edit db, id, Moment.epoch()) }
+  db
+}
+
+fn set_finished(edit db: State, auditor_id: Str, at: Moment?) {
+  _ = db.rounds.update("r", round => {
+    if auditor_id == "ann" { round.first.finished_at = at } else { round.second.finished_at = at }
+  })
+}
+
+test "only its author changes a finding" {
+  (user, before) = (each("ann", "bo", "lee"), with_findings([]))
+  expect is_allowed(before, user, db => write(edit db, "ann", each(1, 3), "New")) == (user == "ann")
+  expect is_allowed(before, user, db => db.findings.remove(("r", "ann", 1))) == (user == "ann")
+}
+
+test "a finding isn't written by an outsider, or after its author has finished" {
+  before = with_findings(["ann"])
+  expect not is_allowed(before, "cy", db => write(edit db, "cy", 1))
+  expect not is_allowed(before, "ann", db => write(edit db, "ann", each(1, 3), "New"))
+  expect not is_allowed(before, "ann", db => db.findings.remove(("r", "ann", 1)))
 }

@@ -6,6 +6,8 @@ import ./state { Scope }
 import ./audits
 import ./sections
 import ./rounds
+import ../share/barrier { Barrier, Title }
+import ./notebook
 
 pub data Teammate { client: TestClient, id: Text }
 
@@ -27,4 +29,11 @@ pub fn Team.new() -> Team {
 // Assigns Ann and Bo to Cart, and returns the round's id.
 pub fn Team.assign(self) -> Text {
   @lee.client.send(Server.rounds.assign(@section_id, @ann.id, @bo.id))
+}
+
+// Records a finding for each title.
+pub fn Teammate.record(self, round_id: Str, titles: [Title]) {
+  for title in titles {
+    _ = @client.send(Server.notebook.add(round_id, Barrier { title }))
+  }
 }

@@ -7,6 +7,7 @@ import ./audit_screen
 import ./audits_screen
 import ./home_screen
 import ./method_screen
+import ./notebook_screen
 import ./people_screen
 import ./reset_screens
 import ./section_screen

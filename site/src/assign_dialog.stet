@@ -8,6 +8,7 @@ pub view AssignDialog(section_id: Text, section_name: Str, on.close) {
 
   <dialog.Dialog aria-label="Assign two auditors" on.close={on.close()}>
     <h2>"Who will audit {section_name}?"</h2>
+    // allow(unchecked-edit): This adds a round, and both of its fields start blank.
     <form
       on.submit={
         _ = await Server.rounds.assign(section_id, form)

@@ -32,7 +32,7 @@ view RoundGroup(title: Str, rounds: List<RoundSummary>) {
 view RoundCard(round: RoundSummary) {
   <li class="card">
     <hgroup>
-      <h3>{round.section_name}</h3>
+      <h3><a class="card-link" href="/rounds/{round.id}/notebook">{round.section_name}</a></h3>
       <p>
         {round.audit_name}
         if round.number > 1 { " · Round {round.number}" }

@@ -1,0 +1,41 @@
+// Shows a finding.
+import ../../share/barrier { Severity }
+import ../../share/wcag
+import ../../src/notebook { Entry }
+
+pub fn name_of(entry: Entry) -> Text { "{entry.side.letter}{entry.number}" }
+
+pub view FindingTitle(entry: Entry) {
+  <span class="finding-title {entry.side.name}">
+    <b class="tag">{name_of(entry)}</b>
+    " "
+    <span class="title">{entry.barrier.title}</span>
+  </span>
+}
+
+// Everything but the title.
+pub view FindingBody(entry: Entry) {
+  barrier = entry.barrier
+
+  <p class="facts">
+    <SeverityBadge severity={barrier.severity}/>
+    if barrier.criterion is some(number) { <span>" {wcag.label(number)}"</span> }
+  </p>
+  <dl>
+    if not barrier.location.is_blank() {
+      <dt>"Where"</dt>
+      <dd>{barrier.location}</dd>
+    }
+    if not barrier.affects.is_empty() {
+      <dt>"Affects"</dt>
+      <dd>{barrier.affected()}</dd>
+    }
+  </dl>
+  if not barrier.details.is_blank() { <p class="typed details">{barrier.details}</p> }
+}
+
+view SeverityBadge(severity: Severity) {
+  <span class="badge" class.danger={severity is :blocker} class.warning={severity is :serious}>
+    {severity.label}
+  </span>
+}

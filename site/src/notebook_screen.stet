@@ -1,0 +1,67 @@
+// An auditor's notebook for one round.
+import calls
+import icons { Icon }
+import widgets/dialog
+import ../../src/notebook { Entry }
+import ./finding { FindingBody, FindingTitle }
+import ./finding_forms { FindingEditor, NewFindingForm }
+import ./layout { Empty, Shell }
+import ./scope { Instructions, ScopeHeading }
+
+view NotebookScreen(id: Text) at "/rounds/{id}/notebook" in Shell {
+  live book = await Server.notebook.mine(id)
+
+  <header>
+    <ScopeHeading scope={@book.section}>"{@book.audit.name} · Your notebook"</ScopeHeading>
+  </header>
+  <Instructions scope={@book.audit}/>
+  <Instructions scope={@book.section}/>
+  <div class="notebook">
+    <NewFindingForm round_id={id}/>
+    <div class="stack" tabindex="-1">
+      <h2>"Your findings ({@book.entries.size})"</h2>
+      if @book.entries.is_empty() {
+        <Empty icon={icons.scan_search} title="Nothing yet">
+          <p>"Record each barrier once, however many times it appears."</p>
+        </Empty>
+      }
+      <ul class="findings">
+        for entry in @book.entries.reversed() { <OwnFinding round_id={id} entry={entry}/> }
+      </ul>
+    </div>
+  </div>
+}
+
+view OwnFinding(round_id: Text, entry: Entry) {
+  live name = finding.name_of(entry)
+  live decision = calls.deciding_on(entry)
+  var is_editing = false
+
+  fn delete() {
+    title = entry.barrier.title
+    if await dialog.confirm(
+      "Delete {@name}?",
+      detail: title,
+      accept: "Delete",
+      is_destructive: true,
+    ) {
+      await Server.notebook.delete(round_id, @decision.seen)
+    }
+  }
+
+  <li class="card finding">
+    <div class="finding-head">
+      <h3><FindingTitle entry={entry}/></h3>
+      <button class="ghost icon small" aria-label="Edit {@name}" on.click={@is_editing = true}>
+        <Icon name={icons.pencil}/>
+      </button>
+      <button class="ghost icon small" aria-label="Delete {@name}" on.click={await delete()}>
+        <Icon name={icons.trash_2}/>
+      </button>
+    </div>
+    <FindingBody entry={entry}/>
+    if @is_editing {
+      <FindingEditor round_id={round_id} entry={entry} on.close={@is_editing = false}/>
+    }
+  </li>
+}

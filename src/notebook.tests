@@ -1,0 +1,99 @@
+import test_tabs { css }
+import server/scenarios { kill, start, wait }
+import ./main { play }
+import ./team { Team, Teammate, teammate }
+
+with scenarios
+
+fn entries(auditor: Teammate, round_id: Str) -> List<Entry> {
+  auditor.client.send(Server.notebook.mine(round_id)).entries
+}
+
+test "an auditor records a barrier, and reads back all that she entered" with test_tabs {
+  play(() => {
+    team = Team()
+    _ = team.assign()
+    tab = team.bo.client.open_tab("/")
+    tab.click("Cart")
+    tab.type("What's wrong", "The date picker traps focus")
+    tab.type("Where on the page (optional)", "Delivery step")
+    tab.type("WCAG criterion (optional)", "trap")
+    tab.click("2.1.2 No Keyboard Trap")
+    tab.type("Severity", "blocker")
+    tab.click("Motor")
+    tab.click("Blind")
+    tab.type("How to reproduce it (optional)", "Tab into it.")
+    tab.click("Add to my notebook")
+
+    expect tab.texts(css(".finding h3")) == ["B1 The date picker traps focus"]
+    expect tab.texts(css(".finding p")) == ["Blocker 2.1.2 No Keyboard Trap", "Tab into it."]
+    expect tab.texts(css(".finding dd")) == ["Delivery step", "Blind, Motor"]
+    expect tab.value("What's wrong") == "" and tab.is_focused("What's wrong")
+    expect tab.value("WCAG criterion (optional)") == ""
+  })
+}
+
+test "an auditor edits a finding, but not to a blank, and deletes another" with test_tabs {
+  play(() => {
+    team = Team()
+    round = team.assign()
+    team.ann.record(round, ["No label", "Low contrast", "No captions"])
+    tab = team.ann.client.open_tab("/rounds/{round}/notebook")
+    tab.click("Edit A1")
+    tab.type(css("dialog #edited-title"), " ")
+    tab.click("Save")
+    expect tab.is_visible("Say what's wrong, in up to 200 characters.")
+    tab.type(css("dialog #edited-title"), "No name")
+    tab.click("Save")
+    tab.click("Delete A2")
+    tab.click("Delete")
+    expect tab.texts(css(".finding h3")) == ["A3 No captions", "A1 No name"]
+    expect tab.is_visible("Your findings (2)")
+
+    team.ann.record(round, ["No heading"])
+    expect entries(team.ann, round).map(it => it.number) == [1, 3, 4]
+  })
+}
+
+test "a finding isn't edited or deleted from a page that's behind" {
+  play(() => {
+    team = Team()
+    (round, ann) = (team.assign(), copy team.ann.client)
+    team.ann.record(round, ["No label"])
+    seen = copy entries(team.ann, round)[0]
+    _ = ann.send(Server.notebook.update(round, 1, Edit.of(seen.barrier, Barrier { title: "New" })))
+
+    late_edit = Edit.of(seen.barrier, Barrier { title: "Late" })
+    expect ann.send(Server.notebook.update(round, 1, late_edit)) fails e
+      and e.code == "changed_elsewhere"
+    expect ann.send(Server.notebook.delete(round, Seen.of(seen))) fails e
+      and e.code == "changed_elsewhere"
+  })
+}
+
+test "a finding is recorded once whatever the network does, and outlasts a restart" with test_tabs {
+  play(() => {
+    team = Team()
+    round = team.assign()
+    tab = team.ann.client.open_tab("/rounds/{round}/notebook")
+    tab.type("What's wrong", "No label")
+    tab.set_network(each(:lost_request(1), :lost_reply(1), :repeat(5s)))
+    tab.click("Add to my notebook")
+    wait(45s)
+    kill()
+    start([])
+    expect entries(team.ann, round).map(it => it.barrier.title) == ["No label"]
+  })
+}
+
+test "only a round's auditors have notebooks in it" {
+  play(() => {
+    team = Team()
+    (round, cy) = (team.assign(), teammate("Cy").client)
+    adding = Server.notebook.add(round, Barrier { title: "Mine" })
+    expect cy.send(adding) fails e and e.kind is :not_found
+    expect cy.send(Server.notebook.mine(round)) fails e and e.kind is :not_found
+    expect team.lee.client.send(adding) fails e and e.kind is :forbidden
+    expect team.lee.client.send(Server.notebook.mine(round)) fails e and e.kind is :forbidden
+  })
+}
