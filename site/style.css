@@ -57,8 +57,8 @@ fieldset[name=code] { display: contents }
 
 /* Findings */
 .notebook { display: flex; flex-wrap: wrap; align-items: start; gap: 2rem }
-.notebook > form { flex: 2 1 20rem; min-width: 0 }
-.notebook > div { flex: 3 1 22rem; min-width: 0 }
+.notebook > :first-child { flex: 2 1 20rem; min-width: 0 }
+.notebook > :last-child { flex: 3 1 22rem; min-width: 0 }
 .groups { display: flex; flex-flow: row wrap; gap: .4rem 1.1rem }
 .findings { display: grid; grid-template-columns: minmax(0, 1fr); align-content: start; gap: .75rem; margin: 0; padding: 0; list-style: none }
 .findings:empty { display: none }

@@ -1,7 +1,7 @@
 // An auditor's own notebook. Nothing here depends on what the other auditor has found, so no answer
 // or refusal can give that away.
 import calls { Edit, Seen }
-import server/backend { User }
+import server/backend { Now, User }
 import server/private_rows { Private }
 import ../share/barrier { Barrier }
 import ../share/stage { Side }
@@ -54,4 +54,28 @@ export mutation delete(user: User, edit db: State, round_id: Text, seen: Seen<En
   finding = access.finding(db, user, (round_id, user.id, number)) else return
   seen.check_unchanged(Entry(side, number, finding))
   db.findings.remove((round_id, user.id, number))
+}
+
+// `seen` has the numbers of the findings that she was shown, so a page that's behind can't hand in
+// a notebook that she hasn't read.
+export mutation finish(
+  user: User,
+  edit db: State,
+  now: Now,
+  round_id: Text,
+  seen: Seen<List<Int>>,
+) {
+  (opened, side) = access.notebook(db, user, round_id)
+  if not opened.round.is_open_to(user.id) { return }
+  seen.check_unchanged(access.findings(db, user, round_id, user.id).map(it => it.0))
+  db.rounds.put(round_id, opened.round.with_finish(side, now))
+}
+
+export mutation reopen(user: User, edit db: State, round_id: Text) {
+  (opened, side) = access.notebook(db, user, round_id)
+  if opened.round.is_revealed() {
+    fail calls.invalid("You've both finished now, so your notebook can't be reopened.")
+  }
+
+  db.rounds.put(round_id, opened.round.with_finish(side, none))
 }

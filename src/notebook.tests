@@ -1,3 +1,4 @@
+import tasks
 import test_tabs { css }
 import server/scenarios { kill, start, wait }
 import ./main { play }
@@ -95,5 +96,84 @@ test "only a round's auditors have notebooks in it" {
     expect cy.send(Server.notebook.mine(round)) fails e and e.kind is :not_found
     expect team.lee.client.send(adding) fails e and e.kind is :forbidden
     expect team.lee.client.send(Server.notebook.mine(round)) fails e and e.kind is :forbidden
+  })
+}
+
+// ## Finishing
+
+test "an auditor finishes, and can reopen her notebook until the other has too" with test_tabs {
+  play(() => {
+    team = Team()
+    round = team.assign()
+    team.ann.record(round, ["No label", "Low contrast"])
+    tab = team.ann.client.open_tab("/rounds/{round}/notebook")
+    tab.click("Finish")
+    expect tab.is_visible("Finish with 2 findings?")
+    tab.click("I've finished")
+    expect tab.is_visible("Waiting for Bo")
+    expect not tab.is_visible("Add to my notebook") and not tab.is_visible("Edit A1")
+    tab.click("Reopen my notebook")
+    expect tab.is_visible("Add to my notebook") and tab.is_visible("Edit A1")
+
+    team.ann.finish(round)
+    team.bo.finish(round)
+    expect scenarios.becomes_true(5s, () => tab.is_visible("You've both finished"))
+    expect not tab.is_visible("Reopen my notebook")
+    expect team.ann.client.send(Server.notebook.reopen(round)) fails e
+      and e.message == "You've both finished now, so your notebook can't be reopened."
+  })
+}
+
+test "an auditor is warned of a finding that she has typed and not added" with test_tabs {
+  play(() => {
+    team = Team()
+    tab = team.ann.client.open_tab("/rounds/{team.assign()}/notebook")
+    tab.type("What's wrong", "No label")
+    tab.click("Finish")
+    expect tab.has_text(css("dialog"), "hasn't been added")
+  })
+}
+
+test "a finished notebook can't be changed" {
+  play(() => {
+    team = Team()
+    (round, ann) = (team.assign(), copy team.ann.client)
+    team.ann.record(round, ["No label"])
+    team.ann.finish(round)
+    (seen, late) = (copy entries(team.ann, round)[0], Barrier { title: "Late" })
+    refusal = "You've finished this notebook, so it can't be changed."
+    expect ann.send(Server.notebook.add(round, late)) fails e and e.message == refusal
+    expect ann.send(Server.notebook.update(round, 1, Edit.of(seen.barrier, late))) fails e
+      and e.message == refusal
+    expect ann.send(Server.notebook.delete(round, Seen.of(seen))) fails e and e.message == refusal
+  })
+}
+
+test "a notebook isn't finished from a page that's missing a finding, or by the lead" {
+  play(() => {
+    team = Team()
+    round = team.assign()
+    finishing = team.ann.finishing(round)
+    team.ann.record(round, ["From her phone"])
+    expect team.ann.client.send(finishing) fails e and e.code == "changed_elsewhere"
+    expect team.lee.client.send(finishing) fails e and e.kind is :forbidden
+  })
+}
+
+test "if one reopens as the other finishes, she's either back at work or told that it's too late" {
+  play(() => {
+    team = Team()
+    round = team.assign()
+    team.ann.finish(round)
+    racing = [
+      (copy team.ann.client, Server.notebook.reopen(round)),
+      (copy team.bo.client, team.bo.finishing(round)),
+    ]
+
+    replies = simulate(only: [], () => tasks.map_index(2, i => racing[i].0.post_call(racing[i].1)))
+    summary = team.bo.client.send(Server.notebook.mine(round)).round
+    expect summary.second.finished_at is not none
+    expect (summary.stage is :auditing) == (replies[0].status() == 200)
+    expect (summary.stage is :pairing) == replies[0].contains("can't be reopened")
   })
 }

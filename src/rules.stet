@@ -29,6 +29,23 @@ pub State is saved_state.Stored {
     kept_assigning = tx.keeps_rule("only a lead assigns auditors", is_lead or same_auditors)
     proved require kept_assigning
 
+    own_finish = rounds.all_changes(before.rounds, (_, was, now) => {
+      round = now else return true
+      is_finish_by(tx.user_id, was?.first, round.first)
+        and is_finish_by(tx.user_id, was?.second, round.second)
+    })
+
+    kept_own_finish = tx.keeps_rule("only an auditor says whether she has finished", own_finish)
+    proved require kept_own_finish
+
+    stays_revealed = rounds.all_changes(before.rounds, (_, was, now) => {
+      round = was else return true
+      not round.is_revealed() or (now?.first == round.first and now?.second == round.second)
+    })
+
+    kept_revealed = tx.keeps_rule("once both have finished, that's final", stays_revealed)
+    proved require kept_revealed
+
     by_author = findings.all_changes(before.findings, (key, _, now) => {
       key.1 == tx.user_id
         and (now is none or now?.owner == tx.user_id)
@@ -45,6 +62,12 @@ pub State is saved_state.Stored {
   fn invariants(before: State, after: State, edit checks: saved_state.Checks) {
     checks.guard_rule("no row outlives what it belongs to", has_no_orphans(before, after))
   }
+}
+
+// An auditor starts unfinished, and from then on only she can change that.
+fn is_finish_by(user_id: Str, was: Seat?, now: Seat) -> Bool {
+  if was?.auditor_id != now.auditor_id { return now.finished_at is none }
+  was == now or now.auditor_id == user_id
 }
 
 // A reference can be broken from either end: by saving the row that has it, or by removing the row

@@ -65,6 +65,13 @@ pub fn Round.is_open_to(self, user_id: Str) -> Bool {
   @side_of(user_id) is some(side) and @seat(side).finished_at is none
 }
 
+pub fn Round.with_finish(self, side: Side, finished_at: Moment?) -> Round {
+  match side {
+    :first => Round { ..self, first: Seat { ..@first, finished_at } }
+    :second => Round { ..self, second: Seat { ..@second, finished_at } }
+  }
+}
+
 pub fn Round.stage(self) -> Stage {
   if not @is_revealed() { :auditing } else if @paired_at is none { :pairing } else { :done }
 }

@@ -94,3 +94,21 @@ test "a finding isn't written by an outsider, or after its author has finished" 
   expect not is_allowed(before, "ann", db => write(edit db, "ann", each(1, 3), "New"))
   expect not is_allowed(before, "ann", db => db.findings.remove(("r", "ann", 1)))
 }
+
+test "only an auditor says whether she has finished" {
+  (user, now) = (each("ann", "bo", "lee"), Moment.epoch())
+  expect is_allowed(with_round(), user, db => set_finished(edit db, "ann", now)) == (user == "ann")
+  expect is_allowed(with_findings(["bo"]), user, db => set_finished(edit db, "bo", none))
+    == (user == "bo")
+
+  already_finished = round_of("ann", "cy").with_finish(:second, now)
+  expect not is_allowed(with_round(), user, db => db.rounds.put(each("r", "new"), already_finished))
+}
+
+test "once both have finished, that's final" {
+  var before = with_round()
+  for id in ["ann", "bo"] { set_finished(edit before, id, Moment.epoch()) }
+  expect not is_allowed(before, "ann", db => set_finished(edit db, "ann", none))
+  expect not is_allowed(before, "lee", db => db.rounds.put("r", round_of("cy", "di")))
+  expect not is_allowed(before, "lee", db => db.rounds.remove("r"))
+}

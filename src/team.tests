@@ -1,4 +1,5 @@
 // A small team with one section to audit, which most scenes start from.
+import calls { ExportCall, Seen }
 import server/scenarios { TestClient }
 import ./people { invited }
 import ./roles
@@ -37,3 +38,10 @@ pub fn Teammate.record(self, round_id: Str, titles: [Title]) {
     _ = @client.send(Server.notebook.add(round_id, Barrier { title }))
   }
 }
+
+pub fn Teammate.finishing(self, round_id: Str) -> ExportCall<()> {
+  numbers = @client.send(Server.notebook.mine(round_id)).entries.map(it => it.number)
+  Server.notebook.finish(round_id, Seen.of(numbers))
+}
+
+pub fn Teammate.finish(self, round_id: Str) { @client.send(@finishing(round_id)) }

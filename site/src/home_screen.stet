@@ -3,7 +3,7 @@ import icons
 import ../../src/rounds
 import ../../src/summaries { RoundSummary }
 import ./layout { Empty, Shell }
-import ./round_parts { Auditors }
+import ./round_parts { Auditors, is_open }
 
 view HomeScreen() at "/" in Shell {
   live mine = await Server.rounds.mine()
@@ -15,7 +15,8 @@ view HomeScreen() at "/" in Shell {
       <p>"When a lead assigns you to a section, its notebook will be here."</p>
     </Empty>
   }
-  <RoundGroup title="To audit" rounds={@mine}/>
+  <RoundGroup title="To audit" rounds={@mine.filter(round => is_open(round))}/>
+  <RoundGroup title="Finished" rounds={@mine.filter(round => not is_open(round))}/>
 }
 
 view RoundGroup(title: Str, rounds: List<RoundSummary>) {

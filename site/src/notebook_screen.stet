@@ -5,34 +5,43 @@ import widgets/dialog
 import ../../src/notebook { Entry }
 import ./finding { FindingBody, FindingTitle }
 import ./finding_forms { FindingEditor, NewFindingForm }
+import ./finishing { FinishButton, Progress }
 import ./layout { Empty, Shell }
+import ./round_parts
 import ./scope { Instructions, ScopeHeading }
 
 view NotebookScreen(id: Text) at "/rounds/{id}/notebook" in Shell {
   live book = await Server.notebook.mine(id)
+  live is_open = round_parts.is_open(@book.round)
 
   <header>
     <ScopeHeading scope={@book.section}>"{@book.audit.name} · Your notebook"</ScopeHeading>
+    if @is_open { <FinishButton book={@book}/> }
   </header>
   <Instructions scope={@book.audit}/>
   <Instructions scope={@book.section}/>
   <div class="notebook">
-    <NewFindingForm round_id={id}/>
+    <div class="stack">
+      <Progress round={@book.round}/>
+      if @is_open { <NewFindingForm round_id={id}/> }
+    </div>
     <div class="stack" tabindex="-1">
       <h2>"Your findings ({@book.entries.size})"</h2>
-      if @book.entries.is_empty() {
+      if @book.entries.is_empty() and @is_open {
         <Empty icon={icons.scan_search} title="Nothing yet">
           <p>"Record each barrier once, however many times it appears."</p>
         </Empty>
       }
       <ul class="findings">
-        for entry in @book.entries.reversed() { <OwnFinding round_id={id} entry={entry}/> }
+        for entry in @book.entries.reversed() {
+          <OwnFinding round_id={id} entry={entry} is_open={@is_open}/>
+        }
       </ul>
     </div>
   </div>
 }
 
-view OwnFinding(round_id: Text, entry: Entry) {
+view OwnFinding(round_id: Text, entry: Entry, is_open: Bool) {
   live name = finding.name_of(entry)
   live decision = calls.deciding_on(entry)
   var is_editing = false
@@ -52,12 +61,14 @@ view OwnFinding(round_id: Text, entry: Entry) {
   <li class="card finding">
     <div class="finding-head">
       <h3><FindingTitle entry={entry}/></h3>
-      <button class="ghost icon small" aria-label="Edit {@name}" on.click={@is_editing = true}>
-        <Icon name={icons.pencil}/>
-      </button>
-      <button class="ghost icon small" aria-label="Delete {@name}" on.click={await delete()}>
-        <Icon name={icons.trash_2}/>
-      </button>
+      if is_open {
+        <button class="ghost icon small" aria-label="Edit {@name}" on.click={@is_editing = true}>
+          <Icon name={icons.pencil}/>
+        </button>
+        <button class="ghost icon small" aria-label="Delete {@name}" on.click={await delete()}>
+          <Icon name={icons.trash_2}/>
+        </button>
+      }
     </div>
     <FindingBody entry={entry}/>
     if @is_editing {

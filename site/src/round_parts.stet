@@ -4,6 +4,11 @@ import widgets/relative_time { RelativeTime }
 import ../../share/stage { Stage }
 import ../../src/summaries { Auditor, RoundSummary }
 
+// Whether the user has a notebook in this round that she hasn't finished.
+pub fn is_open(round: RoundSummary) -> Bool {
+  [round.first, round.second].any(auditor => auditor.is_you and auditor.finished_at is none)
+}
+
 pub view StageBadge(stage: Stage) {
   <span class="badge" class.primary={stage is :pairing} class.success={stage is :done}>
     {stage.label}

@@ -1,0 +1,54 @@
+// Finishing a notebook, and waiting for the other auditor.
+import calls
+import form_state
+import icons { Icon }
+import widgets/dialog
+import ../../src/notebook { Notebook }
+import ../../src/summaries { Auditor, RoundSummary }
+import ./round_parts { Auditors }
+
+fn partner(round: RoundSummary) -> Auditor {
+  if round.first.is_you { round.second } else { round.first }
+}
+
+pub view FinishButton(book: Notebook) {
+  live decision = calls.deciding_on(book.entries.map(entry => entry.number))
+
+  fn finish() {
+    question: Text = "Finish with {book.entries.size.with_noun("finding", "findings")}?"
+    detail = warning(partner(book.round), has_draft: form_state.is_dirty("new-finding"))
+    if await dialog.confirm(question, detail: detail, accept: "I've finished", decline: "Not yet") {
+      await Server.notebook.finish(book.round.id, @decision.seen)
+    }
+  }
+
+  <button on.click={await finish()}><Icon name={icons.check}/>"Finish"</button>
+}
+
+fn warning(other: Auditor, has_draft: Bool = false) -> Text {
+  draft = if has_draft { "What you've typed in the form hasn't been added. " } else { "" }
+  if other.finished_at is none {
+    "{draft}You can reopen your notebook until {other.name} finishes too. After that it's final."
+  } else {
+    "{draft}{other.name} has finished, so this is final, and you'll see each other's findings."
+  }
+}
+
+pub view Progress(round: RoundSummary) {
+  other = partner(round)
+
+  <div class="card stack progress" tabindex="-1">
+    if round_parts.is_open(round) {
+      <p><Icon name={icons.lock}/>" Only you can see this until you've both finished."</p>
+    } else if round.stage is :auditing {
+      <h2>"Waiting for {other.name}"</h2>
+      <p>"Your findings are still private. Please don't discuss them yet."</p>
+    } else {
+      <h2>"You've both finished"</h2>
+    }
+    <Auditors round={round}/>
+    if round.stage is :auditing and not round_parts.is_open(round) {
+      <button on.click={await Server.notebook.reopen(round.id)}>"Reopen my notebook"</button>
+    }
+  </div>
+}
