@@ -5,7 +5,7 @@ import server/backend { Staff, User }
 import server/private_rows
 import ../share/stage { Side }
 import ./roles { Role }
-import ./state { Audit, Finding, FindingKey, Round, Scope, Section, State }
+import ./state { Audit, Finding, FindingKey, Round, Section, State }
 
 pub fn is_lead(user: User) -> Bool { user.role >= Role.lead.rank() }
 
@@ -40,9 +40,11 @@ pub check OpenedRound {
   pub readonly viewer_id: Text,
 }
 
+fn may_see_round(user: User, it: Round) -> Bool { is_lead(user) or it.side_of(user.id) is not none }
+
 // A stranger can't tell a round that exists from one that doesn't.
 pub fn round(db: State, user: User, id: Str) -> OpenedRound {
-  if db.rounds.get(id) is some(found) and (is_lead(user) or found.side_of(user.id) is not none) {
+  if db.rounds.get(id) is some(found) and may_see_round(user, found) {
     return OpenedRound { id, round: found, viewer_id: user.id }
   }
 
@@ -61,11 +63,11 @@ pub fn rounds_of(db: State, lead: Staff, section_id: Str) -> List<OpenedRound> {
   found.map(((id, it)) => OpenedRound { id, round: it, viewer_id: lead.id })
 }
 
-// Whoever sees a round also sees what the lead has said about its audit and its section.
-pub fn OpenedRound.scopes(self, db: State) -> (Scope, Scope) {
+// Whoever sees a round also sees the audit and the section that it's in.
+pub fn OpenedRound.place(self, db: State) -> (Audit, Section) {
   section = db.sections.get(@round.section_id) else panic("a round's section exists")
   audit = db.audits.get(section.audit_id) else panic("a section's audit exists")
-  (audit.scope, section.scope)
+  (audit, section)
 }
 
 // ## Findings
@@ -88,10 +90,33 @@ pub fn check_can_write(db: State, user: User, round_id: Str) {
 // This is the only way to look inside a finding, as main.stet claims. It returns none unless the
 // user may see it.
 pub fn finding(db: State, user: User, key: FindingKey) -> Finding? {
-  claim (result is not none) == (db.findings.row(key)?.owner == user.id)
+  claim (result is not none) == may_read(db, user, key)
+
+  // Until both have finished, a finding is shown to nobody but its author, whatever their role.
+  claim if db.rounds.row(key.0) is some(it)
+      and (it.first.finished_at is none or it.second.finished_at is none)
+      and result is not none {
+    db.findings.row(key)?.owner == user.id
+  }
 
   stored = try db.findings.get(key)
-  stored.read(private_rows.read_as(user.id))
+  is_shared = db.rounds.get(key.0) is some(it)
+    and it.is_revealed()
+    and it.side_of(stored.owner) is not none
+    and may_see_round(user, it)
+  stored.read(private_rows.read_as(if is_shared { stored.owner } else { user.id }))
+}
+
+// Its author can always read a finding. Once she and the other auditor have both finished, so can
+// that auditor and the leads.
+spec fn may_read(db: State, user: User, key: FindingKey) -> Bool {
+  author = db.findings.row(key)?.owner else return false
+  if author == user.id { return true }
+  Round { first, second, .. } = db.rounds.row(key.0) else return false
+  first.finished_at is not none
+    and second.finished_at is not none
+    and (author == first.auditor_id or author == second.auditor_id)
+    and (user.role >= 1 or user.id == first.auditor_id or user.id == second.auditor_id)
 }
 
 // The findings in one notebook that the user may see, with their numbers.

@@ -1,9 +1,17 @@
+import calls { Edit }
 import server/access_test { Customer }
-import server/scenarios { anonymous }
+import server/scenarios { TestClient, anonymous }
 import server/two_worlds
+import ../share/barrier { Barrier }
 import ./account { joined, signed_in }
 import ./main { play }
 import ./people { invited }
+import ./state { Scope }
+import ./team { Team, Teammate, teammate }
+import ./audits
+import ./sections
+import ./rounds
+import ./notebook
 
 // This fails if a user can see or change what's another's, or use what's only for staff. It finds
 // each export by itself, so keep it when you replace the example. If the app is meant to share
@@ -22,13 +30,19 @@ test "each route keeps users apart" with scenarios {
 test "only leads can tell what a member's email address is" with scenarios {
   set_time_limit(5m)
   two_worlds.run(play, worlds => {
-    (admin, (bo, _)) = (signed_in("admin"), invited("bo"))
+    (admin, team) = (signed_in("admin"), Team())
+    round = team.assign()
     _ = worlds.secretly_either(
       owner: admin,
-      outsiders: [bo, anonymous()],
-      () => admin.post_call(Server.people.invite("Ann", "ann@example.com", :auditor)),
-      () => admin.post_call(Server.people.invite("Ann", "amy@example.com", :auditor)),
+      outsiders: [copy team.bo.client, anonymous()],
+      () => admin.post_call(Server.people.invite("Cy", "cy@example.com", :auditor)),
+      () => admin.post_call(Server.people.invite("Cy", "cyd@example.com", :auditor)),
     )
+
+    revise(team.bo.client, round, "Bo")
+    expect team.bo.client.send(
+      Server.rounds.assign(team.section_id, team.bo.id, team.ann.id)
+    ) fails _
   })
 }
 
@@ -41,12 +55,13 @@ const only_for_admins = """
 // This is called for each of two users, on one server. If the test can't make an export work, it
 // prints a line to add here, and a release waits for that.
 fn set_up_users(name: Str) -> Customer {
-  (user, signed_out, admin) = (joined(name), joined("old-{name}"), signed_in("admin"))
+  (auditor, signed_out, admin) = (teammate(name), joined("old-{name}"), signed_in("admin"))
   expect signed_out.post("/_calls/sign_out", "").status() == 204
   ((clerk, _), (leaver, leaver_id)) =
     (invited("clerk-{name}", :lead), invited("left-{name}", :lead))
+  give_work(admin, name, auditor)
   Customer {
-    people: [user],
+    people: [auditor.client],
     staff: [copy admin, copy clerk],  // They may see every user's data.
     staff_only: [
       "/_calls/people/*", "/_calls/audits/*", "/_calls/sections/*", "/_calls/rounds/assign",
@@ -55,4 +70,29 @@ fn set_up_users(name: Str) -> Customer {
     refused: [(signed_out, "/_calls/account/my_name"), (clerk, only_for_admins)],
     leavers: [(leaver, admin.new_call(Server.people.set_disabled(leaver_id, true)))],
   }
+}
+
+// Gives an auditor one round that both have finished, and one that she's still working on.
+fn give_work(lead: TestClient, name: Str, auditor: Teammate) {
+  partner = teammate("partner-{name}")
+  audit_id = lead.send(Server.audits.add(Scope { name: "Site of {name}" }))
+  for is_finished in [true, false] {
+    section_id = lead.send(Server.sections.add(audit_id, Scope { name: "Page of {name}" }))
+    round = lead.send(Server.rounds.assign(section_id, auditor.id, partner.id))
+    for author in [copy auditor, copy partner] {
+      author.record(round, ["Barrier of {name}", "Another of {name}"])
+      revise(author.client, round, name)
+      if is_finished { author.finish(round) }
+    }
+  }
+}
+
+// The tests can't make up a criterion, so this adds and edits a finding that has one.
+fn revise(author: TestClient, round: Str, name: Str) {
+  draft = Barrier { title: "Draft of {name}", criterion: "2.1.1" }
+  number = author.send(Server.notebook.add(round, draft))
+  _ = author.send(Server.notebook.update(round, number, Edit.of(draft, Barrier {
+    ..draft,
+    criterion: "2.1.2",
+  })))
 }

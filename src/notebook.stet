@@ -20,9 +20,9 @@ pub data Notebook { round: RoundSummary, audit: Scope, section: Scope, entries: 
 
 export query mine(user: User, db: State, round_id: Text) -> Notebook {
   (opened, side) = access.notebook(db, user, round_id)
-  (audit, section) = opened.scopes(db)
+  (audit, section) = opened.place(db)
   entries = access.findings(db, user, round_id, user.id).map(it => Entry(side, it.0, it.1))
-  Notebook { round: RoundSummary(db, opened), audit, section, entries }
+  Notebook { round: RoundSummary(db, opened), audit: audit.scope, section: section.scope, entries }
 }
 
 // Returns the new finding's number.

@@ -11,6 +11,7 @@ pub data RoundSummary {
   number: Int,
   section_id: Text,
   section_name: Text,
+  audit_id: Text,
   audit_name: Text,
   stage: Stage,
   first: Auditor,
@@ -18,13 +19,14 @@ pub data RoundSummary {
 }
 
 pub fn RoundSummary.new(db: State, opened: OpenedRound) -> RoundSummary {
-  (audit, section) = opened.scopes(db)
+  (audit, section) = opened.place(db)
   RoundSummary {
     id: opened.id,
     number: opened.round.number,
     section_id: opened.round.section_id,
-    section_name: section.name,
-    audit_name: audit.name,
+    section_name: section.scope.name,
+    audit_id: section.audit_id,
+    audit_name: audit.scope.name,
     stage: opened.round.stage(),
     first: auditor(db, opened, :first),
     second: auditor(db, opened, :second),

@@ -10,6 +10,7 @@ import ./method_screen
 import ./notebook_screen
 import ./people_screen
 import ./reset_screens
+import ./round_screen
 import ./section_screen
 import ./sign_in { SignInForm }
 

@@ -49,6 +49,8 @@ pub view Progress(round: RoundSummary) {
     <Auditors round={round}/>
     if round.stage is :auditing and not round_parts.is_open(round) {
       <button on.click={await Server.notebook.reopen(round.id)}>"Reopen my notebook"</button>
+    } else if round.stage is not :auditing {
+      <a class="button primary" href="/rounds/{round.id}">"Compare your findings"</a>
     }
   </div>
 }

@@ -30,10 +30,14 @@ view RoundGroup(title: Str, rounds: List<RoundSummary>) {
   }
 }
 
+fn address_of(round: RoundSummary) -> Href {
+  if round.stage is :auditing { "/rounds/{round.id}/notebook" } else { "/rounds/{round.id}" }
+}
+
 view RoundCard(round: RoundSummary) {
   <li class="card">
     <hgroup>
-      <h3><a class="card-link" href="/rounds/{round.id}/notebook">{round.section_name}</a></h3>
+      <h3><a class="card-link" href={address_of(round)}>{round.section_name}</a></h3>
       <p>
         {round.audit_name}
         if round.number > 1 { " · Round {round.number}" }

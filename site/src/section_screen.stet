@@ -55,6 +55,9 @@ view RoundEntry(round: RoundSummary) {
     <div class="row">
       <h2>"Round {round.number}"</h2>
       <StageBadge stage={round.stage}/>
+      if round.stage is not :auditing {
+        <a class="button end" href="/rounds/{round.id}">"See the findings"</a>
+      }
     </div>
     <Auditors round={round}/>
   </article>

@@ -1,0 +1,60 @@
+// One round's findings, once both auditors have finished.
+import icons
+import ../../src/comparison { Comparison }
+import ../../src/notebook { Entry }
+import ../../src/summaries { Auditor }
+import ./finding { FindingBody, FindingTitle }
+import ./layout { Empty, Shell }
+import ./round_parts { Auditors, StageBadge }
+import ./scope { ScopeHeading }
+
+view RoundScreen(id: Text) at "/rounds/{id}" in Shell {
+  live compared = await Server.comparison.of_round(id)
+  live round = @compared.round
+
+  <header>
+    <ScopeHeading scope={@compared.section}><Trail compared={@compared}/></ScopeHeading>
+    <StageBadge stage={@round.stage}/>
+  </header>
+  if @round.stage is :auditing {
+    <Empty icon={icons.lock} title="The findings are sealed until both auditors have finished">
+      <Auditors round={@round}/>
+      if round_parts.is_open(@round) {
+        <a class="button primary" href="/rounds/{id}/notebook">"Open my notebook"</a>
+      }
+    </Empty>
+  } else {
+    <div class="columns">
+      <FoundAlone auditor={@round.first} entries={@compared.only_first}/>
+      <FoundAlone auditor={@round.second} entries={@compared.only_second}/>
+    </div>
+  }
+}
+
+view Trail(compared: Comparison) {
+  round = compared.round
+
+  if compared.is_lead {
+    <a href="/audits/{round.audit_id}">{round.audit_name}</a>
+    " · "
+    <a href="/sections/{round.section_id}">"All rounds of this section"</a>
+  } else {
+    {round.audit_name}
+  }
+  " · Round {round.number}"
+}
+
+view FoundAlone(auditor: Auditor, entries: List<Entry>) {
+  <section class="stack alone {auditor.side.name}">
+    <h2>"Found by {auditor.name} ({entries.size})"</h2>
+    if entries.is_empty() { <p class="muted">"Nothing."</p> }
+    <ul class="findings">
+      for entry in entries {
+        <li class="card finding">
+          <h3><FindingTitle entry={entry}/></h3>
+          <FindingBody entry={entry}/>
+        </li>
+      }
+    </ul>
+  </section>
+}

@@ -1,0 +1,57 @@
+import test_tabs { css }
+import server/scenarios { anonymous, becomes_true }
+import server/two_worlds
+import ../share/barrier { Barrier }
+import ./main { play }
+import ./notebook
+import ./rounds
+import ./team { Team, teammate }
+
+with scenarios
+
+test "both lists appear when the second auditor finishes, and not before" with test_tabs {
+  play(() => {
+    team = Team()
+    round = team.assign()
+    team.ann.record(round, ["No label", "Low contrast"])
+    team.bo.record(round, ["Focus trap"])
+    team.ann.finish(round)
+    tab = each(copy team.ann, copy team.bo, copy team.lee).client.open_tab("/rounds/{round}")
+    expect tab.has_text(css(".empty"), "sealed") and tab.count(css(".finding")) == 0
+
+    team.bo.finish(round)
+    expect becomes_true(5s, () => tab.count(css(".finding")) == 3)
+    expect tab.texts(css(".alone.first h3")) == ["A1 No label", "A2 Low contrast"]
+    expect tab.texts(css(".alone.second h3")) == ["B1 Focus trap"]
+  })
+}
+
+test "an auditor who wasn't assigned never sees a round" {
+  play(() => {
+    team = Team()
+    round = team.assign()
+    team.ann.finish(round)
+    team.bo.finish(round)
+    expect teammate("Cy").client.send(Server.comparison.of_round(round)) fails e
+      and e.kind is :not_found
+  })
+}
+
+// This runs once with Bo's finding and once without. The others then make every call, including any
+// that's added later, and the test fails if a reply differs. The other auditor is Lee, since a lead
+// has the most ways to look.
+test "until both have finished, nobody can tell what the other auditor has found" {
+  set_time_limit(5m)
+  two_worlds.run(play, worlds => {
+    team = Team()
+    (lee, bo) = (copy team.lee.client, copy team.bo.client)
+    round = lee.send(Server.rounds.assign(team.section_id, team.lee.id, team.bo.id))
+    team.lee.record(round, ["No label"])
+    _ = worlds.secretly(owner: bo, outsiders: [copy lee, copy team.ann.client, anonymous()], () => {
+      bo.post_call(Server.notebook.add(round, Barrier { title: "Focus trap" }))
+    })
+
+    team.lee.record(round, ["Low contrast"])
+    team.lee.finish(round)
+  })
+}
