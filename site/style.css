@@ -65,3 +65,13 @@ fieldset[name=code] { display: contents }
 .finding { display: grid; grid-template-columns: minmax(0, 1fr); align-content: start; gap: .45rem; margin: 0; padding: .9rem 1rem }
 .finding-head { display: flex; align-items: start; gap: .25rem }
 .finding-head > h3 { flex: 1 }
+
+/* Pairing */
+.match { display: grid; grid-template-columns: 1fr 1fr; margin: 0; padding: 0 }
+.match > .finding + .finding { border-inline-start: 1px solid var(--border) }
+.match > footer { grid-column: 1 / -1; display: flex; flex-wrap: wrap; justify-content: center; align-items: center; gap: .5rem; margin: 0; padding: .5rem; border-top: 1px solid var(--border) }
+
+@media (width < 40rem) {
+  .match { grid-template-columns: 1fr }
+  .match > .finding + .finding { border-inline-start: 0; border-top: 1px dashed var(--border) }
+}

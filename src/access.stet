@@ -51,6 +51,18 @@ pub fn round(db: State, user: User, id: Str) -> OpenedRound {
   fail calls.not_found("There's no such round, or you aren't assigned to it.")
 }
 
+pub fn round_for_lead(db: State, lead: Staff, id: Str) -> OpenedRound {
+  found = db.rounds.get(id) else fail calls.not_found("There's no such round.")
+  OpenedRound { id, round: found, viewer_id: lead.id }
+}
+
+// The rounds that a lead could pair now. An auditor gets none.
+pub fn rounds_to_pair(db: State, user: User) -> List<OpenedRound> {
+  if not is_lead(user) { return [] }
+  found = db.rounds.all().to_list().filter(((_, it)) => it.stage() is :pairing)
+  found.map(((id, it)) => OpenedRound { id, round: it, viewer_id: user.id })
+}
+
 // Gives the newest first.
 pub fn own_rounds(db: State, user: User) -> List<OpenedRound> {
   own = db.rounds.all_with_key(it => it.auditor, user.id).reversed().to_list()
@@ -68,6 +80,11 @@ pub fn OpenedRound.place(self, db: State) -> (Audit, Section) {
   section = db.sections.get(@round.section_id) else panic("a round's section exists")
   audit = db.audits.get(section.audit_id) else panic("a section's audit exists")
   (audit, section)
+}
+
+// Maps each paired finding of the first auditor's to the second's, by their numbers.
+pub fn OpenedRound.pairs(self, db: State) -> Map<Int, Int> {
+  Map.of(db.pairs.all().under(@id).to_list(), ((key, second)) => (key.1, second))
 }
 
 // ## Findings

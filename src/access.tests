@@ -5,6 +5,7 @@ import server/two_worlds
 import ../share/barrier { Barrier }
 import ./account { joined, signed_in }
 import ./main { play }
+import ./pairing { Pair }
 import ./people { invited }
 import ./state { Scope }
 import ./team { Team, Teammate, teammate }
@@ -64,8 +65,8 @@ fn set_up_users(name: Str) -> Customer {
     people: [auditor.client],
     staff: [copy admin, copy clerk],  // They may see every user's data.
     staff_only: [
-      "/_calls/people/*", "/_calls/audits/*", "/_calls/sections/*", "/_calls/rounds/assign",
-      "/_calls/rounds/candidates",
+      "/_calls/people/*", "/_calls/audits/*", "/_calls/sections/*", "/_calls/pairing/*",
+      "/_calls/rounds/assign", "/_calls/rounds/candidates",
     ],
     refused: [(signed_out, "/_calls/account/my_name"), (clerk, only_for_admins)],
     leavers: [(leaver, admin.new_call(Server.people.set_disabled(leaver_id, true)))],
@@ -83,6 +84,10 @@ fn give_work(lead: TestClient, name: Str, auditor: Teammate) {
       author.record(round, ["Barrier of {name}", "Another of {name}"])
       revise(author.client, round, name)
       if is_finished { author.finish(round) }
+    }
+
+    if is_finished {
+      lead.send(Server.pairing.pair(round, Pair { first: 1, second: 2 }))
     }
   }
 }

@@ -6,23 +6,34 @@ import ./notebook { Entry }
 import ./state { Scope, State }
 import ./summaries { RoundSummary }
 
-// The lists are empty until both auditors have finished.
+// Two findings that describe the same problem.
+pub data Match { first: Entry, second: Entry }
+
+// Each finding is in one of the three lists, which are empty until both auditors have finished.
 pub data Comparison {
   round: RoundSummary,
   section: Scope,
   is_lead: Bool,
+  matches: List<Match>,
   only_first: List<Entry>,
   only_second: List<Entry>,
 }
 
 export query of_round(user: User, db: State, round_id: Text) -> Comparison {
   opened = access.round(db, user, round_id)
+  (firsts, seconds) = (entries(db, user, opened, :first), entries(db, user, opened, :second))
+  pairs = opened.pairs(db)
+  paired_seconds = Set.of(pairs.values())
   Comparison {
     round: RoundSummary(db, opened),
     section: opened.place(db).1.scope,
     is_lead: access.is_lead(user),
-    only_first: entries(db, user, opened, :first),
-    only_second: entries(db, user, opened, :second),
+    matches: firsts.filter_map(first => {
+      number = try pairs.get(first.number)
+      Match { first, second: try seconds.first_where(it => it.number == number) }
+    }),
+    only_first: firsts.filter(it => not pairs.has(it.number)),
+    only_second: seconds.filter(it => not paired_seconds.has(it.number)),
   }
 }
 

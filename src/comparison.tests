@@ -21,8 +21,8 @@ test "both lists appear when the second auditor finishes, and not before" with t
 
     team.bo.finish(round)
     expect becomes_true(5s, () => tab.count(css(".finding")) == 3)
-    expect tab.texts(css(".alone.first h3")) == ["A1 No label", "A2 Low contrast"]
-    expect tab.texts(css(".alone.second h3")) == ["B1 Focus trap"]
+    expect tab.texts(css(".first .finding-title")) == ["A1 No label", "A2 Low contrast"]
+    expect tab.texts(css(".second .finding-title")) == ["B1 Focus trap"]
   })
 }
 

@@ -11,6 +11,10 @@ export query mine(user: User, db: State) -> List<RoundSummary> {
   access.own_rounds(db, user).map(round => RoundSummary(db, round))
 }
 
+export query to_pair(user: User, db: State) -> List<RoundSummary> {
+  access.rounds_to_pair(db, user).map(round => RoundSummary(db, round))
+}
+
 // Someone whom a lead can assign. Anyone can choose any name, so the lead sees their address too.
 pub data Candidate { key id: Text, name: Text, email: Text, has_seen_section: Bool }
 

@@ -6,6 +6,7 @@ import ./account_mail
 import ./audits
 import ./comparison
 import ./notebook
+import ./pairing
 import ./people
 import ./reset
 import ./rounds
@@ -25,6 +26,7 @@ pub fn add(edit router: backend.Router) {
   audits.add_routes(edit router)
   comparison.add_routes(edit router)
   notebook.add_routes(edit router)
+  pairing.add_routes(edit router)
   people.add_routes(edit router)
   reset.add_routes(edit router)
   rounds.add_routes(edit router)

@@ -9,7 +9,7 @@ pub State is saved_state.Stored {
 
   fn rules(before: State, after: State, edit tx: saved_state.Tx) {
     // A new table won't compile until it's listed here.
-    State { names, audits, sections, rounds, findings } = after
+    State { names, audits, sections, rounds, findings, pairs } = after
     is_lead = tx.role >= Role.lead.rank()
 
     only_own_name = names.all_changes(before.names, (member_id, _, _) => member_id == tx.user_id)
@@ -56,11 +56,35 @@ pub State is saved_state.Stored {
     kept_by_author =
       tx.keeps_rule("only its author changes a finding, and only until she has finished", by_author)
     proved require kept_by_author
+
+    paired_in_turn = pairs.all_changes(before.pairs, (key, _, _) => {
+      is_lead and before.rounds.get(key.0)?.stage() == :pairing
+    })
+
+    kept_paired_in_turn =
+      tx.keeps_rule("only a lead pairs findings, and only once both have finished", paired_in_turn)
+    proved require kept_paired_in_turn
   }
 
   // These hold of all the rows, so a release also tests them on the rows that it starts with.
   fn invariants(before: State, after: State, edit checks: saved_state.Checks) {
     checks.guard_rule("no row outlives what it belongs to", has_no_orphans(before, after))
+
+    one_from_each = after.pairs.all_changes(before.pairs, (key, _, now) => {
+      second = now else return true
+      after.rounds.get(key.0) is some(round) and after.has_findings(key.0, round, key.1, second)
+    })
+
+    kept_one_from_each = checks.keeps_rule("a pair has a finding from each notebook", one_from_each)
+    proved require kept_one_from_each
+
+    paired_once = after.pairs.all_changes(before.pairs, (key, _, now) => {
+      second = now else return true
+      after.pairs.count_by(it => it.second, (key.0, second)) <= 1
+    })
+
+    kept_paired_once = checks.keeps_rule("each finding pairs with at most one other", paired_once)
+    proved require kept_paired_once
   }
 }
 

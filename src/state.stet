@@ -92,6 +92,15 @@ pub data Finding { barrier: Barrier }
 // that everyone shared would let an auditor tell how many findings the other had recorded.
 pub type FindingKey = (Text, Text, Int)
 
+// A pair is saved under its round's id and the first auditor's finding, and holds the number of the
+// second auditor's. So the key keeps a first finding to one pair, and a rule on this index does the
+// same for a second.
+pub data PairIndexes { second: store.Index<(Text, Int)> }
+
+pub PairIndexes is store.Indexes<(Text, Int), Int> {
+  fn add_keys(edit self, key: (Text, Int), second: Int) { @second.add((key.0, second)) }
+}
+
 pub type State {
   // By user id. Show these to others, and not email addresses.
   pub names: store.Table<Text, Name> = store.Table(),
@@ -99,9 +108,16 @@ pub type State {
   pub sections: store.Table<Text, Section, store.InMemory, SectionIndexes> = store.Table(),
   pub rounds: store.Table<Text, Round, store.InMemory, RoundIndexes> = store.Table(),
   pub findings: store.Table<FindingKey, Private<Finding>> = store.Table(),  // owned by the author
+  pub pairs: store.Table<(Text, Int), Int, store.InMemory, PairIndexes> = store.Table(),
 }
 
 pub State is store.Tables
+
+// Whether the round's first and second auditors have findings with these numbers.
+pub fn State.has_findings(self, round_id: Str, round: Round, first: Int, second: Int) -> Bool {
+  @findings.has((round_id, round.first.auditor_id, first))
+    and @findings.has((round_id, round.second.auditor_id, second))
+}
 
 pub const database = saved_state.Database<State>.new()
 

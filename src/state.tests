@@ -112,3 +112,26 @@ test "once both have finished, that's final" {
   expect not is_allowed(before, "lee", db => db.rounds.put("r", round_of("cy", "di")))
   expect not is_allowed(before, "lee", db => db.rounds.remove("r"))
 }
+
+// Both have finished, and Ann's first finding is paired with Bo's second.
+fn with_pair() -> State {
+  var db = with_findings(["ann", "bo"])
+  db.pairs.insert(("r", 1), 2)
+  db
+}
+
+test "only a lead pairs findings, and only once both have finished" {
+  user = each("lee", "ann")
+  expect is_allowed(with_pair(), user, db => db.pairs.put(("r", 2), 1)) == (user == "lee")
+  expect is_allowed(with_pair(), user, db => db.pairs.remove(("r", 1))) == (user == "lee")
+  expect not is_allowed(with_findings([each("ann", "bo")]), user, db => db.pairs.put(("r", 2), 1))
+}
+
+test "a pair has a finding from each notebook" {
+  expect not is_allowed(with_pair(), "lee", db => db.pairs.put(("r", 3), 1))
+  expect not is_allowed(with_pair(), "lee", db => db.pairs.put(("r", 2), 3))
+}
+
+test "each finding pairs with at most one other" {
+  expect not is_allowed(with_pair(), "lee", db => db.pairs.put(("r", 2), 2))
+}

@@ -1,6 +1,7 @@
 // A small team with one section to audit, which most scenes start from.
 import calls { ExportCall, Seen }
 import server/scenarios { TestClient }
+import ./pairing { Pair }
 import ./people { invited }
 import ./roles
 import ./state { Scope }
@@ -45,3 +46,18 @@ pub fn Teammate.finishing(self, round_id: Str) -> ExportCall<()> {
 }
 
 pub fn Teammate.finish(self, round_id: Str) { @client.send(@finishing(round_id)) }
+
+// Has Ann and Bo each record so many findings and finish, and returns the round's id.
+pub fn Team.audited(self, anns: Int, bos: Int) -> Text {
+  round_id = @assign()
+  for (auditor, count) in [(copy @ann, anns), (copy @bo, bos)] {
+    for number in 1..=count { auditor.record(round_id, ["Problem {number}"]) }
+    auditor.finish(round_id)
+  }
+
+  round_id
+}
+
+pub fn Team.pair(self, round_id: Str, first: Int, second: Int) {
+  @lee.client.send(Server.pairing.pair(round_id, Pair { first, second }))
+}

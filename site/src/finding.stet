@@ -1,6 +1,7 @@
 // Shows a finding.
 import ../../share/barrier { Severity }
 import ../../share/wcag
+import ../../src/comparison { Match }
 import ../../src/notebook { Entry }
 
 pub fn name_of(entry: Entry) -> Text { "{entry.side.letter}{entry.number}" }
@@ -32,6 +33,19 @@ pub view FindingBody(entry: Entry) {
     }
   </dl>
   if not barrier.details.is_blank() { <p class="typed details">{barrier.details}</p> }
+}
+
+// Two findings side by side. Its children are what can be done with them.
+pub view MatchCard(found: Match, children: view() = view() {}) {
+  <li class="card match">
+    for entry in [found.first, found.second] key entry.side {
+      <div class="finding">
+        <h3><FindingTitle entry={entry}/></h3>
+        <FindingBody entry={entry}/>
+      </div>
+    }
+    children()
+  </li>
 }
 
 view SeverityBadge(severity: Severity) {

@@ -3,8 +3,9 @@ import icons
 import ../../src/comparison { Comparison }
 import ../../src/notebook { Entry }
 import ../../src/summaries { Auditor }
-import ./finding { FindingBody, FindingTitle }
+import ./finding { FindingBody, FindingTitle, MatchCard }
 import ./layout { Empty, Shell }
+import ./pairing_desk { PairingDesk }
 import ./round_parts { Auditors, StageBadge }
 import ./scope { ScopeHeading }
 
@@ -23,11 +24,20 @@ view RoundScreen(id: Text) at "/rounds/{id}" in Shell {
         <a class="button primary" href="/rounds/{id}/notebook">"Open my notebook"</a>
       }
     </Empty>
+  } else if @round.stage is :pairing and @compared.is_lead {
+    <PairingDesk compared={@compared}/>
   } else {
+    <p class="alert">"A lead is pairing up the findings that describe the same problem."</p>
     <div class="columns">
       <FoundAlone auditor={@round.first} entries={@compared.only_first}/>
       <FoundAlone auditor={@round.second} entries={@compared.only_second}/>
     </div>
+    <section>
+      <h2>"Found by both ({@compared.matches.size})"</h2>
+      <ul class="findings">
+        for found in @compared.matches key found.first.number { <MatchCard found={found}/> }
+      </ul>
+    </section>
   }
 }
 
@@ -46,7 +56,7 @@ view Trail(compared: Comparison) {
 
 view FoundAlone(auditor: Auditor, entries: List<Entry>) {
   <section class="stack alone {auditor.side.name}">
-    <h2>"Found by {auditor.name} ({entries.size})"</h2>
+    <h2>"Only {auditor.name} ({entries.size})"</h2>
     if entries.is_empty() { <p class="muted">"Nothing."</p> }
     <ul class="findings">
       for entry in entries {

@@ -55,8 +55,10 @@ view RoundEntry(round: RoundSummary) {
     <div class="row">
       <h2>"Round {round.number}"</h2>
       <StageBadge stage={round.stage}/>
-      if round.stage is not :auditing {
-        <a class="button end" href="/rounds/{round.id}">"See the findings"</a>
+      match round.stage {
+        :auditing => {}
+        :pairing => <a class="button primary end" href="/rounds/{round.id}">"Pair the findings"</a>
+        :done => <a class="button end" href="/rounds/{round.id}">"See the results"</a>
       }
     </div>
     <Auditors round={round}/>

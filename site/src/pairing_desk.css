@@ -1,0 +1,17 @@
+.choices { min-width: 0; border: 0 }
+.choices > legend { margin-bottom: .5rem; color: var(--side); font-size: 1rem; font-weight: 650 }
+.choices > .finding { position: relative }
+.choices > .finding:has(:checked) { border-color: var(--side); box-shadow: 0 0 0 1px var(--side) }
+.choices label { display: flex; align-items: start; gap: .6rem; cursor: pointer }
+.choices label::after { content: ""; position: absolute; inset: 0 }
+
+/* The bar stays in view, and a focused finding is kept clear of it. */
+.pair-bar { position: sticky; bottom: .75rem; display: grid; grid-template-columns: 1fr auto 1fr; align-items: center; gap: .4rem 1rem; padding: .6rem 1rem; box-shadow: 0 4px 18px rgb(0 0 0 / .16) }
+.pair-bar > p { min-width: 0 }
+.pair-bar :global(.title) { overflow: hidden; text-overflow: ellipsis; white-space: nowrap }
+.choices input { scroll-margin-block: 5rem 14rem }
+
+@media (width < 40rem) {
+  .pair-bar { bottom: 4.5rem; grid-template-columns: 1fr }
+  .pair-bar > button { order: 1 }
+}

@@ -1,0 +1,116 @@
+// Where a lead pairs up findings. It's all radio buttons and buttons, so nothing needs a pointer.
+import icons { Icon }
+import widgets/toasts
+import ../../src/comparison { Comparison, Match }
+import ../../src/notebook { Entry }
+import ../../src/pairing { Pair }
+import ../../src/summaries { Auditor }
+import ./finding { FindingBody, FindingTitle, MatchCard, name_of }
+
+fn numbers_of(found: Match) -> Pair {
+  Pair { first: found.first.number, second: found.second.number }
+}
+
+fn names_of(found: Match) -> Text { "{name_of(found.first)} and {name_of(found.second)}" }
+
+fn pair(round_id: Text, found: Match) {
+  await Server.pairing.pair(round_id, numbers_of(found))
+  toasts.show("Paired {names_of(found)}", kind: :success, duration: 2s)
+}
+
+pub view PairingDesk(compared: Comparison) {
+  live round_id = compared.round.id
+
+  <Unpaired compared={compared}/>
+  <section class="pairs" tabindex="-1">
+    <h2>"Pairs ({compared.matches.size})"</h2>
+    if compared.matches.is_empty() { <p class="muted">"None yet."</p> }
+    <ul class="findings">
+      for found in compared.matches key found.first.number {
+        <MatchCard found={found}>
+          <footer>
+            <button
+              class="ghost small"
+              aria-label="Unpair {names_of(found)}"
+              on.click={await Server.pairing.unpair(@round_id, numbers_of(found))}
+            >
+              <Icon name={icons.unlink}/>
+              "Unpair"
+            </button>
+          </footer>
+        </MatchCard>
+      }
+    </ul>
+  </section>
+}
+
+view Unpaired(compared: Comparison) {
+  var first_number: Int? = none
+  var second_number: Int? = none
+
+  // Another lead may pair a chosen finding, which then stops being chosen.
+  live first = compared.only_first.first_where(entry => entry.number == @first_number)
+  live second = compared.only_second.first_where(entry => entry.number == @second_number)
+
+  fn pair_chosen() {
+    found = Match { first: @first else return, second: @second else return }
+    await pair(compared.round.id, found)
+    (@first_number, @second_number) = (none, none)
+    Window.focus("unpaired")
+  }
+
+  <section id="unpaired" tabindex="-1">
+    <h2>"Not paired"</h2>
+    <div class="columns">
+      <Choices
+        auditor={compared.round.first}
+        entries={compared.only_first}
+        chosen={edit @first_number}
+      />
+      <Choices
+        auditor={compared.round.second}
+        entries={compared.only_second}
+        chosen={edit @second_number}
+      />
+    </div>
+    <div class="card pair-bar">
+      <Chosen entry={@first} auditor={compared.round.first}/>
+      <button disabled={@first is none or @second is none} on.click={await pair_chosen()}>
+        <Icon name={icons.link}/>
+        "Pair these two"
+      </button>
+      <Chosen entry={@second} auditor={compared.round.second}/>
+    </div>
+  </section>
+}
+
+view Choices(auditor: Auditor, entries: List<Entry>, edit chosen: Int?) {
+  <fieldset class="findings choices {auditor.side.name}">
+    <legend>"{auditor.name} ({entries.size})"</legend>
+    if entries.is_empty() { <p class="muted">"Nothing is left to pair."</p> }
+    for entry in entries {
+      <div class="card finding">
+        <label>
+          <input
+            type="radio"
+            name="choice-{auditor.side.name}"
+            checked={@chosen == entry.number}
+            on.change={@chosen = entry.number}
+          />
+          <FindingTitle entry={entry}/>
+        </label>
+        <FindingBody entry={entry}/>
+      </div>
+    }
+  </fieldset>
+}
+
+view Chosen(entry: Entry?, auditor: Auditor) {
+  <p>
+    if entry is some(chosen) {
+      <FindingTitle entry={chosen}/>
+    } else {
+      <span class="muted">"Choose one of {auditor.name}'s"</span>
+    }
+  </p>
+}

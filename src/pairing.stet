@@ -1,0 +1,44 @@
+// A lead pairs up the findings that describe the same problem.
+import calls
+import server/backend { Staff }
+import ./access
+import ./state { Round, State }
+
+// The numbers of two findings, one in each notebook.
+pub data Pair { first: Int, second: Int }
+
+export mutation pair(lead: Staff, edit db: State, round_id: Text, chosen: Pair) {
+  Pair { first, second } = chosen
+  round = round_to_pair(db, lead, round_id)
+  if not db.has_findings(round_id, round, first, second) {
+    fail calls.not_found("There's no such finding.")
+  }
+
+  if db.pairs.get((round_id, first)) is some(taken) {
+    if taken == second { return }  // Another lead has had the same thought.
+    fail calls.invalid("A{first} is already paired with B{taken}.")
+  }
+
+  if db.pairs.count_by(it => it.second, (round_id, second)) > 0 {
+    fail calls.invalid("B{second} is already paired with another finding.")
+  }
+
+  db.pairs.insert((round_id, first), second)
+}
+
+// This names both findings, so a page that's behind can't undo a newer pair that has one of them.
+export mutation unpair(lead: Staff, edit db: State, round_id: Text, chosen: Pair) {
+  _ = round_to_pair(db, lead, round_id)
+  if db.pairs.get((round_id, chosen.first)) == chosen.second {
+    db.pairs.remove((round_id, chosen.first))
+  }
+}
+
+fn round_to_pair(db: State, lead: Staff, round_id: Str) -> Round {
+  round = access.round_for_lead(db, lead, round_id).round
+  match round.stage() {
+    :auditing => fail calls.invalid("Findings can't be paired until both auditors have finished.")
+    :pairing => round
+    :done => fail calls.invalid("This pairing has been marked as done. Reopen it to change it.")
+  }
+}
