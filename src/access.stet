@@ -3,6 +3,7 @@
 import calls
 import server/backend { Staff, User }
 import server/private_rows
+import ../share/estimate { Tally }
 import ../share/stage { Side }
 import ./roles { Role }
 import ./state { Audit, Finding, FindingKey, Round, Section, State }
@@ -85,6 +86,19 @@ pub fn OpenedRound.place(self, db: State) -> (Audit, Section) {
 // Maps each paired finding of the first auditor's to the second's, by their numbers.
 pub fn OpenedRound.pairs(self, db: State) -> Map<Int, Int> {
   Map.of(db.pairs.all().under(@id).to_list(), ((key, second)) => (key.1, second))
+}
+
+// Even a count of findings is secret until both have finished, and the number of matches means
+// nothing until the pairing is done.
+pub fn OpenedRound.tally(self, db: State) -> Tally? {
+  claim (result is none) == (@round.stage() is not :done)
+
+  if @round.stage() is not :done { return none }
+  Tally {
+    first: db.findings.count_under((@id, @round.first.auditor_id)),
+    second: db.findings.count_under((@id, @round.second.auditor_id)),
+    matches: db.pairs.count_under(@id),
+  }
 }
 
 // ## Findings

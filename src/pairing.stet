@@ -1,6 +1,6 @@
 // A lead pairs up the findings that describe the same problem.
-import calls
-import server/backend { Staff }
+import calls { Seen }
+import server/backend { Now, Staff }
 import ./access
 import ./state { Round, State }
 
@@ -34,11 +34,31 @@ export mutation unpair(lead: Staff, edit db: State, round_id: Text, chosen: Pair
   }
 }
 
+// The estimate rests on the pairs, so they have to be the ones that the lead was shown.
+export mutation mark_done(
+  lead: Staff,
+  edit db: State,
+  now: Now,
+  round_id: Text,
+  seen: Seen<List<Pair>>,
+) {
+  round = round_to_pair(db, lead, round_id)
+  pairs = access.round_for_lead(db, lead, round_id).pairs(db)
+  seen.check_unchanged(pairs.map((first, second) => Pair { first, second }))
+  db.rounds.put(round_id, Round { ..round, paired_at: now })
+}
+
+export mutation reopen(lead: Staff, edit db: State, round_id: Text) {
+  round = access.round_for_lead(db, lead, round_id).round
+  db.rounds.put(round_id, Round { ..round, paired_at: none })
+}
+
 fn round_to_pair(db: State, lead: Staff, round_id: Str) -> Round {
   round = access.round_for_lead(db, lead, round_id).round
   match round.stage() {
     :auditing => fail calls.invalid("Findings can't be paired until both auditors have finished.")
     :pairing => round
-    :done => fail calls.invalid("This pairing has been marked as done. Reopen it to change it.")
+    :done =>
+      fail calls.invalid("This pairing is already marked as done. Reopen it to make a change.")
   }
 }

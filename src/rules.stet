@@ -64,6 +64,13 @@ pub State is saved_state.Stored {
     kept_paired_in_turn =
       tx.keeps_rule("only a lead pairs findings, and only once both have finished", paired_in_turn)
     proved require kept_paired_in_turn
+
+    done_by_lead = rounds.all_changes(before.rounds, (_, was, now) => {
+      was?.paired_at == now?.paired_at or is_lead
+    })
+
+    kept_done_by_lead = tx.keeps_rule("only a lead says that a pairing is done", done_by_lead)
+    proved require kept_done_by_lead
   }
 
   // These hold of all the rows, so a release also tests them on the rows that it starts with.

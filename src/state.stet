@@ -44,7 +44,9 @@ pub data Round {
   first: Seat,
   second: Seat,
   paired_at: Moment? = none,
-} where first.auditor_id != second.auditor_id
+}
+  where first.auditor_id != second.auditor_id
+    and (paired_at is none or (first.finished_at is not none and second.finished_at is not none))
 
 pub fn Round.seat(self, side: Side) -> read Seat {
   if side is :first { @first } else { @second }

@@ -135,3 +135,17 @@ test "a pair has a finding from each notebook" {
 test "each finding pairs with at most one other" {
   expect not is_allowed(with_pair(), "lee", db => db.pairs.put(("r", 2), 2))
 }
+
+fn set_done(edit db: State) {
+  _ = db.rounds.update("r", round => { round.paired_at = Moment.epoch() })
+}
+
+test "only a lead says that a pairing is done, and then the pairs are fixed" {
+  expect not is_allowed(with_pair(), "ann", db => set_done(edit db))
+  expect is_allowed(with_pair(), "lee", db => set_done(edit db))
+
+  var done = with_pair()
+  set_done(edit done)
+  expect not is_allowed(done, "lee", db => db.pairs.put(("r", 2), 1))
+  expect not is_allowed(done, "lee", db => db.pairs.remove(("r", 1)))
+}

@@ -1,4 +1,5 @@
 // What the page is told about a round, wherever one is shown.
+import ../share/estimate { Tally }
 import ../share/stage { Side, Stage }
 import ./access { OpenedRound }
 import ./account
@@ -16,6 +17,7 @@ pub data RoundSummary {
   stage: Stage,
   first: Auditor,
   second: Auditor,
+  tally: Tally?,  // none until the pairing is done
 }
 
 pub fn RoundSummary.new(db: State, opened: OpenedRound) -> RoundSummary {
@@ -30,6 +32,7 @@ pub fn RoundSummary.new(db: State, opened: OpenedRound) -> RoundSummary {
     stage: opened.round.stage(),
     first: auditor(db, opened, :first),
     second: auditor(db, opened, :second),
+    tally: opened.tally(db),
   }
 }
 

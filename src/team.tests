@@ -61,3 +61,10 @@ pub fn Team.audited(self, anns: Int, bos: Int) -> Text {
 pub fn Team.pair(self, round_id: Str, first: Int, second: Int) {
   @lee.client.send(Server.pairing.pair(round_id, Pair { first, second }))
 }
+
+// Pairs so many of the findings that have the same number, and marks the pairing as done.
+pub fn Team.pair_up(self, round_id: Str, matches: Int) {
+  pairs = List.filled_by(matches, i => Pair { first: i + 1, second: i + 1 })
+  for it in pairs { @pair(round_id, it.first, it.second) }
+  @lee.client.send(Server.pairing.mark_done(round_id, Seen.of(pairs)))
+}

@@ -3,7 +3,7 @@ import icons
 import ../../src/rounds
 import ../../src/summaries { RoundSummary }
 import ./layout { Empty, Shell }
-import ./round_parts { Auditors, is_open }
+import ./round_parts { Auditors, Outcome, is_open }
 
 view HomeScreen() at "/" in Shell {
   live mine = await Server.rounds.mine()
@@ -47,5 +47,6 @@ view RoundCard(round: RoundSummary) {
       </p>
     </hgroup>
     <Auditors round={round}/>
+    if round.tally is some(tally) { <Outcome tally={tally}/> }
   </li>
 }

@@ -1,5 +1,7 @@
 // Where a lead pairs up findings. It's all radio buttons and buttons, so nothing needs a pointer.
+import calls
 import icons { Icon }
+import widgets/dialog
 import widgets/toasts
 import ../../src/comparison { Comparison, Match }
 import ../../src/notebook { Entry }
@@ -16,6 +18,26 @@ fn names_of(found: Match) -> Text { "{name_of(found.first)} and {name_of(found.s
 fn pair(round_id: Text, found: Match) {
   await Server.pairing.pair(round_id, numbers_of(found))
   toasts.show("Paired {names_of(found)}", kind: :success, duration: 2s)
+}
+
+// The estimate is kept from the lead until she's done, so that it can't sway her pairing.
+pub view DoneButton(compared: Comparison) {
+  live decision = calls.deciding_on(compared.matches.map(found => numbers_of(found)))
+
+  fn mark_done() {
+    question: Text = "Done, with {compared.matches.size.with_noun("pair", "pairs")}?"
+    detail = "Everything else counts as found by one auditor alone. You can reopen this later."
+    if await dialog.confirm(
+      question,
+      detail: detail,
+      accept: "Show the result",
+      decline: "Not yet",
+    ) {
+      await Server.pairing.mark_done(compared.round.id, @decision.seen)
+    }
+  }
+
+  <button class="primary" on.click={await mark_done()}>"Done pairing"</button>
 }
 
 pub view PairingDesk(compared: Comparison) {

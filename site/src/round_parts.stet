@@ -1,8 +1,10 @@
 // The parts that show a round, on several screens.
 import icons { Icon }
 import widgets/relative_time { RelativeTime }
+import ../../share/estimate { Tally }
 import ../../share/stage { Stage }
 import ../../src/summaries { Auditor, RoundSummary }
+import ./overlap { OverlapBar }
 
 // Whether the user has a notebook in this round that she hasn't finished.
 pub fn is_open(round: RoundSummary) -> Bool {
@@ -13,6 +15,19 @@ pub view StageBadge(stage: Stage) {
   <span class="badge" class.primary={stage is :pairing} class.success={stage is :done}>
     {stage.label}
   </span>
+}
+
+// A round's result in one line.
+pub view Outcome(tally: Tally) {
+  <p class="outcome">
+    "{tally.found()} found, "
+    match tally.estimate()?.missed {
+      none => "no match to estimate from"
+      some(0) => "no sign of more"
+      some(missed) => <strong>"about {missed} missed"</strong>
+    }
+  </p>
+  if tally.found() > 0 { <OverlapBar tally={tally}/> }
 }
 
 // The two auditors, and whether each has finished.

@@ -2,10 +2,12 @@
 import icons
 import ../../src/comparison { Comparison }
 import ../../src/notebook { Entry }
+import ../../src/pairing
 import ../../src/summaries { Auditor }
 import ./finding { FindingBody, FindingTitle, MatchCard }
 import ./layout { Empty, Shell }
-import ./pairing_desk { PairingDesk }
+import ./overlap { Overlap }
+import ./pairing_desk { DoneButton, PairingDesk }
 import ./round_parts { Auditors, StageBadge }
 import ./scope { ScopeHeading }
 
@@ -16,6 +18,10 @@ view RoundScreen(id: Text) at "/rounds/{id}" in Shell {
   <header>
     <ScopeHeading scope={@compared.section}><Trail compared={@compared}/></ScopeHeading>
     <StageBadge stage={@round.stage}/>
+    if @compared.is_lead and @round.stage is :pairing { <DoneButton compared={@compared}/> }
+    if @compared.is_lead and @round.stage is :done {
+      <button on.click={await Server.pairing.reopen(id)}>"Reopen the pairing"</button>
+    }
   </header>
   if @round.stage is :auditing {
     <Empty icon={icons.lock} title="The findings are sealed until both auditors have finished">
@@ -27,13 +33,20 @@ view RoundScreen(id: Text) at "/rounds/{id}" in Shell {
   } else if @round.stage is :pairing and @compared.is_lead {
     <PairingDesk compared={@compared}/>
   } else {
-    <p class="alert">"A lead is pairing up the findings that describe the same problem."</p>
+    if @round.tally is some(tally) {
+      <Overlap tally={tally} first_name={@round.first.name} second_name={@round.second.name}/>
+    } else {
+      <p class="alert">
+        "A lead is pairing up the findings that describe the same problem. These lists may change, and the estimate comes after that."
+      </p>
+    }
     <div class="columns">
       <FoundAlone auditor={@round.first} entries={@compared.only_first}/>
       <FoundAlone auditor={@round.second} entries={@compared.only_second}/>
     </div>
-    <section>
+    <section class="both">
       <h2>"Found by both ({@compared.matches.size})"</h2>
+      if @compared.matches.is_empty() { <p class="muted">"Nothing."</p> }
       <ul class="findings">
         for found in @compared.matches key found.first.number { <MatchCard found={found}/> }
       </ul>

@@ -8,7 +8,7 @@ import ../../src/state { Scope }
 import ../../src/summaries { RoundSummary }
 import ./assign_dialog { AssignDialog }
 import ./layout { Empty, Shell }
-import ./round_parts { Auditors, StageBadge }
+import ./round_parts { Auditors, Outcome, StageBadge }
 import ./scope { Instructions, ScopeFields, ScopeHeading }
 
 view SectionScreen(id: Text) at "/sections/{id}" in Shell {
@@ -62,6 +62,7 @@ view RoundEntry(round: RoundSummary) {
       }
     </div>
     <Auditors round={round}/>
+    if round.tally is some(tally) { <Outcome tally={tally}/> }
   </article>
 }
 
