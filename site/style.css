@@ -75,3 +75,6 @@ fieldset[name=code] { display: contents }
   .match { grid-template-columns: 1fr }
   .match > .finding + .finding { border-inline-start: 0; border-top: 1px dashed var(--border) }
 }
+
+/* The ranking */
+.overlap-cell { display: grid; gap: .2rem; width: 100%; padding-block: .4rem }

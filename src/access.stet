@@ -13,9 +13,7 @@ pub fn is_lead(user: User) -> Bool { user.role >= Role.lead.rank() }
 // ## Audits and sections
 // Every lead works on all of them.
 
-pub fn audits(db: State, _lead: Staff) -> List<(Text, Audit)> {
-  db.audits.all().reversed().to_list()
-}
+pub fn audit_ids(db: State, _lead: Staff) -> List<Text> { db.audits.all().reversed().keys() }
 
 pub fn audit(db: State, _lead: Staff, id: Str) -> Audit {
   db.audits.get(id) else fail calls.not_found("There's no such audit. It may have been deleted.")

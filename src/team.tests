@@ -4,7 +4,7 @@ import server/scenarios { TestClient }
 import ./pairing { Pair }
 import ./people { invited }
 import ./roles
-import ./state { Scope }
+import ./state { Name, Scope }
 import ./audits
 import ./sections
 import ./rounds
@@ -67,4 +67,9 @@ pub fn Team.pair_up(self, round_id: Str, matches: Int) {
   pairs = List.filled_by(matches, i => Pair { first: i + 1, second: i + 1 })
   for it in pairs { @pair(round_id, it.first, it.second) }
   @lee.client.send(Server.pairing.mark_done(round_id, Seen.of(pairs)))
+}
+
+// The same team, at work on a new section of the audit.
+pub fn Team.on_section(self, name: Name) -> Team {
+  Team { ..self, section_id: @lee.client.send(Server.sections.add(@audit_id, Scope { name })) }
 }

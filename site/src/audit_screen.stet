@@ -3,10 +3,13 @@ import editing { Draft }
 import icons { Icon }
 import router
 import widgets/dialog
-import ../../src/audits
+import ../../src/audits { Unassigned }
 import ../../src/sections
 import ../../src/state { Scope }
+import ./assign_dialog { AssignDialog }
 import ./layout { Empty, Shell }
+import ./ranking_table { RankingTable, Totals }
+import ./round_parts { RoundGroup }
 import ./scope { Instructions, NewScopeDialog, ScopeFields, ScopeHeading }
 
 view AuditScreen(id: Text) at "/audits/{id}" in Shell {
@@ -16,7 +19,7 @@ view AuditScreen(id: Text) at "/audits/{id}" in Shell {
 
   <header>
     <ScopeHeading scope={@audit.scope}><a href="/audits">"All audits"</a></ScopeHeading>
-    if @audit.sections.is_empty() {
+    if @audit.section_count == 0 {
       <button class="ghost" on.click={await delete(id)}>"Delete"</button>
     }
     <button class="ghost" on.click={@is_editing = true}>"Edit"</button>
@@ -26,16 +29,25 @@ view AuditScreen(id: Text) at "/audits/{id}" in Shell {
     </button>
   </header>
   <Instructions scope={@audit.scope}/>
-  if @audit.sections.is_empty() {
+  if @audit.section_count == 0 {
     <Empty icon={icons.layout_template} title="No sections yet">
       <p>"A section is a page or a journey that one auditor can test in a sitting."</p>
     </Empty>
   }
-  <ul class="list">
-    for section in @audit.sections {
-      <li><a href="/sections/{section.id}">{section.name}</a></li>
-    }
-  </ul>
+  if not @audit.ranked.is_empty() {
+    <Totals audit={@audit}/>
+    <RankingTable audit={@audit}/>
+  }
+  <RoundGroup title="Ready to pair" rounds={@audit.under_way.filter(it => it.stage is :pairing)}/>
+  <RoundGroup title="Being audited" rounds={@audit.under_way.filter(it => it.stage is :auditing)}/>
+  if not @audit.unassigned.is_empty() {
+    <section aria-label="Not assigned">
+      <h2>"Not assigned"</h2>
+      <ul class="list">
+        for section in @audit.unassigned { <UnassignedRow section={section}/> }
+      </ul>
+    </section>
+  }
 
   if @is_editing {
     <AuditEditor id={id} scope={@audit.scope} on.close={@is_editing = false}/>
@@ -51,6 +63,24 @@ view AuditScreen(id: Text) at "/audits/{id}" in Shell {
       on.close={@is_adding = false}
     />
   }
+}
+
+view UnassignedRow(section: Unassigned) {
+  var is_assigning = false
+
+  <li>
+    <div><a href="/sections/{section.id}">{section.name}</a></div>
+    <button aria-label="Assign auditors to {section.name}" on.click={@is_assigning = true}>
+      "Assign auditors"
+    </button>
+    if @is_assigning {
+      <AssignDialog
+        section_id={section.id}
+        section_name={section.name}
+        on.close={@is_assigning = false}
+      />
+    }
+  </li>
 }
 
 fn delete(id: Text) {

@@ -1,7 +1,8 @@
 // The leads' list of audits.
 import icons { Icon }
 import router
-import ../../src/audits { ListedAudit }
+import ../../share/ranking
+import ../../src/audits { Overview }
 import ./layout { Empty, Shell }
 import ./scope { NewScopeDialog }
 
@@ -38,10 +39,22 @@ view AuditsScreen() at "/audits" in Shell {
   }
 }
 
-view AuditCard(audit: ListedAudit) {
+view AuditCard(audit: Overview) {
   <li class="card audit-card">
     <h2><a class="card-link" href="/audits/{audit.id}">{audit.scope.name}</a></h2>
     <p class="muted">{audit.scope.address}</p>
-    <p>{audit.section_count.with_noun("section", "sections")}</p>
+    <label>
+      "{audit.ranked.size} of {audit.section_count.with_noun("section", "sections")} ranked"
+      <progress value={audit.ranked.size} max={max(1, audit.section_count)}></progress>
+    </label>
+    if not audit.ranked.is_empty() {
+      totals = ranking.totals(audit.ranked)
+      <p class="outcome">
+        "{totals.found} found"
+        if totals.missed is some(missed) and missed > 0 {
+          ", " <strong>"about {missed} missed"</strong>
+        }
+      </p>
+    }
   </li>
 }

@@ -13,6 +13,9 @@ text { fill: var(--foreground); font-size: 13px; text-anchor: middle }
 text.count { font-size: 28px; font-weight: 650 }
 
 .overlap-bar { display: flex; height: .85rem; min-width: 6rem; overflow: hidden; border: 1px solid var(--input); border-radius: 4px; print-color-adjust: exact }
-.overlap-bar > span { flex-basis: 0; background: var(--side) }
-.overlap-bar > .both { background: var(--foreground) }
-.overlap-bar > .missed { background: repeating-linear-gradient(135deg, var(--input) 0 1px, transparent 1px 5px) }
+.overlap-bar > span, i { flex-basis: 0; background: var(--side) }
+:is(span, i).both { background: var(--foreground) }
+:is(span, i).missed { background: repeating-linear-gradient(135deg, var(--input) 0 1px, transparent 1px 5px) }
+
+.overlap-key { display: flex; flex-wrap: wrap; gap: 0 1rem; font-size: .875rem }
+.overlap-key i { display: inline-block; width: .8em; height: .8em; margin-inline-end: .35em; border: 1px solid var(--input); border-radius: 2px; print-color-adjust: exact }

@@ -86,3 +86,12 @@ pub view OverlapBar(tally: Tally) {
     <span class="missed" style.flex-grow="{tally.estimate()?.missed else 0}"></span>
   </div>
 }
+
+pub view OverlapKey() {
+  <p class="overlap-key muted" aria-hidden="true">
+    <span><i class="first"></i>"Only A"</span>
+    <span><i class="both"></i>"Both"</span>
+    <span><i class="second"></i>"Only B"</span>
+    <span><i class="missed"></i>"Missed"</span>
+  </p>
+}

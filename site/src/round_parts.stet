@@ -55,3 +55,36 @@ view AuditorLine(auditor: Auditor) {
     </small>
   </li>
 }
+
+// A heading and a card for each round, or nothing if there are none.
+pub view RoundGroup(title: Str, rounds: List<RoundSummary>) {
+  if not rounds.is_empty() {
+    <section aria-label={title}>
+      <h2>{title}</h2>
+      <ul class="cards">
+        for round in rounds { <RoundCard round={round}/> }
+      </ul>
+    </section>
+  }
+}
+
+view RoundCard(round: RoundSummary) {
+  <li class="card">
+    <hgroup>
+      <h3><a class="card-link" href={address_of(round)}>{round.section_name}</a></h3>
+      <p>
+        {round.audit_name}
+        if round.number > 1 { " · Round {round.number}" }
+      </p>
+    </hgroup>
+    <Auditors round={round}/>
+    if round.tally is some(tally) { <Outcome tally={tally}/> }
+  </li>
+}
+
+// Leads to whatever there is for this user to do. Only a lead is shown a round that isn't hers.
+fn address_of(round: RoundSummary) -> Href {
+  if round.stage is not :auditing { return "/rounds/{round.id}" }
+  is_own = round.first.is_you or round.second.is_you
+  if is_own { "/rounds/{round.id}/notebook" } else { "/sections/{round.section_id}" }
+}

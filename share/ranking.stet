@@ -1,0 +1,43 @@
+// Ranks sections by how much they need another look.
+import ./estimate { Tally }
+
+// A section, and the result of its latest round whose pairing is done.
+pub data Standing { section_id: Text, name: Text, round_id: Text, tally: Tally }
+
+// Puts the neediest first. Sections that tie stay in the order that they came in.
+pub fn ranked(standings: [Standing]) -> List<Standing> {
+  claim is_permutation(result, standings)
+  claim every below in 0..result.size {
+    every above in 0..below { not needs_more(result[below].tally, result[above].tally) }
+  }
+
+  standings.sorted_by(standing => sort_key(standing.tally))
+}
+
+fn sort_key(tally: Tally) -> (Int, Int, Int) {
+  if tally.estimate() is some(estimate) { return (1, -estimate.missed, tally.found()) }
+  if tally.found() > 0 { (0, -tally.found(), 0) } else { (2, 0, 0) }
+}
+
+// The order, as NOTES.md gives it. Findings with no match come first, then the estimates by how
+// many were missed, and last the sections where nothing was found.
+spec fn needs_more(one: Tally, other: Tally) -> Bool {
+  match (one.estimate(), other.estimate()) {
+    (none, none) => one.found() > other.found()
+    (none, some(_)) => one.found() > 0
+    (some(_), none) => other.found() == 0
+    (some(a), some(b)) => a.missed > b.missed or (a.missed == b.missed and a.total < b.total)
+  }
+}
+
+// What an audit's ranked sections add up to. `missed` is none if none of them has an estimate.
+pub data Totals { found: Int, missed: Int?, without_estimate: Int }
+
+pub fn totals(standings: [Standing]) -> Totals {
+  estimates = standings.filter_map(standing => standing.tally.estimate())
+  Totals {
+    found: standings.sum(standing => standing.tally.found()),
+    missed: if estimates.is_empty() { none } else { estimates.sum(estimate => estimate.missed) },
+    without_estimate: standings.size - estimates.size,
+  }
+}

@@ -1,0 +1,35 @@
+import ./estimate { Count }
+
+fn standing(name: Str, first: Count, second: Count, matches: Count) -> Standing {
+  Standing { section_id: name, name, round_id: "", tally: Tally { first, second, matches } }
+}
+
+fn sample() -> List<Standing> {
+  [
+    standing("nothing found", 0, 0, 0),
+    standing("none missed", 5, 5, 5),
+    standing("2 of 12 missed", 8, 6, 4),
+    standing("1 unmatched", 1, 0, 0),
+    standing("2 of 6 missed", 3, 2, 1),
+    standing("6 of 20 missed", 10, 8, 4),
+    standing("5 unmatched", 3, 2, 0),
+  ]
+}
+
+test "sections with no match come first, and then those with the most missed" {
+  expect ranked(each(sample(), sample().reversed())).map(it => it.name) == [
+    "5 unmatched",
+    "1 unmatched",
+    "6 of 20 missed",
+    "2 of 6 missed",
+    "2 of 12 missed",
+    "none missed",
+    "nothing found",
+  ]
+}
+
+test "the totals count what was found everywhere, and what was missed where there's an estimate" {
+  expect totals(sample()) == Totals { found: 39, missed: 10, without_estimate: 3 }
+  expect totals([standing("", 3, 2, 0)]) == Totals { found: 5, missed: none, without_estimate: 1 }
+  expect totals([]) == Totals { found: 0, missed: none, without_estimate: 0 }
+}

@@ -1,0 +1,119 @@
+// An audit's sections, in the order that they need another look.
+import fields
+import extra/data_table
+import ../../share/estimate { Tally }
+import ../../share/ranking { Standing }
+import ../../src/audits { Overview }
+import ./overlap { OverlapBar, OverlapKey }
+
+pub view Totals(audit: Overview) {
+  totals = ranking.totals(audit.ranked)
+
+  <dl class="stats">
+    <div><dt>"Sections ranked"</dt><dd>"{audit.ranked.size} of {audit.section_count}"</dd></div>
+    <div><dt>"Barriers found in them"</dt><dd>"{totals.found}"</dd></div>
+    <div>
+      <dt>"Estimated missed"</dt>
+      <dd>{or_dash(totals.missed)}</dd>
+      if totals.without_estimate > 0 {
+        <dd class="warning">
+          "Leaves out {totals.without_estimate.with_noun("section", "sections")} with no match"
+        </dd>
+      }
+    </div>
+  </dl>
+}
+
+fn or_dash(number: Int?) -> Text {
+  if number is some(n) { "{n}" } else { "–" }
+}
+
+data Row {
+  rank: Int,
+  name: Text,
+  section_id: Text,
+  round_id: Text,
+  tally: Tally,
+  found: Int,
+  total: Int?,
+  missed: Int?,
+  is_revisited: Bool,
+}
+
+Row is fields.Fields
+
+fn rows_of(audit: Overview) -> List<Row> {
+  List.filled_by(audit.ranked.size, i => {
+    Standing { section_id, name, round_id, tally } = audit.ranked[i]
+    Row {
+      rank: i + 1,
+      name,
+      section_id,
+      round_id,
+      tally,
+      found: tally.found(),
+      total: tally.estimate()?.total,
+      missed: tally.estimate()?.missed,
+      is_revisited: audit.under_way.any(round => round.section_id == section_id),
+    }
+  })
+}
+
+pub view RankingTable(audit: Overview) {
+  live columns = [
+    data_table.column("rank", "Rank", width: 84),
+    data_table.column("name", "Section"),
+    data_table.column("overlap", "Overlap", sortable: false, width: 250, has_data: false),
+    data_table.column("found", "Found", width: 100, numeric: true),
+    data_table.column("total", "Est. total", width: 120, numeric: true),
+    data_table.column("missed", "Est. missed", width: 135, numeric: true),
+  ]
+
+  live table = data_table.table(
+    rows_of(audit),
+    row => row.section_id,
+    @columns,
+    default_sort: "rank",
+    is_paged: false,
+  )
+
+  <section class="ranking">
+    <header>
+      <h2>"Where to look again"</h2>
+      <OverlapKey/>
+    </header>
+    <data_table.Table table={@table} label="Sections, by how much they need another look">
+      view cell(row, field) {
+        match field {
+          "rank" => "{row.rank}"
+          "name" => <SectionCell row={row}/>
+          "overlap" => <OverlapCell tally={row.tally}/>
+          "found" => "{row.found}"
+          "total" => "{or_dash(row.total)}"
+          else => <strong>{or_dash(row.missed)}</strong>
+        }
+      }
+    </data_table.Table>
+  </section>
+}
+
+view SectionCell(row: Row) {
+  <span class="row">
+    <a class="row-link" href="/rounds/{row.round_id}">{row.name}</a>
+    if row.found == 0 {
+      <span class="badge">"Nothing found"</span>
+    } else if row.missed is none {
+      <span class="badge danger">"No match"</span>
+    } else if row.tally.is_rough() {
+      <span class="badge warning">"Rough guess"</span>
+    }
+    if row.is_revisited { <span class="badge primary">"Getting another look"</span> }
+  </span>
+}
+
+view OverlapCell(tally: Tally) {
+  <div class="overlap-cell">
+    <OverlapBar tally={tally}/>
+    <small class="muted">"{tally.first} and {tally.second} found, {tally.matches} in common"</small>
+  </div>
+}

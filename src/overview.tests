@@ -1,0 +1,79 @@
+// The audit's screen, where sections are ranked.
+import test_tabs { BrowserTab, css }
+import server/scenarios
+import ./main { play }
+import ./pairing
+import ./state { Name }
+import ./team { Team }
+
+with scenarios, test_tabs
+
+fn add_result(team: Team, name: Name, anns: Int, bos: Int, matches: Int) {
+  at_work = team.on_section(name)
+  at_work.pair_up(at_work.audited(anns, bos), matches)
+}
+
+fn column(tab: BrowserTab, position: Int) -> List<Text> {
+  tab.texts(css(".ranking tbody td:nth-child({position})"))
+}
+
+test "an audit ranks the sections that are done, and lists the rest by how far they've got" {
+  play(() => {
+    team = Team()
+    add_result(team, "Help", 0, 0, 0)
+    add_result(team, "Home", 4, 4, 3)
+    add_result(team, "Search", 4, 3, 1)
+    add_result(team, "Checkout", 2, 1, 0)
+    _ = team.on_section("Account").audited(2, 2)
+    _ = team.on_section("Returns").assign()
+
+    tab = team.lee.client.open_tab("/audits/{team.audit_id}")
+    expect column(tab, 1) == ["1", "2", "3", "4"]
+    expect tab.texts(css(".ranking a")) == ["Checkout", "Search", "Home", "Help"]
+    expect tab.texts(css(".ranking .badge")) == ["No match", "Rough guess", "Nothing found"]
+    expect column(tab, 3)[1] == "4 and 3 found, 1 in common"
+    expect column(tab, 4) == ["3", "6", "5", "0"]
+    expect column(tab, 5) == ["–", "12", "6", "–"]
+    expect column(tab, 6) == ["–", "6", "1", "–"]
+    expect tab.texts(css(".stats dd"))
+      == ["4 of 7", "14", "7", "Leaves out 2 sections with no match"]
+    expect tab.texts(css("[aria-label='Ready to pair'] a")) == ["Account"]
+    expect tab.texts(css("[aria-label='Being audited'] a")) == ["Returns"]
+    expect tab.texts(css("[aria-label='Not assigned'] a")) == ["Cart"]
+
+    tab.click("Search")
+    expect tab.is_visible("About 6 barriers missed")
+    tab.click("Audits")
+    expect tab.is_visible("4 of 7 sections ranked") and tab.is_visible("14 found, about 7 missed")
+  })
+}
+
+test "a section is ranked by its latest round whose pairing is done" {
+  play(() => {
+    team = Team()
+    team.pair_up(team.audited(5, 4), 3)
+    second = team.audited(3, 3)
+    tab = team.lee.client.open_tab("/audits/{team.audit_id}")
+    expect column(tab, 5) == ["7"] and tab.is_visible("Getting another look")
+
+    team.pair_up(second, 3)
+    tab.reload()
+    expect column(tab, 5) == ["3"] and not tab.is_visible("Getting another look")
+
+    team.lee.client.send(Server.pairing.reopen(second))
+    tab.reload()
+    expect column(tab, 5) == ["7"]
+  })
+}
+
+test "a lead assigns a section from the audit's screen" {
+  play(() => {
+    team = Team()
+    tab = team.lee.client.open_tab("/audits/{team.audit_id}")
+    tab.click("Assign auditors to Cart")
+    tab.type("Auditor A", "Ann (ann@example.com)")
+    tab.type("Auditor B", "Bo (bo@example.com)")
+    tab.click("Assign them")
+    expect tab.texts(css("main h2")) == ["Being audited"]
+  })
+}
