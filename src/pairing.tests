@@ -33,6 +33,23 @@ test "a lead pairs two findings, and unpairs them" with test_tabs {
   })
 }
 
+test "a lead takes one suggestion and dismisses another" with test_tabs {
+  play(() => {
+    team = Team()
+    round = team.assign()
+    team.ann.record(round, ["No captions", "Date picker traps focus", "Menu button has no name"])
+    team.bo.record(round, ["Focus trap in the date picker", "Search button has no name"])
+    for auditor in [copy team.ann, copy team.bo] { auditor.finish(round) }
+
+    tab = team.lee.client.open_tab("/rounds/{round}")
+    expect tab.texts(css(".suggestions .tag")) == ["A2", "B1", "A3", "B2"]
+    tab.click("Same problem: A2 and B1")
+    tab.click("Not the same: A3 and B2")
+    expect tab.count(css(".suggestions .tag")) == 0 and saved_pairs(team, round) == [(2, 1)]
+    expect tab.texts(css(".choices .tag")) == ["A1", "A3", "B2"]
+  })
+}
+
 test "a finding that's paired can't be paired with another" {
   play(() => {
     team = Team()

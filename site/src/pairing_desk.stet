@@ -3,6 +3,7 @@ import calls
 import icons { Icon }
 import widgets/dialog
 import widgets/toasts
+import ../../share/likeness
 import ../../src/comparison { Comparison, Match }
 import ../../src/notebook { Entry }
 import ../../src/pairing { Pair }
@@ -43,6 +44,7 @@ pub view DoneButton(compared: Comparison) {
 pub view PairingDesk(compared: Comparison) {
   live round_id = compared.round.id
 
+  <Suggestions compared={compared}/>
   <Unpaired compared={compared}/>
   <section class="pairs" tabindex="-1">
     <h2>"Pairs ({compared.matches.size})"</h2>
@@ -58,6 +60,52 @@ pub view PairingDesk(compared: Comparison) {
             >
               <Icon name={icons.unlink}/>
               "Unpair"
+            </button>
+          </footer>
+        </MatchCard>
+      }
+    </ul>
+  </section>
+}
+
+fn suggested(compared: Comparison, dismissed: [Pair]) -> List<Match> {
+  (firsts, seconds) = (compared.only_first, compared.only_second)
+  guesses = likeness.guesses(
+    firsts.map(entry => entry.barrier),
+    seconds.map(entry => entry.barrier),
+    it => dismissed.has(Pair { first: firsts[it.first].number, second: seconds[it.second].number }),
+  )
+
+  guesses.map(it => Match { first: firsts[it.first], second: seconds[it.second] })
+}
+
+view Suggestions(compared: Comparison) {
+  var dismissed = List<Pair>()
+  live suggestions = suggested(compared, @dismissed)
+
+  <section class="suggestions" tabindex="-1">
+    <hgroup>
+      <h2>"These look alike ({@suggestions.size})"</h2>
+      <p>"Guessed from their wording. Look through the rest below for others."</p>
+    </hgroup>
+    <ul class="findings">
+      for found in @suggestions key names_of(found) {
+        <MatchCard found={found}>
+          <footer>
+            <button
+              class="small"
+              aria-label="Same problem: {names_of(found)}"
+              on.click={await pair(compared.round.id, found)}
+            >
+              <Icon name={icons.link}/>
+              "Same problem"
+            </button>
+            <button
+              class="ghost small"
+              aria-label="Not the same: {names_of(found)}"
+              on.click={@dismissed.push(numbers_of(found))}
+            >
+              "Not the same"
             </button>
           </footer>
         </MatchCard>

@@ -1,0 +1,32 @@
+import ./barrier { Criterion, Title }
+
+fn barrier(title: Title, criterion: Criterion? = none) -> Barrier { Barrier { title, criterion } }
+
+fn positions(firsts: [Barrier], seconds: [Barrier]) -> List<(Size, Size)> {
+  guesses(firsts, seconds, _ => false).map(it => (it.first, it.second))
+}
+
+test "findings with mostly the same words are guessed, the likeliest first" {
+  firsts = [barrier("The date picker traps focus"), barrier("Café photos have no alt text")]
+  seconds = [barrier("No ALT text on “cafe photo”"), barrier("Focus trap in date field")]
+  expect positions(firsts, seconds) == [(1, 0), (0, 1)]
+}
+
+test "the same criterion helps, but isn't enough" {
+  faint_price = barrier("Sale price is too faint", "1.4.3")
+  expect positions([faint_price], [barrier("Low contrast price", "1.4.3")]) == [(0, 0)]
+  expect positions([faint_price], [barrier("Low contrast price")]).is_empty()
+  expect positions([faint_price], [barrier("Gray footer links", "1.4.3")]).is_empty()
+}
+
+test "filler words and punctuation alone aren't a likeness" {
+  title: Title = each("It is not on the", "???")
+  expect positions([barrier(title)], [barrier(title)]).is_empty()
+}
+
+test "a finding is in one guess at most, and the next is offered once that's ruled out" {
+  firsts = [barrier("Search button has no name")]
+  seconds = [barrier("Menu button has no name"), barrier("No name on the search button")]
+  expect positions(firsts, seconds) == [(0, 1)] and positions(seconds, firsts) == [(1, 0)]
+  expect guesses(firsts, seconds, it => it.second == 1) == [Guess { first: 0, second: 0 }]
+}
