@@ -21,6 +21,8 @@ h1, h2, h3, p, li, dd { overflow-wrap: anywhere }
 .brand > .logo { width: 1.9rem; height: 1.3rem; flex: none }
 .logo circle { fill: var(--side); fill-opacity: .35; stroke: var(--side); stroke-width: 1.5 }
 .account { display: flex; align-items: center; gap: .5rem; color: inherit; text-decoration: none }
+.skip { position: absolute; z-index: 100; margin: .5rem }
+.skip:not(:focus) { clip-path: inset(50%); pointer-events: none }
 .short-form { max-width: 28rem }
 
 .cards { display: grid; grid-template-columns: repeat(auto-fill, minmax(min(19rem, 100%), 1fr)); gap: 1rem; padding: 0; list-style: none }
@@ -43,6 +45,7 @@ fieldset[name=code] { display: contents }
 /* The letter of an auditor, or the number of a finding */
 .tag { display: inline-block; flex: none; min-width: 1.6em; padding: .05em .4em; border-radius: .35em; background: var(--side, var(--muted-foreground)); color: var(--background); font: 650 .8rem/1.5 var(--font-sans); text-align: center; print-color-adjust: exact }
 .prose { max-width: 42rem }
+.instructions { max-width: 48rem; padding-inline-start: .9rem; border-inline-start: 3px solid var(--border) }
 .typed { white-space: pre-line }
 .trail { font-size: .9rem }
 
@@ -56,13 +59,15 @@ fieldset[name=code] { display: contents }
 .auditors svg { margin-inline-end: .2rem }
 
 /* Findings */
-.notebook { display: flex; flex-wrap: wrap; align-items: start; gap: 2rem }
+.notebook { margin-top: .5rem; display: flex; flex-wrap: wrap; align-items: start; gap: 2rem }
 .notebook > :first-child { flex: 2 1 20rem; min-width: 0 }
 .notebook > :last-child { flex: 3 1 22rem; min-width: 0 }
+label [role=combobox] { width: 100% }
 .groups { display: flex; flex-flow: row wrap; gap: .4rem 1.1rem }
 .findings { display: grid; grid-template-columns: minmax(0, 1fr); align-content: start; gap: .75rem; margin: 0; padding: 0; list-style: none }
 .findings:empty { display: none }
 .finding { display: grid; grid-template-columns: minmax(0, 1fr); align-content: start; gap: .45rem; margin: 0; padding: .9rem 1rem }
+:is(.finding, .cards > .card) > :is(p, h2, h3), .finding-head > h3 { margin: 0 }
 .finding-head { display: flex; align-items: start; gap: .25rem }
 .finding-head > h3 { flex: 1 }
 

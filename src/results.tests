@@ -99,8 +99,10 @@ test "another look is a new round, and the lead is warned of a repeat auditor" w
   play(() => {
     team = Team()
     _ = teammate("Cy")
-    team.pair_up(team.audited(2, 2), 1)
-    tab = team.lee.client.open_tab("/sections/{team.section_id}")
+    round = team.audited(2, 2)
+    team.pair_up(round, 1)
+    address: Text = each("/rounds/{round}", "/sections/{team.section_id}")
+    tab = team.lee.client.open_tab(address)
     tab.click("Take another look")
     tab.type("Auditor A", "Cy (cy@example.com)")
     tab.type("Auditor B", "Ann (ann@example.com)")

@@ -35,6 +35,7 @@ pub view Shell(children: view()) in Layout {
 
   task live { await Server.follow_changes() }
 
+  <a class="button skip" href="#content">"Skip to the content"</a>
   <div class="shell">
     <header>
       <Brand/>
@@ -54,7 +55,7 @@ pub view Shell(children: view()) in Layout {
         <button class="ghost small" on.click={Server.sign_out("/")}>"Sign out"</button>
       </div>
     </header>
-    <main class="flow">
+    <main id="content" class="flow" tabindex="-1">
       children()
       <drafts.UnsavedDrafts/>
     </main>

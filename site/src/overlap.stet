@@ -77,13 +77,16 @@ view Region(x: Int, y: Int, count: Str, label: Str) {
 }
 
 // Shows the shares that one auditor found, that both did, that the other did, and that neither did.
-// Its figures are always beside it in words, so screen readers skip it.
+// Its figures are always beside it in words, so screen readers skip it. With no estimate there's no
+// bar, since a full one would say that nothing was missed.
 pub view OverlapBar(tally: Tally) {
+  estimate = tally.estimate() else return
+
   <div class="overlap-bar" aria-hidden="true">
     <span class="first" style.flex-grow="{tally.only_first()}"></span>
     <span class="both" style.flex-grow="{tally.matches}"></span>
     <span class="second" style.flex-grow="{tally.only_second()}"></span>
-    <span class="missed" style.flex-grow="{tally.estimate()?.missed else 0}"></span>
+    <span class="missed" style.flex-grow="{estimate.missed}"></span>
   </div>
 }
 

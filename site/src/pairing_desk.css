@@ -6,8 +6,8 @@
 .choices label::after { content: ""; position: absolute; inset: 0 }
 
 /* The bar stays in view, and a focused finding is kept clear of it. */
-.pair-bar { position: sticky; bottom: .75rem; display: grid; grid-template-columns: 1fr auto 1fr; align-items: center; gap: .4rem 1rem; padding: .6rem 1rem; box-shadow: 0 4px 18px rgb(0 0 0 / .16) }
-.pair-bar > p { min-width: 0 }
+.pair-bar { position: sticky; bottom: .75rem; display: grid; grid-template-columns: 1fr auto 1fr; align-items: center; gap: .4rem 1rem; padding: .6rem 1rem; border-color: var(--ring); background: var(--selected); box-shadow: 0 4px 18px rgb(0 0 0 / .16) }
+.pair-bar > p { min-width: 0; margin: 0 }
 .pair-bar :global(.title) { overflow: hidden; text-overflow: ellipsis; white-space: nowrap }
 .choices input { scroll-margin-block: 5rem 14rem }
 

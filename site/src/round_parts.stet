@@ -27,7 +27,7 @@ pub view Outcome(tally: Tally) {
       some(missed) => <strong>"about {missed} missed"</strong>
     }
   </p>
-  if tally.found() > 0 { <OverlapBar tally={tally}/> }
+  <OverlapBar tally={tally}/>
 }
 
 // The two auditors, and whether each has finished.
@@ -79,6 +79,7 @@ view RoundCard(round: RoundSummary) {
     </hgroup>
     <Auditors round={round}/>
     if round.tally is some(tally) { <Outcome tally={tally}/> }
+    if round.stage is :pairing { <p><StageBadge stage={round.stage}/></p> }
   </li>
 }
 

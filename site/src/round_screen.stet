@@ -21,6 +21,9 @@ view RoundScreen(id: Text) at "/rounds/{id}" in Shell {
     if @compared.is_lead and @round.stage is :pairing { <DoneButton compared={@compared}/> }
     if @compared.is_lead and @round.stage is :done {
       <button on.click={await Server.pairing.reopen(id)}>"Reopen the pairing"</button>
+      <a class="button primary" href="/sections/{@round.section_id}?assign=true">
+        "Take another look"
+      </a>
     }
   </header>
   if @round.stage is :auditing {

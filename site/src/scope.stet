@@ -30,7 +30,7 @@ view AddressLink(address: Str) {
 }
 
 pub view Instructions(scope: Scope) {
-  if not scope.instructions.is_blank() { <p class="prose typed">{scope.instructions}</p> }
+  if not scope.instructions.is_blank() { <p class="instructions typed">{scope.instructions}</p> }
 }
 
 pub view NewScopeDialog(title: Str, button: Str, on.add: Scope, on.close) {

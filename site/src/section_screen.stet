@@ -11,10 +11,11 @@ import ./layout { Empty, Shell }
 import ./round_parts { Auditors, Outcome, StageBadge }
 import ./scope { Instructions, ScopeFields, ScopeHeading }
 
-view SectionScreen(id: Text) at "/sections/{id}" in Shell {
+// A link can say `assign`, to open the dialog at once.
+view SectionScreen(id: Text, edit assign: Bool = false) at "/sections/{id}" in Shell {
   live section = await Server.sections.one(id)
   var is_editing = false
-  var is_assigning = false
+  live is_free = @section.rounds.all(round => round.stage is :done)
 
   <header>
     <ScopeHeading scope={@section.scope}>
@@ -24,8 +25,8 @@ view SectionScreen(id: Text) at "/sections/{id}" in Shell {
       <button class="ghost" on.click={await delete(id, @section.audit_id)}>"Delete"</button>
     }
     <button class="ghost" on.click={@is_editing = true}>"Edit"</button>
-    if @section.rounds.all(round => round.stage is :done) {
-      <button class="primary" on.click={@is_assigning = true}>
+    if @is_free {
+      <button class="primary" on.click={@assign = true}>
         if @section.rounds.is_empty() { "Assign auditors" } else { "Take another look" }
       </button>
     }
@@ -38,12 +39,8 @@ view SectionScreen(id: Text) at "/sections/{id}" in Shell {
   }
   for round in @section.rounds { <RoundEntry round={round}/> }
 
-  if @is_assigning {
-    <AssignDialog
-      section_id={id}
-      section_name={@section.scope.name}
-      on.close={@is_assigning = false}
-    />
+  if @assign and @is_free {
+    <AssignDialog section_id={id} section_name={@section.scope.name} on.close={@assign = false}/>
   }
   if @is_editing {
     <SectionEditor id={id} scope={@section.scope} on.close={@is_editing = false}/>
