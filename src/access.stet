@@ -51,7 +51,8 @@ pub fn round(db: State, user: User, id: Str) -> OpenedRound {
 }
 
 pub fn round_for_lead(db: State, lead: Staff, id: Str) -> OpenedRound {
-  found = db.rounds.get(id) else fail calls.not_found("There's no such round.")
+  found = db.rounds.get(id)
+    else fail calls.not_found("There's no such round. It may have been called off.")
   OpenedRound { id, round: found, viewer_id: lead.id }
 }
 

@@ -1,5 +1,5 @@
 // Assigning two auditors to a section.
-import calls
+import calls { Seen }
 import server/backend { Staff, Tx, User }
 import ./access
 import ./account
@@ -58,6 +58,43 @@ export mutation assign(
   })
 
   id
+}
+
+// The leaver's findings stay saved, in case she's put back, but they aren't counted or shown.
+export mutation replace_auditor(
+  lead: Staff,
+  edit db: State,
+  edit tx: Tx,
+  round_id: Text,
+  leaver_id: Text,
+  newcomer_id: Text,
+) {
+  var round = access.round_for_lead(db, lead, round_id).round
+  if not round.is_open_to(leaver_id) {
+    fail calls.invalid("That auditor has finished, or has already been replaced.")
+  }
+
+  check_can_sign_in(tx, newcomer_id, "newcomer_id")
+  if round.side_of(newcomer_id) is not none {
+    fail calls.invalid("Choose someone who isn't in this round already.", field: "newcomer_id")
+  }
+
+  seat = Seat { auditor_id: newcomer_id }
+  if round.first.auditor_id == leaver_id { round.first = seat } else { round.second = seat }
+  db.rounds.put(round_id, round)
+}
+
+// Deletes a round with its findings, which nobody but their authors has seen.
+export mutation call_off(lead: Staff, edit db: State, seen: Seen<RoundSummary>) {
+  id = seen.value.id
+  opened = access.round_for_lead(db, lead, id)
+  if opened.round.is_revealed() {
+    fail calls.invalid("Both auditors have finished, so this round can't be called off.")
+  }
+
+  seen.check_unchanged(RoundSummary(db, opened))
+  _ = db.findings.remove_range(:under(id))
+  db.rounds.remove(id)
 }
 
 fn check_can_sign_in(tx: Tx, member_id: Str, field: Str) {

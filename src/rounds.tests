@@ -1,10 +1,13 @@
 import tasks
 import test_tabs { css }
 import server/scenarios
+import ../share/estimate { Tally }
 import ./main { play }
 import ./team { Team, teammate }
 import ./people
 import ./sections
+import ./notebook
+import ./comparison
 
 with scenarios
 
@@ -59,5 +62,87 @@ test "a section that has a round isn't deleted" {
     _ = team.assign()
     expect team.lee.client.send(Server.sections.delete(team.section_id)) fails e
       and e.message == "This section has been assigned, so it can't be deleted."
+  })
+}
+
+// ## Changing plans
+
+test "a replaced auditor's findings are neither shown nor counted" with test_tabs {
+  play(() => {
+    (team, cy) = (Team(), teammate("Cy"))
+    round = team.assign()
+    team.ann.record(round, ["Ann's"])
+    team.ann.finish(round)
+    team.bo.record(round, ["Bo's", "Bo's other"])
+
+    tab = team.lee.client.open_tab("/sections/{team.section_id}")
+    expect not tab.is_visible("Replace Ann")
+    tab.click("Replace Bo")
+    tab.type("New auditor", "Cy (cy@example.com)")
+    tab.click("Replace")
+    expect team.bo.record(round, ["Late"]) fails e and e.kind is :not_found
+    expect cy.client.send(Server.notebook.mine(round)).entries.is_empty()
+
+    cy.record(round, ["Cy's"])
+    cy.finish(round)
+    compared = team.ann.client.send(Server.comparison.of_round(round))
+    expect compared.only_second.map(it => it.barrier.title) == ["Cy's"]
+    expect team.pair(round, 1, 2) fails e and e.kind is :not_found
+    team.pair_up(round, 1)
+    expect cy.client.send(Server.rounds.mine())[0].tally
+      == Tally { first: 1, second: 1, matches: 1 }
+    expect team.bo.client.send(Server.comparison.of_round(round)) fails e and e.kind is :not_found
+  })
+}
+
+test "an auditor who is put back has her notebook again" {
+  play(() => {
+    (team, cy) = (Team(), teammate("Cy"))
+    round = team.assign()
+    team.ann.record(round, ["No label"])
+    team.lee.client.send(Server.rounds.replace_auditor(round, team.ann.id, cy.id))
+    team.lee.client.send(Server.rounds.replace_auditor(round, cy.id, team.ann.id))
+    expect team.ann.client.send(Server.notebook.mine(round)).entries.size == 1
+  })
+}
+
+test "an auditor isn't replaced by her partner, or once she has finished" {
+  play(() => {
+    (team, cy) = (Team(), teammate("Cy"))
+    (round, lee) = (team.assign(), copy team.lee.client)
+    expect lee.send(Server.rounds.replace_auditor(round, team.ann.id, team.bo.id)) fails e
+      and e.message == "Choose someone who isn't in this round already."
+    replacing = Server.rounds.replace_auditor(round, team.ann.id, cy.id)
+    expect team.bo.client.send(replacing) fails e and e.kind is :forbidden
+    team.ann.finish(round)
+    expect lee.send(replacing) fails e and e.message.contains("has finished")
+  })
+}
+
+test "calling off a round frees its section, and leaves other rounds alone" with test_tabs {
+  play(() => {
+    team = Team()
+    (round, other) = (team.assign(), team.on_section("Search").assign())
+    for id in [copy round, copy other] { team.ann.record(id, ["No label"]) }
+    tab = team.lee.client.open_tab("/sections/{team.section_id}")
+    tab.click("Call off")
+    tab.click("Call it off")
+    expect tab.is_visible("Assign auditors")
+    expect team.ann.record(round, ["Late"]) fails e and e.kind is :not_found
+    expect team.ann.client.send(Server.notebook.mine(other)).entries.size == 1
+  })
+}
+
+test "a round isn't called off from a page that's behind, or once both have finished" {
+  play(() => {
+    team = Team()
+    (round, lee) = (team.assign(), copy team.lee.client)
+    seen = copy lee.send(Server.sections.one(team.section_id)).rounds[0]
+    calling_off = Server.rounds.call_off(Seen.of(seen))
+    expect team.ann.client.send(calling_off) fails e and e.kind is :forbidden
+    team.ann.finish(round)
+    expect lee.send(calling_off) fails e and e.code == "changed_elsewhere"
+    team.bo.finish(round)
+    expect lee.send(calling_off) fails e and e.message.contains("can't be called off")
   })
 }

@@ -47,6 +47,7 @@ pub State is saved_state.Stored {
     proved require kept_revealed
 
     by_author = findings.all_changes(before.findings, (key, _, now) => {
+      if is_lead and now is none and not rounds.has(key.0) { return true }  // It was called off.
       key.1 == tx.user_id
         and (now is none or now?.owner == tx.user_id)
         and before.rounds.get(key.0) is some(round)

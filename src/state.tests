@@ -149,3 +149,13 @@ test "only a lead says that a pairing is done, and then the pairs are fixed" {
   expect not is_allowed(done, "lee", db => db.pairs.put(("r", 2), 1))
   expect not is_allowed(done, "lee", db => db.pairs.remove(("r", 1)))
 }
+
+test "a lead deletes someone's findings only by calling off their whole round" {
+  before = with_findings(["ann"])
+  expect not is_allowed(before, "lee", db => { _ = db.findings.remove_range(:under("r")) })
+  expect not is_allowed(before, "lee", db => db.rounds.remove("r"))
+  expect is_allowed(before, "lee", db => {
+    _ = db.findings.remove_range(:under("r"))
+    db.rounds.remove("r")
+  })
+}

@@ -2,6 +2,7 @@
 import locale
 import widgets/dialog
 import ../../src/rounds { Candidate }
+import ../../src/summaries { Auditor, RoundSummary }
 
 pub view AssignDialog(section_id: Text, section_name: Str, on.close) {
   live candidates = Server.rounds.candidates(section_id)
@@ -21,6 +22,32 @@ pub view AssignDialog(section_id: Text, section_name: Str, on.close) {
       <footer>
         <button type="button" on.click={on.close()}>"Cancel"</button>
         <button class="primary">"Assign them"</button>
+      </footer>
+    </form>
+  </dialog.Dialog>
+}
+
+pub view ReplaceDialog(round: RoundSummary, leaver: Auditor, on.close) {
+  live candidates = Server.rounds.candidates(round.section_id)
+  live others =
+    (@candidates else []).filter(it => it.id != round.first.id and it.id != round.second.id)
+
+  <dialog.Dialog aria-label="Replace {leaver.name}" on.close={on.close()}>
+    <h2>"Replace {leaver.name}"</h2>
+    // allow(unchecked-edit): The field starts blank, and the call names who is being replaced.
+    <form
+      on.submit={
+        await Server.rounds.replace_auditor(round.id, leaver.id, form)
+        on.close()
+      }
+    >
+      <p class="muted">
+        "The new auditor starts with an empty notebook. What {leaver.name} has recorded is set aside, unseen."
+      </p>
+      <AuditorSelect label="New auditor" name="newcomer_id" candidates={@others}/>
+      <footer>
+        <button type="button" on.click={on.close()}>"Cancel"</button>
+        <button class="primary">"Replace"</button>
       </footer>
     </form>
   </dialog.Dialog>

@@ -1,15 +1,17 @@
 // One section, as a lead sees it.
+import calls
 import editing { Draft }
 import icons
 import router
 import widgets/dialog
 import ../../src/sections
 import ../../src/state { Scope }
-import ../../src/summaries { RoundSummary }
-import ./assign_dialog { AssignDialog }
+import ../../src/summaries { Auditor, RoundSummary }
+import ./assign_dialog { AssignDialog, ReplaceDialog }
 import ./layout { Empty, Shell }
 import ./round_parts { Auditors, Outcome, StageBadge }
 import ./scope { Instructions, ScopeFields, ScopeHeading }
+import ../../src/rounds
 
 // A link can say `assign`, to open the dialog at once.
 view SectionScreen(id: Text, edit assign: Bool = false) at "/sections/{id}" in Shell {
@@ -53,7 +55,7 @@ view RoundEntry(round: RoundSummary) {
       <h2>"Round {round.number}"</h2>
       <StageBadge stage={round.stage}/>
       match round.stage {
-        :auditing => {}
+        :auditing => <RoundChanges round={round}/>
         :pairing => <a class="button primary end" href="/rounds/{round.id}">"Pair the findings"</a>
         :done => <a class="button end" href="/rounds/{round.id}">"See the results"</a>
       }
@@ -61,6 +63,33 @@ view RoundEntry(round: RoundSummary) {
     <Auditors round={round}/>
     if round.tally is some(tally) { <Outcome tally={tally}/> }
   </article>
+}
+
+view RoundChanges(round: RoundSummary) {
+  live decision = calls.deciding_on(round)
+  var leaver: Auditor? = none
+
+  fn call_off() {
+    detail = "Whatever {round.first.name} and {round.second.name} have recorded in it is deleted."
+    if await dialog.confirm(
+      "Call off this round?",
+      detail: detail,
+      accept: "Call it off",
+      is_destructive: true,
+    ) {
+      await Server.rounds.call_off(@decision.seen)
+    }
+  }
+
+  <div class="row end">
+    for auditor in [round.first, round.second] if auditor.finished_at is none key auditor.id {
+      <button class="ghost" on.click={@leaver = auditor}>"Replace {auditor.name}"</button>
+    }
+    <button class="ghost" on.click={await call_off()}>"Call off"</button>
+  </div>
+  if @leaver is some(leaver) {
+    <ReplaceDialog round={round} leaver={leaver} on.close={@leaver = none}/>
+  }
 }
 
 fn delete(id: Text, audit_id: Text) {
