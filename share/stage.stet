@@ -10,3 +10,6 @@ pub table Side | letter: Str {
   first        | "A"
   second       | "B"
 }
+
+// A finding goes by its author's letter and its number in her notebook, as in "B3".
+pub fn Side.finding_name(self, number: Int) -> Text { "{@letter}{number}" }

@@ -9,7 +9,7 @@ import ./access
 import ./state { Finding, Scope, State }
 import ./summaries { RoundSummary }
 
-// A finding as the page shows it, where it goes by its side's letter and its number, as in "B3".
+// A finding as the page shows it.
 pub data Entry { side: Side, key number: Int, barrier: Barrier }
 
 pub fn Entry.new(side: Side, number: Int, finding: Finding) -> Entry {

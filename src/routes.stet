@@ -1,6 +1,7 @@
 // The server's routes.
 import server/backend
 import server/http
+import server/verbs { Verbs }
 import ./account
 import ./account_mail
 import ./audits
@@ -8,6 +9,7 @@ import ./comparison
 import ./notebook
 import ./pairing
 import ./people
+import ./report
 import ./reset
 import ./rounds
 import ./sections
@@ -31,6 +33,7 @@ pub fn add(edit router: backend.Router) {
   reset.add_routes(edit router)
   rounds.add_routes(edit router)
   sections.add_routes(edit router)
+  router.read("GET /reports/:id", report.download)
   backend.add_sign_out(edit router, database)
   router.background(() => account_mail.send_codes(database))
   router.background(() => account_mail.send_links(database))

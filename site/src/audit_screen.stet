@@ -23,6 +23,12 @@ view AuditScreen(id: Text) at "/audits/{id}" in Shell {
       <button class="ghost" on.click={await delete(id)}>"Delete"</button>
     }
     <button class="ghost" on.click={@is_editing = true}>"Edit"</button>
+    if not @audit.ranked.is_empty() {
+      <a class="button ghost" href="/reports/{id}" download="findings.csv">
+        <Icon name={icons.download}/>
+        "Findings as CSV"
+      </a>
+    }
     <button class="primary" on.click={@is_adding = true}>
       <Icon name={icons.plus}/>
       "Add a section"

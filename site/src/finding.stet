@@ -4,7 +4,7 @@ import ../../share/wcag
 import ../../src/comparison { Match }
 import ../../src/notebook { Entry }
 
-pub fn name_of(entry: Entry) -> Text { "{entry.side.letter}{entry.number}" }
+pub fn name_of(entry: Entry) -> Text { entry.side.finding_name(entry.number) }
 
 pub view FindingTitle(entry: Entry) {
   <span class="finding-title {entry.side.name}">

@@ -1,0 +1,58 @@
+import csv
+import server/scenarios { anonymous }
+import ../share/barrier { Barrier }
+import ./main { play }
+import ./notebook
+import ./team { Team }
+
+with scenarios
+
+test "the spreadsheet has each finding of the rounds that are done, and no others" {
+  play(() => {
+    team = Team()
+    round = team.assign()
+    trap = Barrier {
+      title: "Focus trap",
+      location: "Dates",
+      criterion: "2.1.2",
+      severity: :blocker,
+      affects: [:motor, :blind],
+      details: "Tab in,\nand \"stay\".",
+    }
+
+    _ = team.ann.client.send(Server.notebook.add(round, trap))
+    team.bo.record(round, ["Stuck", "=1+1"])
+    for auditor in [copy team.ann, copy team.bo] { auditor.finish(round) }
+    team.pair_up(round, 1)
+    _ = team.on_section("Not paired").audited(1, 1)
+    team.ann.record(team.on_section("Still secret").assign(), ["Secret"])
+
+    reply = team.lee.client.get("/reports/{team.audit_id}")
+    expect csv.rows(reply.body, ',')[1..] == [
+      [
+        "Cart",
+        "1",
+        "A1",
+        "Ann",
+        "B1",
+        "Focus trap",
+        "Blocker",
+        "2.1.2 No Keyboard Trap",
+        "Dates",
+        "Blind, Motor",
+        "Tab in,\nand \"stay\".",
+      ],
+      ["Cart", "1", "B1", "Bo", "A1", "Stuck", "Moderate", "", "", "", ""],
+      ["Cart", "1", "B2", "Bo", "", "'=1+1", "Moderate", "", "", "", ""],
+    ]
+  })
+}
+
+test "only a lead downloads the spreadsheet" {
+  play(() => {
+    team = Team()
+    expect team.ann.client.get("/reports/{team.audit_id}").status() == 403
+    expect anonymous().get("/reports/{team.audit_id}").status() == 401
+    expect team.lee.client.get("/reports/nothing").status() == 404
+  })
+}
