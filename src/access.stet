@@ -117,6 +117,12 @@ pub fn check_can_write(db: State, user: User, round_id: Str) {
   }
 }
 
+pub fn finding_to_change(db: State, user: User, round_id: Str, number: Int) -> Finding {
+  check_can_write(db, user, round_id)
+  finding(db, user, (round_id, user.id, number))
+    else fail calls.not_found("That finding has been deleted.")
+}
+
 // This is the only way to look inside a finding, as main.stet claims. It returns none unless the
 // user may see it.
 pub fn finding(db: State, user: User, key: FindingKey) -> Finding? {
@@ -149,8 +155,13 @@ spec fn may_read(db: State, user: User, key: FindingKey) -> Bool {
     and (user.role >= 1 or user.id == first.auditor_id or user.id == second.auditor_id)
 }
 
-// The findings in one notebook that the user may see, with their numbers.
-pub fn findings(db: State, user: User, round_id: Str, author_id: Str) -> List<(Int, Finding)> {
+// The findings in one notebook that the user may see, in the order of their numbers.
+pub fn findings(
+  db: State,
+  user: User,
+  round_id: Str,
+  author_id: Str,
+) -> List<(FindingKey, Finding)> {
   keys = db.findings.all().under((round_id, author_id)).keys()
-  keys.filter_map(key => (key.2, try finding(db, user, key)))
+  keys.filter_map(key => (key, try finding(db, user, key)))
 }

@@ -8,7 +8,7 @@ import ./main { play }
 import ./pairing { Pair }
 import ./people { invited }
 import ./state { Scope }
-import ./team { Team, Teammate, teammate }
+import ./team { Team, Teammate, attaching, teammate }
 import ./audits
 import ./sections
 import ./rounds
@@ -41,6 +41,7 @@ test "only leads can tell what a member's email address is" with scenarios {
     )
 
     revise(team.bo.client, round, "Bo")
+    team.bo.client.send(attaching(round, 1))
     expect team.bo.client.send(
       Server.rounds.assign(team.section_id, team.bo.id, team.ann.id)
     ) fails _
@@ -84,6 +85,7 @@ fn give_work(lead: TestClient, name: Str, auditor: Teammate) {
     for author in [copy auditor, copy partner] {
       author.record(round, ["Barrier of {name}", "Another of {name}"])
       revise(author.client, round, name)
+      author.client.send(attaching(round, 1))
       if is_finished { author.finish(round) }
     }
 

@@ -1,11 +1,9 @@
 import test_tabs { css }
 import server/scenarios { anonymous, becomes_true }
 import server/two_worlds
-import ../share/barrier { Barrier }
 import ./main { play }
-import ./notebook
 import ./rounds
-import ./team { Team, teammate }
+import ./team { Team, attaching, teammate }
 
 with scenarios
 
@@ -37,9 +35,9 @@ test "an auditor who wasn't assigned never sees a round" {
   })
 }
 
-// This runs once with Bo's finding and once without. The others then make every call, including any
-// that's added later, and the test fails if a reply differs. The other auditor is Lee, since a lead
-// has the most ways to look.
+// This runs once with Bo's findings and once without. The others then make every call, including
+// any that's added later, and the test fails if a reply differs. The other auditor is Lee, since a
+// lead has the most ways to look.
 test "until both have finished, nobody can tell what the other auditor has found" {
   set_time_limit(5m)
   two_worlds.run(play, worlds => {
@@ -47,11 +45,18 @@ test "until both have finished, nobody can tell what the other auditor has found
     (lee, bo) = (copy team.lee.client, copy team.bo.client)
     round = lee.send(Server.rounds.assign(team.section_id, team.lee.id, team.bo.id))
     team.lee.record(round, ["No label"])
+
+    // A server's very first upload takes a few milliseconds longer, which would shift every later
+    // time in one world. So that one is made in both.
+    lee.send(attaching(round, 1))
     _ = worlds.secretly(owner: bo, outsiders: [copy lee, copy team.ann.client, anonymous()], () => {
-      bo.post_call(Server.notebook.add(round, Barrier { title: "Focus trap" }))
+      team.bo.record(round, ["Focus trap", "No captions"])
+      bo.post_call(attaching(round, 1))
     })
 
     team.lee.record(round, ["Low contrast"])
+    lee.send(attaching(round, 2))
+    expect team.ann.client.send(attaching(round, 1)) fails e and e.kind is :not_found
     team.lee.finish(round)
   })
 }

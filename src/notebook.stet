@@ -6,14 +6,21 @@ import server/private_rows { Private }
 import ../share/barrier { Barrier }
 import ../share/stage { Side }
 import ./access
-import ./state { Finding, Scope, State }
+import ./state { Finding, FindingKey, Scope, State }
 import ./summaries { RoundSummary }
 
-// A finding as the page shows it.
-pub data Entry { side: Side, key number: Int, barrier: Barrier }
+// What the page needs to ask for a screenshot. With `version` in its address, a browser never shows
+// an earlier picture in a new one's place.
+pub data Picture { round_id: Text, author_id: Text, version: Text }
 
-pub fn Entry.new(side: Side, number: Int, finding: Finding) -> Entry {
-  Entry { side, number, barrier: finding.barrier }
+// A finding as the page shows it.
+pub data Entry { side: Side, key number: Int, barrier: Barrier, screenshot: Picture? }
+
+pub fn Entry.new(side: Side, key: FindingKey, finding: Finding) -> Entry {
+  (round_id, author_id, number) = key
+  screenshot =
+    finding.screenshot.map(it => Picture { round_id, author_id, version: it.file.sha256 })
+  Entry { side, number, barrier: finding.barrier, screenshot }
 }
 
 pub data Notebook { round: RoundSummary, audit: Scope, section: Scope, entries: List<Entry> }
@@ -25,10 +32,14 @@ export query mine(user: User, db: State, round_id: Text) -> Notebook {
   Notebook { round: RoundSummary(db, opened), audit: audit.scope, section: section.scope, entries }
 }
 
+fn own_numbers(db: State, user: User, round_id: Str) -> List<Int> {
+  access.findings(db, user, round_id, user.id).map(((key, _)) => key.2)
+}
+
 // Returns the new finding's number.
 export mutation add(user: User, edit db: State, round_id: Text, barrier: Barrier) -> Int {
   access.check_can_write(db, user, round_id)
-  number = (access.findings(db, user, round_id, user.id).last()?.0 else 0) + 1
+  number = (own_numbers(db, user, round_id).last() else 0) + 1
   db.findings.insert((round_id, user.id, number), Private(user.id, Finding { barrier }))
   number
 }
@@ -40,9 +51,7 @@ export mutation update(
   number: Int,
   change: Edit<Barrier>,
 ) -> Barrier {
-  access.check_can_write(db, user, round_id)
-  var finding = access.finding(db, user, (round_id, user.id, number))
-    else fail calls.not_found("That finding has been deleted.")
+  var finding = access.finding_to_change(db, user, round_id, number)
   finding.barrier = change.over(finding.barrier)
   db.findings.put((round_id, user.id, number), Private(user.id, finding))
   finding.barrier
@@ -50,10 +59,10 @@ export mutation update(
 
 export mutation delete(user: User, edit db: State, round_id: Text, seen: Seen<Entry>) {
   access.check_can_write(db, user, round_id)
-  Entry { side, number, .. } = seen.value
-  finding = access.finding(db, user, (round_id, user.id, number)) else return
-  seen.check_unchanged(Entry(side, number, finding))
-  db.findings.remove((round_id, user.id, number))
+  key: FindingKey = (round_id, user.id, seen.value.number)
+  finding = access.finding(db, user, key) else return
+  seen.check_unchanged(Entry(seen.value.side, key, finding))
+  db.findings.remove(key)
 }
 
 // `seen` has the numbers of the findings that she was shown, so a page that's behind can't hand in
@@ -67,7 +76,7 @@ export mutation finish(
 ) {
   (opened, side) = access.notebook(db, user, round_id)
   if not opened.round.is_open_to(user.id) { return }
-  seen.check_unchanged(access.findings(db, user, round_id, user.id).map(it => it.0))
+  seen.check_unchanged(own_numbers(db, user, round_id))
   db.rounds.put(round_id, opened.round.with_finish(side, now))
 }
 

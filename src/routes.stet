@@ -12,6 +12,7 @@ import ./people
 import ./report
 import ./reset
 import ./rounds
+import ./screenshots
 import ./sections
 import ./state { database }
 
@@ -32,8 +33,10 @@ pub fn add(edit router: backend.Router) {
   people.add_routes(edit router)
   reset.add_routes(edit router)
   rounds.add_routes(edit router)
+  screenshots.add_routes(edit router)
   sections.add_routes(edit router)
   router.read("GET /reports/:id", report.download)
+  router.stream("GET /screenshots/:round_id/:author_id/:number", screenshots.send)
   backend.add_sign_out(edit router, database)
   router.background(() => account_mail.send_codes(database))
   router.background(() => account_mail.send_links(database))

@@ -2,6 +2,7 @@
 // the reply is sent. rules.stet has the rules that every change has to follow.
 part rules
 
+import server/backend_uploads { SavedFile }
 import server/members
 import server/private_rows { Private }
 import server/saved_state
@@ -88,7 +89,7 @@ pub RoundIndexes is store.Indexes<Text, Round> {
   }
 }
 
-pub data Finding { barrier: Barrier }
+pub data Finding { barrier: Barrier, screenshot: SavedFile? = none }
 
 // The round's id, the author's id, and the finding's number in her notebook. An id from a counter
 // that everyone shared would let an auditor tell how many findings the other had recorded.

@@ -1,5 +1,6 @@
 // A small team with one section to audit, which most scenes start from.
 import calls { ExportCall, Seen }
+import codec
 import server/scenarios { TestClient }
 import ./pairing { Pair }
 import ./people { invited }
@@ -10,6 +11,7 @@ import ./sections
 import ./rounds
 import ../share/barrier { Barrier, Title }
 import ./notebook
+import ./screenshots
 
 pub data Teammate { client: TestClient, id: Text }
 
@@ -72,4 +74,21 @@ pub fn Team.pair_up(self, round_id: Str, matches: Int) {
 // The same team, at work on a new section of the audit.
 pub fn Team.on_section(self, name: Name) -> Team {
   Team { ..self, section_id: @lee.client.send(Server.sections.add(@audit_id, Scope { name })) }
+}
+
+// A PNG of one pixel.
+pub fn png() -> List<u8> {
+  codec.from_base64(
+    "iVBORw0KGgoAAAANSUhEUgAAAAEAAAABCAYAAAAfFcSJAAAADUlEQVR42mNk+M9QDwADhgGAWjR9awAAAABJRU5ErkJggg=="
+  ) else panic("it's base64")
+}
+
+pub fn attaching(round_id: Str, number: Int, bytes: List<u8> = png()) -> ExportCall<()> {
+  picture: calls.Upload<8_000_000> = calls.Upload {
+    client_file_name: "shot.png",
+    client_content_type: "image/png",
+    bytes,
+  }
+
+  Server.screenshots.attach(round_id, number, picture)
 }

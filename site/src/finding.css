@@ -5,3 +5,7 @@ dl:empty { display: none }
 dt { color: var(--muted-foreground); font-weight: 400 }
 dt, dd { margin: 0 }
 .details { font-size: .925rem }
+
+/* It's raised above a label that covers the card. */
+.screenshot { position: relative; justify-self: start }
+.screenshot > img { display: block; max-width: min(100%, 20rem); max-height: 9rem; border: 1px solid var(--border); border-radius: var(--radius) }

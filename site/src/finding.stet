@@ -2,7 +2,7 @@
 import ../../share/barrier { Severity }
 import ../../share/wcag
 import ../../src/comparison { Match }
-import ../../src/notebook { Entry }
+import ../../src/notebook { Entry, Picture }
 
 pub fn name_of(entry: Entry) -> Text { entry.side.finding_name(entry.number) }
 
@@ -33,6 +33,12 @@ pub view FindingBody(entry: Entry) {
     }
   </dl>
   if not barrier.details.is_blank() { <p class="typed details">{barrier.details}</p> }
+  if entry.screenshot is some(Picture { round_id, author_id, version }) {
+    address: Url = "/screenshots/{round_id}/{author_id}/{entry.number}?v={version}"
+    <a class="screenshot" href="{address}" target="_blank">
+      <img src={address} alt="Screenshot of {name_of(entry)} (opens in a new tab)" loading="lazy"/>
+    </a>
+  }
 }
 
 // Two findings side by side. Its children are what can be done with them.

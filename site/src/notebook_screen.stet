@@ -1,8 +1,10 @@
 // An auditor's notebook for one round.
 import calls
 import icons { Icon }
+import uploads
 import widgets/dialog
 import ../../src/notebook { Entry }
+import ../../src/screenshots
 import ./finding { FindingBody, FindingTitle }
 import ./finding_forms { FindingEditor, NewFindingForm }
 import ./finishing { FinishButton, Progress }
@@ -71,8 +73,52 @@ view OwnFinding(round_id: Text, entry: Entry, is_open: Bool) {
       }
     </div>
     <FindingBody entry={entry}/>
+    if is_open { <ScreenshotControls round_id={round_id} entry={entry}/> }
     if @is_editing {
       <FindingEditor round_id={round_id} entry={entry} on.close={@is_editing = false}/>
     }
   </li>
+}
+
+action attach(round_id: Text, entry: Entry, files: List<File>) {
+  overlap if running
+
+  file = files.first() else return
+  group: Text = "{round_id} {entry.number}"
+  _ = await uploads.send(
+    file,
+    () => await Server.screenshots.attach(round_id, entry.number, file),
+    group: group,
+  )
+}
+
+view ScreenshotControls(round_id: Text, entry: Entry) {
+  live name = finding.name_of(entry)
+
+  <div class="screenshot-controls" tabindex="-1">
+    if entry.screenshot is none {
+      <uploads.DropZone on.files={attach(round_id, entry, value)}>
+        <uploads.FileButton
+          class="ghost small"
+          accept="image/*"
+          multiple={false}
+          aria-label="Add a screenshot to {@name}"
+          on.files={attach(round_id, entry, value)}
+        >
+          <Icon name={icons.image_plus}/>
+          "Add a screenshot"
+        </uploads.FileButton>
+      </uploads.DropZone>
+    } else {
+      <button
+        class="ghost small"
+        aria-label="Remove the screenshot from {@name}"
+        on.click={await Server.screenshots.remove(round_id, entry.number)}
+      >
+        <Icon name={icons.image_minus}/>
+        "Remove the screenshot"
+      </button>
+    }
+    <uploads.UploadList group="{round_id} {entry.number}"/>
+  </div>
 }
