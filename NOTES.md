@@ -8,7 +8,7 @@ The brief is silent on these. Each says what the app does for now.
 - **Where does a section with no match rank?** It has no estimate to rank by. If anything was found it goes first, since no overlap is the least overlap. If neither auditor found anything, it goes last.
 - **Is need measured by the number missed, or the share?** By the number. Of two that tie, the one where less was found goes first.
 - **What does another look do to the estimate?** It's a new round, which is estimated by itself and replaces the earlier one in the ranking once its pairing is done. Findings aren't paired across rounds.
-- **May someone audit the same section twice?** Yes, since a team may be small. She has read the earlier findings, which can swell the overlap, so the lead is warned when choosing her.
+- **May someone audit the same section twice?** Yes, since a team may be small. She has read the earlier findings, which can swell the overlap, so the lead is warned when choosing her, or another lead.
 
 ## Rules that must always hold
 **Who may see and do what**

@@ -39,11 +39,13 @@ pub check OpenedRound {
   pub readonly viewer_id: Text,
 }
 
-fn may_see_round(user: User, it: Round) -> Bool { is_lead(user) or it.side_of(user.id) is not none }
+pub fn may_see_round(user_id: Str, role: Int, it: Round) -> Bool {
+  role >= Role.lead.rank() or it.side_of(user_id) is not none
+}
 
 // A stranger can't tell a round that exists from one that doesn't.
 pub fn round(db: State, user: User, id: Str) -> OpenedRound {
-  if db.rounds.get(id) is some(found) and may_see_round(user, found) {
+  if db.rounds.get(id) is some(found) and may_see_round(user.id, user.role, found) {
     return OpenedRound { id, round: found, viewer_id: user.id }
   }
 
@@ -139,7 +141,7 @@ pub fn finding(db: State, user: User, key: FindingKey) -> Finding? {
   is_shared = db.rounds.get(key.0) is some(it)
     and it.is_revealed()
     and it.side_of(stored.owner) is not none
-    and may_see_round(user, it)
+    and may_see_round(user.id, user.role, it)
   stored.read(private_rows.read_as(if is_shared { stored.owner } else { user.id }))
 }
 

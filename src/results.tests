@@ -95,7 +95,7 @@ test "a pairing isn't marked as done by an auditor, early, or from a page that's
   })
 }
 
-test "another look is a new round, and the lead is warned of a repeat auditor" with test_tabs {
+test "another look is a new round, and warns of an auditor who has read the last" with test_tabs {
   play(() => {
     team = Team()
     _ = teammate("Cy")
@@ -105,9 +105,10 @@ test "another look is a new round, and the lead is warned of a repeat auditor" w
     tab = team.lee.client.open_tab(address)
     tab.click("Take another look")
     tab.type("Auditor A", "Cy (cy@example.com)")
-    tab.type("Auditor B", "Ann (ann@example.com)")
+    name: Text = each("Ann", "Lee")
+    tab.type("Auditor B", "{name} ({name.lower_ascii()}@example.com)")
     expect tab.texts(css("dialog .alert"))
-      == ["Ann has audited this section before, which can make the estimate too low."]
+      == ["{name} can read this section's earlier findings, which may make the estimate too low."]
     tab.click("Assign them")
     expect tab.texts(css(".round h2")) == ["Round 2", "Round 1"]
     expect tab.texts(css(".round .badge")) == ["Being audited", "Paired"]

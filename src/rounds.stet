@@ -16,7 +16,8 @@ export query to_pair(user: User, db: State) -> List<RoundSummary> {
 }
 
 // Someone whom a lead can assign. Anyone can choose any name, so the lead sees their address too.
-pub data Candidate { key id: Text, name: Text, email: Text, has_seen_section: Bool }
+// `knows_section` is whether they can read the findings of an earlier round.
+pub data Candidate { key id: Text, name: Text, email: Text, knows_section: Bool }
 
 export query candidates(lead: Staff, section_id: Text) -> List<Candidate> {
   db = database.state()
@@ -25,7 +26,7 @@ export query candidates(lead: Staff, section_id: Text) -> List<Candidate> {
     id: member.id,
     name: account.name_of(db, member.id),
     email: member.name,
-    has_seen_section: earlier.any(it => it.round.side_of(member.id) is not none),
+    knows_section: earlier.any(it => access.may_see_round(member.id, member.role, it.round)),
   })
 }
 

@@ -66,9 +66,9 @@ view AuditorSelect(label: Str, name: HtmlName, candidates: List<Candidate>) {
         }
       </select>
     </label>
-    for person in candidates if person.id == @chosen_id and person.has_seen_section {
+    for person in candidates if person.id == @chosen_id and person.knows_section {
       <p class="alert warning" role="status">
-        "{person.name} has audited this section before, which can make the estimate too low."
+        "{person.name} can read this section's earlier findings, which may make the estimate too low."
       </p>
     }
   </div>
