@@ -9,7 +9,8 @@ import ./state { database, State }
 
 pub type UserName = state.Name
 
-pub fn name_of(db: State, user_id: Str) -> Text { db.names.get(user_id) else "" }
+// A name goes when an invitation is withdrawn, though that person may still be assigned to a round.
+pub fn name_of(db: State, user_id: Str) -> Text { db.names.get(user_id) else "Someone who left" }
 
 export query my_name(user: User, db: State) -> Text { name_of(db, user.id) }
 

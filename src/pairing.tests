@@ -75,7 +75,7 @@ test "nothing is paired while an auditor is still at work" {
     // The answer is the same for a finding that doesn't exist, so it can't be used to count them.
     expect team.pair(round, 1, each(1, 2)) fails e
       and e.message == "Findings can't be paired until both auditors have finished."
-    expect team.lee.client.send(Server.rounds.to_pair()).is_empty()
+    expect team.lee.client.send(Server.rounds.my_work()).to_pair.is_empty()
   })
 }
 
@@ -90,7 +90,7 @@ test "an auditor sees the pairs, but can't change them" with test_tabs {
       and e.kind is :forbidden
     expect ann.send(Server.pairing.unpair(round, Pair { first: 2, second: 1 })) fails e
       and e.kind is :forbidden
-    expect ann.send(Server.rounds.to_pair()).is_empty()
+    expect ann.send(Server.rounds.my_work()).to_pair.is_empty()
   })
 }
 

@@ -6,13 +6,14 @@ import ./account
 import ./state { database, Round, Seat, State }
 import ./summaries { RoundSummary }
 
-// The rounds that are waiting for the user or that she has worked on, newest first.
-export query mine(user: User, db: State) -> List<RoundSummary> {
-  access.own_rounds(db, user).map(round => RoundSummary(db, round))
-}
+// `own` has the rounds in which the user is an auditor, newest first.
+pub data Work { own: List<RoundSummary>, to_pair: List<RoundSummary> }
 
-export query to_pair(user: User, db: State) -> List<RoundSummary> {
-  access.rounds_to_pair(db, user).map(round => RoundSummary(db, round))
+export query my_work(user: User, db: State) -> Work {
+  Work {
+    own: access.own_rounds(db, user).map(round => RoundSummary(db, round)),
+    to_pair: access.rounds_to_pair(db, user).map(round => RoundSummary(db, round)),
+  }
 }
 
 // Someone whom a lead can assign. Anyone can choose any name, so the lead sees their address too.

@@ -28,7 +28,7 @@ test "a lead assigns two different auditors, and each is shown the section" with
 
     expect scenarios.becomes_true(5s, () => waiting.texts(css("h3")) == ["Cart"])
     expect waiting.texts(css(".auditors li")) == ["A Ann not finished", "B You not finished"]
-    expect teammate("Cy").client.send(Server.rounds.mine()).is_empty()
+    expect teammate("Cy").client.send(Server.rounds.my_work()).own.is_empty()
   })
 }
 
@@ -89,7 +89,7 @@ test "a replaced auditor's findings are neither shown nor counted" with test_tab
     expect compared.only_second.map(it => it.barrier.title) == ["Cy's"]
     expect team.pair(round, 1, 2) fails e and e.kind is :not_found
     team.pair_up(round, 1)
-    expect cy.client.send(Server.rounds.mine())[0].tally
+    expect cy.client.send(Server.rounds.my_work()).own[0].tally
       == Tally { first: 1, second: 1, matches: 1 }
     expect team.bo.client.send(Server.comparison.of_round(round)) fails e and e.kind is :not_found
   })
@@ -144,5 +144,21 @@ test "a round isn't called off from a page that's behind, or once both have fini
     expect lee.send(calling_off) fails e and e.code == "changed_elsewhere"
     team.bo.finish(round)
     expect lee.send(calling_off) fails e and e.message.contains("can't be called off")
+  })
+}
+
+test "a lead who also audits has each round under the right heading" with test_tabs {
+  play(() => {
+    team = Team()
+    with_lee = Team { ..team, ann: team.lee }
+    _ = with_lee.assign()
+    _ = with_lee.on_section("Search").audited(1, 1)
+    _ = team.on_section("Help").audited(1, 1)
+    _ = team.on_section("Returns").assign()
+    team.lee.finish(with_lee.on_section("Home").assign())
+
+    tab = team.lee.client.open_tab("/")
+    expect tab.texts(css("main h2, main h3"))
+      == ["To audit", "Cart", "To pair", "Search", "Help", "Finished", "Home"]
   })
 }
