@@ -17,12 +17,13 @@
 h1, h2, h3, p, li, dd { overflow-wrap: anywhere }
 
 /* The frame */
-.brand { font-family: var(--font-heading); white-space: nowrap }
+.brand { font-family: var(--font-heading); flex-shrink: 1; min-width: 0; line-height: 1.1; white-space: normal }
 .brand > .logo { width: 1.9rem; height: 1.3rem; flex: none }
 .logo circle { fill: var(--side); fill-opacity: .35; stroke: var(--side); stroke-width: 1.5 }
 .account { display: flex; align-items: center; gap: .5rem; color: inherit; text-decoration: none }
 .skip { position: absolute; z-index: 100; margin: .5rem }
 .skip:not(:focus) { clip-path: inset(50%); pointer-events: none }
+.columns { --column-width: 18rem }
 .short-form { max-width: 28rem }
 
 .cards { display: grid; grid-template-columns: repeat(auto-fill, minmax(min(19rem, 100%), 1fr)); gap: 1rem; padding: 0; list-style: none }
@@ -33,6 +34,7 @@ h1, h2, h3, p, li, dd { overflow-wrap: anywhere }
 .lobby { padding-top: 8vh; text-align: center }
 .lobby > .brand { display: flex; justify-content: center; align-items: center; gap: .6rem; color: inherit; font-size: 1.2rem; font-weight: 600; text-decoration: none }
 .lobby .card { text-align: start }
+.pitch > * { margin-inline: auto }
 .pitch h1 { font-size: 2.2rem }
 .sign-in { width: 100%; max-width: 24rem; margin-inline: auto }
 .signed-out { visibility: hidden }
@@ -54,6 +56,9 @@ fieldset[name=code] { display: contents }
 .card-link::after { content: ""; position: absolute; inset: 0 }
 .card:has(.card-link:hover) { border-color: var(--ring) }
 
+.outcome { margin: 0 }
+.round { --gap: .6rem }
+.empty > .auditors { margin-top: .75rem }
 .auditors { display: grid; gap: .35rem; margin: 0; padding: 0; list-style: none }
 .auditors > li { display: flex; flex-wrap: wrap; align-items: center; gap: 0 .5rem; margin: 0 }
 .auditors svg { margin-inline-end: .2rem }

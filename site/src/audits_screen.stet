@@ -43,10 +43,14 @@ view AuditCard(audit: Overview) {
   <li class="card audit-card">
     <h2><a class="card-link" href="/audits/{audit.id}">{audit.scope.name}</a></h2>
     <p class="muted">{audit.scope.address}</p>
-    <label>
-      "{audit.ranked.size} of {audit.section_count.with_noun("section", "sections")} ranked"
-      <progress value={audit.ranked.size} max={max(1, audit.section_count)}></progress>
-    </label>
+    if audit.section_count == 0 {
+      <p>"No sections yet"</p>
+    } else {
+      <label>
+        "{audit.ranked.size} of {audit.section_count.with_noun("section", "sections")} ranked"
+        <progress value={audit.ranked.size} max={audit.section_count}></progress>
+      </label>
+    }
     if not audit.ranked.is_empty() {
       totals = ranking.totals(audit.ranked)
       <p class="outcome">

@@ -1,3 +1,4 @@
+.sides { display: grid; grid-template-columns: repeat(auto-fit, minmax(min(18rem, 100%), 1fr)); gap: 1.25rem }
 .choices { min-width: 0; border: 0 }
 .choices > legend { margin-bottom: .5rem; color: var(--side); font-size: 1rem; font-weight: 650 }
 .choices > .finding { position: relative }
@@ -14,4 +15,9 @@
 @media (width < 40rem) {
   .pair-bar { bottom: 4.5rem; grid-template-columns: 1fr }
   .pair-bar > button { order: 1 }
+}
+
+/* When the page is zoomed far in, a bar that stayed in view would cover most of it. */
+@media (height < 30rem) {
+  .pair-bar { position: static }
 }

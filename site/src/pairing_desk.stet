@@ -86,7 +86,7 @@ view Suggestions(compared: Comparison) {
   <section class="suggestions" tabindex="-1">
     <hgroup>
       <h2>"These look alike ({@suggestions.size})"</h2>
-      <p>"Guessed from their wording. Look through the rest below for others."</p>
+      <p>"This is only a guess from their wording, so look through the lists below too."</p>
     </hgroup>
     <ul class="findings">
       for found in @suggestions key names_of(found) {
@@ -121,6 +121,7 @@ view Unpaired(compared: Comparison) {
   // Another lead may pair a chosen finding, which then stops being chosen.
   live first = compared.only_first.first_where(entry => entry.number == @first_number)
   live second = compared.only_second.first_where(entry => entry.number == @second_number)
+  live is_ready = @first is not none and @second is not none
 
   fn pair_chosen() {
     found = Match { first: @first else return, second: @second else return }
@@ -131,7 +132,7 @@ view Unpaired(compared: Comparison) {
 
   <section id="unpaired" tabindex="-1">
     <h2>"Not paired"</h2>
-    <div class="columns">
+    <div class="sides">
       <Choices
         auditor={compared.round.first}
         entries={compared.only_first}
@@ -145,7 +146,7 @@ view Unpaired(compared: Comparison) {
     </div>
     <div class="card pair-bar">
       <Chosen entry={@first} auditor={compared.round.first}/>
-      <button disabled={@first is none or @second is none} on.click={await pair_chosen()}>
+      <button class.primary={@is_ready} disabled={not @is_ready} on.click={await pair_chosen()}>
         <Icon name={icons.link}/>
         "Pair these two"
       </button>

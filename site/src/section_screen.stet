@@ -83,9 +83,9 @@ view RoundChanges(round: RoundSummary) {
 
   <div class="row end">
     for auditor in [round.first, round.second] if auditor.finished_at is none key auditor.id {
-      <button class="ghost" on.click={@leaver = auditor}>"Replace {auditor.name}"</button>
+      <button class="small" on.click={@leaver = auditor}>"Replace {auditor.name}"</button>
     }
-    <button class="ghost" on.click={await call_off()}>"Call off"</button>
+    <button class="small" on.click={await call_off()}>"Call off"</button>
   </div>
   if @leaver is some(leaver) {
     <ReplaceDialog round={round} leaver={leaver} on.close={@leaver = none}/>

@@ -1,0 +1,33 @@
+import test_tabs { BrowserTab, css }
+import server/scenarios
+import ./main { play }
+import ./team { Team }
+
+fn fits(tab: BrowserTab, address: Str) -> Bool {
+  tab.visit(address)
+  not tab.overflows_horizontally(css("body"))
+    and not tab.overflows_horizontally(css(".shell > header"))
+}
+
+// That's the width that WCAG asks for, and what a laptop has at 400% zoom.
+test "no screen scrolls sideways at 320 pixels" with scenarios, test_tabs {
+  set_time_limit(2m)
+  play(() => {
+    team = Team()
+    (done, pairing) = (team.audited(3, 2), team.on_section("Search").audited(2, 2))
+    team.pair_up(done, 1)
+    open = team.assign()
+    team.ann.record(open, [
+      "No name on button#a-very-long-selector-with-nowhere-at-all-to-break_1234567890",
+    ])
+
+    (lead, auditor) = (team.lee.client.open_tab("/"), team.ann.client.open_tab("/"))
+    for tab in [lead, auditor] { tab.resize(320, 600) }
+    expect fits(auditor, "/")
+      and fits(auditor, "/rounds/{open}/notebook")
+      and fits(auditor, "/method")
+    expect fits(lead, "/audits") and fits(lead, "/audits/{team.audit_id}")
+    expect fits(lead, "/sections/{team.section_id}") and fits(lead, "/people")
+    expect fits(lead, "/rounds/{done}") and fits(lead, "/rounds/{pairing}")
+  })
+}
