@@ -9,70 +9,40 @@ pub State is saved_state.Stored {
   staff_role = Role.lead.rank()  // An export that takes `Staff` is for leads and admins.
 
   fn rules(before: State, after: State, edit tx: saved_state.Tx) {
-    // A new table won't compile until it's listed here.
-    State { names, audits, sections, rounds, findings, pairs } = after
-    is_lead = tx.role >= Role.lead.rank()
+    // A new table won't compile until it's listed here. Give it a rule below.
+    State { names, audits: _, sections: _, rounds: _, findings: _, pairs: _ } = after
+    (user_id, is_lead) = (tx.user_id, tx.role >= Role.lead.rank())
 
-    only_own_name = names.all_changes(before.names, (member_id, _, _) => member_id == tx.user_id)
-    tx.guard_rule("only a lead can set someone else's name", only_own_name or is_lead)
+    only_own_name = names.all_changes(before.names, (member_id, _, _) => member_id == user_id)
+    tx.guard_rule("only a lead can set someone else's name", is_lead or only_own_name)
 
-    same_audits = audits.all_changes(before.audits, (_, _, _) => false)
-      and sections.all_changes(before.sections, (_, _, _) => false)
-    kept_set_up = tx.keeps_rule("only a lead sets up audits and sections", is_lead or same_audits)
+    kept_set_up = tx.keeps_rule(
+      "only a lead sets up audits and sections, and assigns auditors",
+      is_lead or has_same_set_up(before, after),
+    )
     proved require kept_set_up
 
-    same_auditors = rounds.all_changes(before.rounds, (_, was, now) => {
-      was?.first.auditor_id == now?.first.auditor_id
-        and was?.second.auditor_id == now?.second.auditor_id
-        and was?.section_id == now?.section_id
-    })
+    kept_findings = tx.keeps_rule(
+      "only its author changes a finding, and only until she has finished",
+      are_findings_changed_by_author(before, after, user_id, is_lead),
+    )
+    proved require kept_findings
 
-    kept_assigning = tx.keeps_rule("only a lead assigns auditors", is_lead or same_auditors)
-    proved require kept_assigning
+    kept_finishes = tx.keeps_rule(
+      "only an auditor says whether she has finished",
+      are_finishes_by(before, after, user_id),
+    )
+    proved require kept_finishes
 
-    own_finish = rounds.all_changes(before.rounds, (_, was, now) => {
-      round = now else return true
-      is_finish_by(tx.user_id, was?.first, round.first)
-        and is_finish_by(tx.user_id, was?.second, round.second)
-    })
+    kept_final =
+      tx.keeps_rule("once both have finished, that's final", stays_revealed(before, after))
+    proved require kept_final
 
-    kept_own_finish = tx.keeps_rule("only an auditor says whether she has finished", own_finish)
-    proved require kept_own_finish
-
-    stays_revealed = rounds.all_changes(before.rounds, (_, was, now) => {
-      round = was else return true
-      not round.is_revealed() or (now?.first == round.first and now?.second == round.second)
-    })
-
-    kept_revealed = tx.keeps_rule("once both have finished, that's final", stays_revealed)
-    proved require kept_revealed
-
-    by_author = findings.all_changes(before.findings, (key, _, now) => {
-      if is_lead and now is none and not rounds.has(key.0) { return true }  // It was called off.
-      key.1 == tx.user_id
-        and (now is none or now?.owner == tx.user_id)
-        and before.rounds.get(key.0) is some(round)
-        and round.is_open_to(tx.user_id)
-    })
-
-    kept_by_author =
-      tx.keeps_rule("only its author changes a finding, and only until she has finished", by_author)
-    proved require kept_by_author
-
-    paired_in_turn = pairs.all_changes(before.pairs, (key, _, _) => {
-      is_lead and before.rounds.get(key.0)?.stage() == :pairing
-    })
-
-    kept_paired_in_turn =
-      tx.keeps_rule("only a lead pairs findings, and only once both have finished", paired_in_turn)
-    proved require kept_paired_in_turn
-
-    done_by_lead = rounds.all_changes(before.rounds, (_, was, now) => {
-      was?.paired_at == now?.paired_at or is_lead
-    })
-
-    kept_done_by_lead = tx.keeps_rule("only a lead says that a pairing is done", done_by_lead)
-    proved require kept_done_by_lead
+    kept_pairing = tx.keeps_rule(
+      "only a lead pairs findings, from when both have finished until she says that it's done",
+      is_paired_in_turn(before, after, is_lead),
+    )
+    proved require kept_pairing
   }
 
   // These hold of all the rows, so a release also tests them on the rows that it starts with.
@@ -87,6 +57,7 @@ pub State is saved_state.Stored {
     kept_one_from_each = checks.keeps_rule("a pair has a finding from each notebook", one_from_each)
     proved require kept_one_from_each
 
+    // The table's key already keeps each of the first auditor's findings to one pair.
     paired_once = after.pairs.all_changes(before.pairs, (key, _, now) => {
       second = now else return true
       after.pairs.count_by(it => it.second, (key.0, second)) <= 1
@@ -97,10 +68,58 @@ pub State is saved_state.Stored {
   }
 }
 
+fn has_same_set_up(before: State, after: State) -> Bool {
+  after.audits.all_changes(before.audits, (_, _, _) => false)
+    and after.sections.all_changes(before.sections, (_, _, _) => false)
+    and after.rounds.all_changes(before.rounds, (_, was, now) => {
+      was?.first.auditor_id == now?.first.auditor_id
+        and was?.second.auditor_id == now?.second.auditor_id
+        and was?.section_id == now?.section_id
+    })
+}
+
+fn are_findings_changed_by_author(
+  before: State,
+  after: State,
+  user_id: Str,
+  is_lead: Bool,
+) -> Bool {
+  after.findings.all_changes(before.findings, (key, _, now) => {
+    is_called_off = is_lead and now is none and not after.rounds.has(key.0)
+    is_her_own = key.1 == user_id and (now is none or now?.owner == user_id)
+    is_called_off
+      or (is_her_own and before.rounds.get(key.0) is some(it) and it.is_open_to(user_id))
+  })
+}
+
+fn are_finishes_by(before: State, after: State, user_id: Str) -> Bool {
+  after.rounds.all_changes(before.rounds, (_, was, now) => {
+    round = now else return true
+    is_finish_by(user_id, was?.first, round.first)
+      and is_finish_by(user_id, was?.second, round.second)
+  })
+}
+
 // An auditor starts unfinished, and from then on only she can change that.
 fn is_finish_by(user_id: Str, was: Seat?, now: Seat) -> Bool {
   if was?.auditor_id != now.auditor_id { return now.finished_at is none }
   was == now or now.auditor_id == user_id
+}
+
+fn stays_revealed(before: State, after: State) -> Bool {
+  after.rounds.all_changes(before.rounds, (_, was, now) => {
+    round = was else return true
+    not round.is_revealed() or (now?.first == round.first and now?.second == round.second)
+  })
+}
+
+fn is_paired_in_turn(before: State, after: State, is_lead: Bool) -> Bool {
+  after.pairs.all_changes(before.pairs, (key, _, _) => {
+    is_lead and before.rounds.get(key.0)?.stage() == :pairing
+  })
+    and after.rounds.all_changes(before.rounds, (_, was, now) => {
+      is_lead or was?.paired_at == now?.paired_at
+    })
 }
 
 // A reference can be broken from either end: by saving the row that has it, or by removing the row

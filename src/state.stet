@@ -65,6 +65,11 @@ pub fn Round.is_revealed(self) -> Bool {
 
 // Whether this person is one of the auditors, and hasn't finished.
 pub fn Round.is_open_to(self, user_id: Str) -> Bool {
+  // The rules and the mutations both call this, so only this claim would notice a mistake in it.
+  claim result
+    == ((user_id == @first.auditor_id and @first.finished_at is none)
+      or (user_id == @second.auditor_id and @second.finished_at is none))
+
   @side_of(user_id) is some(side) and @seat(side).finished_at is none
 }
 
@@ -76,6 +81,9 @@ pub fn Round.with_finish(self, side: Side, finished_at: Moment?) -> Round {
 }
 
 pub fn Round.stage(self) -> Stage {
+  claim (result is :auditing) == (@first.finished_at is none or @second.finished_at is none)
+  claim (result is :done) == (@paired_at is not none)
+
   if not @is_revealed() { :auditing } else if @paired_at is none { :pairing } else { :done }
 }
 
