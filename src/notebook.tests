@@ -99,6 +99,31 @@ test "only a round's auditors have notebooks in it" {
   })
 }
 
+test "a finding is saved once, even if the server crashes or its disk fails" {
+  set_time_limit(2m)
+  play(() => {
+    team = Team()
+    round = team.assign()
+    same_call = team.ann.client.with_header("idempotency-key", "first-finding")
+    adding = Server.notebook.add(round, Barrier { title: "No label" })
+    _ = simulate(() => same_call.post_call(adding))
+    expect same_call.send(adding) == 1
+    expect entries(team.ann, round).map(it => it.barrier.title) == ["No label"]
+  })
+}
+
+test "a half-written finding is still in the form after a reload" with test_tabs {
+  play(() => {
+    team = Team()
+    tab = team.ann.client.open_tab("/rounds/{team.assign()}/notebook")
+    tab.type("What's wrong", "No label")
+    tab.click("Blind")
+    wait(2s)
+    tab.reload()
+    expect tab.value("What's wrong") == "No label" and tab.is_checked("Blind")
+  })
+}
+
 // ## Finishing
 
 test "an auditor finishes, and can reopen her notebook until the other has too" with test_tabs {
