@@ -3,6 +3,8 @@ import test_tabs { css }
 import server/scenarios { kill, start, wait }
 import ./main { play }
 import ./team { Team, Teammate, teammate }
+import ./audits
+import ./sections
 
 with scenarios
 
@@ -31,6 +33,19 @@ test "an auditor records a barrier, and reads back all that she entered" with te
     expect tab.texts(css(".finding dd")) == ["Delivery step", "Blind, Motor"]
     expect tab.value("What's wrong") == "" and tab.is_focused("What's wrong")
     expect tab.value("WCAG criterion (optional)") == ""
+  })
+}
+
+test "a notebook has the lead's instructions for the audit and for the section" with test_tabs {
+  play(() => {
+    team = Team()
+    lee = copy team.lee.client
+    audit_id = lee.send(Server.audits.add(Scope { name: "Bank", instructions: "Use NVDA." }))
+    loans = Scope { name: "Loans", instructions: "Borrow $5." }
+    section_id = lee.send(Server.sections.add(audit_id, loans))
+    round = Team { ..team, audit_id, section_id }.assign()
+    tab = team.ann.client.open_tab("/rounds/{round}/notebook")
+    expect tab.texts(css(".instructions")) == ["Use NVDA.", "Borrow $5."]
   })
 }
 
@@ -134,6 +149,7 @@ test "an auditor finishes, and can reopen her notebook until the other has too" 
     tab = team.ann.client.open_tab("/rounds/{round}/notebook")
     tab.click("Finish")
     expect tab.is_visible("Finish with 2 findings?")
+    expect tab.has_text(css("dialog"), "You can reopen your notebook until Bo finishes too.")
     tab.click("I've finished")
     expect tab.is_visible("Waiting for Bo")
     expect not tab.is_visible("Add to my notebook") and not tab.is_visible("Edit A1")
@@ -146,6 +162,19 @@ test "an auditor finishes, and can reopen her notebook until the other has too" 
     expect not tab.is_visible("Reopen my notebook")
     expect team.ann.client.send(Server.notebook.reopen(round)) fails e
       and e.message == "You've both finished now, so your notebook can't be reopened."
+  })
+}
+
+test "the second to finish is told that it's final" with test_tabs {
+  play(() => {
+    team = Team()
+    round = team.assign()
+    team.ann.finish(round)
+    wait(2h)
+    tab = team.bo.client.open_tab("/rounds/{round}/notebook")
+    expect tab.texts(css(".auditors li")) == ["A Ann finished 2 hours ago", "B You not finished"]
+    tab.click("Finish")
+    expect tab.has_text(css("dialog"), "Ann has finished, so this is final")
   })
 }
 

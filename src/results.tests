@@ -37,6 +37,23 @@ test "the result has what each found alone, what both found, and the estimate" w
   })
 }
 
+test "an auditor's first screen sums up each result" with test_tabs {
+  play(() => {
+    team = Team()
+    for (anns, bos, matches) in [(2, 2, 1), (3, 2, 2), (1, 1, 0)] {
+      team.pair_up(team.audited(anns, bos), matches)
+    }
+
+    tab = team.ann.client.open_tab("/")
+    expect tab.texts(css(".outcome")) == [
+      "2 found, no match to estimate from",
+      "3 found, no sign of more",
+      "3 found, about 1 missed",
+    ]
+    expect tab.count(css(".overlap-bar")) == 2
+  })
+}
+
 test "the bar is drawn to scale" with test_tabs {
   play(() => {
     team = Team()
