@@ -50,6 +50,16 @@ test "a lead takes one suggestion and dismisses another" with test_tabs {
   })
 }
 
+test "suggestions come three at a time" with test_tabs {
+  play(() => {
+    team = Team()
+    tab = team.lee.client.open_tab("/rounds/{team.audited(5, 5)}")
+    expect tab.is_visible("These look alike (5)") and tab.is_visible("2 more will follow these.")
+    tab.click("Same problem: A1 and B1")
+    expect tab.texts(css(".suggestions .tag")) == ["A2", "B2", "A3", "B3", "A4", "B4"]
+  })
+}
+
 test "a finding that's paired can't be paired with another" {
   play(() => {
     team = Team()

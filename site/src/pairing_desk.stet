@@ -79,9 +79,13 @@ fn suggested(compared: Comparison, dismissed: [Pair]) -> List<Match> {
   guesses.map(it => Match { first: firsts[it.first], second: seconds[it.second] })
 }
 
+// More than this would push the lists themselves out of sight.
+const suggestions_shown = 3
+
 view Suggestions(compared: Comparison) {
   var dismissed = List<Pair>()
   live suggestions = suggested(compared, @dismissed)
+  live likeliest = @suggestions[..min(suggestions_shown, @suggestions.size)]
 
   <section class="suggestions" tabindex="-1">
     <hgroup>
@@ -89,7 +93,7 @@ view Suggestions(compared: Comparison) {
       <p>"This is only a guess from their wording, so look through the lists below too."</p>
     </hgroup>
     <ul class="findings">
-      for found in @suggestions key names_of(found) {
+      for found in @likeliest key names_of(found) {
         <MatchCard found={found}>
           <footer>
             <button
@@ -111,6 +115,9 @@ view Suggestions(compared: Comparison) {
         </MatchCard>
       }
     </ul>
+    if @suggestions.size > @likeliest.size {
+      <p class="muted">"{@suggestions.size - @likeliest.size} more will follow these."</p>
+    }
   </section>
 }
 
