@@ -24,12 +24,15 @@ pub table Group | label: Str {
   cognitive     | "Cognitive"
 }
 
+// No group is there twice, so the list is never longer than the table above.
+pub type Groups = List<Group> where Set.of(it).size == it.size, "Choose each group just once."
+
 pub data Barrier {
   title: Title,
   location: Location = "",
   criterion: Criterion? = none,
   severity: Severity = :moderate,
-  affects: List<Group> = [],
+  affects: Groups = [],
   details: Details = "",
 }
 

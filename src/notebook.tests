@@ -1,6 +1,8 @@
+import json
 import tasks
 import test_tabs { css }
 import server/scenarios { kill, start, wait }
+import ../share/barrier { Group }
 import ./main { play }
 import ./team { Team, Teammate, teammate }
 import ./audits
@@ -111,6 +113,22 @@ test "only a round's auditors have notebooks in it" {
     expect cy.send(Server.notebook.mine(round)) fails e and e.kind is :not_found
     expect team.lee.client.send(adding) fails e and e.kind is :forbidden
     expect team.lee.client.send(Server.notebook.mine(round)) fails e and e.kind is :forbidden
+  })
+}
+
+test "a finding can affect every group, but names none twice" {
+  play(() => {
+    team = Team()
+    (round, ann) = (team.assign(), copy team.ann.client)
+    everyone = Barrier { title: "No label", affects: Group.all.reversed() }
+    _ = ann.send(Server.notebook.add(round, everyone))
+
+    affects = json.encode(List.filled(each(2, 50_000), "blind"))
+    arguments = `{"round_id":"ID","barrier":{"title":"Padded","affects":LIST}}`
+    reply =
+      ann.post("/_calls/notebook/add", arguments.replace("ID", round).replace("LIST", affects))
+    expect reply.status() == 400 and reply.contains("Choose each group just once.")
+    expect entries(team.ann, round).map(it => it.barrier) == [everyone]
   })
 }
 

@@ -1,13 +1,14 @@
 // What the server saves. Rows are held in memory, and each change is synced to a log on disk before
 // the reply is sent. rules.stet has the rules that every change has to follow.
 part rules
+part upgrades
 
 import server/backend_uploads { SavedFile }
 import server/members
 import server/private_rows { Private }
 import server/saved_state
 import server/store
-import ../share/barrier { Barrier }
+import ../share/barrier { Barrier, Criterion, Details, Group, Location, Severity, Title }
 import ../share/stage { Side, Stage }
 import ./roles { Role }
 

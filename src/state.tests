@@ -159,3 +159,10 @@ test "a lead deletes someone's findings only by calling off their whole round" {
     db.rounds.remove("r")
   })
 }
+
+test "a finding from before groups were limited keeps all that it showed" (barrier: BarrierV1) {
+  kept = Finding.upgrade(FindingV1 { barrier }).barrier
+  expect Group.all.all(group => kept.affects.has(group) == barrier.affects.has(group))
+  expect (kept.title, kept.location, kept.criterion, kept.severity, kept.details)
+    == (barrier.title, barrier.location, barrier.criterion, barrier.severity, barrier.details)
+}
