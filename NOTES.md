@@ -16,11 +16,15 @@ The brief is silent on these. Each says what the app does for now.
 - An auditor sees only the rounds that she's assigned to. Someone who has just joined sees nothing.
 - A lead may be assigned as an auditor, and is then kept as blind as any other.
 
+**Rounds**
+- A section gets a new round only when the pairing of each of its others is done.
+- A section's rounds are numbered from 1, and a round never changes its number or its section.
+
 **Working separately**
 - A round has two different auditors.
 - Until both have finished, nobody but its author sees a finding, or how many there are. That goes for leads and admins too.
 - Only its author writes, edits or deletes a finding, and only while her notebook is open. The one exception is that calling off a round deletes its findings.
-- Only an auditor herself says that she has finished, or takes that back.
+- Only an auditor herself says that she has finished, or takes that back. While she has finished, she isn't replaced.
 - Once both have finished, their findings and who they are never change.
 
 **Pairing**
@@ -35,7 +39,6 @@ The brief is silent on these. Each says what the app does for now.
 
 ## Other rules
 - A section is ranked, and its auditors are shown the estimate, only once the pairing is done. A lead can reopen a pairing, which takes that round out of the ranking.
-- A section gets a new round only when the pairing of its latest is done.
 - A lead can replace an auditor who hasn't finished. That auditor loses the round, and her findings are neither counted nor shown unless she's put back.
 - A lead can call off a round until both have finished. After that, the round, its section and its audit can't be deleted.
 - The spreadsheet has a row for each finding, from the rounds whose pairing is done.

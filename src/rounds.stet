@@ -40,8 +40,7 @@ export mutation assign(
   second_id: Text,
 ) -> Text {
   _ = access.section(db, lead, section_id)
-  earlier = access.rounds_of(db, lead, section_id)
-  if earlier.any(it => it.round.stage() is not :done) {
+  if db.rounds.count_by(it => it.under_way, section_id) > 0 {
     fail calls.invalid("This section already has a round under way.")
   }
 
@@ -54,7 +53,7 @@ export mutation assign(
   id = tx.new_id()
   db.rounds.insert(id, Round {
     section_id,
-    number: earlier.size + 1,
+    number: db.rounds.count_by(it => it.section, section_id) + 1,
     first: Seat { auditor_id: first_id },
     second: Seat { auditor_id: second_id },
   })

@@ -22,6 +22,18 @@ pub State is saved_state.Stored {
     )
     proved require kept_set_up
 
+    kept_place = tx.keeps_rule(
+      "a round keeps its section and its number",
+      do_rounds_keep_their_place(before, after),
+    )
+    proved require kept_place
+
+    kept_in_turn = tx.keeps_rule(
+      "a section gets its next round only when its others are done",
+      do_rounds_start_in_turn(before, after),
+    )
+    proved require kept_in_turn
+
     kept_findings = tx.keeps_rule(
       "only its author changes a finding, and only until she has finished",
       are_findings_changed_by_author(before, after, user_id, is_lead),
@@ -29,7 +41,7 @@ pub State is saved_state.Stored {
     proved require kept_findings
 
     kept_finishes = tx.keeps_rule(
-      "only an auditor says whether she has finished",
+      "only an auditor says whether she has finished, and then she isn't replaced",
       are_finishes_by(before, after, user_id),
     )
     proved require kept_finishes
@@ -78,6 +90,22 @@ fn has_same_set_up(before: State, after: State) -> Bool {
     })
 }
 
+fn do_rounds_keep_their_place(before: State, after: State) -> Bool {
+  after.rounds.all_changes(before.rounds, (_, was, now) => {
+    (some(earlier), some(round)) = (was, now) else return true
+    round.section_id == earlier.section_id and round.number == earlier.number
+  })
+}
+
+fn do_rounds_start_in_turn(before: State, after: State) -> Bool {
+  after.rounds.all_changes(before.rounds, (_, was, now) => {
+    (none, some(round)) = (was, now) else return true
+    round.number == before.rounds.count_by(it => it.section, round.section_id) + 1
+      and before.rounds.count_by(it => it.under_way, round.section_id) == 0
+      and after.rounds.count_by(it => it.under_way, round.section_id) == 1
+  })
+}
+
 fn are_findings_changed_by_author(
   before: State,
   after: State,
@@ -100,9 +128,13 @@ fn are_finishes_by(before: State, after: State, user_id: Str) -> Bool {
   })
 }
 
-// An auditor starts unfinished, and from then on only she can change that.
+// An auditor starts unfinished, and from then on only she can change that. Replacing one who has
+// finished would take that back for her.
 fn is_finish_by(user_id: Str, was: Seat?, now: Seat) -> Bool {
-  if was?.auditor_id != now.auditor_id { return now.finished_at is none }
+  if was?.auditor_id != now.auditor_id {
+    return was?.finished_at is none and now.finished_at is none
+  }
+
   was == now or now.auditor_id == user_id
 }
 

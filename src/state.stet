@@ -88,11 +88,16 @@ pub fn Round.stage(self) -> Stage {
   if not @is_revealed() { :auditing } else if @paired_at is none { :pairing } else { :done }
 }
 
-pub data RoundIndexes { section: store.Index<Text>, auditor: store.Index<Text> }
+pub data RoundIndexes {
+  section: store.Index<Text>,
+  under_way: store.Index<Text>,  // by section too, but only until the pairing is done
+  auditor: store.Index<Text>,
+}
 
 pub RoundIndexes is store.Indexes<Text, Round> {
   fn add_keys(edit self, _id: Text, round: Round) {
     @section.add(round.section_id)
+    if round.paired_at is none { @under_way.add(round.section_id) }
     @auditor.add(round.first.auditor_id)
     @auditor.add(round.second.auditor_id)
   }

@@ -49,8 +49,8 @@ fn round_of(first_id: Str, second_id: Str) -> Round {
 }
 
 test "only a lead assigns auditors" {
-  (user, id) = (each("lee", "ann"), each("r", "new"))
-  expect is_allowed(with_round(), user, db => db.rounds.put(id, round_of("ann", "cy")))
+  (user, before) = (each("lee", "ann"), each(with_round(), with_section()))
+  expect is_allowed(before, user, db => db.rounds.put("r", round_of("ann", "cy")))
     == (user == "lee")
   expect is_allowed(with_round(), user, db => db.rounds.remove("r")) == (user == "lee")
 }
@@ -102,7 +102,20 @@ test "only an auditor says whether she has finished" {
     == (user == "bo")
 
   already_finished = round_of("ann", "cy").with_finish(:second, now)
-  expect not is_allowed(with_round(), user, db => db.rounds.put(each("r", "new"), already_finished))
+  before = each(with_round(), with_section())
+  expect not is_allowed(before, user, db => db.rounds.put("r", already_finished))
+}
+
+test "an auditor who has finished isn't replaced, though her partner can be" {
+  (finisher, leaver) = (each("ann", "bo"), each("ann", "bo"))
+  is_replaced = is_allowed(with_findings([finisher]), "lee", db => {
+    _ = db.rounds.update("r", round => {
+      seat = Seat { auditor_id: "cy" }
+      if leaver == "ann" { round.first = seat } else { round.second = seat }
+    })
+  })
+
+  expect is_replaced == (leaver != finisher)
 }
 
 test "once both have finished, that's final" {
@@ -148,6 +161,35 @@ test "only a lead says that a pairing is done, and then the pairs are fixed" {
   set_done(edit done)
   expect not is_allowed(done, "lee", db => db.pairs.put(("r", 2), 1))
   expect not is_allowed(done, "lee", db => db.pairs.remove(("r", 1)))
+}
+
+test "a round keeps its section and its number" {
+  var before = with_findings(each(List<Str>(), ["ann", "bo"]))
+  before.sections.insert("help", Section { audit_id: "shop", scope: Scope { name: "Help" } })
+  user = each("lee", "ann")
+  expect not is_allowed(before, user, db => {
+    _ = db.rounds.update("r", round => { round.section_id = "help" })
+  })
+
+  expect not is_allowed(before, user, db => {
+    _ = db.rounds.update("r", round => { round.number = 2 })
+  })
+}
+
+fn add_round(edit db: State, id: Str, number: Int) {
+  db.rounds.insert(id, Round { ..round_of("cy", "di"), number })
+}
+
+test "a section gets its next round only when its others are done" {
+  expect not is_allowed(each(with_round(), with_pair()), "lee", db => add_round(edit db, "s", 2))
+
+  var done = with_pair()
+  set_done(edit done)
+  number = each(1, 2, 3)
+  expect is_allowed(done, "lee", db => add_round(edit db, "s", number)) == (number == 2)
+  expect not is_allowed(done, "lee", db => {
+    for id in ["s", "t"] { add_round(edit db, id, 3) }
+  })
 }
 
 test "a lead deletes someone's findings only by calling off their whole round" {
