@@ -59,11 +59,15 @@ pub State is saved_state.Stored {
 
   // These hold of all the rows, so a release also tests them on the rows that it starts with.
   fn invariants(before: State, after: State, edit checks: saved_state.Checks) {
-    checks.guard_rule("no row outlives what it belongs to", has_no_orphans(before, after))
+    kept_parents =
+      checks.keeps_rule("no row outlives what it belongs to", has_no_orphans(before, after))
+    proved require kept_parents
 
     one_from_each = after.pairs.all_changes(before.pairs, (key, _, now) => {
       second = now else return true
-      after.rounds.get(key.0) is some(round) and after.has_findings(key.0, round, key.1, second)
+      after.rounds.get(key.0) is some(round)
+        and round.is_revealed()
+        and after.has_findings(key.0, round, key.1, second)
     })
 
     kept_one_from_each = checks.keeps_rule("a pair has a finding from each notebook", one_from_each)
@@ -77,6 +81,19 @@ pub State is saved_state.Stored {
 
     kept_paired_once = checks.keeps_rule("each finding pairs with at most one other", paired_once)
     proved require kept_paired_once
+
+    starts_apart = before.pairs.size() > 0 or after.has_no_finding_paired_twice()
+    checks.guard_rule("no finding starts out in two pairs", starts_apart)
+
+    in_own_notebook = after.findings.all_changes(before.findings, (key, _, now) => {
+      now is none or now?.owner == key.1
+    })
+
+    kept_in_own_notebook =
+      checks.keeps_rule("a finding is in its author's notebook", in_own_notebook)
+    proved require kept_in_own_notebook
+
+    proved require if before.is_valid() and checks.have_passed() { after.is_valid() }
   }
 }
 

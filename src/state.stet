@@ -2,6 +2,7 @@
 // the reply is sent. rules.stet has the rules that every change has to follow.
 part rules
 part upgrades
+part validity
 
 import server/backend_uploads { SavedFile }
 import server/members
@@ -132,6 +133,11 @@ pub State is store.Tables
 
 // Whether the round's first and second auditors have findings with these numbers.
 pub fn State.has_findings(self, round_id: Str, round: Round, first: Int, second: Int) -> Bool {
+  // The rules and the mutation that pairs both call this, so it needs a claim of its own.
+  claim result
+    == (@findings.row((round_id, round.first.auditor_id, first)) is not none
+      and @findings.row((round_id, round.second.auditor_id, second)) is not none)
+
   @findings.has((round_id, round.first.auditor_id, first))
     and @findings.has((round_id, round.second.auditor_id, second))
 }

@@ -145,6 +145,23 @@ test "a pair has a finding from each notebook" {
   expect not is_allowed(with_pair(), "lee", db => db.pairs.put(("r", 2), 3))
 }
 
+test "a finding that only the other auditor has, or a replaced one, isn't paired" {
+  var before = with_pair()
+  for (author_id, number) in [("ann", 3), ("bo", 4), ("cy", 5)] {
+    write(edit before, author_id, number)
+  }
+
+  (first, second) = (each(3, 4, 5), each(3, 4, 5))
+  expect is_allowed(before, "lee", db => db.pairs.put(("r", first), second))
+    == (first == 3 and second == 4)
+}
+
+test "a finding isn't saved under another author's name" {
+  forged = Private("bo", Finding { barrier: Barrier { title: "No label" } })
+  user = each("ann", "bo")
+  expect not is_allowed(with_round(), user, db => db.findings.put(("r", "ann", 1), forged))
+}
+
 test "each finding pairs with at most one other" {
   expect not is_allowed(with_pair(), "lee", db => db.pairs.put(("r", 2), 2))
 }
