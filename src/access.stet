@@ -39,12 +39,22 @@ pub check OpenedRound {
   pub readonly viewer_id: Text,
 }
 
+// An auditor sees only the rounds that she's assigned to. A role of 1 or more is a lead's.
+pub spec fn may_see(user_id: Str, role: Int, it: Round) -> Bool {
+  role >= 1 or user_id == it.first.auditor_id or user_id == it.second.auditor_id
+}
+
 pub fn may_see_round(user_id: Str, role: Int, it: Round) -> Bool {
+  claim result == may_see(user_id, role, it)
+
   role >= Role.lead.rank() or it.side_of(user_id) is not none
 }
 
 // A stranger can't tell a round that exists from one that doesn't.
 pub fn round(db: State, user: User, id: Str) -> OpenedRound {
+  claim succeeds == (db.rounds.row(id) is some(it) and may_see(user.id, user.role, it))
+  claim if succeeds { result.id == id and db.rounds.row(id) == result.round }
+
   if db.rounds.get(id) is some(found) and may_see_round(user.id, user.role, found) {
     return OpenedRound { id, round: found, viewer_id: user.id }
   }
@@ -60,6 +70,8 @@ pub fn round_for_lead(db: State, lead: Staff, id: Str) -> OpenedRound {
 
 // The rounds that a lead could pair now. An auditor gets none.
 pub fn rounds_to_pair(db: State, user: User) -> List<OpenedRound> {
+  claim succeeds and (user.role >= 1 or result.is_empty())
+
   if not is_lead(user) { return [] }
   found = db.rounds.all().to_list().filter(((_, it)) => it.stage() is :pairing)
   found.map(((id, it)) => OpenedRound { id, round: it, viewer_id: user.id })

@@ -20,6 +20,8 @@ pub data Comparison {
 }
 
 export query of_round(user: User, db: State, round_id: Text) -> Comparison {
+  claim succeeds == (db.rounds.row(round_id) is some(it) and access.may_see(user.id, user.role, it))
+
   opened = access.round(db, user, round_id)
   (firsts, seconds) = (entries(db, user, opened, :first), entries(db, user, opened, :second))
   pairs = opened.pairs(db)

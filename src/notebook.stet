@@ -26,6 +26,11 @@ pub fn Entry.new(side: Side, key: FindingKey, finding: Finding) -> Entry {
 pub data Notebook { round: RoundSummary, audit: Scope, section: Scope, entries: List<Entry> }
 
 export query mine(user: User, db: State, round_id: Text) -> Notebook {
+  // Only a round's two auditors have notebooks in it, whatever anyone's role.
+  claim succeeds
+    == (db.rounds.row(round_id) is some(it)
+      and (user.id == it.first.auditor_id or user.id == it.second.auditor_id))
+
   (opened, side) = access.notebook(db, user, round_id)
   (audit, section) = opened.place(db)
   entries = access.findings(db, user, round_id, user.id).map(it => Entry(side, it.0, it.1))

@@ -10,10 +10,25 @@ import ./summaries { RoundSummary }
 pub data Work { own: List<RoundSummary>, to_pair: List<RoundSummary> }
 
 export query my_work(user: User, db: State) -> Work {
+  // She's shown each round that she's assigned to, and no other unless she's a lead.
+  claim succeeds and every shown in result.own { is_assigned(db, user, shown.id) }
+  claim succeeds and every id: Text {
+    if is_assigned(db, user, id) {
+      any shown in result.own { shown.id == id }
+    }
+  }
+
+  claim succeeds and (user.role >= 1 or result.to_pair.is_empty())
+
   Work {
     own: access.own_rounds(db, user).map(round => RoundSummary(db, round)),
     to_pair: access.rounds_to_pair(db, user).map(round => RoundSummary(db, round)),
   }
+}
+
+spec fn is_assigned(db: State, user: User, round_id: Str) -> Bool {
+  round = db.rounds.row(round_id) else return false
+  user.id == round.first.auditor_id or user.id == round.second.auditor_id
 }
 
 // Someone whom a lead can assign. Anyone can choose any name, so the lead sees their address too.
