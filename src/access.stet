@@ -98,13 +98,25 @@ pub fn OpenedRound.place(self, db: State) -> (Audit, Section) {
 
 // Maps each paired finding of the first auditor's to the second's, by their numbers.
 pub fn OpenedRound.pairs(self, db: State) -> Map<Int, Int> {
-  Map.of(db.pairs.all().under(@id).to_list(), ((key, second)) => (key.1, second))
+  claim every first: Int { result.get(first) == db.pairs.row((@id, first)) }
+  claim result.size == db.pairs.count_in(:under(@id))
+
+  keys = db.pairs.keys_in(:under(@id))
+  prove keys.all_distinct(key => key.1)
+  Map.of(keys, key => (key.1, db.pairs.get(key) else panic("it was just listed")))
 }
 
 // Even a count of findings is secret until both have finished, and the number of matches means
 // nothing until the pairing is done.
 pub fn OpenedRound.tally(self, db: State) -> Tally? {
   claim (result is none) == (@round.stage() is not :done)
+
+  // It counts the findings of the two who are seated, and so not those of anyone who was replaced.
+  claim if result is some(it) {
+    it.first == db.findings.count_in(:under((@id, @round.first.auditor_id)))
+      and it.second == db.findings.count_in(:under((@id, @round.second.auditor_id)))
+      and it.matches == db.pairs.count_in(:under(@id))
+  }
 
   if @round.stage() is not :done { return none }
   Tally {
@@ -176,6 +188,67 @@ pub fn findings(
   round_id: Str,
   author_id: Str,
 ) -> List<(FindingKey, Finding)> {
-  keys = db.findings.all().under((round_id, author_id)).keys()
-  keys.filter_map(key => (key, try finding(db, user, key)))
+  claim every (key, found) in result {
+    key.0 == round_id
+      and key.1 == author_id
+      and may_read(db, user, key)
+      and finding(db, user, key) == found
+  }
+
+  claim every number: Int {
+    if may_read(db, user, (round_id, author_id, number)) {
+      any it in result { it.0.2 == number }
+    }
+  }
+
+  claim result.all_distinct(it => it.0.2)
+  claim if may_read_all(db, user, round_id, author_id) {
+    result.size == db.findings.count_in(:under((round_id, author_id)))
+  }
+
+  keys = notebook_keys(db, round_id, author_id)
+  var shown = List<(FindingKey, Finding)>()
+  for at, key in keys {
+    invariant every (it, found) in shown {
+      keys[..at].has(it) and may_read(db, user, it) and finding(db, user, it) == found
+    }
+
+    invariant every i in 0..at {
+      if may_read(db, user, keys[i]) {
+        any it in shown { it.0 == keys[i] }
+      }
+    }
+
+    invariant shown.all_distinct(it => it.0.2)
+    invariant if may_read_all(db, user, round_id, author_id) { shown.size == at }
+
+    if finding(db, user, key) is some(found) { shown.push((key, found)) }
+  }
+
+  shown
+}
+
+pub spec fn may_read_all(db: State, user: User, round_id: Str, author_id: Str) -> Bool {
+  every key: FindingKey {
+    if key.0 == round_id and key.1 == author_id and db.findings.row(key) is not none {
+      may_read(db, user, key)
+    }
+  }
+}
+
+fn notebook_keys(db: State, round_id: Str, author_id: Str) -> List<FindingKey> {
+  claim every key in result {
+    key.0 == round_id and key.1 == author_id and db.findings.row(key) is not none
+  }
+
+  claim every key: FindingKey {
+    if key.0 == round_id and key.1 == author_id and db.findings.row(key) is not none {
+      result.has(key)
+    }
+  }
+
+  claim result.all_distinct(key => key.2)
+  claim result.size == db.findings.count_in(:under((round_id, author_id)))
+
+  db.findings.keys_in(:under((round_id, author_id)))
 }

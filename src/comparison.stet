@@ -40,7 +40,29 @@ export query of_round(user: User, db: State, round_id: Text) -> Comparison {
 }
 
 fn entries(db: State, user: User, opened: OpenedRound, side: Side) -> List<Entry> {
+  claim if not opened.round.is_revealed() { result.is_empty() }
+  claim if db.is_valid()
+      and db.rounds.row(opened.id) == opened.round
+      and opened.round.is_revealed()
+      and access.may_see(user.id, user.role, opened.round) {
+    is_notebook(db, opened.id, opened.round.seat(side).auditor_id, result)
+  }
+
   if not opened.round.is_revealed() { return [] }
   author_id = opened.round.seat(side).auditor_id
   access.findings(db, user, opened.id, author_id).map(it => Entry(side, it.0, it.1))
+}
+
+// Whether these are all of one author's findings in a round, with each there once.
+spec fn is_notebook(db: State, round_id: Str, author_id: Str, listed: [Entry]) -> Bool {
+  listed.all_distinct(it => it.number)
+    and listed.size == db.findings.count_in(:under((round_id, author_id)))
+    and (every it in listed {
+      db.findings.row((round_id, author_id, it.number)) is not none
+    })
+    and (every number: Int {
+      if db.findings.row((round_id, author_id, number)) is not none {
+        any it in listed { it.number == number }
+      }
+    })
 }
