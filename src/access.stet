@@ -126,6 +126,15 @@ pub fn OpenedRound.tally(self, db: State) -> Tally? {
   }
 }
 
+// Whether this round's pairing is done, and these are its counts.
+pub spec fn is_result_of(db: State, round_id: Str, tally: Tally) -> Bool {
+  it = db.rounds.row(round_id) else return false
+  it.paired_at is not none
+    and tally.first == db.findings.count_in(:under((round_id, it.first.auditor_id)))
+    and tally.second == db.findings.count_in(:under((round_id, it.second.auditor_id)))
+    and tally.matches == db.pairs.count_in(:under(round_id))
+}
+
 // ## Findings
 
 // The round whose notebook the user asks for, and which of its auditors she is.
@@ -219,7 +228,6 @@ pub fn findings(
       }
     }
 
-    invariant shown.all_distinct(it => it.0.2)
     invariant if may_read_all(db, user, round_id, author_id) { shown.size == at }
 
     if finding(db, user, key) is some(found) { shown.push((key, found)) }

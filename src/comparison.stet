@@ -3,11 +3,9 @@ import server/backend { User }
 import ../share/stage { Side }
 import ./access { OpenedRound }
 import ./notebook { Entry }
+import ./found_by { Match, FoundBy }
 import ./state { Scope, State }
 import ./summaries { RoundSummary }
-
-// Two findings that describe the same problem.
-pub data Match { first: Entry, second: Entry }
 
 // Each finding is in one of the three lists, which are empty until both auditors have finished.
 pub data Comparison {
@@ -21,21 +19,71 @@ pub data Comparison {
 
 export query of_round(user: User, db: State, round_id: Text) -> Comparison {
   claim succeeds == (db.rounds.row(round_id) is some(it) and access.may_see(user.id, user.role, it))
+  claim if succeeds { result.round.id == round_id and result.round.is_true_of(db) }
+  claim if succeeds and result.round.stage is :auditing {
+    result.matches.is_empty() and result.only_first.is_empty() and result.only_second.is_empty()
+  }
+
+  // The matches are the saved pairs, and each finding is in a match or was found alone, but not
+  // both.
+  claim if succeeds and db.is_valid() and result.round.stage is not :auditing {
+    result.matches.size == db.pairs.count_in(:under(round_id))
+      and (every it in result.matches {
+        db.pairs.row((round_id, it.first.number)) == it.second.number
+      })
+      and is_notebook(
+        db,
+        user,
+        round_id,
+        result.round.first.id,
+        result.matches.map(it => it.first) + result.only_first,
+      )
+      and is_notebook(
+        db,
+        user,
+        round_id,
+        result.round.second.id,
+        result.matches.map(it => it.second) + result.only_second,
+      )
+  }
+
+  // The estimate is made from the lists that are shown beside it.
+  claim if succeeds and db.is_valid() and result.round.tally is some(tally) {
+    tally.matches == result.matches.size
+      and tally.first == result.matches.size + result.only_first.size
+      and tally.second == result.matches.size + result.only_second.size
+  }
 
   opened = access.round(db, user, round_id)
   (firsts, seconds) = (entries(db, user, opened, :first), entries(db, user, opened, :second))
   pairs = opened.pairs(db)
-  paired_seconds = Set.of(pairs.values())
+  FoundBy { matches, only_first, only_second } = FoundBy(firsts, seconds, pairs)
+  spec is_shown = db.is_valid() and opened.round.is_revealed()
+  prove if is_shown { found_by.do_pairs_fit(firsts, seconds, pairs) }
+  spec all_firsts = matches.map(it => it.first) + only_first
+  spec all_seconds = matches.map(it => it.second) + only_second
+  prove if is_shown {
+    all_firsts.size == firsts.size and all_seconds.size == seconds.size
+  } by {
+    found_by.same_entries_same_size(all_firsts, firsts)
+    found_by.same_entries_same_size(all_seconds, seconds)
+  }
+
+  prove if is_shown {
+    is_notebook(db, user, round_id, opened.round.first.auditor_id, all_firsts)
+  }
+
+  prove if is_shown {
+    is_notebook(db, user, round_id, opened.round.second.auditor_id, all_seconds)
+  }
+
   Comparison {
     round: RoundSummary(db, opened),
     section: opened.place(db).1.scope,
     is_lead: access.is_lead(user),
-    matches: firsts.filter_map(first => {
-      number = try pairs.get(first.number)
-      Match { first, second: try seconds.first_where(it => it.number == number) }
-    }),
-    only_first: firsts.filter(it => not pairs.has(it.number)),
-    only_second: seconds.filter(it => not paired_seconds.has(it.number)),
+    matches,
+    only_first,
+    only_second,
   }
 }
 
@@ -45,7 +93,7 @@ fn entries(db: State, user: User, opened: OpenedRound, side: Side) -> List<Entry
       and db.rounds.row(opened.id) == opened.round
       and opened.round.is_revealed()
       and access.may_see(user.id, user.role, opened.round) {
-    is_notebook(db, opened.id, opened.round.seat(side).auditor_id, result)
+    is_notebook(db, user, opened.id, opened.round.seat(side).auditor_id, result)
   }
 
   if not opened.round.is_revealed() { return [] }
@@ -54,11 +102,12 @@ fn entries(db: State, user: User, opened: OpenedRound, side: Side) -> List<Entry
 }
 
 // Whether these are all of one author's findings in a round, with each there once.
-spec fn is_notebook(db: State, round_id: Str, author_id: Str, listed: [Entry]) -> Bool {
+spec fn is_notebook(db: State, user: User, round_id: Str, author_id: Str, listed: [Entry]) -> Bool {
   listed.all_distinct(it => it.number)
     and listed.size == db.findings.count_in(:under((round_id, author_id)))
     and (every it in listed {
       db.findings.row((round_id, author_id, it.number)) is not none
+        and access.finding(db, user, (round_id, author_id, it.number))?.barrier == it.barrier
     })
     and (every number: Int {
       if db.findings.row((round_id, author_id, number)) is not none {

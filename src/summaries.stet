@@ -21,6 +21,9 @@ pub data RoundSummary {
 }
 
 pub fn RoundSummary.new(db: State, opened: OpenedRound) -> RoundSummary {
+  claim result.id == opened.id
+  claim if db.rounds.row(opened.id) == opened.round { result.is_true_of(db) }
+
   (audit, section) = opened.place(db)
   RoundSummary {
     id: opened.id,
@@ -34,6 +37,19 @@ pub fn RoundSummary.new(db: State, opened: OpenedRound) -> RoundSummary {
     second: auditor(db, opened, :second),
     tally: opened.tally(db),
   }
+}
+
+// Whether this agrees with the saved round that has its id.
+pub spec fn RoundSummary.is_true_of(self, db: State) -> Bool {
+  round = db.rounds.row(@id) else return false
+  (@section_id, @number, @stage) == (round.section_id, round.number, round.stage())
+    and (@first.id, @first.finished_at) == (round.first.auditor_id, round.first.finished_at)
+    and (@second.id, @second.finished_at) == (round.second.auditor_id, round.second.finished_at)
+    and if @tally is some(tally) {
+      access.is_result_of(db, @id, tally)
+    } else {
+      round.paired_at is none
+    }
 }
 
 fn auditor(db: State, opened: OpenedRound, side: Side) -> Auditor {

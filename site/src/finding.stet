@@ -1,7 +1,7 @@
 // Shows a finding.
 import ../../share/barrier { Severity }
 import ../../share/wcag
-import ../../src/comparison { Match }
+import ../../src/found_by { Match }
 import ../../src/notebook { Entry, Picture }
 
 pub fn name_of(entry: Entry) -> Text { entry.side.finding_name(entry.number) }

@@ -4,7 +4,8 @@ import icons { Icon }
 import widgets/dialog
 import widgets/toasts
 import ../../share/likeness
-import ../../src/comparison { Comparison, Match }
+import ../../src/comparison { Comparison }
+import ../../src/found_by { Match }
 import ../../src/notebook { Entry }
 import ../../src/pairing { Pair }
 import ../../src/summaries { Auditor }
