@@ -7,11 +7,17 @@ pub data Standing { section_id: Text, name: Text, round_id: Text, tally: Tally }
 // Puts the neediest first. Sections that tie stay in the order that they came in.
 pub fn ranked(standings: [Standing]) -> List<Standing> {
   claim is_permutation(result, standings)
-  claim every below in 0..result.size {
-    every above in 0..below { not needs_more(result[below].tally, result[above].tally) }
-  }
+  claim is_ranked(result)
 
   standings.sorted_by(standing => sort_key(standing.tally))
+}
+
+pub spec fn is_ranked(standings: [Standing]) -> Bool {
+  every below in 0..standings.size {
+    every above in 0..below {
+      not needs_more(standings[below].tally, standings[above].tally)
+    }
+  }
 }
 
 fn sort_key(tally: Tally) -> (Int, Int, Int) {
@@ -34,10 +40,26 @@ spec fn needs_more(one: Tally, other: Tally) -> Bool {
 pub data Totals { found: Int, missed: Int?, without_estimate: Int }
 
 pub fn totals(standings: [Standing]) -> Totals {
-  estimates = standings.filter_map(standing => standing.tally.estimate())
+  claim result.found == standings.sum(it => it.tally.first + it.tally.second - it.tally.matches)
+  claim result.without_estimate == standings.count(it => it.tally.matches == 0)
+  claim (result.missed is none) == (every it in standings { it.tally.matches == 0 })
+  claim if result.missed is some(missed) { missed == standings.sum(it => missed_in(it.tally)) }
+
+  without_estimate = standings.count(it => it.tally.estimate() is none)
+  missed = standings.sum(it => it.tally.estimate()?.missed else 0)
   Totals {
-    found: standings.sum(standing => standing.tally.found()),
-    missed: if estimates.is_empty() { none } else { estimates.sum(estimate => estimate.missed) },
-    without_estimate: standings.size - estimates.size,
+    found: standings.sum(it => it.tally.found()),
+    missed: if without_estimate == standings.size { none } else { missed },
+    without_estimate,
+  }
+}
+
+// A section with no match adds nothing to what was missed.
+spec fn missed_in(tally: Tally) -> Int {
+  Tally { first, second, matches } = tally
+  if matches == 0 {
+    0
+  } else {
+    (first * second).ceil_div(matches) - (first + second - matches)
   }
 }

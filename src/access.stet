@@ -20,6 +20,15 @@ pub fn audit(db: State, _lead: Staff, id: Str) -> Audit {
 }
 
 pub fn sections(db: State, _lead: Staff, audit_id: Str) -> List<(Text, Section)> {
+  claim every (id, it) in result { db.sections.row(id) == it and it.audit_id == audit_id }
+  claim every id: Text {
+    if db.sections.row(id)?.audit_id == audit_id {
+      any it in result { it.0 == id }
+    }
+  }
+
+  claim result.all_distinct(it => it.0)
+
   db.sections.all_with_key(it => it.audit, audit_id).to_list()
 }
 

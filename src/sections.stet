@@ -14,7 +14,7 @@ export query one(lead: Staff, db: State, id: Text) -> SectionPage {
     audit_id: section.audit_id,
     audit_name: access.audit(db, lead, section.audit_id).scope.name,
     scope: section.scope,
-    rounds: access.rounds_of(db, lead, id).map(round => RoundSummary(db, round)),
+    rounds: summaries.of_section(db, lead, id),
   }
 }
 

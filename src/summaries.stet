@@ -1,4 +1,5 @@
 // What the page is told about a round, wherever one is shown.
+import server/backend { Staff }
 import ../share/estimate { Tally }
 import ../share/stage { Side, Stage }
 import ./access { OpenedRound }
@@ -37,6 +38,18 @@ pub fn RoundSummary.new(db: State, opened: OpenedRound) -> RoundSummary {
     second: auditor(db, opened, :second),
     tally: opened.tally(db),
   }
+}
+
+// Gives the newest first.
+pub fn of_section(db: State, lead: Staff, section_id: Str) -> List<RoundSummary> {
+  claim every it in result { it.section_id == section_id and it.is_true_of(db) }
+  claim every id: Text {
+    if db.rounds.row(id)?.section_id == section_id {
+      any it in result { it.id == id }
+    }
+  }
+
+  access.rounds_of(db, lead, section_id).map(round => RoundSummary(db, round))
 }
 
 // Whether this agrees with the saved round that has its id.
