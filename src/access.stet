@@ -219,7 +219,7 @@ pub fn findings(
     }
   }
 
-  claim result.all_distinct(it => it.0.2)
+  claim result.strictly_sorted((one, other) => one.0.2 < other.0.2)
   claim if may_read_all(db, user, round_id, author_id) {
     result.size == db.findings.count_in(:under((round_id, author_id)))
   }
@@ -237,6 +237,7 @@ pub fn findings(
       }
     }
 
+    invariant shown.strictly_sorted((one, other) => one.0.2 < other.0.2)
     invariant if may_read_all(db, user, round_id, author_id) { shown.size == at }
 
     if finding(db, user, key) is some(found) { shown.push((key, found)) }
@@ -264,7 +265,7 @@ fn notebook_keys(db: State, round_id: Str, author_id: Str) -> List<FindingKey> {
     }
   }
 
-  claim result.all_distinct(key => key.2)
+  claim result.strictly_sorted((one, other) => one.2 < other.2)
   claim result.size == db.findings.count_in(:under((round_id, author_id)))
 
   db.findings.keys_in(:under((round_id, author_id)))

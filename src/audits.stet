@@ -13,17 +13,21 @@ pub data Overview {
   key id: Text,
   scope: Scope,
   section_count: Int,
-  ranked: List<Standing> = [],
-  under_way: List<RoundSummary> = [],
-  unassigned: List<Unassigned> = [],
+  ranked: List<Standing>,
+  under_way: List<RoundSummary>,
+  unassigned: List<Unassigned>,
 }
 
 // Gives the newest first.
 export query list(lead: Staff, db: State) -> List<Overview> {
+  claim succeeds
+
   access.audit_ids(db, lead).map(id => overview(lead, db, id))
 }
 
 export query overview(lead: Staff, db: State, id: Text) -> Overview {
+  claim succeeds == (db.audits.row(id) is not none)
+
   // Each of its sections that has a result is ranked once, by its latest result.
   claim if succeeds {
     every it in result.ranked {
@@ -43,32 +47,35 @@ export query overview(lead: Staff, db: State, id: Text) -> Overview {
     result.ranked.all_distinct(it => it.section_id) and ranking.is_ranked(result.ranked)
   }
 
-  sections = access.sections(db, lead, id)
-  var audit = Overview { id, scope: access.audit(db, lead, id).scope, section_count: sections.size }
-  for at, (section_id, section) in sections {
-    invariant every it in audit.ranked {
-      is_latest_result(db, it) and any done in sections[..at] { done.0 == it.section_id }
-    }
-
-    invariant every i in 0..at {
-      if has_result(db, sections[i].0) {
-        any it in audit.ranked { it.section_id == sections[i].0 }
-      }
-    }
-
-    invariant audit.ranked.all_distinct(it => it.section_id)
-
-    rounds = summaries.of_section(db, lead, section_id)
-    if rounds.is_empty() {
-      audit.unassigned.push(Unassigned { id: section_id, name: section.scope.name })
-    }
-
-    audit.under_way.append(rounds.filter(round => round.stage is not :done))
-    if standing(rounds) is some(latest) { audit.ranked.push(latest) }
+  scope = access.audit(db, lead, id).scope
+  sections = progress_of_each(db, lead, id)
+  Overview {
+    id,
+    scope,
+    section_count: sections.size,
+    ranked: ranking.ranked(sections.filter_map(it => it.latest)),
+    under_way: sections.flat_map(it => it.rounds.filter(round => round.stage is not :done)),
+    unassigned: sections
+      .filter(it => it.rounds.is_empty())
+      .map(it => Unassigned { id: it.id, name: it.name }),
   }
+}
 
-  audit.ranked = ranking.ranked(audit.ranked)
-  audit
+// How far a section has got.
+pub data Progress { id: Text, name: Text, rounds: List<RoundSummary>, latest: Standing? }
+
+fn progress_of_each(db: State, lead: Staff, audit_id: Str) -> List<Progress> {
+  access.sections(db, lead, audit_id)
+    .map(((id, section)) => Progress(db, lead, id, section.scope.name))
+}
+
+pub fn Progress.new(db: State, lead: Staff, id: Str, name: Str) -> Progress {
+  claim result.id == id
+  claim (result.latest is not none) == has_result(db, id)
+  claim if result.latest is some(it) { it.section_id == id and is_latest_result(db, it) }
+
+  rounds = summaries.of_section(db, lead, id)
+  Progress { id, name, latest: standing(rounds), rounds }
 }
 
 fn standing(rounds: [RoundSummary]) -> Standing? {

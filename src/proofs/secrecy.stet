@@ -1,0 +1,169 @@
+// The steps of the proof that replies keep a secret, from single rows up to whole queries.
+part of secrecy
+
+proof fn same_finding(a: State, b: State, user: User, key: FindingKey, asked: FindingKey) {
+  require differ_in_secret(a, b, user.id, key)
+
+  claim if access.finding(a, user, asked) returns x and access.finding(b, user, asked) returns y {
+    x == y
+  }
+}
+
+proof fn same_findings(
+  a: State,
+  b: State,
+  user: User,
+  key: FindingKey,
+  round_id: Str,
+  author_id: Str,
+) {
+  require differ_in_secret(a, b, user.id, key)
+
+  claim if access.findings(a, user, round_id, author_id) returns x
+      and access.findings(b, user, round_id, author_id) returns y {
+    x == y
+  }
+
+  if access.findings(a, user, round_id, author_id) returns x
+      and access.findings(b, user, round_id, author_id) returns y {
+    prove every asked: FindingKey {
+      access.finding(a, user, asked) == access.finding(b, user, asked)
+    } by {
+      same_finding(a, b, user, key, asked)
+    }
+
+    prove every it in x { y.has(it) }
+    prove every it in y { x.has(it) }
+    same_members_sorted(x, y, (one, other) => one.0.2 < other.0.2)
+  }
+}
+
+proof fn same_tally(a: State, b: State, user_id: Str, key: FindingKey, opened: OpenedRound) {
+  require differ_in_secret(a, b, user_id, key), a.rounds.row(opened.id) == opened.round
+
+  claim if opened.tally(a) returns x and opened.tally(b) returns y { x == y }
+}
+
+proof fn same_summary(a: State, b: State, user_id: Str, key: FindingKey, opened: OpenedRound) {
+  require differ_in_secret(a, b, user_id, key), a.rounds.row(opened.id) == opened.round
+
+  claim if RoundSummary(a, opened) returns x and RoundSummary(b, opened) returns y { x == y }
+
+  same_tally(a, b, user_id, key, opened)
+}
+
+proof fn same_work(a: State, b: State, user: User, key: FindingKey) {
+  require differ_in_secret(a, b, user.id, key)
+
+  claim if rounds.my_work(user, a) returns x and rounds.my_work(user, b) returns y { x == y }
+
+  if access.own_rounds(a, user) returns listed {
+    prove every it in listed {
+      if RoundSummary(a, it) returns x and RoundSummary(b, it) returns y { x == y }
+    } by {
+      same_summary(a, b, user.id, key, it)
+    }
+  }
+
+  if access.rounds_to_pair(a, user) returns listed {
+    prove every it in listed {
+      if RoundSummary(a, it) returns x and RoundSummary(b, it) returns y { x == y }
+    } by {
+      same_summary(a, b, user.id, key, it)
+    }
+  }
+}
+
+proof fn same_notebook(a: State, b: State, user: User, key: FindingKey, id: Text) {
+  require differ_in_secret(a, b, user.id, key)
+
+  claim if notebook.mine(user, a, id) returns x and notebook.mine(user, b, id) returns y { x == y }
+
+  same_findings(a, b, user, key, id, user.id)
+  if access.round(a, user, id) returns opened { same_summary(a, b, user.id, key, opened) }
+}
+
+proof fn same_comparison(a: State, b: State, user: User, key: FindingKey, id: Text) {
+  require differ_in_secret(a, b, user.id, key)
+
+  claim if comparison.of_round(user, a, id) returns x
+      and comparison.of_round(user, b, id) returns y {
+    x == y
+  }
+
+  if access.round(a, user, id) returns opened {
+    same_summary(a, b, user.id, key, opened)
+    same_findings(a, b, user, key, id, opened.round.first.auditor_id)
+    same_findings(a, b, user, key, id, opened.round.second.auditor_id)
+  }
+}
+
+proof fn same_rounds(a: State, b: State, lead: Staff, key: FindingKey, id: Str) {
+  require differ_in_secret(a, b, lead.id, key)
+
+  claim if summaries.of_section(a, lead, id) returns x
+      and summaries.of_section(b, lead, id) returns y {
+    x == y
+  }
+
+  if access.rounds_of(a, lead, id) returns listed {
+    prove every it in listed {
+      if RoundSummary(a, it) returns x and RoundSummary(b, it) returns y { x == y }
+    } by {
+      same_summary(a, b, lead.id, key, it)
+    }
+  }
+}
+
+proof fn same_section(a: State, b: State, lead: Staff, key: FindingKey, id: Text) {
+  require differ_in_secret(a, b, lead.id, key)
+
+  claim if sections.one(lead, a, id) returns x and sections.one(lead, b, id) returns y { x == y }
+
+  same_rounds(a, b, lead, key, id)
+}
+
+proof fn same_progress(a: State, b: State, lead: Staff, key: FindingKey, id: Str, name: Str) {
+  require differ_in_secret(a, b, lead.id, key)
+
+  claim if Progress(a, lead, id, name) returns x and Progress(b, lead, id, name) returns y {
+    x == y
+  }
+
+  same_rounds(a, b, lead, key, id)
+}
+
+proof fn same_overview(a: State, b: State, lead: Staff, key: FindingKey, id: Text) {
+  require differ_in_secret(a, b, lead.id, key)
+
+  claim if audits.overview(lead, a, id) returns x and audits.overview(lead, b, id) returns y {
+    x == y
+  }
+
+  if access.sections(a, lead, id) returns listed {
+    prove every it in listed {
+      if Progress(a, lead, it.0, it.1.scope.name) returns x
+          and Progress(b, lead, it.0, it.1.scope.name) returns y {
+        x == y
+      }
+    } by {
+      same_progress(a, b, lead, key, it.0, it.1.scope.name)
+    }
+  }
+}
+
+proof fn same_audits(a: State, b: State, lead: Staff, key: FindingKey) {
+  require differ_in_secret(a, b, lead.id, key)
+
+  claim if audits.list(lead, a) returns x and audits.list(lead, b) returns y { x == y }
+
+  if access.audit_ids(a, lead) returns listed {
+    prove every it in listed {
+      if audits.overview(lead, a, it) returns x and audits.overview(lead, b, it) returns y {
+        x == y
+      }
+    } by {
+      same_overview(a, b, lead, key, it)
+    }
+  }
+}

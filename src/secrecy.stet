@@ -1,0 +1,103 @@
+// Proves that no query's reply, or refusal, depends on a finding that's hidden from its caller. So
+// nobody can tell what it says, or whether it's there, and so can't count them. Nothing calls this.
+part proofs/secrecy
+
+import calls { CallError }
+import error
+import server/backend { Staff, User }
+import ./access { OpenedRound }
+import ./audits { Overview, Progress }
+import ./comparison { Comparison }
+import ./notebook { Notebook }
+import ./rounds { Work }
+import ./sections { SectionPage }
+import ./state { Finding, FindingKey, State }
+import ./summaries { RoundSummary }
+
+// Every query that reaches findings, with its arguments. Add a case for each new one.
+pub type Query =
+  | my_work
+  | notebook(round_id: Text)
+  | comparison(round_id: Text)
+  | screenshot(FindingKey)
+  | audits
+  | overview(audit_id: Text)
+  | section(id: Text)
+
+type Reply =
+  | work(Work)
+  | notebook(Notebook)
+  | comparison(Comparison)
+  | finding(Finding?)
+  | audits(List<Overview>)
+  | overview(Overview)
+  | section(SectionPage)
+  | refused(CallError)
+  | failed(error.Error)
+
+// `user` and `lead` are the same caller. Only a lead's queries look at `lead`.
+fn reply_to(db: State, user: User, lead: Staff, query: Query) -> Reply {
+  answer(db, user, lead, query) catch failure {
+    match failure {
+      CallError(it) => :refused(it)
+      error.Error(it) => :failed(it)
+    }
+  }
+}
+
+fn answer(db: State, user: User, lead: Staff, query: Query) -> Reply {
+  match query {
+    :my_work => :work(rounds.my_work(user, db))
+    :notebook(id) => :notebook(notebook.mine(user, db, id))
+    :comparison(id) => :comparison(comparison.of_round(user, db, id))
+    :screenshot(key) => :finding(access.finding(db, user, key))
+    :audits => :audits(audits.list(lead, db))
+    :overview(id) => :overview(audits.overview(lead, db, id))
+    :section(id) => :section(sections.one(lead, db, id))
+  }
+}
+
+// Someone else's finding is hidden until both have finished, and for good if she was replaced. This
+// calls nothing in access.stet, or a slip there would change the rule along with the code.
+spec fn is_hidden(db: State, user_id: Str, key: FindingKey) -> Bool {
+  (round_id, author_id, _) = key
+  if author_id == user_id { return false }
+  round = db.rounds.row(round_id) else return true
+  round.first.finished_at is none
+    or round.second.finished_at is none
+    or (author_id != round.first.auditor_id and author_id != round.second.auditor_id)
+}
+
+// Whether `b` is `a` after a finding that's hidden from the user was added, changed or deleted.
+spec fn differ_in_secret(a: State, b: State, user_id: Str, key: FindingKey) -> Bool {
+  a.is_valid()
+    and b.is_valid()
+    and is_hidden(a, user_id, key)
+    and b.findings.differs_only_at(a.findings, key)
+    and identical(b, State { ..a, findings: b.findings })
+}
+
+pub proof fn hidden_finding_changes_no_reply(
+  a: State,
+  b: State,
+  user: User,
+  lead: Staff,
+  key: FindingKey,
+  query: Query,
+) {
+  require user.id == lead.id, differ_in_secret(a, b, user.id, key)
+
+  claim if reply_to(a, user, lead, query) returns x and reply_to(b, user, lead, query) returns y {
+    identical(x, y)
+  }
+
+  match query {
+    :my_work => same_work(a, b, user, key)
+    :notebook(id) => same_notebook(a, b, user, key, id)
+    :comparison(id) => same_comparison(a, b, user, key, id)
+    :screenshot(asked) => same_finding(a, b, user, key, asked)
+    :audits => same_audits(a, b, lead, key)
+    :overview(id) => same_overview(a, b, lead, key, id)
+    :section(id) => same_section(a, b, lead, key, id)
+  }
+}
