@@ -179,23 +179,26 @@ pub fn finding(db: State, user: User, key: FindingKey) -> Finding? {
     db.findings.row(key)?.owner == user.id
   }
 
-  stored = try db.findings.get(key)
-  is_shared = db.rounds.get(key.0) is some(it)
-    and it.is_revealed()
-    and it.side_of(stored.owner) is not none
-    and may_see_round(user.id, user.role, it)
+  // Whoever is shown a finding may see its round.
+  claim if result is not none {
+    db.rounds.row(key.0) is some(it) and may_see(user.id, user.role, it)
+  }
+
+  (stored, its_round) = (try db.findings.get(key), try db.rounds.get(key.0))
+  if its_round.side_of(stored.owner) is none { return none }
+  is_shared = its_round.is_revealed() and may_see_round(user.id, user.role, its_round)
   stored.read(private_rows.read_as(if is_shared { stored.owner } else { user.id }))
 }
 
-// Its author can always read a finding. Once she and the other auditor have both finished, so can
-// that auditor and the leads.
+// Its author can read a finding, unless she has been replaced, when nobody can. Once she and the
+// other auditor have both finished, so can that auditor and the leads.
 spec fn may_read(db: State, user: User, key: FindingKey) -> Bool {
   author = db.findings.row(key)?.owner else return false
-  if author == user.id { return true }
   Round { first, second, .. } = db.rounds.row(key.0) else return false
+  if author != first.auditor_id and author != second.auditor_id { return false }
+  if author == user.id { return true }
   first.finished_at is not none
     and second.finished_at is not none
-    and (author == first.auditor_id or author == second.auditor_id)
     and (user.role >= 1 or user.id == first.auditor_id or user.id == second.auditor_id)
 }
 

@@ -1,6 +1,7 @@
 import test_tabs { css }
 import server/scenarios { kill, start, wait }
 import ./main { play }
+import ./rounds
 import ./team { Team, attaching, png, teammate }
 
 with scenarios
@@ -40,6 +41,20 @@ test "a screenshot is its author's alone until both have finished, and it lasts"
     start([])
     wait(26h)
     expect everyone.map(it => it.client.get(path).status()) == [200, 200, 200, 404]
+  })
+}
+
+test "a replaced auditor can't fetch her screenshot until she's put back" {
+  play(() => {
+    (team, cy) = (Team(), teammate("Cy"))
+    (round, ann) = (team.assign(), copy team.ann.client)
+    team.ann.record(round, ["No label"])
+    ann.send(attaching(round, 1))
+    path: Text = "/screenshots/{round}/{team.ann.id}/1"
+    team.lee.client.send(Server.rounds.replace_auditor(round, team.ann.id, cy.id))
+    expect ann.get(path).status() == 404
+    team.lee.client.send(Server.rounds.replace_auditor(round, cy.id, team.ann.id))
+    expect ann.get(path).status() == 200
   })
 }
 
