@@ -95,9 +95,9 @@ fn give_work(lead: TestClient, name: Str, auditor: Teammate) {
   }
 }
 
-// The tests can't make up a criterion, so this adds and edits a finding that has one.
+// The tests can't make up a criterion or two groups, so this adds and edits a finding with those.
 fn revise(author: TestClient, round: Str, name: Str) {
-  draft = Barrier { title: "Draft of {name}", criterion: "2.1.1" }
+  draft = Barrier { title: "Draft of {name}", criterion: "2.1.1", affects: [:blind, :motor] }
   number = author.send(Server.notebook.add(round, draft))
   _ = author.send(Server.notebook.update(round, number, Edit.of(draft, Barrier {
     ..draft,

@@ -1,0 +1,94 @@
+// Each scene runs in two worlds that differ only in one auditor's notebook. The others then make
+// every call, including any that's added later, and the test fails if a reply differs. That covers
+// what the proof leaves out: mutations, the spreadsheet, and the replies as they're sent.
+import calls { Edit, Seen }
+import server/scenarios { Reply, TestClient }
+import server/two_worlds
+import ../share/barrier { Barrier }
+import ./main { play }
+import ./pairing { Pair }
+import ./screenshots
+import ./team { Team, Teammate, attaching, teammate }
+
+with scenarios
+
+// Uses every way of changing a notebook, which has to hold just one finding, titled "Draft".
+fn rework(auditor: Teammate, round: Str) -> Reply {
+  client = copy auditor.client
+  auditor.record(round, ["Focus trap", "No captions", "No heading"])
+  renaming = Edit.of(Barrier { title: "Draft" }, Barrier { title: "No name", affects: [:blind] })
+  _ = client.send(Server.notebook.update(round, 1, renaming))
+  for number in [1, 2, 3] { client.send(attaching(round, number)) }
+  client.send(Server.screenshots.remove(round, 1))
+  unwanted = copy client.send(Server.notebook.mine(round)).entries[1]
+  client.post_call(Server.notebook.delete(round, Seen.of(unwanted)))
+}
+
+// A server's very first upload takes a few milliseconds longer, which would shift every later time
+// in one world. So this makes one in both.
+fn draft(auditor: Teammate, round: Str) {
+  auditor.record(round, ["Draft"])
+  auditor.client.send(attaching(round, 1))
+}
+
+// The calls that follow a scene only see how it ended, so this makes some partway through.
+fn pry(outsiders: [TestClient], team: Team, round: Str, author_id: Str) {
+  for client in outsiders {
+    _ = client.post_call(Server.rounds.my_work())
+    _ = client.post_call(Server.notebook.mine(round))
+    _ = client.post_call(Server.comparison.of_round(round))
+    _ = client.post_call(Server.sections.one(team.section_id))
+    _ = client.post_call(Server.audits.list())
+    _ = client.post_call(Server.pairing.pair(round, Pair { first: 3, second: 1 }))
+    _ = client.post_call(Server.pairing.unpair(round, Pair { first: 3, second: 1 }))
+    _ = client.get("/reports/{team.audit_id}")
+    for number in 1..=3 { _ = client.get("/screenshots/{round}/{author_id}/{number}") }
+  }
+}
+
+test "in a second round, nobody can tell what an auditor has found, as she finishes and reopens" {
+  set_time_limit(10m)
+  two_worlds.run(play, worlds => {
+    (team, cy) = (Team(), teammate("Cy"))
+    (ann, lee) = (copy team.ann.client, copy team.lee.client)
+    earlier = team.audited(2, 2)
+    lee.send(Server.pairing.unpair(earlier, Pair { first: 1, second: 2 }))
+    team.pair_up(earlier, 1)
+    round = lee.send(Server.rounds.assign(team.section_id, team.ann.id, cy.id))
+    draft(team.ann, round)
+    outsiders = [copy cy.client, copy lee]
+    _ = worlds.secretly(owner: ann, outsiders: outsiders, () => rework(team.ann, round))
+
+    draft(cy, round)
+    team.ann.finish(round)
+    pry(outsiders, team, round, team.ann.id)
+    ann.send(Server.notebook.reopen(round))
+    cy.finish(round)
+    pry(outsiders, team, round, team.ann.id)
+    cy.client.send(Server.notebook.reopen(round))
+  })
+}
+
+test "nobody can tell what a replaced auditor found, even once the round has a result" {
+  set_time_limit(10m)
+  two_worlds.run(play, worlds => {
+    (team, cy) = (Team(), teammate("Cy"))
+    round = team.assign()
+    draft(team.bo, round)
+    outsiders = [copy cy.client, copy team.lee.client]
+    _ = worlds.secretly(owner: team.bo.client, outsiders: outsiders, () => rework(team.bo, round))
+
+    _ = team.bo.client.send(Server.notebook.mine(round))
+    team.lee.client.send(Server.rounds.replace_auditor(round, team.bo.id, cy.id))
+    pry(outsiders, team, round, team.bo.id)
+    for auditor in [copy team.ann, copy cy] {
+      draft(auditor, round)
+      auditor.finish(round)
+    }
+
+    // Bo has a third finding in just one of the worlds.
+    expect team.pair(round, 1, 3) fails e and e.kind is :not_found
+    pry(outsiders, team, round, team.bo.id)
+    team.pair_up(round, 1)
+  })
+}
