@@ -1,0 +1,186 @@
+// The rules of SPEC.md and NOTES.md on plain lists, for sequences.tests to hold the server to. It
+// imports none of the app's code, or one slip would change both.
+
+pub type Person = lee | max | ann | bo | cy
+
+pub fn Person.is_lead(self) -> Bool { self is :lee | :max }
+
+pub type Verdict = accepted | forbidden | not_found | invalid
+
+// What someone can do to a round. A number is a finding's, in the notebook that it's about.
+pub type Move =
+  | record(title: Text)
+  | retitle(number: Int, title: Text)
+  | attach(number: Int)
+  | delete(number: Int)
+  | finish
+  | reopen_notebook
+  | replace(leaver: Person, newcomer: Person)
+  | call_off
+  | pair(first: Int, second: Int)
+  | unpair(first: Int, second: Int)
+  | mark_done
+  | reopen_pairing
+
+pub data Note { author: Person, number: Int, title: Text, has_screenshot: Bool = false }
+
+pub data ModelRound {
+  id: Text,
+  section: Int,
+  number: Int,
+  first: Person,
+  second: Person,
+  finished: List<Person> = [],
+  notes: List<Note> = [],
+  pairs: List<(Int, Int)> = [],
+  is_done: Bool = false,
+  is_called_off: Bool = false,
+}
+
+pub fn ModelRound.seats(self, person: Person) -> Bool { person == @first or person == @second }
+pub fn ModelRound.is_revealed(self) -> Bool { @finished.size == 2 }
+
+pub fn ModelRound.is_shown_to(self, person: Person) -> Bool {
+  not @is_called_off and (person.is_lead() or @seats(person))
+}
+
+pub fn ModelRound.notebook(self, author: Person) -> List<Note> {
+  @notes.filter(it => it.author == author)
+}
+
+pub fn ModelRound.note(self, author: Person, number: Int) -> Note? {
+  @notes.first_where(it => it.author == author and it.number == number)
+}
+
+pub fn ModelRound.may_read(self, reader: Person, author: Person) -> Bool {
+  @is_shown_to(reader) and @seats(author) and (reader == author or @is_revealed())
+}
+
+// The first auditor's count, the second's, and the matches.
+pub fn ModelRound.counts(self) -> (Int, Int, Int)? {
+  if @is_done {
+    (@notebook(@first).size, @notebook(@second).size, @pairs.size)
+  } else {
+    none
+  }
+}
+
+pub fn ModelRound.apply(edit self, actor: Person, move: Move) -> Verdict {
+  is_for_leads =
+    move is :replace(_, _) | :call_off | :pair(_, _) | :unpair(_, _) | :mark_done | :reopen_pairing
+  if is_for_leads and not actor.is_lead() { return :forbidden }
+  if not @is_shown_to(actor) { return :not_found }
+  if not is_for_leads and not @seats(actor) { return :forbidden }
+
+  is_writing = not @finished.has(actor)
+  is_pairing = @is_revealed() and not @is_done
+  match move {
+    :record(title) if is_writing => {
+      number = (@notebook(actor).map(it => it.number).max() else 0) + 1
+      @notes.push(Note { author: actor, number, title })
+    }
+    :retitle(number, title) if is_writing =>
+      return @change_note(actor, number, note => { note.title = title })
+    :attach(number) if is_writing =>
+      return @change_note(actor, number, note => { note.has_screenshot = true })
+    :delete(number) if is_writing => @notes.retain(it => (it.author, it.number) != (actor, number))
+    :finish => if is_writing { @finished.push(actor) }
+    :reopen_notebook if not @is_revealed() => @finished.retain(it => it != actor)
+    :replace(leaver, newcomer)
+      if @seats(leaver) and not @finished.has(leaver) and not @seats(newcomer) => if @first
+          == leaver {
+            @first = newcomer
+          } else {
+            @second = newcomer
+          }
+    :call_off if not @is_revealed() => @is_called_off = true
+    :pair(first, second) if is_pairing => return @pair(first, second)
+    :unpair(first, second) if is_pairing => @pairs.retain(it => it != (first, second))
+    :mark_done if is_pairing => @is_done = true
+    :reopen_pairing => @is_done = false
+    else => return :invalid
+  }
+
+  :accepted
+}
+
+fn ModelRound.change_note(
+  edit self,
+  author: Person,
+  number: Int,
+  change: fn(edit Note),
+) -> Verdict {
+  edit note =
+    @notes.first_where(it => it.author == author and it.number == number) else return :not_found
+  change(edit note)
+  :accepted
+}
+
+fn ModelRound.pair(edit self, first: Int, second: Int) -> Verdict {
+  if @note(@first, first) is none or @note(@second, second) is none { return :not_found }
+  if @pairs.has((first, second)) { return :accepted }
+  if @pairs.any(it => it.0 == first or it.1 == second) { return :invalid }
+  @pairs.push((first, second))
+  @pairs.sort()
+  :accepted
+}
+
+// The oldest round is first, and those that were called off stay, for calls that still name them.
+pub data Model { rounds: List<ModelRound> = [] }
+
+pub const section_count = 3
+
+pub fn Model.rounds_of(self, section: Int) -> List<ModelRound> {
+  @rounds.filter(it => it.section == section and not it.is_called_off)
+}
+
+pub fn Model.verdict_on_assigning(
+  self,
+  actor: Person,
+  section: Int,
+  first: Person,
+  second: Person,
+) -> Verdict {
+  if not actor.is_lead() { return :forbidden }
+  if first != second and @rounds_of(section).all(it => it.is_done) { :accepted } else { :invalid }
+}
+
+pub fn Model.assign(edit self, id: Text, section: Int, first: Person, second: Person) {
+  @rounds.push(ModelRound { id, section, number: @rounds_of(section).size + 1, first, second })
+}
+
+// Each section's latest round that's done, with the neediest first.
+pub fn Model.ranking(self) -> List<ModelRound> {
+  var latest = List<ModelRound>()
+  for section in 0..section_count {
+    if @rounds_of(section).last_where(it => it.is_done) is some(round) { latest.push(round) }
+  }
+
+  latest.sorted_by(round => {
+    (first, second, matches) = round.counts() else panic("it's done")
+    found = first + second - matches
+    if found == 0 { return (3, 0, 0) }
+    if matches == 0 { return (1, -found, 0) }
+    var total = 0
+    while total * matches < first * second { total += 1 }
+    (2, found - total, found)
+  })
+}
+
+test "the model takes a round from its first finding to its result" {
+  var round = ModelRound { id: "r", section: 0, number: 1, first: :ann, second: :bo }
+  steps: List<(Person, Move, Verdict)> = [
+    (:ann, :record("No label"), :accepted),
+    (:bo, :record("No name"), :accepted),
+    (:cy, :record("Mine"), :not_found),
+    (:ann, :finish, :accepted),
+    (:lee, :pair(1, 1), :invalid),
+    (:bo, :finish, :accepted),
+    (:bo, :pair(1, 1), :forbidden),
+    (:lee, :pair(1, 1), :accepted),
+    (:lee, :mark_done, :accepted),
+  ]
+
+  for (actor, move, verdict) in steps { expect round.apply(actor, move) == verdict }
+  expect round.counts() == (1, 1, 1)
+}

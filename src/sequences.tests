@@ -1,0 +1,289 @@
+// Five people take long drawn sequences of actions, on the server and on model.tests. Each action
+// has to get the model's verdict, and what people are then shown has to be what the model has.
+import calls { Edit, ExportCall, Seen }
+import csv
+import random { Rng }
+import server/scenarios { TestClient, kill, start }
+import ../share/barrier { Barrier, Title }
+import ./audits
+import ./comparison
+import ./main { play }
+import ./model { Model, ModelRound, Move, Note, Person, Verdict }
+import ./notebook { Entry }
+import ./pairing { Pair }
+import ./rounds
+import ./summaries { RoundSummary }
+import ./team { Team, Teammate, attaching, teammate }
+
+with scenarios
+
+type Game {
+  people: List<Teammate>,  // in the order of Person
+  audit_id: Text,
+  section_ids: List<Text>,
+  model: Model = Model {},
+  last_seen: Map<Text, RoundSummary> = Map(),  // by round, as a lead's screen would have it
+}
+
+fn Game.new() -> Game {
+  team = Team()
+  Game {
+    people: [copy team.lee, teammate("Max", :lead), copy team.ann, copy team.bo, teammate("Cy")],
+    audit_id: team.audit_id,
+    section_ids: List.filled_by(model.section_count, i => team.on_section("Page {i}").section_id),
+  }
+}
+
+fn Game.id(self, person: Person) -> Text { @people[Int(person)].id }
+fn Game.client(self, person: Person) -> read TestClient { @people[Int(person)].client }
+
+// A 500 isn't a verdict, so a mutation that's only stopped by a rule fails the test.
+fn verdict<T: Owned>(client: TestClient, call: ExportCall<T>) -> Verdict {
+  _ = client.send(call) catch e {
+    return match e.kind {
+      :forbidden => :forbidden
+      :not_found => :not_found
+      :invalid => :invalid
+      else => panic("the call failed: {e}")
+    }
+  }
+
+  :accepted
+}
+
+// ## Taking an action
+
+fn Game.assign(edit self, actor: Person, section: Int, first: Person, second: Person) {
+  call = Server.rounds.assign(@section_ids[section], @id(first), @id(second))
+  expected = @model.verdict_on_assigning(actor, section, first, second)
+  if expected is :accepted {
+    @model.assign(@client(actor).send(call), section, first, second)
+  } else {
+    expect verdict(@client(actor), call) == expected
+  }
+}
+
+fn barrier(title: Str) -> Barrier {
+  Barrier { title: Title.of(title) else panic("it's a title") }
+}
+
+// Sends what the page would, if it were up to date with `round`.
+fn Game.send(edit self, actor: Person, round: ModelRound, move: Move) -> Verdict {
+  (client, id) = (copy @client(actor), copy round.id)
+  match move {
+    :record(title) => verdict(client, Server.notebook.add(id, barrier(title)))
+    :retitle(number, title) => {
+      change = Edit.of(barrier(round.note(actor, number)?.title else "None"), barrier(title))
+      verdict(client, Server.notebook.update(id, number, change))
+    }
+    :attach(number) => verdict(client, attaching(id, number))
+    :delete(number) => {
+      shown = client.send(Server.notebook.mine(id)).entries catch _ { List<Entry>() }
+      entry = shown.first_where(it => it.number == number)
+        else Entry { side: :first, number, barrier: barrier("None"), screenshot: none }
+      verdict(client, Server.notebook.delete(id, Seen.of(entry)))
+    }
+    :finish => verdict(
+      client,
+      Server.notebook.finish(id, Seen.of(round.notebook(actor).map(it => it.number))),
+    )
+    :reopen_notebook => verdict(client, Server.notebook.reopen(id))
+    :replace(leaver, newcomer) =>
+      verdict(client, Server.rounds.replace_auditor(id, @id(leaver), @id(newcomer)))
+    :call_off => {
+      viewer = if actor.is_lead() { actor } else { :lee }
+      if not round.is_called_off {
+        @last_seen[id] = @client(viewer).send(Server.comparison.of_round(id)).round
+      }
+
+      verdict(client, Server.rounds.call_off(Seen.of(@last_seen[id])))
+    }
+    :pair(first, second) => verdict(client, Server.pairing.pair(id, Pair { first, second }))
+    :unpair(first, second) => verdict(client, Server.pairing.unpair(id, Pair { first, second }))
+    :mark_done => {
+      pairs = round.pairs.map(((first, second)) => Pair { first, second })
+      verdict(client, Server.pairing.mark_done(id, Seen.of(pairs)))
+    }
+    :reopen_pairing => verdict(client, Server.pairing.reopen(id))
+  }
+}
+
+// ## What people are shown
+
+fn as_notes(author: Person, entries: [Entry]) -> List<Note> {
+  entries.map(it => Note {
+    author,
+    number: it.number,
+    title: it.barrier.title,
+    has_screenshot: it.screenshot is not none,
+  })
+}
+
+fn Game.check_summary(self, shown: RoundSummary, round: ModelRound) {
+  expect (shown.id, shown.number, shown.section_id)
+    == (round.id, round.number, @section_ids[round.section])
+  for (seat, person) in [(copy shown.first, round.first), (copy shown.second, round.second)] {
+    expect seat.id == @id(person) and (seat.finished_at is not none) == round.finished.has(person)
+  }
+
+  expect shown.tally.map(it => (Int(it.first), Int(it.second), Int(it.matches))) == round.counts()
+}
+
+fn Game.check_round(self, viewer: Person, round: ModelRound) {
+  client = @client(viewer)
+  for note in round.notes.filter(it => it.has_screenshot) {
+    status = client.get("/screenshots/{round.id}/{@id(note.author)}/{note.number}").status()
+    expect status == if round.may_read(viewer, note.author) { 200 } else { 404 }
+  }
+
+  (mine, comparing) = (Server.notebook.mine(round.id), Server.comparison.of_round(round.id))
+  if not round.is_shown_to(viewer) {
+    expect verdict(client, mine) is :not_found and verdict(client, comparing) is :not_found
+    return
+  }
+
+  if round.seats(viewer) {
+    expect as_notes(viewer, client.send(mine).entries) == round.notebook(viewer)
+  } else {
+    expect verdict(client, mine) is :forbidden
+  }
+
+  shown = client.send(comparing)
+  @check_summary(shown.round, round)
+  notes = if round.is_revealed() { copy round.notes } else { List<Note>() }
+  expect as_notes(round.first, shown.only_first) == notes.filter(
+    it => it.author == round.first and not round.pairs.any(pair => pair.0 == it.number)
+  )
+  expect as_notes(round.second, shown.only_second) == notes.filter(
+    it => it.author == round.second and not round.pairs.any(pair => pair.1 == it.number)
+  )
+  expect as_notes(round.first, shown.matches.map(it => it.first))
+    == round.pairs.filter_map(it => round.note(round.first, it.0))
+  expect as_notes(round.second, shown.matches.map(it => it.second))
+    == round.pairs.filter_map(it => round.note(round.second, it.1))
+}
+
+fn Game.check_work(self, viewer: Person) {
+  work = @client(viewer).send(Server.rounds.my_work())
+  shown = @model.rounds.filter(it => it.is_shown_to(viewer))
+  expect work.own.map(it => it.id)
+    == shown.filter(it => it.seats(viewer)).reversed().map(it => it.id)
+  to_pair = shown.filter(it => viewer.is_lead() and it.is_revealed() and not it.is_done)
+  expect work.to_pair.map(it => it.id) == to_pair.map(it => it.id)
+}
+
+fn Game.check_audit(self) {
+  audit = @client(:max).send(Server.audits.overview(@audit_id))
+  expect audit.ranked.map(
+    it => (it.round_id, some((Int(it.tally.first), Int(it.tally.second), Int(it.tally.matches))))
+  ) == @model.ranking().map(it => (it.id, it.counts()))
+  under_way = @model.rounds.filter(it => not it.is_done and not it.is_called_off)
+  expect audit.under_way.map(it => it.id).sorted() == under_way.map(it => it.id).sorted()
+  for section, id in @section_ids {
+    expect audit.unassigned.any(it => it.id == id) == @model.rounds_of(section).is_empty()
+  }
+}
+
+// No two findings have the same title, so the titles say which of them have a row.
+fn Game.check_spreadsheet(self) {
+  rows = csv.rows(@client(:lee).get("/reports/{@audit_id}").body, ',')
+  done = @model.rounds.filter(it => it.is_done)
+  notes = done.flat_map(round => round.notes.filter(it => round.seats(it.author)))
+  expect rows[1..].map(row => row[5]).sorted() == notes.map(it => it.title).sorted()
+}
+
+// ## Drawing actions
+
+fn pick<T: Copy>(edit rng: Rng, choices: [T]) -> T { choices[rng.below(choices.size)] }
+
+// Most moves suit the round's stage and come from someone who may make them, so that rounds get to
+// their end. The rest are anyone's, at any time.
+fn draw(edit rng: Rng, round: ModelRound, title: Text) -> (Person, Move) {
+  (auditor, lead) =
+    (pick(edit rng, [round.first, round.second]), pick(edit rng, [Person.lee, :max]))
+  (anyone, number, other) = (pick(edit rng, Person.all), 1 + rng.below(3), 1 + rng.below(3))
+  auditing: List<(Int, Person, Move)> = [
+    (14, auditor, :record(title)),
+    (2, auditor, :retitle(number, title)),
+    (2, auditor, :attach(number)),
+    (2, auditor, :delete(number)),
+    (if round.notebook(auditor).size < 2 { 1 } else { 12 }, auditor, :finish),
+    (2, auditor, :reopen_notebook),
+    (2, lead, :replace(auditor, anyone)),
+    (1, lead, :call_off),
+  ]
+
+  pairing: List<(Int, Person, Move)> = [
+    (10, lead, :pair(number, other)),
+    (2, lead, :unpair(number, other)),
+    (if round.pairs.size < 2 { 1 } else { 8 }, lead, :mark_done),
+    (1, lead, :reopen_pairing),
+  ]
+
+  if rng.below(5) == 0 {
+    (_, actor, move) = pick(edit rng, auditing + pairing)
+    return (pick(edit rng, [actor, anyone]), move)
+  }
+
+  suitable = if round.is_revealed() { pairing } else { auditing }
+  (_, actor, move) = pick(edit rng, suitable.flat_map(it => List.filled(it.0, it)))
+  (actor, move)
+}
+
+fn Game.take_turn(edit self, edit rng: Rng, turn: Int) {
+  under_way = range(@model.rounds.size)
+    .filter(i => not @model.rounds[i].is_done and not @model.rounds[i].is_called_off)
+  if under_way.is_empty() or rng.below(25) == 0 {
+    (actor, first, second) = (
+      pick(edit rng, [Person.lee, :max, :lee, :ann]),
+      pick(edit rng, Person.all),
+      pick(edit rng, Person.all),
+    )
+    @assign(actor, rng.below(model.section_count), first, second)
+  } else {
+    at = if rng.below(8) == 0 { rng.below(@model.rounds.size) } else { pick(edit rng, under_way) }
+    (actor, move) = draw(edit rng, @model.rounds[at], "Barrier {turn}")
+    sent = @send(actor, copy @model.rounds[at], move)
+    expect sent == @model.rounds[at].apply(actor, move)
+    @check_round(pick(edit rng, Person.all), @model.rounds[at])
+  }
+
+  @check_work(pick(edit rng, Person.all))
+  @check_audit()
+}
+
+fn range(size: Size) -> List<Int> { List.filled_by(size, i => i) }
+
+fn play_game(seed: Int) -> Model {
+  var game = Game(), rng = random.new(seed)
+  for turn in 0..400 {
+    game.take_turn(edit rng, turn)
+    if rng.below(100) == 0 {
+      kill()
+      start([])
+    }
+  }
+
+  for viewer in Person.all {
+    for round in game.model.rounds { game.check_round(viewer, round) }
+  }
+
+  game.check_spreadsheet()
+  game.model
+}
+
+test "the server agrees with the model, whatever five people do" (seed: u32) {
+  set_time_limit(5m)
+  play(() => { _ = play_game(seed) })
+}
+
+// Games that stayed in their first rounds would pass the test above, and show little.
+test "a game reaches second results, replaced auditors' findings and rounds that are called off" {
+  set_time_limit(5m)
+  play(() => {
+    played = play_game(1).rounds
+    expect played.any(it => it.is_done and it.number > 1 and it.pairs.size > 1)
+    expect played.any(round => round.is_done and round.notes.any(it => not round.seats(it.author)))
+    expect played.any(it => it.is_called_off and not it.notes.is_empty())
+  })
+}
