@@ -11,6 +11,9 @@ pub table Role.rank(self) -> Int {
   :admin   => 5
 }
 
+// The claims about who may do what take a rank of 1 or more to be a lead's.
+claim every role: Role { (role.rank() >= 1) == (role is not :auditor) }
+
 pub fn with_rank(rank: Int) -> Role {
   Role.all.filter(role => role.rank() <= rank).max_by(role => role.rank()) else :auditor
 }

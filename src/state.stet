@@ -62,6 +62,9 @@ pub fn Round.side_of(self, user_id: Str) -> Side? {
 
 // Whether both auditors have finished, which is when their findings stop being secret.
 pub fn Round.is_revealed(self) -> Bool {
+  // The rules and the mutations both call this, so only this claim would notice a mistake in it.
+  claim result != (@first.finished_at is none or @second.finished_at is none)
+
   @first.finished_at is not none and @second.finished_at is not none
 }
 
