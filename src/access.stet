@@ -240,7 +240,6 @@ pub fn findings(
       }
     }
 
-    invariant shown.strictly_sorted((one, other) => one.0.2 < other.0.2)
     invariant if may_read_all(db, user, round_id, author_id) { shown.size == at }
 
     if finding(db, user, key) is some(found) { shown.push((key, found)) }

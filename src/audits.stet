@@ -53,7 +53,7 @@ export query overview(lead: Staff, db: State, id: Text) -> Overview {
     id,
     scope,
     section_count: sections.size,
-    ranked: ranking.ranked(sections.filter_map(it => it.latest)),
+    ranked: ranking.ranked(latest_results(sections)),
     under_way: sections.flat_map(it => it.rounds.filter(round => round.stage is not :done)),
     unassigned: sections
       .filter(it => it.rounds.is_empty())
@@ -65,17 +65,56 @@ export query overview(lead: Staff, db: State, id: Text) -> Overview {
 pub data Progress { id: Text, name: Text, rounds: List<RoundSummary>, latest: Standing? }
 
 fn progress_of_each(db: State, lead: Staff, audit_id: Str) -> List<Progress> {
+  claim result.all_distinct(it => it.id)
+  claim every it in result { is_in_audit(db, it.id, audit_id) and it.is_true_of(db) }
+  claim every id: Text {
+    if is_in_audit(db, id, audit_id) {
+      any it in result { it.id == id }
+    }
+  }
+
   access.sections(db, lead, audit_id)
     .map(((id, section)) => Progress(db, lead, id, section.scope.name))
 }
 
 pub fn Progress.new(db: State, lead: Staff, id: Str, name: Str) -> Progress {
-  claim result.id == id
-  claim (result.latest is not none) == has_result(db, id)
-  claim if result.latest is some(it) { it.section_id == id and is_latest_result(db, it) }
+  claim result.id == id and result.is_true_of(db)
 
   rounds = summaries.of_section(db, lead, id)
   Progress { id, name, latest: standing(rounds), rounds }
+}
+
+spec fn Progress.is_true_of(self, db: State) -> Bool {
+  if @latest is some(it) {
+    it.section_id == @id and is_latest_result(db, it)
+  } else {
+    not has_result(db, @id)
+  }
+}
+
+fn latest_results(sections: [Progress]) -> List<Standing> {
+  spec are_apart = sections.all_distinct(it => it.id)
+    and every it in sections { it.latest is none or it.latest?.section_id == it.id }
+  claim every latest in result {
+    any it in sections { it.latest == latest }
+  }
+
+  claim every it in sections {
+    if it.latest is some(latest) { result.has(latest) }
+  }
+
+  claim if are_apart { result.all_distinct(it => it.section_id) }
+
+  var results = List<Standing>()
+  for at, section in sections {
+    invariant every latest in results {
+      any it in sections[..at] { it.latest == latest }
+    }
+
+    if section.latest is some(latest) { results.push(latest) }
+  }
+
+  results
 }
 
 fn standing(rounds: [RoundSummary]) -> Standing? {
