@@ -39,7 +39,7 @@ The brief is silent on these. Each says what the app does for now.
 
 ## Other rules
 - A section is ranked, and its auditors are shown the estimate, only once the pairing is done. A lead can reopen a pairing, which takes that round out of the ranking.
-- A lead can replace an auditor who hasn't finished. That auditor loses the round, and her findings are neither counted nor shown unless she's put back.
+- A lead can replace an auditor who hasn't finished. That auditor loses the round, and her findings are neither counted nor shown, even to her, unless she's put back.
 - A lead can call off a round until both have finished. After that, the round, its section and its audit can't be deleted.
 - The spreadsheet has a row for each finding, from the rounds whose pairing is done.
 - A finding names each affected group at most once.

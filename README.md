@@ -15,25 +15,40 @@ Open http://127.0.0.1:8081 and sign in as that admin, who is also a lead. Invite
 It also starts with no settings, but then has no lead. Anyone can join as an auditor, unless share/joining.stet says otherwise, and sees nothing until she's assigned. Leads can invite and disable auditors. Admins give roles, and can demote or disable each other.
 
 ## What's proved
-`stet prove` shows these for every input. It trusts Stet's libraries for signing in and for storage.
+`stet prove` shows these for every input, of calls that don't panic. It trusts Stet's libraries for signing in and for storage. The proofs stop at what the server's functions return, so all that the page then shows is only tested.
 
-- **Findings stay secret.** Until both auditors have finished, only its author can read a finding, whatever anyone's role. After that, just the two auditors and the leads can. That nobody can tell *how many* there are is only tested.
-- **Findings stay as they were written.** Only its author changes one, and only until she has finished, unless a lead calls off the whole round. Only she says that she has finished, and once both have, that's final.
+**Who sees what**
+- **Findings stay secret.** Until both auditors have finished, only its author can read a finding, whatever anyone's role. After that, just the two auditors and the leads can. Nobody can read a replaced auditor's.
+- **So does their number.** Adding, changing or deleting a finding that's hidden from someone makes no difference to the answer, or the refusal, when she asks for her work, a notebook, a round, a section, an audit or the list of audits, or when a screenshot is looked up for her. For the spreadsheet and for the replies to changes, that's only tested. How long a reply takes is neither proved nor tested.
+- **An auditor is given just the rounds that she's assigned to,** in her list of work and when she asks for a round, a notebook or a screenshot. That the leads' own queries refuse her is only tested.
+
+**What may change.** These hold for every mutation, including any that's added later, and are checked on every save as well.
+- **Findings stay as they were written.** Only its author changes one, and only until she has finished, unless a lead calls off the whole round. Only she says that she has finished, or takes that back. She isn't replaced while she has finished, and once both have, that's final.
 - **Only a lead** sets up audits and sections, assigns auditors and pairs findings. Pairs change only from when both have finished until a lead says that they're done.
-- **Each finding pairs with at most one other,** which is from the other notebook.
-- **The estimate** is the formula above, is given exactly when there's a match, and is never less than what was found. Counting the findings and matches that go into it is only tested.
-- **The ranking** is in the order that NOTES.md gives, and drops no section that it's given. Choosing each section's latest result is only tested.
+- **A round keeps its section and its number.** It starts only when the section's others are done, and takes the next number.
+- **Each finding pairs with at most one other,** which is from the other notebook. No pair outlives its findings, and no other row outlives its round, section or audit.
 
-That a round has two different auditors, and that no row outlives what it belongs to, is checked on every save.
+**The results**
+- **The estimate** is the formula above, is given exactly when there's a match, and is never less than what was found. Its three numbers count the two seated auditors' findings and the round's pairs, and are sent only once the pairing is done.
+- **The lists of only A, only B and both** hold each of those findings once, and their lengths agree with those numbers. They're empty until both have finished.
+- **The ranking** has each of an audit's sections that has a result, once, by its latest round whose pairing is done, in the order that NOTES.md gives. The audit's totals are the sums over that ranking.
+
+## What's checked as it runs
+Every save checks that a round has two different auditors and isn't done before both have finished, that what's typed is within its limits, and that only a lead sets someone else's name. A start on another release's data checks that its pairs and findings fit together, which the proofs about lists and secrecy rest on.
 
 ## What's only tested
-Everything else, including all that the page shows, which rounds and audits someone can see, that allowed actions succeed, the suggestions and the spreadsheet. The tests act as several people at once, with stale screens, lost replies and crashes. One plays a round with and without an auditor's findings, and compares every reply that the others get. No screen reader has been tried on it.
+Everything else, including that allowed changes succeed and save what was asked for, accounts, the suggestions and the spreadsheet.
+- Five people take drawn sequences of 400 actions, with crashes between some. Each action's outcome, and what people are then shown, has to match a plain model of the rules.
+- Three scenes are played with and without an auditor's findings, and compare every reply that the others get: in a first round, in a second one as she finishes and reopens, and after she's replaced.
+- Others act as several people at once, with stale screens, lost replies and crashes.
+
+No screen reader has been tried on it.
 
     stet test                        # some of these need Chromium
     stet test --thorough --scripts
 
 ## The code
-Start with src/state.stet for what's saved, src/rules.stet for how it may change, and src/access.stet for who sees it. share/ has the estimate, the ranking and the suggestions. The other files in src/ export what the screens in site/src/ call. Run `stet accept` after changing a saved type.
+Start with src/state.stet for what's saved, src/rules.stet for how it may change, and src/access.stet for who sees it. src/secrecy.stet has the proof that replies give nothing away. share/ has the estimate, the ranking and the suggestions. The other files in src/ export what the screens in site/src/ call. Run `stet accept` after changing a saved type.
 
 The page uses Stet's look, data table, combobox, dialogs, toasts, uploads and icons. It leaves out:
 - sortable, since pairing isn't ordering, and radio buttons suit a keyboard or a screen reader better than dragging.
