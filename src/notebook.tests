@@ -232,6 +232,18 @@ test "a notebook isn't finished from a page that's missing a finding, or by the 
   })
 }
 
+test "a notebook isn't finished from a page that has a deleted finding in a new one's place" {
+  play(() => {
+    team = Team()
+    (round, ann) = (team.assign(), copy team.ann.client)
+    team.ann.record(round, ["No label"])
+    finishing = team.ann.finishing(round)
+    ann.send(Server.notebook.delete(round, Seen.of(entries(team.ann, round)[0])))
+    team.ann.record(round, ["From her phone"])
+    expect ann.send(finishing) fails e and e.code == "changed_elsewhere"
+  })
+}
+
 test "if one reopens as the other finishes, she's either back at work or told that it's too late" {
   play(() => {
     team = Team()

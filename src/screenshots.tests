@@ -1,6 +1,7 @@
 import test_tabs { css }
 import server/scenarios { kill, start, wait }
 import ./main { play }
+import ./notebook
 import ./rounds
 import ./team { Team, attaching, png, teammate }
 
@@ -70,5 +71,26 @@ test "only a picture is attached, and only to a finding in her own open notebook
     expect ann.send(attaching(round, 1)) fails e and e.message.contains("You've finished")
     expect ann.send(Server.screenshots.remove(round, 1)) fails e
       and e.message.contains("You've finished")
+  })
+}
+
+test "a slow upload for a deleted finding doesn't land on the next one" with test_tabs {
+  play(() => {
+    team = Team()
+    round = team.assign()
+    team.ann.record(round, ["A mistake"])
+    tab = team.ann.client.open_tab("/rounds/{round}/notebook")
+    tab.add_file("shot.png", "image/png", png())
+    tab.set_network(:late_request(10s), only: "attach")
+    tab.type(css("input[type=file]"), "shot.png")
+    tab.set_allowed(:dialogs, true)  // The browser asks before it deletes during an upload.
+    tab.click("Delete A1")
+    tab.click("Delete")
+    tab.type("What's wrong", "No label")
+    tab.click("Add to my notebook")
+    wait(20s)
+
+    entries = team.ann.client.send(Server.notebook.mine(round)).entries
+    expect entries.map(it => it.barrier.title) == ["No label"] and entries[0].screenshot is none
   })
 }
