@@ -32,6 +32,7 @@ pub data ModelRound {
   second: Person,
   finished: List<Person> = [],
   notes: List<Note> = [],
+  recorded_by: List<Person> = [],  // the author of each note there has been, even a deleted one
   pairs: List<(Int, Int)> = [],
   is_done: Bool = false,
   is_called_off: Bool = false,
@@ -76,8 +77,8 @@ pub fn ModelRound.apply(edit self, actor: Person, move: Move) -> Verdict {
   is_pairing = @is_revealed() and not @is_done
   match move {
     :record(title) if is_writing => {
-      number = (@notebook(actor).map(it => it.number).max() else 0) + 1
-      @notes.push(Note { author: actor, number, title })
+      @recorded_by.push(actor)
+      @notes.push(Note { author: actor, number: @recorded_by.count(it => it == actor), title })
     }
     :retitle(number, title) if is_writing =>
       return @change_note(actor, number, note => { note.title = title })

@@ -10,7 +10,8 @@ pub State is saved_state.Stored {
 
   fn rules(before: State, after: State, edit tx: saved_state.Tx) {
     // A new table won't compile until it's listed here. Give it a rule below.
-    State { names, audits: _, sections: _, rounds: _, findings: _, pairs: _ } = after
+    State { names, audits: _, sections: _, rounds: _, findings: _, pairs: _, highest_deleted: _ } =
+      after
     (user_id, is_lead) = (tx.user_id, tx.role >= Role.lead.rank())
 
     only_own_name = names.all_changes(before.names, (member_id, _, _) => member_id == user_id)
@@ -39,6 +40,12 @@ pub State is saved_state.Stored {
       are_findings_changed_by_author(before, after, user_id, is_lead),
     )
     proved require kept_findings
+
+    kept_numbers = tx.keeps_rule(
+      "a deleted finding's number isn't given to another",
+      are_numbers_used_once(before, after),
+    )
+    proved require kept_numbers
 
     kept_finishes = tx.keeps_rule(
       "only an auditor says whether she has finished, and then she isn't replaced",
@@ -137,6 +144,24 @@ fn are_findings_changed_by_author(
   })
 }
 
+// A call names a finding by its number, and may arrive long after it was sent. So every delete is
+// recorded for as long as the round lasts, and a new finding's number is above that record.
+fn are_numbers_used_once(before: State, after: State) -> Bool {
+  after.findings.all_changes(before.findings, (key, was, now) => {
+    (round_id, author_id, number) = key
+    if was is none {
+      return number > before.highest_deleted_from(round_id, author_id)
+    }
+
+    now is not none
+      or not after.rounds.has(round_id)
+      or number <= after.highest_deleted_from(round_id, author_id)
+  })
+    and after.highest_deleted.all_changes(before.highest_deleted, (key, was, now) => {
+      not after.rounds.has(key.0) or (was else 0) <= (now else 0)
+    })
+}
+
 fn are_finishes_by(before: State, after: State, user_id: Str) -> Bool {
   after.rounds.all_changes(before.rounds, (_, was, now) => {
     round = now else return true
@@ -174,7 +199,7 @@ fn is_paired_in_turn(before: State, after: State, is_lead: Bool) -> Bool {
 // A reference can be broken from either end: by saving the row that has it, or by removing the row
 // that it names.
 fn has_no_orphans(before: State, after: State) -> Bool {
-  State { audits, sections, rounds, findings, .. } = after
+  State { audits, sections, rounds, findings, highest_deleted, .. } = after
   sections.all_new_values(before.sections, section => section.audit_id, id => audits.has(id))
     and audits.all_changes(before.audits, (id, _, audit) => {
       audit is not none or sections.count_by(it => it.audit, id) == 0
@@ -184,7 +209,11 @@ fn has_no_orphans(before: State, after: State) -> Bool {
       section is not none or rounds.count_by(it => it.section, id) == 0
     })
     and findings.all_changes(before.findings, (key, _, now) => now is none or rounds.has(key.0))
+    and highest_deleted.all_changes(
+      before.highest_deleted,
+      (key, _, now) => now is none or rounds.has(key.0),
+    )
     and rounds.all_changes(before.rounds, (id, _, round) => {
-      round is not none or findings.count_under(id) == 0
+      round is not none or (findings.count_under(id) == 0 and highest_deleted.count_under(id) == 0)
     })
 }

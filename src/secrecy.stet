@@ -74,7 +74,7 @@ spec fn differ_in_secret(a: State, b: State, user_id: Str, key: FindingKey) -> B
     and b.is_valid()
     and is_hidden(a, user_id, key)
     and b.findings.differs_only_at(a.findings, key)
-    and identical(b, State { ..a, findings: b.findings })
+    and identical(b, State { ..a, findings: b.findings, highest_deleted: b.highest_deleted })
 }
 
 pub proof fn hidden_finding_changes_no_reply(

@@ -130,9 +130,20 @@ pub type State {
   pub rounds: store.Table<Text, Round, store.InMemory, RoundIndexes> = store.Table(),
   pub findings: store.Table<FindingKey, Private<Finding>> = store.Table(),  // owned by the author
   pub pairs: store.Table<(Text, Int), Int, store.InMemory, PairIndexes> = store.Table(),
+
+  // By round and author. It's as secret as her findings, since it hints at how many she has.
+  pub highest_deleted: store.Table<(Text, Text), Int> = store.Table(),
 }
 
 pub State is store.Tables
+
+// The highest number of any finding that has been deleted from a notebook, or 0.
+pub fn State.highest_deleted_from(self, round_id: Text, author_id: Text) -> Int {
+  // The rules and the mutations both call this, so it needs a claim of its own.
+  claim result == (@highest_deleted.row((round_id, author_id)) else 0)
+
+  @highest_deleted.get((round_id, author_id)) else 0
+}
 
 // Whether the round's first and second auditors have findings with these numbers.
 pub fn State.has_findings(self, round_id: Str, round: Round, first: Int, second: Int) -> Bool {

@@ -82,17 +82,41 @@ fn set_finished(edit db: State, auditor_id: Str, at: Moment?) {
   })
 }
 
+fn erase(edit db: State, author_id: Text, number: Int) {
+  db.findings.remove(("r", author_id, number))
+  db.highest_deleted.put(("r", author_id), number)
+}
+
 test "only its author changes a finding" {
   (user, before) = (each("ann", "bo", "lee"), with_findings([]))
   expect is_allowed(before, user, db => write(edit db, "ann", each(1, 3), "New")) == (user == "ann")
-  expect is_allowed(before, user, db => db.findings.remove(("r", "ann", 1))) == (user == "ann")
+  expect is_allowed(before, user, db => erase(edit db, "ann", 1)) == (user == "ann")
 }
 
 test "a finding isn't written by an outsider, or after its author has finished" {
   before = with_findings(["ann"])
   expect not is_allowed(before, "cy", db => write(edit db, "cy", 1))
   expect not is_allowed(before, "ann", db => write(edit db, "ann", each(1, 3), "New"))
-  expect not is_allowed(before, "ann", db => db.findings.remove(("r", "ann", 1)))
+  expect not is_allowed(before, "ann", db => erase(edit db, "ann", 1))
+}
+
+test "a deleted finding's number isn't given to another" {
+  expect not is_allowed(with_findings([]), "ann", db => db.findings.remove(("r", "ann", 2)))
+
+  var before = with_findings([])
+  erase(edit before, "ann", 2)
+  number = each(2, 3)
+  expect is_allowed(before, "ann", db => write(edit db, "ann", number)) == (number == 3)
+  expect not is_allowed(before, "ann", db => db.highest_deleted.put(("r", "ann"), 1))
+  expect not is_allowed(before, "ann", db => db.highest_deleted.remove(("r", "ann")))
+}
+
+test "the record of a deleted number doesn't outlive its round" {
+  expect not is_allowed(with_section(), "ann", db => db.highest_deleted.put(("r", "ann"), 1))
+
+  var before = with_round()
+  before.highest_deleted.put(("r", "ann"), 1)
+  expect not is_allowed(before, "lee", db => db.rounds.remove("r"))
 }
 
 test "only an auditor says whether she has finished" {
