@@ -24,6 +24,7 @@ The brief is silent on these. Each says what the app does for now.
 - A round has two different auditors.
 - Until both have finished, nobody but its author sees a finding, or how many there are. That goes for leads and admins too.
 - Only its author writes, edits or deletes a finding, and only while her notebook is open. The one exception is that calling off a round deletes its findings.
+- A deleted finding's number is never given to another in that notebook.
 - Only an auditor herself says that she has finished, or takes that back. While she has finished, she isn't replaced.
 - Once both have finished, their findings and who they are never change.
 

@@ -24,6 +24,7 @@ It also starts with no settings, but then has no lead. Anyone can join as an aud
 
 **What may change.** These hold for every mutation, including any that's added later, and are checked on every save as well.
 - **Findings stay as they were written.** Only its author changes one, and only until she has finished, unless a lead calls off the whole round. Only she says that she has finished, or takes that back. She isn't replaced while she has finished, and once both have, that's final.
+- **A deleted finding's number isn't used again,** so a call that arrives late can't act on another finding.
 - **Only a lead** sets up audits and sections, assigns auditors and pairs findings. Pairs change only from when both have finished until a lead says that they're done.
 - **A round keeps its section and its number.** It starts only when the section's others are done, and takes the next number.
 - **Each finding pairs with at most one other,** which is from the other notebook. No pair outlives its findings, and no other row outlives its round, section or audit.

@@ -44,7 +44,8 @@ fn own_numbers(db: State, user: User, round_id: Str) -> List<Int> {
 // Returns the new finding's number.
 export mutation add(user: User, edit db: State, round_id: Text, barrier: Barrier) -> Int {
   access.check_can_write(db, user, round_id)
-  number = (own_numbers(db, user, round_id).last() else 0) + 1
+  highest_kept = own_numbers(db, user, round_id).last() else 0
+  number = max(highest_kept, db.highest_deleted_from(round_id, user.id)) + 1
   db.findings.insert((round_id, user.id, number), Private(user.id, Finding { barrier }))
   number
 }
@@ -68,10 +69,14 @@ export mutation delete(user: User, edit db: State, round_id: Text, seen: Seen<En
   finding = access.finding(db, user, key) else return
   seen.check_unchanged(Entry(seen.value.side, key, finding))
   db.findings.remove(key)
+  db.highest_deleted.put(
+    (round_id, user.id),
+    max(key.2, db.highest_deleted_from(round_id, user.id)),
+  )
 }
 
 // `seen` has the numbers of the findings that she was shown, so a page that's behind can't hand in
-// a notebook that she hasn't read.
+// a notebook that has gained or lost one since.
 export mutation finish(
   user: User,
   edit db: State,

@@ -110,6 +110,7 @@ export mutation call_off(lead: Staff, edit db: State, seen: Seen<RoundSummary>) 
 
   seen.check_unchanged(RoundSummary(db, opened))
   _ = db.findings.remove_range(:under(id))
+  _ = db.highest_deleted.remove_range(:under(id))
   db.rounds.remove(id)
 }
 
