@@ -59,6 +59,21 @@ test "a lead's edit doesn't overwrite one that another has just saved" {
   })
 }
 
+test "a late Delete leaves an audit that another lead has since rewritten" with test_tabs {
+  play(() => {
+    (lee, max) = (invited("Lee", :lead).0, invited("Max", :lead).0)
+    (draft, rewritten) = (Scope { name: "Test" }, Scope { name: "Shop", instructions: "Use NVDA." })
+    id = lee.send(Server.audits.add(draft))
+    tab = lee.open_tab("/audits/{id}")
+    tab.set_network(:late_request(10s))
+    tab.click("Delete")
+    tab.click("Delete the audit")
+    _ = max.send(Server.audits.update(id, Edit.of(draft, rewritten)))
+    scenarios.wait(20s)
+    expect max.send(Server.audits.list()).map(it => it.scope) == [rewritten]
+  })
+}
+
 test "an address is only a link if it's a web page's" with test_tabs {
   play(() => {
     (lee, address) = (invited("Lee", :lead).0, each("https://shop.example/", "javascript:alert(1)"))

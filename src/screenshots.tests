@@ -1,9 +1,9 @@
 import test_tabs { css }
 import server/scenarios { kill, start, wait }
 import ./main { play }
-import ./notebook
+import ./notebook { Picture }
 import ./rounds
-import ./team { Team, attaching, png, teammate }
+import ./team { Team, attaching, marked_png, png, teammate }
 
 with scenarios
 
@@ -92,5 +92,44 @@ test "a slow upload for a deleted finding doesn't land on the next one" with tes
 
     entries = team.ann.client.send(Server.notebook.mine(round)).entries
     expect entries.map(it => it.barrier.title) == ["No label"] and entries[0].screenshot is none
+  })
+}
+
+fn shown_picture(team: Team, round_id: Str) -> Picture? {
+  team.ann.client.send(Server.notebook.mine(round_id)).entries[0].screenshot
+}
+
+test "a slow upload doesn't replace the screenshot that overtook it" with test_tabs {
+  play(() => {
+    team = Team()
+    round = team.assign()
+    team.ann.record(round, ["No label"])
+    tab = team.ann.client.open_tab("/rounds/{round}/notebook")
+    tab.add_file("wrong.png", "image/png", marked_png(1))
+    tab.add_file("right.png", "image/png", marked_png(2))
+    tab.set_network(:late_request(10s), only: "attach")
+    for name in ["wrong.png", "right.png"] { tab.type(css("input[type=file]"), name) }
+    right = shown_picture(team, round) else panic("the second has arrived")
+    wait(20s)
+    expect shown_picture(team, round) == right
+    expect tab.has_text(css(".uploads"), "This finding already has a screenshot.")
+  })
+}
+
+test "a page that's behind doesn't remove a newer screenshot" with test_tabs {
+  play(() => {
+    team = Team()
+    (round, ann) = (team.assign(), copy team.ann.client)
+    team.ann.record(round, ["No label"])
+    ann.send(attaching(round, 1))
+    laptop = ann.open_tab("/rounds/{round}/notebook")
+    laptop.set_network(:late_request(10s))
+    laptop.click("Remove the screenshot from A1")
+
+    ann.open_tab("/rounds/{round}/notebook", browser: "phone")
+      .click("Remove the screenshot from A1")
+    ann.send(attaching(round, 1, bytes: marked_png(1)))
+    wait(20s)
+    expect shown_picture(team, round) is not none
   })
 }

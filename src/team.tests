@@ -83,6 +83,9 @@ pub fn png() -> List<u8> {
   ) else panic("it's base64")
 }
 
+// A picture that differs from the one for any other mark.
+pub fn marked_png(mark: Int) -> List<u8> { concat([png(), "{mark}"]) }
+
 pub fn attaching(round_id: Str, number: Int, bytes: List<u8> = png()) -> ExportCall<()> {
   picture: calls.Upload<8_000_000> = calls.Upload {
     client_file_name: "shot.png",
