@@ -11,7 +11,7 @@ pub type Verdict = accepted | forbidden | not_found | invalid
 pub type Move =
   | record(title: Text)
   | retitle(number: Int, title: Text)
-  | attach(number: Int)
+  | attach(number: Int, picture: Int)
   | delete(number: Int)
   | finish
   | reopen_notebook
@@ -22,7 +22,7 @@ pub type Move =
   | mark_done
   | reopen_pairing
 
-pub data Note { author: Person, number: Int, title: Text, has_screenshot: Bool = false }
+pub data Note { author: Person, number: Int, title: Text, picture: Int? = none }
 
 pub data ModelRound {
   id: Text,
@@ -82,8 +82,10 @@ pub fn ModelRound.apply(edit self, actor: Person, move: Move) -> Verdict {
     }
     :retitle(number, title) if is_writing =>
       return @change_note(actor, number, note => { note.title = title })
-    :attach(number) if is_writing =>
-      return @change_note(actor, number, note => { note.has_screenshot = true })
+    :attach(number, picture) if is_writing => {
+      if @note(actor, number)?.picture is some(earlier) and earlier != picture { return :invalid }
+      return @change_note(actor, number, note => { note.picture = picture })
+    }
     :delete(number) if is_writing => @notes.retain(it => (it.author, it.number) != (actor, number))
     :finish => if is_writing { @finished.push(actor) }
     :reopen_notebook if not @is_revealed() => @finished.retain(it => it != actor)

@@ -1,8 +1,10 @@
 // Five people take long drawn sequences of actions, on the server and on model.tests. Each action
 // has to get the model's verdict, and what people are then shown has to be what the model has.
 import calls { Edit, ExportCall, Seen }
+import codec
 import csv
 import random { Rng }
+import sha256
 import server/scenarios { TestClient, kill, start }
 import ../share/barrier { Barrier, Title }
 import ./audits
@@ -13,7 +15,7 @@ import ./notebook { Entry }
 import ./pairing { Pair }
 import ./rounds
 import ./summaries { RoundSummary }
-import ./team { Team, Teammate, attaching, teammate }
+import ./team { Team, Teammate, attaching, marked_png, teammate }
 
 with scenarios
 
@@ -76,7 +78,7 @@ fn Game.send(edit self, actor: Person, round: ModelRound, move: Move) -> Verdict
       change = Edit.of(barrier(round.note(actor, number)?.title else "None"), barrier(title))
       verdict(client, Server.notebook.update(id, number, change))
     }
-    :attach(number) => verdict(client, attaching(id, number))
+    :attach(number, picture) => verdict(client, attaching(id, number, bytes: marked_png(picture)))
     :delete(number) => {
       shown = client.send(Server.notebook.mine(id)).entries catch _ { List<Entry>() }
       entry = shown.first_where(it => it.number == number)
@@ -110,12 +112,19 @@ fn Game.send(edit self, actor: Person, round: ModelRound, move: Move) -> Verdict
 
 // ## What people are shown
 
+const picture_count = 2
+
+fn picture_with(version: Str) -> Int {
+  range(picture_count).first_where(it => codec.hex(sha256.sha256(marked_png(it))) == version)
+    else panic("it's one that was attached")
+}
+
 fn as_notes(author: Person, entries: [Entry]) -> List<Note> {
   entries.map(it => Note {
     author,
     number: it.number,
     title: it.barrier.title,
-    has_screenshot: it.screenshot is not none,
+    picture: it.screenshot.map(shown => picture_with(shown.version)),
   })
 }
 
@@ -131,7 +140,7 @@ fn Game.check_summary(self, shown: RoundSummary, round: ModelRound) {
 
 fn Game.check_round(self, viewer: Person, round: ModelRound) {
   client = @client(viewer)
-  for note in round.notes.filter(it => it.has_screenshot) {
+  for note in round.notes.filter(it => it.picture is not none) {
     status = client.get("/screenshots/{round.id}/{@id(note.author)}/{note.number}").status()
     expect status == if round.may_read(viewer, note.author) { 200 } else { 404 }
   }
@@ -205,7 +214,7 @@ fn draw(edit rng: Rng, round: ModelRound, title: Text) -> (Person, Move) {
   auditing: List<(Int, Person, Move)> = [
     (14, auditor, :record(title)),
     (2, auditor, :retitle(number, title)),
-    (2, auditor, :attach(number)),
+    (4, auditor, :attach(number, rng.below(picture_count))),
     (2, auditor, :delete(number)),
     (if round.notebook(auditor).size < 2 { 1 } else { 12 }, auditor, :finish),
     (2, auditor, :reopen_notebook),
