@@ -44,6 +44,7 @@ The brief is silent on these. Each says what the app does for now.
 - A lead can call off a round until both have finished. After that, the round, its section and its audit can't be deleted.
 - The spreadsheet has a row for each finding, from the rounds whose pairing is done.
 - A finding names each affected group at most once.
-- A finding can have one screenshot, of up to 8 MB. It's as private as the finding, and is shown as it was uploaded, with any metadata.
+- A finding can have one screenshot, of up to 8 MB. It's as private as the finding, and is shown as it was uploaded, with any metadata. Another is refused until that one is removed.
+- An audit, a section, a finding or a screenshot isn't deleted if it has changed since the page showed it.
 - A suggested pair is never saved unless a lead takes it. "Not the same" hides one until she leaves the screen.
 - The lead isn't shown the estimate while she's pairing, so that it can't sway her.

@@ -1,5 +1,5 @@
 // The audits, which leads set up.
-import calls { Edit }
+import calls { Edit, Seen }
 import server/backend { Staff, Tx }
 import ../share/ranking { Standing }
 import ./access
@@ -167,10 +167,11 @@ export mutation update(lead: Staff, edit db: State, id: Text, change: Edit<Scope
   scope
 }
 
-export mutation delete(lead: Staff, edit db: State, id: Text) {
+export mutation delete(lead: Staff, edit db: State, id: Text, seen: Seen<Scope>) {
   if not access.sections(db, lead, id).is_empty() {
     fail calls.invalid("Delete this audit's sections first.")
   }
 
+  seen.check_unchanged(access.audit(db, lead, id).scope)
   db.audits.remove(id)
 }

@@ -31,7 +31,7 @@ test "a lead adds, renames and deletes a section, and then deletes the audit" wi
     tab.type("Name", "Cart")
     tab.click("Add the section")
     expect not tab.is_visible("Delete")
-    expect lee.send(Server.audits.delete(audit_id)) fails e
+    expect lee.send(Server.audits.delete(audit_id, Seen.of(Scope { name: "Shop" }))) fails e
       and e.message == "Delete this audit's sections first."
 
     tab.click("Cart")

@@ -56,6 +56,7 @@ test "until both have finished, nobody can tell what the other auditor has found
 
     team.lee.record(round, ["Low contrast"])
     lee.send(attaching(round, 2))
+    lee.send(team.lee.removing_screenshot(round, 1))
     expect team.ann.client.send(attaching(round, 1)) fails e and e.kind is :not_found
     team.lee.finish(round)
   })

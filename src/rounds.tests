@@ -60,7 +60,8 @@ test "a section that has a round isn't deleted" {
   play(() => {
     team = Team()
     _ = team.assign()
-    expect team.lee.client.send(Server.sections.delete(team.section_id)) fails e
+    seen = Seen.of(team.lee.client.send(Server.sections.one(team.section_id)).scope)
+    expect team.lee.client.send(Server.sections.delete(team.section_id, seen)) fails e
       and e.message == "This section has been assigned, so it can't be deleted."
   })
 }

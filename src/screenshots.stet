@@ -1,5 +1,5 @@
 // A finding's screenshot, which is as private as the finding.
-import calls
+import calls { Seen }
 import server/backend { After, Request, Tx, User }
 import server/backend_uploads { SavedFile }
 import server/http
@@ -14,6 +14,11 @@ NewScreenshot is backend_uploads.Change {
     var finding = access.finding_to_change(db, user, @round_id, @number)
     if not file.is_picture() {
       fail calls.invalid("Choose a PNG, JPEG, GIF or WebP picture.")
+    }
+
+    // Uploads can overtake each other, so the last to arrive may not be the last that she chose.
+    if finding.screenshot is some(saved) and saved.file.sha256 != file.file.sha256 {
+      fail calls.invalid("This finding already has a screenshot. Remove that one first.")
     }
 
     finding.screenshot = copy file
@@ -32,8 +37,10 @@ export mutation attach(
   After(NewScreenshot { round_id, number, picture })
 }
 
-export mutation remove(user: User, edit db: State, round_id: Text, number: Int) {
+// `seen` is the version of the picture that she was shown.
+export mutation remove(user: User, edit db: State, round_id: Text, number: Int, seen: Seen<Text>) {
   var finding = access.finding_to_change(db, user, round_id, number)
+  seen.check_unchanged(finding.screenshot?.file.sha256 else return)
   finding.screenshot = none
   db.findings.put((round_id, user.id, number), Private(user.id, finding))
 }

@@ -69,7 +69,7 @@ test "only a picture is attached, and only to a finding in her own open notebook
     expect team.bo.client.send(attaching(round, 1)) fails e and e.kind is :not_found
     team.ann.finish(round)
     expect ann.send(attaching(round, 1)) fails e and e.message.contains("You've finished")
-    expect ann.send(Server.screenshots.remove(round, 1)) fails e
+    expect ann.send(team.ann.removing_screenshot(round, 1)) fails e
       and e.message.contains("You've finished")
   })
 }

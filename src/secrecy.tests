@@ -7,7 +7,7 @@ import server/two_worlds
 import ../share/barrier { Barrier }
 import ./main { play }
 import ./pairing { Pair }
-import ./screenshots
+import ./state { Scope }
 import ./team { Team, Teammate, attaching, teammate }
 
 with scenarios
@@ -19,7 +19,7 @@ fn rework(auditor: Teammate, round: Str) -> Reply {
   renaming = Edit.of(Barrier { title: "Draft" }, Barrier { title: "No name", affects: [:blind] })
   _ = client.send(Server.notebook.update(round, 1, renaming))
   for number in [1, 2, 3] { client.send(attaching(round, number)) }
-  client.send(Server.screenshots.remove(round, 1))
+  client.send(auditor.removing_screenshot(round, 1))
   unwanted = copy client.send(Server.notebook.mine(round)).entries[1]
   client.post_call(Server.notebook.delete(round, Seen.of(unwanted)))
 }
@@ -29,6 +29,14 @@ fn rework(auditor: Teammate, round: Str) -> Reply {
 fn draft(auditor: Teammate, round: Str) {
   auditor.record(round, ["Draft"])
   auditor.client.send(attaching(round, 1))
+}
+
+// The test can't make up these calls by itself, so it needs one of each to start from.
+fn delete_spares(lead: TestClient) {
+  spare = Scope { name: "Spare" }
+  audit_id = lead.send(Server.audits.add(spare))
+  lead.send(Server.sections.delete(lead.send(Server.sections.add(audit_id, spare)), Seen.of(spare)))
+  lead.send(Server.audits.delete(audit_id, Seen.of(spare)))
 }
 
 // The calls that follow a scene only see how it ended, so this makes some partway through.
@@ -56,6 +64,7 @@ test "in a second round, nobody can tell what an auditor has found, as she finis
     team.pair_up(earlier, 1)
     round = lee.send(Server.rounds.assign(team.section_id, team.ann.id, cy.id))
     draft(team.ann, round)
+    delete_spares(lee)
     outsiders = [copy cy.client, copy lee]
     _ = worlds.secretly(owner: ann, outsiders: outsiders, () => rework(team.ann, round))
 
@@ -75,6 +84,7 @@ test "nobody can tell what a replaced auditor found, even once the round has a r
     (team, cy) = (Team(), teammate("Cy"))
     round = team.assign()
     draft(team.bo, round)
+    delete_spares(team.lee.client)
     outsiders = [copy cy.client, copy team.lee.client]
     _ = worlds.secretly(owner: team.bo.client, outsiders: outsiders, () => rework(team.bo, round))
 

@@ -1,5 +1,5 @@
 // The sections that a lead splits an audit into.
-import calls { Edit }
+import calls { Edit, Seen }
 import server/backend { Staff, Tx }
 import ./access
 import ./state { Scope, Section, State }
@@ -38,10 +38,11 @@ export mutation update(lead: Staff, edit db: State, id: Text, change: Edit<Scope
   scope
 }
 
-export mutation delete(lead: Staff, edit db: State, id: Text) {
+export mutation delete(lead: Staff, edit db: State, id: Text, seen: Seen<Scope>) {
   if not access.rounds_of(db, lead, id).is_empty() {
     fail calls.invalid("This section has been assigned, so it can't be deleted.")
   }
 
+  seen.check_unchanged(access.section(db, lead, id).scope)
   db.sections.remove(id)
 }

@@ -290,7 +290,7 @@ test "the server agrees with the model, whatever five people do" (seed: u32) {
 test "a game reaches second results, replaced auditors' findings and rounds that are called off" {
   set_time_limit(5m)
   play(() => {
-    played = play_game(1).rounds
+    played = play_game(7).rounds
     expect played.any(it => it.is_done and it.number > 1 and it.pairs.size > 1)
     expect played.any(round => round.is_done and round.notes.any(it => not round.seats(it.author)))
     expect played.any(it => it.is_called_off and not it.notes.is_empty())

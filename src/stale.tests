@@ -3,7 +3,6 @@
 import calls { Edit }
 import test_tabs { css }
 import server/scenarios { TestClient, wait }
-import ../share/barrier { Barrier }
 import ./audits
 import ./main { play }
 import ./notebook
@@ -89,13 +88,11 @@ test "no button in a notebook destroys a screenshot that it hasn't shown" {
     (round, ann) = (team.assign(), copy team.ann.client)
     team.ann.record(round, ["No label"])
     ann.send(attaching(round, 1))
-    phone = ann.open_tab("/", browser: "phone")
     press_each_late(
       ann,
       "/rounds/{round}/notebook",
       version => {
-        phone.visit("/rounds/{round}/notebook")
-        phone.click("Remove the screenshot from A1")
+        ann.send(team.ann.removing_screenshot(round, 1))
         ann.send(attaching(round, 1, bytes: marked_png(version)))
       },
       () => ann.send(Server.notebook.mine(round)).entries,

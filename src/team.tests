@@ -49,6 +49,13 @@ pub fn Teammate.finishing(self, round_id: Str) -> ExportCall<()> {
 
 pub fn Teammate.finish(self, round_id: Str) { @client.send(@finishing(round_id)) }
 
+// Removes the screenshot that the finding has now.
+pub fn Teammate.removing_screenshot(self, round_id: Str, number: Int) -> ExportCall<()> {
+  entry =
+    @client.send(Server.notebook.mine(round_id)).entries.first_where(it => it.number == number)
+  Server.screenshots.remove(round_id, number, Seen.of(entry?.screenshot?.version else ""))
+}
+
 // Has Ann and Bo each record so many findings and finish, and returns the round's id.
 pub fn Team.audited(self, anns: Int, bos: Int) -> Text {
   round_id = @assign()

@@ -1,4 +1,5 @@
 // One audit, as a lead sees it.
+import calls
 import editing { Draft }
 import icons { Icon }
 import router
@@ -14,13 +15,22 @@ import ./scope { Instructions, NewScopeDialog, ScopeFields, ScopeHeading }
 
 view AuditScreen(id: Text) at "/audits/{id}" in Shell {
   live audit = await Server.audits.overview(id)
+  live decision = calls.deciding_on(@audit.scope)
   var is_adding = false
   var is_editing = false
+
+  fn delete() {
+    question = "Delete this audit?"
+    if await dialog.confirm(question, accept: "Delete the audit", is_destructive: true) {
+      await Server.audits.delete(id, @decision.seen)
+      router.replace("/audits")
+    }
+  }
 
   <header>
     <ScopeHeading scope={@audit.scope}><a href="/audits">"All audits"</a></ScopeHeading>
     if @audit.section_count == 0 {
-      <button class="ghost" on.click={await delete(id)}>"Delete"</button>
+      <button class="ghost" on.click={await delete()}>"Delete"</button>
     }
     <button class="ghost" on.click={@is_editing = true}>"Edit"</button>
     if not @audit.ranked.is_empty() {
@@ -87,13 +97,6 @@ view UnassignedRow(section: Unassigned) {
       />
     }
   </li>
-}
-
-fn delete(id: Text) {
-  if await dialog.confirm("Delete this audit?", accept: "Delete the audit", is_destructive: true) {
-    await Server.audits.delete(id)
-    router.replace("/audits")
-  }
 }
 
 view AuditEditor(id: Text, scope: Scope, on.close) {

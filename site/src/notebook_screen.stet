@@ -3,7 +3,7 @@ import calls
 import icons { Icon }
 import uploads
 import widgets/dialog
-import ../../src/notebook { Entry }
+import ../../src/notebook { Entry, Picture }
 import ../../src/screenshots
 import ./finding { FindingBody, FindingTitle }
 import ./finding_forms { FindingEditor, NewFindingForm }
@@ -96,7 +96,9 @@ view ScreenshotControls(round_id: Text, entry: Entry) {
   live name = finding.name_of(entry)
 
   <div class="screenshot-controls" tabindex="-1">
-    if entry.screenshot is none {
+    if entry.screenshot is some(picture) {
+      <RemoveButton entry={entry} picture={picture}/>
+    } else {
       <uploads.DropZone on.files={attach(round_id, entry, value)}>
         <uploads.FileButton
           class="ghost small"
@@ -109,16 +111,20 @@ view ScreenshotControls(round_id: Text, entry: Entry) {
           "Add a screenshot"
         </uploads.FileButton>
       </uploads.DropZone>
-    } else {
-      <button
-        class="ghost small"
-        aria-label="Remove the screenshot from {@name}"
-        on.click={await Server.screenshots.remove(round_id, entry.number)}
-      >
-        <Icon name={icons.image_minus}/>
-        "Remove the screenshot"
-      </button>
     }
     <uploads.UploadList group="{round_id} {entry.number}"/>
   </div>
+}
+
+view RemoveButton(entry: Entry, picture: Picture) {
+  live decision = calls.deciding_on(picture.version)
+
+  <button
+    class="ghost small"
+    aria-label="Remove the screenshot from {finding.name_of(entry)}"
+    on.click={await Server.screenshots.remove(picture.round_id, entry.number, @decision.seen)}
+  >
+    <Icon name={icons.image_minus}/>
+    "Remove the screenshot"
+  </button>
 }

@@ -18,13 +18,22 @@ view SectionScreen(id: Text, edit assign: Bool = false) at "/sections/{id}" in S
   live section = await Server.sections.one(id)
   var is_editing = false
   live is_free = @section.rounds.all(round => round.stage is :done)
+  live decision = calls.deciding_on(@section.scope)
+
+  fn delete() {
+    (question, audit_id) = ("Delete this section?", copy @section.audit_id)
+    if await dialog.confirm(question, accept: "Delete the section", is_destructive: true) {
+      await Server.sections.delete(id, @decision.seen)
+      router.replace("/audits/{audit_id}")
+    }
+  }
 
   <header>
     <ScopeHeading scope={@section.scope}>
       <a href="/audits/{@section.audit_id}">{@section.audit_name}</a>
     </ScopeHeading>
     if @section.rounds.is_empty() {
-      <button class="ghost" on.click={await delete(id, @section.audit_id)}>"Delete"</button>
+      <button class="ghost" on.click={await delete()}>"Delete"</button>
     }
     <button class="ghost" on.click={@is_editing = true}>"Edit"</button>
     if @is_free {
@@ -89,14 +98,6 @@ view RoundChanges(round: RoundSummary) {
   </div>
   if @leaver is some(leaver) {
     <ReplaceDialog round={round} leaver={leaver} on.close={@leaver = none}/>
-  }
-}
-
-fn delete(id: Text, audit_id: Text) {
-  question = "Delete this section?"
-  if await dialog.confirm(question, accept: "Delete the section", is_destructive: true) {
-    await Server.sections.delete(id)
-    router.replace("/audits/{audit_id}")
   }
 }
 
