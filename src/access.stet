@@ -2,7 +2,8 @@
 // test the user themselves. A function that takes `Staff` can only be reached by a lead.
 import calls
 import server/backend { Staff, User }
-import server/private_rows
+import server/private_rows { Private }
+import server/store
 import ../share/estimate { Tally }
 import ../share/stage { Side }
 import ./roles { Role }
@@ -184,6 +185,11 @@ pub fn finding(db: State, user: User, key: FindingKey) -> Finding? {
     db.rounds.row(key.0) is some(it) and may_see(user.id, user.role, it)
   }
 
+  // A row takes longer to fetch than a gap, so a refusal that came after that would count them.
+  claim before store.Table<FindingKey, Private<Finding>>.get(_, fetched) {
+    may_open_notebook(db, user, fetched.0, fetched.1)
+  }
+
   (stored, its_round) = (try db.findings.get(key), try db.rounds.get(key.0))
   if its_round.side_of(stored.owner) is none { return none }
   is_shared = its_round.is_revealed() and may_see_round(user.id, user.role, its_round)
@@ -194,7 +200,11 @@ pub fn finding(db: State, user: User, key: FindingKey) -> Finding? {
 // other auditor have both finished, so can that auditor and the leads.
 spec fn may_read(db: State, user: User, key: FindingKey) -> Bool {
   author = db.findings.row(key)?.owner else return false
-  Round { first, second, .. } = db.rounds.row(key.0) else return false
+  may_open_notebook(db, user, key.0, author)
+}
+
+spec fn may_open_notebook(db: State, user: User, round_id: Str, author: Str) -> Bool {
+  Round { first, second, .. } = db.rounds.row(round_id) else return false
   if author != first.auditor_id and author != second.auditor_id { return false }
   if author == user.id { return true }
   first.finished_at is not none
