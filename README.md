@@ -19,7 +19,7 @@ It also starts with no settings, but then has no lead. Anyone can join as an aud
 
 **Who sees what**
 - **Findings stay secret.** Until both auditors have finished, only its author can read a finding, whatever anyone's role. After that, just the two auditors and the leads can. Nobody can read a replaced auditor's.
-- **So does their number.** Adding, changing or deleting a finding that's hidden from someone makes no difference to the answer, or the refusal, when she asks for her work, a notebook, a round, a section, an audit or the list of audits, or when a screenshot is looked up for her. For the spreadsheet and for the replies to changes, that's only tested. How long a reply takes is neither proved nor tested.
+- **So does their number.** Adding, changing or deleting a finding that's hidden from someone makes no difference to the answer, or the refusal, when she asks for her work, a notebook, a round, a section, an audit or the list of audits, or when a screenshot is looked up for her. For the spreadsheet and for the replies to changes, that's only tested. A screenshot's finding isn't fetched until she's known to be allowed it. How long a reply takes isn't proved, and is measured only for that refusal, by slow/timing.py.
 - **An auditor is given just the rounds that she's assigned to,** in her list of work and when she asks for a round, a notebook or a screenshot. That the leads' own queries refuse her is only tested.
 
 **What may change.** These hold for every mutation, including any that's added later, and are checked on every save as well.
@@ -45,8 +45,9 @@ Everything else, including that allowed changes succeed and save what was asked 
 
 No screen reader has been tried on it.
 
-    stet test                        # some of these need Chromium
+    stet test                                # some of these need Chromium
     stet test --thorough --scripts
+    stet build && slow/timing.py tmp/main    # by hand, on an idle machine
 
 ## The code
 Start with src/state.stet for what's saved, src/rules.stet for how it may change, and src/access.stet for who sees it. src/secrecy.stet has the proof that replies give nothing away. share/ has the estimate, the ranking and the suggestions. The other files in src/ export what the screens in site/src/ call. Run `stet accept` after changing a saved type.

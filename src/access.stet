@@ -190,19 +190,21 @@ pub fn finding(db: State, user: User, key: FindingKey) -> Finding? {
     may_open_notebook(db, user, fetched.0, fetched.1)
   }
 
-  (stored, its_round) = (try db.findings.get(key), try db.rounds.get(key.0))
-  if its_round.side_of(stored.owner) is none { return none }
+  (round_id, author_id, _) = key
+  its_round = try db.rounds.get(round_id)
+  if its_round.side_of(author_id) is none { return none }
   is_shared = its_round.is_revealed() and may_see_round(user.id, user.role, its_round)
-  stored.read(private_rows.read_as(if is_shared { stored.owner } else { user.id }))
+  if author_id != user.id and not is_shared { return none }
+  stored = try db.findings.get(key)
+  stored.read(private_rows.read_as(author_id))
 }
 
-// Its author can read a finding, unless she has been replaced, when nobody can. Once she and the
-// other auditor have both finished, so can that auditor and the leads.
 spec fn may_read(db: State, user: User, key: FindingKey) -> Bool {
-  author = db.findings.row(key)?.owner else return false
-  may_open_notebook(db, user, key.0, author)
+  db.findings.row(key)?.owner == key.1 and may_open_notebook(db, user, key.0, key.1)
 }
 
+// Its author can read a notebook, unless she has been replaced, when nobody can. Once she and the
+// other auditor have both finished, so can that auditor and the leads.
 spec fn may_open_notebook(db: State, user: User, round_id: Str, author: Str) -> Bool {
   Round { first, second, .. } = db.rounds.row(round_id) else return false
   if author != first.auditor_id and author != second.auditor_id { return false }
