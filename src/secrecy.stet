@@ -11,7 +11,7 @@ import ./comparison { Comparison }
 import ./notebook { Notebook }
 import ./rounds { Work }
 import ./sections { SectionPage }
-import ./state { Finding, FindingKey, State }
+import ./state { Finding, FindingKey, Round, State }
 import ./summaries { RoundSummary }
 
 // Every query that reaches findings, with its arguments. Add a case for each new one.
@@ -57,24 +57,31 @@ fn answer(db: State, user: User, lead: Staff, query: Query) -> Reply {
   }
 }
 
-// Someone else's finding is hidden until both have finished, and for good if she was replaced. This
-// calls nothing in access.stet, or a slip there would change the rule along with the code.
-spec fn is_hidden(db: State, user_id: Str, key: FindingKey) -> Bool {
+// A finding is hidden from all but its author until both have finished, and then from all but the
+// two auditors and the leads. A replaced auditor's is hidden from everyone. This calls nothing in
+// access.stet, or a slip there would change the rule along with the code.
+spec fn is_hidden(db: State, user_id: Str, role: Int, key: FindingKey) -> Bool {
   (round_id, author_id, _) = key
+  Round { first, second, .. } = db.rounds.row(round_id) else return true
+  if author_id != first.auditor_id and author_id != second.auditor_id { return true }
   if author_id == user_id { return false }
-  round = db.rounds.row(round_id) else return true
-  round.first.finished_at is none
-    or round.second.finished_at is none
-    or (author_id != round.first.auditor_id and author_id != round.second.auditor_id)
+  first.finished_at is none
+    or second.finished_at is none
+    or (role < 1 and user_id != first.auditor_id and user_id != second.auditor_id)
 }
 
 // Whether `b` is `a` after a finding that's hidden from the user was added, changed or deleted.
-spec fn differ_in_secret(a: State, b: State, user_id: Str, key: FindingKey) -> Bool {
+spec fn differ_in_secret(a: State, b: State, user_id: Str, role: Int, key: FindingKey) -> Bool {
   a.is_valid()
     and b.is_valid()
-    and is_hidden(a, user_id, key)
+    and is_hidden(a, user_id, role, key)
     and b.findings.differs_only_at(a.findings, key)
     and identical(b, State { ..a, findings: b.findings, highest_deleted: b.highest_deleted })
+}
+
+// Only a lead gets as far as running one of the leads' queries.
+spec fn role_behind(query: Query, user: User) -> Int {
+  if query is :audits | :overview(_) | :section(_) { 1 } else { user.role }
 }
 
 pub proof fn hidden_finding_changes_no_reply(
@@ -85,7 +92,7 @@ pub proof fn hidden_finding_changes_no_reply(
   key: FindingKey,
   query: Query,
 ) {
-  require user.id == lead.id, differ_in_secret(a, b, user.id, key)
+  require user.id == lead.id, differ_in_secret(a, b, user.id, role_behind(query, user), key)
 
   claim if reply_to(a, user, lead, query) returns x and reply_to(b, user, lead, query) returns y {
     identical(x, y)

@@ -2,7 +2,7 @@
 part of secrecy
 
 proof fn same_finding(a: State, b: State, user: User, key: FindingKey, asked: FindingKey) {
-  require differ_in_secret(a, b, user.id, key)
+  require differ_in_secret(a, b, user.id, user.role, key)
 
   claim if access.finding(a, user, asked) returns x and access.finding(b, user, asked) returns y {
     x == y
@@ -17,7 +17,7 @@ proof fn same_findings(
   round_id: Str,
   author_id: Str,
 ) {
-  require differ_in_secret(a, b, user.id, key)
+  require differ_in_secret(a, b, user.id, user.role, key)
 
   claim if access.findings(a, user, round_id, author_id) returns x
       and access.findings(b, user, round_id, author_id) returns y {
@@ -38,22 +38,38 @@ proof fn same_findings(
   }
 }
 
-proof fn same_tally(a: State, b: State, user_id: Str, key: FindingKey, opened: OpenedRound) {
-  require differ_in_secret(a, b, user_id, key), a.rounds.row(opened.id) == opened.round
+proof fn same_tally(
+  a: State,
+  b: State,
+  user_id: Str,
+  role: Int,
+  key: FindingKey,
+  opened: OpenedRound,
+) {
+  require differ_in_secret(a, b, user_id, role, key), a.rounds.row(opened.id) == opened.round
+  require access.may_see(user_id, role, opened.round)
 
   claim if opened.tally(a) returns x and opened.tally(b) returns y { x == y }
 }
 
-proof fn same_summary(a: State, b: State, user_id: Str, key: FindingKey, opened: OpenedRound) {
-  require differ_in_secret(a, b, user_id, key), a.rounds.row(opened.id) == opened.round
+proof fn same_summary(
+  a: State,
+  b: State,
+  user_id: Str,
+  role: Int,
+  key: FindingKey,
+  opened: OpenedRound,
+) {
+  require differ_in_secret(a, b, user_id, role, key), a.rounds.row(opened.id) == opened.round
+  require access.may_see(user_id, role, opened.round)
 
   claim if RoundSummary(a, opened) returns x and RoundSummary(b, opened) returns y { x == y }
 
-  same_tally(a, b, user_id, key, opened)
+  same_tally(a, b, user_id, role, key, opened)
 }
 
 proof fn same_work(a: State, b: State, user: User, key: FindingKey) {
-  require differ_in_secret(a, b, user.id, key)
+  require differ_in_secret(a, b, user.id, user.role, key)
 
   claim if rounds.my_work(user, a) returns x and rounds.my_work(user, b) returns y { x == y }
 
@@ -61,7 +77,7 @@ proof fn same_work(a: State, b: State, user: User, key: FindingKey) {
     prove every it in listed {
       if RoundSummary(a, it) returns x and RoundSummary(b, it) returns y { x == y }
     } by {
-      same_summary(a, b, user.id, key, it)
+      same_summary(a, b, user.id, user.role, key, it)
     }
   }
 
@@ -69,22 +85,24 @@ proof fn same_work(a: State, b: State, user: User, key: FindingKey) {
     prove every it in listed {
       if RoundSummary(a, it) returns x and RoundSummary(b, it) returns y { x == y }
     } by {
-      same_summary(a, b, user.id, key, it)
+      same_summary(a, b, user.id, user.role, key, it)
     }
   }
 }
 
 proof fn same_notebook(a: State, b: State, user: User, key: FindingKey, id: Text) {
-  require differ_in_secret(a, b, user.id, key)
+  require differ_in_secret(a, b, user.id, user.role, key)
 
   claim if notebook.mine(user, a, id) returns x and notebook.mine(user, b, id) returns y { x == y }
 
   same_findings(a, b, user, key, id, user.id)
-  if access.round(a, user, id) returns opened { same_summary(a, b, user.id, key, opened) }
+  if access.round(a, user, id) returns opened {
+    same_summary(a, b, user.id, user.role, key, opened)
+  }
 }
 
 proof fn same_comparison(a: State, b: State, user: User, key: FindingKey, id: Text) {
-  require differ_in_secret(a, b, user.id, key)
+  require differ_in_secret(a, b, user.id, user.role, key)
 
   claim if comparison.of_round(user, a, id) returns x
       and comparison.of_round(user, b, id) returns y {
@@ -92,14 +110,14 @@ proof fn same_comparison(a: State, b: State, user: User, key: FindingKey, id: Te
   }
 
   if access.round(a, user, id) returns opened {
-    same_summary(a, b, user.id, key, opened)
+    same_summary(a, b, user.id, user.role, key, opened)
     same_findings(a, b, user, key, id, opened.round.first.auditor_id)
     same_findings(a, b, user, key, id, opened.round.second.auditor_id)
   }
 }
 
 proof fn same_rounds(a: State, b: State, lead: Staff, key: FindingKey, id: Str) {
-  require differ_in_secret(a, b, lead.id, key)
+  require differ_in_secret(a, b, lead.id, 1, key)
 
   claim if summaries.of_section(a, lead, id) returns x
       and summaries.of_section(b, lead, id) returns y {
@@ -110,13 +128,13 @@ proof fn same_rounds(a: State, b: State, lead: Staff, key: FindingKey, id: Str) 
     prove every it in listed {
       if RoundSummary(a, it) returns x and RoundSummary(b, it) returns y { x == y }
     } by {
-      same_summary(a, b, lead.id, key, it)
+      same_summary(a, b, lead.id, 1, key, it)
     }
   }
 }
 
 proof fn same_section(a: State, b: State, lead: Staff, key: FindingKey, id: Text) {
-  require differ_in_secret(a, b, lead.id, key)
+  require differ_in_secret(a, b, lead.id, 1, key)
 
   claim if sections.one(lead, a, id) returns x and sections.one(lead, b, id) returns y { x == y }
 
@@ -124,7 +142,7 @@ proof fn same_section(a: State, b: State, lead: Staff, key: FindingKey, id: Text
 }
 
 proof fn same_progress(a: State, b: State, lead: Staff, key: FindingKey, id: Str, name: Str) {
-  require differ_in_secret(a, b, lead.id, key)
+  require differ_in_secret(a, b, lead.id, 1, key)
 
   claim if Progress(a, lead, id, name) returns x and Progress(b, lead, id, name) returns y {
     x == y
@@ -134,7 +152,7 @@ proof fn same_progress(a: State, b: State, lead: Staff, key: FindingKey, id: Str
 }
 
 proof fn same_overview(a: State, b: State, lead: Staff, key: FindingKey, id: Text) {
-  require differ_in_secret(a, b, lead.id, key)
+  require differ_in_secret(a, b, lead.id, 1, key)
 
   claim if audits.overview(lead, a, id) returns x and audits.overview(lead, b, id) returns y {
     x == y
@@ -153,7 +171,7 @@ proof fn same_overview(a: State, b: State, lead: Staff, key: FindingKey, id: Tex
 }
 
 proof fn same_audits(a: State, b: State, lead: Staff, key: FindingKey) {
-  require differ_in_secret(a, b, lead.id, key)
+  require differ_in_secret(a, b, lead.id, 1, key)
 
   claim if audits.list(lead, a) returns x and audits.list(lead, b) returns y { x == y }
 
