@@ -100,6 +100,12 @@ pub data RoundIndexes {
 
 pub RoundIndexes is store.Indexes<Text, Round> {
   fn add_keys(edit self, _id: Text, round: Round) {
+    // The rule that rounds start in turn and the mutation that starts one both go by this index.
+    claim every id: Text {
+      @under_way.has(id)
+        == (old @under_way.has(id) or (id == round.section_id and round.paired_at is none))
+    }
+
     @section.add(round.section_id)
     if round.paired_at is none { @under_way.add(round.section_id) }
     @auditor.add(round.first.auditor_id)
