@@ -44,6 +44,4 @@ pub fn Tally.estimate(self) -> Estimate? {
 pub fn Tally.is_rough(self) -> Bool { 1 <= @matches <= 2 }
 
 // The share of the total that was found. It's rounded down, so 100 means that nothing was missed.
-pub fn Estimate.percent_found(self) -> Int {
-  if @total == 0 { 100 } else { (@total - @missed) * 100 / @total }
-}
+pub fn Estimate.percent_found(self) -> Int { (@total - @missed) * 100 / @total }
