@@ -1,0 +1,53 @@
+// What's typed in a dialog stays until it's saved or canceled.
+import test_tabs { BrowserTab, css }
+import server/scenarios { wait }
+import ./main { play }
+import ./team { Team, Teammate }
+
+with scenarios, test_tabs
+
+// Every dialog that's typed in, by who opens it, where, and with which button.
+fn dialogs(team: Team) -> List<(Teammate, Text, Text)> {
+  round = team.assign()
+  team.ann.record(round, ["No label"])
+  [
+    (team.ann, "/rounds/{round}/notebook", "Edit A1"),
+    (team.lee, "/audits", "New audit"),
+    (team.lee, "/audits/{team.audit_id}", "Edit"),
+    (team.lee, "/audits/{team.audit_id}", "Add a section"),
+    (team.lee, "/sections/{team.section_id}", "Edit"),
+  ]
+}
+
+test "typing outlasts Escape or a click beside its dialog, but not Cancel" {
+  play(() => {
+    for (author, address, opener) in dialogs(Team()) {
+      (tab, field) = (author.client.open_tab(address), css("dialog textarea"))
+      tab.click(opener)
+      tab.type(field, "Ten minutes' work")
+      tab.press("escape")  // The dialog sends the same event for a click beside it.
+      tab.click(opener)
+      expect tab.value(field) == "Ten minutes' work"
+
+      tab.click("Cancel")
+      tab.click(opener)
+      expect tab.value(field) == ""
+      tab.close()
+    }
+  })
+}
+
+test "what a dialog has saved isn't offered again as unsaved" {
+  play(() => {
+    for (author, address, opener) in dialogs(Team()) {
+      tab = author.client.open_tab(address)
+      tab.click(opener)
+      tab.type(css("dialog input[required]"), "{opener} again")
+      wait(2s)
+      tab.click(css("dialog button.primary"))
+      tab.visit(address)
+      expect tab.count(css("dialog")) == 0 and not tab.screen().contains("hasn't been saved")
+      tab.close()
+    }
+  })
+}
