@@ -46,5 +46,6 @@ The brief is silent on these. Each says what the app does for now.
 - A finding names each affected group at most once.
 - A finding can have one screenshot, of up to 8 MB. It's as private as the finding, and is shown as it was uploaded, with any metadata. Another is refused until that one is removed.
 - An audit, a section, a finding or a screenshot isn't deleted if it has changed since the page showed it.
+- What's typed in a dialog stays on the device until it's saved or canceled. Escape, or a click beside the dialog, only closes it.
 - A suggested pair is never saved unless a lead takes it. "Not the same" hides one until she leaves the screen.
 - The lead isn't shown the estimate while she's pairing, so that it can't sway her.

@@ -1,5 +1,6 @@
 // One audit, as a lead sees it.
 import calls
+import drafts
 import editing { Draft }
 import icons { Icon }
 import router
@@ -112,6 +113,7 @@ view AuditEditor(id: Text, scope: Scope, on.close) {
         on.close()
       }
     >
+      <drafts.Autosave name="audit"/>
       <ScopeFields scope={edit @draft} button="Save" on.cancel={on.close()}/>
     </form>
   </dialog.Dialog>

@@ -1,5 +1,6 @@
 // One section, as a lead sees it.
 import calls
+import drafts
 import editing { Draft }
 import icons
 import router
@@ -114,6 +115,7 @@ view SectionEditor(id: Text, scope: Scope, on.close) {
         on.close()
       }
     >
+      <drafts.Autosave name="section"/>
       <ScopeFields scope={edit @draft} button="Save" on.cancel={on.close()}/>
     </form>
   </dialog.Dialog>
