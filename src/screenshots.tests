@@ -1,3 +1,4 @@
+import test_server { NetworkMode }
 import test_tabs { css }
 import server/scenarios { kill, start, wait }
 import ./main { play }
@@ -131,5 +132,28 @@ test "a page that's behind doesn't remove a newer screenshot" with test_tabs {
     ann.send(attaching(round, 1, bytes: marked_png(1)))
     wait(20s)
     expect shown_picture(team, round) is not none
+  })
+}
+
+test "an auditor is warned of a screenshot that isn't saved, before she finishes" with test_tabs {
+  play(() => {
+    team = Team()
+    round = team.assign()
+    team.ann.record(round, ["No label"])
+    tab = team.ann.client.open_tab("/rounds/{round}/notebook")
+    (network, bytes, is_saved): (NetworkMode, List<u8>, Bool) = each(
+      (:offline, png(), false),
+      (:late_request(5m), png(), false),
+      (:ok, concat(["not a picture"]), false),
+      (:ok, png(), true),
+    )
+
+    tab.add_file("shot.png", "image/png", bytes)
+    tab.set_network(network)
+    tab.type(css("input[type=file]"), "shot.png")
+    wait(1m)
+    tab.set_network(:ok)
+    tab.click("Finish")
+    expect tab.has_text(css("dialog"), "A screenshot for A1 hasn't been saved.") != is_saved
   })
 }
