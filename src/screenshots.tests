@@ -155,5 +155,6 @@ test "an auditor is warned of a screenshot that isn't saved, before she finishes
     tab.set_network(:ok)
     tab.click("Finish")
     expect tab.has_text(css("dialog"), "A screenshot for A1 hasn't been saved.") != is_saved
+    wait(5m)  // A scene can't end while a request is on its way.
   })
 }

@@ -6,6 +6,9 @@ import ../../src/notebook { Entry, Picture }
 
 pub fn name_of(entry: Entry) -> Text { entry.side.finding_name(entry.number) }
 
+// What a finding's files go by in the queue of uploads.
+pub fn upload_group(round_id: Str, entry: Entry) -> Text { "{round_id} {entry.number}" }
+
 pub view FindingTitle(entry: Entry) {
   <span class="finding-title {entry.side.name}">
     <b class="tag">{name_of(entry)}</b>

@@ -2,9 +2,11 @@
 import calls
 import form_state
 import icons { Icon }
+import uploads
 import widgets/dialog
 import ../../src/notebook { Notebook }
 import ../../src/summaries { Auditor, RoundSummary }
+import ./finding
 import ./round_parts { Auditors }
 
 fn partner(round: RoundSummary) -> Auditor {
@@ -16,7 +18,7 @@ pub view FinishButton(book: Notebook) {
 
   fn finish() {
     question: Text = "Finish with {book.entries.size.with_noun("finding", "findings")}?"
-    detail = warning(partner(book.round), has_draft: form_state.is_dirty("new-finding"))
+    detail = unsaved_work(book) + what_follows(partner(book.round))
     if await dialog.confirm(question, detail: detail, accept: "I've finished", decline: "Not yet") {
       await Server.notebook.finish(book.round.id, @decision.seen)
     }
@@ -25,12 +27,27 @@ pub view FinishButton(book: Notebook) {
   <button on.click={await finish()}><Icon name={icons.check}/>"Finish"</button>
 }
 
-fn warning(other: Auditor, has_draft: Bool = false) -> Text {
-  draft = if has_draft { "What you've typed in the form hasn't been added. " } else { "" }
+// Has a sentence for each piece of her work that finishing would leave out.
+fn unsaved_work(book: Notebook) -> Text {
+  var warnings = ""
+  if form_state.is_dirty("new-finding") {
+    warnings.add("What you've typed in the form hasn't been added. ")
+  }
+
+  for entry in book.entries {
+    if uploads.queue.any(it => it.group == finding.upload_group(book.round.id, entry)) {
+      warnings.add("A screenshot for {finding.name_of(entry)} hasn't been saved. ")
+    }
+  }
+
+  warnings
+}
+
+fn what_follows(other: Auditor) -> Text {
   if other.finished_at is none {
-    "{draft}You can reopen your notebook until {other.name} finishes too. After that it's final."
+    "You can reopen your notebook until {other.name} finishes too. After that it's final."
   } else {
-    "{draft}{other.name} has finished, so this is final, and you'll see each other's findings."
+    "{other.name} has finished, so this is final, and you'll see each other's findings."
   }
 }
 

@@ -84,11 +84,10 @@ action attach(round_id: Text, entry: Entry, files: List<File>) {
   overlap if running
 
   file = files.first() else return
-  group: Text = "{round_id} {entry.number}"
   _ = await uploads.send(
     file,
     () => await Server.screenshots.attach(round_id, entry.number, file),
-    group: group,
+    group: finding.upload_group(round_id, entry),
   )
 }
 
@@ -112,7 +111,7 @@ view ScreenshotControls(round_id: Text, entry: Entry) {
         </uploads.FileButton>
       </uploads.DropZone>
     }
-    <uploads.UploadList group="{round_id} {entry.number}"/>
+    <uploads.UploadList group={finding.upload_group(round_id, entry)}/>
   </div>
 }
 
