@@ -77,3 +77,14 @@ test "a lead assigns a section from the audit's screen" {
     expect tab.texts(css("main h2")) == ["Being audited"]
   })
 }
+
+test "the list of audits says when its estimate leaves a section out" {
+  play(() => {
+    team = Team()
+    add_result(team, "Home", 2, 2, 1)
+    add_result(team, "Checkout", 9, 9, 0)
+    tab = team.lee.client.open_tab("/audits")
+    expect tab.is_visible("21 found, about 1 missed")
+    expect tab.is_visible("Leaves out 1 section with no match")
+  })
+}
