@@ -88,3 +88,17 @@ test "the list of audits says when its estimate leaves a section out" {
     expect tab.is_visible("Leaves out 1 section with no match")
   })
 }
+
+test "wherever an audit is summed up, the sections without an estimate are counted" {
+  play(() => {
+    team = Team()
+    matches = [each(0, 1, 2), each(0, 1)]
+    for count in matches { add_result(team, "Page", 2, 2, count) }
+    left_out = matches.count(it => it == 0)
+    warning: Text = "Leaves out {left_out.with_noun("section", "sections")} with no match"
+    for address in ["/audits", "/audits/{team.audit_id}"] {
+      shown = team.lee.client.open_tab(address).texts(css("main :is(p, dd).warning"))
+      expect shown == if left_out == 0 { List<Text>() } else { [copy warning] }
+    }
+  })
+}
