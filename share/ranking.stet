@@ -39,6 +39,12 @@ spec fn needs_more(one: Tally, other: Tally) -> Bool {
 // What an audit's ranked sections add up to. `missed` is none if none of them has an estimate.
 pub data Totals { found: Int, missed: Int?, without_estimate: Int }
 
+// Goes wherever `missed` is shown, since the sections that it leaves out may be the neediest.
+pub fn Totals.caveat(self) -> Text? {
+  if @without_estimate == 0 { return none }
+  "Leaves out {@without_estimate.with_noun("section", "sections")} with no match"
+}
+
 pub fn totals(standings: [Standing]) -> Totals {
   claim result.found == standings.sum(it => it.tally.first + it.tally.second - it.tally.matches)
   claim result.without_estimate == standings.count(it => it.tally.matches == 0)

@@ -15,11 +15,7 @@ pub view Totals(audit: Overview) {
     <div>
       <dt>"Estimated missed"</dt>
       <dd>{or_dash(totals.missed)}</dd>
-      if totals.without_estimate > 0 {
-        <dd class="warning">
-          "Leaves out {totals.without_estimate.with_noun("section", "sections")} with no match"
-        </dd>
-      }
+      if totals.caveat() is some(caveat) { <dd class="warning">{caveat}</dd> }
     </div>
   </dl>
 }
