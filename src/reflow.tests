@@ -1,7 +1,7 @@
 import test_tabs { BrowserTab, css }
 import server/scenarios
 import ./main { play }
-import ./team { Team }
+import ./team { Team, teammate }
 
 fn fits(tab: BrowserTab, address: Str) -> Bool {
   tab.visit(address)
@@ -29,5 +29,20 @@ test "no screen scrolls sideways at 320 pixels" with scenarios, test_tabs {
     expect fits(lead, "/audits") and fits(lead, "/audits/{team.audit_id}")
     expect fits(lead, "/sections/{team.section_id}") and fits(lead, "/people")
     expect fits(lead, "/rounds/{done}") and fits(lead, "/rounds/{pairing}")
+  })
+}
+
+test "at 320 pixels, a long name fits its button, and the ranking can be read"
+    with scenarios, test_tabs {
+  set_time_limit(2m)
+  play(() => {
+    team = Team { ..Team(), bo: teammate("Maria-Fernanda-de-los-Angeles-Quintanilla") }
+    team.pair_up(team.audited(3, 2), 1)
+    _ = team.assign()
+    tab = team.lee.client.open_tab("/")
+    tab.resize(320, 600)
+    address: Text = each("/audits/{team.audit_id}", "/sections/{team.section_id}")
+    expect fits(tab, address)
+    expect tab.bounding_boxes(css(".ranking a")).all(name => name.width > name.height)
   })
 }
