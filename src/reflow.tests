@@ -1,19 +1,32 @@
 import test_tabs { BrowserTab, css }
 import server/scenarios
 import ./main { play }
+import ./state { Name, Scope }
 import ./team { Team, teammate }
+import ./audits
 
+// Whether the screen doesn't scroll sideways, and doesn't get there by cutting something off.
 fn fits(tab: BrowserTab, address: Str) -> Bool {
   tab.visit(address)
   not tab.overflows_horizontally(css("body"))
     and not tab.overflows_horizontally(css(".shell > header"))
+    and tab.bounding_boxes(css("main :is(h1, a, button, .badge)"))
+      .all(it => it.x + it.width <= 320.0)
+}
+
+// Bo's name, the audit's and the section's have nowhere to break.
+fn with_longest_names(team: Team) -> Team {
+  name = Name.of("W".repeat(100)) else panic("that's the limit")
+  audit_id = team.lee.client.send(Server.audits.add(Scope { name }))
+  bo = teammate(name.first_bytes(64))  // His address is made from it, and can be no longer.
+  Team { ..team, audit_id, bo }.on_section(name)
 }
 
 // That's the width that WCAG asks for, and what a laptop has at 400% zoom.
 test "no screen scrolls sideways at 320 pixels" with scenarios, test_tabs {
   set_time_limit(2m)
   play(() => {
-    team = Team()
+    team = if each(false, true) { with_longest_names(Team()) } else { Team() }
     (done, pairing) = (team.audited(3, 2), team.on_section("Search").audited(2, 2))
     team.pair_up(done, 1)
     open = team.assign()
