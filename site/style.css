@@ -14,7 +14,7 @@
 .first { --side: var(--first) }
 .second { --side: var(--second) }
 
-h1, h2, h3, p, li, dd { overflow-wrap: anywhere }
+h1, h2, h3, p, li, dd, figcaption, legend { overflow-wrap: anywhere }
 
 /* The frame */
 .brand { font-family: var(--font-heading); flex-shrink: 1; min-width: 0; line-height: 1.1; white-space: normal }
@@ -58,6 +58,8 @@ fieldset[name=code] { display: contents }
 
 .outcome { margin: 0 }
 .round { --gap: .6rem }
+.round .row, .round button { max-width: 100% }
+.round button { height: auto; min-height: 1.75rem; white-space: normal; overflow-wrap: anywhere }
 .empty > .auditors { margin-top: .75rem }
 .auditors { display: grid; gap: .35rem; margin: 0; padding: 0; list-style: none }
 .auditors > li { display: flex; flex-wrap: wrap; align-items: center; gap: 0 .5rem; margin: 0 }
@@ -88,4 +90,5 @@ label [role=combobox] { width: 100% }
 }
 
 /* The ranking */
+.section-cell { display: flex; flex-wrap: wrap; align-items: center; gap: .25rem .5rem }
 .overlap-cell { display: grid; gap: .2rem; width: 100%; padding-block: .4rem }

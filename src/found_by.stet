@@ -42,7 +42,8 @@ pub fn FoundBy.new(firsts: [Entry], seconds: [Entry], pairs: Map<Int, Int>) -> F
     }
 
     number = pairs.get(first.number) else continue
-    second = seconds.first_where(it => it.number == number) else panic("a pair has both its findings")
+    second =
+      seconds.first_where(it => it.number == number) else panic("a pair has both its findings")
     matches.push(Match { first, second })
   }
 

@@ -54,8 +54,7 @@ test "at 320 pixels, a long name fits its button, and the ranking can be read"
     _ = team.assign()
     tab = team.lee.client.open_tab("/")
     tab.resize(320, 600)
-    address: Text = each("/audits/{team.audit_id}", "/sections/{team.section_id}")
-    expect fits(tab, address)
+    expect fits(tab, "/sections/{team.section_id}") and fits(tab, "/audits/{team.audit_id}")
     expect tab.bounding_boxes(css(".ranking a")).all(name => name.width > name.height)
   })
 }

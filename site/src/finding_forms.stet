@@ -50,7 +50,15 @@ pub view FindingEditor(round_id: Text, entry: Entry, on.close) {
       <BarrierFields barrier={edit @draft} title_id="edited-title"/>
       <drafts.Autosave name="finding {entry.number}"/>
       <footer>
-        <button type="button" on.click={form.reset(); on.close()}>"Cancel"</button>
+        <button
+          type="button"
+          on.click={
+            form.reset()
+            on.close()
+          }
+        >
+          "Cancel"
+        </button>
         <button class="primary">"Save"</button>
       </footer>
     </form>

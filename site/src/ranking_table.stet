@@ -94,7 +94,7 @@ pub view RankingTable(audit: Overview) {
 }
 
 view SectionCell(row: Row) {
-  <span class="row">
+  <span class="section-cell">
     <a class="row-link" href="/rounds/{row.round_id}">{row.name}</a>
     if row.found == 0 {
       <span class="badge">"Nothing found"</span>

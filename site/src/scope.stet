@@ -39,7 +39,14 @@ pub view NewScopeDialog(title: Str, button: Str, on.add: Scope, on.close) {
 
   <dialog.Dialog aria-label={title} on.close={on.close()}>
     <h2>{title}</h2>
-    <form edits={edit @draft} key={1} on.submit={await on.add(form); form.reset()}>
+    <form
+      edits={edit @draft}
+      key={1}
+      on.submit={
+        await on.add(form)
+        form.reset()
+      }
+    >
       <drafts.Autosave name={title}/>
       <ScopeFields scope={edit @draft} button={button} on.cancel={on.close()}/>
     </form>
@@ -54,7 +61,15 @@ pub view ScopeFields(edit scope: Draft<Scope>, button: Str, on.cancel) {
     <textarea rows="3" value={edit @scope.instructions}></textarea>
   </label>
   <footer>
-    <button type="button" on.click={form.reset(); on.cancel()}>"Cancel"</button>
+    <button
+      type="button"
+      on.click={
+        form.reset()
+        on.cancel()
+      }
+    >
+      "Cancel"
+    </button>
     <button class="primary">{button}</button>
   </footer>
 }
