@@ -8,7 +8,12 @@ The brief is silent on these. Each says what the app does for now.
 - **Where does a section with no match rank?** It has no estimate to rank by. If anything was found it goes first, since no overlap is the least overlap. If neither auditor found anything, it goes last.
 - **Is need measured by the number missed, or the share?** By the number. Of two that tie, the one where less was found goes first.
 - **What does another look do to the estimate?** It's a new round, which is estimated by itself and replaces the earlier one in the ranking once its pairing is done. Findings aren't paired across rounds.
-- **May someone audit the same section twice?** Yes, since a team may be small. She has read the earlier findings, which can swell the overlap, so the lead is warned when choosing her, or another lead.
+- **May someone audit the same section twice?** Yes, since a team may be small. She has read the earlier findings, which can swell the overlap, so the lead is warned when choosing her, or another lead. Someone who is no longer a lead brings no warning.
+- **Should a lopsided round rank higher?** If one auditor finds 30 and the other just 3 of those, the formula says that none were missed, so the section ranks low with "No sign that any were missed". Ranking by the share that both found would put it near the top.
+- **May a lead run a round that she audits?** Yes. She pairs her own findings, which sets the estimate, and can replace her partner or call the round off. Refusing that would need a second lead.
+- **May strangers join?** Yes, though they see nothing. Each one is then listed among the people whom a lead can assign, under any name that she chose, with her address. share/joining.stet turns joining off.
+- **How much may an auditor store?** There's no limit on her findings or screenshots, so one who is assigned could fill the disk or the memory. A quota would also stop an honest one who reached it.
+- **Should a screenshot keep its metadata?** It does, so a photo from a phone can tell the leads and the other auditor where it was taken. Removing it means refusing a picture that can't be read.
 
 ## Rules that must always hold
 **Who may see and do what**
@@ -44,7 +49,7 @@ The brief is silent on these. Each says what the app does for now.
 - A lead can call off a round until both have finished. After that, the round, its section and its audit can't be deleted.
 - The spreadsheet has a row for each finding, from the rounds whose pairing is done.
 - A finding names each affected group at most once.
-- A finding can have one screenshot, of up to 8 MB. It's as private as the finding, and is shown as it was uploaded, with any metadata. Another is refused until that one is removed.
+- A finding can have one screenshot, of up to 8 MB. It's as private as the finding. Another is refused until that one is removed.
 - An audit, a section, a finding or a screenshot isn't deleted if it has changed since the page showed it.
 - What's typed in a dialog stays on the device until it's saved or canceled. Escape, or a click beside the dialog, only closes it.
 - A suggested pair is never saved unless a lead takes it. "Not the same" hides one until she leaves the screen.

@@ -24,7 +24,7 @@ It also starts with no settings, but then has no lead. Anyone can join as an aud
 
 **What may change.** These hold for every mutation, including any that's added later, and are checked on every save as well.
 - **Findings stay as they were written.** Only its author changes one, and only until she has finished, unless a lead calls off the whole round. Only she says that she has finished, or takes that back. She isn't replaced while she has finished, and once both have, that's final.
-- **A deleted finding's number isn't used again,** so a call that arrives late can't act on another finding.
+- **A deleted finding's number isn't used again,** so a call that arrives late can't act on another finding. That goes for deletes that this release or a later one recorded.
 - **Only a lead** sets up audits and sections, assigns auditors and pairs findings. Pairs change only from when both have finished until a lead says that they're done.
 - **A round keeps its section and its number.** It starts only when the section's others are done, and takes the next number.
 - **Each finding pairs with at most one other,** which is from the other notebook. No pair outlives its findings, and no other row outlives its round, section or audit.
@@ -41,6 +41,7 @@ Every save checks that a round has two different auditors and isn't done before 
 Everything else, including that allowed changes succeed and save what was asked for, accounts, the suggestions and the spreadsheet.
 - Five people take drawn sequences of 400 actions, with crashes between some. Each action's outcome, and what people are then shown, has to match a plain model of the rules.
 - Three scenes are played with and without an auditor's findings, and compare every reply that the others get: in a first round, in a second one as she finishes and reopens, and after she's replaced.
+- Each button of a notebook, an empty audit and an unassigned section is pressed with its call held back, and mustn't destroy a change that overtook it.
 - Others act as several people at once, with stale screens, lost replies and crashes.
 
 No screen reader has been tried on it.
