@@ -8,7 +8,7 @@ The brief is silent on these. Each says what the app does for now.
 - **Where does a section with no match rank?** It has no estimate to rank by. If anything was found it goes first, since no overlap is the least overlap. If neither auditor found anything, it goes last.
 - **Is need measured by the number missed, or the share?** By the number. Of two that tie, the one where less was found goes first.
 - **What does another look do to the estimate?** It's a new round, which is estimated by itself and replaces the earlier one in the ranking once its pairing is done. Findings aren't paired across rounds.
-- **May someone audit the same section twice?** Yes, since a team may be small. She has read the earlier findings, which can swell the overlap, so the lead is warned when choosing her, or another lead. Someone who is no longer a lead brings no warning.
+- **May someone audit the same section twice?** Yes, since a team may be small. She has read the earlier findings, which can swell the overlap, so the lead is warned when choosing her, or another lead. A former lead, who may have read them too, brings no warning.
 - **Should a lopsided round rank higher?** If one auditor finds 30 and the other just 3 of those, the formula says that none were missed, so the section ranks low with "No sign that any were missed". Ranking by the share that both found would put it near the top.
 - **May a lead run a round that she audits?** Yes. She pairs her own findings, which sets the estimate, and can replace her partner or call the round off. Refusing that would need a second lead.
 - **May strangers join?** Yes, though they see nothing. Each one is then listed among the people whom a lead can assign, under any name that she chose, with her address. share/joining.stet turns joining off.
