@@ -43,5 +43,13 @@ pub fn Tally.estimate(self) -> Estimate? {
 // With so few matches, one more would cut the total by about a third, or by half.
 pub fn Tally.is_rough(self) -> Bool { 1 <= @matches <= 2 }
 
+// One auditor found far fewer, so the overlap says little about what's left.
+pub fn Tally.is_lopsided(self) -> Bool {
+  // It has a match, and one auditor has at least three times as many findings as the other.
+  claim result == (@matches > 0 and (@first >= 3 * @second or @second >= 3 * @first))
+
+  @matches > 0 and max(@first, @second) >= 3 * min(@first, @second)
+}
+
 // The share of the total that was found. It's rounded down, so 100 means that nothing was missed.
 pub fn Estimate.percent_found(self) -> Int { (@total - @missed) * 100 / @total }

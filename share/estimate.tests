@@ -16,3 +16,20 @@ test "a section isn't called 100% found while anything is missed" {
   expect estimate_of(10, 8, 4)?.percent_found() == 70
   expect estimate_of(3, 3, 3)?.percent_found() == 100
 }
+
+fn is_lopsided(first: Count, second: Count, matches: Count) -> Bool {
+  Tally { first, second, matches }.is_lopsided()
+}
+
+test is_lopsided {
+  30, 3, 3 => true
+  9, 3, 3  => true
+  3, 9, 3  => true
+  8, 3, 3  => false
+  3, 8, 3  => false
+  12, 4, 3 => true
+  10, 1, 1 => true
+  9, 3, 0  => false
+  9, 0, 0  => false
+  0, 0, 0  => false
+}

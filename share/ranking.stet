@@ -20,19 +20,25 @@ pub spec fn is_ranked(standings: [Standing]) -> Bool {
   }
 }
 
-fn sort_key(tally: Tally) -> (Int, Int, Int) {
-  if tally.estimate() is some(estimate) { return (1, -estimate.missed, tally.found()) }
-  if tally.found() > 0 { (0, -tally.found(), 0) } else { (2, 0, 0) }
+fn sort_key(tally: Tally) -> (Int, Int, Int, Int) {
+  if tally.estimate() is some(estimate) {
+    return (1, -estimate.missed, if tally.is_lopsided() { 0 } else { 1 }, tally.found())
+  }
+
+  if tally.found() > 0 { (0, -tally.found(), 0, 0) } else { (2, 0, 0, 0) }
 }
 
 // The order, as NOTES.md gives it. Findings with no match come first, then the estimates by how
-// many were missed, and last the sections where nothing was found.
+// many were missed, and last the sections where nothing was found. Of two with as many missed, a
+// lopsided one goes first, or else the smaller.
 spec fn needs_more(one: Tally, other: Tally) -> Bool {
   match (one.estimate(), other.estimate()) {
     (none, none) => one.found() > other.found()
     (none, some(_)) => one.found() > 0
     (some(_), none) => other.found() == 0
-    (some(a), some(b)) => a.missed > b.missed or (a.missed == b.missed and a.total < b.total)
+    (some(a), some(b)) if a.missed != b.missed => a.missed > b.missed
+    (some(_), some(_)) if one.is_lopsided() != other.is_lopsided() => one.is_lopsided()
+    (some(a), some(b)) => a.total < b.total
   }
 }
 

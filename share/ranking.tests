@@ -28,6 +28,27 @@ test "sections with no match come first, and then those with the most missed" {
   ]
 }
 
+test "a lopsided section goes ahead of those with as many missed, and of no others" {
+  in_order = [
+    standing("no match", 1, 0, 0),
+    standing("4 of 9 missed", 3, 3, 1),
+    standing("3 of 16 missed, lopsided", 12, 4, 3),
+    standing("3 of 12 missed", 7, 5, 3),
+    standing("1 of 10 missed", 8, 8, 7),
+    standing("0 of 10 missed, lopsided", 1, 10, 1),
+    standing("0 of 30 missed, lopsided", 30, 3, 3),
+    standing("0 of 8 missed", 8, 8, 8),
+    standing("nothing found", 0, 0, 0),
+  ]
+
+  expect ranked(in_order) == in_order and ranked(in_order.reversed()) == in_order
+}
+
+test "lopsided sections that tie stay in the order that they came in" {
+  tied = [standing("Cart", 9, 3, 3), standing("Home", 3, 9, 3)]
+  expect ranked(tied) == tied and ranked(tied.reversed()) == tied.reversed()
+}
+
 test "the totals count what was found everywhere, and what was missed where there's an estimate" {
   expect totals(sample()) == Totals { found: 39, missed: 10, without_estimate: 3 }
   expect totals([standing("", 3, 2, 0)]) == Totals { found: 5, missed: none, without_estimate: 1 }

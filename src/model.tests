@@ -162,11 +162,12 @@ pub fn Model.ranking(self) -> List<ModelRound> {
   latest.sorted_by(round => {
     (first, second, matches) = round.counts() else panic("it's done")
     found = first + second - matches
-    if found == 0 { return (3, 0, 0) }
-    if matches == 0 { return (1, -found, 0) }
+    if found == 0 { return (3, 0, false, 0) }
+    if matches == 0 { return (1, -found, false, 0) }
     var total = 0
     while total * matches < first * second { total += 1 }
-    (2, found - total, found)
+    is_balanced = first < 3 * second and second < 3 * first
+    (2, found - total, is_balanced, found)
   })
 }
 
