@@ -48,6 +48,12 @@ pub fn Tally.is_lopsided(self) -> Bool {
   // It has a match, and one auditor has at least three times as many findings as the other.
   claim result == (@matches > 0 and (@first >= 3 * @second or @second >= 3 * @first))
 
+  // A lead could sign off a section that has none missed and no warning. So that happens only if
+  // each auditor, by herself, found over a third of the total.
+  claim if not result and @estimate() is some(it) and it.missed == 0 {
+    3 * @first > it.total and 3 * @second > it.total
+  }
+
   @matches > 0 and max(@first, @second) >= 3 * min(@first, @second)
 }
 

@@ -18,9 +18,29 @@ test "the sliders on How it works show the estimate and its working" with scenar
     // There can't be more matches than the shorter list has findings.
     tab.type("The second auditor found", "2")
     expect tab.texts(css("svg .count")) == ["8", "2", "0", "0"]
-    expect tab.is_visible("No sign that any were missed") and tab.count(css(".alert")) == 1
+    expect tab.is_visible("Too lopsided to tell what was missed") and tab.count(css(".alert")) == 2
 
     tab.type("Found by both", "0")
     expect tab.is_visible("No estimate") and tab.texts(css("svg .count")) == ["10", "0", "2", "?"]
+  })
+}
+
+test "the sliders warn of a lopsided result" with scenarios, test_tabs {
+  play(() => {
+    tab = joined("Ann").open_tab("/method")
+    tab.type("Found by both", "3")
+    for (first, second) in [(9, 3), (3, 9)] {
+      tab.type("The first auditor found", "{first}")
+      tab.type("The second auditor found", "{second}")
+      expect tab.texts(css(".verdict, .alert, .summary")) == [
+        "Too lopsided to tell what was missed",
+        "Lopsided One auditor found far fewer than the other, so the estimate can't be relied on.",
+        "9 found of an estimated 9, which is 100%.",
+      ]
+    }
+
+    tab.type("The first auditor found", "8")
+    tab.type("The second auditor found", "3")
+    expect tab.texts(css(".verdict, .alert")) == ["No sign that any were missed"]
   })
 }

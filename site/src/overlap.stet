@@ -15,12 +15,18 @@ view Verdict(tally: Tally) {
 
   if tally.estimate() is some(estimate) {
     <h2 class="verdict">
-      if estimate.missed == 0 {
-        "No sign that any were missed"
-      } else {
-        "About {estimate.missed.with_noun("barrier", "barriers")} missed"
+      match estimate.missed {
+        0 if tally.is_lopsided() => "Too lopsided to tell what was missed"
+        0 => "No sign that any were missed"
+        else => "About {estimate.missed.with_noun("barrier", "barriers")} missed"
       }
     </h2>
+    if tally.is_lopsided() {
+      <p class="alert warning">
+        <LopsidedBadge/>
+        " One auditor found far fewer than the other, so the estimate can't be relied on."
+      </p>
+    }
     <p class="summary">
       "{found} found of an estimated {estimate.total}, which is {estimate.percent_found()}%."
     </p>
@@ -43,6 +49,9 @@ view Verdict(tally: Tally) {
     </p>
   }
 }
+
+// Goes wherever a lopsided result is shown.
+pub view LopsidedBadge() { <span class="badge warning">"Lopsided"</span> }
 
 // The circles have a fixed size, so that every number has room. `OverlapBar` is the one to scale.
 view Venn(tally: Tally, first_name: Str, second_name: Str) {

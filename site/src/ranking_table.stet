@@ -4,7 +4,7 @@ import extra/data_table
 import ../../share/estimate { Tally }
 import ../../share/ranking { Standing }
 import ../../src/audits { Overview }
-import ./overlap { OverlapBar, OverlapKey }
+import ./overlap { LopsidedBadge, OverlapBar, OverlapKey }
 
 pub view Totals(audit: Overview) {
   totals = ranking.totals(audit.ranked)
@@ -96,6 +96,7 @@ pub view RankingTable(audit: Overview) {
 view SectionCell(row: Row) {
   <span class="section-cell">
     <a class="row-link" href="/rounds/{row.round_id}">{row.name}</a>
+    if row.tally.is_lopsided() { <LopsidedBadge/> }
     if row.found == 0 {
       <span class="badge">"Nothing found"</span>
     } else if row.missed is none {

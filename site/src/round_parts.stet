@@ -4,7 +4,7 @@ import widgets/relative_time { RelativeTime }
 import ../../share/estimate { Tally }
 import ../../share/stage { Stage }
 import ../../src/summaries { Auditor, RoundSummary }
-import ./overlap { OverlapBar }
+import ./overlap { LopsidedBadge, OverlapBar }
 
 // Whether the user has a notebook in this round that she hasn't finished.
 pub fn is_open(round: RoundSummary) -> Bool {
@@ -20,11 +20,13 @@ pub view StageBadge(stage: Stage) {
 // A round's result in one line.
 pub view Outcome(tally: Tally) {
   <p class="outcome">
-    "{tally.found()} found, "
+    if tally.is_lopsided() { <LopsidedBadge/> " " }
+    "{tally.found()} found"
     match tally.estimate()?.missed {
-      none => "no match to estimate from"
-      some(0) => "no sign of more"
-      some(missed) => <strong>"about {missed} missed"</strong>
+      none => ", no match to estimate from"
+      some(0) if tally.is_lopsided() => { ". " <strong>"Too lopsided to tell what was missed"</strong> }
+      some(0) => ", no sign of more"
+      some(missed) => { ", " <strong>"about {missed} missed"</strong> }
     }
   </p>
   <OverlapBar tally={tally}/>
