@@ -43,17 +43,26 @@ spec fn needs_more(one: Tally, other: Tally) -> Bool {
 }
 
 // What an audit's ranked sections add up to. `missed` is none if none of them has an estimate.
-pub data Totals { found: Int, missed: Int?, without_estimate: Int }
+pub data Totals { found: Int, missed: Int?, without_estimate: Int, lopsided: Int }
 
-// Goes wherever `missed` is shown, since the sections that it leaves out may be the neediest.
-pub fn Totals.caveat(self) -> Text? {
-  if @without_estimate == 0 { return none }
-  "Leaves out {@without_estimate.with_noun("section", "sections")} with no match"
+// Goes wherever `missed` is shown, since the sections that it can't speak for may be the neediest.
+pub fn Totals.caveats(self) -> List<Text> {
+  var caveats = List<Text>()
+  if @without_estimate > 0 {
+    caveats.push("Leaves out {@without_estimate.with_noun("section", "sections")} with no match")
+  }
+
+  if @lopsided > 0 {
+    caveats.push("{@lopsided.with_noun("section is", "sections are")} lopsided")
+  }
+
+  caveats
 }
 
 pub fn totals(standings: [Standing]) -> Totals {
   claim result.found == standings.sum(it => it.tally.first + it.tally.second - it.tally.matches)
   claim result.without_estimate == standings.count(it => it.tally.matches == 0)
+  claim result.lopsided == standings.count(it => it.tally.is_lopsided())
   claim (result.missed is none) == (every it in standings { it.tally.matches == 0 })
   claim if result.missed is some(missed) { missed == standings.sum(it => missed_in(it.tally)) }
 
@@ -63,6 +72,7 @@ pub fn totals(standings: [Standing]) -> Totals {
     found: standings.sum(it => it.tally.found()),
     missed: if without_estimate == standings.size { none } else { missed },
     without_estimate,
+    lopsided: standings.count(it => it.tally.is_lopsided()),
   }
 }
 

@@ -50,7 +50,14 @@ test "lopsided sections that tie stay in the order that they came in" {
 }
 
 test "the totals count what was found everywhere, and what was missed where there's an estimate" {
-  expect totals(sample()) == Totals { found: 39, missed: 10, without_estimate: 3 }
-  expect totals([standing("", 3, 2, 0)]) == Totals { found: 5, missed: none, without_estimate: 1 }
-  expect totals([]) == Totals { found: 0, missed: none, without_estimate: 0 }
+  expect totals(sample()) == Totals { found: 39, missed: 10, without_estimate: 3, lopsided: 0 }
+  expect totals([standing("", 3, 2, 0)])
+    == Totals { found: 5, missed: none, without_estimate: 1, lopsided: 0 }
+  expect totals([]) == Totals { found: 0, missed: none, without_estimate: 0, lopsided: 0 }
+}
+
+test "a lopsided section adds to the totals like any other, and brings a caveat" {
+  sums = totals([standing("", 12, 4, 3), standing("", 8, 3, 3)])
+  expect sums == Totals { found: 21, missed: 3, without_estimate: 0, lopsided: 1 }
+  expect sums.caveats() == ["1 section is lopsided"]
 }

@@ -3,6 +3,7 @@ import test_tabs { BrowserTab, css }
 import server/scenarios
 import ./main { play }
 import ./pairing
+import ./reflow { fits }
 import ./state { Name }
 import ./team { Team }
 
@@ -100,5 +101,48 @@ test "wherever an audit is summed up, the sections without an estimate are count
       shown = team.lee.client.open_tab(address).texts(css("main :is(p, dd).warning"))
       expect shown == if left_out == 0 { List<Text>() } else { [copy warning] }
     }
+  })
+}
+
+test "an audit ranks and counts its lopsided sections, even at 320 pixels" {
+  set_time_limit(2m)
+  play(() => {
+    team = Team()
+    add_result(team, "Footer", 8, 8, 8)
+    add_result(team, "Cart", 30, 3, 3)
+    add_result(team, "Account", 10, 1, 1)
+    add_result(team, "Home", 8, 8, 7)
+    add_result(team, "Search", 12, 9, 3)
+    add_result(team, "Checkout", 1, 0, 0)
+    (left_out, lopsided) = ("Leaves out 1 section with no match", "2 sections are lopsided")
+
+    tab = team.lee.client.open_tab("/")
+    tab.resize(320, 600)
+    expect fits(tab, "/audits")
+    expect tab.texts(css(".outcome, p.warning"))
+      == ["76 found, about 19 missed", left_out, lopsided]
+
+    expect fits(tab, "/audits/{team.audit_id}")
+    expect tab.texts(css(".stats dd")) == ["6 of 7", "76", "19", left_out, lopsided]
+    expect tab.texts(css(".ranking :is(a, .badge)")) == [
+      "Checkout", "No match", "Search", "Home", "Account", "Lopsided", "Rough guess", "Cart",
+      "Lopsided", "Footer",
+    ]
+
+    results = tab.attribute(css(".ranking a", text: "Cart"), "href") else panic("it's a link")
+    expect fits(tab, results)
+  })
+}
+
+test "only the round that a section is ranked by counts as lopsided" {
+  play(() => {
+    team = Team()
+    team.pair_up(team.audited(3, 1), 1)
+    second = team.audited(2, 2)
+    tab = team.lee.client.open_tab("/audits")
+    expect tab.texts(css("p.warning")) == ["1 section is lopsided"]
+    team.pair_up(second, 2)
+    tab.reload()
+    expect tab.is_visible("2 found") and tab.count(css("p.warning")) == 0
   })
 }

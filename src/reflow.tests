@@ -6,11 +6,11 @@ import ./team { Team, teammate }
 import ./audits
 
 // Whether the screen doesn't scroll sideways, and doesn't get there by cutting something off.
-fn fits(tab: BrowserTab, address: Str) -> Bool {
+pub fn fits(tab: BrowserTab, address: Str) -> Bool {
   tab.visit(address)
   not tab.overflows_horizontally(css("body"))
     and not tab.overflows_horizontally(css(".shell > header"))
-    and tab.bounding_boxes(css("main :is(h1, a, button, .badge)"))
+    and tab.bounding_boxes(css("main :is(h1, a, button, .badge, .warning)"))
       .all(it => it.x + it.width <= 320.0)
 }
 

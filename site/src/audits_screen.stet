@@ -59,7 +59,7 @@ view AuditCard(audit: Overview) {
           ", " <strong>"about {missed} missed"</strong>
         }
       </p>
-      if totals.caveat() is some(caveat) { <p class="warning">{caveat}</p> }
+      for caveat in totals.caveats() { <p class="warning">{caveat}</p> }
     }
   </li>
 }

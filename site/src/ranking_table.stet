@@ -15,7 +15,7 @@ pub view Totals(audit: Overview) {
     <div>
       <dt>"Estimated missed"</dt>
       <dd>{or_dash(totals.missed)}</dd>
-      if totals.caveat() is some(caveat) { <dd class="warning">{caveat}</dd> }
+      for caveat in totals.caveats() { <dd class="warning">{caveat}</dd> }
     </div>
   </dl>
 }
