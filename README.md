@@ -12,7 +12,7 @@ The app shows what each found alone, and ranks the sections by how much they nee
 
 Open http://127.0.0.1:8081 and sign in as that admin, who is also a lead. Invite people under People, start an audit, add a section and assign it. `stet run` prints the mail that it would send, and needs Node 22.15 or later.
 
-It also starts with no settings, but then has no lead. Anyone can join as an auditor, unless share/joining.stet says otherwise, and sees nothing until she's assigned. Leads can invite and disable auditors. Admins give roles, and can demote or disable each other.
+People come in by invitation only, so a new server needs those two settings before anyone can sign in. An auditor sees nothing until she's assigned. Leads can invite and disable auditors. Admins give roles, and can demote or disable each other. Anyone who joined by herself under an earlier release keeps her account, so look through People and disable any stranger.
 
 ## What's proved
 `stet prove` shows these for every input, of calls that don't panic. It trusts Stet's libraries for signing in and for storage. The proofs stop at what the server's functions return, so all that the page then shows is only tested.

@@ -13,6 +13,7 @@ import server/http
 import server/private_rows
 import server/saved_state
 import ./access
+import ./account
 import ./people
 import ./routes
 import ./secrecy
@@ -20,6 +21,10 @@ import ./state { database }
 
 // Only access.finding can look inside a saved finding.
 claim never uses private_rows.read_as except [access.finding]
+
+// Nobody makes her own account. Only account.join could, and it claims that it never does.
+claim never uses backend.sign_up_with_code except [account.join]
+claim never uses backend.sign_up
 
 fn main() {
   system.private_file_modes()  // so that this machine's other users can't read what it saves

@@ -31,7 +31,7 @@ spec fn is_assigned(db: State, user: User, round_id: Str) -> Bool {
   user.id == round.first.auditor_id or user.id == round.second.auditor_id
 }
 
-// Someone whom a lead can assign. Anyone can choose any name, so the lead sees their address too.
+// Someone whom a lead can assign. Two people can have one name, so the lead sees their address too.
 // `knows_section` is whether they can read the findings of an earlier round.
 pub data Candidate { key id: Text, name: Text, email: Text, knows_section: Bool }
 

@@ -24,7 +24,9 @@ pub view Outcome(tally: Tally) {
     "{tally.found()} found"
     match tally.estimate()?.missed {
       none => ", no match to estimate from"
-      some(0) if tally.is_lopsided() => { ". " <strong>"Too lopsided to tell what was missed"</strong> }
+      some(0) if tally.is_lopsided() => {
+        ". " <strong>"Too lopsided to tell what was missed"</strong>
+      }
       some(0) => ", no sign of more"
       some(missed) => { ", " <strong>"about {missed} missed"</strong> }
     }
