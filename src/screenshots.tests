@@ -1,3 +1,4 @@
+import codec
 import test_server { NetworkMode }
 import test_tabs { css }
 import server/scenarios { kill, start, wait }
@@ -24,6 +25,33 @@ test "an auditor adds a screenshot, which an edit keeps, and then removes it" wi
 
     tab.click("Remove the screenshot from A1")
     expect tab.count(css(".screenshot")) == 0 and team.ann.client.get(path).status() == 404
+  })
+}
+
+// A JPEG of one pixel, whose Exif data gives a latitude and a longitude.
+fn photo() -> List<u8> {
+  codec.from_base64(
+    "/9j/4QBwRXhpZgAATU0AKgAAAAgAAYglAAQAAAABAAAAGgAAAAAABAABAAIAAAACTgAAAAACAAUAAAADAAAAUAAD"
+      + "AAIAAAACRQAAAAAEAAUAAAADAAAAUAAAAAAAAAAtAAAAAQAAAB4AAAABAAAAAAAAAAH/2wBDAAEBAQEBAQEBAQEB"
+      + "AQEBAQEBAQEBAQEBAQEBAQEBAQEBAQEBAQEBAQEBAQEBAQEBAQEBAQEBAQEBAQEBAQEBAQH/wAALCAABAAEBAREA"
+      + "/8QAFAABAAAAAAAAAAAAAAAAAAAAAP/EABQQAQAAAAAAAAAAAAAAAAAAAAD/2gAIAQEAAD8AP//Z"
+  ) else panic("it's base64")
+}
+
+test "an auditor is told that a photo is shared as it is, and it comes back whole" with test_tabs {
+  play(() => {
+    team = Team()
+    round = team.assign()
+    team.ann.record(round, ["No label"])
+    tab = team.ann.client.open_tab("/rounds/{round}/notebook")
+    notice = "A screenshot will be shared as it is, and a photo may say where it was taken."
+    expect tab.is_visible(notice) and tab.texts(css("#photo-notice-1")) == [notice]
+    expect tab.attribute("Add a screenshot to A1", "aria-describedby") == "photo-notice-1"
+
+    tab.add_file("photo.jpg", "image/jpeg", photo())
+    tab.type(css("input[type=file]"), "photo.jpg")
+    path = tab.attribute(css(".screenshot img"), "src") else panic("it's shown")
+    expect team.ann.client.get(path).bytes() == photo() and not tab.is_visible(notice)
   })
 }
 

@@ -99,11 +99,15 @@ view ScreenshotControls(round_id: Text, entry: Entry) {
       <RemoveButton entry={entry} picture={picture}/>
     } else {
       <uploads.DropZone on.files={attach(round_id, entry, value)}>
+        <small id="photo-notice-{entry.number}" class="photo-notice muted">
+          "A screenshot will be shared as it is, and a photo may say where it was taken."
+        </small>
         <uploads.FileButton
           class="ghost small"
           accept="image/*"
           multiple={false}
           aria-label="Add a screenshot to {@name}"
+          aria-describedby="photo-notice-{entry.number}"
           on.files={attach(round_id, entry, value)}
         >
           <Icon name={icons.image_plus}/>
