@@ -3,6 +3,7 @@ import calls { Seen }
 import test_tabs { BrowserTab, css }
 import server/scenarios { wait }
 import ./main { play }
+import ./pairing
 import ./rounds
 import ./sections
 import ./team { Team }
@@ -45,5 +46,68 @@ test "a lead who wants another look is told of a round under way, and no dialog 
     expect at_once == [under_way]
     tab.click("Take another look")
     expect answers(tab) == ["Who will audit Cart?"]
+  })
+}
+
+// Each way that asking for the dialog can meet a round that's under way.
+type Clash = started_earlier | started_meanwhile | started_by_her | started_with_lost_reply
+
+// What she does with the screen before that round ends.
+type Detour = stays | reloads | leaves_and_returns
+
+test "however a round gets in the dialog's way, asking for it doesn't outlast that round" {
+  play(() => {
+    team = Team()
+    first = team.audited(0, 0)
+    team.pair_up(first, 0)
+    clash: Clash =
+      each(:started_earlier, :started_meanwhile, :started_by_her, :started_with_lost_reply)
+    if clash is :started_earlier { _ = team.assign() }
+    tab = team.lee.client.open_tab("/rounds/{first}")
+    tab.click("Take another look")
+    if clash is :started_meanwhile { _ = team.assign() }
+    is_her_round = clash is :started_by_her | :started_with_lost_reply
+    if is_her_round {
+      tab.type("Auditor A", "Ann (ann@example.com)")
+      tab.type("Auditor B", "Bo (bo@example.com)")
+      if clash is :started_with_lost_reply { tab.set_network(:lost_reply(2), only: "assign") }
+      tab.click("Assign them")
+    }
+
+    wait(30s)
+    meanwhile = answers(tab)
+    match each(Detour.stays, :reloads, :leaves_and_returns) {
+      :stays => {}
+      :reloads => tab.reload()
+      :leaves_and_returns => {
+        tab.click("Your work")
+        tab.back()
+      }
+    }
+
+    end_round(team, each(:paired, :called_off))
+    expect answers(tab) == []
+    expect meanwhile == if is_her_round { List<Text>() } else { [under_way] }
+
+    // Nor does the next round bring back the notice.
+    _ = team.assign()
+    wait(5s)
+    expect answers(tab) == []
+  })
+}
+
+test "a pairing that's reopened closes the dialog for good, and says why" {
+  play(() => {
+    team = Team()
+    round = team.audited(0, 0)
+    team.pair_up(round, 0)
+    tab = team.lee.client.open_tab("/sections/{team.section_id}")
+    tab.click("Take another look")
+    team.lee.client.send(Server.pairing.reopen(round))
+    wait(5s)
+    expect answers(tab) == [under_way]
+    team.pair_up(round, 0)
+    wait(5s)
+    expect answers(tab) == []
   })
 }
