@@ -40,6 +40,7 @@ There are none.
 - A lopsided result is marked "Lopsided", beside any warning that it's a rough guess. Its results and the sliders under "How it works" explain why it can't be relied on. With none missed, it says "Too lopsided to tell what was missed", and never that there's no sign of more.
 - An audit's screen and the list of audits say how many ranked sections are lopsided, if any are.
 - Another look is a new round, which is estimated by itself and replaces the earlier one in the ranking once its pairing is done.
+- A lead who asks for another look while a round is under way is told so at once. If one gets under way while she's choosing auditors, her dialog closes and she's told the same. The notice goes when the section is free, and the dialog never opens later unasked.
 - Someone may audit a section twice. The lead is warned when choosing her, or another lead, since they can read the earlier findings.
 - A section is ranked, and its auditors are shown the estimate, only once the pairing is done. A lead can reopen a pairing, which takes that round out of the ranking.
 - A lead can replace an auditor who hasn't finished. That auditor loses the round, and her findings are neither counted nor shown, even to her, unless she's put back.

@@ -111,3 +111,12 @@ test "a pairing that's reopened closes the dialog for good, and says why" {
     expect answers(tab) == []
   })
 }
+
+test "the link has the same answers when it's opened in a new tab" {
+  play(() => {
+    (team, is_busy) = (Team(), each(true, false))
+    if is_busy { _ = team.assign() }
+    tab = team.lee.client.open_tab("/sections/{team.section_id}?assign=true")
+    expect answers(tab) == [if is_busy { under_way } else { "Who will audit Cart?" }]
+  })
+}

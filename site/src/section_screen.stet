@@ -43,6 +43,7 @@ view SectionScreen(id: Text, edit assign: Bool = false) at "/sections/{id}" in S
       </button>
     }
   </header>
+  if not @is_free { <UnderWayNotice assign={edit @assign}/> }
   <Instructions scope={@section.scope}/>
   if @section.rounds.is_empty() {
     <Empty icon={icons.users} title="Nobody has audited this yet">
@@ -56,6 +57,24 @@ view SectionScreen(id: Text, edit assign: Bool = false) at "/sections/{id}" in S
   }
   if @is_editing {
     <SectionEditor id={id} scope={@section.scope} on.close={@is_editing = false}/>
+  }
+}
+
+// While a round is under way, this answers `assign` in the dialog's place, and clears it so that
+// the dialog doesn't open when the round ends.
+view UnderWayNotice(edit assign: Bool) {
+  var was_asked = false
+
+  task answer {
+    run while @assign
+
+    (@was_asked, @assign) = (true, false)
+  }
+
+  if @was_asked {
+    <p class="alert" role="alert">
+      "A round is under way. Another can start once it's paired or called off."
+    </p>
   }
 }
 
