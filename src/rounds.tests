@@ -107,6 +107,25 @@ test "an auditor who is put back has her notebook again" {
   })
 }
 
+const notebook_promise =
+  "Someone new starts with an empty notebook, and someone who is put back gets her notebook back."
+
+test "the dialog that puts an auditor back says that she gets her notebook back" with test_tabs {
+  play(() => {
+    (team, cy) = (Team(), teammate("Cy"))
+    round = team.assign()
+    team.ann.record(round, ["No label", "Low contrast"])
+    team.lee.client.send(Server.rounds.replace_auditor(round, team.ann.id, cy.id))
+    tab = team.lee.client.open_tab("/sections/{team.section_id}")
+    tab.click("Replace Cy")
+    tab.type("New auditor", "Ann (ann@example.com)")
+    expect tab.has_text(css("dialog"), notebook_promise)
+    tab.click("Replace")
+    expect team.ann.client.send(Server.notebook.mine(round)).entries.map(it => it.barrier.title)
+      == ["No label", "Low contrast"]
+  })
+}
+
 test "an auditor isn't replaced by her partner, or once she has finished" {
   play(() => {
     (team, cy) = (Team(), teammate("Cy"))
