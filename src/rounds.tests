@@ -126,6 +126,26 @@ test "the dialog that puts an auditor back says that she gets her notebook back"
   })
 }
 
+// Words that depended on her notebook would tell the lead whether she had found anything.
+test "the Replace dialog makes one promise, which is kept, whoever is chosen" with test_tabs {
+  play(() => {
+    (team, cy, di) = (Team(), teammate("Cy"), teammate("Di"))
+    (round, recorded) = (team.assign(), each(0, 2))
+    for _ in 0..recorded { team.ann.record(round, ["No label"]) }
+    team.lee.client.send(Server.rounds.replace_auditor(round, team.ann.id, cy.id))
+    (chosen, option, starts_with) =
+      each((copy team.ann, "Ann (ann@example.com)", recorded), (di, "Di (di@example.com)", 0))
+
+    tab = team.lee.client.open_tab("/sections/{team.section_id}")
+    tab.click("Replace Cy")
+    tab.type("New auditor", option)
+    expect tab.texts(css("dialog :is(h2, p)"))
+      == ["Replace Cy", "{notebook_promise} What Cy has recorded is set aside, unseen."]
+    tab.click("Replace")
+    expect chosen.client.send(Server.notebook.mine(round)).entries.size == starts_with
+  })
+}
+
 test "an auditor isn't replaced by her partner, or once she has finished" {
   play(() => {
     (team, cy) = (Team(), teammate("Cy"))
