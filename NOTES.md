@@ -43,7 +43,7 @@ There are none.
 - A lead who asks for another look while a round is under way is told so at once. If one gets under way while she's choosing auditors, her dialog closes and she's told the same. The notice goes when the section is free, and the dialog never opens later unasked.
 - Someone may audit a section twice. The lead is warned when choosing her, or another lead, since they can read the earlier findings.
 - A section is ranked, and its auditors are shown the estimate, only once the pairing is done. A lead can reopen a pairing, which takes that round out of the ranking.
-- A lead can replace an auditor who hasn't finished. That auditor loses the round, and her findings are neither counted nor shown, even to her, unless she's put back.
+- A lead can replace an auditor who hasn't finished. That auditor loses the round, and her findings are neither counted nor shown, even to her, unless she's put back. The dialog says that someone new starts empty and someone put back gets her notebook back, in the same words whoever is chosen.
 - A lead can call off a round until both have finished. After that, the round, its section and its audit can't be deleted.
 - The spreadsheet has a row for each finding, from the rounds whose pairing is done. It has no estimates, and so no warnings about them.
 - A finding names each affected group at most once.

@@ -41,8 +41,10 @@ pub view ReplaceDialog(round: RoundSummary, leaver: Auditor, on.close) {
         on.close()
       }
     >
+      // The words are the same whoever is chosen, so they can't hint at what she has recorded.
       <p class="muted">
-        "The new auditor starts with an empty notebook. What {leaver.name} has recorded is set aside, unseen."
+        "Someone new starts with an empty notebook, and someone who is put back gets her notebook back. "
+        "What {leaver.name} has recorded is set aside, unseen."
       </p>
       <AuditorSelect label="New auditor" name="newcomer_id" candidates={@others}/>
       <footer>
