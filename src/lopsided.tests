@@ -69,7 +69,7 @@ test "a lopsided round is marked only while its pairing is done" {
 }
 
 const warning =
-  "Lopsided One auditor found far fewer than the other, so the estimate can't be relied on."
+  "Lopsided: one auditor found far fewer than the other, so the estimate can't be relied on."
 
 test "with none missed, a lopsided result says that it can't tell" {
   play(() => {

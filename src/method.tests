@@ -34,7 +34,7 @@ test "the sliders warn of a lopsided result" with scenarios, test_tabs {
       tab.type("The second auditor found", "{second}")
       expect tab.texts(css(".verdict, .alert, .summary")) == [
         "Too lopsided to tell what was missed",
-        "Lopsided One auditor found far fewer than the other, so the estimate can't be relied on.",
+        "Lopsided: one auditor found far fewer than the other, so the estimate can't be relied on.",
         "9 found of an estimated 9, which is 100%.",
       ]
     }

@@ -23,8 +23,10 @@ view Verdict(tally: Tally) {
     </h2>
     if tally.is_lopsided() {
       <p class="alert warning">
-        <LopsidedBadge/>
-        " One auditor found far fewer than the other, so the estimate can't be relied on."
+        <span>
+          <strong>"Lopsided"</strong>
+          ": one auditor found far fewer than the other, so the estimate can't be relied on."
+        </span>
       </p>
     }
     <p class="summary">
@@ -50,7 +52,7 @@ view Verdict(tally: Tally) {
   }
 }
 
-// Goes wherever a lopsided result is shown.
+// Goes wherever a lopsided result is shown without its `Verdict`.
 pub view LopsidedBadge() { <span class="badge warning">"Lopsided"</span> }
 
 // The circles have a fixed size, so that every number has room. `OverlapBar` is the one to scale.
