@@ -4,7 +4,7 @@ An audit notebook for accessibility teams. Two auditors test the same section of
 
     estimated total = one's count × the other's count ÷ matches, rounded up
 
-The app shows what each found alone, and ranks the sections by how much they need another look. Findings can have a WCAG criterion and a screenshot, likely pairs are suggested, and an audit downloads as a spreadsheet. NOTES.md has the rules and the open questions.
+The app shows what each found alone, and ranks the sections by how much they need another look. It warns that a result is lopsided if there's a match, and one auditor has at least three times as many findings as the other. Findings can have a WCAG criterion and a screenshot, likely pairs are suggested, and an audit downloads as a spreadsheet. NOTES.md has the rules.
 
 ## Starting it
 
@@ -14,10 +14,17 @@ Open http://127.0.0.1:8081 and sign in as that admin, who is also a lead. Invite
 
 People come in by invitation only, so a new server needs those two settings before anyone can sign in. An auditor sees nothing until she's assigned. Leads can invite and disable auditors. Admins give roles, and can demote or disable each other. Anyone who joined by herself under an earlier release keeps her account, so look through People and disable any stranger.
 
+## Limits
+- **A lead may run a round that she audits,** since a team may have just two people. She then pairs her own findings, which sets the estimate, and can replace her partner or call the round off.
+- **A former lead brings no warning** when she's assigned to a section, though she may have read its earlier findings.
+- **There's no storage quota,** so an auditor who is assigned could fill the disk or the memory.
+- **A screenshot keeps its metadata,** so a photo can tell the leads and the other auditor where it was taken. An auditor is told that before she adds one.
+
 ## What's proved
 `stet prove` shows these for every input, of calls that don't panic. It trusts Stet's libraries for signing in and for storage. The proofs stop at what the server's functions return, so all that the page then shows is only tested.
 
 **Who sees what**
+- **A call to join is always refused,** before it can mail a code or add anyone. That there's no other way in without an invitation isn't proved, and is tested just for a password reset.
 - **Findings stay secret.** Until both auditors have finished, only its author can read a finding, whatever anyone's role. After that, just the two auditors and the leads can. Nobody can read a replaced auditor's.
 - **So does their number.** Adding, changing or deleting a finding that's hidden from someone makes no difference to the answer, or the refusal, when she asks for her work, a notebook, a round, a section, an audit or the list of audits, or when a screenshot is looked up for her. For the spreadsheet and for the replies to changes, that's only tested. A screenshot's finding isn't fetched until she's known to be allowed it. How long a reply takes isn't proved, and is measured only for that refusal, by slow/timing.py.
 - **An auditor is given just the rounds that she's assigned to,** in her list of work and when she asks for a round, a notebook or a screenshot. That the leads' own queries refuse her is only tested.
@@ -31,8 +38,9 @@ People come in by invitation only, so a new server needs those two settings befo
 
 **The results**
 - **The estimate** is the formula above, is given exactly when there's a match, and is never less than what was found. Its three numbers count the two seated auditors' findings and the round's pairs, and are sent only once the pairing is done.
+- **A result counts as lopsided** exactly when the rule above says so. If one has none missed and isn't lopsided, each auditor found over a third of the total. That the screens show the warning is only tested.
 - **The lists of only A, only B and both** hold each of those findings once, and their lengths agree with those numbers. They're empty until both have finished.
-- **The ranking** has each of an audit's sections that has a result, once, by its latest round whose pairing is done, in the order that NOTES.md gives. The audit's totals are the sums over that ranking.
+- **The ranking** has each of an audit's sections that has a result, once, by its latest round whose pairing is done, in the order that NOTES.md gives. The audit's totals are the sums over that ranking, and count its lopsided sections.
 
 ## What's checked as it runs
 Every save checks that a round has two different auditors and isn't done before both have finished, that what's typed is within its limits, and that only a lead sets someone else's name. A start on another release's data checks that its pairs and findings fit together, which the proofs about lists and secrecy rest on.
@@ -42,6 +50,8 @@ Everything else, including that allowed changes succeed and save what was asked 
 - Five people take drawn sequences of 400 actions, with crashes between some. Each action's outcome, and what people are then shown, has to match a plain model of the rules.
 - Three scenes are played with and without an auditor's findings, and compare every reply that the others get: in a first round, in a second one as she finishes and reopens, and after she's replaced.
 - Each button of a notebook, an empty audit and an unassigned section is pressed with its call held back, and mustn't destroy a change that overtook it.
+- Each screen that shows a result is read back with lopsided results and others, for the lead and both auditors.
+- slow/upgrade.py checks that someone who joined by herself, on an earlier build, still signs in.
 - Others act as several people at once, with stale screens, lost replies and crashes.
 
 No screen reader has been tried on it.
@@ -49,6 +59,7 @@ No screen reader has been tried on it.
     stet test                                # some of these need Chromium
     stet test --thorough --scripts
     stet build && slow/timing.py tmp/main    # by hand, on an idle machine
+    slow/upgrade.py OLD_BUILD tmp/main       # by hand, with a build that let anyone join
 
 ## The code
 Start with src/state.stet for what's saved, src/rules.stet for how it may change, and src/access.stet for who sees it. src/secrecy.stet has the proof that replies give nothing away. share/ has the estimate, the ranking and the suggestions. The other files in src/ export what the screens in site/src/ call. Run `stet accept` after changing a saved type.
@@ -67,4 +78,4 @@ For a hosting service, run `stet release --verify --target x86_64-linux-gnu` and
 - STET_BEHIND_PROXY=https says that a proxy in front of it handles TLS. With no proxy, as on a local network, set it to `none`. Passwords and cookies then travel unencrypted.
 - DATA is the folder that it saves in, which has to be on a disk that lasts. After the first start, set DATA_THERE=1, so that it won't start empty if that disk is missing. Back it up with `out/backup --from FOLDER --to NEW_FOLDER`, and never with cp.
 - ADMIN_EMAIL and ADMIN_PASSWORD add an admin. Use an address that's yours, since its mail can reset the password. If no admin can sign in, a new address adds another.
-- SMTP is the mail relay's HOST:PORT, or `log` to print the mail, and SMTP_LOGIN is user:password@HOST if it needs a login. MAIL_FROM is the sender's address, and SITE_URL is where a mail's links lead.
+- SMTP is the mail relay's HOST:PORT, or `log` to print the mail, and SMTP_LOGIN is user:password@HOST if it needs a login. MAIL_FROM is the sender's address, and SITE_URL is where a mail's links lead. Invitations go by mail, so nobody new can come in unless that works.
