@@ -1,15 +1,17 @@
 # Notes
 
-An *audit* is of one website, which is split into *sections*. In a *round*, two auditors go through one section, each with a *notebook* of *findings*. A *pair* is two findings, one from each notebook, that describe the same problem. A round's result is *lopsided* when it has a match, and one auditor has at least three times as many findings as the other.
+An *audit* is of one website, which is split into *sections*. In a *round*, two auditors go through one section, each with a *notebook* of *findings*. A *pair* is two findings, one from each notebook, that describe the same problem. A round's *barriers* are its pairs and its unpaired findings. A lead *merges* them into the section's *known barriers*, and a *link* says that one of them is a known barrier that was found again. A result is *lopsided* when it has a match, and one of its two counts is at least three times the other.
 
 ## Open questions
-There are none.
+- Should a lead who audits a later round be kept from the section's known barriers and its result? She has always been able to read the earlier rounds, so she can read these too. She's marked "Repeat auditor" only if she finished an earlier round there.
+- Should "Repeat auditor" be left off when the earlier rounds found nothing, so that there was nothing for her to see? The ticket makes no exception, so it's shown.
 
 ## Rules that must always hold
 **Who may see and do what**
 - Nobody can make herself an account without an invitation.
-- Only a lead sets up audits and sections, assigns auditors and pairs findings. Every lead sees every audit. An admin is a lead who also gives out roles.
+- Only a lead sets up audits and sections, assigns auditors, pairs findings and merges rounds. Every lead sees every audit. An admin is a lead who also gives out roles.
 - An auditor sees only the rounds that she's assigned to. Someone who has just been invited sees nothing.
+- An auditor who isn't a lead learns nothing of other rounds' findings, the links or the section's result, or whether her round has been merged.
 - A lead may be assigned as an auditor, and is then kept as blind as any other.
 
 **Rounds**
@@ -29,8 +31,17 @@ There are none.
 - A pair has one finding from each of the round's two notebooks.
 - Each finding pairs with at most one other.
 
+**Merging**
+- A round's barriers are linked only from when its pairing is done and the earlier rounds are merged, until a lead says that its merging is done.
+- A link joins one of a round's barriers to a barrier that was known before it, in the same section. Within a round, links are one to one.
+- Each finding of a merged round is in exactly one known barrier, and no barrier has two findings from one notebook.
+- Reopening a merging or a pairing deletes the later rounds' links. That round and the later ones then count only once they're merged again.
+- Making or undoing a pair drops those two findings' links.
+- Merging a round never lowers a section's number found.
+
 **The estimate**
 - The estimated total is the two counts multiplied and divided by the matches, rounded up.
+- A section's result comes from its latest merged round. Its two counts are the barriers known before that round and the round's own, and its matches are the links. A round with nothing known before it needs no merging, and its own result is the section's.
 - No estimate is given without a match.
 - The estimated total is never less than what was found.
 - A lopsided result is never shown without its warning, and its numbers are worked out like any other's.
@@ -39,16 +50,23 @@ There are none.
 - Sections with findings but no match rank first, by how much was found, and those where nothing was found rank last. The rest go by the number missed, and not the share. Among those with the same number, the lopsided ones go first, and then the one where less was found. Sections that still tie stay in the order that they were added.
 - A lopsided result is marked "Lopsided", beside any warning that it's a rough guess. Its results and the sliders under "How it works" explain why it can't be relied on. With none missed, it says "Too lopsided to tell what was missed", and never that there's no sign of more.
 - An audit's screen and the list of audits say how many ranked sections are lopsided, if any are.
-- Another look is a new round, which is estimated by itself and replaces the earlier one in the ranking once its pairing is done.
+- Another look is a new round. It has a result of its own, which merging doesn't change, and it adds to the section's once it's merged.
+- A paired round waits until it's merged, even if it found nothing, or an earlier round is in its way. It's in the leads' list of work and on its audit's screen, and doesn't stop another look. The later rounds that an earlier release saved wait too.
+- The section's screen and the ranking mark its result "Round 2 to merge", for the first paired round that waits, and "Repeat auditor", if either auditor of the latest merged round also finished an earlier one there. The section's screen says why that can't be relied on.
+- A result that comes from links is labeled by the earlier rounds and the latest, and not by two auditors. With no link it's "No match".
+- The ranking leads to the section's screen, or to round 1's results if no later round has been paired.
 - A lead who asks for another look while a round is under way is told so at once. If one gets under way while she's choosing auditors, her dialog closes and she's told the same. The notice goes when the section is free, and the dialog never opens later unasked.
 - Someone may audit a section twice. The lead is warned when choosing her, or another lead, since they can read the earlier findings.
-- A section is ranked, and its auditors are shown the estimate, only once the pairing is done. A lead can reopen a pairing, which takes that round out of the ranking.
+- A round's auditors are shown its estimate only once the pairing is done. A section is ranked only while its first round's pairing is done.
+- A round that's reopened keeps its own links. If a later round is merged or has links, a dialog first says how many links will be deleted.
+- A merging isn't finished from a screen that doesn't show its links and barriers as they now are. Nothing is reopened from one that's behind on the later rounds' links, or on which of them are merged.
+- The section's screen lists each known barrier once, with all its findings, which go by round, then A before B, then number. A barrier has their worst severity, and each of their criteria and affected groups once, in the order that the form offers them. Its title, place and steps each come from the first finding where that isn't blank. The list goes worst first, and then by first finding.
 - A lead can replace an auditor who hasn't finished. That auditor loses the round, and her findings are neither counted nor shown, even to her, unless she's put back. The dialog says that someone new starts empty and someone put back gets her notebook back, in the same words whoever is chosen.
-- A lead can call off a round until both have finished. After that, the round, its section and its audit can't be deleted.
-- The spreadsheet has a row for each finding, from the rounds whose pairing is done. It has no estimates, and so no warnings about them.
+- A lead can call off a round until both have finished. The dialog always says that any replaced auditor's notebook is deleted too. Once both have finished, the round, its section and its audit can't be deleted.
+- "Findings as CSV" has a row for each finding, from the rounds whose pairing is done, merged or not. "Barriers as CSV" has one for each known barrier, by section as added and then in the list's order. Neither has estimates, or warnings about them.
 - A finding names each affected group at most once.
-- A finding can have one screenshot, of up to 8 MB. It's as private as the finding. Another is refused until that one is removed. Before an auditor chooses one, she's told that it will be shared as it is, and that a photo may say where it was taken.
+- A finding can have one screenshot, of up to 8 MB. It's as private as the finding. Another is refused until that one is removed. An open notebook says once, above its findings, that a screenshot will be shared as it is, and that a photo may say where it was taken.
 - An audit, a section, a finding or a screenshot isn't deleted if it has changed since the page showed it.
 - What's typed in a dialog stays on the device until it's saved or canceled. Escape, or a click beside the dialog, only closes it.
-- A suggested pair is never saved unless a lead takes it. "Not the same" hides one until she leaves the screen.
-- The lead isn't shown the estimate while she's pairing, so that it can't sway her.
+- A suggested pair or link is never saved unless a lead takes it. "Not the same" hides one until she leaves the screen.
+- The lead isn't shown the estimate while she's pairing or merging, so that it can't sway her.
