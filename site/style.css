@@ -76,7 +76,6 @@ label [role=combobox] { width: 100% }
 .finding { display: grid; grid-template-columns: minmax(0, 1fr); align-content: start; gap: .45rem; margin: 0; padding: .9rem 1rem }
 :is(.finding, .cards > .card) > :is(p, h2, h3), .finding-head > h3 { margin: 0 }
 .screenshot-controls { margin-inline-start: -.5rem }
-.photo-notice { display: block; padding-inline-start: .5rem }
 .finding-head { display: flex; align-items: start; gap: .25rem }
 .finding-head > h3 { flex: 1 }
 

@@ -38,20 +38,37 @@ fn photo() -> List<u8> {
   ) else panic("it's base64")
 }
 
+const notice = "A screenshot will be shared as it is, and a photo may say where it was taken."
+
 test "an auditor is told that a photo is shared as it is, and it comes back whole" with test_tabs {
   play(() => {
     team = Team()
     round = team.assign()
     team.ann.record(round, ["No label"])
     tab = team.ann.client.open_tab("/rounds/{round}/notebook")
-    notice = "A screenshot will be shared as it is, and a photo may say where it was taken."
-    expect tab.is_visible(notice) and tab.texts(css("#photo-notice-1")) == [notice]
-    expect tab.attribute("Add a screenshot to A1", "aria-describedby") == "photo-notice-1"
+    expect tab.is_visible(notice) and tab.texts(css("#photo-notice")) == [notice]
+    expect tab.attribute("Add a screenshot to A1", "aria-describedby") == "photo-notice"
 
     tab.add_file("photo.jpg", "image/jpeg", photo())
     tab.type(css("input[type=file]"), "photo.jpg")
     path = tab.attribute(css(".screenshot img"), "src") else panic("it's shown")
-    expect team.ann.client.get(path).bytes() == photo() and not tab.is_visible(notice)
+    expect team.ann.client.get(path).bytes() == photo()
+  })
+}
+
+test "an open notebook has the notice once, outside its findings" with test_tabs {
+  play(() => {
+    team = Team()
+    round = team.assign()
+    team.ann.record(round, ["No label", "No name", "No captions"])
+    tab = team.ann.client.open_tab("/rounds/{round}/notebook")
+    expect tab.screen().split_text(notice).list().size == 2
+    expect not tab.texts(css(".finding")).any(it => it.contains(notice))
+    expect tab.count(css("[aria-describedby=photo-notice]")) == 3
+
+    team.ann.finish(round)
+    tab.reload()
+    expect not tab.is_visible(notice)
   })
 }
 

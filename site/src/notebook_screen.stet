@@ -33,6 +33,10 @@ view NotebookScreen(id: Text) at "/rounds/{id}/notebook" in Shell {
         <Empty icon={icons.scan_search} title="Nothing yet">
           <p>"Record each barrier once, however many times it appears."</p>
         </Empty>
+      } else if @is_open {
+        <small id="photo-notice" class="muted">
+          "A screenshot will be shared as it is, and a photo may say where it was taken."
+        </small>
       }
       <ul class="findings">
         for entry in @book.entries.reversed() {
@@ -99,15 +103,12 @@ view ScreenshotControls(round_id: Text, entry: Entry) {
       <RemoveButton entry={entry} picture={picture}/>
     } else {
       <uploads.DropZone on.files={attach(round_id, entry, value)}>
-        <small id="photo-notice-{entry.number}" class="photo-notice muted">
-          "A screenshot will be shared as it is, and a photo may say where it was taken."
-        </small>
         <uploads.FileButton
           class="ghost small"
           accept="image/*"
           multiple={false}
           aria-label="Add a screenshot to {@name}"
-          aria-describedby="photo-notice-{entry.number}"
+          aria-describedby="photo-notice"
           on.files={attach(round_id, entry, value)}
         >
           <Icon name={icons.image_plus}/>
