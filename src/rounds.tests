@@ -173,6 +173,22 @@ test "calling off a round frees its section, and leaves other rounds alone" with
   })
 }
 
+test "the Call off dialog always says that a replaced auditor's notebook goes too" with test_tabs {
+  play(() => {
+    team = Team()
+    (round, partner) = (team.assign(), each("Bo", "Cy"))
+    if partner == "Cy" {
+      team.lee.client.send(Server.rounds.replace_auditor(round, team.bo.id, teammate("Cy").id))
+    }
+
+    tab = team.lee.client.open_tab("/sections/{team.section_id}")
+    tab.click("Call off")
+    expect tab.texts(css("dialog p")) == [
+      "Whatever Ann and {partner} have recorded in it is deleted. Any replaced auditor's notebook is deleted too.",
+    ]
+  })
+}
+
 test "a round isn't called off from a page that's behind, or once both have finished" {
   play(() => {
     team = Team()

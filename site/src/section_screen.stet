@@ -99,7 +99,9 @@ view RoundChanges(round: RoundSummary) {
   var leaver: Auditor? = none
 
   fn call_off() {
-    detail = "Whatever {round.first.name} and {round.second.name} have recorded in it is deleted."
+    // The words are the same whether or not anyone was replaced, or had recorded anything.
+    detail = "Whatever {round.first.name} and {round.second.name} have recorded in it is deleted. "
+      + "Any replaced auditor's notebook is deleted too."
     if await dialog.confirm(
       "Call off this round?",
       detail: detail,
