@@ -8,6 +8,7 @@ pub type Location = Text where it.char_count() <= 500, "Keep this to 500 charact
 pub type Details = Text where it.char_count() <= 5_000, "Keep this to 5,000 characters."
 pub type Criterion = Text where wcag.is_criterion(it), "Choose one of the criteria."
 
+// The worst is first.
 pub table Severity | label: Str | meaning: Str {
   blocker          | "Blocker"  | "Someone can't finish the task"
   serious          | "Serious"  | "It takes great effort"
@@ -37,6 +38,37 @@ pub data Barrier {
 }
 
 // Names each affected group once, and always in the same order.
-pub fn Barrier.affected(self) -> Text {
-  Group.all.filter(group => @affects.has(group)).map(group => Text(group.label)).join(", ")
+pub fn names_of(groups: [Group]) -> Text {
+  Group.all.filter(group => groups.has(group)).map(group => Text(group.label)).join(", ")
+}
+
+// What several findings say about one barrier, taken together.
+pub data Combined {
+  title: Text,
+  location: Text,
+  criteria: List<Text>,
+  severity: Severity,
+  affects: List<Group>,
+  details: Text,
+}
+
+pub fn Combined.new(findings: [Barrier]) -> Combined {
+  require not findings.is_empty()
+
+  // Nobody is told that a barrier is milder than a finding says, or that it spares a group.
+  claim every it in findings { Int(result.severity) <= Int(it.severity) }
+  claim any it in findings { it.severity == result.severity }
+  claim every group: Group {
+    result.affects.has(group) == findings.any(it => it.affects.has(group))
+  }
+
+  worst = findings.min_by(it => Int(it.severity)) else panic("there's a finding")
+  Combined {
+    title: findings[0].title,
+    location: findings.first_where(it => not it.location.is_blank())?.location else "",
+    criteria: wcag.in_order(findings.filter_map(it => it.criterion.map(number => Text(number)))),
+    severity: worst.severity,
+    affects: Group.all.filter(group => findings.any(it => it.affects.has(group))),
+    details: findings.first_where(it => not it.details.is_blank())?.details else "",
+  }
 }

@@ -60,6 +60,11 @@ pub const criteria: List<(Text, Text)> = [
 
 pub fn is_criterion(number: Str) -> Bool { criteria.any(it => it.0 == number) }
 
+// Gives each of these criteria once, in the order of the list above.
+pub fn in_order(numbers: [Text]) -> List<Text> {
+  criteria.filter(it => numbers.has(it.0)).map(it => it.0)
+}
+
 // Gives a criterion's number and then its name, as in "2.1.1 Keyboard".
 pub fn label(number: Str) -> Text {
   found = criteria.first_where(it => it.0 == number) else return number

@@ -79,6 +79,8 @@ label [role=combobox] { width: 100% }
 .finding-head { display: flex; align-items: start; gap: .25rem }
 .finding-head > h3 { flex: 1 }
 
+.known h3 { font-size: 1rem; font-weight: 600 }
+
 /* Pairing */
 .match { display: grid; grid-template-columns: 1fr 1fr; margin: 0; padding: 0 }
 .match > .finding + .finding { border-inline-start: 1px solid var(--border) }

@@ -5,6 +5,7 @@ import error
 import server/backend { Request, Staff, User }
 import server/http
 import server/sheets
+import ../share/barrier { names_of }
 import ../share/wcag
 import ./access
 import ./comparison { Comparison }
@@ -64,7 +65,7 @@ fn row(round: RoundSummary, entry: Entry, same_as: Str) -> List<Text> {
     barrier.severity.label,
     wcag.label(barrier.criterion else ""),
     barrier.location,
-    barrier.affected(),
+    names_of(barrier.affects),
     barrier.details,
   ]
 }

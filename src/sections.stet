@@ -2,11 +2,18 @@
 import calls { Edit, Seen }
 import server/backend { Staff, Tx }
 import ./access
+import ./barriers { Problem }
 import ./state { Scope, Section, State }
 import ./summaries { RoundSummary }
 
 // The newest round is first.
-pub data SectionPage { audit_id: Text, audit_name: Text, scope: Scope, rounds: List<RoundSummary> }
+pub data SectionPage {
+  audit_id: Text,
+  audit_name: Text,
+  scope: Scope,
+  rounds: List<RoundSummary>,
+  known: List<Problem>,
+}
 
 export query one(lead: Staff, db: State, id: Text) -> SectionPage {
   section = access.section(db, lead, id)
@@ -15,6 +22,7 @@ export query one(lead: Staff, db: State, id: Text) -> SectionPage {
     audit_name: access.audit(db, lead, section.audit_id).scope.name,
     scope: section.scope,
     rounds: summaries.of_section(db, lead, id),
+    known: barriers.known(db, lead, id),
   }
 }
 

@@ -1,5 +1,6 @@
 // What the server saves. Rows are held in memory, and each change is synced to a log on disk before
 // the reply is sent. rules.stet has the rules that every change has to follow.
+part merge_state
 part rules
 part upgrades
 part validity
@@ -10,7 +11,7 @@ import server/private_rows { Private }
 import server/saved_state
 import server/store
 import ../share/barrier { Barrier, Criterion, Details, Group, Location, Severity, Title }
-import ../share/stage { Side, Stage }
+import ../share/stage { MergeStage, Side, Stage }
 import ./roles { Role }
 
 // A form shows the message that follows each `where`.

@@ -7,6 +7,7 @@ import ./people { invited }
 import ./roles
 import ./state { Name, Scope }
 import ./audits
+import ./comparison
 import ./sections
 import ./rounds
 import ../share/barrier { Barrier, Title }
@@ -75,6 +76,13 @@ pub fn Team.pair(self, round_id: Str, first: Int, second: Int) {
 pub fn Team.pair_up(self, round_id: Str, matches: Int) {
   pairs = List.filled_by(matches, i => Pair { first: i + 1, second: i + 1 })
   for it in pairs { @pair(round_id, it.first, it.second) }
+  @lee.client.send(Server.pairing.mark_done(round_id, Seen.of(pairs)))
+}
+
+// Marks a pairing as done, with whatever pairs it has.
+pub fn Team.mark_paired(self, round_id: Str) {
+  matches = @lee.client.send(Server.comparison.of_round(round_id)).matches
+  pairs = matches.map(it => Pair { first: it.first.number, second: it.second.number })
   @lee.client.send(Server.pairing.mark_done(round_id, Seen.of(pairs)))
 }
 

@@ -9,3 +9,8 @@ dt, dd { margin: 0 }
 /* It's raised above a label that covers the card. */
 .screenshot { position: relative; justify-self: start }
 .screenshot > img { display: block; max-width: min(100%, 20rem); max-height: 9rem; border: 1px solid var(--border); border-radius: var(--radius) }
+
+/* So are a barrier's findings. */
+details { position: relative; margin: 0; padding: 0; border: 0 }
+summary { padding-block: .2rem; font-size: .875rem; font-weight: 500 }
+details > .finding { margin-top: .5rem; padding: .2rem 0 .2rem .75rem; border-inline-start: 2px solid var(--border) }

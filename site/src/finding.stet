@@ -1,6 +1,8 @@
-// Shows a finding.
-import ../../share/barrier { Severity }
+// Shows a finding, or a barrier that has several.
+import ../../share/barrier { Combined, Severity }
+import ../../share/stage { Side }
 import ../../share/wcag
+import ../../src/barriers { Problem }
 import ../../src/found_by { Match }
 import ../../src/notebook { Entry, Picture }
 
@@ -10,38 +12,65 @@ pub fn name_of(entry: Entry) -> Text { entry.side.finding_name(entry.number) }
 pub fn upload_group(round_id: Str, entry: Entry) -> Text { "{round_id} {entry.number}" }
 
 pub view FindingTitle(entry: Entry) {
-  <span class="finding-title {entry.side.name}">
-    <b class="tag">{name_of(entry)}</b>
+  <TaggedTitle side={entry.side} tag={name_of(entry)} title={entry.barrier.title}/>
+}
+
+view TaggedTitle(side: Side, tag: Str, title: Str) {
+  <span class="finding-title {side.name}">
+    <b class="tag">{tag}</b>
     " "
-    <span class="title">{entry.barrier.title}</span>
+    <span class="title">{title}</span>
   </span>
+}
+
+view Facts(said: Combined) {
+  <p class="facts">
+    <SeverityBadge severity={said.severity}/>
+    for number in said.criteria { <span>" {wcag.label(number)}"</span> }
+  </p>
+  <dl>
+    if not said.location.is_blank() {
+      <dt>"Where"</dt>
+      <dd>{said.location}</dd>
+    }
+    if not said.affects.is_empty() {
+      <dt>"Affects"</dt>
+      <dd>{barrier.names_of(said.affects)}</dd>
+    }
+  </dl>
+  if not said.details.is_blank() { <p class="typed details">{said.details}</p> }
 }
 
 // Everything but the title.
 pub view FindingBody(entry: Entry) {
-  barrier = entry.barrier
-
-  <p class="facts">
-    <SeverityBadge severity={barrier.severity}/>
-    if barrier.criterion is some(number) { <span>" {wcag.label(number)}"</span> }
-  </p>
-  <dl>
-    if not barrier.location.is_blank() {
-      <dt>"Where"</dt>
-      <dd>{barrier.location}</dd>
-    }
-    if not barrier.affects.is_empty() {
-      <dt>"Affects"</dt>
-      <dd>{barrier.affected()}</dd>
-    }
-  </dl>
-  if not barrier.details.is_blank() { <p class="typed details">{barrier.details}</p> }
+  <Facts said={Combined([entry.barrier])}/>
   if entry.screenshot is some(Picture { round_id, author_id, version }) {
     address: Url = "/screenshots/{round_id}/{author_id}/{entry.number}?v={version}"
     <a class="screenshot" href="{address}" target="_blank">
       <img src={address} alt="Screenshot of {name_of(entry)} (opens in a new tab)" loading="lazy"/>
     </a>
   }
+}
+
+// Everything but the title. The findings are drawn only once they're asked for, since a section can
+// have thousands.
+pub view ProblemBody(problem: Problem) {
+  var was_opened = false
+
+  <Facts said={problem.combined}/>
+  <details on.toggle={@was_opened = true}>
+    <summary>"Findings: {problem.names}"</summary>
+    if @was_opened {
+      for found in problem.findings {
+        entry = found.entry
+        name = entry.side.finding_name_in(found.round, entry.number)
+        <div class="finding">
+          <p><TaggedTitle side={entry.side} tag={name} title={entry.barrier.title}/></p>
+          <FindingBody entry={entry}/>
+        </div>
+      }
+    }
+  </details>
 }
 
 // Two findings side by side. Its children are what can be done with them.

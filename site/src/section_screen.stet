@@ -5,10 +5,12 @@ import editing { Draft }
 import icons
 import router
 import widgets/dialog
+import ../../src/barriers { Problem }
 import ../../src/sections
 import ../../src/state { Scope }
 import ../../src/summaries { Auditor, RoundSummary }
 import ./assign_dialog { AssignDialog, ReplaceDialog }
+import ./finding { ProblemBody }
 import ./layout { Empty, Shell }
 import ./round_parts { Auditors, Outcome, StageBadge }
 import ./scope { Instructions, ScopeFields, ScopeHeading }
@@ -51,6 +53,7 @@ view SectionScreen(id: Text, edit assign: Bool = false) at "/sections/{id}" in S
     </Empty>
   }
   for round in @section.rounds { <RoundEntry round={round}/> }
+  if not @section.known.is_empty() { <KnownBarriers known={@section.known}/> }
 
   if @assign and @is_free {
     <AssignDialog section_id={id} section_name={@section.scope.name} on.close={@assign = false}/>
@@ -76,6 +79,20 @@ view UnderWayNotice(edit assign: Bool) {
       "A round is under way. Another can start once it's paired or called off."
     </p>
   }
+}
+
+view KnownBarriers(known: List<Problem>) {
+  <section class="known">
+    <h2>"Known barriers ({known.size})"</h2>
+    <ul class="findings">
+      for problem in known {
+        <li class="card finding">
+          <h3>{problem.combined.title}</h3>
+          <ProblemBody problem={problem}/>
+        </li>
+      }
+    </ul>
+  </section>
 }
 
 view RoundEntry(round: RoundSummary) {
