@@ -1,4 +1,4 @@
-// An audit's findings as a spreadsheet, for the people who will fix them.
+// An audit's findings and its known barriers as spreadsheets, for the people who will fix them.
 import calls
 import csv
 import error
@@ -8,29 +8,79 @@ import server/sheets
 import ../share/barrier { names_of }
 import ../share/wcag
 import ./access
+import ./barriers { Problem }
 import ./comparison { Comparison }
 import ./notebook { Entry }
 import ./state { database, State }
 import ./summaries { RoundSummary }
 
-const headings: List<Text> = [
-  "Section", "Round", "Finding", "Found by", "Same problem as", "What's wrong", "Severity",
-  "WCAG criterion", "Where", "Affects", "How to reproduce it",
-]
-
-pub fn download(lead: Staff, request: Request, id: Str) -> http.Response {
+pub fn download_findings(lead: Staff, request: Request, id: Str) -> http.Response {
   database.read(request, db => {
     // A lead may see everything that's in the sheet, so the only refusal is a missing audit.
-    sheet = sheet_of(db, lead, id) catch calls.CallError(_) { fail error.not_found() }
+    sheet = findings_sheet(db, lead, id) catch calls.CallError(_) { fail error.not_found() }
     sheets.download("findings.csv", sheet)
   })
 }
 
-// Has a row for each finding, from the rounds whose pairing is done.
-fn sheet_of(db: State, lead: Staff, audit_id: Str) -> csv.Writer {
-  _ = access.audit(db, lead, audit_id)
+pub fn download_barriers(lead: Staff, request: Request, id: Str) -> http.Response {
+  database.read(request, db => {
+    sheet = barriers_sheet(db, lead, id) catch calls.CallError(_) { fail error.not_found() }
+    sheets.download("barriers.csv", sheet)
+  })
+}
+
+fn sheet_with(headings: [Text]) -> csv.Writer {
   var sheet = csv.Writer.for_people(',', List.filled(headings.size, csv.ColumnFormat.words))
   sheet.write_row(headings)
+  sheet
+}
+
+const barrier_headings: List<Text> = [
+  "Section",
+  "What's wrong",
+  "Severity",
+  "WCAG criteria",
+  "Where",
+  "Affects",
+  "How to reproduce it",
+  "Findings",
+]
+
+fn barriers_sheet(db: State, lead: Staff, audit_id: Str) -> csv.Writer {
+  _ = access.audit(db, lead, audit_id)
+  var sheet = sheet_with(barrier_headings)
+  for (section_id, section) in access.sections(db, lead, audit_id) {
+    for problem in barriers.known(db, lead, section_id) {
+      sheet.write_row(barrier_row(section.scope.name, problem))
+    }
+  }
+
+  sheet
+}
+
+fn barrier_row(section_name: Str, problem: Problem) -> List<Text> {
+  said = problem.combined
+  [
+    section_name,
+    said.title,
+    said.severity.label,
+    said.criteria.map(number => wcag.label(number)).join("; "),  // Their names have commas.
+    said.location,
+    names_of(said.affects),
+    said.details,
+    problem.names,
+  ]
+}
+
+const finding_headings: List<Text> = [
+  "Section", "Round", "Finding", "Found by", "Same problem as", "What's wrong", "Severity",
+  "WCAG criterion", "Where", "Affects", "How to reproduce it",
+]
+
+// Has a row for each finding, from the rounds whose pairing is done.
+fn findings_sheet(db: State, lead: Staff, audit_id: Str) -> csv.Writer {
+  _ = access.audit(db, lead, audit_id)
+  var sheet = sheet_with(finding_headings)
   for (section_id, _) in access.sections(db, lead, audit_id) {
     for opened in reverse access.rounds_of(db, lead, section_id) {
       if opened.round.stage() is :done {

@@ -48,11 +48,33 @@ test "the spreadsheet has each finding of the rounds that are done, and no other
   })
 }
 
-test "only a lead downloads the spreadsheet" {
+test "the barriers go by section as added, and come only from merged rounds" {
   play(() => {
     team = Team()
-    expect team.ann.client.get("/reports/{team.audit_id}").status() == 403
-    expect anonymous().get("/reports/{team.audit_id}").status() == 401
-    expect team.lee.client.get("/reports/nothing").status() == 404
+    about = team.on_section("About")
+    round = about.assign()
+    for barrier in [Barrier { title: "=1+1" }, Barrier { title: "Trap", severity: :blocker }] {
+      _ = team.bo.client.send(Server.notebook.add(round, barrier))
+    }
+
+    for auditor in [copy team.ann, copy team.bo] { auditor.finish(round) }
+    team.pair_up(round, 0)
+    for _ in 1..=2 { team.pair_up(team.audited(1, 1), 1) }
+    _ = team.on_section("Not paired").audited(1, 1)
+
+    expect csv.rows(team.lee.client.get("/reports/{team.audit_id}/barriers").body, ',')[1..] == [
+      ["Cart", "Problem 1", "Moderate", "", "", "", "", "R1 A1, R1 B1"],
+      ["About", "Trap", "Blocker", "", "", "", "", "R1 B2"],
+      ["About", "'=1+1", "Moderate", "", "", "", "", "R1 B1"],
+    ]
+  })
+}
+
+test "only a lead downloads a spreadsheet" {
+  play(() => {
+    (team, sheet) = (Team(), each("", "/barriers"))
+    expect team.ann.client.get("/reports/{team.audit_id}{sheet}").status() == 403
+    expect anonymous().get("/reports/{team.audit_id}{sheet}").status() == 401
+    expect team.lee.client.get("/reports/nothing{sheet}").status() == 404
   })
 }

@@ -35,7 +35,8 @@ pub fn add(edit router: backend.Router) {
   rounds.add_routes(edit router)
   screenshots.add_routes(edit router)
   sections.add_routes(edit router)
-  router.read("GET /reports/:id", report.download)
+  router.read("GET /reports/:id", report.download_findings)
+  router.read("GET /reports/:id/barriers", report.download_barriers)
   router.stream("GET /screenshots/:round_id/:author_id/:number", screenshots.send)
   backend.add_sign_out(edit router, database)
   router.background(() => account_mail.send_codes(database))

@@ -39,6 +39,10 @@ view AuditScreen(id: Text) at "/audits/{id}" in Shell {
         <Icon name={icons.download}/>
         "Findings as CSV"
       </a>
+      <a class="button ghost" href="/reports/{id}/barriers" download="barriers.csv">
+        <Icon name={icons.download}/>
+        "Barriers as CSV"
+      </a>
     }
     <button class="primary" on.click={@is_adding = true}>
       <Icon name={icons.plus}/>
