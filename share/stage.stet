@@ -6,10 +6,10 @@ pub table Stage | label: Str {
 }
 
 // Whether a round's barriers are among its section's known ones. A paired round with nothing known
-// before it needs no merging, and any other waits.
-pub type MergeStage = unpaired | unneeded | waiting
+// before it needs no merging, and any other waits until a lead has merged it.
+pub type MergeStage = unpaired | unneeded | waiting | merged
 
-pub fn MergeStage.is_merged(self) -> Bool { self is :unneeded }
+pub fn MergeStage.is_merged(self) -> Bool { self is :unneeded | :merged }
 
 // Which of a round's two auditors someone is.
 pub table Side | letter: Str {

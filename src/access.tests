@@ -67,7 +67,7 @@ fn set_up_users(name: Str) -> Customer {
     staff: [copy admin, copy clerk],  // They may see every user's data.
     staff_only: [
       "/_calls/people/*", "/_calls/audits/*", "/_calls/sections/*", "/_calls/pairing/*",
-      "/reports/*", "/_calls/rounds/assign", "/_calls/rounds/replace_auditor",
+      "/_calls/merging/*", "/reports/*", "/_calls/rounds/assign", "/_calls/rounds/replace_auditor",
       "/_calls/rounds/call_off", "/_calls/rounds/candidates",
     ],
     refused: [(signed_out, "/_calls/account/my_name"), (clerk, only_for_admins)],

@@ -7,9 +7,17 @@ pub fn State.rounds_before(self, round: Round) -> List<(Text, Round)> {
   all.filter(((_, it)) => it.number < round.number)
 }
 
-pub fn State.merge_stage(self, _round_id: Str, round: Round) -> MergeStage {
+pub fn State.merge_stage(self, round_id: Str, round: Round) -> MergeStage {
   if round.paired_at is none { return :unpaired }
+  if @merges.has(round_id) { return :merged }
   if @rounds_before(round).all(((id, it)) => @found_nothing(id, it)) { :unneeded } else { :waiting }
+}
+
+// Whether a round waits, and no earlier one is in its way.
+pub fn State.can_merge(self, round_id: Str) -> Bool {
+  round = @rounds.get(round_id) else return false
+  @merge_stage(round_id, round) is :waiting
+    and @rounds_before(round).all(((id, it)) => @merge_stage(id, it).is_merged())
 }
 
 // Whether a round's pairing is done, and neither of its auditors has a finding.
@@ -30,4 +38,38 @@ pub fn State.barrier_of(self, key: FindingKey) -> FindingKey {
   }
 
   key
+}
+
+// The known barrier that a finding is in, once its round is merged.
+pub fn State.known_as(self, key: FindingKey) -> FindingKey {
+  barrier = @barrier_of(key)
+  @links.get(barrier) else barrier
+}
+
+// Whether the first is one of a round's barriers, and the second was new in an earlier round of the
+// same section.
+pub fn State.can_link(self, barrier: FindingKey, known: FindingKey) -> Bool {
+  @is_earlier(known.0, barrier.0)
+    and @is_barrier(barrier)
+    and @is_barrier(known)
+    and not @links.has(known)
+}
+
+// Whether both rounds are of one section and have been audited, and the first has the lower number.
+fn State.is_earlier(self, one_id: Str, other_id: Str) -> Bool {
+  (some(one), some(other)) = (@rounds.get(one_id), @rounds.get(other_id)) else return false
+  one.section_id == other.section_id
+    and one.number < other.number
+    and one.is_revealed()
+    and other.is_revealed()
+}
+
+// A replaced auditor's findings aren't barriers.
+fn State.is_barrier(self, key: FindingKey) -> Bool {
+  @rounds.get(key.0)?.side_of(key.1) is not none and @findings.has(key) and @barrier_of(key) == key
+}
+
+// How many of a round's barriers are linked to this known one.
+pub fn State.links_to(self, round_id: Str, known: FindingKey) -> Int {
+  @links.count_by(it => it.known, (round_id, known.0, known.1, known.2))
 }

@@ -6,6 +6,7 @@ import ./account
 import ./account_mail
 import ./audits
 import ./comparison
+import ./merging
 import ./notebook
 import ./pairing
 import ./people
@@ -28,6 +29,7 @@ pub fn add(edit router: backend.Router) {
   account.add_routes(edit router)
   audits.add_routes(edit router)
   comparison.add_routes(edit router)
+  merging.add_routes(edit router)
   notebook.add_routes(edit router)
   pairing.add_routes(edit router)
   people.add_routes(edit router)

@@ -10,8 +10,18 @@ pub State is saved_state.Stored {
 
   fn rules(before: State, after: State, edit tx: saved_state.Tx) {
     // A new table won't compile until it's listed here. Give it a rule below.
-    State { names, audits: _, sections: _, rounds: _, findings: _, pairs: _, highest_deleted: _ } =
-      after
+    State {
+      names,
+      audits: _,
+      sections: _,
+      rounds: _,
+      findings: _,
+      pairs: _,
+      highest_deleted: _,
+      links: _,
+      merges: _,
+    } = after
+
     (user_id, is_lead) = (tx.user_id, tx.role >= Role.lead.rank())
 
     only_own_name = names.all_changes(before.names, (member_id, _, _) => member_id == user_id)
@@ -62,6 +72,12 @@ pub State is saved_state.Stored {
       is_paired_in_turn(before, after, is_lead),
     )
     proved require kept_pairing
+
+    kept_merging = tx.keeps_rule(
+      "only a lead merges rounds, in order, and a merged round's links are fixed",
+      is_merged_in_turn(before, after, is_lead),
+    )
+    proved require kept_merging
   }
 
   // These hold of all the rows, so a release also tests them on the rows that it starts with.
@@ -91,6 +107,20 @@ pub State is saved_state.Stored {
 
     starts_apart = before.pairs.size() > 0 or after.has_no_finding_paired_twice()
     checks.guard_rule("no finding starts out in two pairs", starts_apart)
+
+    kept_merges_whole = checks.keeps_rule(
+      "merges and links are of audited rounds, and a link leads to an earlier one of its section",
+      are_merges_whole(before, after),
+    )
+    proved require kept_merges_whole
+
+    linked_once = after.links.all_changes(before.links, (key, _, now) => {
+      known = now else return true
+      after.links_to(key.0, known) <= 1
+    })
+
+    kept_linked_once = checks.keeps_rule("a round's links are one to one", linked_once)
+    proved require kept_linked_once
 
     in_own_notebook = after.findings.all_changes(before.findings, (key, _, now) => {
       now is none or now?.owner == key.1
@@ -193,6 +223,31 @@ fn is_paired_in_turn(before: State, after: State, is_lead: Bool) -> Bool {
   })
     and after.rounds.all_changes(before.rounds, (_, was, now) => {
       is_lead or was?.paired_at == now?.paired_at
+    })
+}
+
+fn is_merged_in_turn(before: State, after: State, is_lead: Bool) -> Bool {
+  after.merges.all_changes(before.merges, (id, _, now) => {
+    is_lead and (now is none or before.can_merge(id))
+  })
+    and after.links.all_changes(before.links, (key, _, now) => {
+      known = now else return is_lead and not is_merged_by_lead(after, key.0)
+      is_lead and before.can_merge(key.0) and before.can_link(key, known)
+    })
+}
+
+fn is_merged_by_lead(db: State, round_id: Str) -> Bool {
+  db.rounds.get(round_id)?.paired_at is not none and db.merges.has(round_id)
+}
+
+// A round that has been audited is never deleted, so these can't outlive theirs.
+fn are_merges_whole(before: State, after: State) -> Bool {
+  after.merges.all_changes(before.merges, (id, _, now) => {
+    now is none or after.rounds.get(id)?.is_revealed() == true
+  })
+    and after.links.all_changes(before.links, (key, _, now) => {
+      known = now else return true
+      after.is_earlier(known.0, key.0)
     })
 }
 

@@ -6,6 +6,7 @@ import server/scenarios { Reply, TestClient }
 import server/two_worlds
 import ../share/barrier { Barrier }
 import ./main { play }
+import ./merging
 import ./pairing { Pair }
 import ./state { Scope }
 import ./team { Team, Teammate, attaching, teammate }
@@ -49,7 +50,9 @@ fn pry(outsiders: [TestClient], team: Team, round: Str, author_id: Str) {
     _ = client.post_call(Server.audits.list())
     _ = client.post_call(Server.pairing.pair(round, Pair { first: 3, second: 1 }))
     _ = client.post_call(Server.pairing.unpair(round, Pair { first: 3, second: 1 }))
-    _ = client.get("/reports/{team.audit_id}")
+    _ = client.post_call(Server.merging.of_round(round))
+    _ = client.post_call(Server.merging.mark_done(round, Seen.of("")))
+    for sheet in ["", "/barriers"] { _ = client.get("/reports/{team.audit_id}{sheet}") }
     for number in 1..=3 { _ = client.get("/screenshots/{round}/{author_id}/{number}") }
   }
 }

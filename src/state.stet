@@ -129,6 +129,17 @@ pub PairIndexes is store.Indexes<(Text, Int), Int> {
   fn add_keys(edit self, key: (Text, Int), second: Int) { @second.add((key.0, second)) }
 }
 
+// A link is saved under one of a round's barriers, and holds the known barrier that it is. Each
+// goes by the key of its first finding. As with pairs, a rule on this index keeps a known barrier
+// to one link from each round.
+pub data LinkIndexes { known: store.Index<(Text, Text, Text, Int)> }
+
+pub LinkIndexes is store.Indexes<FindingKey, FindingKey> {
+  fn add_keys(edit self, barrier: FindingKey, known: FindingKey) {
+    @known.add((barrier.0, known.0, known.1, known.2))
+  }
+}
+
 pub type State {
   // By user id. Show these to others, and not email addresses.
   pub names: store.Table<Text, Name> = store.Table(),
@@ -140,6 +151,10 @@ pub type State {
 
   // By round and author. It's as secret as her findings, since it hints at how many she has.
   pub highest_deleted: store.Table<(Text, Text), Int> = store.Table(),
+
+  // These two are kept apart from the rounds, since no auditor may learn of them.
+  pub links: store.Table<FindingKey, FindingKey, store.InMemory, LinkIndexes> = store.Table(),
+  pub merges: store.Table<Text, Moment> = store.Table(),  // by round, when a lead finished it
 }
 
 pub State is store.Tables

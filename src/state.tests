@@ -243,6 +243,57 @@ test "a lead deletes someone's findings only by calling off their whole round" {
   })
 }
 
+// Rounds r, s and t are paired, with no pairs, and Ann has findings 1 and 2 in each. Round s has
+// its first linked to r's first, and isn't merged yet.
+fn with_link() -> State {
+  var db = with_section()
+  now = Moment.epoch()
+  finished = round_of("ann", "bo").with_finish(:first, now).with_finish(:second, now)
+  for at, id in ["r", "s", "t"] {
+    db.rounds.insert(id, Round { ..finished, number: at + 1, paired_at: now })
+    for number in 1..=2 {
+      finding = Finding { barrier: Barrier { title: "No label" } }
+      db.findings.put(anns(id, number), Private("ann", finding))
+    }
+  }
+
+  db.links.put(anns("s", 1), anns("r", 1))
+  db
+}
+
+fn anns(round_id: Str, number: Int) -> FindingKey { (round_id, "ann", number) }
+
+fn with_merge() -> State {
+  var db = with_link()
+  db.merges.put("s", Moment.epoch())
+  db
+}
+
+test "only a lead links, unlinks or merges" {
+  (user, before) = (each("lee", "ann"), with_link())
+  is_lead = user == "lee"
+  expect is_allowed(before, user, db => db.links.put(anns("s", 2), anns("r", 2))) == is_lead
+  expect is_allowed(before, user, db => db.links.remove(anns("s", 1))) == is_lead
+  expect is_allowed(before, user, db => db.merges.put("s", Moment.epoch())) == is_lead
+  expect is_allowed(with_merge(), user, db => db.merges.remove("s")) == is_lead
+}
+
+test "rounds are merged in order, and a merged round's links are fixed" {
+  is_merged = each(false, true)
+  before = if is_merged { with_merge() } else { with_link() }
+  expect is_allowed(before, "lee", db => db.merges.put("t", Moment.epoch())) == is_merged
+  expect is_allowed(before, "lee", db => db.links.put(anns("t", 1), anns("r", 1))) == is_merged
+  expect is_allowed(before, "lee", db => db.links.put(anns("s", 2), anns("r", 2))) != is_merged
+  expect is_allowed(before, "lee", db => db.links.remove(anns("s", 1))) != is_merged
+}
+
+test "a link joins a barrier to one that was known before, one to one" {
+  misfit = each(anns("r", 1), anns("r", 3), anns("s", 2), anns("t", 1))
+  expect not is_allowed(with_link(), "lee", db => db.links.put(anns("s", 2), misfit))
+  expect not is_allowed(with_link(), "lee", db => db.links.put(anns("s", 3), anns("r", 2)))
+  expect not is_allowed(with_merge(), "lee", db => db.links.put(anns("t", 1), anns("s", 1)))
+}
+
 test "a finding from before groups were limited keeps all that it showed" (barrier: BarrierV1) {
   kept = Finding.upgrade(FindingV1 { barrier }).barrier
   expect Group.all.all(group => kept.affects.has(group) == barrier.affects.has(group))

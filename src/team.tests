@@ -8,6 +8,7 @@ import ./roles
 import ./state { Name, Scope }
 import ./audits
 import ./comparison
+import ./merging { Link }
 import ./sections
 import ./rounds
 import ../share/barrier { Barrier, Title }
@@ -84,6 +85,50 @@ pub fn Team.mark_paired(self, round_id: Str) {
   matches = @lee.client.send(Server.comparison.of_round(round_id)).matches
   pairs = matches.map(it => Pair { first: it.first.number, second: it.second.number })
   @lee.client.send(Server.pairing.mark_done(round_id, Seen.of(pairs)))
+}
+
+// Adds a round with these counts and matches, and returns its id.
+pub fn Team.paired(self, anns: Int, bos: Int, matches: Int) -> Text {
+  round_id = @audited(anns, bos)
+  @pair_up(round_id, matches)
+  round_id
+}
+
+// Links a known barrier to one of a round's. Each goes by one of its findings, as in "R1 B2".
+pub fn Team.link_of(self, round_id: Str, known: Str, barrier: Str) -> Link {
+  shown = @lee.client.send(Server.merging.of_round(round_id)).barriers
+  all = shown.only_known + shown.only_new + shown.linked.flat_map(it => [it.known, it.barrier])
+  [one, other] = [known, barrier].map(name => {
+    found = all.first_where(it => "{it.names},".contains("{name},")) else panic("it's listed")
+    found.findings[0].id
+  }) else panic("there are two")
+
+  Link { known: one, barrier: other }
+}
+
+pub fn Team.link(self, round_id: Str, known: Str, barrier: Str) {
+  @lee.client.send(Server.merging.link(@link_of(round_id, known, barrier)))
+}
+
+pub fn Team.finishing_merge(self, round_id: Str) -> ExportCall<()> {
+  shown = @lee.client.send(Server.merging.of_round(round_id))
+  Server.merging.mark_done(round_id, Seen.of(shown.version))
+}
+
+// Links so many more of a round's first barriers to the first known ones, and finishes merging.
+pub fn Team.merge(self, round_id: Str, links: Int) {
+  shown = @lee.client.send(Server.merging.of_round(round_id)).barriers
+  for i in 0..links {
+    link = Link { known: shown.only_known[i].id, barrier: shown.only_new[i].id }
+    @lee.client.send(Server.merging.link(link))
+  }
+
+  @lee.client.send(@finishing_merge(round_id))
+}
+
+// The same section, with two auditors who are new to it.
+pub fn Team.with_auditors(self, first: Str, second: Str) -> Team {
+  Team { ..self, ann: teammate(first), bo: teammate(second) }
 }
 
 // The same team, at work on a new section of the audit.

@@ -1,0 +1,128 @@
+// A lead merges a round into its section's known barriers, by linking those that were found before.
+import calls { Seen }
+import codec
+import sha256
+import server/backend { Now, Staff }
+import ../share/stage { MergeStage }
+import ./access { OpenedRound }
+import ./barriers { Problem }
+import ./state { FindingKey, Scope, State }
+import ./summaries { RoundSummary }
+
+// A known barrier and one of a round's, each by the key of its first finding.
+pub data Link { known: FindingKey, barrier: FindingKey }
+
+pub data Linked { known: Problem, barrier: Problem }
+
+// Each barrier that was known before a round, or is one of its own, is in one of these lists.
+pub data Sorted {
+  linked: List<Linked> = [],
+  only_known: List<Problem> = [],
+  only_new: List<Problem> = [],
+}
+
+// `in_the_way` is the first earlier round that isn't merged. The lists are empty while there's one,
+// or the round's pairing isn't done. `version` changes whenever they do.
+pub data Merging {
+  round: RoundSummary,
+  section: Scope,
+  stage: MergeStage,
+  in_the_way: RoundSummary?,
+  barriers: Sorted,
+  version: Text,
+}
+
+export query of_round(lead: Staff, db: State, round_id: Text) -> Merging {
+  opened = access.round_for_lead(db, lead, round_id)
+  stage = db.merge_stage(round_id, opened.round)
+  in_the_way = first_in_the_way(db, lead, opened)
+  is_ready = stage is not :unpaired and in_the_way is none
+  shown = if is_ready { Sorted(db, lead, opened) } else { Sorted {} }
+  Merging {
+    round: RoundSummary(db, opened),
+    section: opened.place(db).1.scope,
+    stage,
+    in_the_way: in_the_way.map(it => RoundSummary(db, it)),
+    version: shown.version(),
+    barriers: shown,
+  }
+}
+
+fn first_in_the_way(db: State, lead: Staff, opened: OpenedRound) -> OpenedRound? {
+  access.rounds_of(db, lead, opened.round.section_id)
+    .filter(it => it.round.number < opened.round.number)
+    .filter(it => not db.merge_stage(it.id, it.round).is_merged())
+    .min_by(it => it.round.number)
+}
+
+fn Sorted.new(db: State, lead: Staff, opened: OpenedRound) -> Sorted {
+  sorted(barriers.known_before(db, lead, opened.round), barriers.of_round(db, lead, opened))
+}
+
+// A linked barrier has its known barrier's id.
+fn sorted(known: [Problem], own: [Problem]) -> Sorted {
+  (positions, own_ids) = (positions_of(known), Set.of(own.map(it => it.id)))
+  Sorted {
+    linked: own.filter_map(it => Linked { known: known[try positions.get(it.id)], barrier: it }),
+    only_known: known.filter(it => not own_ids.has(it.id)),
+    only_new: own.filter(it => not positions.has(it.id)),
+  }
+}
+
+fn positions_of(problems: [Problem]) -> Map<FindingKey, Int> {
+  var positions = Map<FindingKey, Int>()
+  for at, problem in problems { positions[problem.id] = at }
+  positions
+}
+
+fn Sorted.version(self) -> Text {
+  links = @linked.map(it => "{it.known.names} = {it.barrier.names}")
+  version_of(links + (@only_known + @only_new).map(it => it.names))
+}
+
+// The page sends this back to say what it showed, since the links themselves might not fit in a
+// call.
+fn version_of(lines: [Text]) -> Text { codec.hex(sha256.sha256(lines.join("\n"))) }
+
+export mutation link(lead: Staff, edit db: State, chosen: Link) {
+  Link { known, barrier } = chosen
+  _ = round_to_merge(db, lead, barrier.0)
+  if not db.can_link(barrier, known) {
+    fail calls.not_found("There's no such barrier in this section.")
+  }
+
+  if db.links.get(barrier) is some(taken) {
+    if taken == known { return }  // Another lead has had the same thought.
+    fail calls.invalid("That barrier is already linked to another known one.")
+  }
+
+  if db.links_to(barrier.0, known) > 0 {
+    fail calls.invalid("That known barrier is already linked to another of this round's.")
+  }
+
+  db.links.insert(barrier, known)
+}
+
+// This names both barriers, so a page that's behind can't undo a newer link that has one of them.
+export mutation unlink(lead: Staff, edit db: State, chosen: Link) {
+  _ = round_to_merge(db, lead, chosen.barrier.0)
+  if db.links.get(chosen.barrier) == chosen.known { db.links.remove(chosen.barrier) }
+}
+
+// The section's result rests on the links, so they have to be the ones that the lead was shown.
+export mutation mark_done(lead: Staff, edit db: State, now: Now, round_id: Text, seen: Seen<Text>) {
+  opened = round_to_merge(db, lead, round_id)
+  seen.check_unchanged(Sorted(db, lead, opened).version())
+  db.merges.put(round_id, now)
+}
+
+fn round_to_merge(db: State, lead: Staff, round_id: Str) -> OpenedRound {
+  opened = access.round_for_lead(db, lead, round_id)
+  if db.can_merge(round_id) { return opened }
+  fail calls.invalid(match db.merge_stage(round_id, opened.round) {
+    :unpaired => "A round can't be merged until its pairing is done."
+    :unneeded => "Nothing was known before this round, so it needs no merging."
+    :waiting => "Rounds are merged in order, and an earlier one has to be finished first."
+    :merged => "This merging is already marked as done. Reopen it to make a change."
+  })
+}
