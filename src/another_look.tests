@@ -3,7 +3,6 @@ import calls { Seen }
 import test_tabs { BrowserTab, css }
 import server/scenarios { wait }
 import ./main { play }
-import ./pairing
 import ./rounds
 import ./sections
 import ./team { Team }
@@ -103,7 +102,7 @@ test "a pairing that's reopened closes the dialog for good, and says why" {
     team.pair_up(round, 0)
     tab = team.lee.client.open_tab("/sections/{team.section_id}")
     tab.click("Take another look")
-    team.lee.client.send(Server.pairing.reopen(round))
+    team.reopen_pairing(round)
     wait(5s)
     expect answers(tab) == [under_way]
     team.pair_up(round, 0)

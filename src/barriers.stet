@@ -29,7 +29,7 @@ pub fn of_round(db: State, lead: Staff, opened: OpenedRound) -> List<Problem> {
 }
 
 fn known_from(db: State, lead: Staff, rounds: [OpenedRound]) -> List<Problem> {
-  merged = rounds.filter(it => db.merge_stage(it.id, it.round).is_merged())
+  merged = rounds.filter(it => db.merge_stage(it.id).is_merged())
   found = merged.sorted_by(it => it.round.number).flat_map(it => found_in(db, lead, it))
   grouped(found).sorted_by(it => Int(it.combined.severity))
 }

@@ -2,7 +2,6 @@
 import test_tabs { css }
 import server/scenarios
 import ./main { play }
-import ./pairing
 import ./team { Team, Teammate }
 
 with scenarios, test_tabs
@@ -63,7 +62,7 @@ test "a lopsided round is marked only while its pairing is done" {
       expect shown.contains("Lopsided") and not shown.lower_ascii().contains("no sign")
     }
 
-    team.lee.client.send(Server.pairing.reopen(round))
+    team.reopen_pairing(round)
     expect not screens(team, round).any(it => it.lower_ascii().contains("lopsided"))
   })
 }

@@ -7,7 +7,13 @@ pub fn State.rounds_before(self, round: Round) -> List<(Text, Round)> {
   all.filter(((_, it)) => it.number < round.number)
 }
 
-pub fn State.merge_stage(self, round_id: Str, round: Round) -> MergeStage {
+pub fn State.rounds_after(self, round: Round) -> List<(Text, Round)> {
+  all = @rounds.all_with_key(it => it.section, round.section_id).to_list()
+  all.filter(((_, it)) => it.number > round.number)
+}
+
+pub fn State.merge_stage(self, round_id: Str) -> MergeStage {
+  round = @rounds.get(round_id) else return :unpaired
   if round.paired_at is none { return :unpaired }
   if @merges.has(round_id) { return :merged }
   if @rounds_before(round).all(((id, it)) => @found_nothing(id, it)) { :unneeded } else { :waiting }
@@ -16,8 +22,8 @@ pub fn State.merge_stage(self, round_id: Str, round: Round) -> MergeStage {
 // Whether a round waits, and no earlier one is in its way.
 pub fn State.can_merge(self, round_id: Str) -> Bool {
   round = @rounds.get(round_id) else return false
-  @merge_stage(round_id, round) is :waiting
-    and @rounds_before(round).all(((id, it)) => @merge_stage(id, it).is_merged())
+  @merge_stage(round_id) is :waiting
+    and @rounds_before(round).all(((id, _)) => @merge_stage(id).is_merged())
 }
 
 // Whether a round's pairing is done, and neither of its auditors has a finding.

@@ -6,7 +6,7 @@ import server/backend { Now, Staff }
 import ../share/stage { MergeStage }
 import ./access { OpenedRound }
 import ./barriers { Problem }
-import ./state { FindingKey, Scope, State }
+import ./state { FindingKey, Round, Scope, State }
 import ./summaries { RoundSummary }
 
 // A known barrier and one of a round's, each by the key of its first finding.
@@ -34,7 +34,7 @@ pub data Merging {
 
 export query of_round(lead: Staff, db: State, round_id: Text) -> Merging {
   opened = access.round_for_lead(db, lead, round_id)
-  stage = db.merge_stage(round_id, opened.round)
+  stage = db.merge_stage(round_id)
   in_the_way = first_in_the_way(db, lead, opened)
   is_ready = stage is not :unpaired and in_the_way is none
   shown = if is_ready { Sorted(db, lead, opened) } else { Sorted {} }
@@ -51,7 +51,7 @@ export query of_round(lead: Staff, db: State, round_id: Text) -> Merging {
 fn first_in_the_way(db: State, lead: Staff, opened: OpenedRound) -> OpenedRound? {
   access.rounds_of(db, lead, opened.round.section_id)
     .filter(it => it.round.number < opened.round.number)
-    .filter(it => not db.merge_stage(it.id, it.round).is_merged())
+    .filter(it => not db.merge_stage(it.id).is_merged())
     .min_by(it => it.round.number)
 }
 
@@ -119,10 +119,52 @@ export mutation mark_done(lead: Staff, edit db: State, now: Now, round_id: Text,
 fn round_to_merge(db: State, lead: Staff, round_id: Str) -> OpenedRound {
   opened = access.round_for_lead(db, lead, round_id)
   if db.can_merge(round_id) { return opened }
-  fail calls.invalid(match db.merge_stage(round_id, opened.round) {
+  fail calls.invalid(match db.merge_stage(round_id) {
     :unpaired => "A round can't be merged until its pairing is done."
     :unneeded => "Nothing was known before this round, so it needs no merging."
     :waiting => "Rounds are merged in order, and an earlier one has to be finished first."
     :merged => "This merging is already marked as done. Reopen it to make a change."
   })
+}
+
+// ## Reopening
+
+// What later rounds would lose if one were reopened. `rounds` has the numbers of those that are
+// merged or have links.
+pub data Loss { rounds: List<Int>, links: Int, version: Text }
+
+pub data Status { stage: MergeStage, loss: Loss }
+
+export query status(lead: Staff, db: State, round_id: Text) -> Status {
+  round = access.round_for_lead(db, lead, round_id).round
+  Status { stage: db.merge_stage(round_id), loss: Loss(db, round) }
+}
+
+fn Loss.new(db: State, round: Round) -> Loss {
+  losers = db.rounds_after(round)
+    .filter(((id, _)) => db.merge_stage(id).is_merged() or db.links.count_under(id) > 0)
+  links = losers.flat_map(((id, _)) => db.links.all().under(id).to_list())
+  lines = links.map(((barrier, known)) => "{text_of(known)} = {text_of(barrier)}")
+  Loss {
+    rounds: losers.map(((_, it)) => it.number),
+    links: links.size,
+    version: version_of(losers.map(((id, _)) => id) + lines),
+  }
+}
+
+fn text_of(key: FindingKey) -> Text { "{key.0} {key.1} {key.2}" }
+
+export mutation reopen(lead: Staff, edit db: State, round_id: Text, seen: Seen<Text>) {
+  round = access.round_for_lead(db, lead, round_id).round
+  if db.merges.has(round_id) { unmerge(edit db, round_id, round, seen) }
+}
+
+// The round keeps its own links. The later ones' may name barriers that are about to change.
+pub fn unmerge(edit db: State, round_id: Str, round: Round, seen: Seen<Text>) {
+  seen.check_unchanged(Loss(db, round).version)
+  db.merges.remove(round_id)
+  for (id, _) in db.rounds_after(round) {
+    db.merges.remove(id)
+    _ = db.links.remove_range(:under(id))
+  }
 }

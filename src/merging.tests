@@ -6,7 +6,7 @@ import ./team { Team, teammate }
 
 with scenarios
 
-fn saved_links(team: Team, round_id: Str) -> List<Text> {
+pub fn saved_links(team: Team, round_id: Str) -> List<Text> {
   linked = team.lee.client.send(Server.merging.of_round(round_id)).barriers.linked
   linked.map(it => "{it.known.names} = {it.barrier.names}")
 }

@@ -2,7 +2,6 @@
 import test_tabs { BrowserTab, css }
 import server/scenarios
 import ./main { play }
-import ./pairing
 import ./reflow { fits }
 import ./state { Name }
 import ./team { Team }
@@ -61,7 +60,7 @@ test "a section is ranked by its latest round whose pairing is done" {
     tab.reload()
     expect column(tab, 5) == ["3"] and not tab.is_visible("Getting another look")
 
-    team.lee.client.send(Server.pairing.reopen(second))
+    team.reopen_pairing(second)
     tab.reload()
     expect column(tab, 5) == ["7"]
   })

@@ -2,6 +2,7 @@
 import calls { Seen }
 import server/backend { Now, Staff }
 import ./access
+import ./merging
 import ./state { Round, State }
 
 // The numbers of two findings, one in each notebook.
@@ -24,14 +25,22 @@ export mutation pair(lead: Staff, edit db: State, round_id: Text, chosen: Pair) 
   }
 
   db.pairs.insert((round_id, first), second)
+  drop_links(edit db, round_id, round, chosen)
 }
 
 // This names both findings, so a page that's behind can't undo a newer pair that has one of them.
 export mutation unpair(lead: Staff, edit db: State, round_id: Text, chosen: Pair) {
-  _ = round_to_pair(db, lead, round_id)
+  round = round_to_pair(db, lead, round_id)
   if db.pairs.get((round_id, chosen.first)) == chosen.second {
     db.pairs.remove((round_id, chosen.first))
+    drop_links(edit db, round_id, round, chosen)
   }
+}
+
+// These findings are now in other barriers than the ones that a lead linked.
+fn drop_links(edit db: State, round_id: Str, round: Round, changed: Pair) {
+  db.links.remove((round_id, round.first.auditor_id, changed.first))
+  db.links.remove((round_id, round.second.auditor_id, changed.second))
 }
 
 // The estimate rests on the pairs, so they have to be the ones that the lead was shown.
@@ -48,8 +57,10 @@ export mutation mark_done(
   db.rounds.put(round_id, Round { ..round, paired_at: now })
 }
 
-export mutation reopen(lead: Staff, edit db: State, round_id: Text) {
+// `seen` is the version of what `merging.status` said would be lost.
+export mutation reopen(lead: Staff, edit db: State, round_id: Text, seen: Seen<Text>) {
   round = access.round_for_lead(db, lead, round_id).round
+  merging.unmerge(edit db, round_id, round, seen)
   db.rounds.put(round_id, Round { ..round, paired_at: none })
 }
 

@@ -86,7 +86,8 @@ test "a pairing that's done can't be changed until a lead reopens it" with test_
     expect team.lee.client.send(Server.pairing.unpair(round, Pair { first: 1, second: 1 })) fails e
       and e.message.contains("already marked as done")
     expect not team.ann.client.open_tab("/rounds/{round}").is_visible("Reopen the pairing")
-    expect team.ann.client.send(Server.pairing.reopen(round)) fails e and e.kind is :forbidden
+    expect team.ann.client.send(Server.pairing.reopen(round, team.seen_loss(round))) fails e
+      and e.kind is :forbidden
 
     tab = team.lee.client.open_tab("/rounds/{round}")
     tab.click("Reopen the pairing")

@@ -78,6 +78,18 @@ pub State is saved_state.Stored {
       is_merged_in_turn(before, after, is_lead),
     )
     proved require kept_merging
+
+    kept_reopening = tx.keeps_rule(
+      "a round that's reopened isn't merged, and the later ones lose their links and merges",
+      does_reopening_reach_later_rounds(before, after),
+    )
+    proved require kept_reopening
+
+    kept_unlinked = tx.keeps_rule(
+      "making or undoing a pair drops its findings' links",
+      are_changed_pairs_unlinked(before, after),
+    )
+    proved require kept_unlinked
   }
 
   // These hold of all the rows, so a release also tests them on the rows that it starts with.
@@ -231,13 +243,35 @@ fn is_merged_in_turn(before: State, after: State, is_lead: Bool) -> Bool {
     is_lead and (now is none or before.can_merge(id))
   })
     and after.links.all_changes(before.links, (key, _, now) => {
-      known = now else return is_lead and not is_merged_by_lead(after, key.0)
+      known = now else return is_lead and after.merge_stage(key.0) is not :merged
       is_lead and before.can_merge(key.0) and before.can_link(key, known)
     })
 }
 
-fn is_merged_by_lead(db: State, round_id: Str) -> Bool {
-  db.rounds.get(round_id)?.paired_at is not none and db.merges.has(round_id)
+fn does_reopening_reach_later_rounds(before: State, after: State) -> Bool {
+  after.rounds.all_changes(before.rounds, (id, was, now) => {
+    was?.paired_at is none or now?.paired_at is not none or is_unmerged_from(after, id)
+  })
+    and after.merges.all_changes(
+      before.merges,
+      (id, _, now) => now is not none or is_unmerged_from(after, id),
+    )
+}
+
+fn is_unmerged_from(db: State, round_id: Str) -> Bool {
+  round = db.rounds.get(round_id) else return true
+  not db.merges.has(round_id)
+    and db.rounds_after(round)
+      .all(((id, _)) => not db.merges.has(id) and db.links.count_under(id) == 0)
+}
+
+fn are_changed_pairs_unlinked(before: State, after: State) -> Bool {
+  after.pairs.all_changes(before.pairs, (key, was, now) => {
+    round = after.rounds.get(key.0) else return true
+    not after.links.has((key.0, round.first.auditor_id, key.1))
+      and not (was is some(second) and after.links.has((key.0, round.second.auditor_id, second)))
+      and not (now is some(second) and after.links.has((key.0, round.second.auditor_id, second)))
+  })
 }
 
 // A round that has been audited is never deleted, so these can't outlive theirs.

@@ -40,6 +40,13 @@ fn delete_spares(lead: TestClient) {
   lead.send(Server.audits.delete(audit_id, Seen.of(spare)))
 }
 
+fn merge_spares(team: Team) {
+  spare = team.on_section("Spare")
+  (_, round) = (spare.paired(1, 0, 0), spare.paired(1, 0, 0))
+  team.lee.client.send(Server.merging.unlink(spare.link_of(round, "R1 A1", "R2 A1")))
+  spare.merge(round, 1)
+}
+
 // The calls that follow a scene only see how it ended, so this makes some partway through.
 fn pry(outsiders: [TestClient], team: Team, round: Str, author_id: Str) {
   for client in outsiders {
@@ -52,6 +59,9 @@ fn pry(outsiders: [TestClient], team: Team, round: Str, author_id: Str) {
     _ = client.post_call(Server.pairing.unpair(round, Pair { first: 3, second: 1 }))
     _ = client.post_call(Server.merging.of_round(round))
     _ = client.post_call(Server.merging.mark_done(round, Seen.of("")))
+    _ = client.post_call(Server.merging.status(round))
+    _ = client.post_call(Server.merging.reopen(round, Seen.of("")))
+    _ = client.post_call(Server.pairing.reopen(round, Seen.of("")))
     for sheet in ["", "/barriers"] { _ = client.get("/reports/{team.audit_id}{sheet}") }
     for number in 1..=3 { _ = client.get("/screenshots/{round}/{author_id}/{number}") }
   }
@@ -68,6 +78,7 @@ test "in a second round, nobody can tell what an auditor has found, as she finis
     round = lee.send(Server.rounds.assign(team.section_id, team.ann.id, cy.id))
     draft(team.ann, round)
     delete_spares(lee)
+    merge_spares(team)
     outsiders = [copy cy.client, copy lee]
     _ = worlds.secretly(owner: ann, outsiders: outsiders, () => rework(team.ann, round))
 
@@ -88,6 +99,7 @@ test "nobody can tell what a replaced auditor found, even once the round has a r
     round = team.assign()
     draft(team.bo, round)
     delete_spares(team.lee.client)
+    merge_spares(team)
     outsiders = [copy cy.client, copy team.lee.client]
     _ = worlds.secretly(owner: team.bo.client, outsiders: outsiders, () => rework(team.bo, round))
 

@@ -10,6 +10,7 @@ import ../share/barrier { Barrier, Title }
 import ./audits
 import ./comparison
 import ./main { play }
+import ./merging
 import ./model { Model, ModelRound, Move, Note, Person, Verdict }
 import ./notebook { Entry }
 import ./pairing { Pair }
@@ -106,8 +107,13 @@ fn Game.send(edit self, actor: Person, round: ModelRound, move: Move) -> Verdict
       pairs = round.pairs.map(((first, second)) => Pair { first, second })
       verdict(client, Server.pairing.mark_done(id, Seen.of(pairs)))
     }
-    :reopen_pairing => verdict(client, Server.pairing.reopen(id))
+    :reopen_pairing => verdict(client, Server.pairing.reopen(id, @seen_loss(round)))
   }
+}
+
+fn Game.seen_loss(self, round: ModelRound) -> Seen<Text> {
+  if round.is_called_off { return Seen.of("") }
+  Seen.of(@client(:lee).send(Server.merging.status(round.id)).loss.version)
 }
 
 // ## What people are shown

@@ -294,6 +294,43 @@ test "a link joins a barrier to one that was known before, one to one" {
   expect not is_allowed(with_merge(), "lee", db => db.links.put(anns("t", 1), anns("s", 1)))
 }
 
+fn set_unpaired(edit db: State, round_id: Str) {
+  _ = db.rounds.update(round_id, round => { round.paired_at = none })
+}
+
+test "reopening a round unmerges it, and takes the later rounds' links and merges" {
+  var before = with_merge()
+  before.links.put(anns("t", 1), anns("r", 1))
+  before.merges.put("t", Moment.epoch())
+  (is_pairing, forgotten) = (each(false, true), each("nothing", "link", "merge", "own merge"))
+  is_reopened = is_allowed(before, "lee", db => {
+    if is_pairing { set_unpaired(edit db, "s") }
+    if forgotten != "own merge" { db.merges.remove("s") }
+    if forgotten != "merge" { db.merges.remove("t") }
+    if forgotten != "link" { db.links.remove(anns("t", 1)) }
+  })
+
+  // If round s is left as it was, that's only a reopening of round t.
+  expect is_reopened == (forgotten == "nothing" or (forgotten == "own merge" and not is_pairing))
+}
+
+test "a finding doesn't keep its link when it's paired or unpaired" {
+  var before = with_link()
+  set_unpaired(edit before, "s")
+  before.findings.put(("s", "bo", 1), Private("bo", Finding { barrier: Barrier { title: "Mute" } }))
+  before.links.put(("s", "bo", 1), anns("r", 2))
+  (was_paired, drops_first, drops_second) =
+    (each(false, true), each(false, true), each(false, true))
+  if was_paired { before.pairs.put(("s", 1), 1) }
+  is_changed = is_allowed(before, "lee", db => {
+    if was_paired { db.pairs.remove(("s", 1)) } else { db.pairs.put(("s", 1), 1) }
+    if drops_first { db.links.remove(anns("s", 1)) }
+    if drops_second { db.links.remove(("s", "bo", 1)) }
+  })
+
+  expect is_changed == (drops_first and drops_second)
+}
+
 test "a finding from before groups were limited keeps all that it showed" (barrier: BarrierV1) {
   kept = Finding.upgrade(FindingV1 { barrier }).barrier
   expect Group.all.all(group => kept.affects.has(group) == barrier.affects.has(group))

@@ -126,6 +126,15 @@ pub fn Team.merge(self, round_id: Str, links: Int) {
   @lee.client.send(@finishing_merge(round_id))
 }
 
+// What a lead's screen would now show as the cost of reopening a round.
+pub fn Team.seen_loss(self, round_id: Str) -> Seen<Text> {
+  Seen.of(@lee.client.send(Server.merging.status(round_id)).loss.version)
+}
+
+pub fn Team.reopen_pairing(self, round_id: Str) {
+  @lee.client.send(Server.pairing.reopen(round_id, @seen_loss(round_id)))
+}
+
 // The same section, with two auditors who are new to it.
 pub fn Team.with_auditors(self, first: Str, second: Str) -> Team {
   Team { ..self, ann: teammate(first), bo: teammate(second) }

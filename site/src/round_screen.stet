@@ -1,13 +1,15 @@
 // One round's findings, once both auditors have finished.
 import icons
 import ../../src/comparison { Comparison }
+import ../../src/merging
 import ../../src/notebook { Entry }
 import ../../src/pairing
-import ../../src/summaries { Auditor }
+import ../../src/summaries { Auditor, RoundSummary }
 import ./finding { FindingBody, FindingTitle, MatchCard }
 import ./layout { Empty, Shell }
 import ./overlap { Overlap }
 import ./pairing_desk { DoneButton, PairingDesk }
+import ./reopening { ReopenButton }
 import ./round_parts { Auditors, StageBadge }
 import ./scope { ScopeHeading }
 
@@ -19,12 +21,7 @@ view RoundScreen(id: Text) at "/rounds/{id}" in Shell {
     <ScopeHeading scope={@compared.section}><Trail compared={@compared}/></ScopeHeading>
     <StageBadge stage={@round.stage}/>
     if @compared.is_lead and @round.stage is :pairing { <DoneButton compared={@compared}/> }
-    if @compared.is_lead and @round.stage is :done {
-      <button on.click={await Server.pairing.reopen(id)}>"Reopen the pairing"</button>
-      <a class="button primary" href="/sections/{@round.section_id}?assign=true">
-        "Take another look"
-      </a>
-    }
+    if @compared.is_lead and @round.stage is :done { <NextSteps round={@round}/> }
   </header>
   if @round.stage is :auditing {
     <Empty icon={icons.lock} title="The findings are sealed until both auditors have finished">
@@ -55,6 +52,19 @@ view RoundScreen(id: Text) at "/rounds/{id}" in Shell {
       </ul>
     </section>
   }
+}
+
+view NextSteps(round: RoundSummary) {
+  live status = Server.merging.status(round.id)
+
+  if @status is some(status) {
+    <ReopenButton
+      what="pairing"
+      loss={status.loss}
+      on.reopen={await Server.pairing.reopen(round.id, value)}
+    />
+  }
+  <a class="button primary" href="/sections/{round.section_id}?assign=true">"Take another look"</a>
 }
 
 view Trail(compared: Comparison) {
