@@ -21,6 +21,13 @@ pub type Move =
   | unpair(first: Int, second: Int)
   | mark_done
   | reopen_pairing
+  | link(known: Spot, barrier: Spot)
+  | unlink(known: Spot, barrier: Spot)
+  | finish_merging
+  | reopen_merging
+
+// Where a finding is. A barrier is a list of these, and a link names each end by its first.
+pub data Spot { round_id: Text, author: Person, number: Int }
 
 pub data Note { author: Person, number: Int, title: Text, picture: Int? = none }
 
@@ -35,6 +42,8 @@ pub data ModelRound {
   recorded_by: List<Person> = [],  // the author of each note there has been, even a deleted one
   pairs: List<(Int, Int)> = [],
   is_done: Bool = false,
+  links: List<(Spot, Spot)> = [],  // a known barrier, and one of this round's
+  is_merged_by_lead: Bool = false,
   is_called_off: Bool = false,
 }
 
@@ -66,7 +75,22 @@ pub fn ModelRound.counts(self) -> (Int, Int, Int)? {
   }
 }
 
-pub fn ModelRound.apply(edit self, actor: Person, move: Move) -> Verdict {
+// Its pairs and its unpaired findings, A's before B's.
+pub fn ModelRound.barriers(self) -> List<List<Spot>> {
+  firsts = @notebook(@first).map(note => {
+    partners = @pairs.filter(it => it.0 == note.number).map(it => @spot(@second, it.1))
+    [@spot(@first, note.number)] + partners
+  })
+
+  alone = @notebook(@second).filter(note => not @pairs.any(it => it.1 == note.number))
+  firsts + alone.map(note => List.filled(1, @spot(@second, note.number)))
+}
+
+pub fn ModelRound.spot(self, author: Person, number: Int) -> Spot {
+  Spot { round_id: @id, author, number }
+}
+
+fn ModelRound.apply(edit self, actor: Person, move: Move) -> Verdict {
   is_for_leads =
     move is :replace(_, _) | :call_off | :pair(_, _) | :unpair(_, _) | :mark_done | :reopen_pairing
   if is_for_leads and not actor.is_lead() { return :forbidden }
@@ -98,7 +122,10 @@ pub fn ModelRound.apply(edit self, actor: Person, move: Move) -> Verdict {
           }
     :call_off if not @is_revealed() => @is_called_off = true
     :pair(first, second) if is_pairing => return @pair(first, second)
-    :unpair(first, second) if is_pairing => @pairs.retain(it => it != (first, second))
+    :unpair(first, second) if is_pairing => if @pairs.has((first, second)) {
+      @pairs.retain(it => it != (first, second))
+      @drop_links(first, second)
+    }
     :mark_done if is_pairing => @is_done = true
     :reopen_pairing => @is_done = false
     else => return :invalid
@@ -125,7 +152,13 @@ fn ModelRound.pair(edit self, first: Int, second: Int) -> Verdict {
   if @pairs.any(it => it.0 == first or it.1 == second) { return :invalid }
   @pairs.push((first, second))
   @pairs.sort()
+  @drop_links(first, second)
   :accepted
+}
+
+fn ModelRound.drop_links(edit self, first: Int, second: Int) {
+  changed = [@spot(@first, first), @spot(@second, second)]
+  @links.retain(it => not changed.has(it.1))
 }
 
 // The oldest round is first, and those that were called off stay, for calls that still name them.
@@ -150,6 +183,75 @@ pub fn Model.verdict_on_assigning(
 
 pub fn Model.assign(edit self, id: Text, section: Int, first: Person, second: Person) {
   @rounds.push(ModelRound { id, section, number: @rounds_of(section).size + 1, first, second })
+}
+
+// What a section knows from its merged rounds, which are its first so many.
+pub data Knowledge { rounds: List<ModelRound> = [], barriers: List<List<Spot>> = [] }
+
+pub fn Model.knowledge(self, section: Int) -> Knowledge {
+  var known = Knowledge {}
+  for round in @rounds_of(section) {
+    if not round.is_done or not (round.is_merged_by_lead or known.barriers.is_empty()) { break }
+    for barrier in round.barriers() {
+      if round.links.first_where(it => it.1 == barrier[0]) is some((target, _)) {
+        at = known.barriers.find_where(it => it[0] == target) else panic("it's known")
+        known.barriers[at] += barrier
+      } else {
+        known.barriers.push(barrier)
+      }
+    }
+
+    known.rounds.push(round)
+  }
+
+  known
+}
+
+pub fn Model.is_waiting(self, round: ModelRound) -> Bool {
+  round.is_done and round.number > @knowledge(round.section).rounds.size
+}
+
+pub fn Model.apply(edit self, at: Int, actor: Person, move: Move) -> Verdict {
+  if move is :link(_, _) | :unlink(_, _) | :finish_merging | :reopen_merging {
+    return @merge(at, actor, move)
+  }
+
+  verdict = @rounds[at].apply(actor, move)
+  if verdict is :accepted and move is :reopen_pairing { @unmerge_from(at) }
+  verdict
+}
+
+fn Model.merge(edit self, at: Int, actor: Person, move: Move) -> Verdict {
+  round = copy @rounds[at]
+  if not actor.is_lead() { return :forbidden }
+  if round.is_called_off { return :not_found }
+  known = @knowledge(round.section)
+  is_its_turn = round.is_done and round.number == known.rounds.size + 1
+  match move {
+    :link(target, barrier) if is_its_turn => {
+      if not known.barriers.any(it => it[0] == target) { return :not_found }
+      if not round.barriers().any(it => it[0] == barrier) { return :not_found }
+      if round.links.has((target, barrier)) { return :accepted }
+      if round.links.any(it => it.0 == target or it.1 == barrier) { return :invalid }
+      @rounds[at].links.push((target, barrier))
+    }
+    :unlink(target, barrier) if is_its_turn =>
+      @rounds[at].links.retain(it => it != (target, barrier))
+    :finish_merging if is_its_turn => @rounds[at].is_merged_by_lead = true
+    :reopen_merging => if round.is_merged_by_lead { @unmerge_from(at) }
+    else => return :invalid
+  }
+
+  :accepted
+}
+
+fn Model.unmerge_from(edit self, at: Int) {
+  (section, number) = (@rounds[at].section, @rounds[at].number)
+  for edit round in @rounds {
+    if round.section != section { continue }
+    if round.number >= number { round.is_merged_by_lead = false }
+    if round.number > number { round.links.clear() }
+  }
 }
 
 // Each section's latest round that's done, with the neediest first.

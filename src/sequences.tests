@@ -10,11 +10,13 @@ import ../share/barrier { Barrier, Title }
 import ./audits
 import ./comparison
 import ./main { play }
-import ./merging
-import ./model { Model, ModelRound, Move, Note, Person, Verdict }
+import ./merging { Link }
+import ./model { Model, ModelRound, Move, Note, Person, Spot, Verdict }
 import ./notebook { Entry }
 import ./pairing { Pair }
 import ./rounds
+import ./sections
+import ./state { FindingKey }
 import ./summaries { RoundSummary }
 import ./team { Team, Teammate, attaching, marked_png, teammate }
 
@@ -108,7 +110,20 @@ fn Game.send(edit self, actor: Person, round: ModelRound, move: Move) -> Verdict
       verdict(client, Server.pairing.mark_done(id, Seen.of(pairs)))
     }
     :reopen_pairing => verdict(client, Server.pairing.reopen(id, @seen_loss(round)))
+    :link(known, own) => verdict(client, Server.merging.link(@link(known, own)))
+    :unlink(known, own) => verdict(client, Server.merging.unlink(@link(known, own)))
+    :finish_merging => {
+      version = @client(:lee).send(Server.merging.of_round(id)).version catch _ { "" }
+      verdict(client, Server.merging.mark_done(id, Seen.of(version)))
+    }
+    :reopen_merging => verdict(client, Server.merging.reopen(id, @seen_loss(round)))
   }
+}
+
+fn Game.key(self, spot: Spot) -> FindingKey { (spot.round_id, @id(spot.author), spot.number) }
+
+fn Game.link(self, known: Spot, own: Spot) -> Link {
+  Link { known: @key(known), barrier: @key(own) }
 }
 
 fn Game.seen_loss(self, round: ModelRound) -> Seen<Text> {
@@ -178,6 +193,22 @@ fn Game.check_round(self, viewer: Person, round: ModelRound) {
     == round.pairs.filter_map(it => round.note(round.second, it.1))
 }
 
+fn Game.check_section(self, section: Int) {
+  lead = @client(:max)
+  shown = lead.send(Server.sections.one(@section_ids[section]))
+  known = @model.knowledge(section)
+  expect shown.known.map(it => it.findings.map(found => found.id))
+    == known.barriers.map(it => it.map(spot => @key(spot)))
+
+  for round in @model.rounds_of(section).filter(it => it.is_done) {
+    linked = lead.send(Server.merging.of_round(round.id)).barriers.linked
+    expect linked.map(it => (it.known.id, it.barrier.findings[0].id)).sorted()
+      == round.links.map(it => (@key(it.0), @key(it.1))).sorted()
+    later = @model.rounds_of(section).filter(it => it.number > round.number)
+    expect lead.send(Server.merging.status(round.id)).loss.links == later.sum(it => it.links.size)
+  }
+}
+
 fn Game.check_work(self, viewer: Person) {
   work = @client(viewer).send(Server.rounds.my_work())
   shown = @model.rounds.filter(it => it.is_shown_to(viewer))
@@ -205,6 +236,10 @@ fn Game.check_spreadsheet(self) {
   done = @model.rounds.filter(it => it.is_done)
   notes = done.flat_map(round => round.notes.filter(it => round.seats(it.author)))
   expect rows[1..].map(row => row[5]).sorted() == notes.map(it => it.title).sorted()
+
+  known = range(model.section_count).flat_map(section => @model.knowledge(section).barriers)
+  barrier_rows = csv.rows(@client(:lee).get("/reports/{@audit_id}/barriers").body, ',')
+  expect barrier_rows[1..].map(row => row[7].split(',').list().size) == known.map(it => it.size)
 }
 
 // ## Drawing actions
@@ -213,7 +248,7 @@ fn pick<T: Copy>(edit rng: Rng, choices: [T]) -> T { choices[rng.below(choices.s
 
 // Most moves suit the round's stage and come from someone who may make them, so that rounds get to
 // their end. The rest are anyone's, at any time.
-fn draw(edit rng: Rng, round: ModelRound, title: Text) -> (Person, Move) {
+fn draw(edit rng: Rng, played: Model, round: ModelRound, title: Text) -> (Person, Move) {
   (auditor, lead) =
     (pick(edit rng, [round.first, round.second]), pick(edit rng, [Person.lee, :max]))
   (anyone, number, other) = (pick(edit rng, Person.all), 1 + rng.below(3), 1 + rng.below(3))
@@ -235,19 +270,50 @@ fn draw(edit rng: Rng, round: ModelRound, title: Text) -> (Person, Move) {
     (1, lead, :reopen_pairing),
   ]
 
+  (known, own) = draw_link(edit rng, played, round)
+  merging: List<(Int, Person, Move)> = [
+    (12, lead, :link(known, own)),
+    (2, lead, :unlink(known, own)),
+    (if round.links.size < 2 { 2 } else { 12 }, lead, :finish_merging),
+    (1, lead, :reopen_merging),
+    (1, lead, :reopen_pairing),
+  ]
+
   if rng.below(5) == 0 {
-    (_, actor, move) = pick(edit rng, auditing + pairing)
+    (_, actor, move) = pick(edit rng, auditing + pairing + merging)
     return (pick(edit rng, [actor, anyone]), move)
   }
 
-  suitable = if round.is_revealed() { pairing } else { auditing }
+  suitable = if round.is_done { merging } else if round.is_revealed() { pairing } else { auditing }
   (_, actor, move) = pick(edit rng, suitable.flat_map(it => List.filled(it.0, it)))
   (actor, move)
 }
 
+// Most join two barriers that could be linked. The rest have any finding at either end.
+fn draw_link(edit rng: Rng, played: Model, round: ModelRound) -> (Spot, Spot) {
+  (known, own) = (played.knowledge(round.section).barriers, round.barriers())
+  if not round.links.is_empty() and rng.below(6) == 0 { return pick(edit rng, round.links) }
+  if not known.is_empty() and not own.is_empty() and rng.below(4) > 0 {
+    return (pick(edit rng, known)[0], pick(edit rng, own)[0])
+  }
+
+  other = pick(edit rng, played.rounds)
+  (draw_spot(edit rng, other), draw_spot(edit rng, round))
+}
+
+fn draw_spot(edit rng: Rng, round: ModelRound) -> Spot {
+  round.spot(
+    pick(edit rng, [round.first, round.second, pick(edit rng, Person.all)]),
+    1 + rng.below(3),
+  )
+}
+
+fn has_work(played: Model, round: ModelRound) -> Bool {
+  not round.is_called_off and (not round.is_done or played.is_waiting(round))
+}
+
 fn Game.take_turn(edit self, edit rng: Rng, turn: Int) {
-  under_way = range(@model.rounds.size)
-    .filter(i => not @model.rounds[i].is_done and not @model.rounds[i].is_called_off)
+  under_way = range(@model.rounds.size).filter(i => has_work(@model, @model.rounds[i]))
   if under_way.is_empty() or rng.below(25) == 0 {
     (actor, first, second) = (
       pick(edit rng, [Person.lee, :max, :lee, :ann]),
@@ -257,9 +323,10 @@ fn Game.take_turn(edit self, edit rng: Rng, turn: Int) {
     @assign(actor, rng.below(model.section_count), first, second)
   } else {
     at = if rng.below(8) == 0 { rng.below(@model.rounds.size) } else { pick(edit rng, under_way) }
-    (actor, move) = draw(edit rng, @model.rounds[at], "Barrier {turn}")
+    (actor, move) = draw(edit rng, @model, @model.rounds[at], "Barrier {turn}")
     sent = @send(actor, copy @model.rounds[at], move)
-    expect sent == @model.rounds[at].apply(actor, move)
+    expect sent == @model.apply(at, actor, move)
+    if @model.rounds[at].is_revealed() { @check_section(@model.rounds[at].section) }
     @check_round(pick(edit rng, Person.all), @model.rounds[at])
   }
 
@@ -293,12 +360,13 @@ test "the server agrees with the model, whatever five people do" (seed: u32) {
 }
 
 // Games that stayed in their first rounds would pass the test above, and show little.
-test "a game reaches second results, replaced auditors' findings and rounds that are called off" {
+test "a game reaches merged rounds, replaced auditors' findings and rounds that are called off" {
   set_time_limit(5m)
   play(() => {
     played = play_game(7).rounds
     expect played.any(it => it.is_done and it.number > 1 and it.pairs.size > 1)
     expect played.any(round => round.is_done and round.notes.any(it => not round.seats(it.author)))
     expect played.any(it => it.is_called_off and not it.notes.is_empty())
+    expect played.any(it => it.is_merged_by_lead and it.number > 2 and it.links.size > 1)
   })
 }
