@@ -54,7 +54,7 @@ An *audit* is of one website, which is split into *sections*. In a *round*, two 
 - A paired round waits until it's merged, even if it found nothing, or an earlier round is in its way. It's in the leads' list of work and on its audit's screen, and doesn't stop another look. The later rounds that an earlier release saved wait too.
 - The section's screen and the ranking mark its result "Round 2 to merge", for the first paired round that waits, and "Repeat auditor", if either auditor of the latest merged round also finished an earlier one there. The section's screen says why that can't be relied on.
 - A result that comes from links is labeled by the earlier rounds and the latest, and not by two auditors. With no link it's "No match".
-- The ranking leads to the section's screen, or to round 1's results if no later round has been paired.
+- The ranking leads to a round's own results if those are the section's and have neither mark, and otherwise to the section's screen.
 - A lead who asks for another look while a round is under way is told so at once. If one gets under way while she's choosing auditors, her dialog closes and she's told the same. The notice goes when the section is free, and the dialog never opens later unasked.
 - Someone may audit a section twice. The lead is warned when choosing her, or another lead, since they can read the earlier findings.
 - A round's auditors are shown its estimate only once the pairing is done. A section is ranked only while its first round's pairing is done.

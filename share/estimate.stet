@@ -4,7 +4,8 @@
 // The limit is far more findings than a server can hold. It keeps two counts' product in an Int.
 pub type Count = Int where 0 <= it <= 1_000_000_000
 
-// How many findings each auditor has, and how many of those are in a pair.
+// How many findings each auditor has, and how many of those are in a pair. For a merged round,
+// it's how many barriers were known before it, how many it has, and how many of those are linked.
 pub data Tally { first: Count, second: Count, matches: Count }
   where matches <= first and matches <= second
 
@@ -16,6 +17,25 @@ pub fn Tally.found(self) -> Int {
   claim result == @first + @second - @matches
 
   @only_first() + @matches + @only_second()
+}
+
+// A section's result once it has merged one more round, whose own result is `round`. The barriers
+// that were known take the place of one auditor's findings, and the round's take the other's.
+pub fn Tally.after_merging(self, round: Tally, links: Int) -> Tally {
+  claim if @found() == 0 {
+    result == round
+  } else {
+    result.first == @found() and result.second == round.found() and result.matches == links
+  }
+
+  // Another look never makes a section seem to have fewer barriers than either has shown.
+  claim result.found() >= @found() and result.found() >= round.found()
+
+  if @found() == 0 {
+    round
+  } else {
+    Tally { first: @found(), second: round.found(), matches: links }
+  }
 }
 
 pub data Estimate { total: Int, missed: Int }

@@ -1,8 +1,16 @@
 // Ranks sections by how much they need another look.
 import ./estimate { Tally }
 
-// A section, and the result of its latest round whose pairing is done.
-pub data Standing { section_id: Text, name: Text, round_id: Text, tally: Tally }
+// A section, and its result as of its latest merged round.
+pub data Standing {
+  section_id: Text,
+  name: Text,
+  round_id: Text,
+  tally: Tally,
+  merged_round: Int? = none,  // that round's number, unless the result is simply the round's own
+  round_to_merge: Int? = none,  // the number of the first paired round that waits
+  repeat_auditors: List<Text> = [],  // by name, those of that round who finished an earlier one
+}
 
 // Puts the neediest first. Sections that tie stay in the order that they came in.
 pub fn ranked(standings: [Standing]) -> List<Standing> {

@@ -2,7 +2,9 @@
 import calls { Edit, Seen }
 import server/backend { Staff, Tx }
 import ../share/ranking { Standing }
+import ../share/stage { MergeStage }
 import ./access
+import ./standings { Look }
 import ./state { Audit, Scope, State }
 import ./summaries { RoundSummary }
 
@@ -15,6 +17,7 @@ pub data Overview {
   section_count: Int,
   ranked: List<Standing>,
   under_way: List<RoundSummary>,
+  to_merge: List<RoundSummary>,
   unassigned: List<Unassigned>,
 }
 
@@ -31,7 +34,7 @@ export query overview(lead: Staff, db: State, id: Text) -> Overview {
   // Each of its sections that has a result is ranked once, by its latest result.
   claim if succeeds {
     every it in result.ranked {
-      is_in_audit(db, it.section_id, id) and is_latest_result(db, it)
+      is_in_audit(db, it.section_id, id) and standings.is_latest_result(db, it)
     }
   }
 
@@ -54,15 +57,20 @@ export query overview(lead: Staff, db: State, id: Text) -> Overview {
     scope,
     section_count: sections.size,
     ranked: ranking.ranked(latest_results(sections)),
-    under_way: sections.flat_map(it => it.rounds.filter(round => round.stage is not :done)),
+    under_way: sections.flat_map(it => it.rounds_at(:unpaired)),
+    to_merge: sections.flat_map(it => it.rounds_at(:waiting).reversed()),
     unassigned: sections
-      .filter(it => it.rounds.is_empty())
+      .filter(it => it.looks.is_empty())
       .map(it => Unassigned { id: it.id, name: it.name }),
   }
 }
 
 // How far a section has got.
-pub data Progress { id: Text, name: Text, rounds: List<RoundSummary>, latest: Standing? }
+pub data Progress { id: Text, name: Text, looks: List<Look>, latest: Standing? }
+
+fn Progress.rounds_at(self, stage: MergeStage) -> List<RoundSummary> {
+  @looks.filter(it => it.stage == stage).map(it => it.round)
+}
 
 fn progress_of_each(db: State, lead: Staff, audit_id: Str) -> List<Progress> {
   claim result.all_distinct(it => it.id)
@@ -80,13 +88,13 @@ fn progress_of_each(db: State, lead: Staff, audit_id: Str) -> List<Progress> {
 pub fn Progress.new(db: State, lead: Staff, id: Str, name: Str) -> Progress {
   claim result.id == id and result.is_true_of(db)
 
-  rounds = summaries.of_section(db, lead, id)
-  Progress { id, name, latest: standing(rounds), rounds }
+  looks = standings.looks_at(db, lead, id)
+  Progress { id, name, latest: standings.standing(looks), looks }
 }
 
 spec fn Progress.is_true_of(self, db: State) -> Bool {
   if @latest is some(it) {
-    it.section_id == @id and is_latest_result(db, it)
+    it.section_id == @id and standings.is_latest_result(db, it)
   } else {
     not has_result(db, @id)
   }
@@ -117,42 +125,12 @@ fn latest_results(sections: [Progress]) -> List<Standing> {
   results
 }
 
-fn standing(rounds: [RoundSummary]) -> Standing? {
-  claim (result is none) == (every it in rounds { it.tally is none })
-  claim if result is some(latest) {
-    any it in rounds {
-      it.id == latest.round_id
-        and it.section_id == latest.section_id
-        and it.tally == latest.tally
-        and every other in rounds { other.tally is none or other.number <= it.number }
-    }
-  }
-
-  round = try rounds.filter(it => it.tally is not none).max_by(it => it.number)
-  tally = try round.tally
-  Standing { section_id: round.section_id, name: round.section_name, round_id: round.id, tally }
-}
-
 spec fn is_in_audit(db: State, section_id: Str, audit_id: Str) -> Bool {
   db.sections.row(section_id)?.audit_id == audit_id
 }
 
 spec fn has_result(db: State, section_id: Str) -> Bool {
-  any id: Text {
-    db.rounds.row(id) is some(it) and it.section_id == section_id and it.paired_at is not none
-  }
-}
-
-// Whether this is the result of one of the section's rounds, and no later one has a result.
-spec fn is_latest_result(db: State, it: Standing) -> Bool {
-  round = db.rounds.row(it.round_id) else return false
-  round.section_id == it.section_id
-    and access.is_result_of(db, it.round_id, it.tally)
-    and every id: Text {
-      if db.rounds.row(id) is some(other) and other.section_id == it.section_id {
-        other.paired_at is none or other.number <= round.number
-      }
-    }
+  any id: Text { standings.is_merged_in(db, section_id, id) }
 }
 
 export mutation add(_: Staff, edit db: State, edit tx: Tx, scope: Scope) -> Text {

@@ -186,12 +186,27 @@ pub fn Model.assign(edit self, id: Text, section: Int, first: Person, second: Pe
 }
 
 // What a section knows from its merged rounds, which are its first so many.
-pub data Knowledge { rounds: List<ModelRound> = [], barriers: List<List<Spot>> = [] }
+pub data Knowledge {
+  rounds: List<ModelRound> = [],
+  barriers: List<List<Spot>> = [],
+  counts: (Int, Int, Int) = (0, 0, 0),  // the section's result
+}
+
+pub fn Knowledge.has_repeat_auditor(self) -> Bool {
+  latest = @rounds.last() else return false
+  @rounds[..@rounds.size - 1].any(it => it.finished.any(person => latest.seats(person)))
+}
 
 pub fn Model.knowledge(self, section: Int) -> Knowledge {
   var known = Knowledge {}
   for round in @rounds_of(section) {
     if not round.is_done or not (round.is_merged_by_lead or known.barriers.is_empty()) { break }
+    known.counts = if known.barriers.is_empty() {
+      round.counts() else panic("it's done")
+    } else {
+      (known.barriers.size, round.barriers().size, round.links.size)
+    }
+
     for barrier in round.barriers() {
       if round.links.first_where(it => it.1 == barrier[0]) is some((target, _)) {
         at = known.barriers.find_where(it => it[0] == target) else panic("it's known")
@@ -254,16 +269,12 @@ fn Model.unmerge_from(edit self, at: Int) {
   }
 }
 
-// Each section's latest round that's done, with the neediest first.
-pub fn Model.ranking(self) -> List<ModelRound> {
-  var latest = List<ModelRound>()
-  for section in 0..section_count {
-    if @rounds_of(section).last_where(it => it.is_done) is some(round) { latest.push(round) }
-  }
-
-  latest.sorted_by(round => {
-    (first, second, matches) = round.counts() else panic("it's done")
-    found = first + second - matches
+// Each section that has a merged round, with the neediest first.
+pub fn Model.ranking(self) -> List<Knowledge> {
+  sections = List.filled_by(section_count, section => @knowledge(section))
+  sections.filter(it => not it.rounds.is_empty()).sorted_by(known => {
+    (first, second, matches) = known.counts
+    found = known.barriers.size
     if found == 0 { return (3, 0, false, 0) }
     if matches == 0 { return (1, -found, false, 0) }
     var total = 0

@@ -48,7 +48,7 @@ test "an audit ranks the sections that are done, and lists the rest by how far t
   })
 }
 
-test "a section is ranked by its latest round whose pairing is done" {
+test "a section is ranked by its latest merged round" {
   play(() => {
     team = Team()
     team.pair_up(team.audited(5, 4), 3)
@@ -58,11 +58,55 @@ test "a section is ranked by its latest round whose pairing is done" {
 
     team.pair_up(second, 3)
     tab.reload()
-    expect column(tab, 5) == ["3"] and not tab.is_visible("Getting another look")
+    expect column(tab, 5) == ["7"] and tab.texts(css(".ranking .badge")) == ["Round 2 to merge"]
+
+    team.merge(second, 2)
+    tab.reload()
+    expect column(tab, 5) == ["9"]
+    expect tab.texts(css(".ranking .badge")) == ["Rough guess", "Repeat auditor"]
 
     team.reopen_pairing(second)
     tab.reload()
     expect column(tab, 5) == ["7"]
+  })
+}
+
+test "merged sections are ranked and added up by the same rules as any other" {
+  set_time_limit(2m)
+  play(() => {
+    team = Team()
+    revisit = team.with_auditors("Cy", "Di")
+    add_result(team, "Footer", 8, 8, 8)
+    sections: List<(Name, (Int, Int, Int), (Int, Int, Int), Int?)> = [
+      ("Home", (12, 9, 3), (2, 2, 2), 2),
+      ("Login", (3, 2, 0), (4, 4, 3), 3),
+      ("Blog", (0, 0, 0), (10, 8, 4), none),
+      ("News", (12, 9, 3), (0, 0, 0), 0),
+      ("Help", (12, 9, 3), (10, 8, 4), 0),
+    ]
+
+    for (name, first, second, links) in sections {
+      at_work = team.on_section(name)
+      _ = at_work.paired(first.0, first.1, first.2)
+      again = Team { ..revisit, section_id: at_work.section_id }
+      round = again.paired(second.0, second.1, second.2)
+      if links is some(count) { team.merge(round, count) }
+    }
+
+    tab = team.lee.client.open_tab("/audits/{team.audit_id}")
+    expect tab.texts(css(".ranking :is(a, .badge)")) == [
+      "Help", "No match", "News", "No match", "Blog", "Login", "Home", "Lopsided", "Rough guess",
+      "Footer",
+    ]
+    expect column(tab, 3)[2..4]
+      == ["10 and 8 found, 4 in common", "5 in earlier rounds and 5 in round 2, 3 in common"]
+    expect column(tab, 4) == ["32", "18", "14", "7", "18", "8"]
+    expect column(tab, 5) == ["–", "–", "20", "9", "18", "8"]
+    (left_out, lopsided) = ("Leaves out 2 sections with no match", "1 section is lopsided")
+    expect tab.texts(css(".stats dd")) == ["6 of 7", "97", "8", left_out, lopsided]
+
+    tab.click("Audits")
+    expect tab.texts(css(".outcome, p.warning")) == ["97 found, about 8 missed", left_out, lopsided]
   })
 }
 
@@ -141,7 +185,8 @@ test "only the round that a section is ranked by counts as lopsided" {
     tab = team.lee.client.open_tab("/audits")
     expect tab.texts(css("p.warning")) == ["1 section is lopsided"]
     team.pair_up(second, 2)
+    team.merge(second, 2)
     tab.reload()
-    expect tab.is_visible("2 found") and tab.count(css("p.warning")) == 0
+    expect tab.is_visible("3 found") and tab.count(css("p.warning")) == 0
   })
 }

@@ -220,9 +220,20 @@ fn Game.check_work(self, viewer: Person) {
 
 fn Game.check_audit(self) {
   audit = @client(:max).send(Server.audits.overview(@audit_id))
-  expect audit.ranked.map(
-    it => (it.round_id, some((Int(it.tally.first), Int(it.tally.second), Int(it.tally.matches))))
-  ) == @model.ranking().map(it => (it.id, it.counts()))
+  expected = @model.ranking()
+  expect audit.ranked.size == expected.size
+  for at, known in expected {
+    (shown, latest) = (audit.ranked[at], known.rounds[known.rounds.size - 1])
+    expect shown.round_id == latest.id and shown.tally.found() == known.barriers.size
+    expect (Int(shown.tally.first), Int(shown.tally.second), Int(shown.tally.matches))
+      == known.counts
+    expect shown.repeat_auditors.is_empty() != known.has_repeat_auditor()
+    expect shown.round_to_merge
+      == @model.rounds_of(latest.section).first_where(it => @model.is_waiting(it))?.number
+  }
+
+  waiting = @model.rounds.filter(it => @model.is_waiting(it))
+  expect audit.to_merge.map(it => it.id).sorted() == waiting.map(it => it.id).sorted()
   under_way = @model.rounds.filter(it => not it.is_done and not it.is_called_off)
   expect audit.under_way.map(it => it.id).sorted() == under_way.map(it => it.id).sorted()
   for section, id in @section_ids {

@@ -34,11 +34,13 @@ view AuditScreen(id: Text) at "/audits/{id}" in Shell {
       <button class="ghost" on.click={await delete()}>"Delete"</button>
     }
     <button class="ghost" on.click={@is_editing = true}>"Edit"</button>
-    if not @audit.ranked.is_empty() {
+    if not @audit.ranked.is_empty() or not @audit.to_merge.is_empty() {
       <a class="button ghost" href="/reports/{id}" download="findings.csv">
         <Icon name={icons.download}/>
         "Findings as CSV"
       </a>
+    }
+    if not @audit.ranked.is_empty() {
       <a class="button ghost" href="/reports/{id}/barriers" download="barriers.csv">
         <Icon name={icons.download}/>
         "Barriers as CSV"

@@ -1,5 +1,6 @@
 // Draws two auditors' overlap, and the estimate that comes from it.
 import ../../share/estimate { Tally }
+import ../../share/ranking { Standing }
 
 pub view Overlap(tally: Tally, first_name: Str, second_name: Str) {
   <div class="card overlap">
@@ -55,6 +56,24 @@ view Verdict(tally: Tally) {
 // Goes wherever a lopsided result is shown without its `Verdict`.
 pub view LopsidedBadge() { <span class="badge warning">"Lopsided"</span> }
 
+// A section's warnings and marks, which go wherever its result is shown.
+pub view StandingBadges(standing: Standing) {
+  tally = standing.tally
+
+  if tally.is_lopsided() { <LopsidedBadge/> }
+  if tally.found() == 0 {
+    <span class="badge">"Nothing found"</span>
+  } else if tally.estimate() is none {
+    <span class="badge danger">"No match"</span>
+  } else if tally.is_rough() {
+    <span class="badge warning">"Rough guess"</span>
+  }
+  if not standing.repeat_auditors.is_empty() { <span class="badge warning">"Repeat auditor"</span> }
+  if standing.round_to_merge is some(number) {
+    <span class="badge primary">"Round {number} to merge"</span>
+  }
+}
+
 // The circles have a fixed size, so that every number has room. `OverlapBar` is the one to scale.
 view Venn(tally: Tally, first_name: Str, second_name: Str) {
   missed: Text = if tally.estimate() is some(estimate) { "{estimate.missed}" } else { "?" }
@@ -101,11 +120,17 @@ pub view OverlapBar(tally: Tally) {
   </div>
 }
 
-pub view OverlapKey() {
+pub view OverlapKey(standings: List<Standing>) {
+  (first, second) = match standings.count(it => it.merged_round is not none) {
+    0 => ("Only A", "Only B")
+    merged if merged == standings.size => ("Only earlier rounds", "Only the last merged round")
+    else => ("Only A, or earlier rounds", "Only B, or the last merged round")
+  }
+
   <p class="overlap-key muted" aria-hidden="true">
-    <span><i class="first"></i>"Only A"</span>
+    <span><i class="first"></i>{first}</span>
     <span><i class="both"></i>"Both"</span>
-    <span><i class="second"></i>"Only B"</span>
+    <span><i class="second"></i>{second}</span>
     <span><i class="missed"></i>"Missed"</span>
   </p>
 }

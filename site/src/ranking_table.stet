@@ -1,10 +1,9 @@
 // An audit's sections, in the order that they need another look.
 import fields
 import extra/data_table
-import ../../share/estimate { Tally }
 import ../../share/ranking { Standing }
 import ../../src/audits { Overview }
-import ./overlap { LopsidedBadge, OverlapBar, OverlapKey }
+import ./overlap { OverlapBar, OverlapKey, StandingBadges }
 
 pub view Totals(audit: Overview) {
   totals = ranking.totals(audit.ranked)
@@ -27,9 +26,7 @@ fn or_dash(number: Int?) -> Text {
 data Row {
   rank: Int,
   name: Text,
-  section_id: Text,
-  round_id: Text,
-  tally: Tally,
+  standing: Standing,
   found: Int,
   total: Int?,
   missed: Int?,
@@ -40,13 +37,11 @@ Row is fields.Fields
 
 fn rows_of(audit: Overview) -> List<Row> {
   List.filled_by(audit.ranked.size, i => {
-    Standing { section_id, name, round_id, tally } = audit.ranked[i]
+    Standing { section_id, name, tally, .. } = audit.ranked[i]
     Row {
       rank: i + 1,
       name,
-      section_id,
-      round_id,
-      tally,
+      standing: audit.ranked[i],
       found: tally.found(),
       total: tally.estimate()?.total,
       missed: tally.estimate()?.missed,
@@ -67,7 +62,7 @@ pub view RankingTable(audit: Overview) {
 
   live table = data_table.table(
     rows_of(audit),
-    row => row.section_id,
+    row => row.standing.section_id,
     @columns,
     default_sort: "rank",
     is_paged: false,
@@ -76,14 +71,14 @@ pub view RankingTable(audit: Overview) {
   <section class="ranking">
     <header>
       <h2>"Where to look again"</h2>
-      <OverlapKey/>
+      <OverlapKey standings={audit.ranked}/>
     </header>
     <data_table.Table table={@table} label="Sections, by how much they need another look">
       view cell(row, field) {
         match field {
           "rank" => "{row.rank}"
           "name" => <SectionCell row={row}/>
-          "overlap" => <OverlapCell tally={row.tally}/>
+          "overlap" => <OverlapCell standing={row.standing}/>
           "found" => "{row.found}"
           "total" => "{or_dash(row.total)}"
           else => <strong>{or_dash(row.missed)}</strong>
@@ -95,22 +90,30 @@ pub view RankingTable(audit: Overview) {
 
 view SectionCell(row: Row) {
   <span class="section-cell">
-    <a class="row-link" href="/rounds/{row.round_id}">{row.name}</a>
-    if row.tally.is_lopsided() { <LopsidedBadge/> }
-    if row.found == 0 {
-      <span class="badge">"Nothing found"</span>
-    } else if row.missed is none {
-      <span class="badge danger">"No match"</span>
-    } else if row.tally.is_rough() {
-      <span class="badge warning">"Rough guess"</span>
-    }
+    <a class="row-link" href={address_of(row.standing)}>{row.name}</a>
+    <StandingBadges standing={row.standing}/>
     if row.is_revisited { <span class="badge primary">"Getting another look"</span> }
   </span>
 }
 
-view OverlapCell(tally: Tally) {
+// Leads to where the row is explained. A round's screen has only its own result, and no marks.
+fn address_of(it: Standing) -> Href {
+  is_plain = it.merged_round is none and it.round_to_merge is none and it.repeat_auditors.is_empty()
+  if is_plain { "/rounds/{it.round_id}" } else { "/sections/{it.section_id}" }
+}
+
+view OverlapCell(standing: Standing) {
+  tally = standing.tally
+
   <div class="overlap-cell">
     <OverlapBar tally={tally}/>
-    <small class="muted">"{tally.first} and {tally.second} found, {tally.matches} in common"</small>
+    <small class="muted">
+      if standing.merged_round is some(number) {
+        "{tally.first} in earlier rounds and {tally.second} in round {number}"
+      } else {
+        "{tally.first} and {tally.second} found"
+      }
+      ", {tally.matches} in common"
+    </small>
   </div>
 }
