@@ -12,13 +12,13 @@ with scenarios, test_tabs
 const under_way = "A round is under way. Another can start once it's paired or called off."
 
 // The title of any dialog that's open, and any notice that's given in its place.
-fn answers(tab: BrowserTab) -> List<Text> { tab.texts(css("dialog h2, main .alert")) }
+fn answers(tab: BrowserTab) -> List<Text> { tab.texts(css("dialog h2, main > .alert")) }
 
 type Ending = paired | called_off
 
 // Ends Cart's newest round, and gives open screens time to follow.
 fn end_round(team: Team, ending: Ending) {
-  round = copy team.lee.client.send(Server.sections.one(team.section_id)).rounds[0]
+  round = copy team.lee.client.send(Server.sections.one(team.section_id)).looks[0].round
   match ending {
     :paired => {
       for auditor in [copy team.ann, copy team.bo] { auditor.finish(round.id) }

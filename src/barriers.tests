@@ -1,4 +1,5 @@
 // The list of a section's known barriers.
+import csv
 import test_tabs { css }
 import server/scenarios
 import ../share/barrier { Barrier }
@@ -57,6 +58,53 @@ test "a section lists each barrier once, the worst first, with all its findings"
     expect tab.texts(css(".known .finding-title"))
       == ["R1 A1 Quantity has no label", "R1 B1 Unlabelled input"]
     expect tab.texts(css(".known details .badge")) == ["Moderate", "Serious"]
+  })
+}
+
+test "a barrier that's found again takes in the later finding" with test_tabs {
+  play(() => {
+    team = Team()
+    _ = first_round(team)
+    again = team.with_auditors("Cy", "Di")
+    round = again.assign()
+    no_name = Barrier {
+      title: "Field has no name",
+      severity: :blocker,
+      criterion: "1.3.1",
+      affects: [:blind],
+      location: "Row 1",
+    }
+
+    no_ring = Barrier { title: "No focus ring", severity: :minor }
+    for (auditor, finding) in [(copy again.ann, no_name), (copy again.bo, no_ring)] {
+      _ = auditor.client.send(Server.notebook.add(round, finding))
+      auditor.finish(round)
+    }
+
+    team.pair_up(round, 0)
+    team.link(round, "R1 A1", "R2 A1")
+    team.merge(round, 0)
+
+    tab = team.lee.client.open_tab("/sections/{team.section_id}")
+    expect tab.texts(css(".known h3"))
+      == ["Quantity has no label", "Trash icon is mouse only", "Grey prices", "No focus ring"]
+    expect tab.texts(css(".known li:first-child > :is(.facts, dl, details) > *")) == [
+      "Blocker", "1.3.1 Info and Relationships", "4.1.2 Name, Role, Value", "Where", "Cart table",
+      "Affects", "Blind, Motor", "Findings: R1 A1, R1 B1, R2 A1",
+    ]
+
+    tab.click("Audits")
+    tab.click("Shop")
+    address = tab.attribute("Barriers as CSV", "href") else panic("it's a link")
+    sheet = team.lee.client.get(address).body
+    expect csv.rows(sheet, ',').map(row => row.join("|")) == [
+      "Section|What's wrong|Severity|WCAG criteria|Where|Affects|How to reproduce it|Findings",
+      "Cart|Quantity has no label|Blocker|1.3.1 Info and Relationships; 4.1.2 Name, Role, Value"
+        + "|Cart table|Blind, Motor||R1 A1, R1 B1, R2 A1",
+      "Cart|Trash icon is mouse only|Blocker|||||R1 B2",
+      "Cart|Grey prices|Minor|||||R1 A2",
+      "Cart|No focus ring|Minor|||||R2 B1",
+    ]
   })
 }
 

@@ -193,7 +193,7 @@ test "a round isn't called off from a page that's behind, or once both have fini
   play(() => {
     team = Team()
     (round, lee) = (team.assign(), copy team.lee.client)
-    seen = copy lee.send(Server.sections.one(team.section_id)).rounds[0]
+    seen = copy lee.send(Server.sections.one(team.section_id)).looks[0].round
     calling_off = Server.rounds.call_off(Seen.of(seen))
     expect team.ann.client.send(calling_off) fails e and e.kind is :forbidden
     team.ann.finish(round)

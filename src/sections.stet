@@ -1,27 +1,31 @@
 // The sections that a lead splits an audit into.
 import calls { Edit, Seen }
 import server/backend { Staff, Tx }
+import ../share/ranking { Standing }
 import ./access
 import ./barriers { Problem }
+import ./standings { Look }
 import ./state { Scope, Section, State }
-import ./summaries { RoundSummary }
 
 // The newest round is first.
 pub data SectionPage {
   audit_id: Text,
   audit_name: Text,
   scope: Scope,
-  rounds: List<RoundSummary>,
+  looks: List<Look>,
+  standing: Standing?,
   known: List<Problem>,
 }
 
 export query one(lead: Staff, db: State, id: Text) -> SectionPage {
   section = access.section(db, lead, id)
+  looks = standings.looks_at(db, lead, id)
   SectionPage {
     audit_id: section.audit_id,
     audit_name: access.audit(db, lead, section.audit_id).scope.name,
     scope: section.scope,
-    rounds: summaries.of_section(db, lead, id),
+    standing: standings.standing(looks),
+    looks,
     known: barriers.known(db, lead, id),
   }
 }

@@ -37,8 +37,7 @@ view Playground() {
   </div>
   <Overlap
     tally={Tally { first: @first, second: @second, matches: @matches }}
-    first_name="the first auditor"
-    second_name="the second auditor"
+    sources={:auditors("the first auditor", "the second auditor")}
   />
 }
 

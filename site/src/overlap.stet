@@ -1,18 +1,32 @@
-// Draws two auditors' overlap, and the estimate that comes from it.
+// Draws the overlap of two auditors' findings or of a section's rounds, and the estimate that comes
+// from it.
 import ../../share/estimate { Tally }
 import ../../share/ranking { Standing }
 
-pub view Overlap(tally: Tally, first_name: Str, second_name: Str) {
+// Whose the two counts are: two auditors', or those of a merged round and the ones before it.
+pub type Sources = auditors(first: Text, second: Text) | rounds(latest: Int)
+
+pub view Overlap(tally: Tally, sources: Sources) {
   <div class="card overlap">
-    <Venn tally={tally} first_name={first_name} second_name={second_name}/>
+    <Venn tally={tally} sources={sources}/>
     <div class="stack">
-      <Verdict tally={tally}/>
+      <Verdict tally={tally} sources={sources}/>
     </div>
   </div>
 }
 
-view Verdict(tally: Tally) {
+fn imbalance(tally: Tally, sources: Sources) -> Text {
+  match sources {
+    :auditors(_, _) => "one auditor found far fewer than the other"
+    :rounds(latest) if tally.second < tally.first =>
+      "round {latest} found far fewer than the earlier rounds"
+    :rounds(latest) => "the earlier rounds found far fewer than round {latest}"
+  }
+}
+
+view Verdict(tally: Tally, sources: Sources) {
   found = tally.found()
+  (noun, nouns) = if sources is :rounds(_) { ("link", "links") } else { ("match", "matches") }
 
   if tally.estimate() is some(estimate) {
     <h2 class="verdict">
@@ -26,7 +40,7 @@ view Verdict(tally: Tally) {
       <p class="alert warning">
         <span>
           <strong>"Lopsided"</strong>
-          ": one auditor found far fewer than the other, so the estimate can't be relied on."
+          ": {imbalance(tally, sources)}, so the estimate can't be relied on."
         </span>
       </p>
     }
@@ -35,17 +49,19 @@ view Verdict(tally: Tally) {
     </p>
     <OverlapBar tally={tally}/>
     <p class="working muted">
-      "{tally.first} × {tally.second} ÷ {tally.matches.with_noun("match", "matches")} = {estimate.total}"
+      "{tally.first} × {tally.second} ÷ {tally.matches.with_noun(noun, nouns)} = {estimate.total}"
       if tally.first * tally.second % tally.matches != 0 { ", rounded up" }
     </p>
     if tally.is_rough() {
-      <p class="alert warning">"With so few matches, take this as a rough guess."</p>
+      <p class="alert warning">"With so few {nouns}, take this as a rough guess."</p>
     }
   } else {
     <h2 class="verdict">"No estimate"</h2>
     <p class="summary">
       if found == 0 {
         "Neither auditor found a barrier, so there's no overlap to go by."
+      } else if sources is :rounds(latest) {
+        "{found} found, and none by both the earlier rounds and round {latest}. An estimate needs a link, and having none suggests that much was missed."
       } else {
         "{found} found, and none by both. An estimate needs a match, and having none suggests that much was missed."
       }
@@ -75,7 +91,12 @@ pub view StandingBadges(standing: Standing) {
 }
 
 // The circles have a fixed size, so that every number has room. `OverlapBar` is the one to scale.
-view Venn(tally: Tally, first_name: Str, second_name: Str) {
+view Venn(tally: Tally, sources: Sources) {
+  (first_name, second_name, first_short, second_short): (Text, Text, Text, Text) = match sources {
+    :auditors(first, second) => (first, second, "A", "B")
+    :rounds(latest) => ("the earlier rounds", "round {latest}", "earlier", "round {latest}")
+  }
+
   missed: Text = if tally.estimate() is some(estimate) { "{estimate.missed}" } else { "?" }
 
   <figure>
@@ -87,14 +108,19 @@ view Venn(tally: Tally, first_name: Str, second_name: Str) {
       <rect x="1" y="1" width="338" height="198" rx="14"/>
       <circle class="first" cx="102" cy="100" r="80"/>
       <circle class="second" cx="190" cy="100" r="80"/>
-      <Region x={68} y={102} count="{tally.only_first()}" label="only A"/>
+      <Region x={68} y={102} count="{tally.only_first()}" label="only {first_short}"/>
       <Region x={146} y={102} count="{tally.matches}" label="both"/>
-      <Region x={225} y={102} count="{tally.only_second()}" label="only B"/>
+      <Region x={225} y={102} count="{tally.only_second()}" label="only {second_short}"/>
       <Region x={297} y={165} count={missed} label="missed"/>
     </svg>
     <figcaption class="row">
-      <span class="first"><b class="tag">"A"</b>" {first_name}"</span>
-      <span class="second"><b class="tag">"B"</b>" {second_name}"</span>
+      if sources is :rounds(latest) {
+        <span class="first"><b class="tag">"Earlier rounds"</b></span>
+        <span class="second"><b class="tag">"Round {latest}"</b></span>
+      } else {
+        <span class="first"><b class="tag">"A"</b>" {first_name}"</span>
+        <span class="second"><b class="tag">"B"</b>" {second_name}"</span>
+      }
     </figcaption>
   </figure>
 }

@@ -34,7 +34,7 @@ view RoundScreen(id: Text) at "/rounds/{id}" in Shell {
     <PairingDesk compared={@compared}/>
   } else {
     if @round.tally is some(tally) {
-      <Overlap tally={tally} first_name={@round.first.name} second_name={@round.second.name}/>
+      <Overlap tally={tally} sources={:auditors(@round.first.name, @round.second.name)}/>
     } else {
       <p class="alert">
         "A lead is pairing up the findings that describe the same problem. These lists may change, and the estimate comes after that."

@@ -5,22 +5,21 @@ import editing { Draft }
 import icons
 import router
 import widgets/dialog
-import ../../src/barriers { Problem }
 import ../../src/sections
 import ../../src/state { Scope }
 import ../../src/summaries { Auditor, RoundSummary }
 import ./assign_dialog { AssignDialog, ReplaceDialog }
-import ./finding { ProblemBody }
 import ./layout { Empty, Shell }
 import ./round_parts { Auditors, Outcome, StageBadge }
 import ./scope { Instructions, ScopeFields, ScopeHeading }
+import ./section_result { KnownBarriers, SectionResult }
 import ../../src/rounds
 
 // A link can say `assign`, to open the dialog at once.
 view SectionScreen(id: Text, edit assign: Bool = false) at "/sections/{id}" in Shell {
   live section = await Server.sections.one(id)
   var is_editing = false
-  live is_free = @section.rounds.all(round => round.stage is :done)
+  live is_free = @section.looks.all(it => it.round.stage is :done)
   live decision = calls.deciding_on(@section.scope)
 
   fn delete() {
@@ -35,24 +34,27 @@ view SectionScreen(id: Text, edit assign: Bool = false) at "/sections/{id}" in S
     <ScopeHeading scope={@section.scope}>
       <a href="/audits/{@section.audit_id}">{@section.audit_name}</a>
     </ScopeHeading>
-    if @section.rounds.is_empty() {
+    if @section.looks.is_empty() {
       <button class="ghost" on.click={await delete()}>"Delete"</button>
     }
     <button class="ghost" on.click={@is_editing = true}>"Edit"</button>
     if @is_free {
       <button class="primary" on.click={@assign = true}>
-        if @section.rounds.is_empty() { "Assign auditors" } else { "Take another look" }
+        if @section.looks.is_empty() { "Assign auditors" } else { "Take another look" }
       </button>
     }
   </header>
   if not @is_free { <UnderWayNotice assign={edit @assign}/> }
   <Instructions scope={@section.scope}/>
-  if @section.rounds.is_empty() {
+  if @section.looks.is_empty() {
     <Empty icon={icons.users} title="Nobody has audited this yet">
       <p>"Assign two auditors, and each gets a notebook of her own."</p>
     </Empty>
   }
-  for round in @section.rounds { <RoundEntry round={round}/> }
+  if @section.standing is some(standing) {
+    <SectionResult standing={standing} looks={@section.looks}/>
+  }
+  for look in @section.looks key look.round.id { <RoundEntry round={look.round}/> }
   if not @section.known.is_empty() { <KnownBarriers known={@section.known}/> }
 
   if @assign and @is_free {
@@ -79,20 +81,6 @@ view UnderWayNotice(edit assign: Bool) {
       "A round is under way. Another can start once it's paired or called off."
     </p>
   }
-}
-
-view KnownBarriers(known: List<Problem>) {
-  <section class="known">
-    <h2>"Known barriers ({known.size})"</h2>
-    <ul class="findings">
-      for problem in known {
-        <li class="card finding">
-          <h3>{problem.combined.title}</h3>
-          <ProblemBody problem={problem}/>
-        </li>
-      }
-    </ul>
-  </section>
 }
 
 view RoundEntry(round: RoundSummary) {
