@@ -3,7 +3,6 @@ import ../../share/barrier { Combined, Severity }
 import ../../share/stage { Side }
 import ../../share/wcag
 import ../../src/barriers { Problem }
-import ../../src/found_by { Match }
 import ../../src/notebook { Entry, Picture }
 
 pub fn name_of(entry: Entry) -> Text { entry.side.finding_name(entry.number) }
@@ -15,7 +14,7 @@ pub view FindingTitle(entry: Entry) {
   <TaggedTitle side={entry.side} tag={name_of(entry)} title={entry.barrier.title}/>
 }
 
-view TaggedTitle(side: Side, tag: Str, title: Str) {
+pub view TaggedTitle(side: Side, tag: Str, title: Str) {
   <span class="finding-title {side.name}">
     <b class="tag">{tag}</b>
     " "
@@ -71,19 +70,6 @@ pub view ProblemBody(problem: Problem) {
       }
     }
   </details>
-}
-
-// Two findings side by side. Its children are what can be done with them.
-pub view MatchCard(found: Match, children: view() = view() {}) {
-  <li class="card match">
-    for entry in [found.first, found.second] key entry.side {
-      <div class="finding">
-        <h3><FindingTitle entry={entry}/></h3>
-        <FindingBody entry={entry}/>
-      </div>
-    }
-    children()
-  </li>
 }
 
 view SeverityBadge(severity: Severity) {

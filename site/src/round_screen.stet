@@ -5,10 +5,10 @@ import ../../src/merging
 import ../../src/notebook { Entry }
 import ../../src/pairing
 import ../../src/summaries { Auditor, RoundSummary }
-import ./finding { FindingBody, FindingTitle, MatchCard }
+import ./finding { FindingBody, FindingTitle }
 import ./layout { Empty, Shell }
 import ./overlap { Overlap }
-import ./pairing_desk { DoneButton, PairingDesk }
+import ./pairing_desk { DoneButton, MatchCard, PairingDesk }
 import ./reopening { ReopenButton }
 import ./round_parts { Auditors, StageBadge }
 import ./scope { ScopeHeading }
