@@ -1,8 +1,8 @@
 // Guesses which findings describe the same problem. It only suggests, and a lead decides.
 import text_search
-import ./barrier { Barrier }
+import ./barrier { Barrier, Criterion }
 
-// A finding in each of two lists, by their positions.
+// An item in each of two lists, by their positions.
 pub data Guess { first: Size, second: Size }
 
 // A score is the percentage of words that two findings share, with a bonus for the same criterion.
@@ -10,8 +10,13 @@ pub data Guess { first: Size, second: Size }
 const criterion_bonus = 30
 const least_score = 50
 
-// Gives the likeliest first. No finding is in two guesses, and `ruled_out` is never guessed.
-pub fn guesses(firsts: [Barrier], seconds: [Barrier], ruled_out: fn(Guess) -> Bool) -> List<Guess> {
+// Each item is the findings of one barrier, and is as likely as the closest of them. Gives the
+// likeliest first. No item is in two guesses, and `ruled_out` is never guessed.
+pub fn guesses(
+  firsts: [List<Barrier>],
+  seconds: [List<Barrier>],
+  ruled_out: fn(Guess) -> Bool,
+) -> List<Guess> {
   var chosen = List<Guess>()
   for (_, guess) in scored(firsts, seconds).sorted_by(((score, _)) => -score) {
     is_taken = chosen.any(it => it.first == guess.first or it.second == guess.second)
@@ -21,16 +26,31 @@ pub fn guesses(firsts: [Barrier], seconds: [Barrier], ruled_out: fn(Guess) -> Bo
   chosen
 }
 
-fn scored(firsts: [Barrier], seconds: [Barrier]) -> List<(Int, Guess)> {
+// One finding of the item at `position`.
+data Wording { position: Size, words: Set<Text>, criterion: Criterion? }
+
+fn wordings(items: [List<Barrier>]) -> List<Wording> {
+  var all = List<Wording>()
+  for position, findings in items {
+    for it in findings {
+      all.push(Wording { position, words: key_words(it), criterion: it.criterion })
+    }
+  }
+
+  all
+}
+
+fn scored(firsts: [List<Barrier>], seconds: [List<Barrier>]) -> List<(Int, Guess)> {
   var likely = List<(Int, Guess)>()
-  second_words = seconds.map(barrier => key_words(barrier))
-  for first, one in firsts {
-    words = key_words(one)
-    for second, other in seconds {
+  others = wordings(seconds)
+  for one in wordings(firsts) {
+    for other in others {
       is_same_criterion = one.criterion is not none and one.criterion == other.criterion
       bonus = if is_same_criterion { criterion_bonus } else { 0 }
-      score = percent_shared(words, second_words[second]) + bonus
-      if score >= least_score { likely.push((score, Guess { first, second })) }
+      score = percent_shared(one.words, other.words) + bonus
+      if score >= least_score {
+        likely.push((score, Guess { first: one.position, second: other.position }))
+      }
     }
   }
 

@@ -1,9 +1,11 @@
-import ./barrier { Criterion, Title }
+import ./barrier { Title }
 
 fn barrier(title: Title, criterion: Criterion? = none) -> Barrier { Barrier { title, criterion } }
 
+fn singly(findings: [Barrier]) -> List<List<Barrier>> { findings.map(it => List.filled(1, it)) }
+
 fn positions(firsts: [Barrier], seconds: [Barrier]) -> List<(Size, Size)> {
-  guesses(firsts, seconds, _ => false).map(it => (it.first, it.second))
+  guesses(singly(firsts), singly(seconds), _ => false).map(it => (it.first, it.second))
 }
 
 test "findings with mostly the same words are guessed, the likeliest first" {
@@ -28,5 +30,14 @@ test "a finding is in one guess at most, and the next is offered once that's rul
   firsts = [barrier("Search button has no name")]
   seconds = [barrier("Menu button has no name"), barrier("No name on the search button")]
   expect positions(firsts, seconds) == [(0, 1)] and positions(seconds, firsts) == [(1, 0)]
-  expect guesses(firsts, seconds, it => it.second == 1) == [Guess { first: 0, second: 0 }]
+  expect guesses(singly(firsts), singly(seconds), it => it.second == 1)
+    == [Guess { first: 0, second: 0 }]
+}
+
+test "a barrier with several findings is guessed once, by whichever is closest" {
+  quantity: List<Barrier> = [barrier("Quantity has no label"), barrier("Unlabelled input")]
+  known = singly([barrier("Grey prices")]) + [quantity]
+  found_again = singly([barrier("Input field is unlabelled"), barrier("No label on quantity")])
+  expect guesses(known, found_again[..1], _ => false) == [Guess { first: 1, second: 0 }]
+  expect guesses(known, found_again, _ => false) == [Guess { first: 1, second: 1 }]
 }

@@ -11,8 +11,8 @@ pub table Job | verb: Str | past: Str | undo: Str | plural: Str {
   pairing     | "Pair"    | "Paired"  | "Unpair"  | "Pairs"
 }
 
-// `wording` is what the suggestions go by.
-pub data Item<T> { key name: Text, side: Side, title: Text, wording: Barrier, subject: T }
+// `wordings` are what the suggestions go by.
+pub data Item<T> { key name: Text, side: Side, title: Text, wordings: List<Barrier>, subject: T }
 
 pub data Couple<T> { first: Item<T>, second: Item<T> }
 
@@ -91,8 +91,8 @@ fn suggested<T: Copy>(
   dismissed: [(Text, Text)],
 ) -> List<Couple<T>> {
   guesses = likeness.guesses(
-    firsts.map(item => item.wording),
-    seconds.map(item => item.wording),
+    firsts.map(item => item.wordings),
+    seconds.map(item => item.wordings),
     it => dismissed.has((firsts[it.first].name, seconds[it.second].name)),
   )
 

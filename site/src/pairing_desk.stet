@@ -11,7 +11,7 @@ import ./finding { FindingBody, name_of }
 
 fn item_of(entry: Entry) -> Item<Entry> {
   Entry { side, barrier, .. } = entry
-  Item { name: name_of(entry), side, title: barrier.title, wording: barrier, subject: entry }
+  Item { name: name_of(entry), side, title: barrier.title, wordings: [barrier], subject: entry }
 }
 
 fn couple_of(found: Match) -> Couple<Entry> {
