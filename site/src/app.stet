@@ -6,6 +6,7 @@ import ./account_screen
 import ./audit_screen
 import ./audits_screen
 import ./home_screen
+import ./merging_screen
 import ./method_screen
 import ./notebook_screen
 import ./people_screen

@@ -9,6 +9,7 @@ import ./finding { TaggedTitle }
 
 pub table Job | verb: Str | past: Str | undo: Str | plural: Str {
   pairing     | "Pair"    | "Paired"  | "Unpair"  | "Pairs"
+  merging     | "Link"    | "Linked"  | "Unlink"  | "Links"
 }
 
 // `wordings` are what the suggestions go by.

@@ -2,7 +2,7 @@
 import icons { Icon }
 import widgets/relative_time { RelativeTime }
 import ../../share/estimate { Tally }
-import ../../share/stage { Stage }
+import ../../share/stage { MergeStage, Stage }
 import ../../src/summaries { Auditor, RoundSummary }
 import ./overlap { LopsidedBadge, OverlapBar }
 
@@ -15,6 +15,21 @@ pub view StageBadge(stage: Stage) {
   <span class="badge" class.primary={stage is :pairing} class.success={stage is :done}>
     {stage.label}
   </span>
+}
+
+// The way back from a round, for a lead.
+pub view LeadTrail(round: RoundSummary) {
+  <a href="/audits/{round.audit_id}">{round.audit_name}</a>
+  " · "
+  <a href="/sections/{round.section_id}">"All rounds of this section"</a>
+}
+
+pub view MergingLink(round: RoundSummary, stage: MergeStage) {
+  if stage is :waiting {
+    <a class="button primary" href="/rounds/{round.id}/merging">"Merge round {round.number}"</a>
+  } else if stage is :merged {
+    <a class="button" href="/rounds/{round.id}/merging">"See the merging"</a>
+  }
 }
 
 // A round's result in one line.

@@ -10,7 +10,7 @@ import ./layout { Empty, Shell }
 import ./overlap { Overlap }
 import ./pairing_desk { DoneButton, MatchCard, PairingDesk }
 import ./reopening { ReopenButton }
-import ./round_parts { Auditors, StageBadge }
+import ./round_parts { Auditors, LeadTrail, MergingLink, StageBadge }
 import ./scope { ScopeHeading }
 
 view RoundScreen(id: Text) at "/rounds/{id}" in Shell {
@@ -63,17 +63,22 @@ view NextSteps(round: RoundSummary) {
       loss={status.loss}
       on.reopen={await Server.pairing.reopen(round.id, value)}
     />
+    <MergingLink round={round} stage={status.stage}/>
   }
-  <a class="button primary" href="/sections/{round.section_id}?assign=true">"Take another look"</a>
+  <a
+    class="button"
+    class.primary={@status?.stage != :waiting}
+    href="/sections/{round.section_id}?assign=true"
+  >
+    "Take another look"
+  </a>
 }
 
 view Trail(compared: Comparison) {
   round = compared.round
 
   if compared.is_lead {
-    <a href="/audits/{round.audit_id}">{round.audit_name}</a>
-    " · "
-    <a href="/sections/{round.section_id}">"All rounds of this section"</a>
+    <LeadTrail round={round}/>
   } else {
     {round.audit_name}
   }

@@ -5,12 +5,13 @@ import editing { Draft }
 import icons
 import router
 import widgets/dialog
+import ../../share/stage { MergeStage }
 import ../../src/sections
 import ../../src/state { Scope }
 import ../../src/summaries { Auditor, RoundSummary }
 import ./assign_dialog { AssignDialog, ReplaceDialog }
 import ./layout { Empty, Shell }
-import ./round_parts { Auditors, Outcome, StageBadge }
+import ./round_parts { Auditors, MergingLink, Outcome, StageBadge }
 import ./scope { Instructions, ScopeFields, ScopeHeading }
 import ./section_result { KnownBarriers, SectionResult }
 import ../../src/rounds
@@ -54,7 +55,9 @@ view SectionScreen(id: Text, edit assign: Bool = false) at "/sections/{id}" in S
   if @section.standing is some(standing) {
     <SectionResult standing={standing} looks={@section.looks}/>
   }
-  for look in @section.looks key look.round.id { <RoundEntry round={look.round}/> }
+  for look in @section.looks key look.round.id {
+    <RoundEntry round={look.round} merging={look.stage}/>
+  }
   if not @section.known.is_empty() { <KnownBarriers known={@section.known}/> }
 
   if @assign and @is_free {
@@ -83,7 +86,7 @@ view UnderWayNotice(edit assign: Bool) {
   }
 }
 
-view RoundEntry(round: RoundSummary) {
+view RoundEntry(round: RoundSummary, merging: MergeStage) {
   <article class="card stack round">
     <div class="row">
       <h2>"Round {round.number}"</h2>
@@ -93,6 +96,7 @@ view RoundEntry(round: RoundSummary) {
         :pairing => <a class="button primary end" href="/rounds/{round.id}">"Pair the findings"</a>
         :done => <a class="button end" href="/rounds/{round.id}">"See the results"</a>
       }
+      <MergingLink round={round} stage={merging}/>
     </div>
     <Auditors round={round}/>
     if round.tally is some(tally) { <Outcome tally={tally}/> }
