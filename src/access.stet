@@ -87,6 +87,15 @@ pub fn rounds_to_pair(db: State, user: User) -> List<OpenedRound> {
   found.map(((id, it)) => OpenedRound { id, round: it, viewer_id: user.id })
 }
 
+// The paired rounds that wait to be merged. An auditor gets none.
+pub fn rounds_to_merge(db: State, user: User) -> List<OpenedRound> {
+  claim succeeds and (user.role >= 1 or result.is_empty())
+
+  if not is_lead(user) { return [] }
+  found = db.rounds.all().to_list().filter(((id, _)) => db.merge_stage(id) is :waiting)
+  found.map(((id, it)) => OpenedRound { id, round: it, viewer_id: user.id })
+}
+
 // Gives the newest first.
 pub fn own_rounds(db: State, user: User) -> List<OpenedRound> {
   own = db.rounds.all_with_key(it => it.auditor, user.id).reversed().to_list()

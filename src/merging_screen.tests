@@ -53,6 +53,28 @@ test "a lead takes one suggestion, dismisses another, links and unlinks, and see
   })
 }
 
+test "a round that waits is in the leads' list of work, with no estimate, until it's merged" {
+  play(() => {
+    team = Team()
+    blog = team.on_section("Blog")
+    _ = (blog.paired(0, 0, 0), blog.paired(2, 2, 1))
+    round = two_rounds(Team { ..team, bo: team.lee })
+    expect team.ann.client.open_tab("/").texts(css("main h2")) == ["Finished"]
+
+    tab = team.lee.client.open_tab(each("/", "/audits/{team.audit_id}"))
+    expect tab.texts(css("[aria-label='To merge'] :is(hgroup > *, .outcome)"))
+      == ["Cart", "Shop · Round 2"]
+    expect not tab.texts(css("[aria-label='Finished'] hgroup > p")).has("Shop · Round 2")
+    tab.click(css("[aria-label='To merge'] a"))
+    expect tab.is_visible("Done merging")
+
+    team.merge(round, 0)
+    tab.back()
+    wait(5s)
+    expect tab.count(css("[aria-label='To merge']")) == 0
+  })
+}
+
 test "a merging that's done can be read, and reopened with its links" {
   play(() => {
     team = Team()

@@ -7,7 +7,7 @@ import ./state { database, Round, Seat, State }
 import ./summaries { RoundSummary }
 
 // `own` has the rounds in which the user is an auditor, newest first.
-pub data Work { own: List<RoundSummary>, to_pair: List<RoundSummary> }
+pub data Work { own: List<RoundSummary>, to_pair: List<RoundSummary>, to_merge: List<RoundSummary> }
 
 export query my_work(user: User, db: State) -> Work {
   // She's shown each round that she's assigned to, and no other unless she's a lead.
@@ -19,10 +19,12 @@ export query my_work(user: User, db: State) -> Work {
   }
 
   claim succeeds and (user.role >= 1 or result.to_pair.is_empty())
+  claim succeeds and (user.role >= 1 or result.to_merge.is_empty())
 
   Work {
     own: access.own_rounds(db, user).map(round => RoundSummary(db, round)),
     to_pair: access.rounds_to_pair(db, user).map(round => RoundSummary(db, round)),
+    to_merge: access.rounds_to_merge(db, user).map(round => RoundSummary(db, round)),
   }
 }
 

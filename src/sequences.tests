@@ -216,6 +216,8 @@ fn Game.check_work(self, viewer: Person) {
     == shown.filter(it => it.seats(viewer)).reversed().map(it => it.id)
   to_pair = shown.filter(it => viewer.is_lead() and it.is_revealed() and not it.is_done)
   expect work.to_pair.map(it => it.id) == to_pair.map(it => it.id)
+  to_merge = shown.filter(it => viewer.is_lead() and @model.is_waiting(it))
+  expect work.to_merge.map(it => it.id) == to_merge.map(it => it.id)
 }
 
 fn Game.check_audit(self) {

@@ -61,6 +61,7 @@ view AuditScreen(id: Text) at "/audits/{id}" in Shell {
     <Totals audit={@audit}/>
     <RankingTable audit={@audit}/>
   }
+  <RoundGroup title="To merge" rounds={@audit.to_merge} is_to_merge={true}/>
   <RoundGroup title="Ready to pair" rounds={@audit.under_way.filter(it => it.stage is :pairing)}/>
   <RoundGroup title="Being audited" rounds={@audit.under_way.filter(it => it.stage is :auditing)}/>
   if not @audit.unassigned.is_empty() {

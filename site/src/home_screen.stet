@@ -9,11 +9,12 @@ view HomeScreen() at "/" in Shell {
   live work = await Server.rounds.my_work()
   live is_lead = await Server.account.is_lead()
   live to_audit = @work.own.filter(round => is_open(round))
-  live finished = @work.own.filter(round => not is_open(round) and not @work.to_pair.has(round))
+  live to_lead = @work.to_pair + @work.to_merge
+  live finished = @work.own.filter(round => not is_open(round) and not @to_lead.has(round))
 
   <title>"Your work"</title>
   <h1>"Your work"</h1>
-  if @to_audit.is_empty() and @work.to_pair.is_empty() {
+  if @to_audit.is_empty() and @to_lead.is_empty() {
     <Empty icon={icons.notebook_pen} title="Nothing is waiting for you">
       if @is_lead {
         <p>"When both of a section's auditors have finished, it will be here to pair."</p>
@@ -25,5 +26,6 @@ view HomeScreen() at "/" in Shell {
   }
   <RoundGroup title="To audit" rounds={@to_audit}/>
   <RoundGroup title="To pair" rounds={@work.to_pair}/>
+  <RoundGroup title="To merge" rounds={@work.to_merge} is_to_merge={true}/>
   <RoundGroup title="Finished" rounds={@finished}/>
 }

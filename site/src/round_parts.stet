@@ -76,34 +76,36 @@ view AuditorLine(auditor: Auditor) {
 }
 
 // A heading and a card for each round, or nothing if there are none.
-pub view RoundGroup(title: Str, rounds: List<RoundSummary>) {
+pub view RoundGroup(title: Str, rounds: List<RoundSummary>, is_to_merge: Bool = false) {
   if not rounds.is_empty() {
     <section aria-label={title}>
       <h2>{title}</h2>
       <ul class="cards">
-        for round in rounds { <RoundCard round={round}/> }
+        for round in rounds { <RoundCard round={round} is_to_merge={is_to_merge}/> }
       </ul>
     </section>
   }
 }
 
-view RoundCard(round: RoundSummary) {
+// One that's to be merged has no estimate, which could sway the lead who merges it.
+view RoundCard(round: RoundSummary, is_to_merge: Bool) {
   <li class="card">
     <hgroup>
-      <h3><a class="card-link" href={address_of(round)}>{round.section_name}</a></h3>
+      <h3><a class="card-link" href={address_of(round, is_to_merge)}>{round.section_name}</a></h3>
       <p>
         {round.audit_name}
         if round.number > 1 { " · Round {round.number}" }
       </p>
     </hgroup>
     <Auditors round={round}/>
-    if round.tally is some(tally) { <Outcome tally={tally}/> }
+    if not is_to_merge and round.tally is some(tally) { <Outcome tally={tally}/> }
     if round.stage is :pairing { <p><StageBadge stage={round.stage}/></p> }
   </li>
 }
 
 // Leads to whatever there is for this user to do. Only a lead is shown a round that isn't hers.
-fn address_of(round: RoundSummary) -> Href {
+fn address_of(round: RoundSummary, is_to_merge: Bool) -> Href {
+  if is_to_merge { return "/rounds/{round.id}/merging" }
   if round.stage is not :auditing { return "/rounds/{round.id}" }
   is_own = round.first.is_you or round.second.is_you
   if is_own { "/rounds/{round.id}/notebook" } else { "/sections/{round.section_id}" }
