@@ -44,3 +44,11 @@ test "the sliders warn of a lopsided result" with scenarios, test_tabs {
     expect tab.texts(css(".verdict, .alert")) == ["No sign that any were missed"]
   })
 }
+
+test "How it works explains merging" with scenarios, test_tabs {
+  play(() => {
+    tab = joined("Ann").open_tab("/method")
+    expect tab.is_visible("Another look adds to what's known")
+    expect tab.has_text(css("main"), "18 × 14 ÷ 9 = 28. That's 23 found and about 5 missed.")
+  })
+}

@@ -22,6 +22,8 @@ fn with_longest_names(team: Team) -> Team {
   Team { ..team, audit_id, bo }.on_section(name)
 }
 
+const unbroken = "No name on button#a-very-long-selector-with-nowhere-at-all-to-break_1234567890"
+
 // That's the width that WCAG asks for, and what a laptop has at 400% zoom.
 test "no screen scrolls sideways at 320 pixels" with scenarios, test_tabs {
   set_time_limit(2m)
@@ -30,9 +32,7 @@ test "no screen scrolls sideways at 320 pixels" with scenarios, test_tabs {
     (done, pairing) = (team.audited(3, 2), team.on_section("Search").audited(2, 2))
     team.pair_up(done, 1)
     open = team.assign()
-    team.ann.record(open, [
-      "No name on button#a-very-long-selector-with-nowhere-at-all-to-break_1234567890",
-    ])
+    team.ann.record(open, [unbroken])
 
     (lead, auditor) = (team.lee.client.open_tab("/"), team.ann.client.open_tab("/"))
     for tab in [lead, auditor] { tab.resize(320, 600) }
@@ -42,6 +42,37 @@ test "no screen scrolls sideways at 320 pixels" with scenarios, test_tabs {
     expect fits(lead, "/audits") and fits(lead, "/audits/{team.audit_id}")
     expect fits(lead, "/sections/{team.section_id}") and fits(lead, "/people")
     expect fits(lead, "/rounds/{done}") and fits(lead, "/rounds/{pairing}")
+  })
+}
+
+test "merging and the list of barriers fit 320 pixels" with scenarios, test_tabs {
+  set_time_limit(2m)
+  play(() => {
+    team = if each(false, true) { with_longest_names(Team()) } else { Team() }
+    rounds = List.filled_by(3, _ => {
+      round = team.assign()
+      for auditor in [copy team.ann, copy team.bo] {
+        auditor.record(round, [unbroken, unbroken, "No label"])
+        auditor.finish(round)
+      }
+
+      team.pair_up(round, 2)
+      round
+    })
+
+    team.merge(rounds[1], 2)
+    team.link(rounds[2], "R1 A1", "R3 A1")
+    tab = team.lee.client.open_tab("/")
+    tab.resize(320, 600)
+    expect fits(tab, "/") and fits(tab, "/audits/{team.audit_id}")
+    for id in rounds {
+      expect fits(tab, "/rounds/{id}") and fits(tab, "/rounds/{id}/merging")
+    }
+
+    expect fits(tab, "/sections/{team.section_id}")
+    tab.click("Findings: R1 A1, R1 B1, R2 A1, R2 B1")
+    expect tab.count(css(".known details .title")) == 4
+    expect not tab.overflows_horizontally(css("body"))
   })
 }
 
