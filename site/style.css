@@ -94,4 +94,4 @@ label [role=combobox] { width: 100% }
 /* The ranking */
 .stats .warning + .warning { margin-top: .5rem }
 .section-cell { display: flex; flex-wrap: wrap; align-items: center; gap: .25rem .5rem; white-space: normal; overflow-wrap: anywhere }
-.overlap-cell { display: grid; gap: .2rem; width: 100%; padding-block: .4rem }
+.overlap-cell { display: grid; gap: .2rem; width: 100%; padding-block: .4rem; white-space: normal }

@@ -76,6 +76,17 @@ test "merging and the list of barriers fit 320 pixels" with scenarios, test_tabs
   })
 }
 
+test "a merged section's overlap stays inside its column" with scenarios, test_tabs {
+  play(() => {
+    team = Team()
+    _ = team.paired(3, 2, 1)
+    team.merge(team.paired(3, 2, 1), 2)
+    tab = team.lee.client.open_tab("/audits/{team.audit_id}")
+    tab.resize(1200, 800)
+    expect not tab.overflows_horizontally(css(".overlap-cell"))
+  })
+}
+
 test "at 320 pixels, a long name fits its button, and the ranking can be read"
     with scenarios, test_tabs {
   set_time_limit(2m)

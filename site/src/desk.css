@@ -10,7 +10,7 @@
 .pair-bar { position: sticky; bottom: .75rem; display: grid; grid-template-columns: 1fr auto 1fr; align-items: center; gap: .4rem 1rem; padding: .6rem 1rem; border-color: var(--ring); background: var(--selected); box-shadow: 0 4px 18px rgb(0 0 0 / .16) }
 .pair-bar > p { min-width: 0; margin: 0 }
 .pair-bar :global(.title) { overflow: hidden; text-overflow: ellipsis; white-space: nowrap }
-.choices input { scroll-margin-block: 5rem 14rem }
+.choices input, .choices :global(summary) { scroll-margin-block: 5rem 14rem }
 
 @media (width < 40rem) {
   .pair-bar { bottom: 4.5rem; grid-template-columns: 1fr }

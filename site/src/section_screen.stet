@@ -94,9 +94,13 @@ view RoundEntry(round: RoundSummary, merging: MergeStage) {
       match round.stage {
         :auditing => <RoundChanges round={round}/>
         :pairing => <a class="button primary end" href="/rounds/{round.id}">"Pair the findings"</a>
-        :done => <a class="button end" href="/rounds/{round.id}">"See the results"</a>
+        :done => {
+          <div class="row end">
+            <a class="button" href="/rounds/{round.id}">"See the results"</a>
+            <MergingLink round={round} stage={merging}/>
+          </div>
+        }
       }
-      <MergingLink round={round} stage={merging}/>
     </div>
     <Auditors round={round}/>
     if round.tally is some(tally) { <Outcome tally={tally}/> }
