@@ -1,4 +1,4 @@
-// Each scene runs in two worlds that differ only in one auditor's notebook. The others then make
+// Each scene runs in two worlds that differ only in one secret. The others then make
 // every call, including any that's added later, and the test fails if a reply differs. That covers
 // what the proof leaves out: mutations, the spreadsheet, and the replies as they're sent.
 import calls { Edit, Seen }
@@ -6,7 +6,7 @@ import server/scenarios { Reply, TestClient }
 import server/two_worlds
 import ../share/barrier { Barrier }
 import ./main { play }
-import ./merging
+import ./merging { Link }
 import ./pairing { Pair }
 import ./state { Scope }
 import ./team { Team, Teammate, attaching, teammate }
@@ -40,11 +40,11 @@ fn delete_spares(lead: TestClient) {
   lead.send(Server.audits.delete(audit_id, Seen.of(spare)))
 }
 
-fn merge_spares(team: Team) {
-  spare = team.on_section("Spare")
-  (_, round) = (spare.paired(1, 0, 0), spare.paired(1, 0, 0))
-  team.lee.client.send(Server.merging.unlink(spare.link_of(round, "R1 A1", "R2 A1")))
-  spare.merge(round, 1)
+// Uses every way of merging, on a section that has one round.
+fn merge_another(team: Team) {
+  round = team.paired(1, 0, 0)
+  team.lee.client.send(Server.merging.unlink(team.link_of(round, "R1 A1", "R2 A1")))
+  team.merge(round, 1)
 }
 
 // The calls that follow a scene only see how it ended, so this makes some partway through.
@@ -67,7 +67,7 @@ fn pry(outsiders: [TestClient], team: Team, round: Str, author_id: Str) {
   }
 }
 
-test "in a second round, nobody can tell what an auditor has found, as she finishes and reopens" {
+test "in a third round, nobody can tell what an auditor has found, as she finishes and reopens" {
   set_time_limit(10m)
   two_worlds.run(play, worlds => {
     (team, cy) = (Team(), teammate("Cy"))
@@ -75,10 +75,10 @@ test "in a second round, nobody can tell what an auditor has found, as she finis
     earlier = team.audited(2, 2)
     lee.send(Server.pairing.unpair(earlier, Pair { first: 1, second: 2 }))
     team.pair_up(earlier, 1)
+    merge_another(team)
     round = lee.send(Server.rounds.assign(team.section_id, team.ann.id, cy.id))
     draft(team.ann, round)
     delete_spares(lee)
-    merge_spares(team)
     outsiders = [copy cy.client, copy lee]
     _ = worlds.secretly(owner: ann, outsiders: outsiders, () => rework(team.ann, round))
 
@@ -99,7 +99,9 @@ test "nobody can tell what a replaced auditor found, even once the round has a r
     round = team.assign()
     draft(team.bo, round)
     delete_spares(team.lee.client)
-    merge_spares(team)
+    spare = team.on_section("Spare")
+    _ = spare.paired(1, 0, 0)
+    merge_another(spare)
     outsiders = [copy cy.client, copy team.lee.client]
     _ = worlds.secretly(owner: team.bo.client, outsiders: outsiders, () => rework(team.bo, round))
 
@@ -115,5 +117,62 @@ test "nobody can tell what a replaced auditor found, even once the round has a r
     expect team.pair(round, 1, 3) fails e and e.kind is :not_found
     pry(outsiders, team, round, team.bo.id)
     team.pair_up(round, 1)
+  })
+}
+
+// Cy audits the second round with Di, and makes every call that an auditor can.
+fn second_round(again: Team) -> Text {
+  (round, cy) = (again.assign(), copy again.ann)
+  draft(cy, round)
+  _ = rework(cy, round)
+  cy.client.send(Server.notebook.reopen(round))
+  again.bo.record(round, ["No name"])
+  for auditor in [cy, copy again.bo] { auditor.finish(round) }
+  again.pair_up(round, 1)
+  round
+}
+
+fn pry_from_second_round(team: Team, again: Team, first: Str, second: Str) {
+  cy = copy again.ann.client
+  for round in [first, second] { pry([copy cy], team, round, team.ann.id) }
+  link = Link { known: (first, team.ann.id, 1), barrier: (second, again.ann.id, 1) }
+  for call in [Server.merging.link(link), Server.merging.unlink(link)] {
+    expect cy.send(call) fails e and e.kind is :forbidden
+  }
+
+  expect cy.send(Server.sections.one(team.section_id)) fails e and e.kind is :forbidden
+  expect cy.get("/reports/{team.audit_id}/barriers").status() == 403
+}
+
+test "an auditor can't tell what an earlier round found, or so whether hers needs merging" {
+  set_time_limit(10m)
+  two_worlds.run(play, worlds => {
+    team = Team()
+    lee = copy team.lee.client
+    (again, first) = (team.with_auditors("Cy", "Di"), team.assign())
+    _ = worlds.secretly(owner: lee, outsiders: [copy again.ann.client], () => {
+      draft(team.ann, first)
+      rework(team.ann, first)
+    })
+
+    for auditor in [copy team.ann, copy team.bo] { auditor.finish(first) }
+    team.pair_up(first, 0)
+    pry_from_second_round(team, again, first, second_round(again))
+  })
+}
+
+test "an auditor can't tell what's linked, or whether her round has been merged" {
+  set_time_limit(10m)
+  two_worlds.run(play, worlds => {
+    team = Team()
+    lee = copy team.lee.client
+    again = team.with_auditors("Cy", "Di")
+    (first, second) = (team.paired(2, 2, 1), second_round(again))
+    _ = worlds.secretly(owner: lee, outsiders: [copy again.ann.client], () => {
+      team.link(second, "R1 A1", "R2 A1")
+      lee.post_call(team.finishing_merge(second))
+    })
+
+    pry_from_second_round(team, again, first, second)
   })
 }
