@@ -5,11 +5,21 @@ import server/backend { Staff, User }
 import server/private_rows { Private }
 import server/store
 import ../share/estimate { Tally }
-import ../share/stage { Side }
+import ../share/stage { MergeStage, Side }
 import ./roles { Role }
 import ./state { Audit, Finding, FindingKey, Round, Section, State }
 
 pub fn is_lead(user: User) -> Bool { user.role >= Role.lead.rank() }
+
+// A lead reads findings as any user does. The proofs can't see inside `of_staff`, so this checks
+// it.
+pub fn as_user(lead: Staff) -> User {
+  claim result.id == lead.id and result.role >= 1
+
+  user = User.of_staff(lead)
+  if user.id != lead.id or not is_lead(user) { panic("a lead is still herself, and still a lead") }
+  user
+}
 
 // ## Audits and sections
 // Every lead works on all of them.
@@ -92,8 +102,14 @@ pub fn rounds_to_merge(db: State, user: User) -> List<OpenedRound> {
   claim succeeds and (user.role >= 1 or result.is_empty())
 
   if not is_lead(user) { return [] }
-  found = db.rounds.all().to_list().filter(((id, _)) => db.merge_stage(id) is :waiting)
-  found.map(((id, it)) => OpenedRound { id, round: it, viewer_id: user.id })
+  all = db.rounds.all()
+    .to_list()
+    .map(((id, it)) => OpenedRound { id, round: it, viewer_id: user.id })
+  with_stages(db, all).filter(it => it.1 is :waiting).map(it => it.0)
+}
+
+pub fn with_stages(db: State, rounds: [OpenedRound]) -> List<(OpenedRound, MergeStage)> {
+  rounds.map(it => (it, db.merge_stage(it.id)))
 }
 
 // Gives the newest first.
@@ -104,6 +120,16 @@ pub fn own_rounds(db: State, user: User) -> List<OpenedRound> {
 
 // Gives the newest first.
 pub fn rounds_of(db: State, lead: Staff, section_id: Str) -> List<OpenedRound> {
+  claim every it in result {
+    db.rounds.row(it.id) == it.round and it.round.section_id == section_id
+  }
+
+  claim every id: Text {
+    if db.rounds.row(id)?.section_id == section_id {
+      any it in result { it.id == id }
+    }
+  }
+
   found = db.rounds.all_with_key(it => it.section, section_id).reversed().to_list()
   found.map(((id, it)) => OpenedRound { id, round: it, viewer_id: lead.id })
 }

@@ -1,5 +1,5 @@
 // Gathers findings into the barriers that they describe.
-import server/backend { Staff, User }
+import server/backend { Staff }
 import ../share/barrier { Combined }
 import ../share/stage { Side }
 import ./access { OpenedRound }
@@ -15,32 +15,157 @@ pub data Problem { key id: FindingKey, names: Text, combined: Combined, findings
 
 // A section's known barriers. The worst are first, and then they go by their first findings.
 pub fn known(db: State, lead: Staff, section_id: Str) -> List<Problem> {
-  known_from(db, lead, access.rounds_of(db, lead, section_id))
+  // Each finding of a merged round is in a barrier.
+  claim if db.is_valid() {
+    every key: FindingKey {
+      if counts_in(db, section_id, key) {
+        any it in result { it.has(key) }
+      }
+    }
+  }
+
+  // It's in only one, and no barrier has any other finding.
+  claim result.all_distinct(it => it.id)
+  claim if db.is_valid() {
+    every one in result {
+      every other in result {
+        every found in one.findings { one.id == other.id or not other.has(found.id) }
+      }
+    }
+  }
+
+  claim every it in result {
+    every found in it.findings {
+      counts_in(db, section_id, found.id) and db.is_known_as(found.id, it.id)
+    }
+  }
+
+  // No barrier has two findings from one notebook.
+  claim if db.is_valid() {
+    every it in result {
+      every one in it.findings {
+        every other in it.findings { are_apart(one.id, other.id) }
+      }
+    }
+  }
+
+  claim result.is_sorted_by(it => Int(it.combined.severity))
+
+  found = found_in(db, lead, merged_rounds(db, lead, section_id))
+  prove every it in found {
+    counts_in(db, section_id, it.id) and db.is_known_as(it.id, it.barrier_id)
+  }
+
+  proof findings_stay_apart(db)
+  worst_first(found)
+}
+
+// Whether this is a finding of one of the two auditors of a round that the section has merged.
+spec fn counts_in(db: State, section_id: Str, key: FindingKey) -> Bool {
+  round = db.rounds.row(key.0) else return false
+  round.section_id == section_id and db.merge_stage(key.0).is_merged() and is_seated(db, round, key)
+}
+
+spec fn is_seated(db: State, round: Round, key: FindingKey) -> Bool {
+  (key.1 == round.first.auditor_id or key.1 == round.second.auditor_id)
+    and db.findings.row(key) is not none
+}
+
+spec fn Problem.has(self, key: FindingKey) -> Bool {
+  any it in @findings { it.id == key }
+}
+
+// Whether these aren't two findings from one notebook.
+spec fn are_apart(one: FindingKey, other: FindingKey) -> Bool {
+  (one.0, one.1) != (other.0, other.1) or one == other
+}
+
+// A finding leads to only one barrier, and no other in its notebook leads there.
+proof fn findings_stay_apart(db: State) {
+  claim every one: FindingKey {
+    every other: FindingKey {
+      every x: FindingKey {
+        every y: FindingKey {
+          if db.is_valid() and db.is_known_as(one, x) and db.is_known_as(other, y) {
+            if one == other { x == y } else { are_apart(one, other) or x != y }
+          }
+        }
+      }
+    }
+  }
 }
 
 pub fn known_before(db: State, lead: Staff, round: Round) -> List<Problem> {
-  rounds = access.rounds_of(db, lead, round.section_id)
-  known_from(db, lead, rounds.filter(it => it.round.number < round.number))
+  merged = merged_rounds(db, lead, round.section_id)
+  worst_first(found_in(db, lead, merged.filter(it => it.round.number < round.number)))
 }
 
 // One round's pairs and unpaired findings. Each that's linked has its known barrier's id.
 pub fn of_round(db: State, lead: Staff, opened: OpenedRound) -> List<Problem> {
-  grouped(found_in(db, lead, opened))
+  grouped(found_in(db, lead, [opened]))
 }
 
-fn known_from(db: State, lead: Staff, rounds: [OpenedRound]) -> List<Problem> {
-  merged = rounds.filter(it => db.merge_stage(it.id).is_merged())
-  found = merged.sorted_by(it => it.round.number).flat_map(it => found_in(db, lead, it))
-  grouped(found).sorted_by(it => Int(it.combined.severity))
+// Gives the oldest first.
+pub fn merged_rounds(db: State, lead: Staff, section_id: Str) -> List<OpenedRound> {
+  claim every it in result {
+    db.rounds.row(it.id) == it.round
+      and it.round.section_id == section_id
+      and db.merge_stage(it.id).is_merged()
+  }
+
+  claim every id: Text {
+    if db.rounds.row(id)?.section_id == section_id and db.merge_stage(id).is_merged() {
+      any it in result { it.id == id }
+    }
+  }
+
+  rounds = access.with_stages(db, access.rounds_of(db, lead, section_id))
+  rounds.filter(it => it.1.is_merged()).map(it => it.0).sorted_by(it => it.round.number)
 }
 
-fn found_in(db: State, lead: Staff, opened: OpenedRound) -> List<Found> {
-  found_by(db, lead, opened, :first) + found_by(db, lead, opened, :second)
+pub fn found_in(db: State, lead: Staff, rounds: [OpenedRound]) -> List<Found> {
+  claim every it in result {
+    any opened in rounds { it.is_from(db, opened) }
+  }
+
+  claim every opened in rounds { has_all_of(db, opened, result) }
+
+  pieces = by_round(db, lead, rounds)
+  prove every i in 0..rounds.size { has_all_of(db, rounds[i], pieces[i]) }
+  pieces.flatten()
 }
 
-fn found_by(db: State, lead: Staff, opened: OpenedRound, side: Side) -> List<Found> {
+pub fn by_round(db: State, lead: Staff, rounds: [OpenedRound]) -> List<List<Found>> {
+  rounds.map(it => found_by(db, lead, it, :first) + found_by(db, lead, it, :second))
+}
+
+spec fn Found.is_from(self, db: State, opened: OpenedRound) -> Bool {
+  @id.0 == opened.id and is_seated(db, opened.round, @id) and db.is_known_as(@id, @barrier_id)
+}
+
+// Whether `found` has each finding of this round, once both its auditors have finished.
+spec fn has_all_of(db: State, opened: OpenedRound, found: [Found]) -> Bool {
+  every key: FindingKey {
+    if is_readable(db, opened) and key.0 == opened.id and is_seated(db, opened.round, key) {
+      any it in found { it.id == key }
+    }
+  }
+}
+
+spec fn is_readable(db: State, opened: OpenedRound) -> Bool {
+  db.is_valid() and db.rounds.row(opened.id) == opened.round and opened.round.is_revealed()
+}
+
+pub fn found_by(db: State, lead: Staff, opened: OpenedRound, side: Side) -> List<Found> {
+  claim every number: Int {
+    key: FindingKey = (opened.id, opened.round.seat(side).auditor_id, number)
+    if is_readable(db, opened) and db.findings.row(key) is not none {
+      any it in result { it.id == key }
+    }
+  }
+
   author_id = opened.round.seat(side).auditor_id
-  access.findings(db, User.of_staff(lead), opened.id, author_id).map(((key, finding)) => Found {
+  access.findings(db, access.as_user(lead), opened.id, author_id).map(((key, finding)) => Found {
     id: key,
     round: opened.round.number,
     entry: Entry(side, key, finding),
@@ -48,10 +173,40 @@ fn found_by(db: State, lead: Staff, opened: OpenedRound, side: Side) -> List<Fou
   })
 }
 
+fn worst_first(found: [Found]) -> List<Problem> {
+  claim is_grouping_of(result, found) and result.is_sorted_by(it => Int(it.combined.severity))
+
+  grouped(found).sorted_by(it => Int(it.combined.severity))
+}
+
+// Whether each barrier is there once, and has just the findings that name it.
+spec fn is_grouping_of(problems: [Problem], found: [Found]) -> Bool {
+  problems.all_distinct(it => it.id)
+    and (every it in problems {
+      every one in it.findings { found.has(one) and one.barrier_id == it.id }
+    })
+    and every one in found {
+      any it in problems { it.findings.has(one) }
+    }
+}
+
 // The barriers come in the order of their first findings.
 fn grouped(found: [Found]) -> List<Problem> {
+  claim is_grouping_of(result, found)
+
   var groups = Map<FindingKey, List<Found>>()
-  for it in found { groups.get_or_insert(it.barrier_id, []).push(it) }
+  for at, it in found {
+    invariant every id, group in groups {
+      every one in group { found.has(one) and one.barrier_id == id }
+    }
+
+    invariant every i in 0..at {
+      groups.get(found[i].barrier_id) is some(group) and group.has(found[i])
+    }
+
+    groups.get_or_insert(it.barrier_id, []).push(it)
+  }
+
   groups.map((id, findings) => Problem {
     id,
     names: findings.map(it => it.entry.side.finding_name_in(it.round, it.entry.number)).join(", "),

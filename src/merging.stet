@@ -6,6 +6,7 @@ import server/backend { Now, Staff }
 import ../share/stage { MergeStage }
 import ./access { OpenedRound }
 import ./barriers { Problem }
+import ./standings { Look }
 import ./state { FindingKey, Round, Scope, State }
 import ./summaries { RoundSummary }
 
@@ -35,27 +36,25 @@ pub data Merging {
 export query of_round(lead: Staff, db: State, round_id: Text) -> Merging {
   opened = access.round_for_lead(db, lead, round_id)
   stage = db.merge_stage(round_id)
-  in_the_way = first_in_the_way(db, lead, opened)
+  in_the_way = first_in_the_way(standings.looks_at(db, lead, opened.round.section_id), opened.round)
   is_ready = stage is not :unpaired and in_the_way is none
   shown = if is_ready { Sorted(db, lead, opened) } else { Sorted {} }
   Merging {
     round: RoundSummary(db, opened),
     section: opened.place(db).1.scope,
     stage,
-    in_the_way: in_the_way.map(it => RoundSummary(db, it)),
+    in_the_way,
     version: shown.version(),
     barriers: shown,
   }
 }
 
-fn first_in_the_way(db: State, lead: Staff, opened: OpenedRound) -> OpenedRound? {
-  access.rounds_of(db, lead, opened.round.section_id)
-    .filter(it => it.round.number < opened.round.number)
-    .filter(it => not db.merge_stage(it.id).is_merged())
-    .min_by(it => it.round.number)
+fn first_in_the_way(looks: [Look], round: Round) -> RoundSummary? {
+  earlier = looks.filter(it => it.round.number < round.number and not it.stage.is_merged())
+  earlier.min_by(it => it.round.number)?.round
 }
 
-fn Sorted.new(db: State, lead: Staff, opened: OpenedRound) -> Sorted {
+pub fn Sorted.new(db: State, lead: Staff, opened: OpenedRound) -> Sorted {
   sorted(barriers.known_before(db, lead, opened.round), barriers.of_round(db, lead, opened))
 }
 
@@ -137,18 +136,23 @@ pub data Status { stage: MergeStage, loss: Loss }
 
 export query status(lead: Staff, db: State, round_id: Text) -> Status {
   round = access.round_for_lead(db, lead, round_id).round
-  Status { stage: db.merge_stage(round_id), loss: Loss(db, round) }
+  Status { stage: db.merge_stage(round_id), loss: Loss(db, lead, round) }
 }
 
-fn Loss.new(db: State, round: Round) -> Loss {
-  losers = db.rounds_after(round)
-    .filter(((id, _)) => db.merge_stage(id).is_merged() or db.links.count_under(id) > 0)
-  links = losers.flat_map(((id, _)) => db.links.all().under(id).to_list())
+fn Loss.new(db: State, lead: Staff, round: Round) -> Loss {
+  looks = standings.looks_at(db, lead, round.section_id)
+  losers =
+    looks.filter(it => it.round.number > round.number and (it.stage.is_merged() or it.links > 0))
+  loss_of(db, losers.map(it => it.round).sorted_by(it => it.number))
+}
+
+fn loss_of(db: State, losers: [RoundSummary]) -> Loss {
+  links = losers.flat_map(it => db.links.all().under(it.id).to_list())
   lines = links.map(((barrier, known)) => "{text_of(known)} = {text_of(barrier)}")
   Loss {
-    rounds: losers.map(((_, it)) => it.number),
+    rounds: losers.map(it => it.number),
     links: links.size,
-    version: version_of(losers.map(((id, _)) => id) + lines),
+    version: version_of(losers.map(it => it.id) + lines),
   }
 }
 
@@ -156,15 +160,12 @@ fn text_of(key: FindingKey) -> Text { "{key.0} {key.1} {key.2}" }
 
 export mutation reopen(lead: Staff, edit db: State, round_id: Text, seen: Seen<Text>) {
   round = access.round_for_lead(db, lead, round_id).round
-  if db.merges.has(round_id) { unmerge(edit db, round_id, round, seen) }
+  if db.merges.has(round_id) {
+    check_loss_seen(db, lead, round, seen)
+    db.unmerge(round_id, round)
+  }
 }
 
-// The round keeps its own links. The later ones' may name barriers that are about to change.
-pub fn unmerge(edit db: State, round_id: Str, round: Round, seen: Seen<Text>) {
-  seen.check_unchanged(Loss(db, round).version)
-  db.merges.remove(round_id)
-  for (id, _) in db.rounds_after(round) {
-    db.merges.remove(id)
-    _ = db.links.remove_range(:under(id))
-  }
+pub fn check_loss_seen(db: State, lead: Staff, round: Round, seen: Seen<Text>) {
+  seen.check_unchanged(Loss(db, lead, round).version)
 }

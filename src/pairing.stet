@@ -60,7 +60,8 @@ export mutation mark_done(
 // `seen` is the version of what `merging.status` said would be lost.
 export mutation reopen(lead: Staff, edit db: State, round_id: Text, seen: Seen<Text>) {
   round = access.round_for_lead(db, lead, round_id).round
-  merging.unmerge(edit db, round_id, round, seen)
+  merging.check_loss_seen(db, lead, round, seen)
+  db.unmerge(round_id, round)
   db.rounds.put(round_id, Round { ..round, paired_at: none })
 }
 

@@ -134,6 +134,9 @@ pub State is saved_state.Stored {
     kept_linked_once = checks.keeps_rule("a round's links are one to one", linked_once)
     proved require kept_linked_once
 
+    links_start_apart = before.links.size() > 0 or after.has_no_barrier_linked_twice()
+    checks.guard_rule("no known barrier starts out with two links from a round", links_start_apart)
+
     in_own_notebook = after.findings.all_changes(before.findings, (key, _, now) => {
       now is none or now?.owner == key.1
     })
@@ -243,9 +246,13 @@ fn is_merged_in_turn(before: State, after: State, is_lead: Bool) -> Bool {
     is_lead and (now is none or before.can_merge(id))
   })
     and after.links.all_changes(before.links, (key, _, now) => {
-      known = now else return is_lead and after.merge_stage(key.0) is not :merged
+      known = now else return is_lead and not is_merged_by_lead(after, key.0)
       is_lead and before.can_merge(key.0) and before.can_link(key, known)
     })
+}
+
+fn is_merged_by_lead(db: State, round_id: Str) -> Bool {
+  db.rounds.get(round_id)?.paired_at is not none and db.merges.has(round_id)
 }
 
 fn does_reopening_reach_later_rounds(before: State, after: State) -> Bool {

@@ -1,16 +1,21 @@
 // Proves that no query's reply, or refusal, depends on a finding that's hidden from its caller. So
-// nobody can tell what it says, or whether it's there, and so can't count them. Nothing calls this.
+// nobody can tell what it says, or whether it's there, and so can't count them. Nor does an
+// auditor's reply depend on what's linked or merged. Nothing calls this.
 part proofs/secrecy
 
 import calls { CallError }
 import error
 import server/backend { Staff, User }
+import ../share/stage { Side }
 import ./access { OpenedRound }
 import ./audits { Overview, Progress }
+import ./barriers
 import ./comparison { Comparison }
+import ./merging { Merging, Sorted, Status }
 import ./notebook { Notebook }
 import ./rounds { Work }
 import ./sections { SectionPage }
+import ./standings { Look }
 import ./state { Finding, FindingKey, Round, State }
 import ./summaries { RoundSummary }
 
@@ -23,6 +28,8 @@ pub type Query =
   | audits
   | overview(audit_id: Text)
   | section(id: Text)
+  | merging(round_id: Text)
+  | merge_status(round_id: Text)
 
 type Reply =
   | work(Work)
@@ -32,6 +39,8 @@ type Reply =
   | audits(List<Overview>)
   | overview(Overview)
   | section(SectionPage)
+  | merging(Merging)
+  | merge_status(Status)
   | refused(CallError)
   | failed(error.Error)
 
@@ -54,6 +63,8 @@ fn answer(db: State, user: User, lead: Staff, query: Query) -> Reply {
     :audits => :audits(audits.list(lead, db))
     :overview(id) => :overview(audits.overview(lead, db, id))
     :section(id) => :section(sections.one(lead, db, id))
+    :merging(id) => :merging(merging.of_round(lead, db, id))
+    :merge_status(id) => :merge_status(merging.status(lead, db, id))
   }
 }
 
@@ -71,17 +82,29 @@ spec fn is_hidden(db: State, user_id: Str, role: Int, key: FindingKey) -> Bool {
 }
 
 // Whether `b` is `a` after a finding that's hidden from the user was added, changed or deleted.
+// If she isn't a lead, they may also differ in any way in what's linked and merged.
 spec fn differ_in_secret(a: State, b: State, user_id: Str, role: Int, key: FindingKey) -> Bool {
   a.is_valid()
     and b.is_valid()
     and is_hidden(a, user_id, role, key)
     and b.findings.differs_only_at(a.findings, key)
-    and identical(b, State { ..a, findings: b.findings, highest_deleted: b.highest_deleted })
+    and identical(b, State {
+      ..a,
+      findings: b.findings,
+      highest_deleted: b.highest_deleted,
+      links: b.links,
+      merges: b.merges,
+    })
+    and (role < 1 or (identical(b.links, a.links) and identical(b.merges, a.merges)))
 }
 
 // Only a lead gets as far as running one of the leads' queries.
 spec fn role_behind(query: Query, user: User) -> Int {
-  if query is :audits | :overview(_) | :section(_) { 1 } else { user.role }
+  if query is :audits | :overview(_) | :section(_) | :merging(_) | :merge_status(_) {
+    1
+  } else {
+    user.role
+  }
 }
 
 pub proof fn hidden_finding_changes_no_reply(
@@ -106,5 +129,7 @@ pub proof fn hidden_finding_changes_no_reply(
     :audits => same_audits(a, b, lead, key)
     :overview(id) => same_overview(a, b, lead, key, id)
     :section(id) => same_section(a, b, lead, key, id)
+    :merging(id) => same_merging(a, b, lead, key, id)
+    :merge_status(id) => same_merge_status(a, b, lead, key, id)
   }
 }

@@ -12,17 +12,78 @@ pub data Look { round: RoundSummary, stage: MergeStage, links: Int }
 
 // Gives the newest first.
 pub fn looks_at(db: State, lead: Staff, section_id: Str) -> List<Look> {
-  summaries.of_section(db, lead, section_id).map(round => Look {
-    stage: db.merge_stage(round.id),
-    links: db.links.count_under(round.id),
-    round,
+  claim are_looks_at(db, section_id, result)
+
+  summaries.of_section(db, lead, section_id).map(round => Look(db, round))
+}
+
+pub fn Look.new(db: State, round: RoundSummary) -> Look {
+  Look { stage: db.merge_stage(round.id), links: db.links.count_under(round.id), round }
+}
+
+// Whether these are all of a section's rounds, as they're saved.
+spec fn are_looks_at(db: State, section_id: Str, looks: [Look]) -> Bool {
+  (every it in looks {
+    it.round.section_id == section_id
+      and it.round.is_true_of(db)
+      and it.stage == db.merge_stage(it.round.id)
+      and it.links == db.links.count_in(:under(it.round.id))
   })
+    and every id: Text {
+      if db.rounds.row(id)?.section_id == section_id {
+        any it in looks { it.round.id == id }
+      }
+    }
 }
 
 pub fn standing(looks: [Look]) -> Standing? {
+  claim (result is none) == (every it in looks { not it.stage.is_merged() })
+  claim if result is some(shown) {
+    any it in looks { comes_from(shown, it, looks) }
+  }
+
+  // Whichever round is merged, the section has found at least as many as that round did.
+  claim if result is some(shown) {
+    every it in looks {
+      if it.stage.is_merged() and it.round.tally is some(own) { shown.tally.found() >= own.found() }
+    }
+  }
+
+  // It names the first round that waits, if any does.
+  claim if result is some(shown) {
+    every it in looks {
+      if it.stage is :waiting {
+        shown.round_to_merge is some(first) and first <= it.round.number
+      }
+    }
+  }
+
+  claim if result?.round_to_merge is some(first) {
+    any it in looks { it.stage is :waiting and it.round.number == first }
+  }
+
   merged = looks.filter(it => it.stage.is_merged()).sorted_by(it => it.round.number)
   latest = (try merged.last()).round
   tallies = results_of(merged)
+  prove looks.has(merged[merged.size - 1])
+  prove merged[merged.size - 1].round.tally is some(own)
+    and if tallies[merged.size - 1].found() > 0 {
+      tallies[merged.size].second == own.found()
+        and tallies[merged.size].matches == merged[merged.size - 1].links
+    } else {
+      tallies[merged.size] == own
+    }
+
+  prove every it in looks {
+    if it.stage.is_merged() { merged.has(it) }
+  }
+
+  prove every it in merged { it.round.number <= latest.number }
+  prove every i in 0..merged.size {
+    merged[i].round.tally is some(own)
+      and own.found() <= tallies[i + 1].found() <= tallies[merged.size].found()
+  }
+
   earlier = looks.filter(it => it.round.number < latest.number)
   Standing {
     section_id: latest.section_id,
@@ -35,6 +96,20 @@ pub fn standing(looks: [Look]) -> Standing? {
       .filter(auditor => earlier.any(it => has_finished(auditor, it.round)))
       .map(auditor => auditor.name),
   }
+}
+
+spec fn comes_from(shown: Standing, latest: Look, looks: [Look]) -> Bool {
+  own = latest.round.tally else return false
+  latest.stage.is_merged()
+    and (shown.section_id, shown.round_id) == (latest.round.section_id, latest.round.id)
+    and (every it in looks {
+      not it.stage.is_merged() or it.round.number <= latest.round.number
+    })
+    and if shown.merged_round is none {
+      shown.tally == own
+    } else {
+      shown.tally.second == own.found() and shown.tally.matches == latest.links
+    }
 }
 
 pub spec fn is_merged_in(db: State, section_id: Str, round_id: Str) -> Bool {
@@ -64,6 +139,17 @@ pub spec fn is_latest_result(db: State, it: Standing) -> Bool {
 
 // The section's result before any of these rounds, and then after each.
 fn results_of(merged: [Look]) -> List<Tally> {
+  claim result.size == merged.size + 1 and result[0].found() == 0
+  claim every i in 0..merged.size {
+    merged[i].round.tally is some(own)
+      and result[i + 1] == result[i].after_merging(own, merged[i].links)
+  }
+
+  // Merging a round never lowers the number found.
+  claim every later in 0..result.size {
+    every i in 0..later { result[i].found() <= result[later].found() }
+  }
+
   var tallies: List<Tally> = [Tally { first: 0, second: 0, matches: 0 }]
   for at, look in merged {
     own = look.round.tally else panic("a merged round is paired")

@@ -3,7 +3,11 @@
 part of state
 
 pub spec fn State.is_valid(self) -> Bool {
-  @are_findings_owned() and @are_pairs_whole() and @are_pairs_apart()
+  @are_findings_owned()
+    and @are_pairs_whole()
+    and @are_pairs_apart()
+    and @do_links_lead_back()
+    and @are_links_apart()
 }
 
 pub proof fn new_state_is_valid() { claim State {}.is_valid() }
@@ -36,10 +40,33 @@ spec fn State.are_pairs_apart(self) -> Bool {
   }
 }
 
+spec fn State.do_links_lead_back(self) -> Bool {
+  every key: FindingKey {
+    if @links.row(key) is some(known) { known.0 != key.0 }
+  }
+}
+
+spec fn State.are_links_apart(self) -> Bool {
+  every one: FindingKey {
+    every other: FindingKey {
+      if one.0 == other.0 and @links.row(one) is some(known) and @links.row(other) == known {
+        one == other
+      }
+    }
+  }
+}
+
 // Walks every pair, so it's for a start, which can't rely on the rules having been kept before.
 fn State.has_no_finding_paired_twice(self) -> Bool {
   claim if result { @are_pairs_apart() }
 
   rows = @pairs.all().to_list()
   Set.of(rows.map(((key, second)) => (key.0, second))).size == rows.size
+}
+
+fn State.has_no_barrier_linked_twice(self) -> Bool {
+  claim if result { @are_links_apart() }
+
+  rows = @links.all().to_list()
+  Set.of(rows.map(((key, known)) => (key.0, known))).size == rows.size
 }

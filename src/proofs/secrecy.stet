@@ -68,12 +68,48 @@ proof fn same_summary(
   same_tally(a, b, user_id, role, key, opened)
 }
 
+proof fn same_stages(a: State, b: State, user_id: Str, role: Int, key: FindingKey) {
+  require differ_in_secret(a, b, user_id, role, key), role >= 1
+
+  claim every id: Text {
+    if a.merge_stage(id) returns x and b.merge_stage(id) returns y { x == y }
+  }
+
+  prove every id: Text {
+    if a.rounds.row(id) is some(it) and it.paired_at is not none {
+      a.findings.count_in(:under((id, it.first.auditor_id)))
+          == b.findings.count_in(:under((id, it.first.auditor_id)))
+        and a.findings.count_in(:under((id, it.second.auditor_id)))
+          == b.findings.count_in(:under((id, it.second.auditor_id)))
+    }
+  }
+}
+
+proof fn same_rounds_to_merge(a: State, b: State, user: User, key: FindingKey) {
+  require differ_in_secret(a, b, user.id, user.role, key)
+
+  claim if access.rounds_to_merge(a, user) returns x and access.rounds_to_merge(b, user) returns y {
+    x == y
+  }
+
+  if user.role >= 1 { same_stages(a, b, user.id, user.role, key) }
+}
+
 proof fn same_work(a: State, b: State, user: User, key: FindingKey) {
   require differ_in_secret(a, b, user.id, user.role, key)
 
   claim if rounds.my_work(user, a) returns x and rounds.my_work(user, b) returns y { x == y }
 
   if access.own_rounds(a, user) returns listed {
+    prove every it in listed {
+      if RoundSummary(a, it) returns x and RoundSummary(b, it) returns y { x == y }
+    } by {
+      same_summary(a, b, user.id, user.role, key, it)
+    }
+  }
+
+  same_rounds_to_merge(a, b, user, key)
+  if access.rounds_to_merge(a, user) returns listed {
     prove every it in listed {
       if RoundSummary(a, it) returns x and RoundSummary(b, it) returns y { x == y }
     } by {
@@ -133,12 +169,155 @@ proof fn same_rounds(a: State, b: State, lead: Staff, key: FindingKey, id: Str) 
   }
 }
 
+proof fn same_looks(a: State, b: State, lead: Staff, key: FindingKey, id: Str) {
+  require differ_in_secret(a, b, lead.id, 1, key)
+
+  claim if standings.looks_at(a, lead, id) returns x and standings.looks_at(b, lead, id) returns y {
+    x == y
+  }
+
+  same_rounds(a, b, lead, key, id)
+  same_stages(a, b, lead.id, 1, key)
+}
+
+proof fn same_found_by(
+  a: State,
+  b: State,
+  lead: Staff,
+  key: FindingKey,
+  opened: OpenedRound,
+  side: Side,
+) {
+  require differ_in_secret(a, b, lead.id, 1, key)
+
+  claim if barriers.found_by(a, lead, opened, side) returns x
+      and barriers.found_by(b, lead, opened, side) returns y {
+    x == y
+  }
+
+  if access.as_user(lead) returns user {
+    same_findings(a, b, user, key, opened.id, opened.round.seat(side).auditor_id)
+  }
+}
+
+proof fn same_by_round(a: State, b: State, lead: Staff, key: FindingKey, listed: [OpenedRound]) {
+  require differ_in_secret(a, b, lead.id, 1, key)
+
+  claim if barriers.by_round(a, lead, listed) returns x
+      and barriers.by_round(b, lead, listed) returns y {
+    x == y
+  }
+
+  prove every it in listed {
+    if barriers.found_by(a, lead, it, :first) returns x
+        and barriers.found_by(b, lead, it, :first) returns y {
+      x == y
+    }
+  } by {
+    same_found_by(a, b, lead, key, it, :first)
+  }
+
+  prove every it in listed {
+    if barriers.found_by(a, lead, it, :second) returns x
+        and barriers.found_by(b, lead, it, :second) returns y {
+      x == y
+    }
+  } by {
+    same_found_by(a, b, lead, key, it, :second)
+  }
+}
+
+proof fn same_found(a: State, b: State, lead: Staff, key: FindingKey, listed: [OpenedRound]) {
+  require differ_in_secret(a, b, lead.id, 1, key)
+
+  claim if barriers.found_in(a, lead, listed) returns x
+      and barriers.found_in(b, lead, listed) returns y {
+    x == y
+  }
+
+  same_by_round(a, b, lead, key, listed)
+}
+
+proof fn same_merged_rounds(a: State, b: State, lead: Staff, key: FindingKey, id: Str) {
+  require differ_in_secret(a, b, lead.id, 1, key)
+
+  claim if barriers.merged_rounds(a, lead, id) returns x
+      and barriers.merged_rounds(b, lead, id) returns y {
+    x == y
+  }
+
+  same_stages(a, b, lead.id, 1, key)
+}
+
+proof fn same_known(a: State, b: State, lead: Staff, key: FindingKey, id: Str) {
+  require differ_in_secret(a, b, lead.id, 1, key)
+
+  claim if barriers.known(a, lead, id) returns x and barriers.known(b, lead, id) returns y {
+    x == y
+  }
+
+  same_merged_rounds(a, b, lead, key, id)
+  if barriers.merged_rounds(a, lead, id) returns listed { same_found(a, b, lead, key, listed) }
+}
+
+proof fn same_known_before(a: State, b: State, lead: Staff, key: FindingKey, round: Round) {
+  require differ_in_secret(a, b, lead.id, 1, key)
+
+  claim if barriers.known_before(a, lead, round) returns x
+      and barriers.known_before(b, lead, round) returns y {
+    x == y
+  }
+
+  same_merged_rounds(a, b, lead, key, round.section_id)
+  if barriers.merged_rounds(a, lead, round.section_id) returns listed {
+    same_found(a, b, lead, key, listed.filter(it => it.round.number < round.number))
+  }
+}
+
+proof fn same_sorted(a: State, b: State, lead: Staff, key: FindingKey, opened: OpenedRound) {
+  require differ_in_secret(a, b, lead.id, 1, key)
+
+  claim if Sorted(a, lead, opened) returns x and Sorted(b, lead, opened) returns y { x == y }
+
+  same_known_before(a, b, lead, key, opened.round)
+  same_found(a, b, lead, key, [opened])
+}
+
+proof fn same_merging(a: State, b: State, lead: Staff, key: FindingKey, id: Text) {
+  require differ_in_secret(a, b, lead.id, 1, key)
+
+  claim if merging.of_round(lead, a, id) returns x and merging.of_round(lead, b, id) returns y {
+    x == y
+  }
+
+  same_stages(a, b, lead.id, 1, key)
+  if access.round_for_lead(a, lead, id) returns opened {
+    same_summary(a, b, lead.id, 1, key, opened)
+    same_sorted(a, b, lead, key, opened)
+    same_looks(a, b, lead, key, opened.round.section_id)
+  }
+}
+
+proof fn same_merge_status(a: State, b: State, lead: Staff, key: FindingKey, id: Text) {
+  require differ_in_secret(a, b, lead.id, 1, key)
+
+  claim if merging.status(lead, a, id) returns x and merging.status(lead, b, id) returns y {
+    x == y
+  }
+
+  same_stages(a, b, lead.id, 1, key)
+  if access.round_for_lead(a, lead, id) returns opened {
+    same_looks(a, b, lead, key, opened.round.section_id)
+  }
+}
+
 proof fn same_section(a: State, b: State, lead: Staff, key: FindingKey, id: Text) {
   require differ_in_secret(a, b, lead.id, 1, key)
 
   claim if sections.one(lead, a, id) returns x and sections.one(lead, b, id) returns y { x == y }
 
-  same_rounds(a, b, lead, key, id)
+  same_looks(a, b, lead, key, id)
+  same_known(a, b, lead, key, id)
 }
 
 proof fn same_progress(a: State, b: State, lead: Staff, key: FindingKey, id: Str, name: Str) {
@@ -148,7 +327,7 @@ proof fn same_progress(a: State, b: State, lead: Staff, key: FindingKey, id: Str
     x == y
   }
 
-  same_rounds(a, b, lead, key, id)
+  same_looks(a, b, lead, key, id)
 }
 
 proof fn same_overview(a: State, b: State, lead: Staff, key: FindingKey, id: Text) {
