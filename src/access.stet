@@ -102,10 +102,11 @@ pub fn rounds_to_merge(db: State, user: User) -> List<OpenedRound> {
   claim succeeds and (user.role >= 1 or result.is_empty())
 
   if not is_lead(user) { return [] }
-  all = db.rounds.all()
-    .to_list()
-    .map(((id, it)) => OpenedRound { id, round: it, viewer_id: user.id })
-  with_stages(db, all).filter(it => it.1 is :waiting).map(it => it.0)
+
+  // Most rounds are their section's first, which never waits.
+  later = db.rounds.all().to_list().filter(((_, it)) => it.number > 1)
+  opened = later.map(((id, it)) => OpenedRound { id, round: it, viewer_id: user.id })
+  with_stages(db, opened).filter(it => it.1 is :waiting).map(it => it.0)
 }
 
 pub fn with_stages(db: State, rounds: [OpenedRound]) -> List<(OpenedRound, MergeStage)> {
