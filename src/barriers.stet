@@ -49,7 +49,9 @@ pub fn known(db: State, lead: Staff, section_id: Str) -> List<Problem> {
     }
   }
 
+  // The worst are first, and none is made out to be milder than one of its findings.
   claim result.is_sorted_by(it => Int(it.combined.severity))
+  claim every it in result { it.is_as_bad_as_its_findings() }
 
   found = found_in(db, lead, merged_rounds(db, lead, section_id))
   prove every it in found {
@@ -73,6 +75,10 @@ spec fn is_seated(db: State, round: Round, key: FindingKey) -> Bool {
 
 spec fn Problem.has(self, key: FindingKey) -> Bool {
   any it in @findings { it.id == key }
+}
+
+spec fn Problem.is_as_bad_as_its_findings(self) -> Bool {
+  every it in @findings { Int(@combined.severity) <= Int(it.entry.barrier.severity) }
 }
 
 // Whether these aren't two findings from one notebook.
@@ -175,6 +181,7 @@ pub fn found_by(db: State, lead: Staff, opened: OpenedRound, side: Side) -> List
 
 fn worst_first(found: [Found]) -> List<Problem> {
   claim is_grouping_of(result, found) and result.is_sorted_by(it => Int(it.combined.severity))
+  claim every it in result { it.is_as_bad_as_its_findings() }
 
   grouped(found).sorted_by(it => Int(it.combined.severity))
 }
@@ -193,6 +200,7 @@ spec fn is_grouping_of(problems: [Problem], found: [Found]) -> Bool {
 // The barriers come in the order of their first findings.
 fn grouped(found: [Found]) -> List<Problem> {
   claim is_grouping_of(result, found)
+  claim every it in result { it.is_as_bad_as_its_findings() }
 
   var groups = Map<FindingKey, List<Found>>()
   for at, it in found {
