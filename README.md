@@ -4,7 +4,11 @@ An audit notebook for accessibility teams. Two auditors test the same section of
 
     estimated total = one's count × the other's count ÷ matches, rounded up
 
-The app shows what each found alone, and ranks the sections by how much they need another look. It warns that a result is lopsided if there's a match, and one auditor has at least three times as many findings as the other. Findings can have a WCAG criterion and a screenshot, likely pairs are suggested, and an audit downloads as a spreadsheet. NOTES.md has the rules.
+The app shows what each found alone, and ranks the sections by how much they need another look. Another look is a new round, which a lead merges into the section's known barriers by linking those that were found before. The section's estimate then comes from its latest merged round:
+
+    estimated total = barriers known before it × its barriers ÷ links, rounded up
+
+It warns that a result is lopsided if there's a match, and one of the two counts is at least three times the other. Findings can have a WCAG criterion and a screenshot, likely pairs and links are suggested, and an audit's findings and its known barriers each download as a spreadsheet. NOTES.md has the rules.
 
 ## Starting it
 
@@ -14,7 +18,11 @@ Open http://127.0.0.1:8081 and sign in as that admin, who is also a lead. Invite
 
 People come in by invitation only, so a new server needs those two settings before anyone can sign in. An auditor sees nothing until she's assigned. Leads can invite and disable auditors. Admins give roles, and can demote or disable each other. Anyone who joined by herself under an earlier release keeps her account, so look through People and disable any stranger.
 
+Rounds from before merging open as they were, and those with something known before them wait to be merged. Until then, a section is ranked without them. An earlier release can't open the data after that, so back it up first.
+
 ## Limits
+- **Merging assumes that the site hasn't changed between rounds.** A barrier that has been fixed stays known, and one that was added since looks as if it had been missed.
+- **The estimate runs low when some barriers are much harder to find than others,** since everyone finds the easy ones, and the overlap is mostly those.
 - **A lead may run a round that she audits,** since a team may have just two people. She then pairs her own findings, which sets the estimate, and can replace her partner or call the round off.
 - **A former lead brings no warning** when she's assigned to a section, though she may have read its earlier findings.
 - **There's no storage quota,** so an auditor who is assigned could fill the disk or the memory.
@@ -26,32 +34,37 @@ People come in by invitation only, so a new server needs those two settings befo
 **Who sees what**
 - **A call to join is always refused,** before it can mail a code or add anyone. That there's no other way in without an invitation isn't proved, and is tested just for a password reset.
 - **Findings stay secret.** Until both auditors have finished, only its author can read a finding, whatever anyone's role. After that, just the two auditors and the leads can. Nobody can read a replaced auditor's.
-- **So does their number.** Adding, changing or deleting a finding that's hidden from someone makes no difference to the answer, or the refusal, when she asks for her work, a notebook, a round, a section, an audit or the list of audits, or when a screenshot is looked up for her. For the spreadsheet and for the replies to changes, that's only tested. A screenshot's finding isn't fetched until she's known to be allowed it. How long a reply takes isn't proved, and is measured only for that refusal, by slow/timing.py.
-- **An auditor is given just the rounds that she's assigned to,** in her list of work and when she asks for a round, a notebook or a screenshot. That the leads' own queries refuse her is only tested.
+- **So does their number.** Adding, changing or deleting a finding that's hidden from someone makes no difference to the answer, or the refusal, when she asks for her work, a notebook, a round, a section, a merging, an audit or the list of audits, or when a screenshot is looked up for her. For the spreadsheets and for the replies to changes, that's only tested. A screenshot's finding isn't fetched until she's known to be allowed it. How long a reply takes isn't proved, and is measured only for that refusal, by slow/timing.py.
+- **An auditor is given just the rounds that she's assigned to,** in her list of work and when she asks for a round, a notebook or a screenshot. That the leads' own queries refuse her is only tested. Unless she's a lead, those answers are the same whatever is linked or merged, and whatever the findings of other people's rounds say. That other rounds' pairs make no difference isn't proved.
 
 **What may change.** These hold for every mutation, including any that's added later, and are checked on every save as well.
 - **Findings stay as they were written.** Only its author changes one, and only until she has finished, unless a lead calls off the whole round. Only she says that she has finished, or takes that back. She isn't replaced while she has finished, and once both have, that's final.
 - **A deleted finding's number isn't used again,** so a call that arrives late can't act on another finding. That goes for deletes that this release or a later one recorded.
 - **Only a lead** sets up audits and sections, assigns auditors and pairs findings. Pairs change only from when both have finished until a lead says that they're done.
+- **Only a lead merges,** and in order. She links only from when a round's pairing is done and the earlier ones are merged, and a merged round's links don't change. A link joins one of a round's barriers to one that was new in an earlier round of its section, one to one.
+- **Reopening** a pairing or a merging leaves that round and the later ones unmerged, and the later ones with no links. A finding that's paired or unpaired has no link afterward. That the reopened round keeps its other links, and that a screen that's behind is refused, is only tested.
 - **A round keeps its section and its number.** It starts only when the section's others are done, and takes the next number.
 - **Each finding pairs with at most one other,** which is from the other notebook. No pair outlives its findings, and no other row outlives its round, section or audit.
 
 **The results**
-- **The estimate** is the formula above, is given exactly when there's a match, and is never less than what was found. Its three numbers count the two seated auditors' findings and the round's pairs, and are sent only once the pairing is done.
-- **A result counts as lopsided** exactly when the rule above says so. If one has none missed and isn't lopsided, each auditor found over a third of the total. That the screens show the warning is only tested.
+- **The estimate** is the formula above, is given exactly when there's a match, and is never less than what was found. A round's three numbers count the two seated auditors' findings and the round's pairs, and are sent only once the pairing is done.
+- **A result counts as lopsided** exactly when the rule above says so. If one has none missed and isn't lopsided, each of its two counts is over a third of the total. That the screens show the warning is only tested.
 - **The lists of only A, only B and both** hold each of those findings once, and their lengths agree with those numbers. They're empty until both have finished.
-- **The ranking** has each of an audit's sections that has a result, once, by its latest round whose pairing is done, in the order that NOTES.md gives. The audit's totals are the sums over that ranking, and count its lopsided sections.
+- **Each finding of a merged round is in exactly one known barrier,** as its pair and its link say. No barrier has two findings from one notebook, or any from a round that isn't merged. The worst are listed first, and a barrier is never milder than one of its findings. The rest of the order and of what a barrier says is only tested, and so is passing the list to the section's screen and the spreadsheet.
+- **Merging a round never lowers the number found,** which is also at least what any merged round found by itself. A merged result's second count and its matches are that round's barriers and links. That its first count and its number found agree with the length of the list is only tested.
+- **"Round 2 to merge"** is worked out as the first paired round that waits, whenever one does. Passing that to the screens is only tested, and so is "Repeat auditor".
+- **The ranking** has each of an audit's sections that has a merged round, once, by the latest of those, in the order that NOTES.md gives. The audit's totals are the sums over that ranking, and count its lopsided sections.
 
 ## What's checked as it runs
-Every save checks that a round has two different auditors and isn't done before both have finished, that what's typed is within its limits, and that only a lead sets someone else's name. A start on another release's data checks that its pairs and findings fit together, which the proofs about lists and secrecy rest on.
+Every save checks that a round has two different auditors and isn't done before both have finished, that what's typed is within its limits, and that only a lead sets someone else's name. A start on another release's data checks that its links, pairs and findings fit together, which the proofs about lists and secrecy rest on. Each read of a section's barriers checks that it's made as that lead.
 
 ## What's only tested
-Everything else, including that allowed changes succeed and save what was asked for, accounts, the suggestions and the spreadsheet.
+Everything else, including that allowed changes succeed and save what was asked for, accounts, the suggestions and the spreadsheets.
 - Five people take drawn sequences of 400 actions, with crashes between some. Each action's outcome, and what people are then shown, has to match a plain model of the rules.
-- Three scenes are played with and without an auditor's findings, and compare every reply that the others get: in a first round, in a second one as she finishes and reopens, and after she's replaced.
+- Three scenes are played with and without an auditor's findings, and compare every reply that the others get: in a first round, in a third one as she finishes and reopens, and after she's replaced. Two more compare what the auditor of a second round gets, with and without the first round's findings, and with and without her round being linked and merged.
 - Each button of a notebook, an empty audit and an unassigned section is pressed with its call held back, and mustn't destroy a change that overtook it.
 - Each screen that shows a result is read back with lopsided results and others, for the lead and both auditors.
-- slow/upgrade.py checks that someone who joined by herself, on an earlier build, still signs in.
+- slow/upgrade.py checks that someone who joined by herself, on an earlier build, still signs in, and slow/upgrade_rounds.py that an earlier build's second round waits and can be merged.
 - Others act as several people at once, with stale screens, lost replies and crashes.
 
 No screen reader has been tried on it.
@@ -60,13 +73,15 @@ No screen reader has been tried on it.
     stet test --thorough --scripts
     stet build && slow/timing.py tmp/main    # by hand, on an idle machine
     slow/upgrade.py OLD_BUILD tmp/main       # by hand, with a build that let anyone join
+    slow/upgrade_rounds.py OLD_BUILD tmp/main    # by hand, with a build from before merging
 
 ## The code
-Start with src/state.stet for what's saved, src/rules.stet for how it may change, and src/access.stet for who sees it. src/secrecy.stet has the proof that replies give nothing away. share/ has the estimate, the ranking and the suggestions. The other files in src/ export what the screens in site/src/ call. Run `stet accept` after changing a saved type.
+Start with src/state.stet for what's saved, src/rules.stet for how it may change, and src/access.stet for who sees it. src/barriers.stet gathers a section's known barriers, and src/standings.stet works out its result. src/secrecy.stet has the proof that replies give nothing away. share/ has the estimate, the ranking and the suggestions. The other files in src/ export what the screens in site/src/ call. Run `stet accept` after changing a saved type.
 
 The page uses Stet's look, data table, combobox, dialogs, toasts, uploads and icons. It leaves out:
-- sortable, since pairing isn't ordering, and radio buttons suit a keyboard or a screen reader better than dragging.
+- sortable, since pairing and linking aren't ordering, and radio buttons suit a keyboard or a screen reader better than dragging.
 - panes and tabs, since the two lists have to be read together, and stack when the page is zoomed.
+- the data table and tree_view for the known barriers, since each has paragraphs and pictures, and the list has one set order. Its findings are in the browser's own `<details>`.
 - zoomable, since a screenshot opens in a tab of its own, where it can be kept beside the site that's being tested.
 - the combobox for choosing auditors, since a team fits in a plain select.
 
