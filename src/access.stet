@@ -100,6 +100,7 @@ pub fn rounds_to_pair(db: State, user: User) -> List<OpenedRound> {
 // The paired rounds that wait to be merged. An auditor gets none.
 pub fn rounds_to_merge(db: State, user: User) -> List<OpenedRound> {
   claim succeeds and (user.role >= 1 or result.is_empty())
+  claim every it in result { db.rounds.row(it.id) == it.round }
 
   if not is_lead(user) { return [] }
 
