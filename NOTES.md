@@ -3,8 +3,8 @@
 An *audit* is of one website, which is split into *sections*. In a *round*, two auditors go through one section, each with a *notebook* of *findings*. A *pair* is two findings, one from each notebook, that describe the same problem. A round's *barriers* are its pairs and its unpaired findings. A lead *merges* them into the section's *known barriers*, and a *link* says that one of them is a known barrier that was found again. A result is *lopsided* when it has a match, and one of its two counts is at least three times the other.
 
 ## Open questions
-- Should a lead who audits a later round be kept from the section's known barriers and its result? She has always been able to read the earlier rounds, so she can read these too. She's marked "Repeat auditor" only if she finished an earlier round there.
-- Should "Repeat auditor" be left off when the earlier rounds found nothing, so that there was nothing for her to see? The ticket makes no exception, so it's shown.
+- Is it right that opening a notebook counts as working in it? If only findings counted, "not started" would tell her partner and the leads that she has none, and each change of the time that she has another. So any use of the notebook counts, and someone who opens it and finds nothing has "worked".
+- What should someone be who was replaced under an earlier release, and is put back now? She's "not started", like a newcomer. Only her findings could show that she was there, and they're secret.
 
 ## Rules that must always hold
 **Who may see and do what**
@@ -25,6 +25,12 @@ An *audit* is of one website, which is split into *sections*. In a *round*, two 
 - A deleted finding's number is never given to another in that notebook.
 - Only an auditor herself says that she has finished, or takes that back. While she has finished, she isn't replaced.
 - Once both have finished, their findings and who they are never change.
+
+**When an auditor last worked**
+- Only an auditor's own work in a notebook changes when she last worked there.
+- It says nothing of her findings. Opening or using her notebook's screen is work, whatever comes of it, and saving or deleting a finding doesn't itself change the time.
+- Only the leads and the round's two auditors are told it, and only in whole days.
+- When anyone last worked makes no difference to a result or to the ranking.
 
 **Pairing**
 - Findings are paired only after both auditors have finished, and until the lead says that the pairing is done.
@@ -52,8 +58,8 @@ An *audit* is of one website, which is split into *sections*. In a *round*, two 
 - An audit's screen and the list of audits say how many ranked sections are lopsided, if any are.
 - Another look is a new round. It has a result of its own, which merging doesn't change, and it adds to the section's once it's merged.
 - A paired round waits until it's merged, even if it found nothing, or an earlier round is in its way. It's in the leads' list of work and on its audit's screen, and doesn't stop another look. The later rounds that an earlier release saved wait too.
-- The section's screen and the ranking mark its result "Round 2 to merge", for the first paired round that waits, and "Repeat auditor", if either auditor of the latest merged round also finished an earlier one there. The section's screen says why that can't be relied on.
-- A result that comes from links is labeled by the earlier rounds and the latest, and not by two auditors. With no link it's "No match".
+- The section's screen and the ranking mark its result "Round 2 to merge", for the first paired round that waits, and "Repeat auditor", if either auditor of the latest merged round also finished an earlier one there, even one that found nothing. The section's screen says why that can't be relied on.
+- A result that comes from links is labeled by the earlier rounds and the latest, and not by two auditors. The ranking says "18 in earlier rounds, 14 in round 2 and 9 in common". With no link it's "No match".
 - The ranking leads to a round's own results if those are the section's and have neither mark, and otherwise to the section's screen.
 - A lead who asks for another look while a round is under way is told so at once. If one gets under way while she's choosing auditors, her dialog closes and she's told the same. The notice goes when the section is free, and the dialog never opens later unasked.
 - Someone may audit a section twice. The lead is warned when choosing her, or another lead, since they can read the earlier findings.
@@ -61,8 +67,11 @@ An *audit* is of one website, which is split into *sections*. In a *round*, two 
 - A round that's reopened keeps its own links. If a later round is merged or has links, a dialog first says how many links will be deleted.
 - A merging isn't finished from a screen that doesn't show its links and barriers as they now are. Nothing is reopened from one that's behind on the later rounds' links, or on which of them are merged.
 - The section's screen lists each known barrier once, with all its findings, which go by round, then A before B, then number. A barrier has their worst severity, and each of their criteria and affected groups once, in the order that the form offers them. Its title, place and steps each come from the first finding where that isn't blank. The list goes worst first, and then by first finding.
+- An auditor who hasn't finished is "not started" until she works in that notebook, and then "worked in the last day". From 24 hours on she's "last worked 1 day ago" and so on, in whole days of 24 hours, rounded down. An open screen keeps up with that.
+- She works in a notebook by opening it, by typing, clicking or dropping a file in it, and by taking back that she has finished. That's noted to within half a minute. Leaving it open isn't work, and nor is signing in, her list of work, the round's screen or another notebook.
+- Someone who replaces an auditor is "not started", and someone who is put back is as she was before. An auditor whom an earlier release assigned is "not finished" until she next works there.
 - A lead can replace an auditor who hasn't finished. That auditor loses the round, and her findings are neither counted nor shown, even to her, unless she's put back. The dialog says that someone new starts empty and someone put back gets her notebook back, in the same words whoever is chosen.
-- A lead can call off a round until both have finished. The dialog always says that any replaced auditor's notebook is deleted too. Once both have finished, the round, its section and its audit can't be deleted.
+- A lead can call off a round until both have finished. The dialog always says that any replaced auditor's notebook is deleted too. An auditor's working meanwhile doesn't stop it. Once both have finished, the round, its section and its audit can't be deleted.
 - "Findings as CSV" has a row for each finding, from the rounds whose pairing is done, merged or not. "Barriers as CSV" has one for each known barrier, by section as added and then in the list's order. Neither has estimates, or warnings about them.
 - A finding names each affected group at most once.
 - A finding can have one screenshot, of up to 8 MB. It's as private as the finding. Another is refused until that one is removed. An open notebook says once, above its findings, that a screenshot will be shared as it is, and that a photo may say where it was taken.

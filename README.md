@@ -24,6 +24,7 @@ Rounds from before merging open as they were, and those with something known bef
 - **Merging assumes that the site hasn't changed between rounds.** A barrier that has been fixed stays known, and one that was added since looks as if it had been missed.
 - **The estimate runs low when some barriers are much harder to find than others,** since everyone finds the easy ones, and the overlap is mostly those.
 - **A lead may run a round that she audits,** since a team may have just two people. She then pairs her own findings, which sets the estimate, and can replace her partner or call the round off.
+- **A lead who audits a later round can read the section's known barriers and its result,** as well as its earlier rounds. Whoever assigns her is warned, but she's marked "Repeat auditor" only if she finished an earlier round there.
 - **A former lead brings no warning** when she's assigned to a section, though she may have read its earlier findings.
 - **There's no storage quota,** so an auditor who is assigned could fill the disk or the memory.
 - **A screenshot keeps its metadata,** so a photo can tell the leads and the other auditor where it was taken. An auditor is told that before she adds one.
