@@ -99,7 +99,7 @@ test "merged sections are ranked and added up by the same rules as any other" {
       "Footer",
     ]
     expect column(tab, 3)[2..4]
-      == ["10 and 8 found, 4 in common", "5 in earlier rounds and 5 in round 2, 3 in common"]
+      == ["10 and 8 found, 4 in common", "5 in earlier rounds, 5 in round 2 and 3 in common"]
     expect column(tab, 4) == ["32", "18", "14", "7", "18", "8"]
     expect column(tab, 5) == ["–", "–", "20", "9", "18", "8"]
     (left_out, lopsided) = ("Leaves out 2 sections with no match", "1 section is lopsided")

@@ -58,6 +58,8 @@ test "another look adds to a section's result once it's merged" {
     expect row_count(team, "/barriers") == 23 and row_count(team, "") == 39
 
     tab = team.lee.client.open_tab("/audits/{team.audit_id}")
+    expect tab.texts(css(".overlap-cell small"))
+      == ["18 in earlier rounds, 14 in round 2 and 9 in common"]
     expect tab.texts(css(".overlap-key > span"))
       == ["Only earlier rounds", "Both", "Only the last merged round", "Missed"]
     tab.click("Cart")

@@ -109,11 +109,11 @@ view OverlapCell(standing: Standing) {
     <OverlapBar tally={tally}/>
     <small class="muted">
       if standing.merged_round is some(number) {
-        "{tally.first} in earlier rounds and {tally.second} in round {number}"
+        "{tally.first} in earlier rounds, {tally.second} in round {number} and "
       } else {
-        "{tally.first} and {tally.second} found"
+        "{tally.first} and {tally.second} found, "
       }
-      ", {tally.matches} in common"
+      "{tally.matches} in common"
     </small>
   </div>
 }
