@@ -75,6 +75,15 @@ export mutation delete(user: User, edit db: State, round_id: Text, seen: Seen<En
   )
 }
 
+// Her page calls this when she opens or uses her notebook, whatever comes of that. The mutations
+// above don't, since then the time that others are shown would give her findings away.
+export mutation note_work(user: User, edit db: State, now: Now, round_id: Text) {
+  run in background
+
+  (opened, _) = access.notebook(db, user, round_id)
+  if opened.round.is_open_to(user.id) { db.last_work.put((round_id, user.id), :at(now)) }
+}
+
 // `seen` has the numbers of the findings that she was shown, so a page that's behind can't hand in
 // a notebook that has gained or lost one since.
 export mutation finish(
@@ -90,11 +99,12 @@ export mutation finish(
   db.rounds.put(round_id, opened.round.with_finish(side, now))
 }
 
-export mutation reopen(user: User, edit db: State, round_id: Text) {
+export mutation reopen(user: User, edit db: State, now: Now, round_id: Text) {
   (opened, side) = access.notebook(db, user, round_id)
   if opened.round.is_revealed() {
     fail calls.invalid("You've both finished now, so your notebook can't be reopened.")
   }
 
   db.rounds.put(round_id, opened.round.with_finish(side, none))
+  db.last_work.put((round_id, user.id), :at(now))
 }

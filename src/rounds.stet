@@ -68,6 +68,8 @@ export mutation assign(
   }
 
   id = tx.new_id()
+  db.keep_last_work(id, first_id)
+  db.keep_last_work(id, second_id)
   db.rounds.insert(id, Round {
     section_id,
     number: db.rounds.count_by(it => it.section, section_id) + 1,
@@ -97,6 +99,8 @@ export mutation replace_auditor(
     fail calls.invalid("Choose someone who isn't in this round already.", field: "newcomer_id")
   }
 
+  db.keep_last_work(round_id, leaver_id)
+  db.keep_last_work(round_id, newcomer_id)
   seat = Seat { auditor_id: newcomer_id }
   if round.first.auditor_id == leaver_id { round.first = seat } else { round.second = seat }
   db.rounds.put(round_id, round)
@@ -113,6 +117,7 @@ export mutation call_off(lead: Staff, edit db: State, seen: Seen<RoundSummary>) 
   seen.check_unchanged(RoundSummary(db, opened))
   _ = db.findings.remove_range(:under(id))
   _ = db.highest_deleted.remove_range(:under(id))
+  _ = db.last_work.remove_range(:under(id))
   db.rounds.remove(id)
 }
 

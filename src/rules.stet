@@ -20,6 +20,7 @@ pub State is saved_state.Stored {
       highest_deleted: _,
       links: _,
       merges: _,
+      last_work: _,
     } = after
 
     (user_id, is_lead) = (tx.user_id, tx.role >= Role.lead.rank())
@@ -62,6 +63,18 @@ pub State is saved_state.Stored {
       are_finishes_by(before, after, user_id),
     )
     proved require kept_finishes
+
+    kept_last_work = tx.keeps_rule(
+      "only an auditor's own work changes when she last worked",
+      is_last_work_changed_by(before, after, user_id, tx.now),
+    )
+    proved require kept_last_work
+
+    kept_work_apart = tx.keeps_rule(
+      "changing a finding doesn't change when anyone last worked",
+      is_last_work_apart_from_findings(before, after),
+    )
+    proved require kept_work_apart
 
     kept_final =
       tx.keeps_rule("once both have finished, that's final", stays_revealed(before, after))
@@ -225,6 +238,43 @@ fn is_finish_by(user_id: Str, was: Seat?, now: Seat) -> Bool {
   was == now or now.auditor_id == user_id
 }
 
+// A change of seats counts too, since it can change what having no row means.
+fn is_last_work_changed_by(before: State, after: State, user_id: Str, time: Moment) -> Bool {
+  after.last_work.all_changes(before.last_work, (key, _, now) => {
+    round = after.rounds.get(key.0) else return true
+    has_same_last_work(before, after, key.0, key.1)
+      or (key.1 == user_id and round.is_open_to(user_id) and now == LastWork.at(time))
+  })
+    and after.rounds.all_changes(before.rounds, (id, was, now) => {
+      round = now else return true
+      is_seat_change_neutral(before, after, id, was?.first, round.first)
+        and is_seat_change_neutral(before, after, id, was?.second, round.second)
+    })
+}
+
+fn is_seat_change_neutral(
+  before: State,
+  after: State,
+  round_id: Str,
+  was: Seat?,
+  now: Seat,
+) -> Bool {
+  was?.auditor_id == now.auditor_id
+    or (has_same_last_work(before, after, round_id, now.auditor_id)
+      and (was is not some(leaver)
+        or has_same_last_work(before, after, round_id, leaver.auditor_id)))
+}
+
+fn has_same_last_work(before: State, after: State, round_id: Str, auditor_id: Str) -> Bool {
+  before.last_work_of(round_id, auditor_id) == after.last_work_of(round_id, auditor_id)
+}
+
+// Others are told when she last worked, so they could count the findings that moved it.
+fn is_last_work_apart_from_findings(before: State, after: State) -> Bool {
+  after.findings.all_changes(before.findings, (_, _, _) => false)
+    or after.last_work.all_changes(before.last_work, (key, _, _) => not after.rounds.has(key.0))
+}
+
 fn stays_revealed(before: State, after: State) -> Bool {
   after.rounds.all_changes(before.rounds, (_, was, now) => {
     round = was else return true
@@ -295,7 +345,7 @@ fn are_merges_whole(before: State, after: State) -> Bool {
 // A reference can be broken from either end: by saving the row that has it, or by removing the row
 // that it names.
 fn has_no_orphans(before: State, after: State) -> Bool {
-  State { audits, sections, rounds, findings, highest_deleted, .. } = after
+  State { audits, sections, rounds, findings, highest_deleted, last_work, .. } = after
   sections.all_new_values(before.sections, section => section.audit_id, id => audits.has(id))
     and audits.all_changes(before.audits, (id, _, audit) => {
       audit is not none or sections.count_by(it => it.audit, id) == 0
@@ -309,7 +359,11 @@ fn has_no_orphans(before: State, after: State) -> Bool {
       before.highest_deleted,
       (key, _, now) => now is none or rounds.has(key.0),
     )
+    and last_work.all_changes(before.last_work, (key, _, now) => now is none or rounds.has(key.0))
     and rounds.all_changes(before.rounds, (id, _, round) => {
-      round is not none or (findings.count_under(id) == 0 and highest_deleted.count_under(id) == 0)
+      round is not none
+        or (findings.count_under(id) == 0
+          and highest_deleted.count_under(id) == 0
+          and last_work.count_under(id) == 0)
     })
 }

@@ -114,6 +114,10 @@ pub RoundIndexes is store.Indexes<Text, Round> {
   }
 }
 
+// When an auditor last worked in a notebook. It's unknown if an earlier release assigned her, and
+// she hasn't worked there since.
+pub type LastWork = unknown | not_started | at(Moment)
+
 pub data Finding { barrier: Barrier, screenshot: SavedFile? = none }
 
 // The round's id, the author's id, and the finding's number in her notebook. An id from a counter
@@ -155,6 +159,9 @@ pub type State {
   // These two are kept apart from the rounds, since no auditor may learn of them.
   pub links: store.Table<FindingKey, FindingKey, store.InMemory, LinkIndexes> = store.Table(),
   pub merges: store.Table<Text, Moment> = store.Table(),  // by round, when a lead finished it
+
+  // By round and auditor, so that it outlasts her being replaced. Read it by `last_work_of`.
+  pub last_work: store.Table<(Text, Text), LastWork> = store.Table(),
 }
 
 pub State is store.Tables
@@ -165,6 +172,17 @@ pub fn State.highest_deleted_from(self, round_id: Text, author_id: Text) -> Int 
   claim result == (@highest_deleted.row((round_id, author_id)) else 0)
 
   @highest_deleted.get((round_id, author_id)) else 0
+}
+
+// Earlier releases saved no rows for this, so an auditor without one may well have worked.
+pub fn State.last_work_of(self, round_id: Str, auditor_id: Str) -> LastWork {
+  if @last_work.get((round_id, auditor_id)) is some(saved) { return saved }
+  if @rounds.get(round_id)?.side_of(auditor_id) is none { :not_started } else { :unknown }
+}
+
+// Call this before someone takes or leaves a seat, which would change what having no row means.
+pub fn State.keep_last_work(edit self, round_id: Str, auditor_id: Str) {
+  @last_work.put((round_id, auditor_id), @last_work_of(round_id, auditor_id))
 }
 
 // Whether the round's first and second auditors have findings with these numbers.

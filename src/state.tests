@@ -48,16 +48,22 @@ fn round_of(first_id: Str, second_id: Str) -> Round {
   Round { section_id: "cart", number: 1, first, second }
 }
 
+// Saves a round as the mutations do, which leaves everyone's last work as it was.
+fn save_round(edit db: State, id: Str, round: Round) {
+  for auditor_id in ["ann", "bo", "cy", "di"] { db.keep_last_work(id, auditor_id) }
+  db.rounds.put(id, round)
+}
+
 test "only a lead assigns auditors" {
   (user, before) = (each("lee", "ann"), each(with_round(), with_section()))
-  expect is_allowed(before, user, db => db.rounds.put("r", round_of("ann", "cy")))
+  expect is_allowed(before, user, db => save_round(edit db, "r", round_of("ann", "cy")))
     == (user == "lee")
   expect is_allowed(with_round(), user, db => db.rounds.remove("r")) == (user == "lee")
 }
 
 test "a round doesn't outlive its section" {
   expect not is_allowed(with_round(), "lee", db => db.sections.remove("cart"))
-  expect not is_allowed(State {}, "lee", db => db.rounds.put("r", round_of("ann", "bo")))
+  expect not is_allowed(State {}, "lee", db => save_round(edit db, "r", round_of("ann", "bo")))
 }
 
 fn write(edit db: State, author_id: Str, number: Int, title: Title = "No label") {
@@ -127,12 +133,13 @@ test "only an auditor says whether she has finished" {
 
   already_finished = round_of("ann", "cy").with_finish(:second, now)
   before = each(with_round(), with_section())
-  expect not is_allowed(before, user, db => db.rounds.put("r", already_finished))
+  expect not is_allowed(before, user, db => save_round(edit db, "r", already_finished))
 }
 
 test "an auditor who has finished isn't replaced, though her partner can be" {
   (finisher, leaver) = (each("ann", "bo"), each("ann", "bo"))
   is_replaced = is_allowed(with_findings([finisher]), "lee", db => {
+    for id in [leaver, "cy"] { db.keep_last_work("r", id) }
     _ = db.rounds.update("r", round => {
       seat = Seat { auditor_id: "cy" }
       if leaver == "ann" { round.first = seat } else { round.second = seat }
@@ -146,7 +153,58 @@ test "once both have finished, that's final" {
   var before = with_round()
   for id in ["ann", "bo"] { set_finished(edit before, id, Moment.epoch()) }
   expect not is_allowed(before, "ann", db => set_finished(edit db, "ann", none))
-  expect not is_allowed(before, "lee", db => db.rounds.put("r", round_of("cy", "di")))
+  expect not is_allowed(before, "lee", db => save_round(edit db, "r", round_of("cy", "di")))
+  expect not is_allowed(before, "lee", db => db.rounds.remove("r"))
+}
+
+const just_now = LastWork.at(Moment.epoch())
+
+test "only an auditor's own work changes when she last worked" {
+  user = each("ann", "bo", "lee")
+  expect is_allowed(with_round(), user, db => db.last_work.put(("r", "ann"), just_now))
+    == (user == "ann")
+
+  var before = with_round()
+  before.last_work.put(("r", "ann"), :at(Moment.epoch() - 1h))
+  untrue = each(LastWork.unknown, :not_started, :at(Moment.epoch() + 1h))
+  expect not is_allowed(before, user, db => db.last_work.put(("r", "ann"), untrue))
+  expect not is_allowed(before, user, db => db.last_work.remove(("r", "ann")))
+}
+
+test "work isn't noted for an outsider, or for an auditor who has finished" {
+  user = each("ann", "cy")
+  expect not is_allowed(with_findings(["ann"]), user, db => db.last_work.put(("r", user), just_now))
+}
+
+test "taking or leaving a seat doesn't change when anyone last worked" {
+  (leaver, forgotten) = (each("ann", "bo"), each("nobody", "leaver", "newcomer"))
+  is_replaced = is_allowed(with_round(), "lee", db => {
+    if forgotten != "leaver" { db.keep_last_work("r", leaver) }
+    if forgotten != "newcomer" { db.keep_last_work("r", "cy") }
+    db.rounds.put("r", if leaver == "ann" { round_of("cy", "bo") } else { round_of("ann", "cy") })
+  })
+
+  expect is_replaced == (forgotten == "nobody")
+  expect not is_allowed(with_section(), "lee", db => db.rounds.put("r", round_of("ann", "bo")))
+}
+
+test "changing a finding doesn't change when its author last worked" {
+  change = each("add", "edit", "delete", "nothing")
+  is_noted = is_allowed(with_findings([]), "ann", db => {
+    if change == "add" { write(edit db, "ann", 3) }
+    if change == "edit" { write(edit db, "ann", 1, "New") }
+    if change == "delete" { erase(edit db, "ann", 1) }
+    db.last_work.put(("r", "ann"), just_now)
+  })
+
+  expect is_noted == (change == "nothing")
+}
+
+test "when someone last worked doesn't outlive its round" {
+  expect not is_allowed(with_section(), "ann", db => db.last_work.put(("r", "ann"), just_now))
+
+  var before = with_round()
+  before.last_work.put(("r", "ann"), just_now)
   expect not is_allowed(before, "lee", db => db.rounds.remove("r"))
 }
 
@@ -218,7 +276,7 @@ test "a round keeps its section and its number" {
 }
 
 fn add_round(edit db: State, id: Str, number: Int) {
-  db.rounds.insert(id, Round { ..round_of("cy", "di"), number })
+  save_round(edit db, id, Round { ..round_of("cy", "di"), number })
 }
 
 test "a section gets its next round only when its others are done" {
