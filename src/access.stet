@@ -88,6 +88,18 @@ pub fn round_for_lead(db: State, lead: Staff, id: Str) -> OpenedRound {
   OpenedRound { id, round: found, viewer_id: lead.id }
 }
 
+// A lead gets everyone's, and an auditor her own.
+pub fn rounds_being_audited(db: State, user: User) -> List<OpenedRound> {
+  found = if is_lead(user) {
+    db.rounds.all_by(it => it.under_way).to_list()
+  } else {
+    db.rounds.all_with_key(it => it.auditor, user.id).to_list()
+  }
+
+  unfinished = found.filter(((_, it)) => not it.is_revealed())
+  unfinished.map(((id, it)) => OpenedRound { id, round: it, viewer_id: user.id })
+}
+
 // The rounds that a lead could pair now. An auditor gets none.
 pub fn rounds_to_pair(db: State, user: User) -> List<OpenedRound> {
   claim succeeds and (user.role >= 1 or result.is_empty())

@@ -13,6 +13,7 @@ pub type Move =
   | retitle(number: Int, title: Text)
   | attach(number: Int, picture: Int)
   | delete(number: Int)
+  | use_notebook
   | finish
   | reopen_notebook
   | replace(leaver: Person, newcomer: Person)
@@ -40,6 +41,7 @@ pub data ModelRound {
   finished: List<Person> = [],
   notes: List<Note> = [],
   recorded_by: List<Person> = [],  // the author of each note there has been, even a deleted one
+  worked: List<(Person, Int)> = [],  // each time that someone worked, with that day's number
   pairs: List<(Int, Int)> = [],
   is_done: Bool = false,
   links: List<(Spot, Spot)> = [],  // a known barrier, and one of this round's
@@ -64,6 +66,11 @@ pub fn ModelRound.note(self, author: Person, number: Int) -> Note? {
 
 pub fn ModelRound.may_read(self, reader: Person, author: Person) -> Bool {
   @is_shown_to(reader) and @seats(author) and (reader == author or @is_revealed())
+}
+
+// It's none if she hasn't started.
+pub fn ModelRound.days_idle(self, person: Person, today: Int) -> Int? {
+  today - (try @worked.last_where(it => it.0 == person)).1
 }
 
 // The first auditor's count, the second's, and the matches.
@@ -111,6 +118,7 @@ fn ModelRound.apply(edit self, actor: Person, move: Move) -> Verdict {
       return @change_note(actor, number, note => { note.picture = picture })
     }
     :delete(number) if is_writing => @notes.retain(it => (it.author, it.number) != (actor, number))
+    :use_notebook => {}
     :finish => if is_writing { @finished.push(actor) }
     :reopen_notebook if not @is_revealed() => @finished.retain(it => it != actor)
     :replace(leaver, newcomer)
@@ -162,7 +170,7 @@ fn ModelRound.drop_links(edit self, first: Int, second: Int) {
 }
 
 // The oldest round is first, and those that were called off stay, for calls that still name them.
-pub data Model { rounds: List<ModelRound> = [] }
+pub data Model { rounds: List<ModelRound> = [], today: Int = 0 }
 
 pub const section_count = 3
 
@@ -233,6 +241,10 @@ pub fn Model.apply(edit self, at: Int, actor: Person, move: Move) -> Verdict {
 
   verdict = @rounds[at].apply(actor, move)
   if verdict is :accepted and move is :reopen_pairing { @unmerge_from(at) }
+  if verdict is :accepted and move is :use_notebook | :reopen_notebook {
+    @rounds[at].worked.push((actor, @today))
+  }
+
   verdict
 }
 

@@ -4,6 +4,7 @@ import server/http
 import server/verbs { Verbs }
 import ./account
 import ./account_mail
+import ./activity
 import ./audits
 import ./comparison
 import ./merging
@@ -27,6 +28,7 @@ pub fn config() -> http.Config {
 // A file's add_routes serves its queries and mutations.
 pub fn add(edit router: backend.Router) {
   account.add_routes(edit router)
+  activity.add_routes(edit router)
   audits.add_routes(edit router)
   comparison.add_routes(edit router)
   merging.add_routes(edit router)

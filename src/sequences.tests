@@ -5,8 +5,9 @@ import codec
 import csv
 import random { Rng }
 import sha256
-import server/scenarios { TestClient, kill, start }
+import server/scenarios { TestClient, kill, start, wait }
 import ../share/barrier { Barrier, Title }
+import ./activity { Activity }
 import ./audits
 import ./comparison
 import ./main { play }
@@ -88,6 +89,7 @@ fn Game.send(edit self, actor: Person, round: ModelRound, move: Move) -> Verdict
         else Entry { side: :first, number, barrier: barrier("None"), screenshot: none }
       verdict(client, Server.notebook.delete(id, Seen.of(entry)))
     }
+    :use_notebook => verdict(client, Server.notebook.note_work(id))
     :finish => verdict(
       client,
       Server.notebook.finish(id, Seen.of(round.notebook(actor).map(it => it.number))),
@@ -220,6 +222,19 @@ fn Game.check_work(self, viewer: Person) {
   expect work.to_merge.map(it => it.id) == to_merge.map(it => it.id)
 }
 
+fn Game.check_activity(self, viewer: Person) {
+  shown = @client(viewer).send(Server.activity.current())
+  being_audited = @model.rounds.filter(it => it.is_shown_to(viewer) and not it.is_revealed())
+  expect shown.size == being_audited.size
+  for round in being_audited {
+    unfinished = [round.first, round.second].filter(it => not round.finished.has(it))
+    expect shown.get(round.id) == Map.of(unfinished, person => {
+      days = round.days_idle(person, @model.today)
+      (@id(person), days.map(it => Activity.days_ago(it)) else :not_started)
+    })
+  }
+}
+
 fn Game.check_audit(self) {
   audit = @client(:max).send(Server.audits.overview(@audit_id))
   expected = @model.ranking()
@@ -347,12 +362,28 @@ fn Game.take_turn(edit self, edit rng: Rng, turn: Int) {
   @check_audit()
 }
 
+// This moves no round on, so it's drawn apart from the turns and takes none of their share.
+fn Game.use_a_notebook(edit self, edit rng: Rng) {
+  if @model.rounds.is_empty() { return }
+  at = @model.rounds.size - 1 - rng.below(min(3, @model.rounds.size))
+  round = copy @model.rounds[at]
+  actor = pick(edit rng, [round.first, round.second, pick(edit rng, Person.all)])
+  expect @send(actor, round, :use_notebook) == @model.apply(at, actor, :use_notebook)
+}
+
 fn range(size: Size) -> List<Int> { List.filled_by(size, i => i) }
 
 fn play_game(seed: Int) -> Model {
-  var game = Game(), rng = random.new(seed)
+  var game = Game(), rng = random.new(seed), aside = random.new(seed + 1)
   for turn in 0..400 {
     game.take_turn(edit rng, turn)
+    if aside.below(6) == 0 { game.use_a_notebook(edit aside) }
+    game.check_activity(pick(edit aside, Person.all))
+    if turn % 20 == 19 {
+      wait(24h)
+      game.model.today += 1
+    }
+
     if rng.below(100) == 0 {
       kill()
       start([])
