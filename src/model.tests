@@ -40,7 +40,7 @@ pub data ModelRound {
   second: Person,
   finished: List<Person> = [],
   notes: List<Note> = [],
-  recorded_by: List<Person> = [],  // the author of each note there has been, even a deleted one
+  recorded_by: List<Person> = [],    // the author of each note there has been, even a deleted one
   worked: List<(Person, Int)> = [],  // each time that someone worked, with that day's number
   pairs: List<(Int, Int)> = [],
   is_done: Bool = false,

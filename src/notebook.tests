@@ -190,7 +190,8 @@ test "the second to finish is told that it's final" with test_tabs {
     team.ann.finish(round)
     wait(2h)
     tab = team.bo.client.open_tab("/rounds/{round}/notebook")
-    expect tab.texts(css(".auditors li")) == ["A Ann finished 2 hours ago", "B You not finished"]
+    expect tab.texts(css(".auditors li"))
+      == ["A Ann finished 2 hours ago", "B You worked in the last day"]
     tab.click("Finish")
     expect tab.has_text(css("dialog"), "Ann has finished, so this is final")
   })

@@ -2,8 +2,9 @@ import test_tabs { BrowserTab, css }
 import server/scenarios
 import ./main { play }
 import ./state { Name, Scope }
-import ./team { Team, teammate }
+import ./team { Team, Teammate, teammate }
 import ./audits
+import ./notebook
 
 // Whether the screen doesn't scroll sideways, and doesn't get there by cutting something off.
 pub fn fits(tab: BrowserTab, address: Str) -> Bool {
@@ -98,5 +99,32 @@ test "at 320 pixels, a long name fits its button, and the ranking can be read"
     tab.resize(320, 600)
     expect fits(tab, "/sections/{team.section_id}") and fits(tab, "/audits/{team.audit_id}")
     expect tab.bounding_boxes(css(".ranking a")).all(name => name.width > name.height)
+  })
+}
+
+test "at 320 pixels, a long name and when she last worked fit her card" with scenarios, test_tabs {
+  set_time_limit(2m)
+  play(() => {
+    team = with_longest_names(Team())
+    round = team.assign()
+    team.bo.client.send(Server.notebook.note_work(round))
+    scenarios.wait(12 * 24h)
+    screens: [(Teammate, Text)] = [
+      (team.lee, "/audits/{team.audit_id}"),
+      (team.lee, "/sections/{team.section_id}"),
+      (team.lee, "/rounds/{round}"),
+      (team.ann, "/"),
+      (team.ann, "/rounds/{round}/notebook"),
+    ]
+
+    for (viewer, address) in screens {
+      tab = viewer.client.open_tab("/")
+      tab.resize(320, 600)
+      expect fits(tab, address) and tab.is_visible("last worked 12 days ago")
+      card = tab.bounding_box(css(":is(.card, .empty):has(.auditors)"))
+      expect tab.bounding_boxes(css(".auditors li > *"))
+        .all(it => it.x >= card.x and it.x + it.width <= card.x + card.width)
+      tab.close()
+    }
   })
 }

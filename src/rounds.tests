@@ -23,11 +23,11 @@ test "a lead assigns two different auditors, and each is shown the section" with
     expect tab.is_visible("Choose two different people.")
     tab.type("Auditor B", "Bo (bo@example.com)")
     tab.click("Assign them")
-    expect tab.texts(css(".auditors li")) == ["A Ann not finished", "B Bo not finished"]
+    expect tab.texts(css(".auditors li")) == ["A Ann not started", "B Bo not started"]
     expect not tab.is_visible("Assign auditors") and not tab.is_visible("Delete")
 
     expect scenarios.becomes_true(5s, () => waiting.texts(css("h3")) == ["Cart"])
-    expect waiting.texts(css(".auditors li")) == ["A Ann not finished", "B You not finished"]
+    expect waiting.texts(css(".auditors li")) == ["A Ann not started", "B You not started"]
     expect teammate("Cy").client.send(Server.rounds.my_work()).own.is_empty()
   })
 }

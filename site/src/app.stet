@@ -14,12 +14,15 @@ import ./reset_screens
 import ./round_screen
 import ./section_screen
 import ./sign_in { SignInForm }
+import ./working
 
 const config = site.Config {}
 
 // This takes a screen's place if there's no such address, or if a query that the screen awaits is
 // refused.
 view ErrorPage(error: CallError) at else in Layout {
+  task note { working.note_refusal() }
+
   <Lobby>
     // If a session has just ended, the layout is already offering a sign-in.
     if error.kind is :signed_out and not Server.session_ended {

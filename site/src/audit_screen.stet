@@ -5,6 +5,7 @@ import editing { Draft }
 import icons { Icon }
 import router
 import widgets/dialog
+import ../../src/activity
 import ../../src/audits { Unassigned }
 import ../../src/sections
 import ../../src/state { Scope }
@@ -16,6 +17,7 @@ import ./scope { Instructions, NewScopeDialog, ScopeFields, ScopeHeading }
 
 view AuditScreen(id: Text) at "/audits/{id}" in Shell {
   live audit = await Server.audits.overview(id)
+  live activity = await Server.activity.current()
   live decision = calls.deciding_on(@audit.scope)
   var is_adding = false
   var is_editing = false
@@ -63,7 +65,11 @@ view AuditScreen(id: Text) at "/audits/{id}" in Shell {
   }
   <RoundGroup title="To merge" rounds={@audit.to_merge} is_to_merge={true}/>
   <RoundGroup title="Ready to pair" rounds={@audit.under_way.filter(it => it.stage is :pairing)}/>
-  <RoundGroup title="Being audited" rounds={@audit.under_way.filter(it => it.stage is :auditing)}/>
+  <RoundGroup
+    title="Being audited"
+    rounds={@audit.under_way.filter(it => it.stage is :auditing)}
+    activity={@activity}
+  />
   if not @audit.unassigned.is_empty() {
     <section aria-label="Not assigned">
       <h2>"Not assigned"</h2>

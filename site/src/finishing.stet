@@ -4,6 +4,7 @@ import form_state
 import icons { Icon }
 import uploads
 import widgets/dialog
+import ../../src/activity { RoundActivity }
 import ../../src/notebook { Notebook }
 import ../../src/summaries { Auditor, RoundSummary }
 import ./finding
@@ -51,7 +52,7 @@ fn what_follows(other: Auditor) -> Text {
   }
 }
 
-pub view Progress(round: RoundSummary) {
+pub view Progress(round: RoundSummary, activity: read RoundActivity?) {
   other = partner(round)
 
   <div class="card stack progress" tabindex="-1">
@@ -63,7 +64,7 @@ pub view Progress(round: RoundSummary) {
     } else {
       <h2>"You've both finished"</h2>
     }
-    <Auditors round={round}/>
+    <Auditors round={round} activity={activity}/>
     if round.stage is :auditing and not round_parts.is_open(round) {
       <button on.click={await Server.notebook.reopen(round.id)}>"Reopen my notebook"</button>
     } else if round.stage is not :auditing {

@@ -1,12 +1,14 @@
 // The first screen, which has what's waiting for this person.
 import icons
 import ../../src/account
+import ../../src/activity
 import ../../src/rounds
 import ./layout { Empty, Shell }
 import ./round_parts { RoundGroup, is_open }
 
 view HomeScreen() at "/" in Shell {
   live work = await Server.rounds.my_work()
+  live activity = await Server.activity.current()
   live is_lead = await Server.account.is_lead()
   live to_audit = @work.own.filter(round => is_open(round))
   live to_lead = @work.to_pair + @work.to_merge
@@ -24,8 +26,8 @@ view HomeScreen() at "/" in Shell {
       }
     </Empty>
   }
-  <RoundGroup title="To audit" rounds={@to_audit}/>
+  <RoundGroup title="To audit" rounds={@to_audit} activity={@activity}/>
   <RoundGroup title="To pair" rounds={@work.to_pair}/>
   <RoundGroup title="To merge" rounds={@work.to_merge} is_to_merge={true}/>
-  <RoundGroup title="Finished" rounds={@finished}/>
+  <RoundGroup title="Finished" rounds={@finished} activity={@activity}/>
 }

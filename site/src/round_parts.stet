@@ -3,6 +3,7 @@ import icons { Icon }
 import widgets/relative_time { RelativeTime }
 import ../../share/estimate { Tally }
 import ../../share/stage { MergeStage, Stage }
+import ../../src/activity { Activity, RoundActivity }
 import ../../src/summaries { Auditor, RoundSummary }
 import ./overlap { LopsidedBadge, OverlapBar }
 
@@ -49,15 +50,25 @@ pub view Outcome(tally: Tally) {
   <OverlapBar tally={tally}/>
 }
 
-// The two auditors, and whether each has finished.
-pub view Auditors(round: RoundSummary) {
+// The two auditors, and when each finished or last worked.
+pub view Auditors(round: RoundSummary, activity: read RoundActivity?) {
   <ul class="auditors">
-    <AuditorLine auditor={round.first}/>
-    <AuditorLine auditor={round.second}/>
+    <AuditorLine auditor={round.first} activity={activity?.get(round.first.id)}/>
+    <AuditorLine auditor={round.second} activity={activity?.get(round.second.id)}/>
   </ul>
 }
 
-view AuditorLine(auditor: Auditor) {
+// It's none for a moment after she's assigned, if the round's query has answered first.
+fn describe(activity: Activity?) -> Text {
+  match activity {
+    none | some(:unknown) => "not finished"
+    some(:not_started) => "not started"
+    some(:days_ago(0)) => "worked in the last day"
+    some(:days_ago(days)) => "last worked {days.with_noun("day", "days")} ago"
+  }
+}
+
+view AuditorLine(auditor: Auditor, activity: Activity?) {
   <li class="{auditor.side.name}">
     <b class="tag">{auditor.side.letter}</b>
     <span>
@@ -69,26 +80,33 @@ view AuditorLine(auditor: Auditor) {
         "finished "
         <RelativeTime at={moment} is_past={true}/>
       } else {
-        "not finished"
+        {describe(activity)}
       }
     </small>
   </li>
 }
 
 // A heading and a card for each round, or nothing if there are none.
-pub view RoundGroup(title: Str, rounds: List<RoundSummary>, is_to_merge: Bool = false) {
+pub view RoundGroup(
+  title: Str,
+  rounds: List<RoundSummary>,
+  activity: Map<Text, RoundActivity> = Map(),
+  is_to_merge: Bool = false,
+) {
   if not rounds.is_empty() {
     <section aria-label={title}>
       <h2>{title}</h2>
       <ul class="cards">
-        for round in rounds { <RoundCard round={round} is_to_merge={is_to_merge}/> }
+        for round in rounds {
+          <RoundCard round={round} activity={activity.get(round.id)} is_to_merge={is_to_merge}/>
+        }
       </ul>
     </section>
   }
 }
 
 // One that's to be merged has no estimate, which could sway the lead who merges it.
-view RoundCard(round: RoundSummary, is_to_merge: Bool) {
+view RoundCard(round: RoundSummary, activity: read RoundActivity?, is_to_merge: Bool) {
   <li class="card">
     <hgroup>
       <h3><a class="card-link" href={address_of(round, is_to_merge)}>{round.section_name}</a></h3>
@@ -97,7 +115,7 @@ view RoundCard(round: RoundSummary, is_to_merge: Bool) {
         if round.number > 1 { " · Round {round.number}" }
       </p>
     </hgroup>
-    <Auditors round={round}/>
+    <Auditors round={round} activity={activity}/>
     if not is_to_merge and round.tally is some(tally) { <Outcome tally={tally}/> }
     if round.stage is :pairing { <p><StageBadge stage={round.stage}/></p> }
   </li>

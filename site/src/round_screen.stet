@@ -1,5 +1,6 @@
 // One round's findings, once both auditors have finished.
 import icons
+import ../../src/activity
 import ../../src/comparison { Comparison }
 import ../../src/merging
 import ../../src/notebook { Entry }
@@ -15,6 +16,7 @@ import ./scope { ScopeHeading }
 
 view RoundScreen(id: Text) at "/rounds/{id}" in Shell {
   live compared = await Server.comparison.of_round(id)
+  live activity = await Server.activity.current()
   live round = @compared.round
 
   <header>
@@ -25,7 +27,7 @@ view RoundScreen(id: Text) at "/rounds/{id}" in Shell {
   </header>
   if @round.stage is :auditing {
     <Empty icon={icons.lock} title="The findings are sealed until both auditors have finished">
-      <Auditors round={@round}/>
+      <Auditors round={@round} activity={@activity.get(id)}/>
       if round_parts.is_open(@round) {
         <a class="button primary" href="/rounds/{id}/notebook">"Open my notebook"</a>
       }

@@ -6,6 +6,7 @@ import icons
 import router
 import widgets/dialog
 import ../../share/stage { MergeStage }
+import ../../src/activity { RoundActivity }
 import ../../src/sections
 import ../../src/state { Scope }
 import ../../src/summaries { Auditor, RoundSummary }
@@ -19,6 +20,7 @@ import ../../src/rounds
 // A link can say `assign`, to open the dialog at once.
 view SectionScreen(id: Text, edit assign: Bool = false) at "/sections/{id}" in Shell {
   live section = await Server.sections.one(id)
+  live activity = await Server.activity.current()
   var is_editing = false
   live is_free = @section.looks.all(it => it.round.stage is :done)
   live decision = calls.deciding_on(@section.scope)
@@ -56,7 +58,7 @@ view SectionScreen(id: Text, edit assign: Bool = false) at "/sections/{id}" in S
     <SectionResult standing={standing} looks={@section.looks}/>
   }
   for look in @section.looks key look.round.id {
-    <RoundEntry round={look.round} merging={look.stage}/>
+    <RoundEntry round={look.round} merging={look.stage} activity={@activity.get(look.round.id)}/>
   }
   if not @section.known.is_empty() { <KnownBarriers known={@section.known}/> }
 
@@ -86,7 +88,7 @@ view UnderWayNotice(edit assign: Bool) {
   }
 }
 
-view RoundEntry(round: RoundSummary, merging: MergeStage) {
+view RoundEntry(round: RoundSummary, merging: MergeStage, activity: read RoundActivity?) {
   <article class="card stack round">
     <div class="row">
       <h2>"Round {round.number}"</h2>
@@ -102,7 +104,7 @@ view RoundEntry(round: RoundSummary, merging: MergeStage) {
         }
       }
     </div>
-    <Auditors round={round}/>
+    <Auditors round={round} activity={activity}/>
     if round.tally is some(tally) { <Outcome tally={tally}/> }
   </article>
 }

@@ -1,0 +1,227 @@
+// What the screens say of when each auditor last worked, and what counts as her work.
+import test_tabs { BrowserTab, css }
+import server/scenarios { kill, start, wait }
+import ./main { play }
+import ./rounds
+import ./team { Team, Teammate, png, teammate }
+
+with scenarios, test_tabs
+
+const lately = "worked in the last day"
+
+// A tab that follows changes through a long wait can send more requests than a scene allows, so
+// these are hidden meanwhile. Coming back to one isn't work either.
+fn skip(time: Duration, tabs: [BrowserTab]) {
+  for tab in tabs { tab.hide() }
+  wait(time, jumps: 2)
+  for tab in tabs { tab.show() }
+}
+
+// What a screen says beside each auditor's name.
+fn statuses(tab: BrowserTab) -> List<Text> { tab.texts(css(".auditors small")) }
+
+fn shown(viewer: Teammate, address: Str) -> List<Text> {
+  tab = viewer.client.open_tab(address)
+  said = statuses(tab)
+  tab.close()
+  said
+}
+
+// The lead's three screens and the auditors' lists of work all have to agree.
+fn shown_everywhere(team: Team, round: Str) -> List<Text> {
+  said = shown(team.lee, "/rounds/{round}")
+  expect shown(team.lee, "/audits/{team.audit_id}") == said
+  expect shown(team.lee, "/sections/{team.section_id}") == said
+  expect shown(team.ann, "/") == said and shown(team.bo, "/") == said
+  said
+}
+
+fn notebook_tab(auditor: Teammate, round: Str) -> BrowserTab {
+  auditor.client.open_tab("/rounds/{round}/notebook")
+}
+
+// Opens her notebook, records a finding, and leaves the tab open.
+fn record_on_page(auditor: Teammate, round: Str) -> BrowserTab {
+  tab = notebook_tab(auditor, round)
+  tab.type("What's wrong", "No label")
+  tab.click("Add to my notebook")
+  tab
+}
+
+test "nobody has started just by signing in, or looking at her work or the round" {
+  play(() => {
+    team = Team()
+    round = team.assign()
+    expect shown_everywhere(team, round) == ["not started", "not started"]
+
+    tab = scenarios.anonymous().open_tab("/", browser: "Bo's phone")
+    tab.type("Email", "bo@example.com")
+    tab.type("Password", "a-password")
+    tab.click("Sign in")
+    tab.hover("Cart")
+    tab.visit("/rounds/{round}")
+    expect tab.is_visible("Open my notebook")
+    expect shown_everywhere(team, round) == ["not started", "not started"]
+  })
+}
+
+test "the days since she worked are counted on open screens and new ones, and after a restart" {
+  set_time_limit(8m)
+  play(() => {
+    team = Team()
+    round = team.assign()
+    lees = team.lee.client.open_tab("/sections/{team.section_id}")
+    bos = team.bo.client.open_tab("/")
+    record_on_page(team.ann, round).close()
+    restarts = each(false, true)
+    stretches: [(Duration, Str)] = [
+      (0s, lately),
+      (23h + 59m - 10s, lately),
+      (1m - 10s, "last worked 1 day ago"),
+      (23h, "last worked 1 day ago"),
+      (1h, "last worked 2 days ago"),
+    ]
+
+    for (stretch, expected) in stretches {
+      if stretch > 1m { skip(stretch, [lees, bos]) } else { wait(stretch) }
+      if restarts {
+        kill()
+        start([])
+      }
+
+      wait(10s)
+      for tab in [lees, bos] { expect statuses(tab) == [expected, "not started"] }
+      expect shown(team.lee, "/rounds/{round}") == [expected, "not started"]
+    }
+  })
+}
+
+test "work goes by notebook, outlasts being replaced, and includes taking back a finish" {
+  set_time_limit(5m)
+  play(() => {
+    (team, cy) = (Team(), teammate("Cy"))
+    (cart, search) = (team.assign(), team.on_section("Search").assign())
+    left_open = record_on_page(team.ann, cart)
+    skip(120h, [left_open])
+    record_on_page(team.ann, search).close()
+    expect shown(team.lee, "/audits/{team.audit_id}")
+      == ["last worked 5 days ago", "not started", lately, "not started"]
+
+    team.lee.client.send(Server.rounds.replace_auditor(cart, team.ann.id, cy.id))
+    expect shown(team.lee, "/rounds/{cart}") == ["not started", "not started"]
+    skip(48h, [left_open])
+    team.lee.client.send(Server.rounds.replace_auditor(cart, cy.id, team.ann.id))
+    wait(1m)
+    expect shown(team.lee, "/rounds/{cart}") == ["last worked 7 days ago", "not started"]
+
+    left_open.close()
+    tab = notebook_tab(team.ann, cart)
+    tab.click("Finish")
+    tab.click("I've finished")
+    skip(72h, [tab])
+    expect shown(team.bo, "/")
+      == ["last worked 5 days ago", "not started", "finished 3 days ago", "not started"]
+    expect shown(team.ann, "/") == shown(team.bo, "/")
+    tab.click("Reopen my notebook")
+    expect statuses(tab) == [lately, "not started"]
+    expect shown(team.lee, "/rounds/{cart}") == [lately, "not started"]
+  })
+}
+
+test "using a notebook that was left open is work, and leaving it isn't" {
+  set_time_limit(2m)
+  play(() => {
+    team = Team()
+    round = team.assign()
+    team.ann.record(round, ["No label"])
+    tab = notebook_tab(team.ann, round)
+    use = each("type", "click", "drop", "edit", "leave")
+    if use == "edit" { tab.click("Edit A1") }
+    skip(49h, [tab])
+    tab.add_file("shot.png", "image/png", png())
+    match use {
+      "type" => tab.type("What's wrong", "No")
+      "click" => tab.click("Delete A1")
+      "drop" => tab.drop_files(css(".drop-zone"), ["shot.png"])
+      "edit" => tab.type(css("dialog #edited-title"), "No name")
+      else => tab.click("Your work")
+    }
+
+    expect shown(team.bo, "/")[0] == if use == "leave" { "last worked 2 days ago" } else { lately }
+  })
+}
+
+test "a notebook that comes back to her tab when she's put back isn't opened until she goes to it" {
+  play(() => {
+    (team, cy) = (Team(), teammate("Cy"))
+    round = team.assign()
+    tab = notebook_tab(team.ann, round)
+    skip(25h, [tab])
+    team.lee.client.send(Server.rounds.replace_auditor(round, team.ann.id, cy.id))
+    expect scenarios.becomes_true(5s, () => tab.is_visible("Go to your work"))
+    team.lee.client.send(Server.rounds.replace_auditor(round, cy.id, team.ann.id))
+    expect scenarios.becomes_true(5s, () => tab.is_visible("Add to my notebook"))
+    wait(5s)
+    expect shown(team.bo, "/")[0] == "last worked 1 day ago"
+
+    if each(false, true) {
+      tab.type("What's wrong", "No label")
+    } else {
+      tab.click("Your work")
+      tab.click("Cart")
+    }
+
+    expect shown(team.bo, "/")[0] == lately
+  })
+}
+
+test "a notebook that's reloaded out of sight isn't opened until it's shown" {
+  play(() => {
+    team = Team()
+    tab = notebook_tab(team.ann, team.assign())
+    tab.hide()
+    wait(25h)
+    tab.reload()
+    expect shown(team.bo, "/")[0] == "last worked 1 day ago"
+    tab.show()
+    expect shown(team.bo, "/")[0] == lately
+  })
+}
+
+test "work that couldn't be reported is reported at her next use" {
+  play(() => {
+    team = Team()
+    tab = notebook_tab(team.ann, team.assign())
+    skip(25h, [tab])
+    tab.set_network(:offline)
+    tab.type("What's wrong", "No label")
+    wait(35s)
+    tab.set_network(:ok)
+    wait(10s)
+    tab.click("Add to my notebook")
+    expect shown(team.bo, "/")[0] == lately and tab.count(css("[role=alert]")) == 0
+  })
+}
+
+// Otherwise "not started" would say that she has no findings, and anything else that she has some.
+test "an auditor who has found nothing is shown just as one who has found something" {
+  play(() => {
+    team = Team()
+    round = team.assign()
+    _ = (record_on_page(team.ann, round), notebook_tab(team.bo, round))
+    expect shown_everywhere(team, round) == [lately, lately]
+  })
+}
+
+test "a round is called off at the first press, though an auditor has worked meanwhile" {
+  play(() => {
+    team = Team()
+    round = team.assign()
+    tab = team.lee.client.open_tab("/sections/{team.section_id}")
+    record_on_page(team.ann, round).close()
+    skip(25h, [tab])
+    tab.click("Call off")
+    tab.click("Call it off")
+    expect tab.is_visible("Assign auditors")
+  })
+}
