@@ -90,6 +90,16 @@ pub fn round_for_lead(db: State, lead: Staff, id: Str) -> OpenedRound {
 
 // A lead gets everyone's, and an auditor her own.
 pub fn rounds_being_audited(db: State, user: User) -> List<OpenedRound> {
+  claim every it in result {
+    db.rounds.row(it.id) == it.round and may_watch(db, user, it.id)
+  }
+
+  claim every id: Text {
+    if may_watch(db, user, id) {
+      any it in result { it.id == id }
+    }
+  }
+
   found = if is_lead(user) {
     db.rounds.all_by(it => it.under_way).to_list()
   } else {
@@ -98,6 +108,12 @@ pub fn rounds_being_audited(db: State, user: User) -> List<OpenedRound> {
 
   unfinished = found.filter(((_, it)) => not it.is_revealed())
   unfinished.map(((id, it)) => OpenedRound { id, round: it, viewer_id: user.id })
+}
+
+pub spec fn may_watch(db: State, user: User, round_id: Str) -> Bool {
+  db.rounds.row(round_id) is some(it)
+    and may_see(user.id, user.role, it)
+    and (it.first.finished_at is none or it.second.finished_at is none)
 }
 
 // The rounds that a lead could pair now. An auditor gets none.

@@ -1,13 +1,15 @@
 // Proves that no query's reply, or refusal, depends on a finding that's hidden from its caller. So
 // nobody can tell what it says, or whether it's there, and so can't count them. Nor does an
-// auditor's reply depend on what's linked or merged. Nothing calls this.
+// auditor's reply depend on what's linked or merged. And only the query that's about it depends on
+// when anyone last worked, so no result or ranking does. Nothing calls this.
 part proofs/secrecy
 
 import calls { CallError }
 import error
-import server/backend { Staff, User }
+import server/backend { Now, Staff, User }
 import ../share/stage { Side }
 import ./access { OpenedRound }
+import ./activity { RoundActivity }
 import ./audits { Overview, Progress }
 import ./barriers
 import ./comparison { Comparison }
@@ -22,6 +24,7 @@ import ./summaries { RoundSummary }
 // Every query that reaches findings, with its arguments. Add a case for each new one.
 pub type Query =
   | my_work
+  | activity(Now)
   | notebook(round_id: Text)
   | comparison(round_id: Text)
   | screenshot(FindingKey)
@@ -33,6 +36,7 @@ pub type Query =
 
 type Reply =
   | work(Work)
+  | activity(Map<Text, RoundActivity>)
   | notebook(Notebook)
   | comparison(Comparison)
   | finding(Finding?)
@@ -57,6 +61,7 @@ fn reply_to(db: State, user: User, lead: Staff, query: Query) -> Reply {
 fn answer(db: State, user: User, lead: Staff, query: Query) -> Reply {
   match query {
     :my_work => :work(rounds.my_work(user, db))
+    :activity(now) => :activity(activity.current(user, db, now))
     :notebook(id) => :notebook(notebook.mine(user, db, id))
     :comparison(id) => :comparison(comparison.of_round(user, db, id))
     :screenshot(key) => :finding(access.finding(db, user, key))
@@ -82,7 +87,8 @@ spec fn is_hidden(db: State, user_id: Str, role: Int, key: FindingKey) -> Bool {
 }
 
 // Whether `b` is `a` after a finding that's hidden from the user was added, changed or deleted.
-// If she isn't a lead, they may also differ in any way in what's linked and merged.
+// They may also differ in any way in when people last worked, and if she isn't a lead, in what's
+// linked and merged.
 spec fn differ_in_secret(a: State, b: State, user_id: Str, role: Int, key: FindingKey) -> Bool {
   a.is_valid()
     and b.is_valid()
@@ -94,6 +100,7 @@ spec fn differ_in_secret(a: State, b: State, user_id: Str, role: Int, key: Findi
       highest_deleted: b.highest_deleted,
       links: b.links,
       merges: b.merges,
+      last_work: b.last_work,
     })
     and (role < 1 or (identical(b.links, a.links) and identical(b.merges, a.merges)))
 }
@@ -116,6 +123,7 @@ pub proof fn hidden_finding_changes_no_reply(
   query: Query,
 ) {
   require user.id == lead.id, differ_in_secret(a, b, user.id, role_behind(query, user), key)
+  require query is not :activity(_) or identical(b.last_work, a.last_work)
 
   claim if reply_to(a, user, lead, query) returns x and reply_to(b, user, lead, query) returns y {
     identical(x, y)
@@ -123,6 +131,7 @@ pub proof fn hidden_finding_changes_no_reply(
 
   match query {
     :my_work => same_work(a, b, user, key)
+    :activity(now) => same_activity(a, b, user, key, now)
     :notebook(id) => same_notebook(a, b, user, key, id)
     :comparison(id) => same_comparison(a, b, user, key, id)
     :screenshot(asked) => same_finding(a, b, user, key, asked)

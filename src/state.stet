@@ -176,6 +176,12 @@ pub fn State.highest_deleted_from(self, round_id: Text, author_id: Text) -> Int 
 
 // Earlier releases saved no rows for this, so an auditor without one may well have worked.
 pub fn State.last_work_of(self, round_id: Str, auditor_id: Str) -> LastWork {
+  // The rules, the mutations and the query all call this, so it needs a claim of its own.
+  spec is_seated = @rounds.row(round_id) is some(it)
+    and (auditor_id == it.first.auditor_id or auditor_id == it.second.auditor_id)
+  claim result
+    == (@last_work.row((round_id, auditor_id)) else if is_seated { :unknown } else { :not_started })
+
   if @last_work.get((round_id, auditor_id)) is some(saved) { return saved }
   if @rounds.get(round_id)?.side_of(auditor_id) is none { :not_started } else { :unknown }
 }

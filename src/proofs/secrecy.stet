@@ -126,6 +126,14 @@ proof fn same_work(a: State, b: State, user: User, key: FindingKey) {
   }
 }
 
+proof fn same_activity(a: State, b: State, user: User, key: FindingKey, now: Now) {
+  require differ_in_secret(a, b, user.id, user.role, key), identical(b.last_work, a.last_work)
+
+  claim if activity.current(user, a, now) returns x and activity.current(user, b, now) returns y {
+    identical(x, y)
+  }
+}
+
 proof fn same_notebook(a: State, b: State, user: User, key: FindingKey, id: Text) {
   require differ_in_secret(a, b, user.id, user.role, key)
 
