@@ -88,32 +88,63 @@ pub fn round_for_lead(db: State, lead: Staff, id: Str) -> OpenedRound {
   OpenedRound { id, round: found, viewer_id: lead.id }
 }
 
-// A lead gets everyone's, and an auditor her own.
-pub fn rounds_being_audited(db: State, user: User) -> List<OpenedRound> {
+// Which rounds a screen shows.
+pub type Among = own | round(id: Text) | section(id: Text) | audit(id: Text)
+
+// Gives those of them that the user may see.
+pub fn rounds_being_audited(db: State, user: User, among: Among) -> List<OpenedRound> {
   claim every it in result {
-    db.rounds.row(it.id) == it.round and may_watch(db, user, it.id)
+    db.rounds.row(it.id) == it.round and watches(db, user, among, it.id)
   }
 
   claim every id: Text {
-    if may_watch(db, user, id) {
+    if watches(db, user, among, id) {
       any it in result { it.id == id }
     }
   }
 
-  found = if is_lead(user) {
-    db.rounds.all_by(it => it.under_way).to_list()
-  } else {
-    db.rounds.all_with_key(it => it.auditor, user.id).to_list()
+  found = match among {
+    :own => db.rounds.all_with_key(it => it.auditor, user.id).to_list()
+    :round(id) => if db.rounds.get(id) is some(it) { [(id, it)] } else { [] }
+    :section(id) => db.rounds.all_with_key(it => it.under_way, id).to_list()
+    :audit(id) => under_way_in_audit(db, id)
   }
 
-  unfinished = found.filter(((_, it)) => not it.is_revealed())
-  unfinished.map(((id, it)) => OpenedRound { id, round: it, viewer_id: user.id })
+  prove every id: Text {
+    if watches(db, user, among, id) and db.rounds.row(id) is some(it) { found.has((id, it)) }
+  }
+
+  shown = found.filter(((_, it)) => not it.is_revealed() and may_see_round(user.id, user.role, it))
+  shown.map(((id, it)) => OpenedRound { id, round: it, viewer_id: user.id })
 }
 
-pub spec fn may_watch(db: State, user: User, round_id: Str) -> Bool {
-  db.rounds.row(round_id) is some(it)
-    and may_see(user.id, user.role, it)
+fn under_way_in_audit(db: State, audit_id: Str) -> List<(Text, Round)> {
+  claim every (id, it) in result {
+    db.rounds.row(id) == it and db.sections.row(it.section_id)?.audit_id == audit_id
+  }
+
+  claim every id: Text {
+    if db.rounds.row(id) is some(it)
+        and it.paired_at is none
+        and db.sections.row(it.section_id)?.audit_id == audit_id {
+      result.has((id, it))
+    }
+  }
+
+  under_way = db.rounds.all_by(it => it.under_way).to_list()
+  under_way.filter(((_, it)) => db.sections.get(it.section_id)?.audit_id == audit_id)
+}
+
+pub spec fn watches(db: State, user: User, among: Among, round_id: Str) -> Bool {
+  it = db.rounds.row(round_id) else return false
+  may_see(user.id, user.role, it)
     and (it.first.finished_at is none or it.second.finished_at is none)
+    and match among {
+      :own => user.id == it.first.auditor_id or user.id == it.second.auditor_id
+      :round(id) => round_id == id
+      :section(id) => it.section_id == id
+      :audit(id) => db.sections.row(it.section_id)?.audit_id == id
+    }
 }
 
 // The rounds that a lead could pair now. An auditor gets none.

@@ -1,7 +1,7 @@
 // How lately each auditor has worked. It isn't in `RoundSummary`, since a query that takes the time
 // is run again every two seconds, and since no result or decision may depend on it.
 import server/backend { Now, User }
-import ./access { OpenedRound }
+import ./access { Among, OpenedRound }
 import ./state { LastWork, State }
 
 // It has whole days and no time, since someone who watched the time could count her bursts of work.
@@ -10,12 +10,12 @@ pub type Activity = unknown | not_started | days_ago(Int)
 // By auditor's id, for those of a round who haven't finished.
 pub type RoundActivity = Map<Text, Activity>
 
-// Gives each round that's being audited and that the user may see, by its id.
-export query current(user: User, db: State, now: Now) -> Map<Text, RoundActivity> {
-  claim succeeds and every id: Text { result.has(id) == access.may_watch(db, user, id) }
+// Gives each of these rounds that's being audited and that the user may see, by its id.
+export query current(user: User, db: State, now: Now, among: Among) -> Map<Text, RoundActivity> {
+  claim succeeds and every id: Text { result.has(id) == access.watches(db, user, among, id) }
   claim succeeds and every id, shown in result { is_true_of(shown, db, id, now) }
 
-  Map.of(access.rounds_being_audited(db, user), it => (it.id, in_round(db, it, now)))
+  Map.of(access.rounds_being_audited(db, user, among), it => (it.id, in_round(db, it, now)))
 }
 
 fn in_round(db: State, opened: OpenedRound, now: Moment) -> RoundActivity {

@@ -25,7 +25,7 @@ test "in a round that an earlier release saved, nobody's last work is known" {
 
 // What the viewer is told of a round's unfinished auditors, A before B.
 fn told(viewer: Teammate, round_id: Str) -> List<Activity> {
-  viewer.client.send(Server.activity.current()).get(round_id)?.values() else []
+  viewer.client.send(Server.activity.current(:round(round_id))).get(round_id)?.values() else []
 }
 
 fn work(auditor: Teammate, round_id: Str) {
@@ -43,7 +43,8 @@ test "only a round's auditors work in it, and only they and the leads are told" 
       expect told(viewer, round) == [:days_ago(0), :not_started]
     }
 
-    expect cy.client.send(Server.activity.current()).is_empty()
+    among = each(Among.own, :round(round), :section(team.section_id), :audit(team.audit_id))
+    expect cy.client.send(Server.activity.current(among)).is_empty()
   })
 }
 

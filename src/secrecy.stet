@@ -8,7 +8,7 @@ import calls { CallError }
 import error
 import server/backend { Now, Staff, User }
 import ../share/stage { Side }
-import ./access { OpenedRound }
+import ./access { Among, OpenedRound }
 import ./activity { RoundActivity }
 import ./audits { Overview, Progress }
 import ./barriers
@@ -24,7 +24,7 @@ import ./summaries { RoundSummary }
 // Every query that reaches findings, with its arguments. Add a case for each new one.
 pub type Query =
   | my_work
-  | activity(Now)
+  | activity(Now, Among)
   | notebook(round_id: Text)
   | comparison(round_id: Text)
   | screenshot(FindingKey)
@@ -61,7 +61,7 @@ fn reply_to(db: State, user: User, lead: Staff, query: Query) -> Reply {
 fn answer(db: State, user: User, lead: Staff, query: Query) -> Reply {
   match query {
     :my_work => :work(rounds.my_work(user, db))
-    :activity(now) => :activity(activity.current(user, db, now))
+    :activity(now, among) => :activity(activity.current(user, db, now, among))
     :notebook(id) => :notebook(notebook.mine(user, db, id))
     :comparison(id) => :comparison(comparison.of_round(user, db, id))
     :screenshot(key) => :finding(access.finding(db, user, key))
@@ -123,7 +123,7 @@ pub proof fn hidden_finding_changes_no_reply(
   query: Query,
 ) {
   require user.id == lead.id, differ_in_secret(a, b, user.id, role_behind(query, user), key)
-  require query is not :activity(_) or identical(b.last_work, a.last_work)
+  require query is not :activity(_, _) or identical(b.last_work, a.last_work)
 
   claim if reply_to(a, user, lead, query) returns x and reply_to(b, user, lead, query) returns y {
     identical(x, y)
@@ -131,7 +131,7 @@ pub proof fn hidden_finding_changes_no_reply(
 
   match query {
     :my_work => same_work(a, b, user, key)
-    :activity(now) => same_activity(a, b, user, key, now)
+    :activity(now, among) => same_activity(a, b, user, key, now, among)
     :notebook(id) => same_notebook(a, b, user, key, id)
     :comparison(id) => same_comparison(a, b, user, key, id)
     :screenshot(asked) => same_finding(a, b, user, key, asked)

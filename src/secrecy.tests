@@ -52,7 +52,7 @@ fn merge_another(team: Team) {
 fn pry(outsiders: [TestClient], team: Team, round: Str, author_id: Str) {
   for client in outsiders {
     _ = client.post_call(Server.rounds.my_work())
-    _ = client.post_call(Server.activity.current())
+    _ = client.post_call(Server.activity.current(:round(round)))
     _ = client.post_call(Server.notebook.mine(round))
     _ = client.post_call(Server.comparison.of_round(round))
     _ = client.post_call(Server.sections.one(team.section_id))

@@ -223,7 +223,7 @@ fn Game.check_work(self, viewer: Person) {
 }
 
 fn Game.check_activity(self, viewer: Person) {
-  shown = @client(viewer).send(Server.activity.current())
+  shown = @client(viewer).send(Server.activity.current(:audit(@audit_id)))
   being_audited = @model.rounds.filter(it => it.is_shown_to(viewer) and not it.is_revealed())
   expect shown.size == being_audited.size
   for round in being_audited {

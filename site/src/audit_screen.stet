@@ -17,7 +17,7 @@ import ./scope { Instructions, NewScopeDialog, ScopeFields, ScopeHeading }
 
 view AuditScreen(id: Text) at "/audits/{id}" in Shell {
   live audit = await Server.audits.overview(id)
-  live activity = await Server.activity.current()
+  live activity = await Server.activity.current(:audit(id))
   live decision = calls.deciding_on(@audit.scope)
   var is_adding = false
   var is_editing = false

@@ -8,7 +8,7 @@ import ./round_parts { RoundGroup, is_open }
 
 view HomeScreen() at "/" in Shell {
   live work = await Server.rounds.my_work()
-  live activity = await Server.activity.current()
+  live activity = await Server.activity.current(:own)
   live is_lead = await Server.account.is_lead()
   live to_audit = @work.own.filter(round => is_open(round))
   live to_lead = @work.to_pair + @work.to_merge

@@ -16,7 +16,7 @@ import ./working { work_in }
 
 view NotebookScreen(id: Text) at "/rounds/{id}/notebook" in Shell {
   live book = await Server.notebook.mine(id)
-  live activity = await Server.activity.current()
+  live activity = await Server.activity.current(:round(id))
   live is_open = round_parts.is_open(@book.round)
   live work = work_in(id, @is_open)
 

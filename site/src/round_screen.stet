@@ -16,7 +16,7 @@ import ./scope { ScopeHeading }
 
 view RoundScreen(id: Text) at "/rounds/{id}" in Shell {
   live compared = await Server.comparison.of_round(id)
-  live activity = await Server.activity.current()
+  live activity = await Server.activity.current(:round(id))
   live round = @compared.round
 
   <header>

@@ -20,7 +20,7 @@ import ../../src/rounds
 // A link can say `assign`, to open the dialog at once.
 view SectionScreen(id: Text, edit assign: Bool = false) at "/sections/{id}" in Shell {
   live section = await Server.sections.one(id)
-  live activity = await Server.activity.current()
+  live activity = await Server.activity.current(:section(id))
   var is_editing = false
   live is_free = @section.looks.all(it => it.round.stage is :done)
   live decision = calls.deciding_on(@section.scope)

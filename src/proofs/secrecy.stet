@@ -126,10 +126,11 @@ proof fn same_work(a: State, b: State, user: User, key: FindingKey) {
   }
 }
 
-proof fn same_activity(a: State, b: State, user: User, key: FindingKey, now: Now) {
+proof fn same_activity(a: State, b: State, user: User, key: FindingKey, now: Now, among: Among) {
   require differ_in_secret(a, b, user.id, user.role, key), identical(b.last_work, a.last_work)
 
-  claim if activity.current(user, a, now) returns x and activity.current(user, b, now) returns y {
+  claim if activity.current(user, a, now, among) returns x
+      and activity.current(user, b, now, among) returns y {
     identical(x, y)
   }
 }
