@@ -1,5 +1,6 @@
 // The page. Each screen is a view with an address, in one of the files that's imported here.
 import calls { CallError }
+import router
 import site
 import ./layout { Layout, Lobby }
 import ./account_screen
@@ -21,7 +22,11 @@ const config = site.Config {}
 // This takes a screen's place if there's no such address, or if a query that the screen awaits is
 // refused.
 view ErrorPage(error: CallError) at else in Layout {
-  task note { working.note_refusal() }
+  task note {
+    restart on router.url
+
+    working.note_refusal()
+  }
 
   <Lobby>
     // If a session has just ended, the layout is already offering a sign-in.
