@@ -68,7 +68,7 @@ An *audit* is of one website, which is split into *sections*. In a *round*, two 
 - A merging isn't finished from a screen that doesn't show its links and barriers as they now are. Nothing is reopened from one that's behind on the later rounds' links, or on which of them are merged.
 - The section's screen lists each known barrier once, with all its findings, which go by round, then A before B, then number. A barrier has their worst severity, and each of their criteria and affected groups once, in the order that the form offers them. Its title, place and steps each come from the first finding where that isn't blank. The list goes worst first, and then by first finding.
 - An auditor who hasn't finished is "not started" until she works in that notebook, and then "worked in the last day". From 24 hours on she's "last worked 1 day ago" and so on, in whole days of 24 hours, rounded down. An open screen keeps up with that.
-- She works in a notebook by opening it, by typing, clicking or dropping a file in it, and by taking back that she has finished. That's noted to within half a minute. Leaving it open isn't work, and nor is signing in, her list of work, the round's screen or another notebook.
+- She works in a notebook by opening it, by typing, clicking or dropping a file in it, and by taking back that she has finished. That's noted to within half a minute. Leaving it open isn't work, and nor is its coming back to her tab when she's put back, signing in, her list of work, the round's screen or another notebook.
 - Someone who replaces an auditor is "not started", and someone who is put back is as she was before. An auditor whom an earlier release assigned is "not finished" until she next works there.
 - A lead can replace an auditor who hasn't finished. That auditor loses the round, and her findings are neither counted nor shown, even to her, unless she's put back. The dialog says that someone new starts empty and someone put back gets her notebook back, in the same words whoever is chosen.
 - A lead can call off a round until both have finished. The dialog always says that any replaced auditor's notebook is deleted too. An auditor's working meanwhile doesn't stop it. Once both have finished, the round, its section and its audit can't be deleted.

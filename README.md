@@ -8,7 +8,7 @@ The app shows what each found alone, and ranks the sections by how much they nee
 
     estimated total = barriers known before it × its barriers ÷ links, rounded up
 
-It warns that a result is lopsided if there's a match, and one of the two counts is at least three times the other. Findings can have a WCAG criterion and a screenshot, likely pairs and links are suggested, and an audit's findings and its known barriers each download as a spreadsheet. NOTES.md has the rules.
+It warns that a result is lopsided if there's a match, and one of the two counts is at least three times the other. Findings can have a WCAG criterion and a screenshot, likely pairs and links are suggested, and an audit's findings and its known barriers each download as a spreadsheet. While a round is being audited, its auditors and the leads see how many days ago each auditor last worked in her notebook. NOTES.md has the rules.
 
 ## Starting it
 
@@ -18,7 +18,7 @@ Open http://127.0.0.1:8081 and sign in as that admin, who is also a lead. Invite
 
 People come in by invitation only, so a new server needs those two settings before anyone can sign in. An auditor sees nothing until she's assigned. Leads can invite and disable auditors. Admins give roles, and can demote or disable each other. Anyone who joined by herself under an earlier release keeps her account, so look through People and disable any stranger.
 
-Rounds from before merging open as they were, and those with something known before them wait to be merged. Until then, a section is ranked without them. An earlier release can't open the data after that, so back it up first.
+Rounds from before merging open as they were, and those with something known before them wait to be merged. Until then, a section is ranked without them. An auditor whom an earlier release assigned is "not finished" until she next works there. An earlier release can't open the data after an upgrade, so back it up first.
 
 ## Limits
 - **Merging assumes that the site hasn't changed between rounds.** A barrier that has been fixed stays known, and one that was added since looks as if it had been missed.
@@ -26,6 +26,7 @@ Rounds from before merging open as they were, and those with something known bef
 - **A lead may run a round that she audits,** since a team may have just two people. She then pairs her own findings, which sets the estimate, and can replace her partner or call the round off.
 - **A lead who audits a later round can read the section's known barriers and its result,** as well as its earlier rounds. Whoever assigns her is warned, but she's marked "Repeat auditor" only if she finished an earlier round there.
 - **A former lead brings no warning** when she's assigned to a section, though she may have read its earlier findings.
+- **"Worked" means that she opened or used her notebook,** and not that she found anything, which is secret. Testing the site with the notebook left alone doesn't show, and nor does work in a tab that was loaded before this release.
 - **There's no storage quota,** so an auditor who is assigned could fill the disk or the memory.
 - **A screenshot keeps its metadata,** so a photo can tell the leads and the other auditor where it was taken. An auditor is told that before she adds one.
 
@@ -35,11 +36,13 @@ Rounds from before merging open as they were, and those with something known bef
 **Who sees what**
 - **A call to join is always refused,** before it can mail a code or add anyone. That there's no other way in without an invitation isn't proved, and is tested just for a password reset.
 - **Findings stay secret.** Until both auditors have finished, only its author can read a finding, whatever anyone's role. After that, just the two auditors and the leads can. Nobody can read a replaced auditor's.
-- **So does their number.** Adding, changing or deleting a finding that's hidden from someone makes no difference to the answer, or the refusal, when she asks for her work, a notebook, a round, a section, a merging, an audit or the list of audits, or when a screenshot is looked up for her. For the spreadsheets and for the replies to changes, that's only tested. A screenshot's finding isn't fetched until she's known to be allowed it. How long a reply takes isn't proved, and is measured only for that refusal, by slow/timing.py.
+- **So does their number.** Adding, changing or deleting a finding that's hidden from someone makes no difference to the answer, or the refusal, when she asks for her work, when people last worked, a notebook, a round, a section, a merging, an audit or the list of audits, or when a screenshot is looked up for her. For the spreadsheets and for the replies to changes, that's only tested. A screenshot's finding isn't fetched until she's known to be allowed it. How long a reply takes isn't proved, and is measured only for that refusal, by slow/timing.py.
 - **An auditor is given just the rounds that she's assigned to,** in her list of work and when she asks for a round, a notebook or a screenshot. That the leads' own queries refuse her is only tested. Unless she's a lead, those answers are the same whatever is linked or merged, and whatever the findings of other people's rounds say. That other rounds' pairs make no difference isn't proved.
+- **Only the leads and a round's two auditors are told when those two last worked,** and only of one who hasn't finished. They're given whole days of 24 hours, rounded down, since the time saved for that notebook. The words that the screens use for that are only tested.
 
 **What may change.** These hold for every mutation, including any that's added later, and are checked on every save as well.
 - **Findings stay as they were written.** Only its author changes one, and only until she has finished, unless a lead calls off the whole round. Only she says that she has finished, or takes that back. She isn't replaced while she has finished, and once both have, that's final.
+- **Only an auditor changes when she last worked,** only to the present, and only in a notebook that's then open to her. Assigning her, replacing her and putting her back leave it as it was, and so does any change to a finding. That her page reports her work, and nothing else, is only tested, and so is that taking back a finish counts.
 - **A deleted finding's number isn't used again,** so a call that arrives late can't act on another finding. That goes for deletes that this release or a later one recorded.
 - **Only a lead** sets up audits and sections, assigns auditors and pairs findings. Pairs change only from when both have finished until a lead says that they're done.
 - **Only a lead merges,** and in order. She links only from when a round's pairing is done and the earlier ones are merged, and a merged round's links don't change. A link joins one of a round's barriers to one that was new in an earlier round of its section, one to one.
@@ -55,17 +58,18 @@ Rounds from before merging open as they were, and those with something known bef
 - **Merging a round never lowers the number found,** which is also at least what any merged round found by itself. A merged result's second count and its matches are that round's barriers and links. That its first count and its number found agree with the length of the list is only tested.
 - **"Round 2 to merge"** is worked out as the first paired round that waits, whenever one does. Passing that to the screens is only tested, and so is "Repeat auditor".
 - **The ranking** has each of an audit's sections that has a merged round, once, by the latest of those, in the order that NOTES.md gives. The audit's totals are the sums over that ranking, and count its lopsided sections.
+- **When anyone last worked makes no difference** to what's sent for a list of work, a round, a section, a merging or an audit, and so to no result or ranking. For the spreadsheets that isn't proved.
 
 ## What's checked as it runs
 Every save checks that a round has two different auditors and isn't done before both have finished, that what's typed is within its limits, and that only a lead sets someone else's name. A start on another release's data checks that its links, pairs and findings fit together, which the proofs about lists and secrecy rest on. Each read of a section's barriers checks that it's made as that lead.
 
 ## What's only tested
 Everything else, including that allowed changes succeed and save what was asked for, accounts, the suggestions and the spreadsheets.
-- Five people take drawn sequences of 400 actions, with crashes between some. Each action's outcome, and what people are then shown, has to match a plain model of the rules.
+- Five people take drawn sequences of 400 actions, with crashes and days between some. Each action's outcome, and what people are then shown, has to match a plain model of the rules.
 - Three scenes are played with and without an auditor's findings, and compare every reply that the others get: in a first round, in a third one as she finishes and reopens, and after she's replaced. Two more compare what the auditor of a second round gets, with and without the first round's findings, and with and without her round being linked and merged.
 - Each button of a notebook, an empty audit and an unassigned section is pressed with its call held back, and mustn't destroy a change that overtook it.
 - Each screen that shows a result is read back with lopsided results and others, for the lead and both auditors.
-- slow/upgrade.py checks that someone who joined by herself, on an earlier build, still signs in, and slow/upgrade_rounds.py that an earlier build's second round waits and can be merged.
+- slow/upgrade.py checks that someone who joined by herself, on an earlier build, still signs in, slow/upgrade_rounds.py that an earlier build's second round waits and can be merged, and slow/upgrade_work.py that its auditors are "not finished" until they work.
 - Others act as several people at once, with stale screens, lost replies and crashes.
 
 No screen reader has been tried on it.
@@ -75,15 +79,17 @@ No screen reader has been tried on it.
     stet build && slow/timing.py tmp/main    # by hand, on an idle machine
     slow/upgrade.py OLD_BUILD tmp/main       # by hand, with a build that let anyone join
     slow/upgrade_rounds.py OLD_BUILD tmp/main    # by hand, with a build from before merging
+    slow/upgrade_work.py OLD_BUILD tmp/main      # by hand, with a build from before work was noted
 
 ## The code
-Start with src/state.stet for what's saved, src/rules.stet for how it may change, and src/access.stet for who sees it. src/barriers.stet gathers a section's known barriers, and src/standings.stet works out its result. src/secrecy.stet has the proof that replies give nothing away. share/ has the estimate, the ranking and the suggestions. The other files in src/ export what the screens in site/src/ call. Run `stet accept` after changing a saved type.
+Start with src/state.stet for what's saved, src/rules.stet for how it may change, and src/access.stet for who sees it. src/barriers.stet gathers a section's known barriers, and src/standings.stet works out its result. src/activity.stet says when auditors last worked, which site/src/working.stet reports. src/secrecy.stet has the proof that replies give nothing away. share/ has the estimate, the ranking and the suggestions. The other files in src/ export what the screens in site/src/ call. Run `stet accept` after changing a saved type.
 
 The page uses Stet's look, data table, combobox, dialogs, toasts, uploads and icons. It leaves out:
 - sortable, since pairing and linking aren't ordering, and radio buttons suit a keyboard or a screen reader better than dragging.
 - panes and tabs, since the two lists have to be read together, and stack when the page is zoomed.
 - the data table and tree_view for the known barriers, since each has paragraphs and pictures, and the list has one set order. Its findings are in the browser's own `<details>`.
 - zoomable, since a screenshot opens in a tab of its own, where it can be kept beside the site that's being tested.
+- relative_time for when an auditor last worked, since it needs the exact time, which the page isn't sent.
 - the combobox for choosing auditors, since a team fits in a plain select.
 
 ## Putting it online
