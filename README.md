@@ -31,34 +31,37 @@ Rounds from before merging open as they were, and those with something known bef
 - **A screenshot keeps its metadata,** so a photo can tell the leads and the other auditor where it was taken. An auditor is told that before she adds one.
 
 ## What's proved
-`stet prove` shows these for every input, of calls that don't panic. It trusts Stet's libraries for signing in and for storage. The proofs stop at what the server's functions return, so all that the page then shows is only tested.
+`stet prove` shows these for every input, of calls that don't panic. It trusts Stet's libraries for signing in and for storage. Three gaps apply throughout:
+- The proofs stop at the server's answers. What the page shows and sends, with its words, warnings and marks, is only tested.
+- What goes into the two spreadsheets isn't proved.
+- The rules take each person's role as given. That only an admin can make someone a lead is only tested.
 
 **Who sees what**
-- **A call to join is always refused,** before it can mail a code or add anyone. That there's no other way in without an invitation isn't proved, and is tested just for a password reset.
+- **Asking to join without an invitation is always refused,** before any mail is sent or anyone is added. That there's no other way in isn't proved, and is tested just for a password reset.
 - **Findings stay secret.** Until both auditors have finished, only its author can read a finding, whatever anyone's role. After that, just the two auditors and the leads can. Nobody can read a replaced auditor's.
-- **So does their number.** Adding, changing or deleting a finding that's hidden from someone makes no difference to the answer, or the refusal, when she asks for her work, when people last worked, a notebook, a round, a section, a merging, an audit or the list of audits, or when a screenshot is looked up for her. For the spreadsheets and for the replies to changes, that's only tested. A screenshot's finding isn't fetched until she's known to be allowed it. How long a reply takes isn't proved, and is measured only for that refusal, by slow/timing.py.
+- **So does their number.** A finding that's hidden from someone makes no difference to the answer, or the refusal, when she asks for her work, when people last worked, a notebook, a screenshot, a round, a merging, a section or the audits. For the replies to her changes, that's only tested. How long a reply takes isn't proved, and is measured only for a refused screenshot, by slow/timing.py.
 - **An auditor is given just the rounds that she's assigned to,** in her list of work and when she asks for a round, a notebook or a screenshot. That the leads' own queries refuse her is only tested. Unless she's a lead, those answers are the same whatever is linked or merged, and whatever the findings of other people's rounds say. That other rounds' pairs make no difference isn't proved.
-- **Only the leads and a round's two auditors are told when those two last worked,** and only of one who hasn't finished. They're given whole days of 24 hours, rounded down, since the time saved for that notebook. The words that the screens use for that are only tested.
+- **Only the leads and a round's two auditors are told when those two last worked,** and only of one who hasn't finished. They're given whole days of 24 hours, rounded down, since the time saved for that notebook.
 
 **What may change.** These hold for every mutation, including any that's added later, and are checked on every save as well.
 - **Findings stay as they were written.** Only its author changes one, and only until she has finished, unless a lead calls off the whole round. Only she says that she has finished, or takes that back. She isn't replaced while she has finished, and once both have, that's final.
-- **Only an auditor changes when she last worked,** only to the present, and only in a notebook that's then open to her. Assigning her, replacing her and putting her back leave it as it was, and so does any change to a finding. That her page reports her work, and nothing else, is only tested, and so is that taking back a finish counts.
-- **A deleted finding's number isn't used again,** so a call that arrives late can't act on another finding. That goes for deletes that this release or a later one recorded.
+- **Only an auditor changes when she last worked,** and only in a notebook that's then open to her. Assigning her, replacing her and putting her back leave it as it was, and so does saving or deleting a finding. That the time is when she really worked isn't proved: it's when her page's last report reached the server, and a report can be lost or late. That taking back a finish counts is only tested.
+- **A deleted finding's number isn't used again,** so a call that arrives late can't act on another finding. That leaves out findings deleted under the earliest releases, which kept no record of them.
 - **Only a lead** sets up audits and sections, assigns auditors and pairs findings. Pairs change only from when both have finished until a lead says that they're done.
-- **Only a lead merges,** and in order. She links only from when a round's pairing is done and the earlier ones are merged, and a merged round's links don't change. A link joins one of a round's barriers to one that was new in an earlier round of its section, one to one.
-- **Reopening** a pairing or a merging leaves that round and the later ones unmerged, and the later ones with no links. A finding that's paired or unpaired has no link afterward. That the reopened round keeps its other links, and that a screen that's behind is refused, is only tested.
+- **Only a lead merges,** and in order. She links only from when a round's pairing is done and the earlier ones are merged, and a merged round's links don't change. A link joins one of a round's barriers to one from an earlier round of its section. Within a round, links are one to one.
+- **Reopening** a pairing or a merging leaves that round and the later ones unmerged, and the later ones with no links. Making or undoing a pair drops its two findings' links. It's only tested that the reopened round keeps its other links, and that nothing is reopened from a screen that's out of date.
 - **A round keeps its section and its number.** It starts only when the section's others are done, and takes the next number.
-- **Each finding pairs with at most one other,** which is from the other notebook. No pair outlives its findings, and no other row outlives its round, section or audit.
+- **Each finding pairs with at most one other,** which is from the other notebook. No pair outlives its findings, and nothing is left behind when a round, a section or an audit is deleted.
 
 **The results**
-- **The estimate** is the formula above, is given exactly when there's a match, and is never less than what was found. A round's three numbers count the two seated auditors' findings and the round's pairs, and are sent only once the pairing is done.
-- **A result counts as lopsided** exactly when the rule above says so. If one has none missed and isn't lopsided, each of its two counts is over a third of the total. That the screens show the warning is only tested.
-- **The lists of only A, only B and both** hold each of those findings once, and their lengths agree with those numbers. They're empty until both have finished.
-- **Each finding of a merged round is in exactly one known barrier,** as its pair and its link say. No barrier has two findings from one notebook, or any from a round that isn't merged. The worst are listed first, and a barrier is never milder than one of its findings. The rest of the order and of what a barrier says is only tested, and so is passing the list to the section's screen and the spreadsheet.
-- **Merging a round never lowers the number found,** which is also at least what any merged round found by itself. A merged result's second count and its matches are that round's barriers and links. That its first count and its number found agree with the length of the list is only tested.
-- **"Round 2 to merge"** is worked out as the first paired round that waits, whenever one does. Passing that to the screens is only tested, and so is "Repeat auditor".
-- **The ranking** has each of an audit's sections that has a merged round, once, by the latest of those, in the order that NOTES.md gives. The audit's totals are the sums over that ranking, and count its lopsided sections.
-- **When anyone last worked makes no difference** to what's sent for a list of work, a round, a section, a merging or an audit, and so to no result or ranking. For the spreadsheets that isn't proved.
+- **The estimate** is the formula above, is given exactly when there's a match, and is never less than what was found. A round's own estimate counts its pairs and its two auditors' findings, and none of a replaced auditor's. Those counts are sent only once the pairing is done.
+- **A result counts as lopsided** exactly when the rule above says so. If one has none missed and isn't lopsided, each of its two counts is over a third of the total.
+- **The lists of what each found alone and what both found** hold each of a round's findings once, and their lengths agree with its counts. They're empty until both have finished.
+- **Each finding of a merged round is in exactly one known barrier,** as its pair and its link say. No barrier has two findings from one notebook, or any from a round that isn't merged. The worst are listed first, and a barrier is never milder than one of its findings. The rest of the order and of what a barrier says is only tested, and so is passing the list to the section's screen.
+- **A section's result after merging is only partly proved.** Adding a round to a result never lowers the number found, and a section has found at least as many as any of its merged rounds. Where its result comes from links, the latest round's barriers and links are counted correctly. It's only tested that the links are used whenever something was known before, and that the number "in earlier rounds" is right. The section's number found, its estimate and its rank all rest on those two.
+- **"Round 2 to merge"** is worked out as the first paired round that waits, whenever one does. Passing that to the screens is only tested, and so is who counts as a "Repeat auditor".
+- **The ranking** has each of an audit's sections that has a merged round, once, by the latest of those, in the order that NOTES.md gives. The audit's totals add up those sections, and count the lopsided ones. A section with no match adds nothing to the number missed.
+- **When anyone last worked makes no difference** to what's sent for a list of work, a round, a section, a merging or an audit, and so to no result or ranking.
 
 ## What's checked as it runs
 Every save checks that a round has two different auditors and isn't done before both have finished, that what's typed is within its limits, and that only a lead sets someone else's name. A start on another release's data checks that its links, pairs and findings fit together, which the proofs about lists and secrecy rest on. Each read of a section's barriers checks that it's made as that lead.
