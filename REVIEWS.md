@@ -43,3 +43,50 @@ README.md or NOTES.md names each of these gaps. I tried them, and each could hur
 - **There's no storage quota.** One auditor saved 3,000 findings of 5,000 characters in 15 seconds, and nothing slowed or refused her.
 
 A lead who audits a later round can still read the section's known barriers, which the ticket has settled.
+
+## 2027-01-09, second review, of 7d7f868
+
+**What I tried.** I looked where the review above didn't, with the built server, over HTTP and in Chromium with real clicks and keys. I didn't try its four bugs again, or a screen reader.
+- Drafts after Escape, a reload, signing out and another lead's edit, and in two tabs. Typing during a slow save, double clicks, Back and Forward, the criterion box and odd web addresses.
+- Tabbing through a notebook and the pairing screen, each at three window sizes or more.
+- Screenshots that are empty, cut short, disguised, oddly named, used twice, or either side of 8 MB.
+- Old, used and withdrawn links, inviting someone twice, and two admins demoting each other at once.
+- Data that's cut short, missing a picture, reached through a link, or opened by a second server.
+- Sorting the ranking, 306 sections in it, and merging rounds of 600 findings that are all worded alike.
+
+I found four more bugs. None loses a saved finding or gives one away.
+
+### Bugs, worst first
+
+**5. Finish doesn't warn of an unsaved edit, or of a finding typed in another tab.**
+- *Input (a):* Bo has finished. Ann presses Edit on A1, types how to reproduce it, and presses Escape, which keeps her typing. Then she presses Finish.
+- *Input (b):* Ann types a new finding without adding it. She opens her notebook in a second tab, where the form says "You typed this in another tab", and presses Finish there.
+- *Right answer:* the dialog says that her typing will be left out, as it does for this tab's form and for an unsaved screenshot. The second finish can't be taken back.
+- *What it did:* neither dialog mentioned it. She finished, and the steps in (a) and the finding in (b) were out of the round for good. Her text was still at the foot of the notebook, with only Discard.
+
+**6. The keyboard's focus can be wholly hidden behind the top bar or the bottom one.**
+- *Input:* in a window of 320 × 568, Ann opens an empty notebook, and tabs from the top to "Where on the page". Or, with six findings of five lines each, she tabs down the notebook and back up with Shift+Tab.
+- *Right answer:* the focused control comes into view. AGENTS.md says that everything has to work by keyboard and at 320 pixels, and this is 2.4.11 Focus Not Obscured in the app's own list.
+- *What it did:* the field stayed behind the bottom bar. Among the findings, so did Edit, Delete and "Add a screenshot", and on the way back they were behind the top bar. The focus was hidden at 12 of 54 presses. At 640 × 360, the room that a laptop has at 200% zoom, it was 16 of 64. At 1280 × 720 it happened once, at "WCAG criterion" on the way up.
+
+**7. Deleting a finding is refused after its author adds a screenshot to it.**
+- *Input:* with just one tab open, Ann adds a screenshot to A5 and waits until the picture is shown. She presses Delete on A5, and confirms.
+- *Right answer:* it's deleted, as it is after she edits its words. NOTES.md refuses only a finding that "has changed since the page showed it".
+- *What it did:* "That wasn't saved, because this has changed since you opened it." That happened every time, after waits of up to 70 seconds. A second try deletes it.
+
+**8. A web address with a login in it is a dead link.**
+- *Input:* a lead gives a section the address `https://qa:pw@staging.example.com/cart`, as for a site that's being staged. Ann clicks it in her notebook.
+- *Right answer:* it opens, or else it's plain text, like any other address that isn't a link.
+- *What it did:* it had the link's icon and "(opens in a new tab)", but clicking did nothing. Nobody was told why.
+
+### For the owner to decide
+README.md or NOTES.md names the first three. The rest could be deliberate.
+- **An unadded finding stays in the browser after Sign out.** Bo wasn't shown Ann's when she signed in on the same browser, but its text was readable in local storage. That matters if auditors share a testing machine.
+- **A section that has been fixed ranks as the neediest.** Cart was 10/10/10, and its second round found nothing. Once that was merged, Cart said "having none suggests that much was missed", and ranked above a section with 18 missed.
+- **A lead who pairs her own findings brings no mark.** She paired all four of hers with Bo's, and the result was a plain "No sign that any were missed".
+- **The Finish dialog isn't updated if her partner finishes while it's open.** It still said "You can reopen your notebook until Bo finishes too", and her finish was final.
+- **Cancel does nothing while a dialog waits for the server.** Offline, Lee pressed Replace and then Cancel. The dialog stayed, saying that it was waiting, and Ann was replaced when the network came back. An edit to a finding was saved in the same way.
+- **On an audit's screen, the dialog for choosing auditors closes without a word** if another lead assigns that section first. NOTES.md promises a notice only for another look.
+- **Of two pictures dropped on a finding, one is left out** with no message.
+- **Inviting someone again resets her role** to the one in the form, which starts as auditor. So an admin who resends a lead's invitation can demote her unawares.
+- **Nobody can change her name once she has joined.** Every admin that ADMIN_EMAIL adds is "Admin", on the screens and under "Found by" in the spreadsheet.
