@@ -3,8 +3,7 @@
 An *audit* is of one website, which is split into *sections*. In a *round*, two auditors go through one section, each with a *notebook* of *findings*. A *pair* is two findings, one from each notebook, that describe the same problem. A round's *barriers* are its pairs and its unpaired findings. A lead *merges* them into the section's *known barriers*, and a *link* says that one of them is a known barrier that was found again. A result is *lopsided* when it has a match, and one of its two counts is at least three times the other.
 
 ## Open questions
-- Is it right that opening a notebook counts as working in it? If only findings counted, "not started" would tell her partner and the leads that she has none, and each change of the time that she has another. So any use of the notebook counts, and someone who opens it and finds nothing has "worked".
-- What should someone be who was replaced under an earlier release, and is put back now? She's "not started", like a newcomer. Only her findings could show that she was there, and they're secret.
+None.
 
 ## Rules that must always hold
 **Who may see and do what**
@@ -69,7 +68,7 @@ An *audit* is of one website, which is split into *sections*. In a *round*, two 
 - The section's screen lists each known barrier once, with all its findings, which go by round, then A before B, then number. A barrier has their worst severity, and each of their criteria and affected groups once, in the order that the form offers them. Its title, place and steps each come from the first finding where that isn't blank. The list goes worst first, and then by first finding.
 - An auditor who hasn't finished is "not started" until she works in that notebook, and then "worked in the last day". From 24 hours on she's "last worked 1 day ago" and so on, in whole days of 24 hours, rounded down. An open screen keeps up with that.
 - She works in a notebook by opening it, by typing, clicking or dropping a file in it, and by taking back that she has finished. That's noted to within half a minute. Leaving it open isn't work, and nor is its coming back to her tab when she's put back, signing in, her list of work, the round's screen or another notebook.
-- Someone who replaces an auditor is "not started", and someone who is put back is as she was before. An auditor whom an earlier release assigned is "not finished" until she next works there.
+- Someone who replaces an auditor is "not started", and someone who is put back is as she was before, or "not started" if an earlier release replaced her. An auditor whom an earlier release assigned is "not finished" until she next works there.
 - A lead can replace an auditor who hasn't finished. That auditor loses the round, and her findings are neither counted nor shown, even to her, unless she's put back. The dialog says that someone new starts empty and someone put back gets her notebook back, in the same words whoever is chosen.
 - A lead can call off a round until both have finished. The dialog always says that any replaced auditor's notebook is deleted too. An auditor's working meanwhile doesn't stop it. Once both have finished, the round, its section and its audit can't be deleted.
 - "Findings as CSV" has a row for each finding, from the rounds whose pairing is done, merged or not. "Barriers as CSV" has one for each known barrier, by section as added and then in the list's order. Neither has estimates, or warnings about them.
