@@ -51,3 +51,62 @@ test "what a dialog has saved isn't offered again as unsaved" {
     }
   })
 }
+
+// ## Finishing
+
+const not_added = "What you've typed in the form hasn't been added."
+
+fn not_saved(number: Int) -> Text { "Your changes to A{number} haven't been saved." }
+
+// The open dialog's sentences about what finishing would leave out.
+fn warnings_shown(tab: BrowserTab) -> List<Text> {
+  sentences = tab.texts(css("dialog p")).join(" ").split_text(". ").list()
+  sentences.filter(it => it.contains("n't been")).map(it => "{it}.")
+}
+
+fn finish_warnings(tab: BrowserTab) -> List<Text> {
+  tab.click("Finish")
+  warnings = warnings_shown(tab)
+  tab.click("Not yet")
+  warnings
+}
+
+test "Finish names a finding whose edit was closed with Escape, until that's saved" {
+  play(() => {
+    team = Team()
+    round = team.assign()
+    team.bo.finish(round)
+    team.ann.record(round, ["No label", "Low contrast", "No captions"])
+    tab = team.ann.client.open_tab("/rounds/{round}/notebook")
+    for (name, ending) in [("A1", ""), ("A2", "Cancel"), ("A3", "Save")] {
+      tab.click("Edit {name}")
+      tab.type(css("dialog textarea"), "Tab into it")
+      if ending == "" { tab.press("escape") } else { tab.click(ending) }
+    }
+
+    expect finish_warnings(tab) == ["Your changes to A1 haven't been saved."]
+    tab.reload()
+    second = team.ann.client.open_tab("/rounds/{round}/notebook")
+    for it in [tab, second] { expect finish_warnings(it) == [not_saved(1)] }
+
+    tab.click("Edit A1")
+    tab.click("Save")
+    for it in [tab, second] { expect finish_warnings(it).is_empty() }
+  })
+}
+
+test "Finish warns of a new finding in another tab of the notebook, until that's added" {
+  play(() => {
+    team = Team()
+    (cart, search) = (team.assign(), team.on_section("Search").assign())
+    first = team.ann.client.open_tab("/rounds/{cart}/notebook")
+    first.type("What's wrong", "No label")
+    second = team.ann.client.open_tab("/rounds/{cart}/notebook")
+    expect finish_warnings(second) == [not_added]
+    expect finish_warnings(team.ann.client.open_tab("/rounds/{search}/notebook")).is_empty()
+
+    first.click("Add to my notebook")
+    wait(1s)
+    expect finish_warnings(second).is_empty()
+  })
+}
