@@ -23,6 +23,7 @@ None.
 - Only its author writes, edits or deletes a finding, and only while her notebook is open. The one exception is that calling off a round deletes its findings.
 - A deleted finding's number is never given to another in that notebook.
 - Only an auditor herself says that she has finished, or takes that back. While she has finished, she isn't replaced.
+- Nobody finishes without being told of that notebook's unsaved typing in her browser.
 - Once both have finished, their findings and who they are never change.
 
 **When an auditor last worked**
@@ -76,5 +77,6 @@ None.
 - A finding can have one screenshot, of up to 8 MB. It's as private as the finding. Another is refused until that one is removed. An open notebook says once, above its findings, that a screenshot will be shared as it is, and that a photo may say where it was taken.
 - An audit, a section, a finding or a screenshot isn't deleted if it has changed since the page showed it.
 - What's typed in a dialog stays on the device until it's saved or canceled. Escape, or a click beside the dialog, only closes it.
+- Finish says "What you've typed in the form hasn't been added." of a new finding, and "Your changes to A1 haven't been saved." of each edit, even if that finding has been deleted. That covers all her browser's tabs, and she can still finish. If there's more to warn of by the time that she confirms, she's asked again.
 - A suggested pair or link is never saved unless a lead takes it. "Not the same" hides one until she leaves the screen.
 - The lead isn't shown the estimate while she's pairing or merging, so that it can't sway her.

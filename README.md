@@ -27,6 +27,7 @@ Rounds from before merging open as they were, and those with something known bef
 - **A lead who audits a later round can read the section's known barriers and its result,** as well as its earlier rounds. Whoever assigns her is warned, but she's marked "Repeat auditor" only if she finished an earlier round there.
 - **A former lead brings no warning** when she's assigned to a section, though she may have read its earlier findings.
 - **"Worked" means that she opened or used her notebook,** and not that she found anything, which is secret. Testing the site with the notebook left alone doesn't show, and nor does work in a tab that was loaded before this release.
+- **Finish can't warn of typing on another device,** or in another browser, since unsaved typing stays where it was typed. If the browser's storage is full, that goes for other tabs too.
 - **There's no storage quota,** so an auditor who is assigned could fill the disk or the memory.
 - **A screenshot keeps its metadata,** so a photo can tell the leads and the other auditor where it was taken. An auditor is told that before she adds one.
 
@@ -71,6 +72,7 @@ Everything else, including that allowed changes succeed and save what was asked 
 - Five people take drawn sequences of 400 actions, with crashes and days between some. Each action's outcome, and what people are then shown, has to match a plain model of the rules.
 - Three scenes are played with and without an auditor's findings, and compare every reply that the others get: in a first round, in a third one as she finishes and reopens, and after she's replaced. Two more compare what the auditor of a second round gets, with and without the first round's findings, and with and without her round being linked and merged.
 - Each button of a notebook, an empty audit and an unassigned section is pressed with its call held back, and mustn't destroy a change that overtook it.
+- An auditor takes drawn steps in two tabs and two notebooks, and Finish has to list just what she has left unsaved.
 - Each screen that shows a result is read back with lopsided results and others, for the lead and both auditors.
 - slow/upgrade.py checks that someone who joined by herself, on an earlier build, still signs in, slow/upgrade_rounds.py that an earlier build's second round waits and can be merged, and slow/upgrade_work.py that its auditors are "not finished" until they work.
 - Others act as several people at once, with stale screens, lost replies and crashes.

@@ -139,13 +139,13 @@ fn type_somewhere(tab: BrowserTab, edit rng: Rng, typed: Typing, edit unsaved: L
   }
 }
 
-test "whatever she does in her tabs, Finish lists just that notebook's unsaved typing" (seed: u32) {
+test "whatever she does in her tabs, Finish lists just that notebook's unsaved typing" {
   set_time_limit(2m)
   play(() => {
     team = Team()
     rounds = [team.assign(), team.on_section("Search").assign()]
     for round in rounds { team.ann.record(round, ["No label", "Low contrast"]) }
-    var rng = random.new(seed), unsaved = List<Typing>()
+    var rng = random.new(each(0..12)), unsaved = List<Typing>()
     var tabs = List.filled_by(2, _ => team.ann.client.open_tab("/rounds/{rounds[0]}/notebook"))
     for step in 0..12 {
       at = rng.below(2)

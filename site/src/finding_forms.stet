@@ -15,7 +15,6 @@ pub view NewFindingForm(round_id: Text) {
   var draft = Draft<Barrier>.blank()
 
   <form
-    id="new-finding"
     class="card"
     aria-label="Record a barrier"
     edits={edit @draft}
@@ -63,6 +62,11 @@ pub view FindingEditor(round_id: Text, entry: Entry, on.close) {
       </footer>
     </form>
   </dialog.Dialog>
+}
+
+// The finding that a FindingEditor's draft is for. A draft's place ends with its form's name.
+pub fn edited_number(draft: drafts.Summary) -> Int? {
+  (try draft.place.cut_text("#finding ").1).to_int()
 }
 
 view BarrierFields(edit barrier: Draft<Barrier>, title_id: HtmlName) {

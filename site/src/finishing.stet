@@ -1,6 +1,6 @@
 // Finishing a notebook, and waiting for the other auditor.
 import calls
-import form_state
+import drafts
 import icons { Icon }
 import uploads
 import widgets/dialog
@@ -8,6 +8,7 @@ import ../../src/activity { RoundActivity }
 import ../../src/notebook { Notebook }
 import ../../src/summaries { Auditor, RoundSummary }
 import ./finding
+import ./finding_forms
 import ./round_parts { Auditors }
 
 fn partner(round: RoundSummary) -> Auditor {
@@ -17,27 +18,38 @@ fn partner(round: RoundSummary) -> Auditor {
 pub view FinishButton(book: Notebook) {
   live decision = calls.deciding_on(book.entries.map(entry => entry.number))
 
+  // She can type in another tab while she's being asked, and is then asked again.
   fn finish() {
-    question: Text = "Finish with {book.entries.size.with_noun("finding", "findings")}?"
-    detail = unsaved_work(book) + what_follows(partner(book.round))
-    if await dialog.confirm(question, detail: detail, accept: "I've finished", decline: "Not yet") {
-      await Server.notebook.finish(book.round.id, @decision.seen)
+    loop {
+      question: Text = "Finish with {book.entries.size.with_noun("finding", "findings")}?"
+      warnings = unsaved_work(book)
+      detail = (warnings + [what_follows(partner(book.round))]).join(" ")
+      is_sure =
+        await dialog.confirm(question, detail: detail, accept: "I've finished", decline: "Not yet")
+      if not is_sure { return }
+      if unsaved_work(book).all(it => warnings.has(it)) { break }
     }
+
+    await Server.notebook.finish(book.round.id, @decision.seen)
   }
 
   <button on.click={await finish()}><Icon name={icons.check}/>"Finish"</button>
 }
 
 // Has a sentence for each piece of her work that finishing would leave out.
-fn unsaved_work(book: Notebook) -> Text {
-  var warnings = ""
-  if form_state.is_dirty("new-finding") {
-    warnings.add("What you've typed in the form hasn't been added. ")
+fn unsaved_work(book: Notebook) -> List<Text> {
+  side = if book.round.first.is_you { book.round.first.side } else { book.round.second.side }
+  typed = drafts.all.filter(it => it.path.starts_with("/rounds/{book.round.id}/notebook"))
+  edited = typed.filter_map(finding_forms.edited_number)
+  var warnings = List<Text>()
+  if edited.size < typed.size { warnings.push("What you've typed in the form hasn't been added.") }
+  for number in Set.of(edited.sorted()) {
+    warnings.push("Your changes to {side.finding_name(number)} haven't been saved.")
   }
 
   for entry in book.entries {
     if uploads.queue.any(it => it.group == finding.upload_group(book.round.id, entry)) {
-      warnings.add("A screenshot for {finding.name_of(entry)} hasn't been saved. ")
+      warnings.push("A screenshot for {finding.name_of(entry)} hasn't been saved.")
     }
   }
 
