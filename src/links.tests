@@ -2,6 +2,7 @@
 import test_tabs { BrowserTab, css }
 import server/scenarios
 import ./main { play }
+import ./sections
 import ./team { Team, Teammate, teammate }
 
 with scenarios, test_tabs
@@ -28,5 +29,45 @@ test "a lead who audits a first round gets to Replace and Call off, which isn't 
     cys = cy.client.open_tab("/")
     cys.click("Cart")
     expect cys.is_visible("Add to my notebook") and cys.count(css("main a")) == 0
+  })
+}
+
+// Those of `addresses` that links lead to from the first, by way of no others.
+fn reachable(tab: BrowserTab, addresses: [Text]) -> List<Text> {
+  var reached: List<Text> = [addresses[0]], visited = 0
+  while visited < reached.size {
+    tab.visit(reached[visited])
+    visited += 1
+    reached += addresses.filter(it => not reached.has(it) and tab.count(css("a[href='{it}']")) > 0)
+  }
+
+  reached
+}
+
+test "in any round, links take a lead to its buttons without work, and no auditor to a lead's screen" {
+  set_time_limit(2m)
+  play(() => {
+    plain = Team()
+    if each(false, true) { _ = plain.paired(2, 2, 1) }
+    team = each(plain, Team { ..plain, ann: plain.lee }, Team { ..plain, bo: plain.lee })
+    round = team.assign()
+    if each(none, some(team.ann), some(team.bo)) is some(auditor) { auditor.finish(round) }
+    for_leads: List<Text> = ["/audits/{team.audit_id}", "/sections/{team.section_id}", "/audits"]
+    rounds: List<Text> = team.lee.client.send(Server.sections.one(team.section_id)).looks
+      .map(it => "/rounds/{it.round.id}")
+
+    // Her way mustn't go through a notebook, since opening one is work.
+    tab = team.lee.client.open_tab("/")
+    expect reachable(tab, for_leads + rounds).any(address => {
+      tab.visit(address)
+      tab.is_visible("Call off") and tab.count(css("button"), showing: "Replace") > 0
+    })
+
+    notebook: Text = "/rounds/{round}/notebook"
+    for auditor in [copy team.ann, copy team.bo] {
+      reached = reachable(auditor.client.open_tab("/"), ["/", notebook] + rounds + for_leads)
+      expect reached[1] == notebook
+      expect auditor.id == team.lee.id or not reached.any(it => for_leads.has(it))
+    }
   })
 }
