@@ -70,6 +70,7 @@ None.
 - An auditor who hasn't finished is "not started" until she works in that notebook, and then "worked in the last day". From 24 hours on she's "last worked 1 day ago" and so on, in whole days of 24 hours, rounded down. An open screen keeps up with that.
 - She works in a notebook by opening it, by typing, clicking or dropping a file in it, and by taking back that she has finished. That's noted to within half a minute. Leaving it open isn't work, and nor is its coming back to her tab when she's put back, signing in, her list of work, the round's screen or another notebook.
 - Someone who replaces an auditor is "not started", and someone who is put back is as she was before, or "not started" if an earlier release replaced her. An auditor whom an earlier release assigned is "not finished" until she next works there.
+- On an audit's screen, a round that's being audited leads to its section, where a lead can replace an auditor or call it off. That's so even if she audits it. Her list of work leads to her notebook.
 - A lead can replace an auditor who hasn't finished. That auditor loses the round, and her findings are neither counted nor shown, even to her, unless she's put back. The dialog says that someone new starts empty and someone put back gets her notebook back, in the same words whoever is chosen.
 - A lead can call off a round until both have finished. The dialog always says that any replaced auditor's notebook is deleted too. An auditor's working meanwhile doesn't stop it. Once both have finished, the round, its section and its audit can't be deleted.
 - "Findings as CSV" has a row for each finding, from the rounds whose pairing is done, merged or not. "Barriers as CSV" has one for each known barrier, by section as added and then in the list's order. Neither has estimates, or warnings about them.

@@ -69,6 +69,7 @@ view AuditScreen(id: Text) at "/audits/{id}" in Shell {
     title="Being audited"
     rounds={@audit.under_way.filter(it => it.stage is :auditing)}
     activity={@activity}
+    is_to_lead={true}
   />
   if not @audit.unassigned.is_empty() {
     <section aria-label="Not assigned">

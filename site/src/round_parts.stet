@@ -86,19 +86,21 @@ view AuditorLine(auditor: Auditor, activity: Activity?) {
   </li>
 }
 
-// A heading and a card for each round, or nothing if there are none.
+// A heading and a card for each round, or nothing if there are none. With `is_to_lead`, a round
+// that's being audited leads to its section, even for a lead who has a notebook in it.
 pub view RoundGroup(
   title: Str,
   rounds: List<RoundSummary>,
   activity: Map<Text, RoundActivity> = Map(),
   is_to_merge: Bool = false,
+  is_to_lead: Bool = false,
 ) {
   if not rounds.is_empty() {
     <section aria-label={title}>
       <h2>{title}</h2>
       <ul class="cards">
         for round in rounds {
-          <RoundCard round={round} activity={activity.get(round.id)} is_to_merge={is_to_merge}/>
+          <RoundCard round={round} address={address_of(round, is_to_merge, is_to_lead)} activity={activity.get(round.id)} is_to_merge={is_to_merge}/>
         }
       </ul>
     </section>
@@ -106,10 +108,10 @@ pub view RoundGroup(
 }
 
 // One that's to be merged has no estimate, which could sway the lead who merges it.
-view RoundCard(round: RoundSummary, activity: read RoundActivity?, is_to_merge: Bool) {
+view RoundCard(round: RoundSummary, address: Href, activity: read RoundActivity?, is_to_merge: Bool) {
   <li class="card">
     <hgroup>
-      <h3><a class="card-link" href={address_of(round, is_to_merge)}>{round.section_name}</a></h3>
+      <h3><a class="card-link" href={address}>{round.section_name}</a></h3>
       <p>
         {round.audit_name}
         if round.number > 1 { " · Round {round.number}" }
@@ -121,10 +123,9 @@ view RoundCard(round: RoundSummary, activity: read RoundActivity?, is_to_merge: 
   </li>
 }
 
-// Leads to whatever there is for this user to do. Only a lead is shown a round that isn't hers.
-fn address_of(round: RoundSummary, is_to_merge: Bool) -> Href {
+// Leads to whatever there is for this user to do.
+fn address_of(round: RoundSummary, is_to_merge: Bool, is_to_lead: Bool) -> Href {
   if is_to_merge { return "/rounds/{round.id}/merging" }
   if round.stage is not :auditing { return "/rounds/{round.id}" }
-  is_own = round.first.is_you or round.second.is_you
-  if is_own { "/rounds/{round.id}/notebook" } else { "/sections/{round.section_id}" }
+  if is_to_lead { "/sections/{round.section_id}" } else { "/rounds/{round.id}/notebook" }
 }
