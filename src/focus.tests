@@ -2,11 +2,15 @@
 import test_tabs { BrowserTab, css }
 import server/scenarios
 import ../share/barrier { Barrier }
+import ./account { signed_in }
 import ./main { play }
 import ./notebook
-import ./team { Team, Teammate }
+import ./team { Team, Teammate, attaching, teammate }
 
 with scenarios, test_tabs
+
+// A phone, a laptop at 200% and 400% zoom, the laptop itself, and a small tablet.
+const windows = [(320, 568), (640, 360), (320, 180), (1280, 720), (720, 540)]
 
 // The part of the window's height that no bar covers. In a narrow window the nav is at the bottom,
 // and the pairing desk has a bar of its own, which lies over its lists.
@@ -17,12 +21,15 @@ fn room(tab: BrowserTab, height: F64) -> (F64, F64) {
   (header.y + header.height, min(height, below.min() else height))
 }
 
-// Whether all of the focused control shows, or as much as there's room for, to the nearest pixel.
+// Whether all of the focused control shows, to the nearest pixel. One that's too tall for that has
+// to fill the room, but for 4 pixels at each end for its ring.
 fn is_focus_clear(tab: BrowserTab, height: F64) -> Bool {
-  (focused, (top, bottom)) = (tab.bounding_box(css(":focus")), room(tab, height))
-  shown = min(bottom, focused.y + focused.height) - max(top, focused.y)
-  shown > 0.0 and shown + 1.0 >= min(focused.height, bottom - top)
+  (control, (top, bottom)) = (tab.bounding_box(css(":focus")), room(tab, height))
+  shown = min(bottom, control.y + control.height) - max(top, control.y)
+  shown > 0.0 and shown + 1.0 >= min(control.height, bottom - top - 8.0)
 }
+
+fn focused(tab: BrowserTab) -> Text { tab.name_of(css(":focus")) }
 
 // Tabs to the end of a screen and back, and names each control that was hidden when it was reached.
 fn hidden_controls(tab: BrowserTab, address: Str, window: (Int, Int)) -> List<Text> {
@@ -33,10 +40,15 @@ fn hidden_controls(tab: BrowserTab, address: Str, window: (Int, Int)) -> List<Te
   for key in ["tab", "shift+tab"] {
     while tab.count(css("main :focus")) == 0 { tab.press(key) }
     while tab.count(css("main :focus")) > 0 {
-      if not is_focus_clear(tab, F64(height)) {
-        hidden.push("{key} to {tab.name_of(css(":focus"))}")
+      // Tab stops once in a group of radio buttons, and the arrows reach the rest.
+      if key == "tab" and tab.count(css("[type=radio]:focus")) == 1 {
+        for arrow in ["down", "down", "down", "up", "up", "up", "up"] {
+          tab.press(arrow)
+          if not is_focus_clear(tab, F64(height)) { hidden.push("{arrow} to {focused(tab)}") }
+        }
       }
 
+      if not is_focus_clear(tab, F64(height)) { hidden.push("{key} to {focused(tab)}") }
       tab.press(key)
     }
   }
@@ -57,8 +69,49 @@ test "no control in a notebook is hidden when it's tabbed to" {
     team = Team()
     round = team.assign()
     if each(false, true) { record_six(team.ann, round) }
-    window = each((320, 568), (640, 360), (1280, 720))
+    window = windows[each(0..windows.size)]
     tab = team.ann.client.open_tab("/")
     expect hidden_controls(tab, "/rounds/{round}/notebook", window) == []
+  })
+}
+
+// Six findings a side, of which the first two are paired and every other one has a screenshot.
+fn round_to_pair(team: Team) -> Text {
+  round = team.assign()
+  for auditor in [copy team.ann, copy team.bo] {
+    record_six(auditor, round)
+    for number in [2, 4, 6] { auditor.client.send(attaching(round, number)) }
+    auditor.finish(round)
+  }
+
+  team.pair(round, 1, 1)
+  round
+}
+
+test "no control on any other screen is hidden when it's tabbed to" {
+  set_time_limit(5m)
+  play(() => {
+    (team, _) = (Team(), teammate("Cy"))
+    (first, pairing) = (round_to_pair(team), round_to_pair(team.on_section("Search")))
+    team.mark_paired(first)
+    merging = round_to_pair(team)
+    team.mark_paired(merging)
+    for number in 1..=2 {
+      _ = team.on_section("Ranked {number}").paired(2, 2, 1)
+      _ = team.on_section("Open {number}").assign()
+      _ = team.on_section("Unassigned {number}")
+    }
+
+    addresses: List<Text> = [
+      "/", "/audits", "/audits/{team.audit_id}", "/sections/{team.section_id}", "/rounds/{first}",
+      "/rounds/{pairing}", "/rounds/{merging}/merging", "/people", "/method", "/account",
+    ]
+
+    (tab, window) = (signed_in("admin").open_tab("/"), windows[each(0..windows.size)])
+    hidden = addresses.flat_map(address => {
+      hidden_controls(tab, address, window).map(it => "{address}: {it}")
+    })
+
+    expect hidden == []
   })
 }
