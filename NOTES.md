@@ -52,6 +52,9 @@ None.
 - The estimated total is never less than what was found.
 - A lopsided result is never shown without its warning, and its numbers are worked out like any other's.
 
+**The keyboard**
+- The keyboard's focus is never hidden behind a bar. A control that's tabbed to is clear of them, or as far in view as it fits.
+
 ## Other rules
 - Sections with findings but no match rank first, by how much was found, and those where nothing was found rank last. The rest go by the number missed, and not the share. Among those with the same number, the lopsided ones go first, and then the one where less was found. Sections that still tie stay in the order that they were added.
 - A lopsided result is marked "Lopsided", beside any warning that it's a rough guess. Its results and the sliders under "How it works" explain why it can't be relied on. With none missed, it says "Too lopsided to tell what was missed", and never that there's no sign of more.

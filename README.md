@@ -73,6 +73,7 @@ Everything else, including that allowed changes succeed and save what was asked 
 - Three scenes are played with and without an auditor's findings, and compare every reply that the others get: in a first round, in a third one as she finishes and reopens, and after she's replaced. Two more compare what the auditor of a second round gets, with and without the first round's findings, and with and without her round being linked and merged.
 - Each button of a notebook, an empty audit and an unassigned section is pressed with its call held back, and mustn't destroy a change that overtook it.
 - An auditor takes drawn steps in two tabs and two notebooks, and Finish has to list just what she has left unsaved.
+- Each screen that has the bars is tabbed through and back in Chromium, at five window sizes, and no control may be hidden when it's reached.
 - Each screen that shows a result is read back with lopsided results and others, for the lead and both auditors.
 - slow/upgrade.py checks that someone who joined by herself, on an earlier build, still signs in, slow/upgrade_rounds.py that an earlier build's second round waits and can be merged, and slow/upgrade_work.py that its auditors are "not finished" until they work.
 - Others act as several people at once, with stale screens, lost replies and crashes.

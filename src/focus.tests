@@ -91,7 +91,7 @@ fn round_to_pair(team: Team) -> Text {
 test "no control on any other screen is hidden when it's tabbed to" {
   set_time_limit(5m)
   play(() => {
-    (team, _) = (Team(), teammate("Cy"))
+    team = Team { ..Team(), bo: teammate("W".repeat(64)) }  // The pairing bar has his name.
     (first, pairing) = (round_to_pair(team), round_to_pair(team.on_section("Search")))
     team.mark_paired(first)
     merging = round_to_pair(team)

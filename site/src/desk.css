@@ -6,18 +6,20 @@
 .choices label { display: flex; align-items: start; gap: .6rem; cursor: pointer }
 .choices label::after { content: ""; position: absolute; inset: 0 }
 
-/* The bar stays in view, and a focused finding is kept clear of it. */
-.pair-bar { position: sticky; bottom: .75rem; display: grid; grid-template-columns: 1fr auto 1fr; align-items: center; gap: .4rem 1rem; padding: .6rem 1rem; border-color: var(--ring); background: var(--selected); box-shadow: 0 4px 18px rgb(0 0 0 / .16) }
+/* The bar stays in view, and a focused finding is kept clear of it, so its words don't wrap. */
+.pair-bar { position: sticky; bottom: calc(var(--bottom-bar) + .75rem); display: grid; grid-template-columns: 1fr auto 1fr; align-items: center; gap: .4rem 1rem; padding: .6rem 1rem; border-color: var(--ring); background: var(--selected); box-shadow: 0 4px 18px rgb(0 0 0 / .16) }
 .pair-bar > p { min-width: 0; margin: 0 }
-.pair-bar :global(.title) { overflow: hidden; text-overflow: ellipsis; white-space: nowrap }
-.choices input, .choices :global(summary) { scroll-margin-block: 5rem 14rem }
+.pair-bar > p, .pair-bar :global(.title) { overflow: hidden; text-overflow: ellipsis; white-space: nowrap }
+.choices :global(*) { scroll-margin-bottom: var(--pair-bar, 6rem) }
 
 @media (width < 40rem) {
-  .pair-bar { bottom: 4.5rem; grid-template-columns: 1fr }
+  .choices { --pair-bar: 10rem }
+  .pair-bar { grid-template-columns: 1fr }
   .pair-bar > button { order: 1 }
 }
 
 /* When the page is zoomed far in, a bar that stayed in view would cover most of it. */
 @media (height < 30rem) {
+  .choices { --pair-bar: 0px }
   .pair-bar { position: static }
 }

@@ -1,5 +1,6 @@
 // What the screens share.
 import avatar { Avatar }
+import browser
 import drafts
 import icons { Icon }
 import router
@@ -34,6 +35,16 @@ pub view Shell(children: view()) in Layout {
   live is_lead = await Server.account.is_lead()
 
   task live { await Server.follow_changes() }
+
+  // A browser may not scroll to a control that's partly in view, or only as far as its caret.
+  // style.css says where the bars are.
+  task reveal_focus {
+    document.on_keyup(event => {
+      if event.key == "Tab" and not event.alt_key and not event.ctrl_key and not event.meta_key {
+        document.query_selector("main :focus")?.scroll_into_view(block: :nearest)
+      }
+    })
+  }
 
   <a class="button skip" href="#content">"Skip to the content"</a>
   <div class="shell">
