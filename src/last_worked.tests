@@ -3,6 +3,8 @@ import test_tabs { BrowserTab, css }
 import server/scenarios { kill, start, wait }
 import ./main { play }
 import ./rounds
+import ./sections
+import ./state { Scope }
 import ./team { Team, Teammate, png, teammate }
 
 with scenarios, test_tabs
@@ -223,5 +225,103 @@ test "a round is called off at the first press, though an auditor has worked mea
     tab.click("Call off")
     tab.click("Call it off")
     expect tab.is_visible("Assign auditors")
+  })
+}
+
+// ## Outages, and the rest of the screen
+
+test "a notebook that opens after an outage was opened when she clicked it" {
+  set_time_limit(2m)
+  play(() => {
+    team = Team()
+    round = team.assign()
+    tab = team.ann.client.open_tab("/")
+    tab.set_network(:offline)
+    tab.click("Cart")
+    (outage, expected) = each((5s, lately), (49h, "last worked 2 days ago"))
+    wait(5s)
+    if outage > 5s { skip(outage, [tab]) }
+    tab.set_network(:ok)
+    expect scenarios.becomes_true(1m, () => tab.is_visible("Add to my notebook"))
+    wait(10s)
+    expect shown(team.lee, "/rounds/{round}")[0] == expected
+  })
+}
+
+// Assigns Ann and Bo to a section that has a web address and instructions.
+fn assign_described(team: Team) -> Text {
+  scope = Scope { name: "Search", address: "https://example.com/", instructions: "Use NVDA." }
+  Team {
+    ..team,
+    section_id: team.lee.client.send(Server.sections.add(team.audit_id, scope)),
+  }.assign()
+}
+
+test "pressing Finish is work, and so is adding a finding during an outage" {
+  set_time_limit(2m)
+  play(() => {
+    team = Team()
+    round = team.assign()
+    tab = notebook_tab(team.ann, round)
+    skip(49h, [tab])
+    expect shown(team.lee, "/rounds/{round}")[0] == "last worked 2 days ago"
+    if each(false, true) {
+      tab.click("Finish")
+      tab.click("Not yet")
+    } else {
+      tab.set_network(:offline)
+      tab.type("What's wrong", "No label")
+      wait(20s)
+      tab.click("Add to my notebook")
+      wait(15s)
+      tab.set_network(:ok)
+      wait(10s)
+      expect tab.is_visible("Your findings (1)")
+    }
+
+    expect shown(team.lee, "/rounds/{round}")[0] == lately
+  })
+}
+
+test "clicking the section's web address is work, though that hides her tab" {
+  set_time_limit(2m)
+  play(() => {
+    team = Team()
+    round = assign_described(team)
+    tab = notebook_tab(team.ann, round)
+    skip(49h, [tab])
+    tab.set_network(:late_reply(1s), only: "/_calls/notebook/")
+    tab.click(css("hgroup a"))
+    tab.hide()
+    wait(10s)
+    expect shown(team.lee, "/rounds/{round}")[0] == lately
+    wait(120h, jumps: 2)
+    tab.show()
+    wait(10s)
+    expect shown(team.lee, "/rounds/{round}")[0] == "last worked 5 days ago"
+  })
+}
+
+test "work during a long outage dates from when she did it, and doesn't replace later work" {
+  set_time_limit(2m)
+  play(() => {
+    team = Team()
+    round = team.assign()
+    tab = notebook_tab(team.ann, round)
+    skip(120h, [tab])
+    tab.set_network(:offline)
+    tab.type("What's wrong", "No label")
+    wait(1m)
+    skip(48h, [tab])
+    uses_phone = each(false, true)
+    if uses_phone {
+      team.ann.client.open_tab("/rounds/{round}/notebook", browser: "phone").close()
+    }
+
+    skip(1h, [tab])
+    tab.set_network(:ok)
+    wait(10s)
+    expect shown(team.lee, "/rounds/{round}")[0]
+      == if uses_phone { lately } else { "last worked 2 days ago" }
   })
 }
