@@ -42,7 +42,10 @@ fn unsaved_work(book: Notebook) -> List<Text> {
   typed = drafts.all.filter(it => it.path.starts_with("/rounds/{book.round.id}/notebook"))
   edited = typed.filter_map(finding_forms.edited_number)
   var warnings = List<Text>()
-  if edited.size < typed.size { warnings.push("What you've typed in the form hasn't been added.") }
+  if edited.size < typed.size {
+    warnings.push("What you've typed in the form hasn't been added.")
+  }
+
   for number in Set.of(edited.sorted()) {
     warnings.push("Your changes to {side.finding_name(number)} haven't been saved.")
   }

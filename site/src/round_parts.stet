@@ -100,7 +100,12 @@ pub view RoundGroup(
       <h2>{title}</h2>
       <ul class="cards">
         for round in rounds {
-          <RoundCard round={round} address={address_of(round, is_to_merge, is_to_lead)} activity={activity.get(round.id)} is_to_merge={is_to_merge}/>
+          <RoundCard
+            round={round}
+            address={address_of(round, is_to_merge, is_to_lead)}
+            activity={activity.get(round.id)}
+            is_to_merge={is_to_merge}
+          />
         }
       </ul>
     </section>
@@ -108,7 +113,12 @@ pub view RoundGroup(
 }
 
 // One that's to be merged has no estimate, which could sway the lead who merges it.
-view RoundCard(round: RoundSummary, address: Href, activity: read RoundActivity?, is_to_merge: Bool) {
+view RoundCard(
+  round: RoundSummary,
+  address: Href,
+  activity: read RoundActivity?,
+  is_to_merge: Bool,
+) {
   <li class="card">
     <hgroup>
       <h3><a class="card-link" href={address}>{round.section_name}</a></h3>
