@@ -1,6 +1,8 @@
 // What the screens say of when each auditor last worked, and what counts as her work.
+import random { Rng }
 import test_tabs { BrowserTab, css }
 import server/scenarios { kill, start, wait }
+import ./activity { Activity }
 import ./main { play }
 import ./rounds
 import ./sections
@@ -158,6 +160,7 @@ test "a notebook that comes back to her tab when she's put back isn't opened unt
     (team, cy) = (Team(), teammate("Cy"))
     round = team.assign()
     tab = notebook_tab(team.ann, round)
+    tab.type("Where on the page (optional)", "Footer")  // Nor is it work when this is put back.
     skip(25h, [tab])
     team.lee.client.send(Server.rounds.replace_auditor(round, team.ann.id, cy.id))
     expect scenarios.becomes_true(5s, () => tab.is_visible("Go to your work"))
@@ -174,6 +177,26 @@ test "a notebook that comes back to her tab when she's put back isn't opened unt
     }
 
     expect shown(team.bo, "/")[0] == lately
+  })
+}
+
+test "a notebook that she's refused isn't opened when she's put back, but one she goes back to is" {
+  play(() => {
+    (team, cy) = (Team(), teammate("Cy"))
+    (cart, search) = (team.assign(), team.on_section("Search").assign())
+    team.lee.client.send(Server.rounds.replace_auditor(cart, team.ann.id, cy.id))
+    tab = notebook_tab(team.ann, cart)
+    team.lee.client.send(Server.rounds.replace_auditor(cart, cy.id, team.ann.id))
+    expect scenarios.becomes_true(5s, () => tab.is_visible("Add to my notebook"))
+    wait(5s)
+    expect shown(team.lee, "/rounds/{cart}")[0] == "not started"
+
+    for link in ["Your work", "Search", "Your work", "Cart"] { tab.click(link) }
+    skip(25h, [tab])
+    team.lee.client.send(Server.rounds.replace_auditor(cart, team.ann.id, cy.id))
+    expect scenarios.becomes_true(5s, () => tab.is_visible("Go to your work"))
+    for _ in 0..2 { tab.back() }
+    expect shown(team.lee, "/rounds/{search}")[0] == lately
   })
 }
 
@@ -323,5 +346,90 @@ test "work during a long outage dates from when she did it, and doesn't replace 
     wait(10s)
     expect shown(team.lee, "/rounds/{round}")[0]
       == if uses_phone { lately } else { "last worked 2 days ago" }
+  })
+}
+
+test "using any part of her notebook's screen is work, and using the app's bars isn't" {
+  set_time_limit(3m)
+  play(() => {
+    team = Team()
+    round = assign_described(team)
+    team.ann.record(round, ["No label"])
+    tab = notebook_tab(team.ann, round)
+    tab.click("Edit A1")
+    tab.type(css("dialog textarea"), "Tab into it")
+    tab.press("escape")
+    use = each("h1", ".instructions", "menu", "Discard", "Not yet", "escape", "skip", "bar")
+    if use == "Not yet" or use == "escape" { tab.click("Finish") }
+    skip(49h, [tab])
+    match use {
+      "Discard" | "Not yet" => tab.click(use)
+      "menu" => tab.right_click(css("hgroup a"))
+      "escape" => tab.press("escape")
+      "skip" => tab.press_in("Skip to the content", "enter")
+      "bar" => tab.click("How it works")
+      else => tab.click(css(use))
+    }
+
+    wait(10s)
+    expect shown(team.bo, "/")[0]
+      == if use == "skip" or use == "bar" { "last worked 2 days ago" } else { lately }
+  })
+}
+
+fn pick<T: Copy>(edit rng: Rng, choices: [T]) -> T { choices[rng.below(choices.size)] }
+
+// Ann uses her notebook on two devices, through outages, restarts and reports that arrive late.
+// Returns when she last did.
+fn work_through_faults(team: Team, round: Str, edit rng: Rng) -> MonotonicTime {
+  address: Text = "/rounds/{round}/notebook"
+  tabs = ["laptop", "phone"].map(name => team.ann.client.open_tab(address, browser: name))
+  var last_use = Clock.monotonic()
+  for step in 0..10 {
+    tab = pick(edit rng, tabs)
+    match rng.below(7) {
+      0 | 1 => tab.set_network(:offline)
+      2 => tab.set_network(
+        pick(edit rng, [:ok, :late_request(2m), :late_reply(2m), :lost_request(20)]),
+        optional: true,
+      )
+      3 => {
+        kill()
+        wait(40s)
+        start([])
+      }
+      else => {
+        tab.type("What's wrong", "Take {step}")
+        last_use = Clock.monotonic()
+      }
+    }
+
+    pause = pick(edit rng, [0s, 5s, 15s, 25s, 45s, 5m])
+    if rng.below(3) == 0 { skip(pause, [tab]) } else { wait(pause) }
+  }
+
+  for tab in tabs {
+    tab.set_network(:ok)
+    wait(3m)
+  }
+
+  for tab in tabs { tab.close() }
+  last_use
+}
+
+// Only whole days are told, so this looks at when the first one ends.
+test "whatever goes wrong meanwhile, she last worked when she last used her notebook" {
+  set_time_limit(3m)
+  play(() => {
+    var rng = random.new(each(0..12))
+    scenarios.move_clock(pick(edit rng, [0s, 3h, -3h]))  // Her devices' clocks may be wrong.
+    team = Team()
+    round = team.assign()
+    last_use = work_through_faults(team, round, edit rng)
+    for (elapsed, days) in [(24h - 31s, 0), (24h + 1s, 1)] {
+      wait(last_use + elapsed - Clock.monotonic(), jumps: 2)
+      told = team.lee.client.send(Server.activity.current(:round(round)))
+      expect told[round][team.ann.id] == :days_ago(days)
+    }
   })
 }
