@@ -28,6 +28,7 @@ None.
 
 **When an auditor last worked**
 - Only an auditor's own work in a notebook changes when she last worked there.
+- It's when she really used her notebook, to within half a minute, however late that's reported. It never replaces later work, and is never in the future.
 - It says nothing of her findings. Opening or using her notebook's screen is work, whatever comes of it, and saving or deleting a finding doesn't itself change the time.
 - Only the leads and the round's two auditors are told it, and only in whole days.
 - When anyone last worked makes no difference to a result or to the ranking.
@@ -71,7 +72,8 @@ None.
 - A merging isn't finished from a screen that doesn't show its links and barriers as they now are. Nothing is reopened from one that's behind on the later rounds' links, or on which of them are merged.
 - The section's screen lists each known barrier once, with all its findings, which go by round, then A before B, then number. A barrier has their worst severity, and each of their criteria and affected groups once, in the order that the form offers them. Its title, place and steps each come from the first finding where that isn't blank. The list goes worst first, and then by first finding.
 - An auditor who hasn't finished is "not started" until she works in that notebook, and then "worked in the last day". From 24 hours on she's "last worked 1 day ago" and so on, in whole days of 24 hours, rounded down. An open screen keeps up with that.
-- She works in a notebook by opening it, by typing, clicking or dropping a file in it, and by taking back that she has finished. That's noted to within half a minute. Leaving it open isn't work, and nor is its coming back to her tab when she's put back, signing in, her list of work, the round's screen or another notebook.
+- She works in a notebook by opening it, by typing, clicking, touching or dropping a file anywhere on its screen, with its heading and its dialogs, and by taking back that she has finished. Leaving it open isn't work, and nor is its coming back to her tab when she's put back, the app's own bars, signing in, her list of work, the round's screen or another notebook.
+- Work during an outage counts once that screen is showing and can reach the server. A notebook that opens after an outage was opened when she went to it.
 - Someone who replaces an auditor is "not started", and someone who is put back is as she was before, or "not started" if an earlier release replaced her. An auditor whom an earlier release assigned is "not finished" until she next works there.
 - On an audit's screen, a round that's being audited leads to its section, where a lead can replace an auditor or call it off. That's so even if she audits it. Her list of work leads to her notebook.
 - A lead can replace an auditor who hasn't finished. That auditor loses the round, and her findings are neither counted nor shown, even to her, unless she's put back. The dialog says that someone new starts empty and someone put back gets her notebook back, in the same words whoever is chosen.

@@ -26,7 +26,8 @@ Rounds from before merging open as they were, and those with something known bef
 - **A lead may run a round that she audits,** since a team may have just two people. She then pairs her own findings, which sets the estimate, and can replace her partner or call the round off.
 - **A lead who audits a later round can read the section's known barriers and its result,** as well as its earlier rounds. Whoever assigns her is warned, but she's marked "Repeat auditor" only if she finished an earlier round there.
 - **A former lead brings no warning** when she's assigned to a section, though she may have read its earlier findings.
-- **"Worked" means that she opened or used her notebook,** and not that she found anything, which is secret. Testing the site with the notebook left alone doesn't show, and nor does work in a tab that was loaded before this release.
+- **"Worked" means that she opened or used her notebook,** and not that she found anything, which is secret. Testing the site with the notebook left alone doesn't show, and nor does work in a tab that was loaded before work was noted.
+- **Work during an outage can be lost** if she leaves her notebook's screen, or reloads or closes its tab, before it can reach the server again.
 - **Finish can't warn of typing on another device,** or in another browser, since unsaved typing stays where it was typed. If the browser's storage is full, that goes for other tabs too.
 - **There's no storage quota,** so an auditor who is assigned could fill the disk or the memory.
 - **A screenshot keeps its metadata,** so a photo can tell the leads and the other auditor where it was taken. An auditor is told that before she adds one.
@@ -46,13 +47,15 @@ Rounds from before merging open as they were, and those with something known bef
 
 **What may change.** These hold for every mutation, including any that's added later, and are checked on every save as well.
 - **Findings stay as they were written.** Only its author changes one, and only until she has finished, unless a lead calls off the whole round. Only she says that she has finished, or takes that back. She isn't replaced while she has finished, and once both have, that's final.
-- **Only an auditor changes when she last worked,** and only in a notebook that's then open to her. Assigning her, replacing her and putting her back leave it as it was, and so does saving or deleting a finding. That the time is when she really worked isn't proved: it's when her page's last report reached the server, and a report can be lost or late. That taking back a finish counts is only tested.
+- **Only an auditor changes when she last worked,** and only in a notebook that's then open to her. Assigning her, replacing her and putting her back leave it as it was, and so does saving or deleting a finding. Her time is never set in the future, and never goes back, unless the server's clock has been set back past it. That taking back a finish counts is only tested.
 - **A deleted finding's number isn't used again,** so a call that arrives late can't act on another finding. That leaves out findings deleted under the earliest releases, which kept no record of them.
 - **Only a lead** sets up audits and sections, assigns auditors and pairs findings. Pairs change only from when both have finished until a lead says that they're done.
 - **Only a lead merges,** and in order. She links only from when a round's pairing is done and the earlier ones are merged, and a merged round's links don't change. A link joins one of a round's barriers to one from an earlier round of its section. Within a round, links are one to one.
 - **Reopening** a pairing or a merging leaves that round and the later ones unmerged, and the later ones with no links. Making or undoing a pair drops its two findings' links. It's only tested that the reopened round keeps its other links, and that nothing is reopened from a screen that's out of date.
 - **A round keeps its section and its number.** It starts only when the section's others are done, and takes the next number.
 - **Each finding pairs with at most one other,** which is from the other notebook. No pair outlives its findings, and nothing is left behind when a round, a section or an audit is deleted.
+
+**A report of work saves the time that it gives,** unless she has worked since or that's in the future. That her page reports each use, with the right time, is only tested.
 
 **The results**
 - **The estimate** is the formula above, is given exactly when there's a match, and is never less than what was found. A round's own estimate counts its pairs and its two auditors' findings, and none of a replaced auditor's. Those counts are sent only once the pairing is done.
@@ -73,6 +76,7 @@ Everything else, including that allowed changes succeed and save what was asked 
 - Three scenes are played with and without an auditor's findings, and compare every reply that the others get: in a first round, in a third one as she finishes and reopens, and after she's replaced. Two more compare what the auditor of a second round gets, with and without the first round's findings, and with and without her round being linked and merged.
 - Each button of a notebook, an empty audit and an unassigned section is pressed with its call held back, and mustn't destroy a change that overtook it.
 - An auditor takes drawn steps in two tabs and two notebooks, and Finish has to list just what she has left unsaved.
+- An auditor types on two devices through drawn outages, restarts and late reports, with their clocks hours out, and her time has to be within half a minute of her last use.
 - Each screen that has the bars is tabbed through and back in Chromium, at five window sizes, and no control may be hidden when it's reached.
 - Each screen that shows a result is read back with lopsided results and others, for the lead and both auditors.
 - slow/upgrade.py checks that someone who joined by herself, on an earlier build, still signs in, slow/upgrade_rounds.py that an earlier build's second round waits and can be merged, and slow/upgrade_work.py that its auditors are "not finished" until they work.

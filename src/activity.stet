@@ -18,6 +18,9 @@ export query current(user: User, db: State, now: Now, among: Among) -> Map<Text,
   Map.of(access.rounds_being_audited(db, user, among), it => (it.id, in_round(db, it, now)))
 }
 
+// A page dates its reports of work by this.
+export query time(_: User, now: Now) -> Moment { now }
+
 fn in_round(db: State, opened: OpenedRound, now: Moment) -> RoundActivity {
   claim if db.rounds.row(opened.id) == opened.round { is_true_of(result, db, opened.id, now) }
 

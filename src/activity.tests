@@ -48,6 +48,20 @@ test "only a round's auditors work in it, and only they and the leads are told" 
   })
 }
 
+test "of her devices' reports at once, the latest work counts, and none from the future" {
+  play(() => {
+    team = Team()
+    (round, ann) = (team.assign(), copy team.ann.client)
+    now = ann.send(Server.activity.time())
+    (latest, days) = each((-49h, 2), (96_000h, 0))
+    racing = [-96_000h, latest, -73h].map(it => Server.notebook.note_work(round, now + it))
+    _ = simulate(only: [], () => tasks.map_index(3, i => ann.post_call(racing[i])))
+    expect told(team.lee, round)[0] == :days_ago(days)
+    wait(24h)
+    expect told(team.lee, round)[0] == :days_ago(days + 1)
+  })
+}
+
 test "work is noted for both auditors at once, and never for the one who takes a seat meanwhile" {
   play(() => {
     (team, cy) = (Team(), teammate("Cy"))

@@ -13,7 +13,7 @@ pub type Move =
   | retitle(number: Int, title: Text)
   | attach(number: Int, picture: Int)
   | delete(number: Int)
-  | use_notebook
+  | use_notebook(days_ago: Int)  // which is reported only now
   | finish
   | reopen_notebook
   | replace(leaver: Person, newcomer: Person)
@@ -70,7 +70,7 @@ pub fn ModelRound.may_read(self, reader: Person, author: Person) -> Bool {
 
 // It's none if she hasn't started.
 pub fn ModelRound.days_idle(self, person: Person, today: Int) -> Int? {
-  today - (try @worked.last_where(it => it.0 == person)).1
+  today - (try @worked.filter(it => it.0 == person).map(it => it.1).max())
 }
 
 // The first auditor's count, the second's, and the matches.
@@ -118,7 +118,7 @@ fn ModelRound.apply(edit self, actor: Person, move: Move) -> Verdict {
       return @change_note(actor, number, note => { note.picture = picture })
     }
     :delete(number) if is_writing => @notes.retain(it => (it.author, it.number) != (actor, number))
-    :use_notebook => {}
+    :use_notebook(_) => {}
     :finish => if is_writing { @finished.push(actor) }
     :reopen_notebook if not @is_revealed() => @finished.retain(it => it != actor)
     :replace(leaver, newcomer)
@@ -241,8 +241,11 @@ pub fn Model.apply(edit self, at: Int, actor: Person, move: Move) -> Verdict {
 
   verdict = @rounds[at].apply(actor, move)
   if verdict is :accepted and move is :reopen_pairing { @unmerge_from(at) }
-  if verdict is :accepted and move is :use_notebook | :reopen_notebook {
-    @rounds[at].worked.push((actor, @today))
+  if verdict is :accepted and move is :reopen_notebook { @rounds[at].worked.push((actor, @today)) }
+  if verdict is :accepted
+      and move is :use_notebook(days_ago)
+      and not @rounds[at].finished.has(actor) {
+    @rounds[at].worked.push((actor, @today - days_ago))
   }
 
   verdict

@@ -76,12 +76,30 @@ export mutation delete(user: User, edit db: State, round_id: Text, seen: Seen<En
 }
 
 // Her page calls this when she opens or uses her notebook, whatever comes of that. The mutations
-// above don't, since then the time that others are shown would give her findings away.
-export mutation note_work(user: User, edit db: State, now: Now, round_id: Text) {
+// above don't, since then the time that others are shown would give her findings away. A page
+// from the last release doesn't say when, and means now.
+export mutation note_work(
+  user: User,
+  edit db: State,
+  now: Now,
+  round_id: Text,
+  at: Moment? = none,
+) {
   run in background
 
+  // Her time becomes that of the work, unless she has worked since, and is never in the future.
+  claim if succeeds and (old db).rounds.row(round_id)?.is_open_to(user.id) == true {
+    db.last_work_of(round_id, user.id) is :at(saved)
+      and min(at else now, now) <= saved <= now
+      and (saved <= (at else now)
+        or ((old db).last_work_of(round_id, user.id) is :at(earlier) and saved <= earlier))
+  }
+
   (opened, _) = access.notebook(db, user, round_id)
-  if opened.round.is_open_to(user.id) { db.last_work.put((round_id, user.id), :at(now)) }
+  if not opened.round.is_open_to(user.id) { return }
+  var latest: Moment = at else now
+  if db.last_work_of(round_id, user.id) is :at(earlier) { latest = max(latest, earlier) }
+  db.last_work.put((round_id, user.id), :at(min(latest, now)))
 }
 
 // `seen` has the numbers of the findings that she was shown, so a page that's behind can't hand in

@@ -243,13 +243,22 @@ fn is_last_work_changed_by(before: State, after: State, user_id: Str, time: Mome
   after.last_work.all_changes(before.last_work, (key, _, now) => {
     round = after.rounds.get(key.0) else return true
     has_same_last_work(before, after, key.0, key.1)
-      or (key.1 == user_id and round.is_open_to(user_id) and now == LastWork.at(time))
+      or (key.1 == user_id
+        and round.is_open_to(user_id)
+        and is_later_work(before.last_work_of(key.0, key.1), now, time))
   })
     and after.rounds.all_changes(before.rounds, (id, was, now) => {
       round = now else return true
       is_seat_change_neutral(before, after, id, was?.first, round.first)
         and is_seat_change_neutral(before, after, id, was?.second, round.second)
     })
+}
+
+// Work may be reported late, but never replaces later work, and is never in the future. A time
+// that's ahead of the clock, because that was set back, may come back as far as the present.
+fn is_later_work(was: LastWork, now: LastWork?, time: Moment) -> Bool {
+  some(:at(worked)) = now else return false
+  worked <= time and (was is not :at(earlier) or min(earlier, time) <= worked)
 }
 
 fn is_seat_change_neutral(

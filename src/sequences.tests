@@ -89,7 +89,10 @@ fn Game.send(edit self, actor: Person, round: ModelRound, move: Move) -> Verdict
         else Entry { side: :first, number, barrier: barrier("None"), screenshot: none }
       verdict(client, Server.notebook.delete(id, Seen.of(entry)))
     }
-    :use_notebook => verdict(client, Server.notebook.note_work(id))
+    :use_notebook(days_ago) => {
+      at = client.send(Server.activity.time()) - 24h * days_ago
+      verdict(client, Server.notebook.note_work(id, at))
+    }
     :finish => verdict(
       client,
       Server.notebook.finish(id, Seen.of(round.notebook(actor).map(it => it.number))),
@@ -368,7 +371,8 @@ fn Game.use_a_notebook(edit self, edit rng: Rng) {
   at = @model.rounds.size - 1 - rng.below(min(3, @model.rounds.size))
   round = copy @model.rounds[at]
   actor = pick(edit rng, [round.first, round.second, pick(edit rng, Person.all)])
-  expect @send(actor, round, :use_notebook) == @model.apply(at, actor, :use_notebook)
+  move = Move.use_notebook(pick(edit rng, [0, 0, 1, 3]))
+  expect @send(actor, round, move) == @model.apply(at, actor, move)
 }
 
 fn range(size: Size) -> List<Int> { List.filled_by(size, i => i) }

@@ -171,6 +171,21 @@ test "only an auditor's own work changes when she last worked" {
   expect not is_allowed(before, user, db => db.last_work.remove(("r", "ann")))
 }
 
+test "work may be saved late, but not ahead of the clock or in place of later work" {
+  (saved, worked, is_right) = each(
+    (-2h, -1h, true),
+    (-1h, -2h, false),
+    (-1h, 1ms, false),
+    (1h, 0s, true),  // The clock has been set back.
+    (1h, -1ms, false),
+  )
+
+  var before = with_round()
+  before.last_work.put(("r", "ann"), :at(Moment.epoch() + saved))
+  later = LastWork.at(Moment.epoch() + worked)
+  expect is_allowed(before, "ann", db => db.last_work.put(("r", "ann"), later)) == is_right
+}
+
 test "work isn't noted for an outsider, or for an auditor who has finished" {
   user = each("ann", "cy")
   expect not is_allowed(with_findings(["ann"]), user, db => db.last_work.put(("r", user), just_now))

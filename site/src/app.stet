@@ -1,6 +1,5 @@
 // The page. Each screen is a view with an address, in one of the files that's imported here.
 import calls { CallError }
-import router
 import site
 import ./layout { Layout, Lobby }
 import ./account_screen
@@ -22,11 +21,7 @@ const config = site.Config {}
 // This takes a screen's place if there's no such address, or if a query that the screen awaits is
 // refused.
 view ErrorPage(error: CallError) at else in Layout {
-  task note {
-    restart on router.url
-
-    working.note_refusal()
-  }
+  live _work = working.forgetting_if_refused(error)
 
   <Lobby>
     // If a session has just ended, the layout is already offering a sign-in.

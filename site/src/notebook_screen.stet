@@ -18,7 +18,7 @@ view NotebookScreen(id: Text) at "/rounds/{id}/notebook" in Shell {
   live book = await Server.notebook.mine(id)
   live activity = await Server.activity.current(:round(id))
   live is_open = round_parts.is_open(@book.round)
-  live work = work_in(id, @is_open)
+  live _work = work_in(id, @is_open)
 
   <header>
     <ScopeHeading scope={@book.section}>"{@book.audit.name} · Your notebook"</ScopeHeading>
@@ -26,7 +26,7 @@ view NotebookScreen(id: Text) at "/rounds/{id}/notebook" in Shell {
   </header>
   <Instructions scope={@book.audit}/>
   <Instructions scope={@book.section}/>
-  <div class="notebook" role="presentation" on.input={@work.note()} on.click={@work.note()}>
+  <div class="notebook">
     <div class="stack">
       <Progress round={@book.round} activity={@activity.get(id)}/>
       if @is_open { <NewFindingForm round_id={id}/> }
@@ -44,14 +44,14 @@ view NotebookScreen(id: Text) at "/rounds/{id}/notebook" in Shell {
       }
       <ul class="findings">
         for entry in @book.entries.reversed() {
-          <OwnFinding round_id={id} entry={entry} is_open={@is_open} work={@work}/>
+          <OwnFinding round_id={id} entry={entry} is_open={@is_open}/>
         }
       </ul>
     </div>
   </div>
 }
 
-view OwnFinding(round_id: Text, entry: Entry, is_open: Bool, work: work_in) {
+view OwnFinding(round_id: Text, entry: Entry, is_open: Bool) {
   live name = finding.name_of(entry)
   live decision = calls.deciding_on(entry)
   var is_editing = false
@@ -82,7 +82,7 @@ view OwnFinding(round_id: Text, entry: Entry, is_open: Bool, work: work_in) {
     </div>
     <FindingBody entry={entry}/>
     if is_open {
-      <ScreenshotControls round_id={round_id} entry={entry} work={work}/>
+      <ScreenshotControls round_id={round_id} entry={entry}/>
     }
     if @is_editing {
       <FindingEditor round_id={round_id} entry={entry} on.close={@is_editing = false}/>
@@ -101,19 +101,14 @@ action attach(round_id: Text, entry: Entry, files: List<File>) {
   )
 }
 
-view ScreenshotControls(round_id: Text, entry: Entry, work: work_in) {
+view ScreenshotControls(round_id: Text, entry: Entry) {
   live name = finding.name_of(entry)
 
   <div class="screenshot-controls" tabindex="-1">
     if entry.screenshot is some(picture) {
       <RemoveButton entry={entry} picture={picture}/>
     } else {
-      <uploads.DropZone
-        on.files={
-          work.note()  // A drop is neither typing nor a click.
-          attach(round_id, entry, value)
-        }
-      >
+      <uploads.DropZone on.files={attach(round_id, entry, value)}>
         <uploads.FileButton
           class="ghost small"
           accept="image/*"
