@@ -1,6 +1,6 @@
 import codec
 import test_server { NetworkMode }
-import test_tabs { css }
+import test_tabs { css, in_row }
 import server/scenarios { kill, start, wait }
 import ./main { play }
 import ./notebook { Picture }
@@ -201,5 +201,33 @@ test "an auditor is warned of a screenshot that isn't saved, before she finishes
     tab.click("Finish")
     expect tab.has_text(css("dialog"), "A screenshot for A1 hasn't been saved.") != is_saved
     wait(5m)  // A scene can't end while a request is on its way.
+  })
+}
+
+test "a finding is deleted at the first try after she adds a screenshot, unless another tab adds one"
+    with test_tabs {
+  play(() => {
+    team = Team()
+    round = team.assign()
+    team.ann.record(round, ["No label", "No name"])
+    [tab, other] = List.filled_by(2, _ => team.ann.client.open_tab("/rounds/{round}/notebook"))
+      else panic("there are two")
+    for it in [tab, other] { it.add_file("shot.png", "image/png", png()) }
+
+    // In a real browser, the picture is shown before the upload is answered.
+    tab.set_network(:late_reply(1s), only: "attach")
+    tab.type(in_row("No label", css("input[type=file]")), "shot.png")
+    wait(5s)
+    expect tab.count(css(".screenshot")) == 1
+    for button in ["Delete A1", "Delete"] { tab.click(button) }
+    expect tab.texts(css(".finding h3")) == ["A2 No name"] and tab.count(css("[role=alert]")) == 0
+
+    wait(1s)
+    tab.click("Delete A2")
+    other.type(css("input[type=file]"), "shot.png")
+    wait(1s)
+    tab.click("Delete")
+    expect tab.texts(css(".finding h3")) == ["A2 No name"]
+    expect tab.has_text(css("[role=alert]"), "this has changed since you opened it")
   })
 }
