@@ -1,14 +1,16 @@
 // A call can arrive late, and then mustn't destroy what its page hadn't shown. These scenes press
-// whatever a screen has, so they cover a button that's added later too.
+// whatever a screen has, so they cover a button that's added later too. The last two say whose
+// change may stop a press.
 import calls { Edit }
-import test_tabs { css }
+import test_server { NetworkMode }
+import test_tabs { BrowserTab, css }
 import server/scenarios { TestClient, wait }
 import ./audits
 import ./main { play }
 import ./notebook
 import ./sections
 import ./state { Scope }
-import ./team { Team, attaching, marked_png }
+import ./team { Team, attaching, marked_png, png }
 
 with scenarios, test_tabs
 
@@ -97,5 +99,92 @@ test "no button in a notebook destroys a screenshot that it hasn't shown" {
       },
       () => ann.send(Server.notebook.mine(round)).entries,
     )
+  })
+}
+
+// Every way to change a notebook that has just A1. That has a screenshot only before `remove`.
+type Change = attach | edit_words | remove | add
+
+fn notebook_before(team: Team, change: Change) -> Text {
+  round = team.assign()
+  team.ann.record(round, ["No label"])
+  if change is :remove { team.ann.client.send(attaching(round, 1)) }
+  round
+}
+
+fn make(tab: BrowserTab, change: Change) {
+  match change {
+    :attach => {
+      tab.add_file("shot.png", "image/png", png())
+      tab.type(css("input[type=file]"), "shot.png")
+    }
+    :edit_words => {
+      tab.click("Edit A1")
+      tab.type(css("#edited-title"), "No name")
+      tab.click("Save")
+    }
+    :remove => tab.click("Remove the screenshot from A1")
+    :add => {
+      tab.type("What's wrong", "No captions")
+      tab.click("Add to my notebook")
+    }
+  }
+}
+
+// The page ends that with "opened it", and the server with "saw it".
+fn is_stopped(tab: BrowserTab) -> Bool { tab.screen().contains("this has changed since you") }
+
+test "a change that she made in this tab, and is shown, never stops her next press" {
+  set_time_limit(2m)
+  play(() => {
+    (team, change) = (Team(), Change.all[each(0..Change.all.size)])
+    round = notebook_before(team, change)
+    tab = team.ann.client.open_tab("/rounds/{round}/notebook")
+    network: NetworkMode = each(:ok, :late_reply(1s), :late_reply(8s), :lost_reply(1))
+    tab.set_network(network)
+    tab.set_allowed(:dialogs, true)  // The browser asks first while an upload is unanswered.
+    make(tab, change)
+    wait(5s)
+    (presses, gone): (List<Text>, Text) = each(
+      (["Delete A1", "Delete"], "Delete A1"),
+      (["Finish", "I've finished"], "Finish"),
+      (["Remove the screenshot from A1"], "Remove the screenshot from A1"),
+    )
+
+    if presses.size == 2 or change is :attach {
+      for button in presses { tab.click(button) }
+      expect not is_stopped(tab) and not tab.is_visible(gone)
+    }
+
+    wait(2m)  // A scene can't end while a request is on its way.
+  })
+}
+
+test "another tab's change to a finding stops its Delete once, whenever that comes" {
+  set_time_limit(2m)
+  play(() => {
+    (team, change) = (Team(), each(Change.attach, :edit_words, :remove))
+    round = notebook_before(team, change)
+    tab = team.ann.client.open_tab("/rounds/{round}/notebook")
+    other = team.ann.client.open_tab("/rounds/{round}/notebook", browser: "phone")
+    wait(1m)
+    when = each("before", "while she confirms", "while her work is reported")
+    if when == "before" { make(other, change) }
+    if when == "while her work is reported" {
+      tab.set_network(:late_request(1s), only: "note_work")
+    }
+
+    wait(1s)
+    tab.click("Delete A1")
+    tab.hide()
+    if when != "before" { make(other, change) }
+    wait(3s)
+    tab.show()
+    tab.click("Delete")
+    expect is_stopped(tab) and tab.is_visible("Delete A1")
+
+    wait(1s)
+    for button in ["Delete A1", "Delete"] { tab.click(button) }
+    expect not is_stopped(tab) and not tab.is_visible("Delete A1")
   })
 }
