@@ -81,7 +81,7 @@ None.
 - "Findings as CSV" has a row for each finding, from the rounds whose pairing is done, merged or not. "Barriers as CSV" has one for each known barrier, by section as added and then in the list's order. Neither has estimates, or warnings about them.
 - A finding names each affected group at most once.
 - A finding can have one screenshot, of up to 8 MB. It's as private as the finding. Another is refused until that one is removed. An open notebook says once, above its findings, that a screenshot will be shared as it is, and that a photo may say where it was taken.
-- An audit, a section, a finding or a screenshot isn't deleted if it has changed since the page showed it.
+- An audit, a section, a finding or a screenshot isn't deleted if it has changed since the page showed it. A screenshot that she has added in that tab, and been shown, isn't such a change.
 - What's typed in a dialog stays on the device until it's saved or canceled. Escape, or a click beside the dialog, only closes it.
 - Finish says "What you've typed in the form hasn't been added." of a new finding, and "Your changes to A1 haven't been saved." of each edit, even if that finding has been deleted. That covers all her browser's tabs, and she can still finish. If there's more to warn of by the time that she confirms, she's asked again.
 - A suggested pair or link is never saved unless a lead takes it. "Not the same" hides one until she leaves the screen.

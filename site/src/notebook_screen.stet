@@ -53,18 +53,27 @@ view NotebookScreen(id: Text) at "/rounds/{id}/notebook" in Shell {
 
 view OwnFinding(round_id: Text, entry: Entry, is_open: Bool) {
   live name = finding.name_of(entry)
-  live decision = calls.deciding_on(entry)
   var is_editing = false
+
+  // Her screenshot can be shown before its upload is answered, when the decision would take it for
+  // someone else's change. So it's left out of the decision until then.
+  live is_arriving =
+    entry.screenshot is not none and uploads.is_sending(finding.upload_group(round_id, entry))
+  live decision =
+    calls.deciding_on(if @is_arriving { Entry { ..entry, screenshot: none } } else { entry })
 
   fn delete() {
     title = entry.barrier.title
+
+    // allow(unchecked-edit): It's taken before she's asked, so any later change still stops her.
+    seen = if @is_arriving { calls.Seen.of(entry) } else { copy @decision.seen }
     if await dialog.confirm(
       "Delete {@name}?",
       detail: title,
       accept: "Delete",
       is_destructive: true,
     ) {
-      await Server.notebook.delete(round_id, @decision.seen)
+      await Server.notebook.delete(round_id, seen)
     }
   }
 
