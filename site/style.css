@@ -29,7 +29,7 @@ h1, h2, h3, p, li, dd, figcaption, legend { overflow-wrap: anywhere }
 /* The focus and its ring are kept clear of the bars. The look does that only for a shell that's
    directly in the body, and ours is inside Layout's div. In a narrow window the nav is a bar too. */
 :root { --top-bar: calc(var(--control-height) + 1.25rem); --bottom-bar: 0px }
-:root:has(.shell) { scroll-padding-block: calc(var(--top-bar) + 4px) calc(var(--bottom-bar) + 4px) }
+html { scroll-padding-block: calc(var(--top-bar) + 4px) calc(var(--bottom-bar) + 4px) }
 
 @media (width <= 48rem) {
   :root { --top-bar: 3.25rem; --bottom-bar: calc(3.5rem + env(safe-area-inset-bottom)) }
