@@ -18,7 +18,7 @@ Open http://127.0.0.1:8081 and sign in as that admin, who is also a lead. Invite
 
 People come in by invitation only, so a new server needs those two settings before anyone can sign in. An auditor sees nothing until she's assigned. Leads can invite and disable auditors. Admins give roles, and can demote or disable each other. Anyone who joined by herself under an earlier release keeps her account, so look through People and disable any stranger.
 
-Rounds from before merging open as they were, and those with something known before them wait to be merged. Until then, a section is ranked without them. An auditor whom an earlier release assigned is "not finished" until she next works there. An earlier release can't open the data after an upgrade, so back it up first.
+Rounds from before merging open as they were, and those with something known before them wait to be merged. Until then, a section is ranked without them. An auditor whom an earlier release assigned is "not finished" until she next works there. If an earlier release replaced her, she's "not started" when she's put back. An earlier release can't open the data after an upgrade, so back it up first.
 
 ## Limits
 - **Merging assumes that the site hasn't changed between rounds.** A barrier that has been fixed stays known, and one that was added since looks as if it had been missed.
