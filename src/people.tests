@@ -1,10 +1,12 @@
-import test_tabs { open_tab }
+import test_tabs { css, open_tab }
 import server/scenarios { TestClient, anonymous, checkpoint }
-import ./account { mailed_code, signed_in }
+import ./account { mailed_code, sign_in_by_form, signed_in }
 import ./main { play }
 import ./people
 import ./reset
 import ./roles { Role }
+import ./rounds
+import ./team { Team }
 
 // Returns someone whom the admin has invited, and their account's id.
 pub fn invited(name: Str, role: Role = :auditor) -> (TestClient, Text) {
@@ -57,5 +59,43 @@ test "an admin can disable another, even the first, but not themselves" with sce
     ann.send(Server.people.set_disabled(id_of(ann, "admin"), true))
     expect first.send(Server.people.list()) fails e and e.kind is :signed_out
     expect ann.send(Server.people.set_disabled(ann_id, true)) fails e and e.kind is :forbidden
+  })
+}
+
+test "someone who is disabled and enabled again signs in where she was, and has her typing"
+    with scenarios, test_tabs {
+  play(() => {
+    team = Team()
+    tab = team.ann.client.open_tab("/rounds/{team.assign()}/notebook")
+    tab.type("What's wrong", "No label")
+    team.lee.client.send(Server.people.set_disabled(team.ann.id, true))
+    expect scenarios.becomes_true(1m, () => tab.is_visible("Your session has ended."))
+    expect tab.texts(css("dialog :is(a, button)"))
+      == ["Sign in", "Forgot your password?", "Continue as a visitor", "Dismiss"]
+
+    team.lee.client.send(Server.people.set_disabled(team.ann.id, false))
+    sign_in_by_form(tab, "ann", "a-password")
+    expect tab.value("What's wrong") == "No label"
+    tab.click("Add to my notebook")
+    expect tab.texts(css(".finding h3")) == ["A1 No label"]
+  })
+}
+
+test "someone who is assigned, and deleted before she accepts, can be replaced"
+    with scenarios, test_tabs {
+  play(() => {
+    (team, _) = (Team(), invited("Cy"))
+    lee = copy team.lee.client
+    lee.send(Server.people.invite("Eve", "eve@example.com", :auditor))
+    _ = lee.send(Server.rounds.assign(team.section_id, id_of(lee, "Eve"), team.bo.id))
+    tab = lee.open_tab("/people")
+    tab.click("Delete eve@example.com")
+    tab.visit("/sections/{team.section_id}")
+    expect tab.texts(css(".auditors li")) == ["A Someone who left not started", "B Bo not started"]
+
+    tab.click("Replace Someone who left")
+    tab.type("New auditor", "Cy (cy@example.com)")
+    tab.click("Replace")
+    expect tab.texts(css(".auditors li")) == ["A Cy not started", "B Bo not started"]
   })
 }
