@@ -51,7 +51,6 @@ html { scroll-padding-block: calc(var(--top-bar) + 4px) calc(var(--bottom-bar) +
 .sign-in-again[open] { display: grid; gap: 1rem }
 .sign-in-again > .row { order: -1 }
 .sign-in-again::backdrop { background: var(--background) }
-fieldset[name=code] { display: contents }
 
 /* The letter of an auditor, or the number of a finding */
 .tag { display: inline-block; flex: none; min-width: 1.6em; padding: .05em .4em; border-radius: .35em; background: var(--side, var(--muted-foreground)); color: var(--background); font: 650 .8rem/1.5 var(--font-sans); text-align: center; print-color-adjust: exact }

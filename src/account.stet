@@ -1,9 +1,7 @@
-// Joining, signing in, and a user's own account.
+// Signing in, and a user's own account. People come in by invitation, which people.stet sends.
 import calls
 import server/backend { Password, Session, User }
-import ../share/joining { anyone_may_join }
 import ./access
-import ./account_mail
 import ./roles { Role }
 import ./state { database, State }
 
@@ -17,27 +15,14 @@ export query my_name(user: User, db: State) -> Text { name_of(db, user.id) }
 export query is_lead(user: User) -> Bool { access.is_lead(user) }
 export query is_admin(user: User) -> Bool { user.role >= Role.admin.rank() }
 
-// The page calls this twice: the first call mails a code, and the second brings it. Without that, a
-// stranger could take someone's address, and be given their records by a lead who goes by it. The
-// function that's passed last runs in the transaction that adds the user. It can refuse them or
-// save rows.
-export mutation join(
-  edit session: Session,
-  name: UserName,
-  email: Text,
-  password: Password,
-  code: Text?,
-) by anyone {
+// No screen calls this. It's here to tell whoever sends a request to join why she can't.
+// allow(unread): A request with other names than these would only be told that it's out of date.
+export mutation join(name: UserName, email: Text, password: Password, code: Text?) by anyone {
   safe to repeat
 
-  // People come in by invitation only, so this never gets as far as mailing or adding anyone.
-  claim fails and backend.sign_up_with_code never called
+  claim fails
 
-  if not anyone_may_join { fail calls.forbidden("You need an invitation to join.") }
-  account_mail.check_can_send()
-  backend.sign_up_with_code(edit session, email, password, code, database, (draft, user) => {
-    draft.state.names.insert(user.id, name)
-  })
+  fail calls.forbidden("You need an invitation to join.")
 }
 
 export mutation sign_in(edit session: Session, email: Text, password: Password) by anyone {

@@ -1,6 +1,5 @@
 import test_tabs { css }
 import server/scenarios
-import ./account { joined }
 import ./main { play }
 import ./people { invited }
 
@@ -85,7 +84,7 @@ test "an address is only a link if it's a web page's" with test_tabs {
 
 test "an auditor can't list or start audits" with test_tabs {
   play(() => {
-    ann = joined("Ann")
+    ann = invited("Ann").0
     expect not ann.open_tab("/").is_visible("Audits")
     expect ann.send(Server.audits.list()) fails e and e.kind is :forbidden
     expect ann.send(Server.audits.add(Scope { name: "Mine" })) fails e and e.kind is :forbidden

@@ -13,7 +13,6 @@ import server/http
 import server/private_rows
 import server/saved_state
 import ./access
-import ./account
 import ./people
 import ./routes
 import ./secrecy
@@ -22,8 +21,8 @@ import ./state { database }
 // Only access.finding can look inside a saved finding.
 claim never uses private_rows.read_as except [access.finding]
 
-// Nobody makes her own account. Only account.join could, and it claims that it never does.
-claim never uses backend.sign_up_with_code except [account.join]
+// Nobody makes her own account.
+claim never uses backend.sign_up_with_code
 claim never uses backend.sign_up
 
 fn main() {

@@ -1,11 +1,11 @@
 import test_tabs { css }
 import server/scenarios
-import ./account { joined }
 import ./main { play }
+import ./people { invited }
 
 test "the sliders on How it works show the estimate and its working" with scenarios, test_tabs {
   play(() => {
-    tab = joined("Ann").open_tab("/method")
+    tab = invited("Ann").0.open_tab("/method")
     expect tab.texts(css("svg .count")) == ["6", "4", "4", "6"]
     expect tab.is_visible("10 × 8 ÷ 4 matches = 20")
 
@@ -27,7 +27,7 @@ test "the sliders on How it works show the estimate and its working" with scenar
 
 test "the sliders warn of a lopsided result" with scenarios, test_tabs {
   play(() => {
-    tab = joined("Ann").open_tab("/method")
+    tab = invited("Ann").0.open_tab("/method")
     tab.type("Found by both", "3")
     for (first, second) in [(9, 3), (3, 9)] {
       tab.type("The first auditor found", "{first}")
@@ -47,7 +47,7 @@ test "the sliders warn of a lopsided result" with scenarios, test_tabs {
 
 test "How it works explains merging" with scenarios, test_tabs {
   play(() => {
-    tab = joined("Ann").open_tab("/method")
+    tab = invited("Ann").0.open_tab("/method")
     expect tab.is_visible("Another look adds to what's known")
     expect tab.has_text(css("main"), "18 × 14 ÷ 9 = 28. That's 23 found and about 5 missed.")
   })

@@ -43,7 +43,6 @@ pub fn add(edit router: backend.Router) {
   router.read("GET /reports/:id/barriers", report.download_barriers)
   router.stream("GET /screenshots/:round_id/:author_id/:number", screenshots.send)
   backend.add_sign_out(edit router, database)
-  router.background(() => account_mail.send_codes(database))
   router.background(() => account_mail.send_links(database))
 }
 

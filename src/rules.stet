@@ -1,5 +1,5 @@
-// The rules that every change has to follow, whichever mutation, job or sign-up makes it. A change
-// that breaks one isn't saved, and each `proved require` shows that no mutation ever tries.
+// The rules that every change has to follow, whichever mutation or job makes it. A change that
+// breaks one isn't saved, and each `proved require` shows that no mutation ever tries.
 part of state
 
 pub State is saved_state.Stored {
