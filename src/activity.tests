@@ -43,7 +43,8 @@ test "only a round's auditors work in it, and only they and the leads are told" 
       expect told(viewer, round) == [:days_ago(0), :not_started]
     }
 
-    among = each(Among.own, :round(round), :section(team.section_id), :audit(team.audit_id))
+    among =
+      each(Among.own, :round(round), :section(copy team.section_id), :audit(copy team.audit_id))
     expect cy.client.send(Server.activity.current(among)).is_empty()
   })
 }

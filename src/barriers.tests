@@ -6,7 +6,7 @@ import ../share/barrier { Barrier }
 import ./main { play }
 import ./notebook
 import ./sections
-import ./team { Team }
+import ./team { Team, teammate }
 
 with scenarios
 
@@ -65,7 +65,7 @@ test "a barrier that's found again takes in the later finding" with test_tabs {
   play(() => {
     team = Team()
     _ = first_round(team)
-    again = team.with_auditors("Cy", "Di")
+    again = team.with_auditors(teammate("Cy"), teammate("Di"))
     round = again.assign()
     no_name = Barrier {
       title: "Field has no name",
@@ -76,7 +76,7 @@ test "a barrier that's found again takes in the later finding" with test_tabs {
     }
 
     no_ring = Barrier { title: "No focus ring", severity: :minor }
-    for (auditor, finding) in [(copy again.ann, no_name), (copy again.bo, no_ring)] {
+    for (auditor, finding) in [(copy again.first, no_name), (copy again.second, no_ring)] {
       _ = auditor.client.send(Server.notebook.add(round, finding))
       auditor.finish(round)
     }

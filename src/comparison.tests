@@ -2,7 +2,6 @@ import test_tabs { css }
 import server/scenarios { anonymous, becomes_true }
 import server/two_worlds
 import ./main { play }
-import ./rounds
 import ./team { Team, attaching, teammate }
 
 with scenarios
@@ -43,7 +42,7 @@ test "until both have finished, nobody can tell what the other auditor has found
   two_worlds.run(play, worlds => {
     team = Team()
     (lee, bo) = (copy team.lee.client, copy team.bo.client)
-    round = lee.send(Server.rounds.assign(team.section_id, team.lee.id, team.bo.id))
+    round = team.with_auditors(team.lee, team.bo).assign()
     team.lee.record(round, ["No label"])
 
     // A server's very first upload takes a few milliseconds longer, which would shift every later

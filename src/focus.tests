@@ -78,7 +78,7 @@ test "no control in a notebook is hidden when it's tabbed to" {
 // Six findings a side, of which the first two are paired and every other one has a screenshot.
 fn round_to_pair(team: Team) -> Text {
   round = team.assign()
-  for auditor in [copy team.ann, copy team.bo] {
+  for auditor in [copy team.first, copy team.second] {
     record_six(auditor, round)
     for number in [2, 4, 6] { auditor.client.send(attaching(round, number)) }
     auditor.finish(round)
@@ -91,7 +91,7 @@ fn round_to_pair(team: Team) -> Text {
 test "no control on any other screen is hidden when it's tabbed to" {
   set_time_limit(5m)
   play(() => {
-    team = Team { ..Team(), bo: teammate("W".repeat(64)) }  // The pairing bar has his name.
+    team = Team { ..Team(), second: teammate("W".repeat(64)) }  // The pairing bar has her name.
     (first, pairing) = (round_to_pair(team), round_to_pair(team.on_section("Search")))
     team.mark_paired(first)
     merging = round_to_pair(team)

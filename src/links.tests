@@ -15,7 +15,7 @@ fn go_to_cart_from_audits(tab: BrowserTab) {
 test "a lead who audits a first round gets to Replace and Call off, which isn't work" {
   play(() => {
     (team, cy) = (Team(), teammate("Cy"))
-    _ = Team { ..team, ann: team.lee }.assign()
+    _ = team.with_auditors(team.lee, team.bo).assign()
     tab = team.lee.client.open_tab("/")
     go_to_cart_from_audits(tab)
     expect tab.texts(css(".auditors li")) == ["A You not started", "B Bo not started"]
@@ -47,11 +47,14 @@ fn reachable(tab: BrowserTab, addresses: [Text]) -> List<Text> {
 test "in any round, links take a lead to its buttons without work, and no auditor to a lead's screen" {
   set_time_limit(2m)
   play(() => {
-    plain = Team()
-    if each(false, true) { _ = plain.paired(2, 2, 1) }
-    team = each(plain, Team { ..plain, ann: plain.lee }, Team { ..plain, bo: plain.lee })
-    round = team.assign()
-    if each(none, some(team.ann), some(team.bo)) is some(auditor) { auditor.finish(round) }
+    team = Team()
+    if each(false, true) { _ = team.paired(2, 2, 1) }
+    seated = each(team, Team { ..team, first: team.lee }, Team { ..team, second: team.lee })
+    round = seated.assign()
+    if each(none, some(seated.first), some(seated.second)) is some(auditor) {
+      auditor.finish(round)
+    }
+
     for_leads: List<Text> = ["/audits/{team.audit_id}", "/sections/{team.section_id}", "/audits"]
     rounds: List<Text> = team.lee.client.send(Server.sections.one(team.section_id)).looks
       .map(it => "/rounds/{it.round.id}")
@@ -64,7 +67,7 @@ test "in any round, links take a lead to its buttons without work, and no audito
     })
 
     notebook: Text = "/rounds/{round}/notebook"
-    for auditor in [copy team.ann, copy team.bo] {
+    for auditor in [copy seated.first, copy seated.second] {
       reached = reachable(auditor.client.open_tab("/"), ["/", notebook] + rounds + for_leads)
       expect reached[1] == notebook
       expect auditor.id == team.lee.id or not reached.any(it => for_leads.has(it))

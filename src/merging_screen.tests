@@ -10,9 +10,9 @@ with scenarios, test_tabs
 // Adds a round in which Ann's first finding is paired with Bo's.
 fn round_with(team: Team, anns: [Title], bos: [Title]) -> Text {
   round = team.assign()
-  team.ann.record(round, anns)
-  team.bo.record(round, bos)
-  for auditor in [copy team.ann, copy team.bo] { auditor.finish(round) }
+  team.first.record(round, anns)
+  team.second.record(round, bos)
+  for auditor in [copy team.first, copy team.second] { auditor.finish(round) }
   team.pair_up(round, 1)
   round
 }
@@ -58,7 +58,7 @@ test "a round that waits is in the leads' list of work, with no estimate, until 
     team = Team()
     blog = team.on_section("Blog")
     _ = (blog.paired(0, 0, 0), blog.paired(2, 2, 1))
-    round = two_rounds(Team { ..team, bo: team.lee })
+    round = two_rounds(team.with_auditors(team.ann, team.lee))
     expect team.ann.client.open_tab("/").texts(css("main h2")) == ["Finished"]
 
     tab = team.lee.client.open_tab(each("/", "/audits/{team.audit_id}"))

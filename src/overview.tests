@@ -4,7 +4,7 @@ import server/scenarios
 import ./main { play }
 import ./reflow { fits }
 import ./state { Name }
-import ./team { Team }
+import ./team { Team, teammate }
 
 with scenarios, test_tabs
 
@@ -75,7 +75,7 @@ test "merged sections are ranked and added up by the same rules as any other" {
   set_time_limit(2m)
   play(() => {
     team = Team()
-    revisit = team.with_auditors("Cy", "Di")
+    revisit = team.with_auditors(teammate("Cy"), teammate("Di"))
     add_result(team, "Footer", 8, 8, 8)
     sections: List<(Name, (Int, Int, Int), (Int, Int, Int), Int?)> = [
       ("Home", (12, 9, 3), (2, 2, 2), 2),

@@ -15,12 +15,12 @@ pub fn fits(tab: BrowserTab, address: Str) -> Bool {
       .all(it => it.x + it.width <= 320.0)
 }
 
-// Bo's name, the audit's and the section's have nowhere to break.
+// The second auditor's name, the audit's and the section's have nowhere to break.
 fn with_longest_names(team: Team) -> Team {
   name = Name.of("W".repeat(100)) else panic("that's the limit")
   audit_id = team.lee.client.send(Server.audits.add(Scope { name }))
-  bo = teammate(name.first_bytes(64))  // His address is made from it, and can be no longer.
-  Team { ..team, audit_id, bo }.on_section(name)
+  second = teammate(name.first_bytes(64))  // Her address is made from it, and can be no longer.
+  Team { ..team, audit_id, second }.on_section(name)
 }
 
 const unbroken = "No name on button#a-very-long-selector-with-nowhere-at-all-to-break_1234567890"
@@ -52,7 +52,7 @@ test "merging and the list of barriers fit 320 pixels" with scenarios, test_tabs
     team = if each(false, true) { with_longest_names(Team()) } else { Team() }
     rounds = List.filled_by(3, _ => {
       round = team.assign()
-      for auditor in [copy team.ann, copy team.bo] {
+      for auditor in [copy team.first, copy team.second] {
         auditor.record(round, [unbroken, unbroken, "No label"])
         auditor.finish(round)
       }
@@ -92,7 +92,7 @@ test "at 320 pixels, a long name fits its button, and the ranking can be read"
     with scenarios, test_tabs {
   set_time_limit(2m)
   play(() => {
-    team = Team { ..Team(), bo: teammate("Maria-Fernanda-de-los-Angeles-Quintanilla") }
+    team = Team { ..Team(), second: teammate("Maria-Fernanda-de-los-Angeles-Quintanilla") }
     team.pair_up(team.audited(3, 2), 1)
     _ = team.assign()
     tab = team.lee.client.open_tab("/")
@@ -107,7 +107,7 @@ test "at 320 pixels, a long name and when she last worked fit her card" with sce
   play(() => {
     team = with_longest_names(Team())
     round = team.assign()
-    team.bo.client.send(Server.notebook.note_work(round))
+    team.second.client.send(Server.notebook.note_work(round))
     scenarios.wait(12 * 24h)
     screens: [(Teammate, Text)] = [
       (team.lee, "/audits/{team.audit_id}"),

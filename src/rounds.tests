@@ -206,7 +206,7 @@ test "a round isn't called off from a page that's behind, or once both have fini
 test "a lead who also audits has each round under the right heading" with test_tabs {
   play(() => {
     team = Team()
-    with_lee = Team { ..team, ann: team.lee }
+    with_lee = team.with_auditors(team.lee, team.bo)
     _ = with_lee.assign()
     _ = with_lee.on_section("Search").audited(1, 1)
     _ = team.on_section("Help").audited(1, 1)

@@ -78,7 +78,7 @@ test "in a third round, nobody can tell what an auditor has found, as she finish
     lee.send(Server.pairing.unpair(earlier, Pair { first: 1, second: 2 }))
     team.pair_up(earlier, 1)
     merge_another(team)
-    round = lee.send(Server.rounds.assign(team.section_id, team.ann.id, cy.id))
+    round = team.with_auditors(team.ann, cy).assign()
     draft(team.ann, round)
     delete_spares(lee)
     outsiders = [copy cy.client, copy lee]
@@ -124,20 +124,20 @@ test "nobody can tell what a replaced auditor found, even once the round has a r
 
 // Cy audits the second round with Di, and makes every call that an auditor can.
 fn second_round(again: Team) -> Text {
-  (round, cy) = (again.assign(), copy again.ann)
+  (round, cy, di) = (again.assign(), copy again.first, copy again.second)
   draft(cy, round)
   _ = rework(cy, round)
   cy.client.send(Server.notebook.reopen(round))
-  again.bo.record(round, ["No name"])
-  for auditor in [cy, copy again.bo] { auditor.finish(round) }
+  di.record(round, ["No name"])
+  for auditor in [cy, di] { auditor.finish(round) }
   again.pair_up(round, 1)
   round
 }
 
 fn pry_from_second_round(team: Team, again: Team, first: Str, second: Str) {
-  cy = copy again.ann.client
+  cy = copy again.first.client
   for round in [first, second] { pry([copy cy], team, round, team.ann.id) }
-  link = Link { known: (first, team.ann.id, 1), barrier: (second, again.ann.id, 1) }
+  link = Link { known: (first, team.ann.id, 1), barrier: (second, again.first.id, 1) }
   for call in [Server.merging.link(link), Server.merging.unlink(link)] {
     expect cy.send(call) fails e and e.kind is :forbidden
   }
@@ -151,8 +151,8 @@ test "an auditor can't tell what an earlier round found, or so whether hers need
   two_worlds.run(play, worlds => {
     team = Team()
     lee = copy team.lee.client
-    (again, first) = (team.with_auditors("Cy", "Di"), team.assign())
-    _ = worlds.secretly(owner: lee, outsiders: [copy again.ann.client], () => {
+    (again, first) = (team.with_auditors(teammate("Cy"), teammate("Di")), team.assign())
+    _ = worlds.secretly(owner: lee, outsiders: [copy again.first.client], () => {
       draft(team.ann, first)
       rework(team.ann, first)
     })
@@ -168,9 +168,9 @@ test "an auditor can't tell what's linked, or whether her round has been merged"
   two_worlds.run(play, worlds => {
     team = Team()
     lee = copy team.lee.client
-    again = team.with_auditors("Cy", "Di")
+    again = team.with_auditors(teammate("Cy"), teammate("Di"))
     (first, second) = (team.paired(2, 2, 1), second_round(again))
-    _ = worlds.secretly(owner: lee, outsiders: [copy again.ann.client], () => {
+    _ = worlds.secretly(owner: lee, outsiders: [copy again.first.client], () => {
       team.link(second, "R1 A1", "R2 A1")
       lee.post_call(team.finishing_merge(second))
     })

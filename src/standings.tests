@@ -32,7 +32,7 @@ fn row_count(team: Team, sheet: Str) -> Int {
 
 // Cart is 12/9/3 by Ann and Bo, and then 10/8/4 by Cy and Di.
 fn two_rounds(team: Team) -> (Text, Text) {
-  (team.paired(12, 9, 3), team.with_auditors("Cy", "Di").paired(10, 8, 4))
+  (team.paired(12, 9, 3), team.with_auditors(teammate("Cy"), teammate("Di")).paired(10, 8, 4))
 }
 
 test "another look adds to a section's result once it's merged" {
@@ -83,9 +83,8 @@ test "a result is marked if an auditor of its latest round finished an earlier o
   play(() => {
     (team, is_repeat) = (Team(), each(true, false))
     team.merge(two_rounds(team).1, 9)
-    strangers = team.with_auditors("Flo", "Eve")
-    again = if is_repeat { Team { ..strangers, ann: team.ann } } else { strangers }
-    third = again.paired(6, 6, 3)
+    first = if is_repeat { copy team.ann } else { teammate("Flo") }
+    third = team.with_auditors(first, teammate("Eve")).paired(6, 6, 3)
     expect ranked(team) == ["Round 3 to merge", "23", "28", "5"]
 
     team.merge(third, 7)
@@ -103,7 +102,7 @@ test "a result is marked if an auditor of its latest round finished an earlier o
 test "someone who was replaced in an earlier round, or audited elsewhere, isn't a repeat" {
   play(() => {
     (team, cy) = (Team(), teammate("Cy"))
-    back = Team { ..team, ann: teammate("Di") }
+    back = team.with_auditors(teammate("Di"), team.bo)
     _ = back.on_section("Search").paired(0, 0, 0)
     first = team.assign()
     team.lee.client.send(Server.rounds.replace_auditor(first, team.bo.id, cy.id))
@@ -124,7 +123,7 @@ test "reopening a pairing takes a section back to what was known before that rou
     team = Team()
     (first, second) = two_rounds(team)
     team.merge(second, 9)
-    third = Team { ..team, bo: teammate("Eve") }.paired(6, 6, 3)
+    third = team.with_auditors(team.ann, teammate("Eve")).paired(6, 6, 3)
     team.merge(third, 7)
 
     tab = team.lee.client.open_tab("/rounds/{second}")
@@ -196,7 +195,10 @@ test "a merged result has the same warnings as a round's, in words about rounds"
 
     ((first, second, links, expected), team) = (cases[each(0..3)], Team())
     _ = team.paired(first.0, first.1, first.2)
-    team.merge(team.with_auditors("Cy", "Di").paired(second.0, second.1, second.2), links)
+    team.merge(
+      team.with_auditors(teammate("Cy"), teammate("Di")).paired(second.0, second.1, second.2),
+      links,
+    )
     expect result_shown(team) == expected
   })
 }

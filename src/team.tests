@@ -17,8 +17,17 @@ import ./screenshots
 
 pub data Teammate { client: TestClient, id: Text }
 
-// Lee is the lead. Ann and Bo are auditors, and the audit of Shop has a section called Cart.
-pub data Team { lee: Teammate, ann: Teammate, bo: Teammate, audit_id: Text, section_id: Text }
+// Lee is the lead, and Ann and Bo are auditors. A new round is of `section_id`, by `first` and
+// `second`. Those start out as Cart, in the audit of Shop, by Ann and Bo.
+pub data Team {
+  lee: Teammate,
+  ann: Teammate,
+  bo: Teammate,
+  audit_id: Text,
+  section_id: Text,
+  first: Teammate,
+  second: Teammate,
+}
 
 pub fn teammate(name: Str, role: roles.Role = :auditor) -> Teammate {
   (client, id) = invited(name, role)
@@ -29,12 +38,13 @@ pub fn Team.new() -> Team {
   lee = teammate("Lee", :lead)
   audit_id = lee.client.send(Server.audits.add(Scope { name: "Shop" }))
   section_id = lee.client.send(Server.sections.add(audit_id, Scope { name: "Cart" }))
-  Team { lee, ann: teammate("Ann"), bo: teammate("Bo"), audit_id, section_id }
+  (ann, bo) = (teammate("Ann"), teammate("Bo"))
+  Team { lee, ann, bo, audit_id, section_id, first: ann, second: bo }
 }
 
-// Assigns Ann and Bo to Cart, and returns the round's id.
+// Starts a round, and returns its id.
 pub fn Team.assign(self) -> Text {
-  @lee.client.send(Server.rounds.assign(@section_id, @ann.id, @bo.id))
+  @lee.client.send(Server.rounds.assign(@section_id, @first.id, @second.id))
 }
 
 // Records a finding for each title.
@@ -58,10 +68,10 @@ pub fn Teammate.removing_screenshot(self, round_id: Str, number: Int) -> ExportC
   Server.screenshots.remove(round_id, number, Seen.of(entry?.screenshot?.version else ""))
 }
 
-// Has Ann and Bo each record so many findings and finish, and returns the round's id.
-pub fn Team.audited(self, anns: Int, bos: Int) -> Text {
+// Has its two auditors each record so many findings and finish, and returns the round's id.
+pub fn Team.audited(self, firsts: Int, seconds: Int) -> Text {
   round_id = @assign()
-  for (auditor, count) in [(copy @ann, anns), (copy @bo, bos)] {
+  for (auditor, count) in [(copy @first, firsts), (copy @second, seconds)] {
     for number in 1..=count { auditor.record(round_id, ["Problem {number}"]) }
     auditor.finish(round_id)
   }
@@ -88,8 +98,8 @@ pub fn Team.mark_paired(self, round_id: Str) {
 }
 
 // Adds a round with these counts and matches, and returns its id.
-pub fn Team.paired(self, anns: Int, bos: Int, matches: Int) -> Text {
-  round_id = @audited(anns, bos)
+pub fn Team.paired(self, firsts: Int, seconds: Int, matches: Int) -> Text {
+  round_id = @audited(firsts, seconds)
   @pair_up(round_id, matches)
   round_id
 }
@@ -135,9 +145,9 @@ pub fn Team.reopen_pairing(self, round_id: Str) {
   @lee.client.send(Server.pairing.reopen(round_id, @seen_loss(round_id)))
 }
 
-// The same section, with two auditors who are new to it.
-pub fn Team.with_auditors(self, first: Str, second: Str) -> Team {
-  Team { ..self, ann: teammate(first), bo: teammate(second) }
+// The same team and section, with these two auditing its new rounds.
+pub fn Team.with_auditors(self, first: Teammate, second: Teammate) -> Team {
+  Team { ..self, first, second }
 }
 
 // The same team, at work on a new section of the audit.
