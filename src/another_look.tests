@@ -21,7 +21,7 @@ fn end_round(team: Team, ending: Ending) {
   round = copy team.lee.client.send(Server.sections.one(team.section_id)).looks[0].round
   match ending {
     :paired => {
-      for auditor in [copy team.ann, copy team.bo] { auditor.finish(round.id) }
+      team.finish_both(round.id)
       team.pair_up(round.id, 0)
     }
     :called_off => team.lee.client.send(Server.rounds.call_off(Seen.of(round)))
@@ -33,8 +33,7 @@ fn end_round(team: Team, ending: Ending) {
 test "a lead who wants another look is told of a round under way, and no dialog opens later" {
   play(() => {
     team = Team()
-    first = team.audited(1, 1)
-    team.pair_up(first, 1)
+    first = team.paired(1, 1, 1)
     _ = team.assign()
     tab = team.lee.client.open_tab("/rounds/{first}")
     tab.click("Take another look")
@@ -57,8 +56,7 @@ type Detour = stays | reloads | leaves_and_returns
 test "however a round gets in the dialog's way, asking for it doesn't outlast that round" {
   play(() => {
     team = Team()
-    first = team.audited(0, 0)
-    team.pair_up(first, 0)
+    first = team.paired(0, 0, 0)
     clash: Clash =
       each(:started_earlier, :started_meanwhile, :started_by_her, :started_with_lost_reply)
     if clash is :started_earlier { _ = team.assign() }
@@ -98,8 +96,7 @@ test "however a round gets in the dialog's way, asking for it doesn't outlast th
 test "a pairing that's reopened closes the dialog for good, and says why" {
   play(() => {
     team = Team()
-    round = team.audited(0, 0)
-    team.pair_up(round, 0)
+    round = team.paired(0, 0, 0)
     tab = team.lee.client.open_tab("/sections/{team.section_id}")
     tab.click("Take another look")
     team.reopen_pairing(round)

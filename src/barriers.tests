@@ -4,48 +4,31 @@ import test_tabs { css }
 import server/scenarios
 import ../share/barrier { Barrier }
 import ./main { play }
-import ./notebook
-import ./sections
 import ./team { Team, teammate }
 
 with scenarios
 
-// Quantity's label is paired, and each auditor found one more alone.
-fn first_round(team: Team) -> Text {
-  round = team.assign()
-  anns = [
-    Barrier { title: "Quantity has no label", criterion: "1.3.1", affects: [:blind] },
-    Barrier { title: "Grey prices", severity: :minor },
-  ]
+// The first of each is the same problem.
+const anns: List<Barrier> = [
+  Barrier { title: "Quantity has no label", criterion: "1.3.1", affects: [:blind] },
+  Barrier { title: "Grey prices", severity: :minor },
+]
 
-  bos = [
-    Barrier {
-      title: "Unlabelled input",
-      severity: :serious,
-      criterion: "4.1.2",
-      affects: [:motor],
-      location: "Cart table",
-    },
-    Barrier { title: "Trash icon is mouse only", severity: :blocker },
-  ]
-
-  for (auditor, findings) in [(copy team.ann, anns), (copy team.bo, bos)] {
-    for it in findings { _ = auditor.client.send(Server.notebook.add(round, it)) }
-    auditor.finish(round)
-  }
-
-  team.pair_up(round, 1)
-  round
-}
-
-fn listed(team: Team) -> List<Text> {
-  team.lee.client.send(Server.sections.one(team.section_id)).known.map(it => it.names)
-}
+const bos: List<Barrier> = [
+  Barrier {
+    title: "Unlabelled input",
+    severity: :serious,
+    criterion: "4.1.2",
+    affects: [:motor],
+    location: "Cart table",
+  },
+  Barrier { title: "Trash icon is mouse only", severity: :blocker },
+]
 
 test "a section lists each barrier once, the worst first, with all its findings" with test_tabs {
   play(() => {
     team = Team()
-    _ = first_round(team)
+    _ = team.paired_with(anns, bos, 1)
     tab = team.lee.client.open_tab("/sections/{team.section_id}")
     expect tab.texts(css(".known h3"))
       == ["Trash icon is mouse only", "Quantity has no label", "Grey prices"]
@@ -64,9 +47,8 @@ test "a section lists each barrier once, the worst first, with all its findings"
 test "a barrier that's found again takes in the later finding" with test_tabs {
   play(() => {
     team = Team()
-    _ = first_round(team)
+    _ = team.paired_with(anns, bos, 1)
     again = team.with_auditors(teammate("Cy"), teammate("Di"))
-    round = again.assign()
     no_name = Barrier {
       title: "Field has no name",
       severity: :blocker,
@@ -76,12 +58,7 @@ test "a barrier that's found again takes in the later finding" with test_tabs {
     }
 
     no_ring = Barrier { title: "No focus ring", severity: :minor }
-    for (auditor, finding) in [(copy again.first, no_name), (copy again.second, no_ring)] {
-      _ = auditor.client.send(Server.notebook.add(round, finding))
-      auditor.finish(round)
-    }
-
-    team.pair_up(round, 0)
+    round = again.paired_with([no_name], [no_ring], 0)
     team.link(round, "R1 A1", "R2 A1")
     team.merge(round, 0)
 
@@ -113,17 +90,17 @@ test "barriers that are as bad as each other go by their first findings" {
     team = Team()
     round = team.audited(3, 3)
     team.pair(round, 3, 1)
-    expect listed(team) == []
+    expect team.known() == []
     team.mark_paired(round)
-    expect listed(team) == ["R1 A1", "R1 A2", "R1 A3, R1 B1", "R1 B2", "R1 B3"]
+    expect team.known() == ["R1 A1", "R1 A2", "R1 A3, R1 B1", "R1 B2", "R1 B3"]
   })
 }
 
 test "a later round's barriers are known at once only if nothing was known before" {
   play(() => {
     (team, earlier) = (Team(), each(0, 1))
-    team.pair_up(team.audited(0, earlier), 0)
-    team.pair_up(team.audited(1, 1), 1)
-    expect listed(team) == [if earlier == 0 { "R2 A1, R2 B1" } else { "R1 B1" }]
+    _ = team.paired(0, earlier, 0)
+    _ = team.paired(1, 1, 1)
+    expect team.known() == [if earlier == 0 { "R2 A1, R2 B1" } else { "R1 B1" }]
   })
 }

@@ -26,9 +26,7 @@ test "both lists appear when the second auditor finishes, and not before" with t
 test "an auditor who wasn't assigned never sees a round" {
   play(() => {
     team = Team()
-    round = team.assign()
-    team.ann.finish(round)
-    team.bo.finish(round)
+    round = team.audited(0, 0)
     expect teammate("Cy").client.send(Server.comparison.of_round(round)) fails e
       and e.kind is :not_found
   })

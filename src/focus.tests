@@ -4,8 +4,7 @@ import server/scenarios
 import ../share/barrier { Barrier }
 import ./account { signed_in }
 import ./main { play }
-import ./notebook
-import ./team { Team, Teammate, attaching, teammate }
+import ./team { Team, numbered, teammate }
 
 with scenarios, test_tabs
 
@@ -56,11 +55,8 @@ fn hidden_controls(tab: BrowserTab, address: Str, window: (Int, Int)) -> List<Te
   hidden
 }
 
-fn record_six(auditor: Teammate, round: Str) {
-  for number in 1..=6 {
-    barrier = Barrier { title: "Problem {number}", details: "One\nTwo\nThree\nFour\nFive" }
-    _ = auditor.client.send(Server.notebook.add(round, barrier))
-  }
+fn six_findings() -> List<Barrier> {
+  numbered(6).map(it => Barrier { ..it, details: "One\nTwo\nThree\nFour\nFive" })
 }
 
 test "no control in a notebook is hidden when it's tabbed to" {
@@ -68,34 +64,24 @@ test "no control in a notebook is hidden when it's tabbed to" {
   play(() => {
     team = Team()
     round = team.assign()
-    if each(false, true) { record_six(team.ann, round) }
+    if each(false, true) { team.ann.record_all(round, six_findings()) }
     window = windows[each(0..windows.size)]
     tab = team.ann.client.open_tab("/")
     expect hidden_controls(tab, "/rounds/{round}/notebook", window) == []
   })
 }
 
-// Six findings a side, of which the first two are paired and every other one has a screenshot.
-fn round_to_pair(team: Team) -> Text {
-  round = team.assign()
-  for auditor in [copy team.first, copy team.second] {
-    record_six(auditor, round)
-    for number in [2, 4, 6] { auditor.client.send(attaching(round, number)) }
-    auditor.finish(round)
-  }
-
-  team.pair(round, 1, 1)
-  round
-}
-
 test "no control on any other screen is hidden when it's tabbed to" {
   set_time_limit(5m)
   play(() => {
     team = Team { ..Team(), second: teammate("W".repeat(64)) }  // The pairing bar has her name.
-    (first, pairing) = (round_to_pair(team), round_to_pair(team.on_section("Search")))
-    team.mark_paired(first)
-    merging = round_to_pair(team)
-    team.mark_paired(merging)
+    (six, pictured) = (six_findings(), [2, 4, 6])
+    first = team.audited_with(six, six, pictured: pictured)
+    team.pair_up(first, 1)
+    pairing = team.on_section("Search").audited_with(six, six, pictured: pictured)
+    team.pair(pairing, 1, 1)
+    merging = team.audited_with(six, six, pictured: pictured)
+    team.pair_up(merging, 1)
     for number in 1..=2 {
       _ = team.on_section("Ranked {number}").paired(2, 2, 1)
       _ = team.on_section("Open {number}").assign()

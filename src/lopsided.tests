@@ -40,8 +40,7 @@ test "a result is marked on every screen if it's lopsided, and otherwise on none
     )
 
     team = Team()
-    round = team.audited(anns, bos)
-    team.pair_up(round, matches)
+    round = team.paired(anns, bos, matches)
     for shown in screens(team, round) {
       expect shown.contains("Lopsided") == is_lopsided
       expect not shown.lower_ascii().contains(if is_lopsided { "no sign" } else { "lopsided" })
@@ -73,8 +72,7 @@ const warning =
 test "with none missed, a lopsided result says that it can't tell" {
   play(() => {
     team = Team()
-    round = team.audited(30, 3)
-    team.pair_up(round, 3)
+    round = team.paired(30, 3, 3)
     tab = each(copy team.lee, copy team.ann, copy team.bo).client.open_tab("/rounds/{round}")
     expect tab.texts(css(".verdict, .alert")) == ["Too lopsided to tell what was missed", warning]
     expect tab.texts(css("svg .count")) == ["27", "3", "0", "0"]
@@ -88,8 +86,7 @@ test "with none missed, a lopsided result says that it can't tell" {
 test "a lopsided result keeps its numbers" {
   play(() => {
     team = Team()
-    round = team.audited(12, 4)
-    team.pair_up(round, 3)
+    round = team.paired(12, 4, 3)
     tab = team.ann.client.open_tab("/rounds/{round}")
     expect tab.texts(css(".verdict, .alert")) == ["About 3 barriers missed", warning]
     expect tab.is_visible("13 found of an estimated 16, which is 81%.")
@@ -102,8 +99,7 @@ test "a rough guess can be lopsided too, but a result with no match can't" {
   play(() => {
     team = Team()
     for (anns, bos, matches) in [(10, 1, 1), (9, 3, 0), (9, 0, 0)] {
-      at_work = team.on_section("{anns} and {bos}")
-      at_work.pair_up(at_work.audited(anns, bos), matches)
+      _ = team.on_section("{anns} and {bos}").paired(anns, bos, matches)
     }
 
     tab = team.lee.client.open_tab("/audits/{team.audit_id}")

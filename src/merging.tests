@@ -1,7 +1,6 @@
 import tasks
 import server/scenarios { kill, start }
 import ./main { play }
-import ./sections
 import ./team { Team, teammate }
 
 with scenarios
@@ -9,10 +8,6 @@ with scenarios
 pub fn saved_links(team: Team, round_id: Str) -> List<Text> {
   linked = team.lee.client.send(Server.merging.of_round(round_id)).barriers.linked
   linked.map(it => "{it.known.names} = {it.barrier.names}")
-}
-
-fn known(team: Team) -> List<Text> {
-  team.lee.client.send(Server.sections.one(team.section_id)).known.map(it => it.names)
 }
 
 fn refusal(team: Team, link: Link) -> Text {
@@ -27,7 +22,7 @@ test "a merged round's barriers join the known ones that they're linked to, or b
     team.link(second, "R1 B2", "R2 B1")
     team.link(second, "R1 A1", "R2 A2")
     team.lee.client.send(Server.merging.unlink(team.link_of(second, "R1 A1", "R2 A2")))
-    expect known(team) == ["R1 A1, R1 B1", "R1 A2", "R1 B2"]
+    expect team.known() == ["R1 A1, R1 B1", "R1 A2", "R1 B2"]
     team.merge(second, 0)
 
     team.link(third, "R2 A1", "R3 B1")
@@ -35,7 +30,7 @@ test "a merged round's barriers join the known ones that they're linked to, or b
     team.merge(third, 0)
     kill()
     start([])
-    expect known(team)
+    expect team.known()
       == ["R1 A1, R1 B1", "R1 A2", "R1 B2, R2 A1, R2 B1, R3 B1", "R2 A2", "R2 B2, R3 A1"]
   })
 }
@@ -101,12 +96,12 @@ test "a round is linked only once it's paired and its turn has come, and until i
     for step, (round, reason) in reasons {
       if step == 2 { team.pair_up(third, 0) }
       if step == 3 { team.merge(second, 1) }
-      (lee, before) = (copy team.lee.client, known(team))
+      (lee, before) = (copy team.lee.client, team.known())
       expect refusal(team, Link { known: (first, ann, 2), barrier: (round, ann, 2) }) == reason
       unlinking = Server.merging.unlink(Link { known: (first, ann, 1), barrier: (round, ann, 1) })
       expect lee.send(unlinking) fails e and e.message == reason
       expect lee.send(team.finishing_merge(round)) fails e and e.message == reason
-      expect known(team) == before
+      expect team.known() == before
     }
 
     expect saved_links(team, second) == ["R1 A1 = R2 A1"] and saved_links(team, third) == []

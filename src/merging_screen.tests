@@ -1,26 +1,24 @@
 import test_tabs { BrowserTab, css }
 import server/scenarios { wait }
-import ../share/barrier { Title }
 import ./main { play }
 import ./merging { saved_links }
-import ./team { Team, teammate }
+import ./team { Team, teammate, titled }
 
 with scenarios, test_tabs
 
-// Adds a round in which Ann's first finding is paired with Bo's.
-fn round_with(team: Team, anns: [Title], bos: [Title]) -> Text {
-  round = team.assign()
-  team.first.record(round, anns)
-  team.second.record(round, bos)
-  for auditor in [copy team.first, copy team.second] { auditor.finish(round) }
-  team.pair_up(round, 1)
-  round
-}
-
-// Returns the second round's id.
+// In each, A1 is paired with B1. Returns the second round's id.
 fn two_rounds(team: Team) -> Text {
-  _ = round_with(team, ["Quantity has no label", "Grey prices"], ["Unlabelled input", "Mouse only"])
-  round_with(team, ["Input is unlabelled", "Grey links"], ["Silent field", "Needs a pointer"])
+  _ = team.paired_with(
+    titled(["Quantity has no label", "Grey prices"]),
+    titled(["Unlabelled input", "Mouse only"]),
+    1,
+  )
+
+  team.paired_with(
+    titled(["Input is unlabelled", "Grey links"]),
+    titled(["Silent field", "Needs a pointer"]),
+    1,
+  )
 }
 
 test "a lead takes one suggestion, dismisses another, links and unlinks, and sees no estimate" {

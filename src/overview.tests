@@ -8,11 +8,6 @@ import ./team { Team, teammate }
 
 with scenarios, test_tabs
 
-fn add_result(team: Team, name: Name, anns: Int, bos: Int, matches: Int) {
-  at_work = team.on_section(name)
-  at_work.pair_up(at_work.audited(anns, bos), matches)
-}
-
 fn column(tab: BrowserTab, position: Int) -> List<Text> {
   tab.texts(css(".ranking tbody td:nth-child({position})"))
 }
@@ -20,10 +15,10 @@ fn column(tab: BrowserTab, position: Int) -> List<Text> {
 test "an audit ranks the sections that are done, and lists the rest by how far they've got" {
   play(() => {
     team = Team()
-    add_result(team, "Help", 0, 0, 0)
-    add_result(team, "Home", 4, 4, 3)
-    add_result(team, "Search", 4, 3, 1)
-    add_result(team, "Checkout", 2, 1, 0)
+    _ = team.on_section("Help").paired(0, 0, 0)
+    _ = team.on_section("Home").paired(4, 4, 3)
+    _ = team.on_section("Search").paired(4, 3, 1)
+    _ = team.on_section("Checkout").paired(2, 1, 0)
     _ = team.on_section("Account").audited(2, 2)
     _ = team.on_section("Returns").assign()
 
@@ -51,7 +46,7 @@ test "an audit ranks the sections that are done, and lists the rest by how far t
 test "a section is ranked by its latest merged round" {
   play(() => {
     team = Team()
-    team.pair_up(team.audited(5, 4), 3)
+    _ = team.paired(5, 4, 3)
     second = team.audited(3, 3)
     tab = team.lee.client.open_tab("/audits/{team.audit_id}")
     expect column(tab, 5) == ["7"] and tab.is_visible("Getting another look")
@@ -76,7 +71,7 @@ test "merged sections are ranked and added up by the same rules as any other" {
   play(() => {
     team = Team()
     revisit = team.with_auditors(teammate("Cy"), teammate("Di"))
-    add_result(team, "Footer", 8, 8, 8)
+    _ = team.on_section("Footer").paired(8, 8, 8)
     sections: List<(Name, (Int, Int, Int), (Int, Int, Int), Int?)> = [
       ("Home", (12, 9, 3), (2, 2, 2), 2),
       ("Login", (3, 2, 0), (4, 4, 3), 3),
@@ -125,8 +120,8 @@ test "a lead assigns a section from the audit's screen" {
 test "the list of audits says when its estimate leaves a section out" {
   play(() => {
     team = Team()
-    add_result(team, "Home", 2, 2, 1)
-    add_result(team, "Checkout", 9, 9, 0)
+    _ = team.on_section("Home").paired(2, 2, 1)
+    _ = team.on_section("Checkout").paired(9, 9, 0)
     tab = team.lee.client.open_tab("/audits")
     expect tab.is_visible("21 found, about 1 missed")
     expect tab.is_visible("Leaves out 1 section with no match")
@@ -137,7 +132,7 @@ test "wherever an audit is summed up, the sections without an estimate are count
   play(() => {
     team = Team()
     matches = [each(0, 1, 2), each(0, 1)]
-    for count in matches { add_result(team, "Page", 2, 2, count) }
+    for count in matches { _ = team.on_section("Page").paired(2, 2, count) }
     left_out = matches.count(it => it == 0)
     warning: Text = "Leaves out {left_out.with_noun("section", "sections")} with no match"
     for address in ["/audits", "/audits/{team.audit_id}"] {
@@ -151,12 +146,12 @@ test "an audit ranks and counts its lopsided sections, even at 320 pixels" {
   set_time_limit(2m)
   play(() => {
     team = Team()
-    add_result(team, "Footer", 8, 8, 8)
-    add_result(team, "Cart", 30, 3, 3)
-    add_result(team, "Account", 10, 1, 1)
-    add_result(team, "Home", 8, 8, 7)
-    add_result(team, "Search", 12, 9, 3)
-    add_result(team, "Checkout", 1, 0, 0)
+    _ = team.on_section("Footer").paired(8, 8, 8)
+    _ = team.on_section("Cart").paired(30, 3, 3)
+    _ = team.on_section("Account").paired(10, 1, 1)
+    _ = team.on_section("Home").paired(8, 8, 7)
+    _ = team.on_section("Search").paired(12, 9, 3)
+    _ = team.on_section("Checkout").paired(1, 0, 0)
     (left_out, lopsided) = ("Leaves out 1 section with no match", "2 sections are lopsided")
 
     tab = team.lee.client.open_tab("/")
@@ -180,7 +175,7 @@ test "an audit ranks and counts its lopsided sections, even at 320 pixels" {
 test "only the round that a section is ranked by counts as lopsided" {
   play(() => {
     team = Team()
-    team.pair_up(team.audited(3, 1), 1)
+    _ = team.paired(3, 1, 1)
     second = team.audited(2, 2)
     tab = team.lee.client.open_tab("/audits")
     expect tab.texts(css("p.warning")) == ["1 section is lopsided"]

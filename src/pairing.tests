@@ -4,7 +4,7 @@ import server/scenarios { becomes_true }
 import ./comparison
 import ./main { play }
 import ./rounds
-import ./team { Team, teammate }
+import ./team { Team, teammate, titled }
 
 with scenarios
 
@@ -36,10 +36,10 @@ test "a lead pairs two findings, and unpairs them" with test_tabs {
 test "a lead takes one suggestion and dismisses another" with test_tabs {
   play(() => {
     team = Team()
-    round = team.assign()
-    team.ann.record(round, ["No captions", "Date picker traps focus", "Menu button has no name"])
-    team.bo.record(round, ["Focus trap in the date picker", "Search button has no name"])
-    for auditor in [copy team.ann, copy team.bo] { auditor.finish(round) }
+    round = team.audited_with(
+      titled(["No captions", "Date picker traps focus", "Menu button has no name"]),
+      titled(["Focus trap in the date picker", "Search button has no name"]),
+    )
 
     tab = team.lee.client.open_tab("/rounds/{round}")
     expect tab.texts(css(".suggestions .tag")) == ["A2", "B1", "A3", "B2"]

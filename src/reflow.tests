@@ -2,7 +2,7 @@ import test_tabs { BrowserTab, css }
 import server/scenarios
 import ./main { play }
 import ./state { Name, Scope }
-import ./team { Team, Teammate, teammate }
+import ./team { Team, Teammate, teammate, titled }
 import ./audits
 import ./notebook
 
@@ -30,8 +30,7 @@ test "no screen scrolls sideways at 320 pixels" with scenarios, test_tabs {
   set_time_limit(2m)
   play(() => {
     team = if each(false, true) { with_longest_names(Team()) } else { Team() }
-    (done, pairing) = (team.audited(3, 2), team.on_section("Search").audited(2, 2))
-    team.pair_up(done, 1)
+    (done, pairing) = (team.paired(3, 2, 1), team.on_section("Search").audited(2, 2))
     open = team.assign()
     team.ann.record(open, [unbroken])
 
@@ -50,17 +49,8 @@ test "merging and the list of barriers fit 320 pixels" with scenarios, test_tabs
   set_time_limit(2m)
   play(() => {
     team = if each(false, true) { with_longest_names(Team()) } else { Team() }
-    rounds = List.filled_by(3, _ => {
-      round = team.assign()
-      for auditor in [copy team.first, copy team.second] {
-        auditor.record(round, [unbroken, unbroken, "No label"])
-        auditor.finish(round)
-      }
-
-      team.pair_up(round, 2)
-      round
-    })
-
+    findings = titled([unbroken, unbroken, "No label"])
+    rounds = List.filled_by(3, _ => team.paired_with(findings, findings, 2))
     team.merge(rounds[1], 2)
     team.link(rounds[2], "R1 A1", "R3 A1")
     tab = team.lee.client.open_tab("/")
@@ -93,7 +83,7 @@ test "at 320 pixels, a long name fits its button, and the ranking can be read"
   set_time_limit(2m)
   play(() => {
     team = Team { ..Team(), second: teammate("Maria-Fernanda-de-los-Angeles-Quintanilla") }
-    team.pair_up(team.audited(3, 2), 1)
+    _ = team.paired(3, 2, 1)
     _ = team.assign()
     tab = team.lee.client.open_tab("/")
     tab.resize(320, 600)

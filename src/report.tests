@@ -2,15 +2,13 @@ import csv
 import server/scenarios { anonymous }
 import ../share/barrier { Barrier }
 import ./main { play }
-import ./notebook
-import ./team { Team }
+import ./team { Team, titled }
 
 with scenarios
 
 test "the spreadsheet has each finding of the rounds that are done, and no others" {
   play(() => {
     team = Team()
-    round = team.assign()
     trap = Barrier {
       title: "Focus trap",
       location: "Dates",
@@ -20,10 +18,7 @@ test "the spreadsheet has each finding of the rounds that are done, and no other
       details: "Tab in,\nand \"stay\".",
     }
 
-    _ = team.ann.client.send(Server.notebook.add(round, trap))
-    team.bo.record(round, ["Stuck", "=1+1"])
-    for auditor in [copy team.ann, copy team.bo] { auditor.finish(round) }
-    team.pair_up(round, 1)
+    _ = team.paired_with([trap], titled(["Stuck", "=1+1"]), 1)
     _ = team.on_section("Not paired").audited(1, 1)
     team.ann.record(team.on_section("Still secret").assign(), ["Secret"])
 
@@ -51,15 +46,9 @@ test "the spreadsheet has each finding of the rounds that are done, and no other
 test "the barriers go by section as added, and come only from merged rounds" {
   play(() => {
     team = Team()
-    about = team.on_section("About")
-    round = about.assign()
-    for barrier in [Barrier { title: "=1+1" }, Barrier { title: "Trap", severity: :blocker }] {
-      _ = team.bo.client.send(Server.notebook.add(round, barrier))
-    }
-
-    for auditor in [copy team.ann, copy team.bo] { auditor.finish(round) }
-    team.pair_up(round, 0)
-    for _ in 1..=2 { team.pair_up(team.audited(1, 1), 1) }
+    bos = [Barrier { title: "=1+1" }, Barrier { title: "Trap", severity: :blocker }]
+    _ = team.on_section("About").paired_with([], bos, 0)
+    for _ in 1..=2 { _ = team.paired(1, 1, 1) }
     _ = team.on_section("Not paired").audited(1, 1)
 
     expect csv.rows(team.lee.client.get("/reports/{team.audit_id}/barriers").body, ',')[1..] == [

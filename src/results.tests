@@ -41,7 +41,7 @@ test "an auditor's first screen sums up each result" with test_tabs {
   play(() => {
     team = Team()
     for (anns, bos, matches) in [(2, 2, 1), (3, 2, 2), (1, 1, 0)] {
-      team.pair_up(team.audited(anns, bos), matches)
+      _ = team.paired(anns, bos, matches)
     }
 
     tab = team.ann.client.open_tab("/")
@@ -57,8 +57,7 @@ test "an auditor's first screen sums up each result" with test_tabs {
 test "the bar is drawn to scale" with test_tabs {
   play(() => {
     team = Team()
-    round = team.audited(7, 4)
-    team.pair_up(round, 3)
+    round = team.paired(7, 4, 3)
     parts = team.ann.client.open_tab("/rounds/{round}").bounding_boxes(css(".overlap-bar > span"))
     whole = parts.sum(part => part.width)
     expect parts.map(part => (part.width / whole * 10.0).round()) == [4.0, 3.0, 1.0, 2.0]
@@ -69,8 +68,7 @@ test "with no match there's no estimate" with test_tabs {
   play(() => {
     team = Team()
     (anns, bos, words) = each((3, 2, "5 found, and none by both."), (0, 0, "Neither auditor found"))
-    round = team.audited(anns, bos)
-    team.pair_up(round, 0)
+    round = team.paired(anns, bos, 0)
     tab = team.ann.client.open_tab("/rounds/{round}")
     expect tab.is_visible("No estimate") and tab.has_text(css(".summary"), words)
     expect tab.texts(css("svg .count")) == ["{anns}", "0", "{bos}", "?"]
@@ -80,8 +78,7 @@ test "with no match there's no estimate" with test_tabs {
 test "a pairing that's done can't be changed until a lead reopens it" with test_tabs {
   play(() => {
     team = Team()
-    round = team.audited(2, 2)
-    team.pair_up(round, 1)
+    round = team.paired(2, 2, 1)
     expect team.pair(round, 2, 2) fails e and e.message.contains("already marked as done")
     expect team.lee.client.send(Server.pairing.unpair(round, Pair { first: 1, second: 1 })) fails e
       and e.message.contains("already marked as done")
@@ -102,11 +99,8 @@ test "a pairing isn't marked as done by an auditor, early, or from a page that's
     (round, lee) = (team.assign(), copy team.lee.client)
     with_no_pairs = Server.pairing.mark_done(round, Seen.of(List<Pair>()))
     expect lee.send(with_no_pairs) fails e and e.message.contains("until both auditors")
-    for auditor in [copy team.ann, copy team.bo] {
-      auditor.record(round, ["No label"])
-      auditor.finish(round)
-    }
-
+    for auditor in [copy team.ann, copy team.bo] { auditor.record(round, ["No label"]) }
+    team.finish_both(round)
     expect team.ann.client.send(with_no_pairs) fails e and e.kind is :forbidden
     teammate("Max", :lead).client.send(Server.pairing.pair(round, Pair { first: 1, second: 1 }))
     expect lee.send(with_no_pairs) fails e and e.code == "changed_elsewhere"
@@ -117,8 +111,7 @@ test "another look is a new round, and warns of an auditor who has read the last
   play(() => {
     team = Team()
     _ = teammate("Cy")
-    round = team.audited(2, 2)
-    team.pair_up(round, 1)
+    round = team.paired(2, 2, 1)
     address: Text = each("/rounds/{round}", "/sections/{team.section_id}")
     tab = team.lee.client.open_tab(address)
     tab.click("Take another look")

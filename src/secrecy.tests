@@ -122,14 +122,15 @@ test "nobody can tell what a replaced auditor found, even once the round has a r
   })
 }
 
-// Cy audits the second round with Di, and makes every call that an auditor can.
+// Cy, who is `again.first`, audits the second round with Di, and makes every call that an auditor
+// can.
 fn second_round(again: Team) -> Text {
-  (round, cy, di) = (again.assign(), copy again.first, copy again.second)
+  (round, cy) = (again.assign(), copy again.first)
   draft(cy, round)
   _ = rework(cy, round)
   cy.client.send(Server.notebook.reopen(round))
-  di.record(round, ["No name"])
-  for auditor in [cy, di] { auditor.finish(round) }
+  again.second.record(round, ["No name"])
+  again.finish_both(round)
   again.pair_up(round, 1)
   round
 }
@@ -157,7 +158,7 @@ test "an auditor can't tell what an earlier round found, or so whether hers need
       rework(team.ann, first)
     })
 
-    for auditor in [copy team.ann, copy team.bo] { auditor.finish(first) }
+    team.finish_both(first)
     team.pair_up(first, 0)
     pry_from_second_round(team, again, first, second_round(again))
   })

@@ -47,11 +47,20 @@ pub fn Team.assign(self) -> Text {
   @lee.client.send(Server.rounds.assign(@section_id, @first.id, @second.id))
 }
 
+pub fn titled(titles: [Title]) -> List<Barrier> { titles.map(title => Barrier { title }) }
+
+// "Problem 1", "Problem 2" and so on.
+pub fn numbered(count: Size) -> List<Barrier> {
+  List.filled_by(count, i => Barrier { title: "Problem {i + 1}" })
+}
+
+pub fn Teammate.record_all(self, round_id: Str, findings: [Barrier]) {
+  for it in findings { _ = @client.send(Server.notebook.add(round_id, it)) }
+}
+
 // Records a finding for each title.
 pub fn Teammate.record(self, round_id: Str, titles: [Title]) {
-  for title in titles {
-    _ = @client.send(Server.notebook.add(round_id, Barrier { title }))
-  }
+  @record_all(round_id, titled(titles))
 }
 
 pub fn Teammate.finishing(self, round_id: Str) -> ExportCall<()> {
@@ -68,15 +77,32 @@ pub fn Teammate.removing_screenshot(self, round_id: Str, number: Int) -> ExportC
   Server.screenshots.remove(round_id, number, Seen.of(entry?.screenshot?.version else ""))
 }
 
-// Has its two auditors each record so many findings and finish, and returns the round's id.
-pub fn Team.audited(self, firsts: Int, seconds: Int) -> Text {
+pub fn Team.finish_both(self, round_id: Str) {
+  for auditor in [copy @first, copy @second] { auditor.finish(round_id) }
+}
+
+// Adds a round whose auditors have recorded these findings and finished, and returns its id. In
+// each notebook, the findings whose numbers are in `pictured` have a screenshot.
+pub fn Team.audited_with(
+  self,
+  firsts: [Barrier],
+  seconds: [Barrier],
+  pictured: [Int] = [],
+) -> Text {
   round_id = @assign()
-  for (auditor, count) in [(copy @first, firsts), (copy @second, seconds)] {
-    for number in 1..=count { auditor.record(round_id, ["Problem {number}"]) }
-    auditor.finish(round_id)
+  @first.record_all(round_id, firsts)
+  @second.record_all(round_id, seconds)
+  for auditor in [copy @first, copy @second] {
+    for number in pictured { auditor.client.send(attaching(round_id, number)) }
   }
 
+  @finish_both(round_id)
   round_id
+}
+
+// The same, with so many numbered findings in each notebook.
+pub fn Team.audited(self, firsts: Size, seconds: Size) -> Text {
+  @audited_with(numbered(firsts), numbered(seconds))
 }
 
 pub fn Team.pair(self, round_id: Str, first: Int, second: Int) {
@@ -97,11 +123,21 @@ pub fn Team.mark_paired(self, round_id: Str) {
   @lee.client.send(Server.pairing.mark_done(round_id, Seen.of(pairs)))
 }
 
-// Adds a round with these counts and matches, and returns its id.
-pub fn Team.paired(self, firsts: Int, seconds: Int, matches: Int) -> Text {
-  round_id = @audited(firsts, seconds)
+// Adds a round whose pairing is done, with these findings and so many matches, and returns its id.
+pub fn Team.paired_with(self, firsts: [Barrier], seconds: [Barrier], matches: Int) -> Text {
+  round_id = @audited_with(firsts, seconds)
   @pair_up(round_id, matches)
   round_id
+}
+
+// The same, with so many numbered findings in each notebook.
+pub fn Team.paired(self, firsts: Size, seconds: Size, matches: Int) -> Text {
+  @paired_with(numbered(firsts), numbered(seconds), matches)
+}
+
+// Lists the section's known barriers, each as the names of its findings.
+pub fn Team.known(self) -> List<Text> {
+  @lee.client.send(Server.sections.one(@section_id)).known.map(it => it.names)
 }
 
 // Links a known barrier to one of a round's. Each goes by one of its findings, as in "R1 B2".
