@@ -14,9 +14,8 @@ import ./sections
 import ./rounds
 import ./notebook
 
-// This fails if a user can see or change what's another's, or use what's only for staff. It finds
-// each export by itself, so keep it when you replace the example. If the app is meant to share
-// something, list that here.
+// This fails if an auditor can see or change what's another's, or use what's only for leads. It
+// finds each export by itself. The shared ones are those that anyone may call without signing in.
 test "each route keeps users apart" with scenarios {
   set_time_limit(5m)
   access_test.run(play, set_up_users, [
@@ -26,8 +25,8 @@ test "each route keeps users apart" with scenarios {
 }
 
 // The test above lets a `:shared` route send anything. This one plays a scene twice, changing only
-// a secret, and fails if any route then sends an outsider something different. Copy it for each
-// thing that your app hides, such as a private title or a bid.
+// Cy's address, and fails if any route then sends an outsider something different. secrecy.tests
+// does the same for findings and links.
 test "only leads can tell what a member's email address is" with scenarios {
   set_time_limit(5m)
   two_worlds.run(play, worlds => {
@@ -48,29 +47,28 @@ test "only leads can tell what a member's email address is" with scenarios {
   })
 }
 
-// List what a lower role may use after `except`, so that a route that's added later is refused too.
+// What a lead may use follows `except`, so a route that's added later has to be refused too.
 const only_for_admins = """
   /_calls/people/* except /_calls/people/list /_calls/people/invite /_calls/people/withdraw
   /_calls/people/set_disabled
   """
 
-// This is called for each of two users, on one server. If the test can't make an export work, it
-// prints a line to add here, and a release waits for that.
+// This is called for each of two auditors, on one server. If the test can't make an export work, it
+// prints a line to add here.
 fn set_up_users(name: Str) -> Customer {
   (auditor, signed_out, admin) = (teammate(name), invited("old-{name}").0, signed_in("admin"))
   expect signed_out.post("/_calls/sign_out", "").status() == 204
-  ((clerk, _), (leaver, leaver_id)) =
-    (invited("clerk-{name}", :lead), invited("left-{name}", :lead))
+  ((lead, _), (leaver, leaver_id)) = (invited("lead-{name}", :lead), invited("left-{name}", :lead))
   give_work(admin, name, auditor)
   Customer {
     people: [auditor.client],
-    staff: [copy admin, copy clerk],  // They may see every user's data.
+    staff: [copy admin, copy lead],  // They may see every round.
     staff_only: [
       "/_calls/people/*", "/_calls/audits/*", "/_calls/sections/*", "/_calls/pairing/*",
       "/_calls/merging/*", "/reports/*", "/_calls/rounds/assign", "/_calls/rounds/replace_auditor",
       "/_calls/rounds/call_off", "/_calls/rounds/candidates",
     ],
-    refused: [(signed_out, "/_calls/account/my_name"), (clerk, only_for_admins)],
+    refused: [(signed_out, "/_calls/account/my_name"), (lead, only_for_admins)],
     leavers: [(leaver, admin.new_call(Server.people.set_disabled(leaver_id, true)))],
   }
 }

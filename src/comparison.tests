@@ -1,8 +1,7 @@
 import test_tabs { css }
-import server/scenarios { anonymous, becomes_true }
-import server/two_worlds
+import server/scenarios { becomes_true }
 import ./main { play }
-import ./team { Team, attaching, teammate }
+import ./team { Team, teammate }
 
 with scenarios
 
@@ -29,32 +28,5 @@ test "an auditor who wasn't assigned never sees a round" {
     round = team.audited(0, 0)
     expect teammate("Cy").client.send(Server.comparison.of_round(round)) fails e
       and e.kind is :not_found
-  })
-}
-
-// This runs once with Bo's findings and once without. The others then make every call, including
-// any that's added later, and the test fails if a reply differs. The other auditor is Lee, since a
-// lead has the most ways to look.
-test "until both have finished, nobody can tell what the other auditor has found" {
-  set_time_limit(5m)
-  two_worlds.run(play, worlds => {
-    team = Team()
-    (lee, bo) = (copy team.lee.client, copy team.bo.client)
-    round = team.with_auditors(team.lee, team.bo).assign()
-    team.lee.record(round, ["No label"])
-
-    // A server's very first upload takes a few milliseconds longer, which would shift every later
-    // time in one world. So that one is made in both.
-    lee.send(attaching(round, 1))
-    _ = worlds.secretly(owner: bo, outsiders: [copy lee, copy team.ann.client, anonymous()], () => {
-      team.bo.record(round, ["Focus trap", "No captions"])
-      bo.post_call(attaching(round, 1))
-    })
-
-    team.lee.record(round, ["Low contrast"])
-    lee.send(attaching(round, 2))
-    lee.send(team.lee.removing_screenshot(round, 1))
-    expect team.ann.client.send(attaching(round, 1)) fails e and e.kind is :not_found
-    team.lee.finish(round)
   })
 }

@@ -3,6 +3,7 @@ import random { Rng }
 import test_tabs { BrowserTab, css }
 import server/scenarios { kill, start, wait }
 import ./activity { Activity }
+import ./chance { pick }
 import ./main { play }
 import ./rounds
 import ./sections
@@ -213,21 +214,6 @@ test "a notebook that's reloaded out of sight isn't opened until it's shown" {
   })
 }
 
-test "work that couldn't be reported is reported at her next use" {
-  play(() => {
-    team = Team()
-    tab = notebook_tab(team.ann, team.assign())
-    skip(25h, [tab])
-    tab.set_network(:offline)
-    tab.type("What's wrong", "No label")
-    wait(35s)
-    tab.set_network(:ok)
-    wait(10s)
-    tab.click("Add to my notebook")
-    expect shown(team.bo, "/")[0] == lately and tab.count(css("[role=alert]")) == 0
-  })
-}
-
 // Otherwise "not started" would say that she has no findings, and anything else that she has some.
 test "an auditor who has found nothing is shown just as one who has found something" {
   play(() => {
@@ -252,6 +238,21 @@ test "a round is called off at the first press, though an auditor has worked mea
 }
 
 // ## Outages, and the rest of the screen
+
+test "she has worked after typing in a short outage, and isn't told of the reports that failed" {
+  play(() => {
+    team = Team()
+    tab = notebook_tab(team.ann, team.assign())
+    skip(25h, [tab])
+    tab.set_network(:offline)
+    tab.type("What's wrong", "No label")
+    wait(35s)
+    tab.set_network(:ok)
+    wait(10s)
+    tab.click("Add to my notebook")
+    expect shown(team.bo, "/")[0] == lately and tab.count(css("[role=alert]")) == 0
+  })
+}
 
 test "a notebook that opens after an outage was opened when she clicked it" {
   set_time_limit(2m)
@@ -376,8 +377,6 @@ test "using any part of her notebook's screen is work, and using the app's bars 
       == if use == "skip" or use == "bar" { "last worked 2 days ago" } else { lately }
   })
 }
-
-fn pick<T: Copy>(edit rng: Rng, choices: [T]) -> T { choices[rng.below(choices.size)] }
 
 // Ann uses her notebook on two devices, through outages, restarts and reports that arrive late.
 // Returns when she last did.

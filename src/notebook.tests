@@ -145,19 +145,8 @@ test "a finding is saved once, even if the server crashes or its disk fails" {
   })
 }
 
-test "a half-written finding is still in the form after a reload" with test_tabs {
-  play(() => {
-    team = Team()
-    tab = team.ann.client.open_tab("/rounds/{team.assign()}/notebook")
-    tab.type("What's wrong", "No label")
-    tab.click("Blind")
-    wait(2s)
-    tab.reload()
-    expect tab.value("What's wrong") == "No label" and tab.is_checked("Blind")
-  })
-}
-
 // ## Finishing
+// Its warnings of unsaved work are in finish_warnings.tests.
 
 test "an auditor finishes, and can reopen her notebook until the other has too" with test_tabs {
   play(() => {
@@ -194,16 +183,6 @@ test "the second to finish is told that it's final" with test_tabs {
       == ["A Ann finished 2 hours ago", "B You worked in the last day"]
     tab.click("Finish")
     expect tab.has_text(css("dialog"), "Ann has finished, so this is final")
-  })
-}
-
-test "an auditor is warned of a finding that she has typed and not added" with test_tabs {
-  play(() => {
-    team = Team()
-    tab = team.ann.client.open_tab("/rounds/{team.assign()}/notebook")
-    tab.type("What's wrong", "No label")
-    tab.click("Finish")
-    expect tab.has_text(css("dialog"), "hasn't been added")
   })
 }
 

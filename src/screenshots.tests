@@ -1,6 +1,5 @@
 import codec
-import test_server { NetworkMode }
-import test_tabs { css, in_row }
+import test_tabs { css }
 import server/scenarios { kill, start, wait }
 import ./main { play }
 import ./notebook { Picture }
@@ -177,57 +176,5 @@ test "a page that's behind doesn't remove a newer screenshot" with test_tabs {
     ann.send(attaching(round, 1, bytes: marked_png(1)))
     wait(20s)
     expect shown_picture(team, round) is not none
-  })
-}
-
-test "an auditor is warned of a screenshot that isn't saved, before she finishes" with test_tabs {
-  play(() => {
-    team = Team()
-    round = team.assign()
-    team.ann.record(round, ["No label"])
-    tab = team.ann.client.open_tab("/rounds/{round}/notebook")
-    (network, bytes, is_saved): (NetworkMode, List<u8>, Bool) = each(
-      (:offline, png(), false),
-      (:late_request(5m), png(), false),
-      (:ok, concat(["not a picture"]), false),
-      (:ok, png(), true),
-    )
-
-    tab.add_file("shot.png", "image/png", bytes)
-    tab.set_network(network)
-    tab.type(css("input[type=file]"), "shot.png")
-    wait(1m)
-    tab.set_network(:ok)
-    tab.click("Finish")
-    expect tab.has_text(css("dialog"), "A screenshot for A1 hasn't been saved.") != is_saved
-    wait(5m)  // A scene can't end while a request is on its way.
-  })
-}
-
-test "a finding is deleted at the first try after she adds a screenshot, unless another tab adds one"
-    with test_tabs {
-  play(() => {
-    team = Team()
-    round = team.assign()
-    team.ann.record(round, ["No label", "No name"])
-    [tab, other] = List.filled_by(2, _ => team.ann.client.open_tab("/rounds/{round}/notebook"))
-      else panic("there are two")
-    for it in [tab, other] { it.add_file("shot.png", "image/png", png()) }
-
-    // In a real browser, the picture is shown before the upload is answered.
-    tab.set_network(:late_reply(1s), only: "attach")
-    tab.type(in_row("No label", css("input[type=file]")), "shot.png")
-    wait(5s)
-    expect tab.count(css(".screenshot")) == 1
-    for button in ["Delete A1", "Delete"] { tab.click(button) }
-    expect tab.texts(css(".finding h3")) == ["A2 No name"] and tab.count(css("[role=alert]")) == 0
-
-    wait(1s)
-    tab.click("Delete A2")
-    other.type(css("input[type=file]"), "shot.png")
-    wait(1s)
-    tab.click("Delete")
-    expect tab.texts(css(".finding h3")) == ["A2 No name"]
-    expect tab.has_text(css("[role=alert]"), "this has changed since you opened it")
   })
 }

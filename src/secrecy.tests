@@ -2,7 +2,7 @@
 // every call, including any that's added later, and the test fails if a reply differs. That covers
 // what the proof leaves out: mutations, the spreadsheet, and the replies as they're sent.
 import calls { Edit, Seen }
-import server/scenarios { Reply, TestClient }
+import server/scenarios { Reply, TestClient, anonymous }
 import server/two_worlds
 import ../share/barrier { Barrier }
 import ./main { play }
@@ -67,6 +67,31 @@ fn pry(outsiders: [TestClient], team: Team, round: Str, author_id: Str) {
     for sheet in ["", "/barriers"] { _ = client.get("/reports/{team.audit_id}{sheet}") }
     for number in 1..=3 { _ = client.get("/screenshots/{round}/{author_id}/{number}") }
   }
+}
+
+// Bo's partner is Lee, since a lead has the most ways to look.
+test "until both have finished, nobody can tell what the other auditor has found" {
+  set_time_limit(5m)
+  two_worlds.run(play, worlds => {
+    team = Team()
+    (lee, bo) = (copy team.lee.client, copy team.bo.client)
+    round = team.with_auditors(team.lee, team.bo).assign()
+    team.lee.record(round, ["No label"])
+
+    // A server's very first upload takes a few milliseconds longer, which would shift every later
+    // time in one world. So that one is made in both.
+    lee.send(attaching(round, 1))
+    _ = worlds.secretly(owner: bo, outsiders: [copy lee, copy team.ann.client, anonymous()], () => {
+      team.bo.record(round, ["Focus trap", "No captions"])
+      bo.post_call(attaching(round, 1))
+    })
+
+    team.lee.record(round, ["Low contrast"])
+    lee.send(attaching(round, 2))
+    lee.send(team.lee.removing_screenshot(round, 1))
+    expect team.ann.client.send(attaching(round, 1)) fails e and e.kind is :not_found
+    team.lee.finish(round)
+  })
 }
 
 test "in a third round, nobody can tell what an auditor has found, as she finishes and reopens" {

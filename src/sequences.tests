@@ -9,6 +9,7 @@ import server/scenarios { TestClient, kill, start, wait }
 import ../share/barrier { Barrier, Title }
 import ./activity { Activity }
 import ./audits
+import ./chance { pick }
 import ./comparison
 import ./main { play }
 import ./merging { Link }
@@ -274,8 +275,6 @@ fn Game.check_spreadsheet(self) {
 }
 
 // ## Drawing actions
-
-fn pick<T: Copy>(edit rng: Rng, choices: [T]) -> T { choices[rng.below(choices.size)] }
 
 // Most moves suit the round's stage and come from someone who may make them, so that rounds get to
 // their end. The rest are anyone's, at any time.

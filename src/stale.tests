@@ -1,9 +1,8 @@
 // A call can arrive late, and then mustn't destroy what its page hadn't shown. These scenes press
-// whatever a screen has, so they cover a button that's added later too. The last two say whose
-// change may stop a press.
+// whatever a screen has, so they cover a button that's added later too.
 import calls { Edit }
 import test_server { NetworkMode }
-import test_tabs { BrowserTab, css }
+import test_tabs { BrowserTab, css, in_row }
 import server/scenarios { TestClient, wait }
 import ./audits
 import ./main { play }
@@ -102,6 +101,8 @@ test "no button in a notebook destroys a screenshot that it hasn't shown" {
   })
 }
 
+// ## Whose change may stop a press
+
 // Every way to change a notebook that has just A1. That has a screenshot only before `remove`.
 type Change = attach | edit_words | remove | add
 
@@ -186,5 +187,32 @@ test "another tab's change to a finding stops its Delete once, whenever that com
     wait(1s)
     for button in ["Delete A1", "Delete"] { tab.click(button) }
     expect not is_stopped(tab) and not tab.is_visible("Delete A1")
+  })
+}
+
+test "a finding is deleted at the first try after she adds a screenshot, unless another tab adds one" {
+  play(() => {
+    team = Team()
+    round = team.assign()
+    team.ann.record(round, ["No label", "No name"])
+    [tab, other] = List.filled_by(2, _ => team.ann.client.open_tab("/rounds/{round}/notebook"))
+      else panic("there are two")
+    for it in [tab, other] { it.add_file("shot.png", "image/png", png()) }
+
+    // In a real browser, the picture is shown before the upload is answered.
+    tab.set_network(:late_reply(1s), only: "attach")
+    tab.type(in_row("No label", css("input[type=file]")), "shot.png")
+    wait(5s)
+    expect tab.count(css(".screenshot")) == 1
+    for button in ["Delete A1", "Delete"] { tab.click(button) }
+    expect tab.texts(css(".finding h3")) == ["A2 No name"] and tab.count(css("[role=alert]")) == 0
+
+    wait(1s)
+    tab.click("Delete A2")
+    other.type(css("input[type=file]"), "shot.png")
+    wait(1s)
+    tab.click("Delete")
+    expect tab.texts(css(".finding h3")) == ["A2 No name"]
+    expect tab.has_text(css("[role=alert]"), "this has changed since you opened it")
   })
 }
