@@ -3,9 +3,10 @@ import random { Rng }
 import test_server { NetworkMode }
 import test_tabs { BrowserTab, css }
 import server/scenarios { wait }
+import ./account { sign_in_by_form }
 import ./chance { pick }
 import ./main { play }
-import ./team { Team, png }
+import ./team { Team, numbered, png }
 
 with scenarios, test_tabs
 
@@ -73,6 +74,49 @@ test "Finish warns of a new finding in another tab of the notebook, until that's
     first.click("Add to my notebook")
     wait(1s)
     expect finish_warnings(second).is_empty()
+  })
+}
+
+test "Finish warns of the form and then of each edit by number, but not of an untouched editor" {
+  play(() => {
+    team = Team()
+    round = team.assign()
+    team.bo.record_all(round, numbered(10))
+    tab = team.bo.client.open_tab("/rounds/{round}/notebook")
+    for name in ["B10", "B2", "B1"] {
+      tab.click("Edit {name}")
+      if name != "B1" { tab.type(css("dialog textarea"), "Tab into it") }
+      tab.press("escape")
+    }
+
+    tab.type("What's wrong", "No label")
+    tab.click("Finish")
+    expect tab.texts(css("dialog p")) == [
+      "{not_added} Your changes to B2 haven't been saved. Your changes to B10 haven't been saved. "
+        + "You can reopen your notebook until Ann finishes too. After that it's final.",
+    ]
+  })
+}
+
+test "her partner isn't shown, or warned of, the typing that she left in the same browser" {
+  play(() => {
+    team = Team()
+    round = team.assign()
+    team.ann.record(round, ["No label"])
+    tab = test_tabs.open_tab("/rounds/{round}/notebook")
+    sign_in_by_form(tab, "ann", "a-password")
+    tab.click("Edit A1")
+    tab.type(css("dialog textarea"), "Tab into it")
+    tab.press("escape")
+    tab.type("What's wrong", "Low contrast")
+    expect finish_warnings(tab) == [not_added, not_saved(1)]
+    tab.click("Sign out")
+
+    sign_in_by_form(tab, "bo", "a-password")
+    tab.click("Cart")
+    expect tab.value("What's wrong") == ""
+    expect not tab.screen().contains("Tab into it") and not tab.screen().contains("Low contrast")
+    expect finish_warnings(tab).is_empty()
   })
 }
 

@@ -32,6 +32,49 @@ test "a lead who audits a first round gets to Replace and Call off, which isn't 
   })
 }
 
+// The heading that round 2's card is under on one screen, and where it leads.
+fn second_rounds_card(tab: BrowserTab, address: Str) -> List<(Text, Text)> {
+  tab.visit(address)
+  tab.texts(css("main section[aria-label] > h2")).filter_map(heading => {
+    at = try tab.texts(css("[aria-label='{heading}'] hgroup > p")).find("Shop · Round 2")
+    (
+      copy heading,
+      try tab.attribute(css("[aria-label='{heading}'] li:nth-child({at + 1}) a"), "href"),
+    )
+  })
+}
+
+test "the card of a round that a lead audits leads to what's next, on each of her two screens" {
+  play(() => {
+    team = Team()
+    _ = team.with_auditors(team.ann, teammate("Cy")).paired(2, 2, 1)
+    id = team.with_auditors(team.lee, team.bo).assign()
+    team.lee.record(id, ["No label"])
+    (round, section): (Text, Text) = ("/rounds/{id}", "/sections/{team.section_id}")
+    stages: List<(Text, (Text, Text), List<(Text, Text)>)> = [
+      ("assigned", ("To audit", "{round}/notebook"), [("Being audited", section)]),
+      ("Lee finished", ("Finished", "{round}/notebook"), [("Being audited", section)]),
+      ("Bo finished", ("To pair", round), [("Ready to pair", round)]),
+      ("paired", ("To merge", "{round}/merging"), [("To merge", "{round}/merging")]),
+      ("merged", ("Finished", round), []),
+    ]
+
+    tab = team.lee.client.open_tab("/")
+    for (stage, in_her_work, on_the_audit) in stages {
+      match stage {
+        "Lee finished" => team.lee.finish(id)
+        "Bo finished" => team.bo.finish(id)
+        "paired" => team.pair_up(id, 0)
+        "merged" => team.merge(id, 0)
+        else => {}
+      }
+
+      expect second_rounds_card(tab, "/") == [in_her_work]
+      expect second_rounds_card(tab, "/audits/{team.audit_id}") == on_the_audit
+    }
+  })
+}
+
 // Those of `addresses` that links lead to from the first, by way of no others.
 fn reachable(tab: BrowserTab, addresses: [Text]) -> List<Text> {
   var reached: List<Text> = [addresses[0]], visited = 0

@@ -2,7 +2,7 @@ import csv
 import server/scenarios { anonymous }
 import ../share/barrier { Barrier }
 import ./main { play }
-import ./team { Team, titled }
+import ./team { Team, teammate, titled }
 
 with scenarios
 
@@ -39,6 +39,27 @@ test "the spreadsheet has each finding of the rounds that are done, and no other
       ],
       ["Cart", "1", "B1", "Bo", "A1", "Stuck", "Moderate", "", "", "", ""],
       ["Cart", "1", "B2", "Bo", "", "'=1+1", "Moderate", "", "", "", ""],
+    ]
+  })
+}
+
+test "the findings go by section as added and then by round, with a round's pairs first" {
+  play(() => {
+    team = Team()
+    _ = team.on_section("Search").paired(1, 0, 0)
+    first = team.audited(2, 2)
+    team.pair(first, 2, 1)
+    team.mark_paired(first)
+    _ = team.with_auditors(teammate("Cy"), team.bo).paired(1, 0, 0)
+
+    rows = csv.rows(team.lee.client.get("/reports/{team.audit_id}").body, ',')
+    expect rows[0] == [
+      "Section", "Round", "Finding", "Found by", "Same problem as", "What's wrong", "Severity",
+      "WCAG criterion", "Where", "Affects", "How to reproduce it",
+    ]
+    expect rows[1..].map(row => row[..5].join(",")) == [
+      "Cart,1,A2,Ann,B1", "Cart,1,B1,Bo,A2", "Cart,1,A1,Ann,", "Cart,1,B2,Bo,", "Cart,2,A1,Cy,",
+      "Search,1,A1,Ann,",
     ]
   })
 }

@@ -119,6 +119,22 @@ test "only a picture is attached, and only to a finding in her own open notebook
   })
 }
 
+test "a screenshot can be 8 MB, and no more" with test_tabs {
+  set_time_limit(2m)
+  play(() => {
+    (team, size) = (Team(), each(8_000_000, 8_000_001))
+    round = team.assign()
+    team.ann.record(round, ["No label"])
+    tab = team.ann.client.open_tab("/rounds/{round}/notebook")
+    tab.add_file("shot.png", "image/png", png() + List.filled(size - png().size, u8(0)))
+    tab.type(css("input[type=file]"), "shot.png")
+    is_too_large = size > 8_000_000
+    expect (shown_picture(team, round) is none) == is_too_large
+    expect tab.screen().contains("too large") == is_too_large
+    expect tab.screen().contains("A file can be up to 8 MB.") == is_too_large
+  })
+}
+
 test "a slow upload for a deleted finding doesn't land on the next one" with test_tabs {
   play(() => {
     team = Team()

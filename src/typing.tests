@@ -63,3 +63,26 @@ test "a half-written finding is still in the form after a reload" {
     expect tab.value("What's wrong") == "No label" and tab.is_checked("Blind")
   })
 }
+
+test "an audit's editor and a section's each keep and save their own typing" {
+  play(() => {
+    team = Team()
+    notebook: Text = "/rounds/{team.assign()}/notebook"
+    (tab, field) = (team.lee.client.open_tab("/audits/{team.audit_id}"), css("dialog textarea"))
+    tab.click("Edit")
+    tab.type(field, "Use NVDA.")
+    tab.press("escape")
+
+    for step in ["Cart", "Edit"] { tab.click(step) }
+    expect tab.texts(css("dialog h2")) == ["Edit the section"] and tab.value(field) == ""
+    tab.type(field, "Buy one item.")
+    tab.click("Save")
+    expect team.ann.client.open_tab(notebook).texts(css(".instructions")) == ["Buy one item."]
+
+    for step in ["Shop", "Edit"] { tab.click(step) }
+    expect tab.texts(css("dialog h2")) == ["Edit the audit"] and tab.value(field) == "Use NVDA."
+    tab.click("Save")
+    expect team.ann.client.open_tab(notebook).texts(css(".instructions"))
+      == ["Use NVDA.", "Buy one item."]
+  })
+}
