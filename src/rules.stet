@@ -1,5 +1,8 @@
 // The rules that every change has to follow, whichever mutation or job makes it. A change that
 // breaks one isn't saved, and each `proved require` shows that no mutation ever tries.
+//
+// `all_changes` gives each changed row's key, and its old and new values. The old one is none if
+// the row was added, and the new one if it was removed.
 part of state
 
 pub State is saved_state.Stored {
@@ -111,8 +114,8 @@ pub State is saved_state.Stored {
       checks.keeps_rule("no row outlives what it belongs to", has_no_orphans(before, after))
     proved require kept_parents
 
-    one_from_each = after.pairs.all_changes(before.pairs, (key, _, now) => {
-      second = now else return true
+    one_from_each = after.pairs.all_changes(before.pairs, (key, _, new_second) => {
+      second = new_second else return true
       after.rounds.get(key.0) is some(round)
         and round.is_revealed()
         and after.has_findings(key.0, round, key.1, second)
@@ -122,8 +125,8 @@ pub State is saved_state.Stored {
     proved require kept_one_from_each
 
     // The table's key already keeps each of the first auditor's findings to one pair.
-    paired_once = after.pairs.all_changes(before.pairs, (key, _, now) => {
-      second = now else return true
+    paired_once = after.pairs.all_changes(before.pairs, (key, _, new_second) => {
+      second = new_second else return true
       after.pairs.count_by(it => it.second, (key.0, second)) <= 1
     })
 
@@ -139,8 +142,8 @@ pub State is saved_state.Stored {
     )
     proved require kept_merges_whole
 
-    linked_once = after.links.all_changes(before.links, (key, _, now) => {
-      known = now else return true
+    linked_once = after.links.all_changes(before.links, (key, _, new_known) => {
+      known = new_known else return true
       after.links_to(key.0, known) <= 1
     })
 
@@ -150,8 +153,8 @@ pub State is saved_state.Stored {
     links_start_apart = before.links.size() > 0 or after.has_no_barrier_linked_twice()
     checks.guard_rule("no known barrier starts out with two links from a round", links_start_apart)
 
-    in_own_notebook = after.findings.all_changes(before.findings, (key, _, now) => {
-      now is none or now?.owner == key.1
+    in_own_notebook = after.findings.all_changes(before.findings, (key, _, new_finding) => {
+      new_finding is none or new_finding?.owner == key.1
     })
 
     kept_in_own_notebook =
@@ -165,23 +168,23 @@ pub State is saved_state.Stored {
 fn has_same_set_up(before: State, after: State) -> Bool {
   after.audits.all_changes(before.audits, (_, _, _) => false)
     and after.sections.all_changes(before.sections, (_, _, _) => false)
-    and after.rounds.all_changes(before.rounds, (_, was, now) => {
-      was?.first.auditor_id == now?.first.auditor_id
-        and was?.second.auditor_id == now?.second.auditor_id
-        and was?.section_id == now?.section_id
+    and after.rounds.all_changes(before.rounds, (_, old_round, new_round) => {
+      old_round?.first.auditor_id == new_round?.first.auditor_id
+        and old_round?.second.auditor_id == new_round?.second.auditor_id
+        and old_round?.section_id == new_round?.section_id
     })
 }
 
 fn do_rounds_keep_their_place(before: State, after: State) -> Bool {
-  after.rounds.all_changes(before.rounds, (_, was, now) => {
-    (some(earlier), some(round)) = (was, now) else return true
+  after.rounds.all_changes(before.rounds, (_, old_round, new_round) => {
+    (some(earlier), some(round)) = (old_round, new_round) else return true
     round.section_id == earlier.section_id and round.number == earlier.number
   })
 }
 
 fn do_rounds_start_in_turn(before: State, after: State) -> Bool {
-  after.rounds.all_changes(before.rounds, (_, was, now) => {
-    (none, some(round)) = (was, now) else return true
+  after.rounds.all_changes(before.rounds, (_, old_round, new_round) => {
+    (none, some(round)) = (old_round, new_round) else return true
     round.number == before.rounds.count_by(it => it.section, round.section_id) + 1
       and before.rounds.count_by(it => it.under_way, round.section_id) == 0
       and after.rounds.count_by(it => it.under_way, round.section_id) == 1
@@ -194,9 +197,9 @@ fn are_findings_changed_by_author(
   user_id: Str,
   is_lead: Bool,
 ) -> Bool {
-  after.findings.all_changes(before.findings, (key, _, now) => {
-    is_called_off = is_lead and now is none and not after.rounds.has(key.0)
-    is_her_own = key.1 == user_id and (now is none or now?.owner == user_id)
+  after.findings.all_changes(before.findings, (key, _, new_finding) => {
+    is_called_off = is_lead and new_finding is none and not after.rounds.has(key.0)
+    is_her_own = key.1 == user_id and (new_finding is none or new_finding?.owner == user_id)
     is_called_off
       or (is_her_own and before.rounds.get(key.0) is some(it) and it.is_open_to(user_id))
   })
@@ -205,72 +208,75 @@ fn are_findings_changed_by_author(
 // A call names a finding by its number, and may arrive long after it was sent. So every delete is
 // recorded for as long as the round lasts, and a new finding's number is above that record.
 fn are_numbers_used_once(before: State, after: State) -> Bool {
-  after.findings.all_changes(before.findings, (key, was, now) => {
+  after.findings.all_changes(before.findings, (key, old_finding, new_finding) => {
     (round_id, author_id, number) = key
-    if was is none {
+    if old_finding is none {
       return number > before.highest_deleted_from(round_id, author_id)
     }
 
-    now is not none
+    new_finding is not none
       or not after.rounds.has(round_id)
       or number <= after.highest_deleted_from(round_id, author_id)
   })
-    and after.highest_deleted.all_changes(before.highest_deleted, (key, was, now) => {
-      not after.rounds.has(key.0) or (was else 0) <= (now else 0)
-    })
+    and after.highest_deleted.all_changes(
+      before.highest_deleted,
+      (key, old_highest, new_highest) => {
+        not after.rounds.has(key.0) or (old_highest else 0) <= (new_highest else 0)
+      },
+    )
 }
 
 fn are_finishes_by(before: State, after: State, user_id: Str) -> Bool {
-  after.rounds.all_changes(before.rounds, (_, was, now) => {
-    round = now else return true
-    is_finish_by(user_id, was?.first, round.first)
-      and is_finish_by(user_id, was?.second, round.second)
+  after.rounds.all_changes(before.rounds, (_, old_round, new_round) => {
+    round = new_round else return true
+    is_finish_by(user_id, old_round?.first, round.first)
+      and is_finish_by(user_id, old_round?.second, round.second)
   })
 }
 
 // An auditor starts unfinished, and from then on only she can change that. Replacing one who has
 // finished would take that back for her.
-fn is_finish_by(user_id: Str, was: Seat?, now: Seat) -> Bool {
-  if was?.auditor_id != now.auditor_id {
-    return was?.finished_at is none and now.finished_at is none
+fn is_finish_by(user_id: Str, old_seat: Seat?, new_seat: Seat) -> Bool {
+  if old_seat?.auditor_id != new_seat.auditor_id {
+    return old_seat?.finished_at is none and new_seat.finished_at is none
   }
 
-  was == now or now.auditor_id == user_id
+  old_seat == new_seat or new_seat.auditor_id == user_id
 }
 
 // A change of seats counts too, since it can change what having no row means.
-fn is_last_work_changed_by(before: State, after: State, user_id: Str, time: Moment) -> Bool {
-  after.last_work.all_changes(before.last_work, (key, _, now) => {
+fn is_last_work_changed_by(before: State, after: State, user_id: Str, now: Moment) -> Bool {
+  after.last_work.all_changes(before.last_work, (key, _, new_work) => {
     round = after.rounds.get(key.0) else return true
     has_same_last_work(before, after, key.0, key.1)
       or (key.1 == user_id
         and round.is_open_to(user_id)
-        and is_later_work(before.last_work_of(key.0, key.1), now, time))
+        and is_later_work(before.last_work_of(key.0, key.1), new_work, now))
   })
-    and after.rounds.all_changes(before.rounds, (id, was, now) => {
-      round = now else return true
-      is_seat_change_neutral(before, after, id, was?.first, round.first)
-        and is_seat_change_neutral(before, after, id, was?.second, round.second)
+    and after.rounds.all_changes(before.rounds, (id, old_round, new_round) => {
+      round = new_round else return true
+      is_seat_change_neutral(before, after, id, old_round?.first, round.first)
+        and is_seat_change_neutral(before, after, id, old_round?.second, round.second)
     })
 }
 
 // Work may be reported late, but never replaces later work, and is never in the future. A time
 // that's ahead of the clock, because that was set back, may come back as far as the present.
-fn is_later_work(was: LastWork, now: LastWork?, time: Moment) -> Bool {
-  some(:at(worked)) = now else return false
-  worked <= time and (was is not :at(earlier) or min(earlier, time) <= worked)
+fn is_later_work(old_work: LastWork, new_work: LastWork?, now: Moment) -> Bool {
+  some(:at(worked)) = new_work else return false
+  worked <= now and (old_work is not :at(earlier) or min(earlier, now) <= worked)
 }
 
 fn is_seat_change_neutral(
   before: State,
   after: State,
   round_id: Str,
-  was: Seat?,
-  now: Seat,
+  old_seat: Seat?,
+  new_seat: Seat,
 ) -> Bool {
-  was?.auditor_id == now.auditor_id
-    or (has_same_last_work(before, after, round_id, now.auditor_id)
-      and (was is not some(leaver)
+  old_seat?.auditor_id == new_seat.auditor_id
+    or (has_same_last_work(before, after, round_id, new_seat.auditor_id)
+      and (old_seat is not some(leaver)
         or has_same_last_work(before, after, round_id, leaver.auditor_id)))
 }
 
@@ -285,9 +291,10 @@ fn is_last_work_apart_from_findings(before: State, after: State) -> Bool {
 }
 
 fn stays_revealed(before: State, after: State) -> Bool {
-  after.rounds.all_changes(before.rounds, (_, was, now) => {
-    round = was else return true
-    not round.is_revealed() or (now?.first == round.first and now?.second == round.second)
+  after.rounds.all_changes(before.rounds, (_, old_round, new_round) => {
+    round = old_round else return true
+    not round.is_revealed()
+      or (new_round?.first == round.first and new_round?.second == round.second)
   })
 }
 
@@ -295,17 +302,17 @@ fn is_paired_in_turn(before: State, after: State, is_lead: Bool) -> Bool {
   after.pairs.all_changes(before.pairs, (key, _, _) => {
     is_lead and before.rounds.get(key.0)?.stage() == :pairing
   })
-    and after.rounds.all_changes(before.rounds, (_, was, now) => {
-      is_lead or was?.paired_at == now?.paired_at
+    and after.rounds.all_changes(before.rounds, (_, old_round, new_round) => {
+      is_lead or old_round?.paired_at == new_round?.paired_at
     })
 }
 
 fn is_merged_in_turn(before: State, after: State, is_lead: Bool) -> Bool {
-  after.merges.all_changes(before.merges, (id, _, now) => {
-    is_lead and (now is none or before.can_merge(id))
+  after.merges.all_changes(before.merges, (id, _, new_merge) => {
+    is_lead and (new_merge is none or before.can_merge(id))
   })
-    and after.links.all_changes(before.links, (key, _, now) => {
-      known = now else return is_lead and not is_merged_by_lead(after, key.0)
+    and after.links.all_changes(before.links, (key, _, new_known) => {
+      known = new_known else return is_lead and not is_merged_by_lead(after, key.0)
       is_lead and before.can_merge(key.0) and before.can_link(key, known)
     })
 }
@@ -315,12 +322,12 @@ fn is_merged_by_lead(db: State, round_id: Str) -> Bool {
 }
 
 fn does_reopening_reach_later_rounds(before: State, after: State) -> Bool {
-  after.rounds.all_changes(before.rounds, (id, was, now) => {
-    was?.paired_at is none or now?.paired_at is not none or is_unmerged_from(after, id)
+  after.rounds.all_changes(before.rounds, (id, old_round, new_round) => {
+    old_round?.paired_at is none or new_round?.paired_at is not none or is_unmerged_from(after, id)
   })
     and after.merges.all_changes(
       before.merges,
-      (id, _, now) => now is not none or is_unmerged_from(after, id),
+      (id, _, new_merge) => new_merge is not none or is_unmerged_from(after, id),
     )
 }
 
@@ -332,21 +339,23 @@ fn is_unmerged_from(db: State, round_id: Str) -> Bool {
 }
 
 fn are_changed_pairs_unlinked(before: State, after: State) -> Bool {
-  after.pairs.all_changes(before.pairs, (key, was, now) => {
+  after.pairs.all_changes(before.pairs, (key, old_second, new_second) => {
     round = after.rounds.get(key.0) else return true
     not after.links.has((key.0, round.first.auditor_id, key.1))
-      and not (was is some(second) and after.links.has((key.0, round.second.auditor_id, second)))
-      and not (now is some(second) and after.links.has((key.0, round.second.auditor_id, second)))
+      and not (old_second is some(second)
+        and after.links.has((key.0, round.second.auditor_id, second)))
+      and not (new_second is some(second)
+        and after.links.has((key.0, round.second.auditor_id, second)))
   })
 }
 
 // A round that has been audited is never deleted, so these can't outlive theirs.
 fn are_merges_whole(before: State, after: State) -> Bool {
-  after.merges.all_changes(before.merges, (id, _, now) => {
-    now is none or after.rounds.get(id)?.is_revealed() == true
+  after.merges.all_changes(before.merges, (id, _, new_merge) => {
+    new_merge is none or after.rounds.get(id)?.is_revealed() == true
   })
-    and after.links.all_changes(before.links, (key, _, now) => {
-      known = now else return true
+    and after.links.all_changes(before.links, (key, _, new_known) => {
+      known = new_known else return true
       after.is_earlier(known.0, key.0)
     })
 }
@@ -363,12 +372,12 @@ fn has_no_orphans(before: State, after: State) -> Bool {
     and sections.all_changes(before.sections, (id, _, section) => {
       section is not none or rounds.count_by(it => it.section, id) == 0
     })
-    and findings.all_changes(before.findings, (key, _, now) => now is none or rounds.has(key.0))
+    and findings.all_changes(before.findings, (key, _, row) => row is none or rounds.has(key.0))
     and highest_deleted.all_changes(
       before.highest_deleted,
-      (key, _, now) => now is none or rounds.has(key.0),
+      (key, _, row) => row is none or rounds.has(key.0),
     )
-    and last_work.all_changes(before.last_work, (key, _, now) => now is none or rounds.has(key.0))
+    and last_work.all_changes(before.last_work, (key, _, row) => row is none or rounds.has(key.0))
     and rounds.all_changes(before.rounds, (id, _, round) => {
       round is not none
         or (findings.count_under(id) == 0
