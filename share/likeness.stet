@@ -1,6 +1,6 @@
 // Guesses which findings describe the same problem. It only suggests, and a lead decides.
 import text_search
-import ./barrier { Barrier, Criterion }
+import ./description { Description, Criterion }
 
 // An item in each of two lists, by their positions.
 pub data Guess { first: Size, second: Size }
@@ -13,8 +13,8 @@ const least_score = 50
 // Each item is the findings of one barrier, and is as likely as the closest of them. Gives the
 // likeliest first. No item is in two guesses, and `ruled_out` is never guessed.
 pub fn guesses(
-  firsts: [List<Barrier>],
-  seconds: [List<Barrier>],
+  firsts: [List<Description>],
+  seconds: [List<Description>],
   ruled_out: fn(Guess) -> Bool,
 ) -> List<Guess> {
   var chosen = List<Guess>()
@@ -29,7 +29,7 @@ pub fn guesses(
 // One finding of the item at `position`.
 data Wording { position: Size, words: Set<Text>, criterion: Criterion? }
 
-fn wordings(items: [List<Barrier>]) -> List<Wording> {
+fn wordings(items: [List<Description>]) -> List<Wording> {
   var all = List<Wording>()
   for position, findings in items {
     for it in findings {
@@ -40,7 +40,7 @@ fn wordings(items: [List<Barrier>]) -> List<Wording> {
   all
 }
 
-fn scored(firsts: [List<Barrier>], seconds: [List<Barrier>]) -> List<(Int, Guess)> {
+fn scored(firsts: [List<Description>], seconds: [List<Description>]) -> List<(Int, Guess)> {
   var likely = List<(Int, Guess)>()
   others = wordings(seconds)
   for one in wordings(firsts) {
@@ -70,9 +70,9 @@ const filler =
   "a an and are at be by can for from has have in is it its no not of on or t the to with"
 
 // The words of a finding's title and location, ignoring case, accents and a final s.
-fn key_words(barrier: Barrier) -> Set<Text> {
+fn key_words(said: Description) -> Set<Text> {
   var spaced = ""
-  for c in text_search.fold("{barrier.title} {barrier.location}").chars {
+  for c in text_search.fold("{said.title} {said.location}").chars {
     spaced.push_char(if is_punctuation(c) { ' ' } else { c })
   }
 

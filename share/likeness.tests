@@ -1,43 +1,47 @@
-import ./barrier { Title }
+import ./description { Title }
 
-fn barrier(title: Title, criterion: Criterion? = none) -> Barrier { Barrier { title, criterion } }
+fn described(title: Title, criterion: Criterion? = none) -> Description {
+  Description { title, criterion }
+}
 
-fn singly(findings: [Barrier]) -> List<List<Barrier>> { findings.map(it => List.filled(1, it)) }
+fn singly(findings: [Description]) -> List<List<Description>> {
+  findings.map(it => List.filled(1, it))
+}
 
-fn positions(firsts: [Barrier], seconds: [Barrier]) -> List<(Size, Size)> {
+fn positions(firsts: [Description], seconds: [Description]) -> List<(Size, Size)> {
   guesses(singly(firsts), singly(seconds), _ => false).map(it => (it.first, it.second))
 }
 
 test "findings with mostly the same words are guessed, the likeliest first" {
-  firsts = [barrier("The date picker traps focus"), barrier("Café photos have no alt text")]
-  seconds = [barrier("No ALT text on “cafe photo”"), barrier("Focus trap in date field")]
+  firsts = [described("The date picker traps focus"), described("Café photos have no alt text")]
+  seconds = [described("No ALT text on “cafe photo”"), described("Focus trap in date field")]
   expect positions(firsts, seconds) == [(1, 0), (0, 1)]
 }
 
 test "the same criterion helps, but isn't enough" {
-  faint_price = barrier("Sale price is too faint", "1.4.3")
-  expect positions([faint_price], [barrier("Low contrast price", "1.4.3")]) == [(0, 0)]
-  expect positions([faint_price], [barrier("Low contrast price")]).is_empty()
-  expect positions([faint_price], [barrier("Gray footer links", "1.4.3")]).is_empty()
+  faint_price = described("Sale price is too faint", "1.4.3")
+  expect positions([faint_price], [described("Low contrast price", "1.4.3")]) == [(0, 0)]
+  expect positions([faint_price], [described("Low contrast price")]).is_empty()
+  expect positions([faint_price], [described("Gray footer links", "1.4.3")]).is_empty()
 }
 
 test "filler words and punctuation alone aren't a likeness" {
   title: Title = each("It is not on the", "???")
-  expect positions([barrier(title)], [barrier(title)]).is_empty()
+  expect positions([described(title)], [described(title)]).is_empty()
 }
 
 test "a finding is in one guess at most, and the next is offered once that's ruled out" {
-  firsts = [barrier("Search button has no name")]
-  seconds = [barrier("Menu button has no name"), barrier("No name on the search button")]
+  firsts = [described("Search button has no name")]
+  seconds = [described("Menu button has no name"), described("No name on the search button")]
   expect positions(firsts, seconds) == [(0, 1)] and positions(seconds, firsts) == [(1, 0)]
   expect guesses(singly(firsts), singly(seconds), it => it.second == 1)
     == [Guess { first: 0, second: 0 }]
 }
 
 test "a barrier with several findings is guessed once, by whichever is closest" {
-  quantity: List<Barrier> = [barrier("Quantity has no label"), barrier("Unlabelled input")]
-  known = singly([barrier("Grey prices")]) + [quantity]
-  found_again = singly([barrier("Input field is unlabelled"), barrier("No label on quantity")])
+  quantity: List<Description> = [described("Quantity has no label"), described("Unlabelled input")]
+  known = singly([described("Grey prices")]) + [quantity]
+  found_again = singly([described("Input field is unlabelled"), described("No label on quantity")])
   expect guesses(known, found_again[..1], _ => false) == [Guess { first: 1, second: 0 }]
   expect guesses(known, found_again, _ => false) == [Guess { first: 1, second: 1 }]
 }

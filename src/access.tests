@@ -2,7 +2,7 @@ import calls { Edit }
 import server/access_test { Customer }
 import server/scenarios { TestClient, anonymous }
 import server/two_worlds
-import ../share/barrier { Barrier }
+import ../share/description { Description }
 import ./account { signed_in }
 import ./main { play }
 import ./pairing { Pair }
@@ -95,9 +95,9 @@ fn give_work(lead: TestClient, name: Str, auditor: Teammate) {
 
 // The tests can't make up a criterion or two groups, so this adds and edits a finding with those.
 fn revise(author: TestClient, round: Str, name: Str) {
-  draft = Barrier { title: "Draft of {name}", criterion: "2.1.1", affects: [:blind, :motor] }
+  draft = Description { title: "Draft of {name}", criterion: "2.1.1", affects: [:blind, :motor] }
   number = author.send(Server.notebook.add(round, draft))
-  _ = author.send(Server.notebook.update(round, number, Edit.of(draft, Barrier {
+  _ = author.send(Server.notebook.update(round, number, Edit.of(draft, Description {
     ..draft,
     criterion: "2.1.2",
   })))

@@ -1,6 +1,6 @@
 // Gathers findings into the barriers that they describe.
 import server/backend { Staff }
-import ../share/barrier { Combined }
+import ../share/description { Combined }
 import ../share/stage { Side }
 import ./access { OpenedRound }
 import ./notebook { Entry }
@@ -11,10 +11,10 @@ pub data Found { key id: FindingKey, round: Int, entry: Entry, barrier_id: Findi
 
 // A barrier and its findings, which go by round, then A before B, then number. `names` lists them,
 // as in "R1 A1, R1 B1, R2 A1". Its id is the key of its first finding in the whole section.
-pub data Problem { key id: FindingKey, names: Text, combined: Combined, findings: List<Found> }
+pub data Barrier { key id: FindingKey, names: Text, combined: Combined, findings: List<Found> }
 
 // A section's known barriers. The worst are first, and then they go by their first findings.
-pub fn known(db: State, lead: Staff, section_id: Str) -> List<Problem> {
+pub fn known(db: State, lead: Staff, section_id: Str) -> List<Barrier> {
   // Each finding of a merged round is in a barrier.
   claim if db.is_valid() {
     every key: FindingKey {
@@ -73,11 +73,11 @@ spec fn is_seated(db: State, round: Round, key: FindingKey) -> Bool {
     and db.findings.row(key) is not none
 }
 
-spec fn Problem.has(self, key: FindingKey) -> Bool {
+spec fn Barrier.has(self, key: FindingKey) -> Bool {
   any it in @findings { it.id == key }
 }
 
-spec fn Problem.is_as_bad_as_its_findings(self) -> Bool {
+spec fn Barrier.is_as_bad_as_its_findings(self) -> Bool {
   every it in @findings { Int(@combined.severity) <= Int(it.entry.barrier.severity) }
 }
 
@@ -101,13 +101,13 @@ proof fn findings_stay_apart(db: State) {
   }
 }
 
-pub fn known_before(db: State, lead: Staff, round: Round) -> List<Problem> {
+pub fn known_before(db: State, lead: Staff, round: Round) -> List<Barrier> {
   merged = merged_rounds(db, lead, round.section_id)
   worst_first(found_in(db, lead, merged.filter(it => it.round.number < round.number)))
 }
 
 // One round's pairs and unpaired findings. Each that's linked has its known barrier's id.
-pub fn of_round(db: State, lead: Staff, opened: OpenedRound) -> List<Problem> {
+pub fn of_round(db: State, lead: Staff, opened: OpenedRound) -> List<Barrier> {
   grouped(found_in(db, lead, [opened]))
 }
 
@@ -179,7 +179,7 @@ pub fn found_by(db: State, lead: Staff, opened: OpenedRound, side: Side) -> List
   })
 }
 
-fn worst_first(found: [Found]) -> List<Problem> {
+fn worst_first(found: [Found]) -> List<Barrier> {
   claim is_grouping_of(result, found) and result.is_sorted_by(it => Int(it.combined.severity))
   claim every it in result { it.is_as_bad_as_its_findings() }
 
@@ -187,18 +187,18 @@ fn worst_first(found: [Found]) -> List<Problem> {
 }
 
 // Whether each barrier is there once, and has just the findings that name it.
-spec fn is_grouping_of(problems: [Problem], found: [Found]) -> Bool {
-  problems.all_distinct(it => it.id)
-    and (every it in problems {
+spec fn is_grouping_of(listed: [Barrier], found: [Found]) -> Bool {
+  listed.all_distinct(it => it.id)
+    and (every it in listed {
       every one in it.findings { found.has(one) and one.barrier_id == it.id }
     })
     and every one in found {
-      any it in problems { it.findings.has(one) }
+      any it in listed { it.findings.has(one) }
     }
 }
 
 // The barriers come in the order of their first findings.
-fn grouped(found: [Found]) -> List<Problem> {
+fn grouped(found: [Found]) -> List<Barrier> {
   claim is_grouping_of(result, found)
   claim every it in result { it.is_as_bad_as_its_findings() }
 
@@ -215,7 +215,7 @@ fn grouped(found: [Found]) -> List<Problem> {
     groups.get_or_insert(it.barrier_id, []).push(it)
   }
 
-  groups.map((id, findings) => Problem {
+  groups.map((id, findings) => Barrier {
     id,
     names: findings.map(it => it.entry.side.finding_name_in(it.round, it.entry.number)).join(", "),
     combined: Combined(findings.map(it => it.entry.barrier)),

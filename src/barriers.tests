@@ -2,27 +2,27 @@
 import csv
 import test_tabs { css }
 import server/scenarios
-import ../share/barrier { Barrier }
+import ../share/description { Description }
 import ./main { play }
 import ./team { Team, teammate }
 
 with scenarios
 
 // The first of each is the same problem.
-const anns: List<Barrier> = [
-  Barrier { title: "Quantity has no label", criterion: "1.3.1", affects: [:blind] },
-  Barrier { title: "Grey prices", severity: :minor },
+const anns: List<Description> = [
+  Description { title: "Quantity has no label", criterion: "1.3.1", affects: [:blind] },
+  Description { title: "Grey prices", severity: :minor },
 ]
 
-const bos: List<Barrier> = [
-  Barrier {
+const bos: List<Description> = [
+  Description {
     title: "Unlabelled input",
     severity: :serious,
     criterion: "4.1.2",
     affects: [:motor],
     location: "Cart table",
   },
-  Barrier { title: "Trash icon is mouse only", severity: :blocker },
+  Description { title: "Trash icon is mouse only", severity: :blocker },
 ]
 
 test "a section lists each barrier once, the worst first, with all its findings" with test_tabs {
@@ -49,7 +49,7 @@ test "a barrier that's found again takes in the later finding" with test_tabs {
     team = Team()
     _ = team.paired_with(anns, bos, 1)
     again = team.with_auditors(teammate("Cy"), teammate("Di"))
-    no_name = Barrier {
+    no_name = Description {
       title: "Field has no name",
       severity: :blocker,
       criterion: "1.3.1",
@@ -57,7 +57,7 @@ test "a barrier that's found again takes in the later finding" with test_tabs {
       location: "Row 1",
     }
 
-    no_ring = Barrier { title: "No focus ring", severity: :minor }
+    no_ring = Description { title: "No focus ring", severity: :minor }
     round = again.paired_with([no_name], [no_ring], 0)
     team.link(round, "R1 A1", "R2 A1")
     team.merge(round, 0)

@@ -1,7 +1,7 @@
 // The keyboard's focus is never hidden behind a bar. List a new screen here.
 import test_tabs { BrowserTab, css }
 import server/scenarios
-import ../share/barrier { Barrier }
+import ../share/description { Description }
 import ./account { signed_in }
 import ./main { play }
 import ./team { Team, numbered, teammate }
@@ -55,8 +55,8 @@ fn hidden_controls(tab: BrowserTab, address: Str, window: (Int, Int)) -> List<Te
   hidden
 }
 
-fn six_findings() -> List<Barrier> {
-  numbered(6).map(it => Barrier { ..it, details: "One\nTwo\nThree\nFour\nFive" })
+fn six_findings() -> List<Description> {
+  numbered(6).map(it => Description { ..it, details: "One\nTwo\nThree\nFour\nFive" })
 }
 
 test "no control in a notebook is hidden when it's tabbed to" {

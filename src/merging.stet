@@ -5,7 +5,7 @@ import sha256
 import server/backend { Now, Staff }
 import ../share/stage { MergeStage }
 import ./access { OpenedRound }
-import ./barriers { Problem }
+import ./barriers { Barrier }
 import ./standings { Look }
 import ./state { FindingKey, Round, Scope, State }
 import ./summaries { RoundSummary }
@@ -13,13 +13,13 @@ import ./summaries { RoundSummary }
 // A known barrier and one of a round's, each by the key of its first finding.
 pub data Link { known: FindingKey, barrier: FindingKey }
 
-pub data Linked { known: Problem, barrier: Problem }
+pub data Linked { known: Barrier, barrier: Barrier }
 
 // Each barrier that was known before a round, or is one of its own, is in one of these lists.
 pub data Sorted {
   linked: List<Linked> = [],
-  only_known: List<Problem> = [],
-  only_new: List<Problem> = [],
+  only_known: List<Barrier> = [],
+  only_new: List<Barrier> = [],
 }
 
 // `in_the_way` is the first earlier round that isn't merged. The lists are empty while there's one,
@@ -59,7 +59,7 @@ pub fn Sorted.new(db: State, lead: Staff, opened: OpenedRound) -> Sorted {
 }
 
 // A linked barrier has its known barrier's id.
-fn sorted(known: [Problem], own: [Problem]) -> Sorted {
+fn sorted(known: [Barrier], own: [Barrier]) -> Sorted {
   (positions, own_ids) = (positions_of(known), Set.of(own.map(it => it.id)))
   Sorted {
     linked: own.filter_map(it => Linked { known: known[try positions.get(it.id)], barrier: it }),
@@ -68,9 +68,9 @@ fn sorted(known: [Problem], own: [Problem]) -> Sorted {
   }
 }
 
-fn positions_of(problems: [Problem]) -> Map<FindingKey, Int> {
+fn positions_of(listed: [Barrier]) -> Map<FindingKey, Int> {
   var positions = Map<FindingKey, Int>()
-  for at, problem in problems { positions[problem.id] = at }
+  for at, barrier in listed { positions[barrier.id] = at }
   positions
 }
 

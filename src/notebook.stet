@@ -3,7 +3,7 @@
 import calls { Edit, Seen }
 import server/backend { Now, User }
 import server/private_rows { Private }
-import ../share/barrier { Barrier }
+import ../share/description { Description }
 import ../share/stage { Side }
 import ./access
 import ./state { Finding, FindingKey, Scope, State }
@@ -14,7 +14,7 @@ import ./summaries { RoundSummary }
 pub data Picture { round_id: Text, author_id: Text, version: Text }
 
 // A finding as the page shows it.
-pub data Entry { side: Side, key number: Int, barrier: Barrier, screenshot: Picture? }
+pub data Entry { side: Side, key number: Int, barrier: Description, screenshot: Picture? }
 
 pub fn Entry.new(side: Side, key: FindingKey, finding: Finding) -> Entry {
   (round_id, author_id, number) = key
@@ -42,7 +42,7 @@ fn own_numbers(db: State, user: User, round_id: Str) -> List<Int> {
 }
 
 // Returns the new finding's number.
-export mutation add(user: User, edit db: State, round_id: Text, barrier: Barrier) -> Int {
+export mutation add(user: User, edit db: State, round_id: Text, barrier: Description) -> Int {
   access.check_can_write(db, user, round_id)
   highest_kept = own_numbers(db, user, round_id).last() else 0
   number = max(highest_kept, db.highest_deleted_from(round_id, user.id)) + 1
@@ -55,8 +55,8 @@ export mutation update(
   edit db: State,
   round_id: Text,
   number: Int,
-  change: Edit<Barrier>,
-) -> Barrier {
+  change: Edit<Description>,
+) -> Description {
   var finding = access.finding_to_change(db, user, round_id, number)
   finding.barrier = change.over(finding.barrier)
   db.findings.put((round_id, user.id, number), Private(user.id, finding))

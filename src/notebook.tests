@@ -2,7 +2,7 @@ import json
 import tasks
 import test_tabs { css }
 import server/scenarios { kill, start, wait }
-import ../share/barrier { Group }
+import ../share/description { Group }
 import ./main { play }
 import ./team { Team, Teammate, teammate }
 import ./audits
@@ -79,9 +79,11 @@ test "a finding isn't edited or deleted from a page that's behind" {
     (round, ann) = (team.assign(), copy team.ann.client)
     team.ann.record(round, ["No label"])
     seen = copy entries(team.ann, round)[0]
-    _ = ann.send(Server.notebook.update(round, 1, Edit.of(seen.barrier, Barrier { title: "New" })))
+    _ = ann.send(Server.notebook.update(round, 1, Edit.of(seen.barrier, Description {
+      title: "New",
+    })))
 
-    late_edit = Edit.of(seen.barrier, Barrier { title: "Late" })
+    late_edit = Edit.of(seen.barrier, Description { title: "Late" })
     expect ann.send(Server.notebook.update(round, 1, late_edit)) fails e
       and e.code == "changed_elsewhere"
     expect ann.send(Server.notebook.delete(round, Seen.of(seen))) fails e
@@ -108,7 +110,7 @@ test "only a round's auditors have notebooks in it" {
   play(() => {
     team = Team()
     (round, cy) = (team.assign(), teammate("Cy").client)
-    adding = Server.notebook.add(round, Barrier { title: "Mine" })
+    adding = Server.notebook.add(round, Description { title: "Mine" })
     expect cy.send(adding) fails e and e.kind is :not_found
     expect cy.send(Server.notebook.mine(round)) fails e and e.kind is :not_found
     expect team.lee.client.send(adding) fails e and e.kind is :forbidden
@@ -120,7 +122,7 @@ test "a finding can affect every group, but names none twice" {
   play(() => {
     team = Team()
     (round, ann) = (team.assign(), copy team.ann.client)
-    everyone = Barrier { title: "No label", affects: Group.all.reversed() }
+    everyone = Description { title: "No label", affects: Group.all.reversed() }
     _ = ann.send(Server.notebook.add(round, everyone))
 
     affects = json.encode(List.filled(each(2, 50_000), "blind"))
@@ -138,7 +140,7 @@ test "a finding is saved once, even if the server crashes or its disk fails" {
     team = Team()
     round = team.assign()
     same_call = team.ann.client.with_header("idempotency-key", "first-finding")
-    adding = Server.notebook.add(round, Barrier { title: "No label" })
+    adding = Server.notebook.add(round, Description { title: "No label" })
     _ = simulate(() => same_call.post_call(adding))
     expect same_call.send(adding) == 1
     expect entries(team.ann, round).map(it => it.barrier.title) == ["No label"]
@@ -192,7 +194,7 @@ test "a finished notebook can't be changed" {
     (round, ann) = (team.assign(), copy team.ann.client)
     team.ann.record(round, ["No label"])
     team.ann.finish(round)
-    (seen, late) = (copy entries(team.ann, round)[0], Barrier { title: "Late" })
+    (seen, late) = (copy entries(team.ann, round)[0], Description { title: "Late" })
     refusal = "You've finished this notebook, so it can't be changed."
     expect ann.send(Server.notebook.add(round, late)) fails e and e.message == refusal
     expect ann.send(Server.notebook.update(round, 1, Edit.of(seen.barrier, late))) fails e

@@ -5,10 +5,10 @@ import error
 import server/backend { Request, Staff, User }
 import server/http
 import server/sheets
-import ../share/barrier { names_of }
+import ../share/description { names_of }
 import ../share/wcag
 import ./access
-import ./barriers { Problem }
+import ./barriers { Barrier }
 import ./comparison { Comparison }
 import ./notebook { Entry }
 import ./state { database, State }
@@ -50,16 +50,16 @@ fn barriers_sheet(db: State, lead: Staff, audit_id: Str) -> csv.Writer {
   _ = access.audit(db, lead, audit_id)
   var sheet = sheet_with(barrier_headings)
   for (section_id, section) in access.sections(db, lead, audit_id) {
-    for problem in barriers.known(db, lead, section_id) {
-      sheet.write_row(barrier_row(section.scope.name, problem))
+    for barrier in barriers.known(db, lead, section_id) {
+      sheet.write_row(barrier_row(section.scope.name, barrier))
     }
   }
 
   sheet
 }
 
-fn barrier_row(section_name: Str, problem: Problem) -> List<Text> {
-  said = problem.combined
+fn barrier_row(section_name: Str, barrier: Barrier) -> List<Text> {
+  said = barrier.combined
   [
     section_name,
     said.title,
@@ -68,7 +68,7 @@ fn barrier_row(section_name: Str, problem: Problem) -> List<Text> {
     said.location,
     names_of(said.affects),
     said.details,
-    problem.names,
+    barrier.names,
   ]
 }
 
@@ -104,19 +104,19 @@ fn write_round(edit sheet: csv.Writer, compared: Comparison) {
 }
 
 fn row(round: RoundSummary, entry: Entry, same_as: Str) -> List<Text> {
-  barrier = entry.barrier
+  said = entry.barrier
   [
     round.section_name,
     "{round.number}",
     name_of(entry),
     if entry.side is :first { round.first.name } else { round.second.name },
     same_as,
-    barrier.title,
-    barrier.severity.label,
-    wcag.label(barrier.criterion else ""),
-    barrier.location,
-    names_of(barrier.affects),
-    barrier.details,
+    said.title,
+    said.severity.label,
+    wcag.label(said.criterion else ""),
+    said.location,
+    names_of(said.affects),
+    said.details,
   ]
 }
 

@@ -1,6 +1,6 @@
 import csv
 import server/scenarios { anonymous }
-import ../share/barrier { Barrier }
+import ../share/description { Description }
 import ./main { play }
 import ./team { Team, teammate, titled }
 
@@ -9,7 +9,7 @@ with scenarios
 test "the spreadsheet has each finding of the rounds that are done, and no others" {
   play(() => {
     team = Team()
-    trap = Barrier {
+    trap = Description {
       title: "Focus trap",
       location: "Dates",
       criterion: "2.1.2",
@@ -67,7 +67,7 @@ test "the findings go by section as added and then by round, with a round's pair
 test "the barriers go by section as added, and come only from merged rounds" {
   play(() => {
     team = Team()
-    bos = [Barrier { title: "=1+1" }, Barrier { title: "Trap", severity: :blocker }]
+    bos = [Description { title: "=1+1" }, Description { title: "Trap", severity: :blocker }]
     _ = team.on_section("About").paired_with([], bos, 0)
     for _ in 1..=2 { _ = team.paired(1, 1, 1) }
     _ = team.on_section("Not paired").audited(1, 1)

@@ -4,7 +4,7 @@
 import calls { Edit, Seen }
 import server/scenarios { Reply, TestClient, anonymous }
 import server/two_worlds
-import ../share/barrier { Barrier }
+import ../share/description { Description }
 import ./main { play }
 import ./merging { Link }
 import ./pairing { Pair }
@@ -18,7 +18,8 @@ with scenarios
 fn rework(auditor: Teammate, round: Str) -> Reply {
   client = copy auditor.client
   auditor.record(round, ["Focus trap", "No captions", "No heading"])
-  renaming = Edit.of(Barrier { title: "Draft" }, Barrier { title: "No name", affects: [:blind] })
+  renaming =
+    Edit.of(Description { title: "Draft" }, Description { title: "No name", affects: [:blind] })
   _ = client.send(Server.notebook.update(round, 1, renaming))
   for number in [1, 2, 3] { client.send(attaching(round, number)) }
   client.send(auditor.removing_screenshot(round, 1))

@@ -3,7 +3,7 @@ import calls { Edit, Seen }
 import server/backend { Staff, Tx }
 import ../share/ranking { Standing }
 import ./access
-import ./barriers { Problem }
+import ./barriers { Barrier }
 import ./standings { Look }
 import ./state { Scope, Section, State }
 
@@ -14,7 +14,7 @@ pub data SectionPage {
   scope: Scope,
   looks: List<Look>,
   standing: Standing?,
-  known: List<Problem>,
+  known: List<Barrier>,
 }
 
 export query one(lead: Staff, db: State, id: Text) -> SectionPage {

@@ -6,7 +6,7 @@ import csv
 import random { Rng }
 import sha256
 import server/scenarios { TestClient, kill, start, wait }
-import ../share/barrier { Barrier, Title }
+import ../share/description { Description, Title }
 import ./activity { Activity }
 import ./audits
 import ./chance { pick }
@@ -70,24 +70,24 @@ fn Game.assign(edit self, actor: Person, section: Int, first: Person, second: Pe
   }
 }
 
-fn barrier(title: Str) -> Barrier {
-  Barrier { title: Title.of(title) else panic("it's a title") }
+fn described(title: Str) -> Description {
+  Description { title: Title.of(title) else panic("it's a title") }
 }
 
 // Sends what the page would, if it were up to date with `round`.
 fn Game.send(edit self, actor: Person, round: ModelRound, move: Move) -> Verdict {
   (client, id) = (copy @client(actor), copy round.id)
   match move {
-    :record(title) => verdict(client, Server.notebook.add(id, barrier(title)))
+    :record(title) => verdict(client, Server.notebook.add(id, described(title)))
     :retitle(number, title) => {
-      change = Edit.of(barrier(round.note(actor, number)?.title else "None"), barrier(title))
+      change = Edit.of(described(round.note(actor, number)?.title else "None"), described(title))
       verdict(client, Server.notebook.update(id, number, change))
     }
     :attach(number, picture) => verdict(client, attaching(id, number, bytes: marked_png(picture)))
     :delete(number) => {
       shown = client.send(Server.notebook.mine(id)).entries catch _ { List<Entry>() }
       entry = shown.first_where(it => it.number == number)
-        else Entry { side: :first, number, barrier: barrier("None"), screenshot: none }
+        else Entry { side: :first, number, barrier: described("None"), screenshot: none }
       verdict(client, Server.notebook.delete(id, Seen.of(entry)))
     }
     :use_notebook(days_ago) => {

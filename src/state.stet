@@ -10,7 +10,7 @@ import server/members
 import server/private_rows { Private }
 import server/saved_state
 import server/store
-import ../share/barrier { Barrier, Criterion, Details, Group, Location, Severity, Title }
+import ../share/description { Description, Criterion, Details, Group, Location, Severity, Title }
 import ../share/stage { MergeStage, Side, Stage }
 import ./roles { Role }
 
@@ -118,7 +118,7 @@ pub RoundIndexes is store.Indexes<Text, Round> {
 // she hasn't worked there since.
 pub type LastWork = unknown | not_started | at(Moment)
 
-pub data Finding { barrier: Barrier, screenshot: SavedFile? = none }
+pub data Finding { barrier: Description, screenshot: SavedFile? = none }
 
 // The round's id, the author's id, and the finding's number in her notebook. An id from a counter
 // that everyone shared would let an auditor tell how many findings the other had recorded.

@@ -1,7 +1,7 @@
 // These tests break each rule in rules.stet on purpose. The mutations never do, so nothing else
 // would notice if a rule were weakened or removed.
 
-import ../share/barrier { Title }
+import ../share/description { Title }
 
 // Lee is a lead, and everyone else is an auditor.
 fn is_allowed(before: State, user_id: Str, make_edit: fn(edit State)) -> Bool {
@@ -67,7 +67,7 @@ test "a round doesn't outlive its section" {
 }
 
 fn write(edit db: State, author_id: Str, number: Int, title: Title = "No label") {
-  finding = Finding { barrier: Barrier { title } }
+  finding = Finding { barrier: Description { title } }
   db.findings.put(("r", author_id, number), Private(author_id, finding))
 }
 
@@ -254,7 +254,7 @@ test "a finding that only the other auditor has, or a replaced one, isn't paired
 }
 
 test "a finding isn't saved under another author's name" {
-  forged = Private("bo", Finding { barrier: Barrier { title: "No label" } })
+  forged = Private("bo", Finding { barrier: Description { title: "No label" } })
   user = each("ann", "bo")
   expect not is_allowed(with_round(), user, db => db.findings.put(("r", "ann", 1), forged))
 }
@@ -325,7 +325,7 @@ fn with_link() -> State {
   for at, id in ["r", "s", "t"] {
     db.rounds.insert(id, Round { ..finished, number: at + 1, paired_at: now })
     for number in 1..=2 {
-      finding = Finding { barrier: Barrier { title: "No label" } }
+      finding = Finding { barrier: Description { title: "No label" } }
       db.findings.put(anns(id, number), Private("ann", finding))
     }
   }
@@ -390,7 +390,10 @@ test "reopening a round unmerges it, and takes the later rounds' links and merge
 test "a finding doesn't keep its link when it's paired or unpaired" {
   var before = with_link()
   set_unpaired(edit before, "s")
-  before.findings.put(("s", "bo", 1), Private("bo", Finding { barrier: Barrier { title: "Mute" } }))
+  before.findings.put(("s", "bo", 1), Private("bo", Finding {
+    barrier: Description { title: "Mute" },
+  }))
+
   before.links.put(("s", "bo", 1), anns("r", 2))
   (was_paired, drops_first, drops_second) =
     (each(false, true), each(false, true), each(false, true))
@@ -404,9 +407,9 @@ test "a finding doesn't keep its link when it's paired or unpaired" {
   expect is_changed == (drops_first and drops_second)
 }
 
-test "a finding from before groups were limited keeps all that it showed" (barrier: BarrierV1) {
-  kept = Finding.upgrade(FindingV1 { barrier }).barrier
-  expect Group.all.all(group => kept.affects.has(group) == barrier.affects.has(group))
+test "a finding from before groups were limited keeps all that it showed" (said: DescriptionV1) {
+  kept = Finding.upgrade(FindingV1 { barrier: said }).barrier
+  expect Group.all.all(group => kept.affects.has(group) == said.affects.has(group))
   expect (kept.title, kept.location, kept.criterion, kept.severity, kept.details)
-    == (barrier.title, barrier.location, barrier.criterion, barrier.severity, barrier.details)
+    == (said.title, said.location, said.criterion, said.severity, said.details)
 }

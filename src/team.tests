@@ -11,7 +11,7 @@ import ./comparison
 import ./merging { Link }
 import ./sections
 import ./rounds
-import ../share/barrier { Barrier, Title }
+import ../share/description { Description, Title }
 import ./notebook
 import ./screenshots
 
@@ -47,14 +47,14 @@ pub fn Team.assign(self) -> Text {
   @lee.client.send(Server.rounds.assign(@section_id, @first.id, @second.id))
 }
 
-pub fn titled(titles: [Title]) -> List<Barrier> { titles.map(title => Barrier { title }) }
+pub fn titled(titles: [Title]) -> List<Description> { titles.map(title => Description { title }) }
 
 // "Problem 1", "Problem 2" and so on.
-pub fn numbered(count: Size) -> List<Barrier> {
-  List.filled_by(count, i => Barrier { title: "Problem {i + 1}" })
+pub fn numbered(count: Size) -> List<Description> {
+  List.filled_by(count, i => Description { title: "Problem {i + 1}" })
 }
 
-pub fn Teammate.record_all(self, round_id: Str, findings: [Barrier]) {
+pub fn Teammate.record_all(self, round_id: Str, findings: [Description]) {
   for it in findings { _ = @client.send(Server.notebook.add(round_id, it)) }
 }
 
@@ -85,8 +85,8 @@ pub fn Team.finish_both(self, round_id: Str) {
 // each notebook, the findings whose numbers are in `pictured` have a screenshot.
 pub fn Team.audited_with(
   self,
-  firsts: [Barrier],
-  seconds: [Barrier],
+  firsts: [Description],
+  seconds: [Description],
   pictured: [Int] = [],
 ) -> Text {
   round_id = @assign()
@@ -124,7 +124,7 @@ pub fn Team.mark_paired(self, round_id: Str) {
 }
 
 // Adds a round whose pairing is done, with these findings and so many matches, and returns its id.
-pub fn Team.paired_with(self, firsts: [Barrier], seconds: [Barrier], matches: Int) -> Text {
+pub fn Team.paired_with(self, firsts: [Description], seconds: [Description], matches: Int) -> Text {
   round_id = @audited_with(firsts, seconds)
   @pair_up(round_id, matches)
   round_id

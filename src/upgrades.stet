@@ -2,7 +2,7 @@
 part of state
 
 // Its list of who is affected had no limit.
-data BarrierV1 {
+data DescriptionV1 {
   title: Title,
   location: Location = "",
   criterion: Criterion? = none,
@@ -11,7 +11,7 @@ data BarrierV1 {
   details: Details = "",
 }
 
-data FindingV1 { barrier: BarrierV1, screenshot: SavedFile? = none }
+data FindingV1 { barrier: DescriptionV1, screenshot: SavedFile? = none }
 
 pub FindingV1 is store.Row
 
@@ -20,10 +20,10 @@ pub Finding is store.Row {
 
   // A group was only ever shown once, so nobody sees a difference.
   fn upgrade(take old: FindingV1) -> Finding {
-    BarrierV1 { title, location, criterion, severity, affects, details } = old.barrier
+    DescriptionV1 { title, location, criterion, severity, affects, details } = old.barrier
     once_each = Group.all.filter(group => affects.has(group))
     Finding {
-      barrier: Barrier { title, location, criterion, severity, affects: once_each, details },
+      barrier: Description { title, location, criterion, severity, affects: once_each, details },
       screenshot: old.screenshot,
     }
   }

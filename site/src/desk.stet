@@ -2,7 +2,7 @@
 // needs a pointer.
 import icons { Icon }
 import widgets/toasts
-import ../../share/barrier { Barrier }
+import ../../share/description { Description }
 import ../../share/likeness
 import ../../share/stage { Side }
 import ./finding { TaggedTitle }
@@ -13,7 +13,13 @@ pub table Job | verb: Str | past: Str | undo: Str | plural: Str {
 }
 
 // `wordings` are what the suggestions go by.
-pub data Item<T> { key name: Text, side: Side, title: Text, wordings: List<Barrier>, subject: T }
+pub data Item<T> {
+  key name: Text,
+  side: Side,
+  title: Text,
+  wordings: List<Description>,
+  subject: T,
+}
 
 pub data Couple<T> { first: Item<T>, second: Item<T> }
 

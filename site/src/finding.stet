@@ -1,8 +1,8 @@
 // Shows a finding, or a barrier that has several.
-import ../../share/barrier { Combined, Severity }
+import ../../share/description { Combined, Severity }
 import ../../share/stage { Side }
 import ../../share/wcag
-import ../../src/barriers { Problem }
+import ../../src/barriers { Barrier }
 import ../../src/notebook { Entry, Picture }
 
 pub fn name_of(entry: Entry) -> Text { entry.side.finding_name(entry.number) }
@@ -34,7 +34,7 @@ view Facts(said: Combined) {
     }
     if not said.affects.is_empty() {
       <dt>"Affects"</dt>
-      <dd>{barrier.names_of(said.affects)}</dd>
+      <dd>{description.names_of(said.affects)}</dd>
     }
   </dl>
   if not said.details.is_blank() { <p class="typed details">{said.details}</p> }
@@ -53,14 +53,14 @@ pub view FindingBody(entry: Entry) {
 
 // Everything but the title. The findings are drawn only once they're asked for, since a section can
 // have thousands.
-pub view ProblemBody(problem: Problem) {
+pub view BarrierBody(barrier: Barrier) {
   var was_opened = false
 
-  <Facts said={problem.combined}/>
+  <Facts said={barrier.combined}/>
   <details on.toggle={@was_opened = true}>
-    <summary>"Findings: {problem.names}"</summary>
+    <summary>"Findings: {barrier.names}"</summary>
     if @was_opened {
-      for found in problem.findings {
+      for found in barrier.findings {
         entry = found.entry
         name = entry.side.finding_name_in(found.round, entry.number)
         <div class="finding">

@@ -5,14 +5,14 @@ import text_search
 import widgets/combobox
 import widgets/dialog
 import widgets/toasts
-import ../../share/barrier { Barrier, Group, Severity }
+import ../../share/description { Description, Group, Severity }
 import ../../share/wcag
 import ../../src/notebook { Entry }
 import ./finding
 import ./layout { Field }
 
 pub view NewFindingForm(round_id: Text) {
-  var draft = Draft<Barrier>.blank()
+  var draft = Draft<Description>.blank()
 
   <form
     class="card"
@@ -27,7 +27,7 @@ pub view NewFindingForm(round_id: Text) {
     }
   >
     <h2>"Record a barrier"</h2>
-    <BarrierFields barrier={edit @draft} title_id="new-title"/>
+    <DescriptionFields description={edit @draft} title_id="new-title"/>
     <drafts.Autosave name="new finding"/>
     <button class="primary">"Add to my notebook"</button>
   </form>
@@ -46,7 +46,7 @@ pub view FindingEditor(round_id: Text, entry: Entry, on.close) {
         on.close()
       }
     >
-      <BarrierFields barrier={edit @draft} title_id="edited-title"/>
+      <DescriptionFields description={edit @draft} title_id="edited-title"/>
       <drafts.Autosave name="finding {entry.number}"/>
       <footer>
         <button
@@ -69,22 +69,26 @@ pub fn edited_number(draft: drafts.Summary) -> Int? {
   (try draft.place.cut_text("#finding ").1).to_int()
 }
 
-view BarrierFields(edit barrier: Draft<Barrier>, title_id: HtmlName) {
+view DescriptionFields(edit description: Draft<Description>, title_id: HtmlName) {
   var search = ""
-  live chosen = @barrier.criterion.value().map(number => criterion_option(number))
+  live chosen = @description.criterion.value().map(number => criterion_option(number))
 
   <Field
     label="What's wrong"
     id={title_id}
-    value={edit @barrier.title}
+    value={edit @description.title}
     required
     autocomplete="off"
   />
-  <Field label="Where on the page (optional)" value={edit @barrier.location} autocomplete="off"/>
+  <Field
+    label="Where on the page (optional)"
+    value={edit @description.location}
+    autocomplete="off"
+  />
   <label>
     "WCAG criterion (optional)"
     <combobox.SelectField
-      value={edit @barrier.criterion}
+      value={edit @description.criterion}
       options={criteria_matching(@search)}
       saved={@chosen}
       mode={:auto_highlight}
@@ -94,7 +98,7 @@ view BarrierFields(edit barrier: Draft<Barrier>, title_id: HtmlName) {
   </label>
   <label>
     "Severity"
-    <select value={edit @barrier.severity}>
+    <select value={edit @description.severity}>
       for severity in Severity.all {
         <option value={severity.name}>"{severity.label}: {severity.meaning.lower_ascii()}"</option>
       }
@@ -104,14 +108,14 @@ view BarrierFields(edit barrier: Draft<Barrier>, title_id: HtmlName) {
     <legend>"Who it affects"</legend>
     for group in Group.all {
       <label>
-        <input type="checkbox" value={group.name} checked={edit @barrier.affects}/>
+        <input type="checkbox" value={group.name} checked={edit @description.affects}/>
         {group.label}
       </label>
     }
   </fieldset>
   <label>
     "How to reproduce it (optional)"
-    <textarea rows="3" value={edit @barrier.details}></textarea>
+    <textarea rows="3" value={edit @description.details}></textarea>
   </label>
 }
 

@@ -5,11 +5,11 @@ import icons
 import router
 import widgets/dialog
 import ../../share/stage { Side }
-import ../../src/barriers { Problem }
+import ../../src/barriers { Barrier }
 import ../../src/merging { Link, Linked, Merging, Sorted }
 import ../../src/summaries { RoundSummary }
 import ./desk { Column, Couple, CoupleCard, Desk, Item }
-import ./finding { ProblemBody }
+import ./finding { BarrierBody }
 import ./layout { Empty, Shell }
 import ./reopening { ReopenButton }
 import ./round_parts { LeadTrail }
@@ -85,22 +85,22 @@ view DoneButton(shown: Merging) {
 }
 
 // A barrier goes by its first finding. The known ones are on the first side.
-fn item_of(side: Side, problem: Problem) -> Item<Problem> {
-  first = problem.findings[0]
+fn item_of(side: Side, barrier: Barrier) -> Item<Barrier> {
+  first = barrier.findings[0]
   Item {
     name: first.entry.side.finding_name_in(first.round, first.entry.number),
     side,
-    title: problem.combined.title,
-    wordings: problem.findings.map(it => it.entry.barrier),
-    subject: problem,
+    title: barrier.combined.title,
+    wordings: barrier.findings.map(it => it.entry.barrier),
+    subject: barrier,
   }
 }
 
-fn couple_of(linked: Linked) -> Couple<Problem> {
+fn couple_of(linked: Linked) -> Couple<Barrier> {
   Couple { first: item_of(:first, linked.known), second: item_of(:second, linked.barrier) }
 }
 
-fn link_of(couple: Couple<Problem>) -> Link {
+fn link_of(couple: Couple<Barrier>) -> Link {
   Link { known: couple.first.subject.id, barrier: couple.second.subject.findings[0].id }
 }
 
@@ -130,7 +130,7 @@ view MergingDesk(number: Int, barriers: Sorted) {
     on.join={await Server.merging.link(link_of(value))}
     on.undo={await Server.merging.unlink(link_of(value))}
   >
-    view body(problem) { <ProblemBody problem={problem}/> }
+    view body(barrier) { <BarrierBody barrier={barrier}/> }
   </Desk>
 }
 
@@ -143,7 +143,7 @@ view Merged(barriers: Sorted) {
     <ul class="findings">
       for linked in barriers.linked key linked.known.id {
         <CoupleCard couple={couple_of(linked)}>
-          view body(problem) { <ProblemBody problem={problem}/> }
+          view body(barrier) { <BarrierBody barrier={barrier}/> }
         </CoupleCard>
       }
     </ul>

@@ -10,8 +10,8 @@ import ./desk { Column, Couple, CoupleCard, Desk, Item }
 import ./finding { FindingBody, name_of }
 
 fn item_of(entry: Entry) -> Item<Entry> {
-  Entry { side, barrier, .. } = entry
-  Item { name: name_of(entry), side, title: barrier.title, wordings: [barrier], subject: entry }
+  Entry { side, barrier: said, .. } = entry
+  Item { name: name_of(entry), side, title: said.title, wordings: [said], subject: entry }
 }
 
 fn couple_of(found: Match) -> Couple<Entry> {

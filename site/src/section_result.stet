@@ -1,8 +1,8 @@
 // What a section's merged rounds add up to.
 import ../../share/ranking { Standing }
-import ../../src/barriers { Problem }
+import ../../src/barriers { Barrier }
 import ../../src/standings { Look }
-import ./finding { ProblemBody }
+import ./finding { BarrierBody }
 import ./overlap { Overlap, Sources, StandingBadges }
 
 pub view SectionResult(standing: Standing, looks: List<Look>) {
@@ -31,14 +31,14 @@ pub view SectionResult(standing: Standing, looks: List<Look>) {
   </section>
 }
 
-pub view KnownBarriers(known: List<Problem>) {
+pub view KnownBarriers(known: List<Barrier>) {
   <section class="known">
     <h2>"Known barriers ({known.size})"</h2>
     <ul class="findings">
-      for problem in known {
+      for barrier in known {
         <li class="card finding">
-          <h3>{problem.combined.title}</h3>
-          <ProblemBody problem={problem}/>
+          <h3>{barrier.combined.title}</h3>
+          <BarrierBody barrier={barrier}/>
         </li>
       }
     </ul>

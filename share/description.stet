@@ -1,4 +1,4 @@
-// What an auditor writes down about a barrier.
+// What an auditor writes down in a finding.
 import ./wcag
 
 pub type Title = Text
@@ -28,7 +28,9 @@ pub table Group | label: Str {
 // No group is there twice, so the list is never longer than the table above.
 pub type Groups = List<Group> where Set.of(it).size == it.size, "Choose each group just once."
 
-pub data Barrier {
+// What one finding says. Findings, entries and `notebook.add` have theirs under the name `barrier`,
+// since that's how it's saved and sent. A barrier itself can have several (src/barriers.stet).
+pub data Description {
   title: Title,
   location: Location = "",
   criterion: Criterion? = none,
@@ -52,7 +54,7 @@ pub data Combined {
   details: Text,
 }
 
-pub fn Combined.new(findings: [Barrier]) -> Combined {
+pub fn Combined.new(findings: [Description]) -> Combined {
   require not findings.is_empty()
 
   // Nobody is told that a barrier is milder than a finding says, or that it spares a group.
