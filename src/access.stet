@@ -169,6 +169,8 @@ pub fn rounds_to_merge(db: State, user: User) -> List<OpenedRound> {
   with_stages(db, opened).filter(it => it.1 is :waiting).map(it => it.0)
 }
 
+// This is for secrecy.stet, which proves that a hidden finding changes no list of rounds. Its proof
+// can follow a `map` that reads `db`, but not a `filter` that does, so callers filter these pairs.
 pub fn with_stages(db: State, rounds: [OpenedRound]) -> List<(OpenedRound, MergeStage)> {
   rounds.map(it => (it, db.merge_stage(it.id)))
 }

@@ -1,17 +1,23 @@
 // Gathers findings into the barriers that they describe.
 import server/backend { Staff }
 import ../share/description { Combined }
+import ../share/entry { Entry }
 import ../share/stage { Side }
 import ./access { OpenedRound }
-import ./notebook { Entry }
+import ./notebook
 import ./state { FindingKey, Round, State }
 
-// A finding, with the number of its round and the barrier that it's in.
-pub data Found { key id: FindingKey, round: Int, entry: Entry, barrier_id: FindingKey }
+// A finding and its place in the section: the number of its round, and the barrier that it's in.
+pub data PlacedFinding { key id: FindingKey, round: Int, entry: Entry, barrier_id: FindingKey }
 
 // A barrier and its findings, which go by round, then A before B, then number. `names` lists them,
 // as in "R1 A1, R1 B1, R2 A1". Its id is the key of its first finding in the whole section.
-pub data Barrier { key id: FindingKey, names: Text, combined: Combined, findings: List<Found> }
+pub data Barrier {
+  key id: FindingKey,
+  names: Text,
+  combined: Combined,
+  findings: List<PlacedFinding>,
+}
 
 // A section's known barriers. The worst are first, and then they go by their first findings.
 pub fn known(db: State, lead: Staff, section_id: Str) -> List<Barrier> {
@@ -29,14 +35,14 @@ pub fn known(db: State, lead: Staff, section_id: Str) -> List<Barrier> {
   claim if db.is_valid() {
     every one in result {
       every other in result {
-        every found in one.findings { one.id == other.id or not other.has(found.id) }
+        every placed in one.findings { one.id == other.id or not other.has(placed.id) }
       }
     }
   }
 
   claim every it in result {
-    every found in it.findings {
-      counts_in(db, section_id, found.id) and db.is_known_as(found.id, it.id)
+    every placed in it.findings {
+      counts_in(db, section_id, placed.id) and db.is_known_as(placed.id, it.id)
     }
   }
 
@@ -53,13 +59,13 @@ pub fn known(db: State, lead: Staff, section_id: Str) -> List<Barrier> {
   claim result.is_sorted_by(it => Int(it.combined.severity))
   claim every it in result { it.is_as_bad_as_its_findings() }
 
-  found = found_in(db, lead, merged_rounds(db, lead, section_id))
-  prove every it in found {
+  placed = placed_in_rounds(db, lead, merged_rounds(db, lead, section_id))
+  prove every it in placed {
     counts_in(db, section_id, it.id) and db.is_known_as(it.id, it.barrier_id)
   }
 
   proof findings_stay_apart(db)
-  worst_first(found)
+  worst_first(placed)
 }
 
 // Whether this is a finding of one of the two auditors of a round that the section has merged.
@@ -103,12 +109,12 @@ proof fn findings_stay_apart(db: State) {
 
 pub fn known_before(db: State, lead: Staff, round: Round) -> List<Barrier> {
   merged = merged_rounds(db, lead, round.section_id)
-  worst_first(found_in(db, lead, merged.filter(it => it.round.number < round.number)))
+  worst_first(placed_in_rounds(db, lead, merged.filter(it => it.round.number < round.number)))
 }
 
 // One round's pairs and unpaired findings. Each that's linked has its known barrier's id.
 pub fn of_round(db: State, lead: Staff, opened: OpenedRound) -> List<Barrier> {
-  grouped(found_in(db, lead, [opened]))
+  grouped(placed_in_rounds(db, lead, [opened]))
 }
 
 // Gives the oldest first.
@@ -129,31 +135,29 @@ pub fn merged_rounds(db: State, lead: Staff, section_id: Str) -> List<OpenedRoun
   rounds.filter(it => it.1.is_merged()).map(it => it.0).sorted_by(it => it.round.number)
 }
 
-pub fn found_in(db: State, lead: Staff, rounds: [OpenedRound]) -> List<Found> {
+pub fn placed_in_rounds(db: State, lead: Staff, rounds: [OpenedRound]) -> List<PlacedFinding> {
   claim every it in result {
     any opened in rounds { it.is_from(db, opened) }
   }
 
   claim every opened in rounds { has_all_of(db, opened, result) }
 
-  pieces = by_round(db, lead, rounds)
+  pieces = rounds.map(
+    it => placed_in_notebook(db, lead, it, :first) + placed_in_notebook(db, lead, it, :second)
+  )
   prove every i in 0..rounds.size { has_all_of(db, rounds[i], pieces[i]) }
   pieces.flatten()
 }
 
-pub fn by_round(db: State, lead: Staff, rounds: [OpenedRound]) -> List<List<Found>> {
-  rounds.map(it => found_by(db, lead, it, :first) + found_by(db, lead, it, :second))
-}
-
-spec fn Found.is_from(self, db: State, opened: OpenedRound) -> Bool {
+spec fn PlacedFinding.is_from(self, db: State, opened: OpenedRound) -> Bool {
   @id.0 == opened.id and is_seated(db, opened.round, @id) and db.is_known_as(@id, @barrier_id)
 }
 
-// Whether `found` has each finding of this round, once both its auditors have finished.
-spec fn has_all_of(db: State, opened: OpenedRound, found: [Found]) -> Bool {
+// Whether `placed` has each finding of this round, once both its auditors have finished.
+spec fn has_all_of(db: State, opened: OpenedRound, placed: [PlacedFinding]) -> Bool {
   every key: FindingKey {
     if is_readable(db, opened) and key.0 == opened.id and is_seated(db, opened.round, key) {
-      any it in found { it.id == key }
+      any it in placed { it.id == key }
     }
   }
 }
@@ -162,7 +166,12 @@ spec fn is_readable(db: State, opened: OpenedRound) -> Bool {
   db.is_valid() and db.rounds.row(opened.id) == opened.round and opened.round.is_revealed()
 }
 
-pub fn found_by(db: State, lead: Staff, opened: OpenedRound, side: Side) -> List<Found> {
+pub fn placed_in_notebook(
+  db: State,
+  lead: Staff,
+  opened: OpenedRound,
+  side: Side,
+) -> List<PlacedFinding> {
   claim every number: Int {
     key: FindingKey = (opened.id, opened.round.seat(side).auditor_id, number)
     if is_readable(db, opened) and db.findings.row(key) is not none {
@@ -171,45 +180,46 @@ pub fn found_by(db: State, lead: Staff, opened: OpenedRound, side: Side) -> List
   }
 
   author_id = opened.round.seat(side).auditor_id
-  access.findings(db, access.as_user(lead), opened.id, author_id).map(((key, finding)) => Found {
-    id: key,
-    round: opened.round.number,
-    entry: Entry(side, key, finding),
-    barrier_id: db.known_as(key),
-  })
+  access.findings(db, access.as_user(lead), opened.id, author_id)
+    .map(((key, finding)) => PlacedFinding {
+      id: key,
+      round: opened.round.number,
+      entry: notebook.entry_of(side, key, finding),
+      barrier_id: db.known_as(key),
+    })
 }
 
-fn worst_first(found: [Found]) -> List<Barrier> {
-  claim is_grouping_of(result, found) and result.is_sorted_by(it => Int(it.combined.severity))
+fn worst_first(placed: [PlacedFinding]) -> List<Barrier> {
+  claim is_grouping_of(result, placed) and result.is_sorted_by(it => Int(it.combined.severity))
   claim every it in result { it.is_as_bad_as_its_findings() }
 
-  grouped(found).sorted_by(it => Int(it.combined.severity))
+  grouped(placed).sorted_by(it => Int(it.combined.severity))
 }
 
 // Whether each barrier is there once, and has just the findings that name it.
-spec fn is_grouping_of(listed: [Barrier], found: [Found]) -> Bool {
+spec fn is_grouping_of(listed: [Barrier], placed: [PlacedFinding]) -> Bool {
   listed.all_distinct(it => it.id)
     and (every it in listed {
-      every one in it.findings { found.has(one) and one.barrier_id == it.id }
+      every one in it.findings { placed.has(one) and one.barrier_id == it.id }
     })
-    and every one in found {
+    and every one in placed {
       any it in listed { it.findings.has(one) }
     }
 }
 
 // The barriers come in the order of their first findings.
-fn grouped(found: [Found]) -> List<Barrier> {
-  claim is_grouping_of(result, found)
+fn grouped(placed: [PlacedFinding]) -> List<Barrier> {
+  claim is_grouping_of(result, placed)
   claim every it in result { it.is_as_bad_as_its_findings() }
 
-  var groups = Map<FindingKey, List<Found>>()
-  for at, it in found {
+  var groups = Map<FindingKey, List<PlacedFinding>>()
+  for at, it in placed {
     invariant every id, group in groups {
-      every one in group { found.has(one) and one.barrier_id == id }
+      every one in group { placed.has(one) and one.barrier_id == id }
     }
 
     invariant every i in 0..at {
-      groups.get(found[i].barrier_id) is some(group) and group.has(found[i])
+      groups.get(placed[i].barrier_id) is some(group) and group.has(placed[i])
     }
 
     groups.get_or_insert(it.barrier_id, []).push(it)

@@ -1,9 +1,10 @@
 // A round's two notebooks, side by side.
 import server/backend { User }
+import ../share/entry { Entry }
 import ../share/stage { Side }
 import ./access { OpenedRound }
-import ./notebook { Entry }
-import ./found_by { Match, FoundBy }
+import ./notebook
+import ./pairing_lists { Match, PairingLists }
 import ./state { Scope, State }
 import ./summaries { RoundSummary }
 
@@ -57,16 +58,16 @@ export query of_round(user: User, db: State, round_id: Text) -> Comparison {
   opened = access.round(db, user, round_id)
   (firsts, seconds) = (entries(db, user, opened, :first), entries(db, user, opened, :second))
   pairs = opened.pairs(db)
-  FoundBy { matches, only_first, only_second } = FoundBy(firsts, seconds, pairs)
+  PairingLists { matches, only_first, only_second } = PairingLists(firsts, seconds, pairs)
   spec is_shown = db.is_valid() and opened.round.is_revealed()
-  prove if is_shown { found_by.do_pairs_fit(firsts, seconds, pairs) }
+  prove if is_shown { pairing_lists.do_pairs_fit(firsts, seconds, pairs) }
   spec all_firsts = matches.map(it => it.first) + only_first
   spec all_seconds = matches.map(it => it.second) + only_second
   prove if is_shown {
     all_firsts.size == firsts.size and all_seconds.size == seconds.size
   } by {
-    found_by.same_entries_same_size(all_firsts, firsts)
-    found_by.same_entries_same_size(all_seconds, seconds)
+    pairing_lists.same_entries_same_size(all_firsts, firsts)
+    pairing_lists.same_entries_same_size(all_seconds, seconds)
   }
 
   prove if is_shown {
@@ -98,7 +99,7 @@ fn entries(db: State, user: User, opened: OpenedRound, side: Side) -> List<Entry
 
   if not opened.round.is_revealed() { return [] }
   author_id = opened.round.seat(side).auditor_id
-  access.findings(db, user, opened.id, author_id).map(it => Entry(side, it.0, it.1))
+  access.findings(db, user, opened.id, author_id).map(it => notebook.entry_of(side, it.0, it.1))
 }
 
 // Whether these are all of one author's findings in a round, with each there once.

@@ -16,7 +16,7 @@ pub data Link { known: FindingKey, barrier: FindingKey }
 pub data Linked { known: Barrier, barrier: Barrier }
 
 // Each barrier that was known before a round, or is one of its own, is in one of these lists.
-pub data Sorted {
+pub data MergingLists {
   linked: List<Linked> = [],
   only_known: List<Barrier> = [],
   only_new: List<Barrier> = [],
@@ -29,7 +29,7 @@ pub data Merging {
   section: Scope,
   stage: MergeStage,
   in_the_way: RoundSummary?,
-  barriers: Sorted,
+  barriers: MergingLists,
   version: Text,
 }
 
@@ -38,7 +38,7 @@ export query of_round(lead: Staff, db: State, round_id: Text) -> Merging {
   stage = db.merge_stage(round_id)
   in_the_way = first_in_the_way(standings.looks_at(db, lead, opened.round.section_id), opened.round)
   is_ready = stage is not :unpaired and in_the_way is none
-  shown = if is_ready { Sorted(db, lead, opened) } else { Sorted {} }
+  shown = if is_ready { MergingLists(db, lead, opened) } else { MergingLists {} }
   Merging {
     round: RoundSummary(db, opened),
     section: opened.place(db).1.scope,
@@ -54,14 +54,14 @@ fn first_in_the_way(looks: [Look], round: Round) -> RoundSummary? {
   earlier.min_by(it => it.round.number)?.round
 }
 
-pub fn Sorted.new(db: State, lead: Staff, opened: OpenedRound) -> Sorted {
-  sorted(barriers.known_before(db, lead, opened.round), barriers.of_round(db, lead, opened))
+pub fn MergingLists.new(db: State, lead: Staff, opened: OpenedRound) -> MergingLists {
+  split_by_links(barriers.known_before(db, lead, opened.round), barriers.of_round(db, lead, opened))
 }
 
 // A linked barrier has its known barrier's id.
-fn sorted(known: [Barrier], own: [Barrier]) -> Sorted {
+fn split_by_links(known: [Barrier], own: [Barrier]) -> MergingLists {
   (positions, own_ids) = (positions_of(known), Set.of(own.map(it => it.id)))
-  Sorted {
+  MergingLists {
     linked: own.filter_map(it => Linked { known: known[try positions.get(it.id)], barrier: it }),
     only_known: known.filter(it => not own_ids.has(it.id)),
     only_new: own.filter(it => not positions.has(it.id)),
@@ -74,7 +74,7 @@ fn positions_of(listed: [Barrier]) -> Map<FindingKey, Int> {
   positions
 }
 
-fn Sorted.version(self) -> Text {
+fn MergingLists.version(self) -> Text {
   links = @linked.map(it => "{it.known.names} = {it.barrier.names}")
   version_of(links + (@only_known + @only_new).map(it => it.names))
 }
@@ -111,7 +111,7 @@ export mutation unlink(lead: Staff, edit db: State, chosen: Link) {
 // The section's result rests on the links, so they have to be the ones that the lead was shown.
 export mutation mark_done(lead: Staff, edit db: State, now: Now, round_id: Text, seen: Seen<Text>) {
   opened = round_to_merge(db, lead, round_id)
-  seen.check_unchanged(Sorted(db, lead, opened).version())
+  seen.check_unchanged(MergingLists(db, lead, opened).version())
   db.merges.put(round_id, now)
 }
 

@@ -4,19 +4,13 @@ import calls { Edit, Seen }
 import server/backend { Now, User }
 import server/private_rows { Private }
 import ../share/description { Description }
+import ../share/entry { Entry, Picture }
 import ../share/stage { Side }
 import ./access
 import ./state { Finding, FindingKey, Scope, State }
 import ./summaries { RoundSummary }
 
-// What the page needs to ask for a screenshot. With `version` in its address, a browser never shows
-// an earlier picture in a new one's place.
-pub data Picture { round_id: Text, author_id: Text, version: Text }
-
-// A finding as the page shows it.
-pub data Entry { side: Side, key number: Int, barrier: Description, screenshot: Picture? }
-
-pub fn Entry.new(side: Side, key: FindingKey, finding: Finding) -> Entry {
+pub fn entry_of(side: Side, key: FindingKey, finding: Finding) -> Entry {
   (round_id, author_id, number) = key
   screenshot =
     finding.screenshot.map(it => Picture { round_id, author_id, version: it.file.sha256 })
@@ -33,7 +27,7 @@ export query mine(user: User, db: State, round_id: Text) -> Notebook {
 
   (opened, side) = access.notebook(db, user, round_id)
   (audit, section) = opened.place(db)
-  entries = access.findings(db, user, round_id, user.id).map(it => Entry(side, it.0, it.1))
+  entries = access.findings(db, user, round_id, user.id).map(it => entry_of(side, it.0, it.1))
   Notebook { round: RoundSummary(db, opened), audit: audit.scope, section: section.scope, entries }
 }
 
@@ -67,7 +61,7 @@ export mutation delete(user: User, edit db: State, round_id: Text, seen: Seen<En
   access.check_can_write(db, user, round_id)
   key: FindingKey = (round_id, user.id, seen.value.number)
   finding = access.finding(db, user, key) else return
-  seen.check_unchanged(Entry(seen.value.side, key, finding))
+  seen.check_unchanged(entry_of(seen.value.side, key, finding))
   db.findings.remove(key)
   db.highest_deleted.put(
     (round_id, user.id),

@@ -6,11 +6,11 @@ import server/backend { Request, Staff, User }
 import server/http
 import server/sheets
 import ../share/description { names_of }
+import ../share/entry { Entry }
 import ../share/wcag
 import ./access
 import ./barriers { Barrier }
 import ./comparison { Comparison }
-import ./notebook { Entry }
 import ./state { database, State }
 import ./summaries { RoundSummary }
 
@@ -93,9 +93,9 @@ fn findings_sheet(db: State, lead: Staff, audit_id: Str) -> csv.Writer {
 }
 
 fn write_round(edit sheet: csv.Writer, compared: Comparison) {
-  for found in compared.matches {
-    sheet.write_row(row(compared.round, found.first, name_of(found.second)))
-    sheet.write_row(row(compared.round, found.second, name_of(found.first)))
+  for pair in compared.matches {
+    sheet.write_row(row(compared.round, pair.first, pair.second.name()))
+    sheet.write_row(row(compared.round, pair.second, pair.first.name()))
   }
 
   for entry in compared.only_first + compared.only_second {
@@ -108,7 +108,7 @@ fn row(round: RoundSummary, entry: Entry, same_as: Str) -> List<Text> {
   [
     round.section_name,
     "{round.number}",
-    name_of(entry),
+    entry.name(),
     if entry.side is :first { round.first.name } else { round.second.name },
     same_as,
     said.title,
@@ -119,5 +119,3 @@ fn row(round: RoundSummary, entry: Entry, same_as: Str) -> List<Text> {
     said.details,
   ]
 }
-
-fn name_of(entry: Entry) -> Text { entry.side.finding_name(entry.number) }

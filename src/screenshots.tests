@@ -1,8 +1,9 @@
 import codec
 import test_tabs { css }
 import server/scenarios { kill, start, wait }
+import ../share/entry { Picture }
 import ./main { play }
-import ./notebook { Picture }
+import ./notebook
 import ./rounds
 import ./team { Team, attaching, marked_png, png, teammate }
 

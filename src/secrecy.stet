@@ -13,7 +13,7 @@ import ./activity { RoundActivity }
 import ./audits { Overview, Progress }
 import ./barriers
 import ./comparison { Comparison }
-import ./merging { Merging, Sorted, Status }
+import ./merging { Merging, MergingLists, Status }
 import ./notebook { Notebook }
 import ./rounds { Work }
 import ./sections { SectionPage }

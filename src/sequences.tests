@@ -7,6 +7,7 @@ import random { Rng }
 import sha256
 import server/scenarios { TestClient, kill, start, wait }
 import ../share/description { Description, Title }
+import ../share/entry { Entry }
 import ./activity { Activity }
 import ./audits
 import ./chance { pick }
@@ -14,7 +15,7 @@ import ./comparison
 import ./main { play }
 import ./merging { Link }
 import ./model { Model, ModelRound, Move, Note, Person, Spot, Verdict }
-import ./notebook { Entry }
+import ./notebook
 import ./pairing { Pair }
 import ./rounds
 import ./sections

@@ -1,17 +1,15 @@
 // Shows a finding, or a barrier that has several.
 import ../../share/description { Combined, Severity }
+import ../../share/entry { Entry, Picture }
 import ../../share/stage { Side }
 import ../../share/wcag
 import ../../src/barriers { Barrier }
-import ../../src/notebook { Entry, Picture }
-
-pub fn name_of(entry: Entry) -> Text { entry.side.finding_name(entry.number) }
 
 // What a finding's files go by in the queue of uploads.
 pub fn upload_group(round_id: Str, entry: Entry) -> Text { "{round_id} {entry.number}" }
 
 pub view FindingTitle(entry: Entry) {
-  <TaggedTitle side={entry.side} tag={name_of(entry)} title={entry.barrier.title}/>
+  <TaggedTitle side={entry.side} tag={entry.name()} title={entry.barrier.title}/>
 }
 
 pub view TaggedTitle(side: Side, tag: Str, title: Str) {
@@ -46,7 +44,7 @@ pub view FindingBody(entry: Entry) {
   if entry.screenshot is some(Picture { round_id, author_id, version }) {
     address: Url = "/screenshots/{round_id}/{author_id}/{entry.number}?v={version}"
     <a class="screenshot" href="{address}" target="_blank">
-      <img src={address} alt="Screenshot of {name_of(entry)} (opens in a new tab)" loading="lazy"/>
+      <img src={address} alt="Screenshot of {entry.name()} (opens in a new tab)" loading="lazy"/>
     </a>
   }
 }
@@ -60,9 +58,9 @@ pub view BarrierBody(barrier: Barrier) {
   <details on.toggle={@was_opened = true}>
     <summary>"Findings: {barrier.names}"</summary>
     if @was_opened {
-      for found in barrier.findings {
-        entry = found.entry
-        name = entry.side.finding_name_in(found.round, entry.number)
+      for placed in barrier.findings {
+        entry = placed.entry
+        name = entry.side.finding_name_in(placed.round, entry.number)
         <div class="finding">
           <p><TaggedTitle side={entry.side} tag={name} title={entry.barrier.title}/></p>
           <FindingBody entry={entry}/>

@@ -6,9 +6,9 @@ import widgets/combobox
 import widgets/dialog
 import widgets/toasts
 import ../../share/description { Description, Group, Severity }
+import ../../share/entry { Entry }
 import ../../share/wcag
-import ../../src/notebook { Entry }
-import ./finding
+import ../../src/notebook
 import ./layout { Field }
 
 pub view NewFindingForm(round_id: Text) {
@@ -36,8 +36,8 @@ pub view NewFindingForm(round_id: Text) {
 pub view FindingEditor(round_id: Text, entry: Entry, on.close) {
   var draft = Draft.of(entry.barrier)
 
-  <dialog.Dialog aria-label="Edit {finding.name_of(entry)}" on.close={on.close()}>
-    <h2>"Edit {finding.name_of(entry)}"</h2>
+  <dialog.Dialog aria-label="Edit {entry.name()}" on.close={on.close()}>
+    <h2>"Edit {entry.name()}"</h2>
     <form
       edits={edit @draft}
       key={entry.number}

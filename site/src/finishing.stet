@@ -52,7 +52,7 @@ fn unsaved_work(book: Notebook) -> List<Text> {
 
   for entry in book.entries {
     if uploads.queue.any(it => it.group == finding.upload_group(book.round.id, entry)) {
-      warnings.push("A screenshot for {finding.name_of(entry)} hasn't been saved.")
+      warnings.push("A screenshot for {entry.name()} hasn't been saved.")
     }
   }
 

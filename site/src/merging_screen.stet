@@ -6,7 +6,7 @@ import router
 import widgets/dialog
 import ../../share/stage { Side }
 import ../../src/barriers { Barrier }
-import ../../src/merging { Link, Linked, Merging, Sorted }
+import ../../src/merging { Link, Linked, Merging, MergingLists }
 import ../../src/summaries { RoundSummary }
 import ./desk { Column, Couple, CoupleCard, Desk, Item }
 import ./finding { BarrierBody }
@@ -104,7 +104,7 @@ fn link_of(couple: Couple<Barrier>) -> Link {
   Link { known: couple.first.subject.id, barrier: couple.second.subject.findings[0].id }
 }
 
-view MergingDesk(number: Int, barriers: Sorted) {
+view MergingDesk(number: Int, barriers: MergingLists) {
   live known = Column {
     side: :first,
     heading: "Known from earlier rounds",
@@ -134,7 +134,7 @@ view MergingDesk(number: Int, barriers: Sorted) {
   </Desk>
 }
 
-view Merged(barriers: Sorted) {
+view Merged(barriers: MergingLists) {
   <p>
     "This round is merged, and added {barriers.only_new.size.with_noun("new barrier", "new barriers")}."
   </p>

@@ -3,8 +3,9 @@ import calls
 import icons { Icon }
 import uploads
 import widgets/dialog
+import ../../share/entry { Entry, Picture }
 import ../../src/activity
-import ../../src/notebook { Entry, Picture }
+import ../../src/notebook
 import ../../src/screenshots
 import ./finding { FindingBody, FindingTitle }
 import ./finding_forms { FindingEditor, NewFindingForm }
@@ -52,7 +53,7 @@ view NotebookScreen(id: Text) at "/rounds/{id}/notebook" in Shell {
 }
 
 view OwnFinding(round_id: Text, entry: Entry, is_open: Bool) {
-  live name = finding.name_of(entry)
+  live name = entry.name()
   var is_editing = false
 
   // Her screenshot can be shown before its upload is answered, when the decision would take it for
@@ -111,7 +112,7 @@ action attach(round_id: Text, entry: Entry, files: List<File>) {
 }
 
 view ScreenshotControls(round_id: Text, entry: Entry) {
-  live name = finding.name_of(entry)
+  live name = entry.name()
 
   <div class="screenshot-controls" tabindex="-1">
     if entry.screenshot is some(picture) {
@@ -140,7 +141,7 @@ view RemoveButton(entry: Entry, picture: Picture) {
 
   <button
     class="ghost small"
-    aria-label="Remove the screenshot from {finding.name_of(entry)}"
+    aria-label="Remove the screenshot from {entry.name()}"
     on.click={await Server.screenshots.remove(picture.round_id, entry.number, @decision.seen)}
   >
     <Icon name={icons.image_minus}/>

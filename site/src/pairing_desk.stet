@@ -1,21 +1,21 @@
 // Where a lead pairs up findings.
 import calls
 import widgets/dialog
+import ../../share/entry { Entry }
 import ../../src/comparison { Comparison }
-import ../../src/found_by { Match }
-import ../../src/notebook { Entry }
 import ../../src/pairing { Pair }
+import ../../src/pairing_lists { Match }
 import ../../src/summaries { Auditor }
 import ./desk { Column, Couple, CoupleCard, Desk, Item }
-import ./finding { FindingBody, name_of }
+import ./finding { FindingBody }
 
 fn item_of(entry: Entry) -> Item<Entry> {
   Entry { side, barrier: said, .. } = entry
-  Item { name: name_of(entry), side, title: said.title, wordings: [said], subject: entry }
+  Item { name: entry.name(), side, title: said.title, wordings: [said], subject: entry }
 }
 
-fn couple_of(found: Match) -> Couple<Entry> {
-  Couple { first: item_of(found.first), second: item_of(found.second) }
+fn couple_of(pair: Match) -> Couple<Entry> {
+  Couple { first: item_of(pair.first), second: item_of(pair.second) }
 }
 
 fn numbers_of(first: Entry, second: Entry) -> Pair {
@@ -58,7 +58,7 @@ pub view PairingDesk(compared: Comparison) {
     job={:pairing}
     firsts={column_of(@round.first, compared.only_first)}
     seconds={column_of(@round.second, compared.only_second)}
-    joined={compared.matches.map(found => couple_of(found))}
+    joined={compared.matches.map(pair => couple_of(pair))}
     on.join={
       await Server.pairing.pair(@round.id, numbers_of(value.first.subject, value.second.subject))
     }
@@ -70,8 +70,8 @@ pub view PairingDesk(compared: Comparison) {
   </Desk>
 }
 
-pub view MatchCard(found: Match) {
-  <CoupleCard couple={couple_of(found)}>
+pub view MatchCard(pair: Match) {
+  <CoupleCard couple={couple_of(pair)}>
     view body(entry) { <FindingBody entry={entry}/> }
   </CoupleCard>
 }

@@ -1,9 +1,9 @@
 // One round's findings, once both auditors have finished.
 import icons
+import ../../share/entry { Entry }
 import ../../src/activity
 import ../../src/comparison { Comparison }
 import ../../src/merging
-import ../../src/notebook { Entry }
 import ../../src/pairing
 import ../../src/summaries { Auditor, RoundSummary }
 import ./finding { FindingBody, FindingTitle }
@@ -50,7 +50,7 @@ view RoundScreen(id: Text) at "/rounds/{id}" in Shell {
       <h2>"Found by both ({@compared.matches.size})"</h2>
       if @compared.matches.is_empty() { <p class="muted">"Nothing."</p> }
       <ul class="findings">
-        for found in @compared.matches key found.first.number { <MatchCard found={found}/> }
+        for pair in @compared.matches key pair.first.number { <MatchCard pair={pair}/> }
       </ul>
     </section>
   }

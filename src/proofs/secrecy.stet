@@ -189,7 +189,7 @@ proof fn same_looks(a: State, b: State, lead: Staff, key: FindingKey, id: Str) {
   same_stages(a, b, lead.id, 1, key)
 }
 
-proof fn same_found_by(
+proof fn same_placed_in_notebook(
   a: State,
   b: State,
   lead: Staff,
@@ -199,8 +199,8 @@ proof fn same_found_by(
 ) {
   require differ_in_secret(a, b, lead.id, 1, key)
 
-  claim if barriers.found_by(a, lead, opened, side) returns x
-      and barriers.found_by(b, lead, opened, side) returns y {
+  claim if barriers.placed_in_notebook(a, lead, opened, side) returns x
+      and barriers.placed_in_notebook(b, lead, opened, side) returns y {
     x == y
   }
 
@@ -209,42 +209,37 @@ proof fn same_found_by(
   }
 }
 
-proof fn same_by_round(a: State, b: State, lead: Staff, key: FindingKey, listed: [OpenedRound]) {
+proof fn same_placed_in_rounds(
+  a: State,
+  b: State,
+  lead: Staff,
+  key: FindingKey,
+  listed: [OpenedRound],
+) {
   require differ_in_secret(a, b, lead.id, 1, key)
 
-  claim if barriers.by_round(a, lead, listed) returns x
-      and barriers.by_round(b, lead, listed) returns y {
+  claim if barriers.placed_in_rounds(a, lead, listed) returns x
+      and barriers.placed_in_rounds(b, lead, listed) returns y {
     x == y
   }
 
   prove every it in listed {
-    if barriers.found_by(a, lead, it, :first) returns x
-        and barriers.found_by(b, lead, it, :first) returns y {
+    if barriers.placed_in_notebook(a, lead, it, :first) returns x
+        and barriers.placed_in_notebook(b, lead, it, :first) returns y {
       x == y
     }
   } by {
-    same_found_by(a, b, lead, key, it, :first)
+    same_placed_in_notebook(a, b, lead, key, it, :first)
   }
 
   prove every it in listed {
-    if barriers.found_by(a, lead, it, :second) returns x
-        and barriers.found_by(b, lead, it, :second) returns y {
+    if barriers.placed_in_notebook(a, lead, it, :second) returns x
+        and barriers.placed_in_notebook(b, lead, it, :second) returns y {
       x == y
     }
   } by {
-    same_found_by(a, b, lead, key, it, :second)
+    same_placed_in_notebook(a, b, lead, key, it, :second)
   }
-}
-
-proof fn same_found(a: State, b: State, lead: Staff, key: FindingKey, listed: [OpenedRound]) {
-  require differ_in_secret(a, b, lead.id, 1, key)
-
-  claim if barriers.found_in(a, lead, listed) returns x
-      and barriers.found_in(b, lead, listed) returns y {
-    x == y
-  }
-
-  same_by_round(a, b, lead, key, listed)
 }
 
 proof fn same_merged_rounds(a: State, b: State, lead: Staff, key: FindingKey, id: Str) {
@@ -266,7 +261,9 @@ proof fn same_known(a: State, b: State, lead: Staff, key: FindingKey, id: Str) {
   }
 
   same_merged_rounds(a, b, lead, key, id)
-  if barriers.merged_rounds(a, lead, id) returns listed { same_found(a, b, lead, key, listed) }
+  if barriers.merged_rounds(a, lead, id) returns listed {
+    same_placed_in_rounds(a, b, lead, key, listed)
+  }
 }
 
 proof fn same_known_before(a: State, b: State, lead: Staff, key: FindingKey, round: Round) {
@@ -279,17 +276,19 @@ proof fn same_known_before(a: State, b: State, lead: Staff, key: FindingKey, rou
 
   same_merged_rounds(a, b, lead, key, round.section_id)
   if barriers.merged_rounds(a, lead, round.section_id) returns listed {
-    same_found(a, b, lead, key, listed.filter(it => it.round.number < round.number))
+    same_placed_in_rounds(a, b, lead, key, listed.filter(it => it.round.number < round.number))
   }
 }
 
-proof fn same_sorted(a: State, b: State, lead: Staff, key: FindingKey, opened: OpenedRound) {
+proof fn same_merging_lists(a: State, b: State, lead: Staff, key: FindingKey, opened: OpenedRound) {
   require differ_in_secret(a, b, lead.id, 1, key)
 
-  claim if Sorted(a, lead, opened) returns x and Sorted(b, lead, opened) returns y { x == y }
+  claim if MergingLists(a, lead, opened) returns x and MergingLists(b, lead, opened) returns y {
+    x == y
+  }
 
   same_known_before(a, b, lead, key, opened.round)
-  same_found(a, b, lead, key, [opened])
+  same_placed_in_rounds(a, b, lead, key, [opened])
 }
 
 proof fn same_merging(a: State, b: State, lead: Staff, key: FindingKey, id: Text) {
@@ -302,7 +301,7 @@ proof fn same_merging(a: State, b: State, lead: Staff, key: FindingKey, id: Text
   same_stages(a, b, lead.id, 1, key)
   if access.round_for_lead(a, lead, id) returns opened {
     same_summary(a, b, lead.id, 1, key, opened)
-    same_sorted(a, b, lead, key, opened)
+    same_merging_lists(a, b, lead, key, opened)
     same_looks(a, b, lead, key, opened.round.section_id)
   }
 }

@@ -1,17 +1,18 @@
-// Sorts two notebooks' findings by who found them.
-import ./notebook { Entry }
+// Splits a round's findings into its pairs and each auditor's unpaired ones.
+import ../share/entry { Entry }
+import ./notebook
 
-// Two findings that describe the same problem.
+// A pair, with both its findings.
 pub data Match { first: Entry, second: Entry }
 
-pub data FoundBy { matches: List<Match>, only_first: List<Entry>, only_second: List<Entry> }
+pub data PairingLists { matches: List<Match>, only_first: List<Entry>, only_second: List<Entry> }
 
-pub spec fn FoundBy.is_empty(self) -> Bool {
+pub spec fn PairingLists.is_empty(self) -> Bool {
   @matches.is_empty() and @only_first.is_empty() and @only_second.is_empty()
 }
 
 // `pairs` maps the number of each paired finding in `firsts` to that of its partner in `seconds`.
-pub fn FoundBy.new(firsts: [Entry], seconds: [Entry], pairs: Map<Int, Int>) -> FoundBy {
+pub fn PairingLists.new(firsts: [Entry], seconds: [Entry], pairs: Map<Int, Int>) -> PairingLists {
   spec fits = do_pairs_fit(firsts, seconds, pairs)
   claim every it in result.matches { pairs.get(it.first.number) == it.second.number }
   claim if firsts.is_empty() and seconds.is_empty() { result.is_empty() }
@@ -81,7 +82,7 @@ pub fn FoundBy.new(firsts: [Entry], seconds: [Entry], pairs: Map<Int, Int>) -> F
     paired.all_distinct(it => it.number) and only_second.all_distinct(it => it.number)
   }
 
-  FoundBy { matches, only_first, only_second }
+  PairingLists { matches, only_first, only_second }
 }
 
 // Each pair names a finding in each list, and no finding is named twice.
