@@ -10,6 +10,7 @@ import ../../share/entry { Entry }
 import ../../share/wcag
 import ../../src/notebook
 import ./layout { Field }
+import ./notebook_drafts { NotebookForm }
 
 pub view NewFindingForm(round_id: Text) {
   var draft = Draft<Description>.blank()
@@ -28,7 +29,7 @@ pub view NewFindingForm(round_id: Text) {
   >
     <h2>"Record a barrier"</h2>
     <DescriptionFields description={edit @draft} title_id="new-title"/>
-    <drafts.Autosave name="new finding"/>
+    <drafts.Autosave name={NotebookForm.new_finding.draft_name()}/>
     <button class="primary">"Add to my notebook"</button>
   </form>
 }
@@ -47,7 +48,7 @@ pub view FindingEditor(round_id: Text, entry: Entry, on.close) {
       }
     >
       <DescriptionFields description={edit @draft} title_id="edited-title"/>
-      <drafts.Autosave name="finding {entry.number}"/>
+      <drafts.Autosave name={NotebookForm.editor(entry.number).draft_name()}/>
       <footer>
         <button
           type="button"
@@ -62,11 +63,6 @@ pub view FindingEditor(round_id: Text, entry: Entry, on.close) {
       </footer>
     </form>
   </dialog.Dialog>
-}
-
-// The finding that a FindingEditor's draft is for. A draft's place ends with its form's name.
-pub fn edited_number(draft: drafts.Summary) -> Int? {
-  (try draft.place.cut_text("#finding ").1).to_int()
 }
 
 view DescriptionFields(edit description: Draft<Description>, title_id: HtmlName) {

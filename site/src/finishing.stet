@@ -1,6 +1,5 @@
 // Finishing a notebook, and waiting for the other auditor.
 import calls
-import drafts
 import icons { Icon }
 import uploads
 import widgets/dialog
@@ -8,7 +7,7 @@ import ../../src/activity { RoundActivity }
 import ../../src/notebook { Notebook }
 import ../../src/summaries { Auditor, RoundSummary }
 import ./finding
-import ./finding_forms
+import ./notebook_drafts
 import ./round_parts { Auditors }
 
 fn partner(round: RoundSummary) -> Auditor {
@@ -39,16 +38,10 @@ pub view FinishButton(book: Notebook) {
 // Has a sentence for each piece of her work that finishing would leave out.
 fn unsaved_work(book: Notebook) -> List<Text> {
   side = if book.round.first.is_you { book.round.first.side } else { book.round.second.side }
-  typed = drafts.all.filter(it => it.path.starts_with("/rounds/{book.round.id}/notebook"))
-  edited = typed.filter_map(finding_forms.edited_number)
-  var warnings = List<Text>()
-  if edited.size < typed.size {
-    warnings.push("What you've typed in the form hasn't been added.")
-  }
-
-  for number in Set.of(edited.sorted()) {
-    warnings.push("Your changes to {side.finding_name(number)} haven't been saved.")
-  }
+  var warnings = notebook_drafts.unsaved_forms(book.round.id).map(unsaved => match unsaved {
+    :new_finding => "What you've typed in the form hasn't been added."
+    :editor(number) => "Your changes to {side.finding_name(number)} haven't been saved."
+  })
 
   for entry in book.entries {
     if uploads.queue.any(it => it.group == finding.upload_group(book.round.id, entry)) {

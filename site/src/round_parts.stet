@@ -12,6 +12,8 @@ pub fn is_open(round: RoundSummary) -> Bool {
   [round.first, round.second].any(auditor => auditor.is_you and auditor.finished_at is none)
 }
 
+pub fn notebook_address(round_id: Str) -> Href { "/rounds/{round_id}/notebook" }
+
 pub view StageBadge(stage: Stage) {
   <span class="badge" class.primary={stage is :pairing} class.success={stage is :done}>
     {stage.label}
@@ -137,5 +139,5 @@ view RoundCard(
 fn address_of(round: RoundSummary, is_to_merge: Bool, is_to_lead: Bool) -> Href {
   if is_to_merge { return "/rounds/{round.id}/merging" }
   if round.stage is not :auditing { return "/rounds/{round.id}" }
-  if is_to_lead { "/sections/{round.section_id}" } else { "/rounds/{round.id}/notebook" }
+  if is_to_lead { "/sections/{round.section_id}" } else { notebook_address(round.id) }
 }

@@ -29,7 +29,7 @@ view RoundScreen(id: Text) at "/rounds/{id}" in Shell {
     <Empty icon={icons.lock} title="The findings are sealed until both auditors have finished">
       <Auditors round={@round} activity={@activity.get(id)}/>
       if round_parts.is_open(@round) {
-        <a class="button primary" href="/rounds/{id}/notebook">"Open my notebook"</a>
+        <a class="button primary" href={round_parts.notebook_address(id)}>"Open my notebook"</a>
       }
     </Empty>
   } else if @round.stage is :pairing and @compared.is_lead {
