@@ -52,22 +52,27 @@ view NotebookScreen(id: Text) at "/rounds/{id}/notebook" in Shell {
   </div>
 }
 
-view OwnFinding(round_id: Text, entry: Entry, is_open: Bool) {
-  live name = entry.name()
-  var is_editing = false
-
-  // Her screenshot can be shown before its upload is answered, when the decision would take it for
-  // someone else's change. So it's left out of the decision until then.
+// What she has seen of a finding, for deleting it. Her screenshot can be shown before its upload is
+// answered, when `deciding_on` would take it for someone else's change. So that watches the finding
+// without it until then.
+helper deciding_to_delete(round_id: Text, entry: Entry) {
   live is_arriving =
     entry.screenshot is not none and uploads.is_sending(finding.upload_group(round_id, entry))
-  live decision =
-    calls.deciding_on(if @is_arriving { Entry { ..entry, screenshot: none } } else { entry })
+  live watched = if @is_arriving { Entry { ..entry, screenshot: none } } else { entry }
+  live decision = calls.deciding_on(@watched)
+
+  // The server compares the whole finding.
+  // allow(unchecked-edit): It's taken before she's asked, so any later change still stops her.
+  pub live seen = if @watched == entry { @decision.seen } else { calls.Seen.of(entry) }
+}
+
+view OwnFinding(round_id: Text, entry: Entry, is_open: Bool) {
+  live name = entry.name()
+  live deletion = deciding_to_delete(round_id, entry)
+  var is_editing = false
 
   fn delete() {
-    title = entry.barrier.title
-
-    // allow(unchecked-edit): It's taken before she's asked, so any later change still stops her.
-    seen = if @is_arriving { calls.Seen.of(entry) } else { copy @decision.seen }
+    (title, seen) = (entry.barrier.title, copy @deletion.seen)
     if await dialog.confirm(
       "Delete {@name}?",
       detail: title,
