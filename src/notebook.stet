@@ -71,7 +71,7 @@ export mutation delete(user: User, edit db: State, round_id: Text, seen: Seen<En
 
 // Her page calls this when she opens or uses her notebook, whatever comes of that. The mutations
 // above don't, since then the time that others are shown would give her findings away. A page
-// from the last release doesn't say when, and means now.
+// that was loaded before reports had a time leaves out `at`, and means now.
 export mutation note_work(
   user: User,
   edit db: State,

@@ -21,7 +21,8 @@ const config = site.Config {}
 // This takes a screen's place if there's no such address, or if a query that the screen awaits is
 // refused.
 view ErrorPage(error: CallError) at else in Layout {
-  live _work = working.forgetting_if_refused(error)
+  // Going to a notebook is work, unless this page takes its place.
+  live _refusal = working.noticing_refusal(error)
 
   <Lobby>
     // If a session has just ended, the layout is already offering a sign-in.
