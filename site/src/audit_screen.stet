@@ -63,13 +63,13 @@ view AuditScreen(id: Text) at "/audits/{id}" in Shell {
     <Totals audit={@audit}/>
     <RankingTable audit={@audit}/>
   }
-  <RoundGroup title="To merge" rounds={@audit.to_merge} is_to_merge={true}/>
-  <RoundGroup title="Ready to pair" rounds={@audit.under_way.filter(it => it.stage is :pairing)}/>
+  <RoundGroup title="To merge" rounds={@audit.to_merge} purpose={:merge}/>
+  <RoundGroup title="Ready to pair" rounds={@audit.under_way.filter(it => it.stage is :pairing)} purpose={:oversee}/>
   <RoundGroup
     title="Being audited"
     rounds={@audit.under_way.filter(it => it.stage is :auditing)}
+    purpose={:oversee}
     activity={@activity}
-    is_to_lead={true}
   />
   if not @audit.unassigned.is_empty() {
     <section aria-label="Not assigned">

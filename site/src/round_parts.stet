@@ -88,26 +88,22 @@ view AuditorLine(auditor: Auditor, activity: Activity?) {
   </li>
 }
 
-// A heading and a card for each round, or nothing if there are none. With `is_to_lead`, a round
-// that's being audited leads to its section, even for a lead who has a notebook in it.
+// What a round's card is there for: someone's own work on it, a lead's oversight, or merging it.
+pub type CardPurpose = work | oversee | merge
+
+// A heading and a card for each round, or nothing if there are none.
 pub view RoundGroup(
   title: Str,
   rounds: List<RoundSummary>,
+  purpose: CardPurpose,
   activity: Map<Text, RoundActivity> = Map(),
-  is_to_merge: Bool = false,
-  is_to_lead: Bool = false,
 ) {
   if not rounds.is_empty() {
     <section aria-label={title}>
       <h2>{title}</h2>
       <ul class="cards">
         for round in rounds {
-          <RoundCard
-            round={round}
-            address={address_of(round, is_to_merge, is_to_lead)}
-            activity={activity.get(round.id)}
-            is_to_merge={is_to_merge}
-          />
+          <RoundCard round={round} purpose={purpose} activity={activity.get(round.id)}/>
         }
       </ul>
     </section>
@@ -115,29 +111,28 @@ pub view RoundGroup(
 }
 
 // One that's to be merged has no estimate, which could sway the lead who merges it.
-view RoundCard(
-  round: RoundSummary,
-  address: Href,
-  activity: read RoundActivity?,
-  is_to_merge: Bool,
-) {
+view RoundCard(round: RoundSummary, purpose: CardPurpose, activity: read RoundActivity?) {
   <li class="card">
     <hgroup>
-      <h3><a class="card-link" href={address}>{round.section_name}</a></h3>
+      <h3><a class="card-link" href={address_of(round, purpose)}>{round.section_name}</a></h3>
       <p>
         {round.audit_name}
         if round.number > 1 { " · Round {round.number}" }
       </p>
     </hgroup>
     <Auditors round={round} activity={activity}/>
-    if not is_to_merge and round.tally is some(tally) { <Outcome tally={tally}/> }
+    if purpose is not :merge and round.tally is some(tally) { <Outcome tally={tally}/> }
     if round.stage is :pairing { <p><StageBadge stage={round.stage}/></p> }
   </li>
 }
 
-// Leads to whatever there is for this user to do.
-fn address_of(round: RoundSummary, is_to_merge: Bool, is_to_lead: Bool) -> Href {
-  if is_to_merge { return "/rounds/{round.id}/merging" }
-  if round.stage is not :auditing { return "/rounds/{round.id}" }
-  if is_to_lead { "/sections/{round.section_id}" } else { notebook_address(round.id) }
+// Leads to whatever there is to do. A lead who oversees a round goes to its section, where she can
+// replace an auditor or call it off, even if she has a notebook in it.
+fn address_of(round: RoundSummary, purpose: CardPurpose) -> Href {
+  match (purpose, round.stage) {
+    (:merge, _) => "/rounds/{round.id}/merging"
+    (:work, :auditing) => notebook_address(round.id)
+    (:oversee, :auditing) => "/sections/{round.section_id}"
+    (_, :pairing | :done) => "/rounds/{round.id}"
+  }
 }
