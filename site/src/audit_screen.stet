@@ -1,19 +1,16 @@
 // One audit, as a lead sees it.
 import calls
-import drafts
-import editing { Draft }
 import icons { Icon }
 import router
 import widgets/dialog
 import ../../src/activity
 import ../../src/audits { Unassigned }
 import ../../src/sections
-import ../../src/state { Scope }
 import ./assign_dialog { AssignDialog }
 import ./layout { Empty, Shell }
 import ./ranking_table { RankingTable, Totals }
 import ./round_parts { RoundGroup }
-import ./scope { Instructions, NewScopeDialog, ScopeFields, ScopeHeading }
+import ./scope { Instructions, NewScopeDialog, ScopeEditor, ScopeHeading }
 
 view AuditScreen(id: Text) at "/audits/{id}" in Shell {
   live audit = await Server.audits.overview(id)
@@ -81,7 +78,7 @@ view AuditScreen(id: Text) at "/audits/{id}" in Shell {
   }
 
   if @is_editing {
-    <AuditEditor id={id} scope={@audit.scope} on.close={@is_editing = false}/>
+    <ScopeEditor subject={:audit} id={id} scope={@audit.scope} on.close={@is_editing = false}/>
   }
   if @is_adding {
     <NewScopeDialog
@@ -112,23 +109,4 @@ view UnassignedRow(section: Unassigned) {
       />
     }
   </li>
-}
-
-view AuditEditor(id: Text, scope: Scope, on.close) {
-  var draft = Draft.of(scope)
-
-  <dialog.Dialog aria-label="Edit the audit" on.close={on.close()}>
-    <h2>"Edit the audit"</h2>
-    <form
-      edits={edit @draft}
-      key={id}
-      on.submit={
-        await Server.audits.update(id, form)
-        on.close()
-      }
-    >
-      <drafts.Autosave name="audit"/>
-      <ScopeFields scope={edit @draft} button="Save" on.cancel={on.close()}/>
-    </form>
-  </dialog.Dialog>
 }

@@ -9,7 +9,7 @@ import ../../share/description { Description, Group, Severity }
 import ../../share/entry { Entry }
 import ../../share/wcag
 import ../../src/notebook
-import ./layout { Field }
+import ./layout { DraftFooter, Field }
 import ./notebook_drafts { NotebookForm }
 
 pub view NewFindingForm(round_id: Text) {
@@ -49,18 +49,7 @@ pub view FindingEditor(round_id: Text, entry: Entry, on.close) {
     >
       <DescriptionFields description={edit @draft} title_id="edited-title"/>
       <drafts.Autosave name={NotebookForm.editor(entry.number).draft_name()}/>
-      <footer>
-        <button
-          type="button"
-          on.click={
-            form.reset()
-            on.close()
-          }
-        >
-          "Cancel"
-        </button>
-        <button class="primary">"Save"</button>
-      </footer>
+      <DraftFooter button="Save" on.cancel={on.close()}/>
     </form>
   </dialog.Dialog>
 }

@@ -96,6 +96,22 @@ view NavLink(href: Href, segment: Str, icon: icons.Drawing, children: view()) {
 // the div.
 pub view Field(label: Str, ...input) {<div><label>{label} <input .../></label></div>}
 
+// Ends a dialog's form. Cancel drops the form's draft, which Escape would keep.
+pub view DraftFooter(button: Str, on.cancel) {
+  <footer>
+    <button
+      type="button"
+      on.click={
+        form.reset()
+        on.cancel()
+      }
+    >
+      "Cancel"
+    </button>
+    <button class="primary">{button}</button>
+  </footer>
+}
+
 // Stands in for a list that has no rows.
 pub view Empty(icon: icons.Drawing, title: Str, children: view()) {
   <div class="empty">

@@ -3,8 +3,10 @@ import drafts
 import editing { Draft }
 import icons { Icon }
 import widgets/dialog
+import ../../src/audits
+import ../../src/sections
 import ../../src/state { Scope }
-import ./layout { Field }
+import ./layout { DraftFooter, Field }
 
 // The heading of a screen. Its children are the way back.
 pub view ScopeHeading(scope: Scope, children: view()) {
@@ -53,23 +55,41 @@ pub view NewScopeDialog(title: Str, button: Str, on.add: Scope, on.close) {
   </dialog.Dialog>
 }
 
-pub view ScopeFields(edit scope: Draft<Scope>, button: Str, on.cancel) {
+// Browsers have stored typing under each `draft_name`, so changing one would lose that.
+pub table Subject | title: Str | draft_name: Str {
+  audit   | "Edit the audit"   | "audit"
+  section | "Edit the section" | "section"
+}
+
+pub view ScopeEditor(subject: Subject, id: Text, scope: Scope, on.close) {
+  var draft = Draft.of(scope)
+
+  <dialog.Dialog aria-label={subject.title} on.close={on.close()}>
+    <h2>{subject.title}</h2>
+    <form
+      edits={edit @draft}
+      key={id}
+      on.submit={
+        match subject {
+          :audit => await Server.audits.update(id, form)
+          :section => await Server.sections.update(id, form)
+        }
+
+        on.close()
+      }
+    >
+      <drafts.Autosave name={subject.draft_name}/>
+      <ScopeFields scope={edit @draft} button="Save" on.cancel={on.close()}/>
+    </form>
+  </dialog.Dialog>
+}
+
+view ScopeFields(edit scope: Draft<Scope>, button: Str, on.cancel) {
   <Field label="Name" value={edit @scope.name} required autocomplete="off" autofocus/>
   <Field label="Web address (optional)" value={edit @scope.address} placeholder="https://"/>
   <label>
     "Instructions for the auditors (optional)"
     <textarea rows="3" value={edit @scope.instructions}></textarea>
   </label>
-  <footer>
-    <button
-      type="button"
-      on.click={
-        form.reset()
-        on.cancel()
-      }
-    >
-      "Cancel"
-    </button>
-    <button class="primary">{button}</button>
-  </footer>
+  <DraftFooter button={button} on.cancel={on.cancel()}/>
 }

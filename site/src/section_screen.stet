@@ -1,19 +1,16 @@
 // One section, as a lead sees it.
 import calls
-import drafts
-import editing { Draft }
 import icons
 import router
 import widgets/dialog
 import ../../share/stage { MergeStage }
 import ../../src/activity { RoundActivity }
 import ../../src/sections
-import ../../src/state { Scope }
 import ../../src/summaries { Auditor, RoundSummary }
 import ./assign_dialog { AssignDialog, ReplaceDialog }
 import ./layout { Empty, Shell }
 import ./round_parts { Auditors, MergingLink, Outcome, StageBadge }
-import ./scope { Instructions, ScopeFields, ScopeHeading }
+import ./scope { Instructions, ScopeEditor, ScopeHeading }
 import ./section_result { KnownBarriers, SectionResult }
 import ../../src/rounds
 
@@ -66,7 +63,7 @@ view SectionScreen(id: Text, edit assign: Bool = false) at "/sections/{id}" in S
     <AssignDialog section_id={id} section_name={@section.scope.name} on.close={@assign = false}/>
   }
   if @is_editing {
-    <SectionEditor id={id} scope={@section.scope} on.close={@is_editing = false}/>
+    <ScopeEditor subject={:section} id={id} scope={@section.scope} on.close={@is_editing = false}/>
   }
 }
 
@@ -136,23 +133,4 @@ view RoundChanges(round: RoundSummary) {
   if @leaver is some(leaver) {
     <ReplaceDialog round={round} leaver={leaver} on.close={@leaver = none}/>
   }
-}
-
-view SectionEditor(id: Text, scope: Scope, on.close) {
-  var draft = Draft.of(scope)
-
-  <dialog.Dialog aria-label="Edit the section" on.close={on.close()}>
-    <h2>"Edit the section"</h2>
-    <form
-      edits={edit @draft}
-      key={id}
-      on.submit={
-        await Server.sections.update(id, form)
-        on.close()
-      }
-    >
-      <drafts.Autosave name="section"/>
-      <ScopeFields scope={edit @draft} button="Save" on.cancel={on.close()}/>
-    </form>
-  </dialog.Dialog>
 }
