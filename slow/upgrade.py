@@ -1,7 +1,7 @@
 #!/usr/bin/env python3
 """Fails unless someone who joined by herself still signs in, and a code that's left over is useless.
 
-It needs a build from when anyone could join, so the gate leaves it out.
+It needs a build of commit 431f831, when anyone could join, so the gate leaves it out.
 Run `stet build && slow/upgrade.py OLD_BUILD tmp/main`.
 """
 import json, re, sys, tempfile

@@ -1,7 +1,7 @@
 #!/usr/bin/env python3
 """Fails unless rounds from before merging open, with the later ones waiting to be merged.
 
-It needs a build from before merging, so the gate leaves it out.
+It needs a build of commit c128b26, from before merging, so the gate leaves it out.
 Run `stet build && slow/upgrade_rounds.py OLD_BUILD tmp/main`.
 """
 import csv, io, sys, tempfile

@@ -1,7 +1,7 @@
 #!/usr/bin/env python3
 """Fails unless an auditor whom an earlier build assigned is "not finished" until she next works.
 
-It needs a build from before work was noted, so the gate leaves it out.
+It needs a build of commit 7c9a6e8, from before work was noted, so the gate leaves it out.
 Run `stet build && slow/upgrade_work.py OLD_BUILD tmp/main`.
 """
 import re, sys, tempfile
