@@ -61,7 +61,11 @@ view AuditScreen(id: Text) at "/audits/{id}" in Shell {
     <RankingTable audit={@audit}/>
   }
   <RoundGroup title="To merge" rounds={@audit.to_merge} purpose={:merge}/>
-  <RoundGroup title="Ready to pair" rounds={@audit.under_way.filter(it => it.stage is :pairing)} purpose={:oversee}/>
+  <RoundGroup
+    title="Ready to pair"
+    rounds={@audit.under_way.filter(it => it.stage is :pairing)}
+    purpose={:oversee}
+  />
   <RoundGroup
     title="Being audited"
     rounds={@audit.under_way.filter(it => it.stage is :auditing)}

@@ -58,6 +58,7 @@ view NotebookScreen(id: Text) at "/rounds/{id}/notebook" in Shell {
 helper deciding_to_delete(round_id: Text, entry: Entry) {
   live is_arriving =
     entry.screenshot is not none and uploads.is_sending(finding.upload_group(round_id, entry))
+
   live watched = if @is_arriving { Entry { ..entry, screenshot: none } } else { entry }
   live decision = calls.deciding_on(@watched)
 

@@ -56,9 +56,9 @@ pub view NewScopeDialog(title: Str, button: Str, on.add: Scope, on.close) {
 }
 
 // Browsers have stored typing under each `draft_name`, so changing one would lose that.
-pub table Subject | title: Str | draft_name: Str {
-  audit   | "Edit the audit"   | "audit"
-  section | "Edit the section" | "section"
+pub table Subject | title: Str         | draft_name: Str {
+  audit           | "Edit the audit"   | "audit"
+  section         | "Edit the section" | "section"
 }
 
 pub view ScopeEditor(subject: Subject, id: Text, scope: Scope, on.close) {

@@ -72,7 +72,8 @@ fn Instant.since(self, earlier: Instant) -> Duration {
   max(@wall - earlier.wall, @steady - earlier.steady)
 }
 
-// When she last went to each screen, or used it if it's a notebook, by path. Only `note` changes it.
+// When she last went to each screen, or used it if it's a notebook, by path.
+// Only `note` changes this.
 var used_at = Map<Text, Instant>()
 
 type Sign = arrived | used | refused
